@@ -2,9 +2,13 @@
 import server/auth
 import server/config
 import server/http
+import server/verbs
 
+// A higher role may do all that a lower one may.
+pub const scheduler_role = 1
 pub const operator_role = 2
 
+pub type Scheduler = verbs.HasRole<Text, scheduler_role>
 pub type Operator = http.Staff<Text>
 
 pub fn sign_in(operators: config.Tokens, request: http.SignInRequest) -> auth.SignIn<Text> {

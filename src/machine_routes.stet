@@ -1,4 +1,5 @@
 // The route by which an operator says how large the machine is.
+import error
 import json { Json }
 import server/http { Request, Response }
 import server/verbs { Verbs }
@@ -12,7 +13,10 @@ data Machine is Json { node_count: NodeCount }
 
 fn describe(caller: Operator, request: Request, machine: Machine) -> Response {
   database.write(request, caller, (state, _) => {
-    state.node_count = machine.node_count
+    if not state.history.set_node_count(machine.node_count) {
+      fail error.conflict("the machine's size is fixed once it has events", code: "size_is_fixed")
+    }
+
     http.json_of(200, machine)
   })
 }

@@ -1,5 +1,8 @@
 // These tests run the real server on a simulated network, disk and clock.
-import server/scenarios { TestClient, anonymous, as_user }
+import json
+import server/scenarios { Reply, TestClient, anonymous, as_user }
+import ./events { Event }
+import ./samples { ended, started, submitted }
 
 with scenarios
 
@@ -18,5 +21,50 @@ test "only an operator describes the machine" {
     expect anonymous().put("/machine", `{"node_count":10}`).status() == 401
     expect operator().put("/machine", `{"node_count":0}`).status() == 400
     expect operator().put("/machine", `{"node_count":10}`).int_at("node_count") == 10
+  })
+}
+
+fn set_up_machine(node_count: Int) {
+  expect operator().put("/machine", "\{\"node_count\":{node_count}}").status() == 200
+}
+
+fn post_events(client: TestClient, events: List<Event>) -> Reply {
+  client.post("/events", json.object().put("events", events).finish())
+}
+
+test "the first event fixes the machine's size" {
+  with_server(() => {
+    expect post_events(operator(), [ended(0, "j")]).text_at("error") == "no_machine"
+    set_up_machine(4)
+    set_up_machine(10)
+    expect post_events(operator(), [started(0, "j", "10")]).status() == 200
+    expect operator().put("/machine", `{"node_count":4}`).text_at("error") == "size_is_fixed"
+    set_up_machine(10)
+  })
+}
+
+test "a batch is saved whole or not at all, and a refusal says which event is at fault" {
+  with_server(() => {
+    set_up_machine(10)
+    refused = post_events(operator(), [submitted(5, "j", "p", 2), started(4, "j", "1-2")])
+    expect refused.status() == 409 and refused.text_at("error") == "out_of_order"
+    expect refused.text_at("field") == "events[1]"
+
+    saved = post_events(operator(), [submitted(5, "j", "p", 2), ended(9, "j"), ended(9, "j")])
+    expect saved.body == `{"recorded":2,"repeated":1}`
+  })
+}
+
+test "an event that can't be read gets 400" {
+  with_server(() => {
+    set_up_machine(10)
+    for event in [
+      `{"type":"job_paused","job":"j","at":"2027-01-06T09:00:00Z"}`,
+      `{"type":"job_ended","job":"","at":"2027-01-06T09:00:00Z"}`,
+      `{"type":"job_ended","job":"j","at":"2027-01-06T09:00:00.5Z"}`,
+      `{"type":"job_started","job":"j","at":"2027-01-06T09:00:00Z","nodes":"4-2"}`,
+    ] {
+      expect operator().post("/events", "\{\"events\":[{event}]}").status() == 400
+    }
   })
 }

@@ -1,0 +1,54 @@
+// The route by which the scheduler posts events.
+import error
+import json { Json }
+import server/http { Request, Response }
+import server/verbs { Verbs }
+import ./access { Scheduler }
+import ./events { Event }
+import ./history { Refusal }
+import ./state { database }
+
+pub fn add_routes(edit router: http.Router<Text>) {
+  router.with(
+    http.Options { max_body: 4 << 20, cpu: 2s },
+    group => group.write("POST /events", post),
+  )
+}
+
+// Other writers wait while a batch is saved.
+type Events = List<Event> where it.size <= 10_000
+
+data Batch is Json { events: Events }
+data Receipt is Json { recorded: Int = 0, repeated: Int = 0 }
+
+// Saves all of a batch, or none of it.
+fn post(scheduler: Scheduler, request: Request, batch: Batch) -> Response {
+  database.write(request, scheduler.caller, (state, _) => {
+    var receipt = Receipt {}
+    for index, event in batch.events {
+      outcome = state.history.record(event) catch refusal {
+        fail error.with_field(error_for(refusal), "events[{index}]")
+      }
+
+      match outcome {
+        :recorded => receipt.recorded += 1
+        :repeated => receipt.repeated += 1
+      }
+    }
+
+    http.json_of(200, receipt)
+  })
+}
+
+fn error_for(refusal: Refusal) -> error.Error {
+  match refusal {
+    :no_machine => error.conflict("the machine hasn't been described yet", code: "no_machine")
+    :no_such_node => error.bad_request("the machine has no such node", code: "no_such_node")
+    :too_many_nodes =>
+      error.bad_request("the job is larger than the machine", code: "too_many_nodes")
+    :out_of_order =>
+      error.conflict("a job is submitted, starts and ends in that order", code: "out_of_order")
+    :contradiction =>
+      error.conflict("this event was recorded with other details", code: "contradiction")
+  }
+}

@@ -1,0 +1,50 @@
+import ./samples { at, ended, history_of, node_set, started, submitted }
+
+test "a job's events make the same row in any order, and repeats change nothing" {
+  events = [submitted(10, "j", "p", 2), started(20, "j", "3-4"), ended(30, "j")]
+  order = each([0, 1, 2], [0, 2, 1], [1, 0, 2], [1, 2, 0], [2, 0, 1], [2, 1, 0])
+  var history = history_of(4, [])
+  for index in order { expect history.record(events[index]) == :recorded }
+  for index in order { expect history.record(events[index]) == :repeated }
+  expect history.jobs.get("j") == Job {
+    submission: Submission { at: at(10), project: "p", node_count: 2 },
+    start: Start { at: at(20), nodes: node_set("3,4") },
+    end: at(30),
+  }
+}
+
+test "an event that contradicts a recorded one is refused" {
+  var history = history_of(4, [submitted(10, "j", "p", 2), started(20, "j", "3-4"), ended(30, "j")])
+  event = each(
+    submitted(11, "j", "p", 2),
+    submitted(10, "j", "q", 2),
+    submitted(10, "j", "p", 1),
+    started(21, "j", "3-4"),
+    started(20, "j", "3"),
+    ended(31, "j"),
+  )
+
+  expect history.record(event) fails Refusal.contradiction
+}
+
+test "a job's times can be equal, but can't go backward" {
+  _ = history_of(4, [submitted(10, "j", "p", 1), started(10, "j", "1"), ended(10, "j")])
+  (first, second) = each(
+    (submitted(10, "j", "p", 1), started(9, "j", "1")),
+    (submitted(10, "j", "p", 1), ended(9, "j")),
+    (ended(9, "j"), started(10, "j", "1")),
+  )
+
+  var history = history_of(4, [first])
+  expect history.record(second) fails Refusal.out_of_order
+}
+
+test "an event has to fit the machine" {
+  var history = History()
+  expect history.record(ended(0, "j")) fails Refusal.no_machine
+  expect history.set_node_count(4)
+  expect history.record(submitted(0, "j", "p", 5)) fails Refusal.too_many_nodes
+  expect history.record(started(0, "j", "1,5")) fails Refusal.no_such_node
+  expect not history.has_events()
+  expect history.record(submitted(0, "j", "p", 4)) == :recorded
+}

@@ -1,0 +1,26 @@
+// Short ways for tests to write events. Times are in seconds since 1970.
+import ./events { Event, JobEnded, JobStarted, JobSubmitted, Name }
+import ./history { History }
+import ./nodes { NodeCount, NodeSet }
+import ./periods { Second, Time }
+
+pub fn at(second: Second) -> Time { Time { second } }
+
+pub fn node_set(text: Str) -> NodeSet { NodeSet.read(text) else panic("a test has bad nodes") }
+
+pub fn submitted(second: Second, job: Name, project: Name, node_count: NodeCount) -> Event {
+  :job_submitted(JobSubmitted { at: at(second), job, project, node_count })
+}
+
+pub fn started(second: Second, job: Name, nodes: Str) -> Event {
+  :job_started(JobStarted { at: at(second), job, nodes: node_set(nodes) })
+}
+
+pub fn ended(second: Second, job: Name) -> Event { :job_ended(JobEnded { at: at(second), job }) }
+
+pub fn history_of(node_count: NodeCount, events: [Event]) -> History {
+  var history = History()
+  expect history.set_node_count(node_count)
+  for event in events { _ = history.record(event) }
+  history
+}
