@@ -48,6 +48,8 @@ fn error_for(refusal: Refusal) -> error.Error {
       error.bad_request("the job is larger than the machine", code: "too_many_nodes")
     :out_of_order =>
       error.conflict("a job is submitted, starts and ends in that order", code: "out_of_order")
+    :ends_before_it_begins =>
+      error.bad_request("the reservation ends before it begins", code: "ends_before_it_begins")
     :contradiction =>
       error.conflict("this event was recorded with other details", code: "contradiction")
   }

@@ -1,12 +1,19 @@
 // What the scheduler posts.
 import json { Json }
-import ./nodes { NodeCount, NodeSet }
+import ./nodes { NodeCount, NodeId, NodeSet }
 import ./periods { Time }
 
-// The scheduler's name for a job or a project.
+// The scheduler's name for a job, a project or a reservation.
 pub type Name = Text where 1 <= it.size <= 200
 
-pub type Event = job_submitted(JobSubmitted) | job_started(JobStarted) | job_ended(JobEnded)
+pub type Event =
+  | job_submitted(JobSubmitted)
+  | job_started(JobStarted)
+  | job_ended(JobEnded)
+  | node_failed(NodeChanged)
+  | node_repaired(NodeChanged)
+  | nodes_reserved(NodesReserved)
+  | reservation_released(ReservationReleased)
 
 pub Event is Json { tag = :member("type") }
 
@@ -15,3 +22,18 @@ pub data JobStarted { at: Time, job: Name, nodes: NodeSet }
 
 // A job that ends without having started was canceled while it waited.
 pub data JobEnded { at: Time, job: Name }
+
+pub data NodeChanged { at: Time, node: NodeId }
+
+// With a `job`, this holds the nodes for that job as they fall idle. Without one, it takes them out
+// of use, as for maintenance. Without a `to`, it lasts until it's released.
+pub data NodesReserved {
+  reservation: Name,
+  nodes: NodeSet,
+  from: Time,
+  to: Time? = none,
+  job: Name? = none,
+}
+
+// This ends a reservation early, or cancels one that hasn't begun.
+pub data ReservationReleased { at: Time, reservation: Name }

@@ -1,18 +1,26 @@
 // Everything that the scheduler has told us. Each event fills in one blank in a row, so the rows
 // don't depend on the order in which events arrive, and a repeated event changes nothing.
 import server/store
-import ./events { Event, Name }
-import ./nodes { NodeCount, NodeSet }
+import ./events { Event, Name, NodesReserved }
+import ./nodes { NodeCount, NodeId, NodeSet }
 import ./periods { Time }
 
 pub data Submission { at: Time, project: Name, node_count: NodeCount }
 pub data Start { at: Time, nodes: NodeSet }
 pub data Job { submission: Submission? = none, start: Start? = none, end: Time? = none }
 
+// What happened to one node in one second.
+pub data NodeNews { failed: Bool = false, repaired: Bool = false }
+
+pub data Booking { nodes: NodeSet, from: Time, to: Time?, job: Name? }
+pub data Reservation { booking: Booking? = none, released: Time? = none }
+
 // Only this module can edit these.
 pub type History {
   pub readonly node_count: NodeCount? = none,  // This is none until the machine is described.
   pub readonly jobs: store.Table<Text, Job> = store.Table(),
+  pub readonly node_news: store.Table<(Int, Int), NodeNews> = store.Table(),  // by node and second
+  pub readonly reservations: store.Table<Text, Reservation> = store.Table(),
 }
 
 pub History is store.Tables
@@ -21,9 +29,17 @@ pub fn History.new() -> History { History {} }
 
 pub type Outcome = recorded | repeated
 
-pub type Refusal = no_machine | no_such_node | too_many_nodes | out_of_order | contradiction
+pub type Refusal =
+  | no_machine
+  | no_such_node
+  | too_many_nodes
+  | out_of_order
+  | ends_before_it_begins
+  | contradiction
 
-pub fn History.has_events(self) -> Bool { @jobs.size() > 0 }
+pub fn History.has_events(self) -> Bool {
+  @jobs.size() > 0 or @node_news.size() > 0 or @reservations.size() > 0
+}
 
 // Returns false if it's too late, because events have been checked against another size.
 pub fn History.set_node_count(edit self, node_count: NodeCount) -> Bool {
@@ -52,6 +68,23 @@ pub fn History.record(edit self, event: Event) -> Outcome {
       @update_job(started.job, job => fill_in(edit job.start, start))
     }
     :job_ended(ended) => @update_job(ended.job, job => fill_in(edit job.end, ended.at))
+    :node_failed(failed) => {
+      if failed.node > machine_size { fail Refusal.no_such_node }
+      @update_node(failed.node, failed.at, news => set_flag(edit news.failed))
+    }
+    :node_repaired(repaired) => {
+      if repaired.node > machine_size { fail Refusal.no_such_node }
+      @update_node(repaired.node, repaired.at, news => set_flag(edit news.repaired))
+    }
+    :nodes_reserved(NodesReserved { reservation, nodes, from, to, job }) => {
+      if nodes.highest() > machine_size { fail Refusal.no_such_node }
+      if not is_no_later(from, to) { fail Refusal.ends_before_it_begins }
+      booking = Booking { nodes, from, to, job }
+      @update_reservation(reservation, row => fill_in(edit row.booking, booking))
+    }
+    :reservation_released(released) => {
+      @update_reservation(released.reservation, row => fill_in(edit row.released, released.at))
+    }
   }
 }
 
@@ -65,6 +98,33 @@ inline fn History.update_job(
   if not job.is_in_order() { fail Refusal.out_of_order }
   if outcome is :recorded { @jobs.put(name, job) }
   outcome
+}
+
+inline fn History.update_node(
+  edit self,
+  node: NodeId,
+  at: Time,
+  update: fn(edit NodeNews) -> Outcome,
+) -> Outcome {
+  var news = @node_news.get((node, at.second)) else NodeNews {}
+  outcome = update(edit news)
+  if outcome is :recorded { @node_news.put((node, at.second), news) }
+  outcome
+}
+
+inline fn History.update_reservation(
+  edit self,
+  name: Str,
+  update: fn(edit Reservation) -> Outcome fails Refusal,
+) -> Outcome {
+  var reservation = @reservations.get(name) else Reservation {}
+  outcome = update(edit reservation)
+  if outcome is :recorded { @reservations.put(name, reservation) }
+  outcome
+}
+
+fn set_flag(edit flag: Bool) -> Outcome {
+  if replace(edit flag, true) { :repeated } else { :recorded }
 }
 
 fn fill_in<T: Equal + Copy + Owned>(edit blank: T?, fact: T) -> Outcome {
@@ -86,9 +146,18 @@ fn is_no_later(earlier: Time?, later: Time?) -> Bool {
   if earlier is some(a) and later is some(b) { a.second <= b.second } else { true }
 }
 
-// Whether `later` has every fact that this has.
+// Each of these says whether `later` has every fact that the row has.
 pub fn Job.is_kept_in(self, later: Job) -> Bool {
   (@submission is none or @submission == later.submission)
     and (@start is none or @start == later.start)
     and (@end is none or @end == later.end)
+}
+
+pub fn NodeNews.is_kept_in(self, later: NodeNews) -> Bool {
+  (later.failed or not @failed) and (later.repaired or not @repaired)
+}
+
+pub fn Reservation.is_kept_in(self, later: Reservation) -> Bool {
+  (@booking is none or @booking == later.booking)
+    and (@released is none or @released == later.released)
 }

@@ -1,4 +1,6 @@
-import ./samples { at, ended, history_of, node_set, started, submitted }
+import ./samples {
+  at, ended, failed, history_of, node_set, released, repaired, reserved, started, submitted,
+}
 
 test "a job's events make the same row in any order, and repeats change nothing" {
   events = [submitted(10, "j", "p", 2), started(20, "j", "3-4"), ended(30, "j")]
@@ -45,6 +47,30 @@ test "an event has to fit the machine" {
   expect history.set_node_count(4)
   expect history.record(submitted(0, "j", "p", 5)) fails Refusal.too_many_nodes
   expect history.record(started(0, "j", "1,5")) fails Refusal.no_such_node
+  for event in [failed(0, 5), repaired(0, 5), reserved(0, 9, "r", "4-5")] {
+    expect history.record(event) fails Refusal.no_such_node
+  }
+
   expect not history.has_events()
   expect history.record(submitted(0, "j", "p", 4)) == :recorded
+}
+
+test "any event fixes the machine's size, and can be repeated" {
+  event =
+    each(ended(0, "j"), failed(0, 4), repaired(0, 4), reserved(0, 9, "r", "4"), released(0, "r"))
+  var history = history_of(4, [event])
+  expect not history.set_node_count(5)
+  expect history.record(event) == :repeated
+}
+
+test "a node can fail and be repaired in the same second" {
+  history = history_of(4, [repaired(7, 2), failed(7, 2)])
+  expect history.node_news.get((2, 7)) == NodeNews { failed: true, repaired: true }
+}
+
+test "a reservation is made once and released once" {
+  var history = history_of(4, [released(5, "r"), reserved(0, 9, "r", "1-2")])
+  event = each(released(6, "r"), reserved(0, none, "r", "1-2"), reserved(0, 9, "r", "1-2", "j"))
+  expect history.record(event) fails Refusal.contradiction
+  expect history.record(reserved(9, 8, "s", "1")) fails Refusal.ends_before_it_begins
 }

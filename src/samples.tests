@@ -1,7 +1,9 @@
 // Short ways for tests to write events. Times are in seconds since 1970.
-import ./events { Event, JobEnded, JobStarted, JobSubmitted, Name }
+import ./events {
+  Event, JobEnded, JobStarted, JobSubmitted, Name, NodeChanged, NodesReserved, ReservationReleased,
+}
 import ./history { History }
-import ./nodes { NodeCount, NodeSet }
+import ./nodes { NodeCount, NodeId, NodeSet }
 import ./periods { Second, Time }
 
 pub fn at(second: Second) -> Time { Time { second } }
@@ -17,6 +19,34 @@ pub fn started(second: Second, job: Name, nodes: Str) -> Event {
 }
 
 pub fn ended(second: Second, job: Name) -> Event { :job_ended(JobEnded { at: at(second), job }) }
+
+pub fn failed(second: Second, node: NodeId) -> Event {
+  :node_failed(NodeChanged { at: at(second), node })
+}
+
+pub fn repaired(second: Second, node: NodeId) -> Event {
+  :node_repaired(NodeChanged { at: at(second), node })
+}
+
+pub fn reserved(
+  from: Second,
+  to: Second?,
+  reservation: Name,
+  nodes: Str,
+  job: Name? = none,
+) -> Event {
+  :nodes_reserved(NodesReserved {
+    reservation,
+    nodes: node_set(nodes),
+    from: at(from),
+    to: to.map(second => at(second)),
+    job,
+  })
+}
+
+pub fn released(second: Second, reservation: Name) -> Event {
+  :reservation_released(ReservationReleased { at: at(second), reservation })
+}
 
 pub fn history_of(node_count: NodeCount, events: [Event]) -> History {
   var history = History()

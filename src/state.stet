@@ -12,7 +12,7 @@ pub const database = saved_state.Database<State>.new()
 pub State is saved_state.Stored {
   fn rules(before: State, after: State, edit tx: Tx) {
     // A new table won't compile until it's listed here.
-    State { history: History { node_count, jobs } } = after
+    State { history: History { node_count, jobs, node_news, reservations } } = after
     past = before.history
 
     is_same_size = node_count == past.node_count
@@ -26,6 +26,9 @@ pub State is saved_state.Stored {
     proved require kept_size
 
     adds_no_events = jobs.all_changes(past.jobs, (_, _, _) => false)
+      and node_news.all_changes(past.node_news, (_, _, _) => false)
+      and reservations.all_changes(past.reservations, (_, _, _) => false)
+
     tx.guard_rule(
       "only the scheduler or an operator adds events",
       adds_no_events or tx.role >= access.scheduler_role,
@@ -36,7 +39,21 @@ pub State is saved_state.Stored {
       new_job is some(job) and was.is_kept_in(job)
     })
 
-    kept_events = tx.keeps_rule("a recorded event is never changed or removed", keeps_jobs)
+    keeps_news = node_news.all_changes(past.node_news, (_, old_news, new_news) => {
+      was = old_news else return true
+      new_news is some(news) and was.is_kept_in(news)
+    })
+
+    keeps_reservations = reservations.all_changes(past.reservations, (_, old_row, new_row) => {
+      was = old_row else return true
+      new_row is some(reservation) and was.is_kept_in(reservation)
+    })
+
+    kept_events = tx.keeps_rule(
+      "a recorded event is never changed or removed",
+      keeps_jobs and keeps_news and keeps_reservations,
+    )
+
     proved require kept_events
   }
 }
