@@ -1,0 +1,122 @@
+// The machine floor at one instant: who lays claim to each node, and whose claim counts.
+import ./nodes { NodeCount, NodeId }
+
+// One claim on a node. The number tells claims of a kind apart, and the lower one has precedence.
+pub type Stake = failure | job(Size) | reservation(Size) | hold(Size)
+
+// What a node is counted as.
+pub type Use = down | running | reserved | held | free
+
+// The stake that counts. A node that's down can't be running, and one that's running isn't idle.
+pub fn winner(stakes: [Stake]) -> Stake? {
+  claim (result is none) == stakes.is_empty()
+  claim if result is some(stake) { stakes.has(stake) }
+  claim (result is some(:failure)) == stakes.has(:failure)
+  claim (result is some(:job(_)))
+    == (stakes.any(stake => stake is :job(_)) and not stakes.has(:failure))
+
+  stakes.min_by(stake => stake.rank())
+}
+
+pub fn Stake.rank(self) -> (Int, Int) {
+  match self {
+    :failure => (0, 0)
+    :job(number) => (1, number)
+    :reservation(number) => (2, number)
+    :hold(number) => (3, number)
+  }
+}
+
+pub table use_for(stake: Stake?) -> Use {
+  some(:failure)        => :down
+  some(:job(_))         => :running
+  some(:reservation(_)) => :reserved
+  some(:hold(_))        => :held
+  none                  => :free
+}
+
+// Any two claims conflict, except a job and a hold. That's how a node is drained or backfilled.
+pub fn is_conflict(stakes: [Stake]) -> Bool {
+  // Two jobs on one node, or a job on a node that's down or reserved, are always flagged.
+  claim every i in 0..stakes.size {
+    every j in 0..stakes.size {
+      if i != j and stakes[i] is :job(_) and stakes[j] is not :hold(_) { result }
+    }
+  }
+
+  claim if result { stakes.size >= 2 }
+
+  match stakes {
+    [] | [_] | [:job(_), :hold(_)] | [:hold(_), :job(_)] => false
+    else => true
+  }
+}
+
+// How many nodes are in each use. Those in `conflicted` are also in one of the others.
+pub data Census {
+  down: Int = 0,
+  running: Int = 0,
+  reserved: Int = 0,
+  held: Int = 0,
+  free: Int = 0,
+  conflicted: Int = 0,
+}
+
+fn Census.add(edit self, stakes: [Stake], nodes: Int) {
+  if is_conflict(stakes) { @conflicted += nodes }
+  match use_for(winner(stakes)) {
+    :down => @down += nodes
+    :running => @running += nodes
+    :reserved => @reserved += nodes
+    :held => @held += nodes
+    :free => @free += nodes
+  }
+}
+
+pub type Floor { pub readonly nodes: List<List<Stake>>, pub readonly census: Census }
+  // Each node is counted once, however many lay claim to it.
+  claim @census.down + @census.running + @census.reserved + @census.held + @census.free
+    == @nodes.size
+  claim @census.down == nodes_in(@nodes, :down)
+  claim @census.running == nodes_in(@nodes, :running)
+  claim @census.reserved == nodes_in(@nodes, :reserved)
+  claim @census.held == nodes_in(@nodes, :held)
+  claim @census.free == nodes_in(@nodes, :free)
+  claim @census.conflicted == @nodes.count(stakes => is_conflict(stakes))
+
+spec fn nodes_in(nodes: [List<Stake>], use: Use) -> Int {
+  nodes.count(stakes => use_for(winner(stakes)) == use)
+}
+
+pub fn Floor.new(node_count: NodeCount) -> Floor {
+  claim result.nodes.size == node_count and result.census.running == 0
+
+  Floor { nodes: List.filled(node_count, List<Stake>()), census: Census { free: node_count } }
+}
+
+pub fn Floor.stakes_on(self, node: NodeId) -> [Stake] { @nodes[node - 1] }
+
+// The stake that counted on a node before a change, and the one that counts after it.
+pub data Handover { from: Stake?, to: Stake? }
+
+pub type Turn = begins | ends
+
+pub fn Floor.change(edit self, node: NodeId, stake: Stake, turn: Turn) -> Handover {
+  claim @nodes.size == (old @nodes).size
+  claim @census.running - (old @census).running == jobs_in(result.to) - jobs_in(result.from)
+
+  edit stakes = @nodes[node - 1]
+  from = winner(stakes)
+  @census.add(stakes, -1)
+  match turn {
+    :begins => stakes.push(stake)
+    :ends => _ = stakes.remove(stakes.find(stake) else panic("a claim ended before it began"))
+  }
+
+  @census.add(stakes, 1)
+  Handover { from, to: winner(stakes) }
+}
+
+pub spec fn jobs_in(stake: Stake?) -> Int {
+  if stake is some(:job(_)) { 1 } else { 0 }
+}

@@ -1,0 +1,19 @@
+expect winner([:hold(0), :reservation(1), :job(2), :failure]) == :failure
+expect winner([:hold(0), :job(7), :reservation(1), :job(2)]) == :job(2)
+expect winner([:hold(0), :reservation(1)]) == :reservation(1)
+expect winner([:hold(3), :hold(1)]) == :hold(1)
+
+expect not is_conflict([:job(0), :hold(0)]) and not is_conflict([:hold(0), :job(0)])
+expect is_conflict([:job(0), :hold(0), :hold(1)])
+expect is_conflict([:hold(0), :hold(1)])
+expect is_conflict([:reservation(0), :failure])
+
+test "a node with two jobs is counted once, and passes to the second when the first ends" {
+  var floor = Floor(3)
+  expect floor.change(2, :job(0), :begins) == Handover { from: none, to: :job(0) }
+  expect floor.change(2, :job(1), :begins) == Handover { from: :job(0), to: :job(0) }
+  expect floor.census == Census { running: 1, free: 2, conflicted: 1 }
+  expect floor.change(2, :job(0), :ends) == Handover { from: :job(0), to: :job(1) }
+  expect floor.census == Census { running: 1, free: 2 }
+  expect floor.stakes_on(2) == [Stake.job(1)]
+}
