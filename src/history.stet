@@ -3,7 +3,7 @@
 import server/store
 import ./events { Event, Name, NodesReserved }
 import ./nodes { NodeCount, NodeId, NodeSet }
-import ./periods { Time }
+import ./periods { Time, last_second }
 
 pub data Submission { at: Time, project: Name, node_count: NodeCount }
 pub data Start { at: Time, nodes: NodeSet }
@@ -18,12 +18,41 @@ pub data Reservation { booking: Booking? = none, released: Time? = none }
 // Only this module can edit these.
 pub type History {
   pub readonly node_count: NodeCount? = none,  // This is none until the machine is described.
-  pub readonly jobs: store.Table<Text, Job> = store.Table(),
+  pub readonly jobs: store.Table<Text, Job, store.InMemory, JobIndexes> = store.Table(),
   pub readonly node_news: store.Table<(Int, Int), NodeNews> = store.Table(),  // by node and second
-  pub readonly reservations: store.Table<Text, Reservation> = store.Table(),
+  pub readonly reservations: store.Table<Text, Reservation, store.InMemory, ReservationIndexes> =
+    store.Table(),
 }
 
 pub History is store.Tables
+
+// These let a report skip all that was over before its range began.
+pub data JobIndexes { end: store.Index<Int> }
+pub data ReservationIndexes { end: store.Index<Int> }
+
+JobIndexes is store.Indexes<Text, Job> {
+  fn add_keys(edit self, _name: Text, job: Job) { @end.add(job.end?.second else last_second) }
+}
+
+ReservationIndexes is store.Indexes<Text, Reservation> {
+  fn add_keys(edit self, _name: Text, reservation: Reservation) {
+    @end.add(reservation.end()?.second else last_second)
+  }
+}
+
+// When the job stopped waiting, or none if it still is.
+pub fn Job.left_queue(self) -> Time? { @start?.at else @end }
+
+// When the reservation ran out or was released, whichever came first.
+pub fn Reservation.end(self) -> Time? {
+  planned = @booking?.to else return @released
+  if @released is some(early) and early.second < planned.second { early } else { planned }
+}
+
+// Two events in one second have no order, so a failure and a repair together change nothing.
+pub fn NodeNews.leaves_down(self, was_down: Bool) -> Bool {
+  if @failed == @repaired { was_down } else { @failed }
+}
 
 pub fn History.new() -> History { History {} }
 

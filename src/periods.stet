@@ -44,3 +44,7 @@ pub fn Period.overlap(self, start: Time, end: Time?) -> Period? {
   to = if end is some(known) { min(@to, known.second) } else { @to }
   if from < to { Period { from, to } } else { none }
 }
+
+pub fn Period.intersection(self, other: Period) -> Period? {
+  @overlap(Time { second: other.from }, Time { second: other.to })
+}

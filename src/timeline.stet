@@ -1,0 +1,118 @@
+// The part of the history that matters to one range of time, as claims on nodes and waits in the
+// queue, each cut to that range.
+import ./floor { Stake }
+import ./history { Booking, History, Job }
+import ./nodes { NodeCount, NodeId, NodeSet, Span }
+import ./periods { Period, Time, last_second }
+import ./queue { Waiter }
+
+pub data NamedJob { name: Text, job: Job }
+pub data Hold { reservation: Text, waiter: Waiter }
+pub data NodeClaim { stake: Stake, nodes: NodeSet, period: Period }
+pub data Wait { waiter: Waiter, period: Period }
+
+// A Stake's number is a position in `jobs`, `reservations` or `holds`. Those are in the order that
+// they began, and then by name, so the same claim wins a conflict whatever the range is.
+pub data Timeline {
+  node_count: NodeCount,
+  period: Period,
+  jobs: List<NamedJob> = [],
+  reservations: List<Text> = [],
+  holds: List<Hold> = [],
+  claims: List<NodeClaim> = [],
+  waits: List<Wait> = [],
+}
+
+// Returns none if the machine hasn't been described.
+pub fn timeline_of(history: History, period: Period) -> Timeline? {
+  claim (result is none) == (history.node_count is none)
+  claim if result is some(timeline) {
+    timeline.node_count == history.node_count and timeline.period == period
+  }
+
+  var timeline = Timeline { node_count: try history.node_count, period }
+  timeline.add_jobs(history)
+  timeline.add_reservations(history)
+  timeline.add_failures(history)
+  timeline
+}
+
+fn Timeline.add_jobs(edit self, history: History) {
+  for row in history.jobs.all_by(it => it.end).from(@period.from) {
+    job = row.value()
+    first_seen = job.submission?.at else job.start?.at else continue
+    if first_seen.second < @period.to { @jobs.push(NamedJob { name: row.key(), job }) }
+  }
+
+  @jobs.sort_by(named => (named.job.start?.at.second else last_second, named.name[..]))
+  for number, NamedJob { job, .. } in @jobs {
+    if job.submission is some(submission)
+        and @period.overlap(submission.at, job.left_queue()) is some(period) {
+      @waits.push(Wait {
+        waiter: Waiter { node_count: submission.node_count, job: number },
+        period,
+      })
+    }
+
+    if job.start is some(start) and @period.overlap(start.at, job.end) is some(period) {
+      @claims.push(NodeClaim { stake: :job(number), nodes: start.nodes, period })
+    }
+  }
+}
+
+data ActiveReservation { name: Text, booking: Booking, period: Period }
+
+// A hold only counts while its job is waiting, so this has to come after `add_jobs`.
+fn Timeline.add_reservations(edit self, history: History) {
+  var active = List<ActiveReservation>()
+  for row in history.reservations.all_by(it => it.end).from(@period.from) {
+    reservation = row.value()
+    booking = reservation.booking else continue
+    period = @period.overlap(booking.from, reservation.end()) else continue
+    active.push(ActiveReservation { name: row.key(), booking, period })
+  }
+
+  active.sort_by(each => (each.booking.from.second, each.name[..]))
+  waits_by_job = Map.of(@waits, wait => (copy @jobs[wait.waiter.job].name, wait))
+  for ActiveReservation { name, booking, period } in active {
+    if booking.job is some(job) {
+      wait = waits_by_job.get(job) else continue
+      held = period.intersection(wait.period) else continue
+      @claims.push(NodeClaim { stake: :hold(@holds.size), nodes: booking.nodes, period: held })
+      @holds.push(Hold { reservation: name, waiter: wait.waiter })
+    } else {
+      @claims.push(NodeClaim {
+        stake: :reservation(@reservations.size),
+        nodes: booking.nodes,
+        period,
+      })
+
+      @reservations.push(name)
+    }
+  }
+}
+
+fn Timeline.add_failures(edit self, history: History) {
+  var down_since = Map<NodeId, Time>()
+  for row in history.node_news.all() {
+    (node, second) = row.key()
+    at = Time { second }
+    since = down_since.get(node)
+    if row.value().leaves_down(since is not none) {
+      if since is none { down_since[node] = at }
+    } else if down_since.swap_remove(node) is some(failed) {
+      @add_failure(node, failed, at)
+    }
+  }
+
+  for node, failed in down_since { @add_failure(node, failed, none) }
+}
+
+fn Timeline.add_failure(edit self, node: NodeId, failed: Time, repaired: Time?) {
+  period = @period.overlap(failed, repaired) else return
+  @claims.push(NodeClaim {
+    stake: :failure,
+    nodes: NodeSet([Span { first: node, last: node }]),
+    period,
+  })
+}

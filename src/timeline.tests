@@ -1,0 +1,54 @@
+import ./events { Event }
+import ./samples { ended, failed, history_of, released, repaired, reserved, started, submitted }
+
+// The timeline of seconds 10 to 20, on a machine of four nodes.
+fn cut(events: [Event]) -> Timeline {
+  timeline_of(history_of(4, events), Period { from: 10, to: 20 }) else panic("there's a machine")
+}
+
+fn claims_of(events: [Event]) -> List<(Stake, Text, Int, Int)> {
+  cut(events).claims.map(each => (each.stake, "{each.nodes}", each.period.from, each.period.to))
+}
+
+test "a job waits until it starts or is canceled, and runs until it ends" {
+  events = [
+    submitted(0, "long", "p", 2),
+    started(12, "long", "1-2"),
+    submitted(11, "canceled", "p", 1),
+    ended(15, "canceled"),
+    started(0, "earlier", "3"),
+    ended(9, "earlier"),
+    submitted(20, "later", "p", 1),
+  ]
+
+  timeline = cut(events)
+  expect timeline.jobs.map(named => named.name) == ["long", "canceled"]
+  expect timeline.waits.map(wait => (wait.period.from, wait.period.to)) == [(10, 12), (11, 15)]
+  expect claims_of(events) == [(:job(0), "1-2", 12, 20)]
+}
+
+test "a reservation ends when it runs out or is released, whichever is first" {
+  expect claims_of([reserved(0, 15, "r", "1"), released(18, "r")])
+    == [(:reservation(0), "1", 10, 15)]
+  expect claims_of([reserved(0, 15, "r", "1"), released(12, "r")])
+    == [(:reservation(0), "1", 10, 12)]
+  expect claims_of([reserved(14, none, "r", "1"), released(12, "r")]).is_empty()
+}
+
+test "a hold only counts while its job is waiting" {
+  hold = reserved(0, none, "r", "1-3", "j")
+  expect claims_of([hold]).is_empty()
+  expect claims_of([hold, submitted(12, "j", "p", 3), ended(17, "j")])
+    == [(:hold(0), "1-3", 12, 17)]
+}
+
+test "a node is down from its first failure to its next repair" {
+  events = [repaired(1, 1), failed(5, 1), failed(12, 1), repaired(14, 1), failed(18, 2)]
+  expect claims_of(events) == [(:failure, "1", 10, 14), (:failure, "2", 18, 20)]
+}
+
+test "a failure and a repair in the same second leave a node as it was" {
+  blip = [failed(15, 1), repaired(15, 1)]
+  expect claims_of(blip).is_empty()
+  expect claims_of([failed(0, 1)] + blip) == [(:failure, "1", 10, 20)]
+}
