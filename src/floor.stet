@@ -117,6 +117,6 @@ pub fn Floor.change(edit self, node: NodeId, stake: Stake, turn: Turn) -> Handov
   Handover { from, to: winner(stakes) }
 }
 
-pub spec fn jobs_in(stake: Stake?) -> Int {
+spec fn jobs_in(stake: Stake?) -> Int {
   if stake is some(:job(_)) { 1 } else { 0 }
 }

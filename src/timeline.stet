@@ -1,9 +1,9 @@
 // The part of the history that matters to one range of time, as claims on nodes and waits in the
 // queue, each cut to that range.
-import ./floor { Stake }
+import ./floor { Stake, Turn }
 import ./history { Booking, History, Job }
 import ./nodes { NodeCount, NodeId, NodeSet, Span }
-import ./periods { Period, Time, last_second }
+import ./periods { Period, Second, Time, last_second }
 import ./queue { Waiter }
 
 pub data NamedJob { name: Text, job: Job }
@@ -35,6 +35,25 @@ pub fn timeline_of(history: History, period: Period) -> Timeline? {
   timeline.add_reservations(history)
   timeline.add_failures(history)
   timeline
+}
+
+// A position in `claims` or `waits`.
+pub type Subject = node_claim(Size) | wait(Size)
+
+pub data Edge { second: Second, turn: Turn, subject: Subject }
+
+// Each time that a claim or a wait begins or ends, in order. Nothing changes between two of them.
+pub fn Timeline.edges(self) -> List<Edge> {
+  var edges = List<Edge>()
+  for index, each in @claims { add_edges(edit edges, each.period, :node_claim(index)) }
+  for index, each in @waits { add_edges(edit edges, each.period, :wait(index)) }
+  edges.sort_by_int(edge => edge.second)
+  edges
+}
+
+fn add_edges(edit edges: List<Edge>, period: Period, subject: Subject) {
+  edges.push(Edge { second: period.from, turn: :begins, subject })
+  edges.push(Edge { second: period.to, turn: :ends, subject })
 }
 
 fn Timeline.add_jobs(edit self, history: History) {

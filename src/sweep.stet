@@ -1,0 +1,135 @@
+// Replays a timeline from edge to edge, and puts each node-second in one category.
+import json { Json }
+import ./floor { Census, Floor, Stake, Turn }
+import ./nodes { NodeId }
+import ./periods { Period, Second }
+import ./queue { Queue }
+import ./timeline { Edge, Hold, Timeline }
+
+pub type NodeSeconds = Int where it >= 0
+
+pub data Categories is Json {
+  running: NodeSeconds = 0,
+  down: NodeSeconds = 0,
+  reserved: NodeSeconds = 0,
+  no_demand: NodeSeconds = 0,
+  held_for_large_job: NodeSeconds = 0,
+  too_few_nodes_free: NodeSeconds = 0,
+  unexplained: NodeSeconds = 0,
+}
+
+pub spec fn Categories.total(self) -> Int {
+  @running
+    + @down
+    + @reserved
+    + @no_demand
+    + @held_for_large_job
+    + @too_few_nodes_free
+    + @unexplained
+}
+
+// Adds some seconds in which nothing changed.
+fn Categories.add(edit self, census: Census, queue: Queue, seconds: Size) {
+  claim @total()
+    == (old self).total()
+      + (census.down + census.running + census.reserved + census.held + census.free) * seconds
+  claim @running == old @running + census.running * seconds
+  claim @too_few_nodes_free - old @too_few_nodes_free
+    == if queue.is_starved(census.free) { census.free * seconds } else { 0 }
+
+  @running += census.running * seconds
+  @down += census.down * seconds
+  @reserved += census.reserved * seconds
+  @held_for_large_job += census.held * seconds
+  free = census.free * seconds
+  match queue.idle_cause(census.free) {
+    :no_demand => @no_demand += free
+    :too_few_nodes_free => @too_few_nodes_free += free
+    :unexplained => @unexplained += free
+  }
+}
+
+pub data Account {
+  categories: Categories,
+  conflicted: NodeSeconds,  // These are also in one of the categories.
+  used: List<Int>,          // the node-seconds that are charged to each of the timeline's jobs
+}
+
+pub fn account_for(timeline: Timeline) -> Account {
+  // Nothing is left out or counted twice.
+  claim result.categories.total()
+    == timeline.node_count * (timeline.period.to - timeline.period.from)
+
+  // Jobs are charged for exactly the time that nodes were running, even if they overlapped.
+  claim result.used.size == timeline.jobs.size and result.used.sum() == result.categories.running
+
+  var sweep = Sweep {
+    period: timeline.period,
+    now: timeline.period.from,
+    floor: Floor(timeline.node_count),
+    queue: Queue(),
+    used: List.filled(timeline.jobs.size, 0),
+  }
+
+  for edge in timeline.edges() {
+    if edge.second != sweep.now { sweep.advance_to(edge.second) }
+    sweep.cross(edge, timeline)
+  }
+
+  sweep.advance_to(timeline.period.to)
+  Account { categories: sweep.categories, conflicted: sweep.conflicted, used: sweep.used }
+}
+
+// A job that gets a node is charged for it to the end of the period, and refunded the rest when it
+// loses it. So passing time needn't visit the jobs that are running.
+type Sweep {
+  period: Period,
+  now: Second,
+  floor: Floor,
+  queue: Queue,
+  used: List<Int>,
+  categories: Categories = Categories {},
+  conflicted: NodeSeconds = 0,
+}
+  claim @categories.total() == @floor.nodes.size * (@now - @period.from)
+  claim @used.sum() == @categories.running + @floor.census.running * (@period.to - @now)
+
+fn Sweep.advance_to(edit self, second: Second) {
+  require @now <= second <= @period.to
+
+  seconds = second - @now
+  @categories.add(@floor.census, @queue, seconds)
+  @conflicted += @floor.census.conflicted * seconds
+  @now = second
+}
+
+fn Sweep.cross(edit self, edge: Edge, timeline: Timeline) {
+  match (edge.subject, edge.turn) {
+    (:wait(index), :begins) => @queue.join(timeline.waits[index].waiter)
+    (:wait(index), :ends) => @queue.leave(timeline.waits[index].waiter)
+    (:node_claim(index), turn) => {
+      node_claim = timeline.claims[index]
+      for span in node_claim.nodes.spans {
+        for node in span.first..=span.last {
+          @change_node(node, node_claim.stake, turn, timeline.holds)
+        }
+      }
+    }
+  }
+}
+
+fn Sweep.change_node(edit self, node: NodeId, stake: Stake, turn: Turn, holds: [Hold]) {
+  handover = @floor.change(node, stake, turn)
+  seconds_left = @period.to - @now
+  match handover.from {
+    some(:job(job)) => @used[job] -= seconds_left
+    some(:hold(hold)) => @queue.add_held(holds[hold].waiter, -1)
+    some(:failure | :reservation(_)) | none => {}
+  }
+
+  match handover.to {
+    some(:job(job)) => @used[job] += seconds_left
+    some(:hold(hold)) => @queue.add_held(holds[hold].waiter, 1)
+    some(:failure | :reservation(_)) | none => {}
+  }
+}
