@@ -6,6 +6,7 @@ import server/verbs { Verbs }
 import ./access { Scheduler }
 import ./events { Event }
 import ./history { Refusal }
+import ./machine_routes { no_machine }
 import ./state { database }
 
 pub fn add_routes(edit router: http.Router<Text>) {
@@ -42,7 +43,7 @@ fn post(scheduler: Scheduler, request: Request, batch: Batch) -> Response {
 
 fn error_for(refusal: Refusal) -> error.Error {
   match refusal {
-    :no_machine => error.conflict("the machine hasn't been described yet", code: "no_machine")
+    :no_machine => no_machine()
     :no_such_node => error.bad_request("the machine has no such node", code: "no_such_node")
     :too_many_nodes =>
       error.bad_request("the job is larger than the machine", code: "too_many_nodes")

@@ -40,6 +40,8 @@ ReservationIndexes is store.Indexes<Text, Reservation> {
   }
 }
 
+pub fn Job.project(self) -> Text? { @submission?.project }
+
 // When the job stopped waiting, or none if it still is.
 pub fn Job.left_queue(self) -> Time? { @start?.at else @end }
 

@@ -20,3 +20,8 @@ fn describe(caller: Operator, request: Request, machine: Machine) -> Response {
     http.json_of(200, machine)
   })
 }
+
+// What other routes fail with until this one has been called.
+pub fn no_machine() -> error.Error {
+  error.conflict("the machine hasn't been described yet", code: "no_machine")
+}

@@ -10,11 +10,13 @@ import server/saved_state
 import ./access
 import ./event_routes
 import ./machine_routes
+import ./report_routes
 import ./state { database }
 
 fn add_routes(edit router: http.Router<Text>) {
   machine_routes.add_routes(edit router)
   event_routes.add_routes(edit router)
+  report_routes.add_routes(edit router)
   router.health("/healthz", () => true)
 }
 

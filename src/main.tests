@@ -2,7 +2,8 @@
 import json
 import server/scenarios { Reply, TestClient, anonymous, as_user }
 import ./events { Event }
-import ./samples { ended, started, submitted }
+import ./periods { Second }
+import ./samples { at, ended, started, submitted }
 
 with scenarios
 
@@ -66,5 +67,37 @@ test "an event that can't be read gets 400" {
     ] {
       expect operator().post("/events", "\{\"events\":[{event}]}").status() == 400
     }
+  })
+}
+
+fn range(from: Second, to: Second) -> Text { "from={at(from)}&to={at(to)}" }
+
+test "the breakdown has each category and each project's share" {
+  with_server(() => {
+    expect operator().get("/breakdown?{range(0, 60)}").text_at("error") == "no_machine"
+    set_up_machine(10)
+    events = [
+      submitted(0, "a", "climate", 2),
+      started(10, "a", "1-2"),
+      submitted(20, "b", "fusion", 9),
+      started(50, "never submitted", "2-3"),
+    ]
+
+    expect post_events(operator(), events).status() == 200
+    expect operator().get("/breakdown?{range(0, 60)}").body
+      == `{"from":"1970-01-01T00:00:00Z","to":"1970-01-01T00:01:00Z","node_count":10,`
+        + `"total_node_seconds":600,"categories":{"running":110,"down":0,"reserved":0,"no_demand":80,`
+        + `"held_for_large_job":0,"too_few_nodes_free":310,"unexplained":100},`
+        + `"conflicted_node_seconds":10,"projects":[{"project":"climate","used_node_seconds":100},`
+        + `{"project":null,"used_node_seconds":10}]}`
+  })
+}
+
+test "a range can be empty, but not backward or missing" {
+  with_server(() => {
+    set_up_machine(10)
+    expect operator().get("/breakdown?{range(5, 5)}").int_at("total_node_seconds") == 0
+    expect operator().get("/breakdown?{range(5, 4)}").status() == 400
+    expect operator().get("/breakdown?from={at(5)}").status() == 400
   })
 }
