@@ -3,7 +3,7 @@ import json
 import server/scenarios { Reply, TestClient, anonymous, as_user }
 import ./events { Event }
 import ./periods { Second }
-import ./samples { at, ended, started, submitted }
+import ./samples { at, ended, failed, started, submitted }
 
 with scenarios
 
@@ -99,5 +99,22 @@ test "a range can be empty, but not backward or missing" {
     expect operator().get("/breakdown?{range(5, 5)}").int_at("total_node_seconds") == 0
     expect operator().get("/breakdown?{range(5, 4)}").status() == 400
     expect operator().get("/breakdown?from={at(5)}").status() == 400
+  })
+}
+
+test "conflicts are listed with their claims, a page at a time" {
+  with_server(() => {
+    set_up_machine(10)
+    events = [started(0, "b", "1-6"), started(10, "a", "4-8"), ended(20, "b"), failed(30, 8)]
+    expect post_events(operator(), events).status() == 200
+    expect operator().get("/conflicts?{range(0, 60)}&limit=1").body
+      == `{"count":2,"conflicts":[{"from":"1970-01-01T00:00:10Z","to":"1970-01-01T00:00:20Z",`
+        + `"nodes":"4-6","claims":[{"kind":"job","name":"b"},{"kind":"job","name":"a"}]}]}`
+
+    expect operator().get("/conflicts?{range(0, 60)}&offset=1").body
+      == `{"count":2,"conflicts":[{"from":"1970-01-01T00:00:30Z","to":"1970-01-01T00:01:00Z",`
+        + `"nodes":"8","claims":[{"kind":"failure"},{"kind":"job","name":"a"}]}]}`
+
+    expect operator().get("/conflicts?{range(0, 60)}&offset=3").int_at("conflicts.size") == 0
   })
 }

@@ -4,7 +4,9 @@ import server/http { Request }
 import server/verbs { Verbs }
 import ./access { Operator }
 import ./breakdown { Breakdown, breakdown_of }
+import ./conflicts { Conflicts, conflicts_in }
 import ./machine_routes { no_machine }
+import ./pages { Paging }
 import ./periods { Period, Time }
 import ./state { database }
 
@@ -12,7 +14,10 @@ import ./state { database }
 const replay_limits = http.Options { cpu: 60s, time_limit: 120s, memory: 2 << 30 }
 
 pub fn add_routes(edit router: http.Router<Text>) {
-  router.with(replay_limits, group => group.read("GET /breakdown", show_breakdown))
+  router.with(replay_limits, group => {
+    group.read("GET /breakdown", show_breakdown)
+    group.read("GET /conflicts", list_conflicts)
+  })
 }
 
 data Range is http.Query { from: Time, to: Time }
@@ -31,4 +36,12 @@ fn Range.period(self) -> Period {
 fn show_breakdown(_: Operator, request: Request, range: Range) -> Breakdown {
   period = range.period()
   database.read(request, state => breakdown_of(state.history, period) else fail no_machine())
+}
+
+fn list_conflicts(_: Operator, request: Request, range: Range, paging: Paging) -> Conflicts {
+  period = range.period()
+  database.read(
+    request,
+    state => conflicts_in(state.history, period, paging) else fail no_machine(),
+  )
 }

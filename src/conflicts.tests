@@ -1,0 +1,30 @@
+import ./model { claims_on, includes, is_flagged }
+import ./worlds { random_world }
+
+test "each node-second with conflicting claims is listed once, and no other is" (seed: u64) {
+  world = random_world(seed)
+  listed = conflicts_in(world.history, world.period, Paging {}) else panic("there's a machine")
+  expect listed.count == listed.conflicts.size
+  expect listed.conflicts.map(conflict => conflict.from.second).is_sorted()
+  expect listed.conflicts.all(conflict => {
+    world.period.from <= conflict.from.second < conflict.to.second <= world.period.to
+  })
+
+  for second in world.period.from..world.period.to {
+    for node in 1..=world.node_count {
+      found = listed.conflicts
+        .filter(
+          conflict => conflict.from.second <= second < conflict.to.second
+            and includes(conflict.nodes, node)
+        )
+        .map(conflict => conflict.claims.map(each => "{each.kind.name} {each.name else ""}"))
+
+      claims = claims_on(world.events, node, second)
+      if is_flagged(claims) {
+        expect found == [claims.map(each => "{each.kind.name} {each.name}")]
+      } else {
+        expect found.is_empty()
+      }
+    }
+  }
+}
