@@ -9,12 +9,14 @@ import server/http
 import server/saved_state
 import ./access
 import ./event_routes
+import ./key_routes
 import ./machine_routes
 import ./report_routes
 import ./state { database }
 
 fn add_routes(edit router: http.Router<Text>) {
   machine_routes.add_routes(edit router)
+  key_routes.add_routes(edit router)
   event_routes.add_routes(edit router)
   report_routes.add_routes(edit router)
   router.health("/healthz", () => true)
@@ -25,7 +27,11 @@ fn main() {
   host = settings.host("HOST") else "127.0.0.1"
   port = settings.port("PORT") else 8080
   operators = config.tokens_from_env("OPERATOR_TOKENS")
-  http_config = http.Config { max_body: 65_536, staff_role: access.operator_role }
+  http_config = http.Config {
+    max_body: 65_536,
+    staff_role: access.operator_role,
+    logged_params: ["id"],
+  }
 
   // Check the settings first, since opening the data may upgrade it, and that can't be undone.
   http_config.validate(host)

@@ -1,5 +1,6 @@
 // These tests run the real server on a simulated network, disk and clock.
 import json
+import tasks
 import server/scenarios { Reply, TestClient, anonymous, as_user }
 import ./events { Event }
 import ./periods { Second }
@@ -117,4 +118,65 @@ test "conflicts are listed with their claims, a page at a time" {
 
     expect operator().get("/conflicts?{range(0, 60)}&offset=3").int_at("conflicts.size") == 0
   })
+}
+
+fn issue_key(label: Str, role: Str, project: Text? = none) -> Reply {
+  var body = json.object().put("label", label).put("role", role)
+  if project is some(name) { body = body.put("project", name) }
+  operator().post("/keys", body.finish())
+}
+
+fn holder_of(key: Reply) -> TestClient { as_user(key.text_at("label")).with_login(key) }
+
+test "the scheduler's key posts events and does nothing else, until it's revoked" {
+  with_server(() => {
+    set_up_machine(10)
+    key = issue_key("slurm", "scheduler")
+    scheduler = holder_of(key)
+    expect post_events(scheduler, [failed(0, 1)]).status() == 200
+    expect scheduler.get("/breakdown?{range(0, 60)}").status() == 403
+    expect scheduler.get("/conflicts?{range(0, 60)}").status() == 403
+    expect scheduler.put("/machine", `{"node_count":10}`).status() == 403
+    expect scheduler.post("/keys", `{"label":"spare","role":"scheduler"}`).status() == 403
+
+    listed = operator().get("/keys")
+    expect listed.text_at("keys.0.label") == "slurm" and not listed.contains(key.text_at("token"))
+    expect operator().delete("/keys/{key.text_at("id")}").status() == 204
+    expect operator().delete("/keys/{key.text_at("id")}").status() == 404
+    expect post_events(scheduler, [failed(0, 2)]).status() == 401
+  })
+}
+
+test "a leader's key is for one project, and can't post events" {
+  with_server(() => {
+    set_up_machine(10)
+    expect issue_key("ann", "leader").status() == 400
+    expect issue_key("slurm", "scheduler", "climate").status() == 400
+    expect issue_key("ann", "operator").status() == 400
+    key = issue_key("ann", "leader", "climate")
+    expect key.text_at("project") == "climate"
+    expect post_events(holder_of(key), [failed(0, 1)]).status() == 403
+  })
+}
+
+test "no event is saved with a key once its revocation is" {
+  with_server(() => {
+    set_up_machine(10)
+    key = issue_key("slurm", "scheduler")
+    seen = simulate(only: [], () => tasks.map_index(2, task => {
+      if task == 0 {
+        _ = post_events(holder_of(key), [failed(0, 1)])
+      } else {
+        expect operator().delete("/keys/{key.text_at("id")}").status() == 204
+      }
+
+      nodes_down()
+    }))
+
+    expect nodes_down() == seen[1]
+  })
+}
+
+fn nodes_down() -> Int {
+  operator().get("/breakdown?{range(0, 1)}").int_at("categories.down")
 }

@@ -1,19 +1,45 @@
 // The stored data, and the rules that every change to it follows.
+import error
 import server/saved_state { Tx }
 import server/store
-import ./access
+import ./access { Grant }
+import ./events { Name }
 import ./history { History }
 
-pub type State { pub history: History = History() }
+pub data Key { label: Name, grant: Grant, hash: Text }
+
+pub data KeyIndexes { hash: store.Index<Text> }
+
+KeyIndexes is store.Indexes<Text, Key> {
+  fn add_keys(edit self, _id: Text, key: Key) { @hash.add_unique(key.hash) }
+}
+
+pub type State {
+  pub history: History = History(),
+  pub keys: store.Table<Text, Key, store.InMemory, KeyIndexes> = store.Table(),  // by id
+}
+
 pub State is store.Tables
 
 pub const database = saved_state.Database<State>.new()
 
 pub State is saved_state.Stored {
+  // A key may be revoked while a request that used it is waiting to be saved.
+  fn check_caller(self, user: saved_state.AppUser, _now: Moment) {
+    if user.key_hash is not none and not @keys.has(user.id) {
+      fail error.new(401, code: "key_revoked")
+    }
+  }
+
   fn rules(before: State, after: State, edit tx: Tx) {
     // A new table won't compile until it's listed here.
-    State { history: History { node_count, jobs, node_news, reservations } } = after
+    State { history: History { node_count, jobs, node_news, reservations }, keys } = after
     past = before.history
+
+    tx.guard_rule(
+      "only an operator issues or revokes keys",
+      keys.all_changes(before.keys, (_, _, _) => tx.role >= access.operator_role),
+    )
 
     is_same_size = node_count == past.node_count
     tx.guard_rule(

@@ -29,7 +29,8 @@ test "only the scheduler or an operator adds events" {
   (before, after) =
     (history_of(4, []), history_of(4, [each(ended(0, "j"), failed(0, 1), released(0, "r"))]))
   expect history_refusal(access.scheduler_role, before, after) is none
-  expect history_refusal(0, before, after) == "only the scheduler or an operator adds events"
+  expect history_refusal(access.leader_role, before, after)
+    == "only the scheduler or an operator adds events"
 }
 
 test "a recorded event is never changed or removed" {
@@ -46,4 +47,13 @@ test "a recorded event is never changed or removed" {
   after = each(history_of(4, [now]), history_of(4, []))
   expect history_refusal(access.operator_role, history_of(4, [was]), after)
     == "a recorded event is never changed or removed"
+}
+
+test "only an operator issues or revokes keys" {
+  var with_key = State {}
+  with_key.keys.put("id", Key { label: "slurm", grant: :scheduler, hash: "00" })
+  refusal = "only an operator issues or revokes keys"
+  expect broken_rule(access.operator_role, State {}, with_key) is none
+  expect broken_rule(access.scheduler_role, State {}, with_key) == refusal
+  expect broken_rule(access.scheduler_role, with_key, State {}) == refusal
 }
