@@ -48,3 +48,7 @@ pub fn Period.overlap(self, start: Time, end: Time?) -> Period? {
 pub fn Period.intersection(self, other: Period) -> Period? {
   @overlap(Time { second: other.from }, Time { second: other.to })
 }
+
+pub fn Period.seconds_between(self, start: Time, end: Time?) -> Int {
+  if @overlap(start, end) is some(part) { part.seconds() } else { 0 }
+}

@@ -1,0 +1,120 @@
+// The reports for a project's leader: what its jobs used, and how long they waited.
+import json { Json }
+import ./history { History, Submission }
+import ./pages { Paging }
+import ./periods { Period, Time }
+import ./sweep { account_for }
+import ./timeline { NamedJob, timeline_of }
+
+// The times are the job's own, but the seconds are only those in the range.
+pub data JobUsage {
+  job: Text,
+  project: Text,
+  node_count: Int,
+  submitted: Time,
+  started: Time?,
+  ended: Time?,
+  waiting_seconds: Int,
+  used_node_seconds: Int,
+  uncharged_node_seconds: Int,  // The job had these nodes, but another claim on them counted.
+}
+
+pub JobUsage is Json { writes_null = true }
+
+// `count` is the number on all pages.
+pub data Jobs is Json { count: Size, jobs: List<JobUsage> }
+
+pub data Usage {
+  project: Text,
+  from: Time,
+  to: Time,
+  used_node_seconds: Int,
+  uncharged_node_seconds: Int,
+  waiting_seconds: Int,
+  jobs_still_waiting: Int,
+
+  // These are about the whole waits of the jobs that started in the range.
+  jobs_started: Int,
+  median_wait_seconds: Int?,
+  longest_wait_seconds: Int?,
+}
+
+pub Usage is Json { writes_null = true }
+
+// Returns none if the machine hasn't been described.
+pub fn usage_of(history: History, project: Str, period: Period) -> Usage? {
+  jobs = try project_jobs(history, project, period)
+  waits = jobs.filter_map(job => job.wait_if_started_in(period)).sorted()
+  Usage {
+    project,
+    from: Time { second: period.from },
+    to: Time { second: period.to },
+    used_node_seconds: jobs.sum(job => job.used_node_seconds),
+    uncharged_node_seconds: jobs.sum(job => job.uncharged_node_seconds),
+    waiting_seconds: jobs.sum(job => job.waiting_seconds),
+    jobs_still_waiting: jobs.count(job => job.waits_past(period)),
+    jobs_started: waits.size,
+    median_wait_seconds: waits.get(waits.size / 2),
+    longest_wait_seconds: waits.last(),
+  }
+}
+
+fn JobUsage.wait_if_started_in(self, period: Period) -> Int? {
+  started = (try @started).second
+  if period.from <= started < period.to { started - @submitted.second } else { none }
+}
+
+fn JobUsage.waits_past(self, period: Period) -> Bool {
+  left_queue = @started else @ended else return true
+  left_queue.second >= period.to
+}
+
+// Returns none if the machine hasn't been described.
+pub fn jobs_of(history: History, project: Str, period: Period, paging: Paging) -> Jobs? {
+  claim if result is some(page) {
+    every job in page.jobs { job.project == project }
+  }
+
+  var jobs = try project_jobs(history, project, period)
+  jobs.sort_by(job => (job.submitted.second, job.job[..]))
+  Jobs { count: jobs.size, jobs: paging.page_of(jobs) }
+}
+
+// The whole machine is replayed, since other claims on a job's nodes decide what it's charged.
+fn project_jobs(history: History, project: Str, period: Period) -> List<JobUsage>? {
+  claim if result is some(jobs) {
+    every job in jobs { job.project == project }
+  }
+
+  timeline = try timeline_of(history, period)
+  used = account_for(timeline).used
+  var jobs = List<JobUsage>()
+  for number, named in timeline.jobs {
+    if named.job.submission is some(submission) and submission.project == project {
+      jobs.push(job_usage(named, submission, used[number], period))
+    }
+  }
+
+  jobs
+}
+
+fn job_usage(named: NamedJob, submission: Submission, used: Int, period: Period) -> JobUsage {
+  job = named.job
+  allocated = if job.start is some(start) {
+    start.nodes.size() * period.seconds_between(start.at, job.end)
+  } else {
+    0
+  }
+
+  JobUsage {
+    job: named.name,
+    project: submission.project,
+    node_count: submission.node_count,
+    submitted: submission.at,
+    started: job.start?.at,
+    ended: job.end,
+    waiting_seconds: period.seconds_between(submission.at, job.left_queue()),
+    used_node_seconds: used,
+    uncharged_node_seconds: allocated - used,
+  }
+}

@@ -1,0 +1,56 @@
+import ./events { Event }
+import ./model { claims_on, submissions, waiting_at }
+import ./samples { ended, history_of, started, submitted }
+import ./worlds { random_world }
+
+test "a project's usage and waits agree with counting each node in each second" (seed: u64) {
+  world = random_world(seed)
+  ours = submissions(world.events).filter(each => each.project == "climate").map(each => each.job)
+  var used = Map<Text, Int>(), uncharged = Map<Text, Int>(), waited = Map<Text, Int>()
+  for second in world.period.from..world.period.to {
+    for each in waiting_at(world.events, second) {
+      if ours.has(each.job) { waited.increment(each.job) }
+    }
+
+    for node in 1..=world.node_count {
+      for place, each in claims_on(world.events, node, second) {
+        if each.kind is not :job or not ours.has(each.name) { continue }
+        if place == 0 { used.increment(each.name) } else { uncharged.increment(each.name) }
+      }
+    }
+  }
+
+  usage = usage_of(world.history, "climate", world.period) else panic("there's a machine")
+  expect usage.used_node_seconds == used.values().sum()
+  expect usage.uncharged_node_seconds == uncharged.values().sum()
+  expect usage.waiting_seconds == waited.values().sum()
+  expect usage.jobs_still_waiting
+    == waiting_at(world.events, world.period.to - 1).count(each => ours.has(each.job))
+
+  page = jobs_of(world.history, "climate", world.period, Paging {}) else panic("there's a machine")
+  expect page.jobs.map(job => job.submitted.second).is_sorted()
+  expect page.jobs.sum(job => job.used_node_seconds + job.waiting_seconds)
+    == usage.used_node_seconds + usage.waiting_seconds
+  for job in page.jobs {
+    expect ours.has(job.job)
+    expect job.used_node_seconds == (used.get(job.job) else 0)
+    expect job.uncharged_node_seconds == (uncharged.get(job.job) else 0)
+    expect job.waiting_seconds == (waited.get(job.job) else 0)
+  }
+}
+
+test "the median and longest waits are of the jobs that started in the range" {
+  var events: List<Event> = [submitted(0, "canceled", "p", 1), ended(150, "canceled")]
+  for second in [99, 100, 110, 120, 199, 200] {
+    events.extend([submitted(0, "{second}", "p", 1), started(second, "{second}", "1")])
+  }
+
+  history = history_of(1, events)
+  usage = usage_of(history, "p", Period { from: 100, to: 200 }) else panic("there's a machine")
+  expect (usage.jobs_started, usage.median_wait_seconds, usage.longest_wait_seconds)
+    == (4, 120, 199)
+  expect usage.jobs_still_waiting == 1
+
+  quiet = usage_of(history, "p", Period { from: 0, to: 99 }) else panic("there's a machine")
+  expect quiet.jobs_started == 0 and quiet.median_wait_seconds is none
+}
