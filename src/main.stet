@@ -8,11 +8,20 @@ import server/config
 import server/http
 import server/saved_state
 import ./access
+import ./breakdown
+import ./conflicts
 import ./event_routes
 import ./key_routes
 import ./machine_routes
 import ./report_routes
 import ./state { database }
+import ./usage
+
+// Each report is only made by the handler that checks who may see it.
+claim never uses breakdown.breakdown_of except [report_routes.show_breakdown]
+claim never uses conflicts.conflicts_in except [report_routes.list_conflicts]
+claim never uses usage.usage_of except [report_routes.show_usage]
+claim never uses usage.jobs_of except [report_routes.list_jobs]
 
 fn add_routes(edit router: http.Router<Text>) {
   machine_routes.add_routes(edit router)

@@ -1,10 +1,12 @@
 // These tests run the real server on a simulated network, disk and clock.
 import json
 import tasks
+import server/access_test { Customer }
+import server/request_search
 import server/scenarios { Reply, TestClient, anonymous, as_user }
 import ./events { Event }
 import ./periods { Second }
-import ./samples { at, ended, failed, started, submitted }
+import ./samples { at, ended, failed, released, repaired, reserved, started, submitted }
 
 with scenarios
 
@@ -147,7 +149,7 @@ test "the scheduler's key posts events and does nothing else, until it's revoked
   })
 }
 
-test "a leader's key is for one project, and can't post events" {
+test "a leader's key is for one project, can't post events, and can be revoked" {
   with_server(() => {
     set_up_machine(10)
     expect issue_key("ann", "leader").status() == 400
@@ -156,6 +158,11 @@ test "a leader's key is for one project, and can't post events" {
     key = issue_key("ann", "leader", "climate")
     expect key.text_at("project") == "climate"
     expect post_events(holder_of(key), [failed(0, 1)]).status() == 403
+
+    own_usage = "/usage?project=climate&{range(0, 60)}"
+    expect holder_of(key).get(own_usage).status() == 200
+    expect operator().delete("/keys/{key.text_at("id")}").status() == 204
+    expect holder_of(key).get(own_usage).status() == 401
   })
 }
 
@@ -179,4 +186,92 @@ test "no event is saved with a key once its revocation is" {
 
 fn nodes_down() -> Int {
   operator().get("/breakdown?{range(0, 1)}").int_at("categories.down")
+}
+
+test "a leader sees their own project's usage and waits, and nothing else" {
+  with_server(() => {
+    set_up_machine(10)
+    events = [
+      submitted(0, "ice", "climate", 2),
+      started(10, "ice", "1-2"),
+      submitted(5, "plasma", "fusion", 1),
+      started(5, "plasma", "2"),
+      ended(20, "plasma"),
+      submitted(30, "cloud", "climate", 9),
+    ]
+
+    expect post_events(operator(), events).status() == 200
+    ann = holder_of(issue_key("ann", "leader", "climate"))
+    expect ann.get("/usage?project=climate&{range(0, 60)}").body
+      == `{"project":"climate","from":"1970-01-01T00:00:00Z","to":"1970-01-01T00:01:00Z",`
+        + `"used_node_seconds":90,"uncharged_node_seconds":10,"waiting_seconds":40,`
+        + `"jobs_still_waiting":1,"jobs_started":1,"median_wait_seconds":10,"longest_wait_seconds":10}`
+
+    expect ann.get("/jobs?project=climate&{range(0, 60)}&offset=1").body
+      == `{"count":2,"jobs":[{"job":"cloud","project":"climate","node_count":9,`
+        + `"submitted":"1970-01-01T00:00:30Z","started":null,"ended":null,"waiting_seconds":30,`
+        + `"used_node_seconds":0,"uncharged_node_seconds":0}]}`
+
+    scheduler = holder_of(issue_key("slurm", "scheduler"))
+    for path in ["/usage", "/jobs"] {
+      for project in ["fusion", "Climate", "unheard-of"] {
+        expect ann.get("{path}?project={project}&{range(0, 60)}").status() == 403
+      }
+
+      fusion = "{path}?project=fusion&{range(0, 60)}"
+      expect operator().get(fusion).contains(`"used_node_seconds":15`)
+      expect scheduler.get(fusion).status() == 403 and anonymous().get(fusion).status() == 401
+    }
+
+    for path in ["/breakdown?{range(0, 60)}", "/conflicts?{range(0, 60)}", "/keys"] {
+      expect ann.get(path).status() == 403
+    }
+  })
+}
+
+// A customer is a project, with its leader. The next two tests find each route by themselves.
+fn set_up_project(name: Str) -> Customer {
+  set_up_machine(10)
+  (project, job) = ("{name}-project", "{name}-job")
+  scheduler = holder_of(issue_key("{name}-scheduler", "scheduler"))
+  events = [
+    submitted(0, job, project, 2),
+    reserved(0, 30, "{name}-hold", "1-2", job),
+    started(10, job, "1-2"),
+    released(10, "{name}-hold"),
+    failed(20, 1),
+    repaired(30, 1),
+    ended(40, job),
+  ]
+
+  for event in events { expect post_events(scheduler, [event]).status() == 200 }
+  leader = holder_of(issue_key(name, "leader", project))
+  for path in ["/usage", "/jobs"] {
+    expect leader.get("{path}?project={project}&{range(0, 60)}").status() == 200
+  }
+
+  for path in ["/breakdown", "/conflicts"] {
+    expect operator().get("{path}?{range(0, 60)}").status() == 200
+  }
+
+  spare = issue_key("{name}-spare", "leader", project)
+  expect holder_of(spare).get("/jobs?project={project}&{range(0, 60)}").contains(job)
+  Customer {
+    people: [leader],
+    staff: [operator(), scheduler],
+    staff_only: ["/machine", "/keys/*", "/events", "/breakdown", "/conflicts"],
+    leavers: [
+      (holder_of(spare), operator().new_request("DELETE", "/keys/{spare.text_at("id")}", "")),
+    ],
+  }
+}
+
+test "each route keeps projects apart" {
+  set_time_limit(5m)
+  access_test.run(with_server, set_up_project)
+}
+
+test "no sequence of requests breaks a rule or causes a panic" (seed: request_search.Seed) {
+  // The set-up's events have fixed the machine's size, so that route has nothing left to save.
+  request_search.run(with_server, seed, set_up_project, except: ["PUT /machine"])
 }

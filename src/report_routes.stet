@@ -1,14 +1,16 @@
 // The routes that report on a range of time.
 import error
-import server/http { Request }
+import server/http { Request, SignedIn }
 import server/verbs { Verbs }
 import ./access { Operator }
 import ./breakdown { Breakdown, breakdown_of }
 import ./conflicts { Conflicts, conflicts_in }
+import ./events { Name }
 import ./machine_routes { no_machine }
 import ./pages { Paging }
 import ./periods { Period, Time }
 import ./state { database }
+import ./usage { Jobs, Usage, jobs_of, usage_of }
 
 // A report replays every job in its range, which may be years long.
 const replay_limits = http.Options { cpu: 60s, time_limit: 120s, memory: 2 << 30 }
@@ -17,6 +19,8 @@ pub fn add_routes(edit router: http.Router<Text>) {
   router.with(replay_limits, group => {
     group.read("GET /breakdown", show_breakdown)
     group.read("GET /conflicts", list_conflicts)
+    group.read("GET /usage", show_usage)
+    group.read("GET /jobs", list_jobs)
   })
 }
 
@@ -44,4 +48,32 @@ fn list_conflicts(_: Operator, request: Request, range: Range, paging: Paging) -
     request,
     state => conflicts_in(state.history, period, paging) else fail no_machine(),
   )
+}
+
+data OfProject is http.Query { project: Name }
+
+fn show_usage(caller: SignedIn<Text>, request: Request, wanted: OfProject, range: Range) -> Usage {
+  claim before usage_of(_, project, _) { access.permit_project(_, caller, project) returned _ }
+
+  period = range.period()
+  database.read(request, state => {
+    access.permit_project(state, caller, wanted.project)
+    usage_of(state.history, wanted.project, period) else fail no_machine()
+  })
+}
+
+fn list_jobs(
+  caller: SignedIn<Text>,
+  request: Request,
+  wanted: OfProject,
+  range: Range,
+  paging: Paging,
+) -> Jobs {
+  claim before jobs_of(_, project, _, _) { access.permit_project(_, caller, project) returned _ }
+
+  period = range.period()
+  database.read(request, state => {
+    access.permit_project(state, caller, wanted.project)
+    jobs_of(state.history, wanted.project, period, paging) else fail no_machine()
+  })
 }
