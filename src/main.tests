@@ -3,7 +3,7 @@ import json
 import tasks
 import server/access_test { Customer }
 import server/request_search
-import server/scenarios { Reply, TestClient, anonymous, as_user }
+import server/scenarios { Reply, TestClient, anonymous, as_user, power_loss, start }
 import ./events { Event }
 import ./periods { Second }
 import ./samples { at, ended, failed, released, repaired, reserved, started, submitted }
@@ -274,4 +274,59 @@ test "each route keeps projects apart" {
 test "no sequence of requests breaks a rule or causes a panic" (seed: request_search.Seed) {
   // The set-up's events have fixed the machine's size, so that route has nothing left to save.
   request_search.run(with_server, seed, set_up_project, except: ["PUT /machine"])
+}
+
+// Each batch runs one job on a node of its own, for seconds 10 to 20.
+fn post_job(node: Int) -> Reply {
+  job = "job-{node}"
+  post_events(operator(), [submitted(0, job, "p", 1), started(10, job, "{node}"), ended(20, job)])
+}
+
+fn running_seconds() -> Int {
+  operator().get("/breakdown?{range(0, 60)}").int_at("categories.running")
+}
+
+// This runs many times, each with a different crash, power loss, full disk or failed sync.
+test "whatever fails, an acknowledged batch is kept, and a retry doesn't count twice" {
+  with_server(() => {
+    set_up_machine(10)
+    replies = simulate(() => tasks.map_index(3, task => post_job(task + 1)))
+    for task, reply in replies {
+      retry = post_job(task + 1).int_at("recorded")
+      if reply.end is :status(200) { expect retry == 0 } else { expect retry == 0 or retry == 3 }
+    }
+
+    expect running_seconds() == 30
+    power_loss()
+    start([])
+    expect running_seconds() == 30
+  })
+}
+
+test "when two callers post different starts for one job, only one is recorded" {
+  with_server(() => {
+    set_up_machine(10)
+    statuses = simulate(only: [], () => tasks.map_index(2, task => {
+      post_events(operator(), [started(0, "j", "1-{task + 1}")]).status()
+    }))
+
+    expect statuses.sorted() == [200, 409]
+    expect running_seconds() == if statuses[0] == 200 { 60 } else { 120 }
+  })
+}
+
+test "a machine can't shrink under an event that's being posted" {
+  with_server(() => {
+    set_up_machine(10)
+    statuses = simulate(only: [], () => tasks.map_index(2, task => {
+      if task == 0 {
+        post_job(10).status()
+      } else {
+        operator().put("/machine", `{"node_count":4}`).status()
+      }
+    }))
+
+    expect statuses == [200, 409] or statuses == [400, 200]
+    expect running_seconds() == if statuses[0] == 200 { 10 } else { 0 }
+  })
 }
