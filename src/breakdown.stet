@@ -1,9 +1,9 @@
 // The operators' report: where all of the machine's node-seconds went.
 import json { Json }
-import ./history { History }
+import ./history { History, NamedJob }
 import ./periods { Period, Time }
 import ./sweep { Categories, account_for }
-import ./timeline { NamedJob, timeline_of }
+import ./timeline { timeline_of }
 
 pub data Breakdown is Json {
   from: Time,

@@ -3,7 +3,7 @@
 import server/store
 import ./events { Event, Name, NodesReserved }
 import ./nodes { NodeCount, NodeId, NodeSet }
-import ./periods { Time, last_second }
+import ./periods { Period, Time, last_second }
 
 pub data Submission { at: Time, project: Name, node_count: NodeCount }
 pub data Start { at: Time, nodes: NodeSet }
@@ -26,13 +26,45 @@ pub type History {
 
 pub History is store.Tables
 
-// These let a report skip all that was over before its range began.
-pub data JobIndexes { end: store.Index<Int> }
-pub data ReservationIndexes { end: store.Index<Int> }
+// Jobs are grouped by how long they were around, and then ordered by their ends. So a report can
+// skip those that ended before its range, and those that ended too long after it to have been in
+// it.
+pub data JobIndexes { lifetime_and_end: store.Index<(Int, Int)> }
+
+// The jobs in group n were around for less than 2^n seconds. The last group can hold any job.
+const last_group = 39
 
 JobIndexes is store.Indexes<Text, Job> {
-  fn add_keys(edit self, _name: Text, job: Job) { @end.add(job.end?.second else last_second) }
+  fn add_keys(edit self, _name: Text, job: Job) {
+    arrival = job.arrival() else return
+    end = job.end?.second else last_second
+    @lifetime_and_end.add(((end - arrival.second).bit_width(), end))
+  }
 }
+
+pub data NamedJob { name: Text, job: Job }
+
+// The jobs that arrived before the period's end, and hadn't ended before its start.
+pub fn History.jobs_during(self, period: Period) -> List<NamedJob> {
+  var found = List<NamedJob>()
+  for group in 0..=last_group {
+    latest_end = period.to + (1 << group)
+    for row in @jobs
+        .all_by(it => it.lifetime_and_end)
+        .from((group, period.from))
+        .before((group, latest_end)) {
+      job = row.value()
+      if job.arrival() is some(arrival) and arrival.second < period.to {
+        found.push(NamedJob { name: row.key(), job })
+      }
+    }
+  }
+
+  found
+}
+
+// This lets a report skip the reservations that were over before its range began.
+pub data ReservationIndexes { end: store.Index<Int> }
 
 ReservationIndexes is store.Indexes<Text, Reservation> {
   fn add_keys(edit self, _name: Text, reservation: Reservation) {
@@ -41,6 +73,9 @@ ReservationIndexes is store.Indexes<Text, Reservation> {
 }
 
 pub fn Job.project(self) -> Text? { @submission?.project }
+
+// When the job was first heard of, or none if only its end has been posted.
+fn Job.arrival(self) -> Time? { @submission?.at else @start?.at }
 
 // When the job stopped waiting, or none if it still is.
 pub fn Job.left_queue(self) -> Time? { @start?.at else @end }

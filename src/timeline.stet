@@ -1,12 +1,11 @@
 // The part of the history that matters to one range of time, as claims on nodes and waits in the
 // queue, each cut to that range.
 import ./floor { Stake, Turn }
-import ./history { Booking, History, Job }
+import ./history { Booking, History, NamedJob }
 import ./nodes { NodeCount, NodeId, NodeSet, Span }
 import ./periods { Period, Second, Time, last_second }
 import ./queue { Waiter }
 
-pub data NamedJob { name: Text, job: Job }
 pub data Hold { reservation: Text, waiter: Waiter }
 pub data NodeClaim { stake: Stake, nodes: NodeSet, period: Period }
 pub data Wait { waiter: Waiter, period: Period }
@@ -57,12 +56,7 @@ fn add_edges(edit edges: List<Edge>, period: Period, subject: Subject) {
 }
 
 fn Timeline.add_jobs(edit self, history: History) {
-  for row in history.jobs.all_by(it => it.end).from(@period.from) {
-    job = row.value()
-    first_seen = job.submission?.at else job.start?.at else continue
-    if first_seen.second < @period.to { @jobs.push(NamedJob { name: row.key(), job }) }
-  }
-
+  @jobs = history.jobs_during(@period)
   @jobs.sort_by(named => (named.job.start?.at.second else last_second, named.name[..]))
   for number, NamedJob { job, .. } in @jobs {
     if job.submission is some(submission)

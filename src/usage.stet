@@ -1,10 +1,10 @@
 // The reports for a project's leader: what its jobs used, and how long they waited.
 import json { Json }
-import ./history { History, Submission }
+import ./history { History, NamedJob, Submission }
 import ./pages { Paging }
 import ./periods { Period, Time }
 import ./sweep { account_for }
-import ./timeline { NamedJob, timeline_of }
+import ./timeline { timeline_of }
 
 // The times are the job's own, but the seconds are only those in the range.
 pub data JobUsage {

@@ -1,0 +1,129 @@
+// Runs the built server at real sizes, on real sockets and files. It starts in an empty folder,
+// with the program's path in PROGRAM and its address in URL.
+import exec
+import json
+import settings
+import time
+import web
+
+const token: Literal = "an-operator-token-for-this-script"
+
+// The largest machine. Its first 10,000 nodes are 100 racks, and each runs one job in each slot.
+const node_count = 1_000_000
+const racks = 100
+const rack_nodes = 100
+const slots = 2000
+const slot_seconds = 3000
+const wait_seconds = 60
+const run_seconds = 2700
+
+fn start() -> exec.Child {
+  program = settings.program("PROGRAM") else panic("PROGRAM isn't set")
+  options = exec.Start {
+    output: :pipe,
+    settings: [exec.EnvVar { name: "OPERATOR_TOKENS", value: "olga:{token}" }],
+    overrides: exec.any_environment(),
+  }
+
+  :started(server) = exec.start(program, options) else panic("the server didn't start")
+  if Exec.stream(server, :output)?.next() is none { panic("the server didn't start") }
+  server
+}
+
+fn call(api: web.Client, method: Literal, path: Url, body: Str = "") -> json.Doc {
+  request = web.Request { method, body: :bytes("application/json", body.bytes) }
+  json.parse(api.request(path, request).body)
+}
+
+fn at(second: Int) -> Text { time.format(Moment.from_seconds(second)) }
+
+fn event(kind: Str, job: Str, second: Int, more: Str = "") -> Text {
+  "\{\"type\":\"job_{kind}\",\"job\":\"{job}\",\"at\":\"{at(second)}\"{more}}"
+}
+
+fn post(api: web.Client, events: [Text]) {
+  receipt = call(api, "POST", "/events", "\{\"events\":[{events.join(",")}]}")
+  check("events recorded", receipt.at("recorded").int(), events.size)
+}
+
+fn check(what: Literal, found: Int, expected: Int) {
+  if found != expected { panic("{what}: found {found}, but expected {expected}") }
+}
+
+// The batches are the largest allowed, so some of them part a job's events.
+fn post_jobs(api: web.Client) {
+  var events = List<Text>()
+  for slot in 0..slots {
+    for rack in 0..racks {
+      (job, begins) = ("{slot}.{rack}", slot * slot_seconds)
+      nodes = "{rack * rack_nodes + 1}-{(rack + 1) * rack_nodes}"
+      events.push(
+        event("submitted", job, begins, ",\"project\":\"p{rack}\",\"node_count\":{rack_nodes}")
+      )
+      events.push(event("started", job, begins + wait_seconds, ",\"nodes\":\"{nodes}\""))
+      events.push(event("ended", job, begins + wait_seconds + run_seconds))
+    }
+  }
+
+  for batch in events.chunks(10_000) { post(api, batch) }
+}
+
+fn check_jobs(api: web.Client) {
+  (from, to) = (at(0), at(slots * slot_seconds))
+  breakdown = call(api, "GET", "/breakdown?from={from}&to={to}")
+  found = breakdown.at("categories")
+  running = slots * racks * rack_nodes * run_seconds
+  unexplained = slots * node_count * wait_seconds
+  check("running", found.at("running").int(), running)
+  check("unexplained", found.at("unexplained").int(), unexplained)
+  check(
+    "no demand",
+    found.at("no_demand").int(),
+    node_count * slots * slot_seconds - running - unexplained,
+  )
+
+  usage = call(api, "GET", "/usage?project=p7&from={from}&to={to}")
+  check("used", usage.at("used_node_seconds").int(), running / racks)
+  check("waiting", usage.at("waiting_seconds").int(), slots * wait_seconds)
+  check(
+    "jobs",
+    call(api, "GET", "/jobs?project=p7&from={from}&to={to}&limit=10000").at("count").int(),
+    slots,
+  )
+  check("conflicts", call(api, "GET", "/conflicts?from={from}&to={to}").at("count").int(), 0)
+}
+
+// One job has every node, and another has every second node, which nearly fills a request.
+fn check_scattered_conflict(api: web.Client) {
+  odd_nodes = List.filled_by(node_count / 2, index => "{2 * index + 1}").join(",")
+  post(api, [
+    event("started", "all", -20, ",\"nodes\":\"1-{node_count}\""),
+    event("started", "odd", -10, ",\"nodes\":\"{odd_nodes}\""),
+    event("ended", "all", 0),
+    event("ended", "odd", 0),
+  ])
+
+  (from, to) = (at(-20), at(0))
+  breakdown = call(api, "GET", "/breakdown?from={from}&to={to}")
+  check("running", breakdown.at("categories").at("running").int(), 20 * node_count)
+  check("conflicted", breakdown.at("conflicted_node_seconds").int(), 10 * node_count / 2)
+  conflicts = call(api, "GET", "/conflicts?from={from}&to={to}")
+  if conflicts.at("conflicts").item(0).at("nodes").text() != odd_nodes {
+    panic("the wrong nodes conflict")
+  }
+}
+
+fn main() {
+  url = settings.url("URL") else panic("URL isn't set")
+  var api = web.Client { site: web.site(url) }, server = start()
+  api.auth = web.bearer_from_secret(token, url)
+  _ = call(api, "PUT", "/machine", "\{\"node_count\":{node_count}}")
+  post_jobs(api)
+  check_scattered_conflict(api)
+
+  // The events are really on the disk.
+  _ = exec.stop(server, :kill, 0s)
+  server = start()
+  check_jobs(api)
+  if exec.stop(server, :term, 10s) is not :exited(0) { panic("the server didn't stop cleanly") }
+}
