@@ -46,6 +46,8 @@ pub data NamedJob { name: Text, job: Job }
 
 // The jobs that arrived before the period's end, and hadn't ended before its start.
 pub fn History.jobs_during(self, period: Period) -> List<NamedJob> {
+  claim every named in result { @jobs.row(named.name) == named.job }
+
   var found = List<NamedJob>()
   for group in 0..=last_group {
     latest_end = period.to + (1 << group)

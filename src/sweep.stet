@@ -93,6 +93,11 @@ type Sweep {
 }
   claim @categories.total() == @floor.nodes.size * (@now - @period.from)
   claim @used.sum() == @categories.running + @floor.census.running * (@period.to - @now)
+  // No step blames too few free nodes unless jobs were waiting and none would fit.
+  claim every method {
+    @categories.too_few_nodes_free == (old @categories).too_few_nodes_free
+      or (old @queue).is_starved((old @floor).census.free)
+  }
 
 fn Sweep.advance_to(edit self, second: Second) {
   require @now <= second <= @period.to

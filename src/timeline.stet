@@ -29,6 +29,10 @@ pub fn timeline_of(history: History, period: Period) -> Timeline? {
     timeline.node_count == history.node_count and timeline.period == period
   }
 
+  claim if result is some(timeline) {
+    every named in timeline.jobs { history.jobs.row(named.name) == named.job }
+  }
+
   var timeline = Timeline { node_count: try history.node_count, period }
   timeline.add_jobs(history)
   timeline.add_reservations(history)

@@ -72,7 +72,7 @@ fn JobUsage.waits_past(self, period: Period) -> Bool {
 // Returns none if the machine hasn't been described.
 pub fn jobs_of(history: History, project: Str, period: Period, paging: Paging) -> Jobs? {
   claim if result is some(page) {
-    every job in page.jobs { job.project == project }
+    every job in page.jobs { belongs_to(history, job.job, project) }
   }
 
   var jobs = try project_jobs(history, project, period)
@@ -80,10 +80,14 @@ pub fn jobs_of(history: History, project: Str, period: Period, paging: Paging) -
   Jobs { count: jobs.size, jobs: paging.page_of(jobs) }
 }
 
+spec fn belongs_to(history: History, job: Str, project: Str) -> Bool {
+  history.jobs.row(job)?.submission is some(submission) and submission.project == project
+}
+
 // The whole machine is replayed, since other claims on a job's nodes decide what it's charged.
 fn project_jobs(history: History, project: Str, period: Period) -> List<JobUsage>? {
   claim if result is some(jobs) {
-    every job in jobs { job.project == project }
+    every job in jobs { belongs_to(history, job.job, project) }
   }
 
   timeline = try timeline_of(history, period)
