@@ -229,13 +229,11 @@ test "a leader sees their own project's usage and waits, and nothing else" {
   })
 }
 
-// A customer is a project, with its leader. The next two tests find each route by themselves.
-fn set_up_project(name: Str) -> Customer {
-  set_up_machine(10)
-  (project, job) = ("{name}-project", "{name}-job")
-  scheduler = holder_of(issue_key("{name}-scheduler", "scheduler"))
-  events = [
-    submitted(0, job, project, 2),
+// One event of each kind.
+fn events_of(name: Str) -> List<Event> {
+  job = "{name}-job"
+  [
+    submitted(0, job, "{name}-project", 2),
     reserved(0, 30, "{name}-hold", "1-2", job),
     started(10, job, "1-2"),
     released(10, "{name}-hold"),
@@ -243,8 +241,44 @@ fn set_up_project(name: Str) -> Customer {
     repaired(30, 1),
     ended(40, job),
   ]
+}
 
-  for event in events { expect post_events(scheduler, [event]).status() == 200 }
+// Returns the holder of a key that has been revoked, after `use` has shown that it worked.
+fn revoked_after(key: Reply, use: fn(TestClient) -> Reply) -> TestClient {
+  expect use(holder_of(key)).status() == 200
+  expect operator().delete("/keys/{key.text_at("id")}").status() == 204
+  holder_of(key)
+}
+
+// The access test below can't make up a time or a set of nodes, so it notes that it couldn't send
+// some kinds of event. This sends every kind as every caller.
+test "no kind of event is saved for anyone but the scheduler or an operator" {
+  with_server(() => {
+    set_up_machine(10)
+    refused = [
+      (anonymous(), 401),
+      (as_user("eve").with_header("authorization", "Bearer {operator_token}x"), 401),
+      (revoked_after(issue_key("old", "scheduler"), holder => post_events(holder, [])), 401),
+      (holder_of(issue_key("ann", "leader", "avocet-project")), 403),
+      (holder_of(issue_key("bo", "leader", "bittern-project")), 403),
+    ]
+
+    author = if each(true, false) { operator() } else { holder_of(issue_key("slurm", "scheduler")) }
+    for event in events_of("avocet") {
+      for (client, status) in refused { expect post_events(client, [event]).status() == status }
+
+      // It would be a repeat if any of those had saved it.
+      expect post_events(author, [event]).body == `{"recorded":1,"repeated":0}`
+    }
+  })
+}
+
+// A customer is a project, with its leader. The next two tests find each route by themselves.
+fn set_up_project(name: Str) -> Customer {
+  set_up_machine(10)
+  project = "{name}-project"
+  scheduler = holder_of(issue_key("{name}-scheduler", "scheduler"))
+  for event in events_of(name) { expect post_events(scheduler, [event]).status() == 200 }
   leader = holder_of(issue_key(name, "leader", project))
   for path in ["/usage", "/jobs"] {
     expect leader.get("{path}?project={project}&{range(0, 60)}").status() == 200
@@ -254,14 +288,20 @@ fn set_up_project(name: Str) -> Customer {
     expect operator().get("{path}?{range(0, 60)}").status() == 200
   }
 
-  spare = issue_key("{name}-spare", "leader", project)
-  expect holder_of(spare).get("/jobs?project={project}&{range(0, 60)}").contains(job)
+  former_leader = revoked_after(issue_key("{name}-former", "leader", project), holder => {
+    holder.get("/jobs?project={project}&{range(0, 60)}")
+  })
+
+  former_scheduler =
+    revoked_after(issue_key("{name}-old", "scheduler"), holder => post_events(holder, []))
   Customer {
     people: [leader],
     staff: [operator(), scheduler],
     staff_only: ["/machine", "/keys/*", "/events", "/breakdown", "/conflicts"],
-    leavers: [
-      (holder_of(spare), operator().new_request("DELETE", "/keys/{spare.text_at("id")}", "")),
+    refused: [
+      (former_leader, "/* except /healthz"),
+      (former_scheduler, "/* except /healthz"),
+      (scheduler, "/* except /healthz /events"),
     ],
   }
 }
