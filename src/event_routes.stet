@@ -5,6 +5,7 @@ import server/http { Request, Response }
 import server/verbs { Verbs }
 import ./access { Scheduler }
 import ./events { Event }
+import ./facts { fact_in, facts_of }
 import ./history { Refusal }
 import ./machine_routes { no_machine }
 import ./state { database }
@@ -20,21 +21,17 @@ pub fn add_routes(edit router: http.Router<Text>) {
 type Events = List<Event> where it.size <= 10_000
 
 data Batch is Json { events: Events }
-data Receipt is Json { recorded: Int = 0, repeated: Int = 0 }
 
 // Saves all of a batch, or none of it.
 fn post(scheduler: Scheduler, request: Request, batch: Batch) -> Response {
   database.write(request, scheduler.caller, (state, _) => {
-    var receipt = Receipt {}
-    for index, event in batch.events {
-      outcome = state.history.record(event) catch refusal {
-        fail error.with_field(error_for(refusal), "events[{index}]")
-      }
+    // The change that's saved before a 200 has every event of the batch.
+    claim if succeeds {
+      every event in batch.events { facts_of(state.history).has(fact_in(event)) }
+    }
 
-      match outcome {
-        :recorded => receipt.recorded += 1
-        :repeated => receipt.repeated += 1
-      }
+    receipt = state.history.record_all(batch.events) catch refused {
+      fail error.with_field(error_for(refused.refusal), "events[{refused.index}]")
     }
 
     http.json_of(200, receipt)

@@ -1,7 +1,9 @@
 // Everything that the scheduler has told us. Each event fills in one blank in a row, so the rows
 // don't depend on the order in which events arrive, and a repeated event changes nothing.
+import json { Json }
 import server/store
 import ./events { Event, Name, NodesReserved }
+import ./facts { fact_in, facts_of }
 import ./nodes { NodeCount, NodeId, NodeSet }
 import ./periods { Period, Time, last_second }
 
@@ -116,8 +118,43 @@ pub fn History.set_node_count(edit self, node_count: NodeCount) -> Bool {
   true
 }
 
+pub data Receipt is Json { recorded: Int = 0, repeated: Int = 0 }
+pub data RefusedEvent { index: Size, refusal: Refusal }
+
+// If this fails with a RefusedEvent, the caller has to discard the events before that one.
+pub fn History.record_all(edit self, events: [Event]) -> Receipt {
+  // Every event is counted, and is in the rows. Nothing else is added to them, or taken away.
+  claim if succeeds { result.recorded + result.repeated == events.size }
+  claim if succeeds { facts_of(self).add_up(facts_of(old self), events) }
+  claim facts_of(self).keep(facts_of(old self)) and @node_count == old @node_count
+
+  var receipt = Receipt {}
+  for index, event in events {
+    invariant receipt.recorded + receipt.repeated == index
+    invariant facts_of(self).add_up(facts_of(old self), events[..index])
+    invariant facts_of(self).keep(facts_of(old self))
+
+    outcome = @record(event) catch refusal { fail RefusedEvent { index, refusal } }
+    match outcome {
+      :recorded => receipt.recorded += 1
+      :repeated => receipt.repeated += 1
+    }
+  }
+
+  receipt
+}
+
 // Fails with a Refusal, and then changes nothing.
 pub fn History.record(edit self, event: Event) -> Outcome {
+  claim succeeds == facts_of(old self).allow(event)
+  claim if succeeds { facts_of(self).add_up(facts_of(old self), [event]) }
+  claim if succeeds {
+    (result is :repeated) == facts_of(old self).has(fact_in(event))
+  }
+
+  claim facts_of(self).keep(facts_of(old self))
+  claim if fails { identical(facts_of(self), facts_of(old self)) }
+
   machine_size = @node_count else fail Refusal.no_machine
   match event {
     :job_submitted(submitted) => {

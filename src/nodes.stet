@@ -12,15 +12,37 @@ pub data Span { first: NodeId, last: NodeId } where first <= last
 // One or more nodes, written as schedulers do: "1-64,70". The spans are in order and don't touch,
 // so a node is never listed twice, and equal sets are equal however they were spelled.
 pub type NodeSet { pub readonly spans: List<Span> } where not spans.is_empty()
+  claim are_apart(@spans)
+
+pub spec fn are_apart(spans: [Span]) -> Bool {
+  every j in 0..spans.size {
+    every i in 0..j { spans[i].last < spans[j].first }
+  }
+}
+
+pub spec fn includes(spans: [Span], node: Int) -> Bool {
+  any span in spans { span.first <= node <= span.last }
+}
+
+pub spec fn NodeSet.has(self, node: Int) -> Bool { includes(@spans, node) }
 
 pub NodeSet is Equal
 
 pub fn NodeSet.new(take spans: List<Span>) -> NodeSet {
   require not spans.is_empty()
+  claim every node: Int { result.has(node) == includes(old spans, node) }
 
   spans.sort_by(span => span.first)
   var merged = List<Span>(), run = spans[0]
-  for span in spans {
+  for done, span in spans {
+    invariant done == spans.size or run.first <= spans[done].first
+    invariant every earlier in merged { earlier.last < run.first }
+    invariant are_apart(merged)
+    invariant every node: Int {
+      (includes(merged, node) or run.first <= node <= run.last)
+        == includes(spans[..max(done, 1)], node)
+    }
+
     if span.first <= run.last + 1 {
       run = Span { first: run.first, last: max(run.last, span.last) }
     } else {
@@ -35,7 +57,12 @@ pub fn NodeSet.new(take spans: List<Span>) -> NodeSet {
 
 pub fn NodeSet.size(self) -> Int { @spans.sum(span => span.last - span.first + 1) }
 
-pub fn NodeSet.highest(self) -> NodeId { @spans[@spans.size - 1].last }
+pub fn NodeSet.highest(self) -> NodeId {
+  claim every span in @spans { span.last <= result }
+  claim any span in @spans { span.last == result }
+
+  @spans[@spans.size - 1].last
+}
 
 pub NodeSet is Shown {
   fn text(self) -> Text { @spans.map(span => span_text(span)).join(",") }
