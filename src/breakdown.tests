@@ -1,5 +1,5 @@
 import ./model { claims_on, is_flagged, submissions, waiting_at }
-import ./worlds { World, random_world }
+import ./worlds { Scale, World, random_world }
 
 data Tally {
   categories: Categories = Categories {},
@@ -7,45 +7,46 @@ data Tally {
   projects: Map<Text?, Int> = Map(),
 }
 
-fn Tally.add_second(edit self, world: World, second: Int) {
+fn Tally.add(edit self, world: World, stretch: Period) {
+  (second, seconds) = (stretch.from, stretch.to - stretch.from)
   var free = 0, held_for = List<Text?>()
   for node in 1..=world.node_count {
     claims = claims_on(world.events, node, second)
-    if is_flagged(claims) { @conflicted += 1 }
+    if is_flagged(claims) { @conflicted += seconds }
     counted = claims.first() else {
       free += 1
       continue
     }
 
     match counted.kind {
-      :failure => @categories.down += 1
-      :reservation => @categories.reserved += 1
+      :failure => @categories.down += seconds
+      :reservation => @categories.reserved += seconds
       :hold => {
-        @categories.held_for_large_job += 1
+        @categories.held_for_large_job += seconds
         held_for.push(counted.held_for)
       }
       :job => {
-        @categories.running += 1
+        @categories.running += seconds
         submission = submissions(world.events).filter(each => each.job == counted.name)
-        @projects.get_or_insert(submission.first()?.project, 0) += 1
+        @projects.get_or_insert(submission.first()?.project, 0) += seconds
       }
     }
   }
 
   waiting = waiting_at(world.events, second)
   if waiting.is_empty() {
-    @categories.no_demand += free
+    @categories.no_demand += free * seconds
   } else if waiting.all(each => each.node_count > free + held_for.count(job => job == each.job)) {
-    @categories.too_few_nodes_free += free
+    @categories.too_few_nodes_free += free * seconds
   } else {
-    @categories.unexplained += free
+    @categories.unexplained += free * seconds
   }
 }
 
 test "the breakdown agrees with counting each node in each second" (seed: u64) {
-  world = random_world(seed)
+  world = random_world(seed, each(Scale.all))
   var tally = Tally {}
-  for second in world.period.from..world.period.to { tally.add_second(world, second) }
+  for stretch in world.stretches() { tally.add(world, stretch) }
 
   report = breakdown_of(world.history, world.period) else panic("there's a machine")
   expect report.categories == tally.categories

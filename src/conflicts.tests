@@ -1,16 +1,19 @@
 import ./model { claims_on, includes, is_flagged }
-import ./worlds { random_world }
+import ./worlds { Scale, random_world }
 
 test "each node-second with conflicting claims is listed once, and no other is" (seed: u64) {
-  world = random_world(seed)
+  world = random_world(seed, each(Scale.all))
   listed = conflicts_in(world.history, world.period, Paging {}) else panic("there's a machine")
   expect listed.count == listed.conflicts.size
   expect listed.conflicts.map(conflict => conflict.from.second).is_sorted()
   expect listed.conflicts.all(conflict => {
     world.period.from <= conflict.from.second < conflict.to.second <= world.period.to
+      and world.times.has(conflict.from.second)
+      and world.times.has(conflict.to.second)
   })
 
-  for second in world.period.from..world.period.to {
+  for stretch in world.stretches() {
+    second = stretch.from
     for node in 1..=world.node_count {
       found = listed.conflicts
         .filter(

@@ -72,16 +72,17 @@ fn is_released(events: [Event], name: Str, second: Int) -> Bool {
   )
 }
 
-// Looks back for the latest second with just a failure or just a repair. No event is before 0.
+// Looks back for the latest second with just a failure or just a repair.
 fn is_down(events: [Event], node: Int, second: Int) -> Bool {
-  for earlier in reverse 0..=second {
-    fell = events.any(
-      event => event is :node_failed(news) and news.node == node and news.at.second == earlier
-    )
-    rose = events.any(
-      event => event is :node_repaired(news) and news.node == node and news.at.second == earlier
-    )
-    if fell != rose { return fell }
+  var failures = List<Int>(), repairs = List<Int>()
+  for event in events {
+    if event is :node_failed(news) and news.node == node { failures.push(news.at.second) }
+    if event is :node_repaired(news) and news.node == node { repairs.push(news.at.second) }
+  }
+
+  for earlier in reverse (failures + repairs).sorted() {
+    fell = failures.has(earlier)
+    if earlier <= second and fell != repairs.has(earlier) { return fell }
   }
 
   false

@@ -1,21 +1,23 @@
 import ./events { Event }
 import ./model { claims_on, submissions, waiting_at }
 import ./samples { ended, history_of, started, submitted }
-import ./worlds { random_world }
+import ./worlds { Scale, random_world }
 
 test "a project's usage and waits agree with counting each node in each second" (seed: u64) {
-  world = random_world(seed)
+  world = random_world(seed, each(Scale.all))
   ours = submissions(world.events).filter(each => each.project == "climate").map(each => each.job)
   var used = Map<Text, Int>(), uncharged = Map<Text, Int>(), waited = Map<Text, Int>()
-  for second in world.period.from..world.period.to {
+  for stretch in world.stretches() {
+    (second, seconds) = (stretch.from, stretch.to - stretch.from)
     for each in waiting_at(world.events, second) {
-      if ours.has(each.job) { waited.increment(each.job) }
+      if ours.has(each.job) { waited.get_or_insert(each.job, 0) += seconds }
     }
 
     for node in 1..=world.node_count {
       for place, each in claims_on(world.events, node, second) {
         if each.kind is not :job or not ours.has(each.name) { continue }
-        if place == 0 { used.increment(each.name) } else { uncharged.increment(each.name) }
+        edit tally = if place == 0 { used } else { uncharged }
+        tally.get_or_insert(each.name, 0) += seconds
       }
     }
   }

@@ -1,62 +1,117 @@
-// Small random machines, whose events often tie, overlap or have gone missing.
+// Random machines, whose events often tie, overlap or have gone missing.
 import random { Rng }
 import ./events { Event }
 import ./history { History }
 import ./nodes { NodeCount }
-import ./periods { Period }
+import ./periods { Period, Second, first_second, last_second }
 import ./samples { ended, failed, history_of, released, repaired, reserved, started, submitted }
 
-// The history was given the events in another order, and some of them twice.
-pub data World { node_count: NodeCount, period: Period, events: List<Event>, history: History }
+// A small world lasts a few seconds. A large one has more of everything, and the gaps between its
+// events are anything from a second to thousands of years.
+pub table Scale | nodes: Int | jobs: Int | reservations: Int | node_events: Int {
+  small         | 8          | 6         | 3                 | 8
+  large         | 70         | 60        | 24                | 80
+}
 
-const last_event = 12
-const job_names: List<Text> = ["e", "b", "f", "a", "d", "c"]
+pub data World {
+  node_count: NodeCount,
+  period: Period,
+  times: List<Second>,  // These are in order. Each event, and each end of the period, is at one.
+  events: List<Event>,
+  history: History,  // It was given the events in another order, and some of them twice.
+}
 
-pub fn random_world(seed: u64) -> World {
-  var rng = random.new(seed), events = List<Event>()
-  node_count = rng.between(1, 8)
-  for job in job_names.first_items(rng.between(0, 6)) {
-    add_job(edit events, edit rng, job, node_count)
+// The period, cut wherever an event could be. In a small world, each stretch is one second.
+pub fn World.stretches(self) -> List<Period> {
+  cuts = @times.filter(second => @period.from <= second <= @period.to)
+  List.filled_by(cuts.size - 1, index => Period { from: cuts[index], to: cuts[index + 1] })
+}
+
+pub fn random_world(seed: u64, scale: Scale) -> World {
+  var rng = random.new(seed)
+  node_count = rng.between(1, scale.nodes)
+  times = some_times(edit rng, scale)
+  var draft = Draft { rng, node_count, times: times[1..times.size - 2] }
+  jobs = draft.some_names(draft.rng.between(0, scale.jobs))
+  for job in jobs { draft.add_job(job) }
+  for name in draft.some_names(draft.rng.between(3, scale.reservations)) {
+    draft.add_reservation(name, jobs)
   }
 
-  for name in ["s", "r", "t"] { add_reservation(edit events, edit rng, name, node_count) }
-  for _ in 0..rng.below(6) {
-    (second, node) = (rng.below(last_event), rng.between(1, min(2, node_count)))
-    events.push(if rng.chance(0.5) { failed(second, node) } else { repaired(second, node) })
-  }
+  draft.add_node_events(draft.rng.below(scale.node_events))
+  first = draft.rng.below(times.size / 2)
+  period = Period { from: times[first], to: times[draft.rng.between(first, times.size - 1)] }
+  history = history_of(node_count, jumbled(edit draft.rng, draft.events))
+  World { node_count, period, times, events: draft.events, history }
+}
 
+// The same events in another order, and some of them twice.
+pub fn jumbled(edit rng: Rng, events: [Event]) -> List<Event> {
   var posted = events + rng.sample(events, events.size / 3)
   rng.shuffle(edit posted)
-  from = rng.between(-1, last_event / 2)
-  period = Period { from, to: rng.between(from, last_event + 2) }
-  World { node_count, period, history: history_of(node_count, posted), events }
+  posted
 }
 
-fn add_job(edit events: List<Event>, edit rng: Rng, job: Str, node_count: NodeCount) {
-  times = List.filled_by(3, _ => rng.below(last_event)).sorted()
-  project = if rng.chance(0.5) { "climate" } else { "fusion" }
-  if rng.chance(0.9) {
-    events.push(submitted(times[0], job, project, rng.between(1, node_count)))
+fn some_times(edit rng: Rng, scale: Scale) -> List<Second> {
+  if scale is :small { return List.filled_by(15, index => Second(index - 1)) }
+  middle = rng.between(-2_000_000_000, 2_000_000_000)
+  var times: List<Second> = [first_second, middle, middle + 1, last_second]
+  for _ in 0..30 {
+    reach = 1 << rng.below(39)
+    times.push_unique((middle + rng.between(-reach, reach)).clamp(first_second, last_second))
   }
 
-  if rng.chance(0.7) {
-    events.push(started(times[1], job, some_nodes(edit rng, node_count)))
-  }
-
-  if rng.chance(0.7) { events.push(ended(times[2], job)) }
+  times.sorted()
 }
 
-fn add_reservation(edit events: List<Event>, edit rng: Rng, name: Str, node_count: NodeCount) {
-  from = rng.below(last_event / 2)
-  to = if rng.chance(0.5) { some(rng.between(from, last_event)) } else { none }
-  job = if rng.chance(0.7) { some(job_names[rng.below(3)]) } else { none }
-  if rng.chance(0.7) {
-    events.push(reserved(from, to, name, some_nodes(edit rng, node_count), job))
+type Draft { rng: Rng, node_count: NodeCount, times: List<Second>, events: List<Event> = [] }
+
+fn Draft.add_job(edit self, job: Str) {
+  times = List.filled_by(3, _ => @some_time()).sorted()
+  project = if @rng.chance(0.5) { "climate" } else { "fusion" }
+  if @rng.chance(0.9) {
+    @events.push(submitted(times[0], job, project, @rng.between(1, @node_count)))
   }
 
-  if rng.chance(0.3) { events.push(released(rng.below(last_event), name)) }
+  if @rng.chance(0.7) { @events.push(started(times[1], job, @some_nodes())) }
+  if @rng.chance(0.7) { @events.push(ended(times[2], job)) }
 }
 
-fn some_nodes(edit rng: Rng, node_count: NodeCount) -> Text {
-  List.filled_by(rng.between(1, 4), _ => "{rng.between(1, node_count)}").join(",")
+fn Draft.add_reservation(edit self, name: Str, jobs: [Text]) {
+  times = List.filled_by(2, _ => @some_time()).sorted()
+  to = if @rng.chance(0.5) { some(times[1]) } else { none }
+  job = if @rng.chance(0.7) { some("{@rng.below(jobs.size + 1)}") } else { none }
+  if @rng.chance(0.7) {
+    @events.push(reserved(times[0], to, name, @some_nodes(), job))
+  }
+
+  if @rng.chance(0.3) { @events.push(released(@some_time(), name)) }
+}
+
+// These come in runs on one node, so that it fails and is repaired many times.
+fn Draft.add_node_events(edit self, count: Int) {
+  var node = @rng.between(1, @node_count)
+  for _ in 0..count {
+    if @rng.chance(0.25) { node = @rng.between(1, @node_count) }
+    second = @some_time()
+    @events.push(if @rng.chance(0.5) { failed(second, node) } else { repaired(second, node) })
+  }
+}
+
+fn Draft.some_time(edit self) -> Second { @times[@rng.below(@times.size)] }
+
+// The numbers from 0, shuffled. So jobs and reservations share their names.
+fn Draft.some_names(edit self, count: Int) -> List<Text> {
+  var names = List.filled_by(count, number => "{number}")
+  @rng.shuffle(edit names)
+  names
+}
+
+fn Draft.some_nodes(edit self) -> Text {
+  spans = List.filled_by(@rng.between(1, 4), _ => {
+    first = @rng.between(1, @node_count)
+    "{first}-{min(first + @rng.below(1 + @node_count / 10), @node_count)}"
+  })
+
+  spans.join(",")
 }
