@@ -229,6 +229,58 @@ test "a leader sees their own project's usage and waits, and nothing else" {
   })
 }
 
+// All that Ann is sent by a new server that has these events beside her own. Her job has nodes 1
+// and 2 from second 10 to 40. `two_worlds` would find the routes by itself, but it tries every word
+// in each of the five inputs of /jobs, and doesn't finish.
+fn replies_to_ann(others: List<Event>) -> List<(Int, Text)> {
+  var replies = List<(Int, Text)>()
+  with_server(() => {
+    set_up_machine(10)
+    ann = holder_of(issue_key("ann", "leader", "climate"))
+    own = [
+      submitted(0, "ice", "climate", 2),
+      started(10, "ice", "1-2"),
+      ended(40, "ice"),
+      submitted(30, "cloud", "climate", 9),
+    ]
+
+    expect post_events(operator(), own + others).int_at("recorded") == own.size + others.size
+    for path in ["/usage", "/jobs", "/breakdown", "/conflicts", "/keys", "/healthz"] {
+      for query in ["project=climate", "project=climate&offset=1&limit=1", "project=fusion"] {
+        for (from, to) in [(0, 60), (15, 16), (20, 21), (-9, 0)] {
+          reply = ann.get("{path}?{query}&{range(from, to)}")
+          replies.push((reply.status(), reply.body))
+        }
+      }
+    }
+  })
+
+  expect replies[0].0 == 200
+  replies
+}
+
+test "a leader can't tell that another project exists, unless it takes their job's nodes" {
+  others = [
+    submitted(-5, "plasma", "fusion", 8),
+    reserved(0, none, "drain", "1-10", "plasma"),
+    started(20, "plasma", "2-9"),  // Ann's job had node 2 first, and is still charged for it.
+    failed(15, 10),
+    reserved(25, 50, "upgrade", "1"),
+  ]
+
+  expect replies_to_ann(others) == replies_to_ann([])
+}
+
+test "a leader whose job loses a node can tell when, but not which node or what took it" {
+  lost_to_job = replies_to_ann([
+    submitted(0, "plasma", "fusion", 5),
+    started(5, "plasma", "2-6"),
+    ended(20, "plasma"),
+  ])
+  expect lost_to_job == replies_to_ann([failed(10, 1), repaired(20, 1)])
+  expect lost_to_job != replies_to_ann([])
+}
+
 // One event of each kind.
 fn events_of(name: Str) -> List<Event> {
   job = "{name}-job"
