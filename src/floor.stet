@@ -11,11 +11,24 @@ pub type Use = down | running | reserved | held | free
 pub fn winner(stakes: [Stake]) -> Stake? {
   claim (result is none) == stakes.is_empty()
   claim if result is some(stake) { stakes.has(stake) }
+  claim if result is some(first) {
+    every other in stakes { not other.outranks(first) }
+  }
+
   claim (result is some(:failure)) == stakes.has(:failure)
   claim (result is some(:job(_)))
     == (stakes.any(stake => stake is :job(_)) and not stakes.has(:failure))
 
   stakes.min_by(stake => stake.rank())
+}
+
+pub spec fn Stake.outranks(self, other: Stake) -> Bool {
+  match (self, other) {
+    (:job(a), :job(b)) | (:reservation(a), :reservation(b)) | (:hold(a), :hold(b)) => a < b
+    (:failure, _) => other is not :failure
+    (:job(_), :reservation(_) | :hold(_)) | (:reservation(_), :hold(_)) => true
+    else => false
+  }
 }
 
 pub fn Stake.rank(self) -> (Int, Int) {
@@ -45,11 +58,24 @@ pub fn is_conflict(stakes: [Stake]) -> Bool {
   }
 
   claim if result { stakes.size >= 2 }
+  claim result == any j in 0..stakes.size {
+    any i in 0..j { not may_share(stakes[i], stakes[j]) }
+  }
+
+  prove if stakes.size >= 3 {
+    not (may_share(stakes[0], stakes[1])
+      and may_share(stakes[0], stakes[2])
+      and may_share(stakes[1], stakes[2]))
+  }
 
   match stakes {
     [] | [_] | [:job(_), :hold(_)] | [:hold(_), :job(_)] => false
     else => true
   }
+}
+
+pub spec fn may_share(a: Stake, b: Stake) -> Bool {
+  (a is :job(_) and b is :hold(_)) or (a is :hold(_) and b is :job(_))
 }
 
 // How many nodes are in each use. Those in `conflicted` are also in one of the others.
@@ -90,6 +116,7 @@ spec fn nodes_in(nodes: [List<Stake>], use: Use) -> Int {
 
 pub fn Floor.new(node_count: NodeCount) -> Floor {
   claim result.nodes.size == node_count and result.census.running == 0
+  claim every stakes in result.nodes { stakes.is_empty() }
 
   Floor { nodes: List.filled(node_count, List<Stake>()), census: Census { free: node_count } }
 }
@@ -101,9 +128,28 @@ pub data Handover { from: Stake?, to: Stake? }
 
 pub type Turn = begins | ends
 
+pub spec fn Turn.sign(self) -> Int {
+  if self is :begins { 1 } else { -1 }
+}
+
+// How many times a stake is on a node.
+pub spec fn Floor.copies(self, stake: Stake, node: Int) -> Int {
+  if 1 <= node <= @nodes.size { @nodes[node - 1].count_of(stake) } else { 0 }
+}
+
 pub fn Floor.change(edit self, node: NodeId, stake: Stake, turn: Turn) -> Handover {
   claim @nodes.size == (old @nodes).size
   claim @census.running - (old @census).running == jobs_in(result.to) - jobs_in(result.from)
+  claim node <= @nodes.size
+    and @nodes == (old @nodes).with_item_at(node - 1, @nodes[node - 1])
+    and result.from == winner((old @nodes)[node - 1])
+    and result.to == winner(@nodes[node - 1])
+  claim every other: Stake {
+    every place: Int {
+      @copies(other, place) - (old self).copies(other, place)
+        == if other == stake and place == node { turn.sign() } else { 0 }
+    }
+  }
 
   edit stakes = @nodes[node - 1]
   from = winner(stakes)
