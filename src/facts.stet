@@ -2,7 +2,7 @@
 // they came in. Nothing here runs.
 import ./events { Event }
 import ./history { Booking, History, Job, NodeNews, Reservation, Start, Submission }
-import ./periods { Time }
+import ./periods { Period, Time }
 
 pub spec data Facts {
   node_count: Int,  // This is 0 until the machine is described.
@@ -18,6 +18,17 @@ pub spec fn facts_of(history: History) -> Facts {
     node_news: history.node_news.contents(),
     reservations: history.reservations.contents(),
   }
+}
+
+// A row that hasn't been saved is a blank one.
+pub spec fn Facts.job(self, name: Text) -> Job { @jobs.get(name) else Job {} }
+
+pub spec fn Facts.news(self, node: Int, second: Int) -> NodeNews {
+  @node_news.get((node, second)) else NodeNews {}
+}
+
+pub spec fn Facts.reservation(self, name: Text) -> Reservation {
+  @reservations.get(name) else Reservation {}
 }
 
 // What one event says.
@@ -79,19 +90,19 @@ pub spec fn Facts.allow(self, event: Event) -> Bool {
   if @node_count == 0 { return false }
   match fact_in(event) {
     :submission(name, submission) => {
-      job = @jobs.get(name) else Job {}
+      job = @job(name)
       submission.node_count <= @node_count
         and (job.submission else submission) == submission
         and goes_forward(Job { ..job, submission })
     }
     :start(name, start) => {
-      job = @jobs.get(name) else Job {}
+      job = @job(name)
       (every span in start.nodes.spans { span.last <= @node_count })
         and (job.start else start) == start
         and goes_forward(Job { ..job, start })
     }
     :end(name, at) => {
-      job = @jobs.get(name) else Job {}
+      job = @job(name)
       (job.end else at) == at and goes_forward(Job { ..job, end: at })
     }
     :failure(node, _) | :repair(node, _) => node <= @node_count
@@ -102,6 +113,17 @@ pub spec fn Facts.allow(self, event: Event) -> Bool {
     }
     :release(name, at) => (@reservations.get(name)?.released else at) == at
   }
+}
+
+// The reports rely on this, and state.stet proves that every change keeps it true.
+pub spec fn Facts.are_valid(self) -> Bool {
+  every name: Text { goes_forward(@job(name)) }
+}
+
+pub spec fn is_around(job: Job, period: Period) -> Bool {
+  (job.submission?.at else job.start?.at) is some(arrival)
+    and arrival.second < period.to
+    and not (job.end is some(end) and end.second < period.from)
 }
 
 pub spec fn goes_forward(job: Job) -> Bool {

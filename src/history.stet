@@ -3,7 +3,7 @@
 import json { Json }
 import server/store
 import ./events { Event, Name, NodesReserved }
-import ./facts { fact_in, facts_of }
+import ./facts { fact_in, facts_of, goes_forward, is_around }
 import ./nodes { NodeCount, NodeId, NodeSet }
 import ./periods { Period, Time, last_second }
 
@@ -44,23 +44,102 @@ JobIndexes is store.Indexes<Text, Job> {
   }
 }
 
+spec fn group_of(job: Job) -> Int {
+  arrival = job.arrival() else return 0
+  max((job.end?.second else last_second) - arrival.second, 0).bit_width()
+}
+
 pub data NamedJob { name: Text, job: Job }
 
 // The jobs that arrived before the period's end, and hadn't ended before its start.
 pub fn History.jobs_during(self, period: Period) -> List<NamedJob> {
   claim every named in result { @jobs.row(named.name) == named.job }
+  claim every named in result {
+    if goes_forward(named.job) { is_around(named.job, period) }
+  }
+
+  claim every name: Text {
+    if @jobs.row(name) is some(job) and goes_forward(job) and is_around(job, period) {
+      any named in result { named.name == name }
+    }
+  }
 
   var found = List<NamedJob>()
-  for group in 0..=last_group {
-    latest_end = period.to + (1 << group)
-    for row in @jobs
-        .all_by(it => it.lifetime_and_end)
-        .from((group, period.from))
-        .before((group, latest_end)) {
-      job = row.value()
-      if job.arrival() is some(arrival) and arrival.second < period.to {
-        found.push(NamedJob { name: row.key(), job })
+  for group in 0..last_group + 1 {
+    invariant every name: Text {
+      if @jobs.row(name) is some(job)
+          and goes_forward(job)
+          and group_of(job) < group
+          and is_around(job, period) {
+        any named in found { named.name == name }
       }
+    }
+
+    found.append(@group_during(group, period))
+  }
+
+  found
+}
+
+fn History.group_during(self, group: Int, period: Period) -> List<NamedJob> {
+  require 0 <= group <= last_group
+  claim every named in result { @jobs.row(named.name) == named.job }
+  claim every named in result {
+    if goes_forward(named.job) { is_around(named.job, period) }
+  }
+
+  claim every name: Text {
+    if @jobs.row(name) is some(job)
+        and goes_forward(job)
+        and group_of(job) == group
+        and is_around(job, period) {
+      any named in result { named.name == name }
+    }
+  }
+
+  // A proof only knows which rows an index gives if they're in a list.
+  latest_end = period.to + (1 << group)
+  rows = @jobs
+    .all_by(it => it.lifetime_and_end)
+    .from((group, period.from))
+    .before((group, latest_end))
+    .to_list()
+
+  prove every (_, job) in rows {
+    if goes_forward(job) { (job.end?.second else last_second) >= period.from }
+  }
+
+  prove every job: Job {
+    if goes_forward(job) and is_around(job, period) and group_of(job) == group {
+      (job.end?.second else last_second) < latest_end
+    }
+  }
+
+  prove every name: Text {
+    if @jobs.row(name) is some(job)
+        and goes_forward(job)
+        and group_of(job) == group
+        and is_around(job, period) {
+      any row in rows { row.0 == name }
+    }
+  }
+
+  var found = List<NamedJob>()
+  spec listed = rows
+  for done, (name, job) in take rows {
+    invariant every named in found { @jobs.row(named.name) == named.job }
+    invariant every named in found {
+      if goes_forward(named.job) { is_around(named.job, period) }
+    }
+
+    invariant every i in 0..done {
+      if is_around(listed[i].1, period) {
+        any named in found { named.name == listed[i].0 }
+      }
+    }
+
+    if job.arrival() is some(arrival) and arrival.second < period.to {
+      found.push(NamedJob { name, job })
     }
   }
 
@@ -127,12 +206,14 @@ pub fn History.record_all(edit self, events: [Event]) -> Receipt {
   claim if succeeds { result.recorded + result.repeated == events.size }
   claim if succeeds { facts_of(self).add_up(facts_of(old self), events) }
   claim facts_of(self).keep(facts_of(old self)) and @node_count == old @node_count
+  claim if facts_of(old self).are_valid() { facts_of(self).are_valid() }
 
   var receipt = Receipt {}
   for index, event in events {
     invariant receipt.recorded + receipt.repeated == index
     invariant facts_of(self).add_up(facts_of(old self), events[..index])
     invariant facts_of(self).keep(facts_of(old self))
+    invariant if facts_of(old self).are_valid() { facts_of(self).are_valid() }
 
     outcome = @record(event) catch refusal { fail RefusedEvent { index, refusal } }
     match outcome {
@@ -153,6 +234,7 @@ pub fn History.record(edit self, event: Event) -> Outcome {
   }
 
   claim facts_of(self).keep(facts_of(old self))
+  claim if facts_of(old self).are_valid() { facts_of(self).are_valid() }
   claim if fails { identical(facts_of(self), facts_of(old self)) }
 
   machine_size = @node_count else fail Refusal.no_machine

@@ -4,6 +4,7 @@ import server/saved_state { Tx }
 import server/store
 import ./access { Grant }
 import ./events { Name }
+import ./facts { facts_of }
 import ./history { History }
 
 pub data Key { label: Name, grant: Grant, hash: Text }
@@ -81,5 +82,12 @@ pub State is saved_state.Stored {
     )
 
     proved require kept_events
+
+    // No job's times go backward.
+    if not tx.skips_proof {
+      proved require if facts_of(past).are_valid() { facts_of(after.history).are_valid() }
+    }
   }
 }
+
+pub proof fn new_history_is_valid() { claim facts_of(State {}.history).are_valid() }
