@@ -37,6 +37,8 @@ pub data Period { from: Second, to: Second } where from <= to
 
 pub fn Period.seconds(self) -> Int { @to - @from }
 
+pub spec fn Period.has(self, second: Int) -> Bool { @from <= second < @to }
+
 // Returns the part of this period that's between two times, or none if there's no such second. An
 // end that's none hasn't come yet.
 pub fn Period.overlap(self, start: Time, end: Time?) -> Period? {

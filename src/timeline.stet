@@ -1,7 +1,11 @@
 // The part of the history that matters to one range of time, as claims on nodes and waits in the
 // queue, each cut to that range.
+part timeline_truth
+
+import ./facts { Facts, facts_of, goes_forward, is_around }
 import ./floor { Stake, Turn }
 import ./history { Booking, History, NamedJob }
+import ./meaning { Claim, is_waiting, runs_on }
 import ./nodes { NodeCount, NodeId, NodeSet, Span }
 import ./periods { Period, Second, Time, last_second }
 import ./queue { Waiter }
@@ -33,8 +37,13 @@ pub fn timeline_of(history: History, period: Period) -> Timeline? {
     every named in timeline.jobs { history.jobs.row(named.name) == named.job }
   }
 
-  var timeline = Timeline { node_count: try history.node_count, period }
-  timeline.add_jobs(history)
+  var timeline = Timeline {
+    node_count: try history.node_count,
+    period,
+    jobs: ranked_jobs(history, period),
+  }
+
+  timeline.add_jobs()
   timeline.add_reservations(history)
   timeline.add_failures(history)
   timeline
@@ -59,10 +68,46 @@ fn add_edges(edit edges: List<Edge>, period: Period, subject: Subject) {
   edges.push(Edge { second: period.to, turn: :ends, subject })
 }
 
-fn Timeline.add_jobs(edit self, history: History) {
-  @jobs = history.jobs_during(@period)
-  @jobs.sort_by(named => (named.job.start?.at.second else last_second, named.name[..]))
+// The jobs that were around in the period, in order of precedence.
+fn ranked_jobs(history: History, period: Period) -> List<NamedJob> {
+  claim every named in result { history.jobs.row(named.name) == named.job }
+  claim if facts_of(history).are_valid() { jobs_match(result, facts_of(history), period) }
+
+  spec facts = facts_of(history)
+  var jobs = history.jobs_during(period)
+  jobs.sort_by(named => (named.job.start?.at.second else last_second, named.name[..]))
+  for next in 1..jobs.size {
+    if jobs[next - 1].name == jobs[next].name { panic("the index has a job twice") }
+  }
+
+  prove every named in jobs { named.job == facts.job(named.name) }
+  prove every j in 0..jobs.size {
+    every i in 0..j { Claim.job(jobs[i].name).outranks(:job(jobs[j].name), facts) }
+  }
+
+  jobs
+}
+
+fn Timeline.add_jobs(edit self) {
+  proved require @claims.is_empty() and @waits.is_empty()
+  claim if @jobs.all(named => goes_forward(named.job)) { waits_match(@waits, @jobs, @period) }
+  claim has_runs(@claims, @jobs, @jobs.size, @period)
+
   for number, NamedJob { job, .. } in @jobs {
+    invariant if @jobs.all(named => goes_forward(named.job)) {
+      every wait in @waits { wait_matches(wait, @jobs, @period) }
+    }
+
+    invariant every earlier in 0..number {
+      every second in @period.from..@period.to {
+        if is_waiting(@jobs[earlier].job, second) {
+          any wait in @waits { wait.waiter.job == earlier }
+        }
+      }
+    }
+
+    invariant has_runs(@claims, @jobs, number, @period)
+
     if job.submission is some(submission)
         and @period.overlap(submission.at, job.left_queue()) is some(period) {
       @waits.push(Wait {

@@ -1,0 +1,98 @@
+// What the facts say of each node in each second, in the words of README.md. The reports are proved
+// against this. Nothing here runs, and it calls none of the code that makes them.
+import ./facts { Facts }
+import ./history { Job, Reservation }
+import ./periods { Period, Time, last_second }
+
+spec fn has_come(time: Time?, second: Int) -> Bool { time is some(at) and at.second <= second }
+
+pub spec fn is_waiting(job: Job, second: Int) -> Bool {
+  has_come(job.submission?.at, second)
+    and not has_come(job.start?.at, second)
+    and not has_come(job.end, second)
+}
+
+pub spec fn runs_on(job: Job, node: Int, second: Int) -> Bool {
+  job.start is some(start)
+    and start.nodes.has(node)
+    and start.at.second <= second
+    and not has_come(job.end, second)
+}
+
+pub spec fn is_in_force(reservation: Reservation, second: Int) -> Bool {
+  reservation.booking is some(booking)
+    and booking.from.second <= second
+    and not has_come(booking.to, second)
+    and not has_come(reservation.released, second)
+}
+
+// A failure and a repair in one second cancel out.
+pub spec fn is_down(facts: Facts, node: Int, second: Int) -> Bool {
+  any failed: Int {
+    failed <= second
+      and facts.news(node, failed).failed
+      and not facts.news(node, failed).repaired
+      and every later in failed..second + 1 {
+        facts.news(node, later).failed or not facts.news(node, later).repaired
+      }
+  }
+}
+
+// A claim on nodes, with the name of its job or reservation.
+pub type Claim = failure | job(Text) | reservation(Text) | hold(Text)
+
+pub spec fn Claim.is_on(self, facts: Facts, node: Int, second: Int) -> Bool {
+  match self {
+    :failure => is_down(facts, node, second)
+    :job(name) => runs_on(facts.job(name), node, second)
+    :reservation(name) => is_booked(facts.reservation(name), node, second)
+      and facts.reservation(name).booking?.job is none
+    :hold(name) => is_booked(facts.reservation(name), node, second)
+      and facts.reservation(name).booking?.job is some(job)
+      and is_waiting(facts.job(job), second)
+  }
+}
+
+pub spec fn Claim.is_during(self, period: Period, facts: Facts) -> Bool {
+  any node: Int {
+    any second in period.from..period.to { @is_on(facts, node, second) }
+  }
+}
+
+spec fn is_booked(reservation: Reservation, node: Int, second: Int) -> Bool {
+  is_in_force(reservation, second)
+    and reservation.booking is some(booking)
+    and booking.nodes.has(node)
+}
+
+// Claims go by kind, then by when they began, and then by name.
+pub spec fn Claim.outranks(self, other: Claim, facts: Facts) -> Bool {
+  if @kind() != other.kind() { return @kind() < other.kind() }
+  if @began(facts) != other.began(facts) { return @began(facts) < other.began(facts) }
+  @name() < other.name()
+}
+
+spec fn Claim.kind(self) -> Int {
+  match self {
+    :failure => 0
+    :job(_) => 1
+    :reservation(_) => 2
+    :hold(_) => 3
+  }
+}
+
+spec fn Claim.name(self) -> Text {
+  match self {
+    :failure => ""
+    :job(name) | :reservation(name) | :hold(name) => name
+  }
+}
+
+spec fn Claim.began(self, facts: Facts) -> Int {
+  match self {
+    :failure => 0
+    :job(name) => facts.job(name).start?.at.second else last_second
+    :reservation(name) | :hold(name) =>
+      facts.reservation(name).booking?.from.second else last_second
+  }
+}
