@@ -5,7 +5,7 @@ part timeline_truth
 import ./facts { Facts, facts_of, goes_forward, is_around }
 import ./floor { Stake, Turn }
 import ./history { Booking, History, NamedJob }
-import ./meaning { Claim, is_waiting, runs_on }
+import ./meaning { Claim, is_in_force, is_waiting, runs_on }
 import ./nodes { NodeCount, NodeId, NodeSet, Span }
 import ./periods { Period, Second, Time, last_second }
 import ./queue { Waiter }
@@ -124,34 +124,168 @@ fn Timeline.add_jobs(edit self) {
 
 data ActiveReservation { name: Text, booking: Booking, period: Period }
 
-// A hold only counts while its job is waiting, so this has to come after `add_jobs`.
-fn Timeline.add_reservations(edit self, history: History) {
+// The reservations that were in force in the period, in order of precedence.
+fn active_reservations(history: History, period: Period) -> List<ActiveReservation> {
+  claim active_match(result, facts_of(history), period)
+
+  spec facts = facts_of(history)
+  rows = history.reservations.all_by(it => it.end).from(period.from).to_list()
+  prove every (name, reservation) in rows { facts.reservation(name) == reservation }
+  prove every name: Text {
+    every second in period.from..period.to {
+      if is_in_force(facts.reservation(name), second) {
+        any row in rows { row.0 == name }
+      }
+    }
+  }
+
   var active = List<ActiveReservation>()
-  for row in history.reservations.all_by(it => it.end).from(@period.from) {
-    reservation = row.value()
+  for done, (name, reservation) in rows {
+    invariant every each in active { each.matches(facts, period) }
+    invariant every i in 0..done {
+      every second in period.from..period.to {
+        if is_in_force(rows[i].1, second) {
+          any each in active { each.name == rows[i].0 }
+        }
+      }
+    }
+
     booking = reservation.booking else continue
-    period = @period.overlap(booking.from, reservation.end()) else continue
-    active.push(ActiveReservation { name: row.key(), booking, period })
+    in_force = period.overlap(booking.from, reservation.end()) else continue
+    active.push(ActiveReservation { name, booking, period: in_force })
   }
 
   active.sort_by(each => (each.booking.from.second, each.name[..]))
-  waits_by_job = Map.of(@waits, wait => (copy @jobs[wait.waiter.job].name, wait))
-  for ActiveReservation { name, booking, period } in active {
-    if booking.job is some(job) {
-      wait = waits_by_job.get(job) else continue
-      held = period.intersection(wait.period) else continue
-      @claims.push(NodeClaim { stake: :hold(@holds.size), nodes: booking.nodes, period: held })
-      @holds.push(Hold { reservation: name, waiter: wait.waiter })
-    } else {
-      @claims.push(NodeClaim {
-        stake: :reservation(@reservations.size),
-        nodes: booking.nodes,
-        period,
-      })
+  for next in 1..active.size {
+    if active[next - 1].name == active[next].name { panic("the index has a reservation twice") }
+  }
 
-      @reservations.push(name)
+  prove every each in active { each.matches(facts, period) }
+  active
+}
+
+// A hold only counts while its job is waiting, so this has to come after `add_jobs`.
+fn Timeline.add_reservations(edit self, history: History) {
+  proved require @reservations.is_empty() and @holds.is_empty()
+  spec facts = facts_of(history)
+  claim if (old self).has_jobs_of(facts) and (old self).lays_all_but_failures(facts) {
+    reservations_match(@reservations, facts, @period)
+      and holds_match(@holds, @jobs, facts, @period)
+      and @lays_all_but_failures(facts)
+  }
+
+  spec was_true = @has_jobs_of(facts) and @lays_all_but_failures(facts)
+  active = active_reservations(history, @period)
+  waits_by_job = @waits_by_job(proof_only(facts))
+  for done, each in active {
+    invariant if was_true { @lays_all_but_failures(facts) }
+    invariant if was_true {
+      every hold in @holds { hold_matches(hold, @jobs, facts) }
+    }
+
+    invariant every name in @reservations {
+      any i in 0..done { active[i].name == name }
+    }
+
+    invariant every hold in @holds {
+      any i in 0..done { active[i].name == hold.reservation }
+    }
+
+    invariant every j in 0..@reservations.size {
+      every i in 0..j {
+        Claim.reservation(@reservations[i]).outranks(:reservation(@reservations[j]), facts)
+      }
+    }
+
+    invariant every j in 0..@holds.size {
+      every i in 0..j {
+        Claim.hold(@holds[i].reservation).outranks(:hold(@holds[j].reservation), facts)
+      }
+    }
+
+    invariant every i in 0..done {
+      if active[i].booking.job is none { @reservations.has(active[i].name) }
+    }
+
+    invariant every i in 0..done {
+      if was_true and Claim.hold(active[i].name).is_during(@period, facts) {
+        any hold in @holds { hold.reservation == active[i].name }
+      }
+    }
+
+    if each.booking.job is some(job) {
+      prove if was_true {
+        every second in @period.from..@period.to {
+          is_waiting(facts.job(job), second)
+            == (waits_by_job.get(job) is some(found) and found.period.has(second))
+        }
+      }
+
+      wait = waits_by_job.get(job) else continue
+      held = each.period.intersection(wait.period) else continue
+      @add_hold(each, wait.waiter, held, proof_only(facts))
+    } else {
+      @add_reservation(each, proof_only(facts))
     }
   }
+}
+
+fn Timeline.waits_by_job(self, facts: ProofOnly<Facts>) -> Map<Text, Wait> {
+  claim if @has_jobs_of(facts) {
+    every name, wait in result {
+      wait_matches(wait, @jobs, @period) and @jobs[wait.waiter.job].name == name
+    }
+  }
+
+  claim if @has_jobs_of(facts) {
+    every name: Text {
+      every second in @period.from..@period.to {
+        is_waiting(facts.job(name), second)
+          == (result.get(name) is some(wait) and wait.period.has(second))
+      }
+    }
+  }
+
+  Map.of(@waits, wait => (copy @jobs[wait.waiter.job].name, wait))
+}
+
+fn Timeline.add_hold(
+  edit self,
+  hold: ActiveReservation,
+  waiter: Waiter,
+  held: Period,
+  facts: ProofOnly<Facts>,
+) {
+  claim @holds == old @holds + [Hold { reservation: hold.name, waiter }]
+  claim if (old self).lays_all_but_failures(facts)
+      and covers_just(:hold(hold.name), hold.booking.nodes, held, facts, @period) {
+    @lays_all_but_failures(facts)
+  }
+
+  @claims.push(NodeClaim { stake: :hold(@holds.size), nodes: hold.booking.nodes, period: held })
+  @holds.push(Hold { reservation: hold.name, waiter })
+}
+
+fn Timeline.add_reservation(edit self, active: ActiveReservation, facts: ProofOnly<Facts>) {
+  claim @reservations == old @reservations + [active.name]
+  claim if (old self).lays_all_but_failures(facts)
+      and covers_just(
+        :reservation(active.name),
+        active.booking.nodes,
+        active.period,
+        facts,
+        @period,
+      ) {
+    @lays_all_but_failures(facts)
+  }
+
+  @claims.push(NodeClaim {
+    stake: :reservation(@reservations.size),
+    nodes: active.booking.nodes,
+    period: active.period,
+  })
+
+  @reservations.push(active.name)
 }
 
 fn Timeline.add_failures(edit self, history: History) {

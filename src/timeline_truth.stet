@@ -122,3 +122,58 @@ spec fn has_runs(claims: [NodeClaim], jobs: [NamedJob], done: Int, period: Perio
     }
   }
 }
+
+spec fn Timeline.has_jobs_of(self, facts: Facts) -> Bool {
+  jobs_match(@jobs, facts, @period) and waits_match(@waits, @jobs, @period)
+}
+
+spec fn Timeline.lays_all_but_failures(self, facts: Facts) -> Bool {
+  every stake: Stake {
+    every node: Int {
+      every second in @period.from..@period.to {
+        copies(@claims, stake, node, second) == Int(
+          stake is not :failure
+            and @claim_for(stake) is some(named)
+            and named.is_on(facts, node, second)
+        )
+      }
+    }
+  }
+}
+
+// Within `period`, the claim is on these nodes for this `part` of it, and nowhere else.
+spec fn covers_just(
+  named: Claim,
+  nodes: NodeSet,
+  part: Period,
+  facts: Facts,
+  period: Period,
+) -> Bool {
+  every node: Int {
+    every second in period.from..period.to {
+      named.is_on(facts, node, second) == (nodes.has(node) and part.has(second))
+    }
+  }
+}
+
+spec fn active_match(active: [ActiveReservation], facts: Facts, period: Period) -> Bool {
+  (every each in active { each.matches(facts, period) })
+    and (every name: Text {
+      every second in period.from..period.to {
+        if is_in_force(facts.reservation(name), second) {
+          any each in active { each.name == name }
+        }
+      }
+    })
+    and every j in 0..active.size {
+      every i in 0..j {
+        Claim.reservation(active[i].name).outranks(:reservation(active[j].name), facts)
+      }
+    }
+}
+
+spec fn ActiveReservation.matches(self, facts: Facts, period: Period) -> Bool {
+  facts.reservation(@name).booking == some(@booking) and every second: Int {
+    @period.has(second) == (period.has(second) and is_in_force(facts.reservation(@name), second))
+  }
+}
