@@ -4,7 +4,7 @@ import ./facts { Facts }
 import ./history { Job, Reservation }
 import ./periods { Period, Time, last_second }
 
-spec fn has_come(time: Time?, second: Int) -> Bool { time is some(at) and at.second <= second }
+pub spec fn has_come(time: Time?, second: Int) -> Bool { time is some(at) and at.second <= second }
 
 pub spec fn is_waiting(job: Job, second: Int) -> Bool {
   has_come(job.submission?.at, second)

@@ -4,9 +4,9 @@ part timeline_truth
 
 import ./facts { Facts, facts_of, goes_forward, is_around }
 import ./floor { Stake, Turn }
-import ./history { Booking, History, NamedJob }
-import ./meaning { Claim, is_in_force, is_waiting, runs_on }
-import ./nodes { NodeCount, NodeId, NodeSet, Span }
+import ./history { Booking, History, NamedJob, NodeNews }
+import ./meaning { Claim, has_come, is_down, is_in_force, is_waiting, runs_on }
+import ./nodes { NodeCount, NodeId, NodeSet, Span, max_nodes }
 import ./periods { Period, Second, Time, last_second }
 import ./queue { Waiter }
 
@@ -37,6 +37,11 @@ pub fn timeline_of(history: History, period: Period) -> Timeline? {
     every named in timeline.jobs { history.jobs.row(named.name) == named.job }
   }
 
+  claim if result is some(timeline) and facts_of(history).are_valid() {
+    timeline.is_true_to(facts_of(history))
+  }
+
+  spec facts = facts_of(history)
   var timeline = Timeline {
     node_count: try history.node_count,
     period,
@@ -44,6 +49,10 @@ pub fn timeline_of(history: History, period: Period) -> Timeline? {
   }
 
   timeline.add_jobs()
+  prove if facts.are_valid() {
+    timeline.has_jobs_of(facts) and timeline.lays_all_but_failures(facts)
+  }
+
   timeline.add_reservations(history)
   timeline.add_failures(history)
   timeline
@@ -289,22 +298,95 @@ fn Timeline.add_reservation(edit self, active: ActiveReservation, facts: ProofOn
 }
 
 fn Timeline.add_failures(edit self, history: History) {
+  claim every stake: Stake {
+    every node: Int {
+      every second in @period.from..@period.to {
+        copies(@claims, stake, node, second) - copies(old @claims, stake, node, second)
+          == Int(stake is :failure and is_down(facts_of(history), node, second))
+      }
+    }
+  }
+
+  rows = history.node_news.all().to_list()
+  prove are_in_order(rows)
   var down_since = Map<NodeId, Time>()
-  for row in history.node_news.all() {
-    (node, second) = row.key()
+  for done, ((node, second), news) in rows {
+    invariant every stake: Stake {
+      every place: Int {
+        every moment in @period.from..@period.to {
+          copies(@claims, stake, place, moment)
+              - copies(old @claims, stake, place, moment)
+              + Int(stake is :failure and has_failed(down_since, place, moment))
+            == Int(stake is :failure and is_down_after(rows, done, place, moment))
+        }
+      }
+    }
+
+    invariant every i in done..rows.size {
+      every moment: Int {
+        if moment >= rows[i].0.1 {
+          is_down_after(rows, done, rows[i].0.0, moment)
+            == has_failed(down_since, rows[i].0.0, moment)
+        }
+      }
+    }
+
+    invariant every i in done..rows.size {
+      every place, failed in down_since {
+        if place == rows[i].0.0 { failed.second <= rows[i].0.1 }
+      }
+    }
+
     at = Time { second }
     since = down_since.get(node)
-    if row.value().leaves_down(since is not none) {
+    if news.leaves_down(since is not none) {
       if since is none { down_since[node] = at }
     } else if down_since.swap_remove(node) is some(failed) {
       @add_failure(node, failed, at)
     }
   }
 
-  for node, failed in down_since { @add_failure(node, failed, none) }
+  for node, failed in down_since {
+    invariant every stake: Stake {
+      every place: Int {
+        every moment in @period.from..@period.to {
+          copies(@claims, stake, place, moment)
+              - copies(old @claims, stake, place, moment)
+              + Int(
+                stake is :failure and has_failed(down_since, place, moment) and _rest.has(place)
+              )
+            == Int(stake is :failure and is_down_after(rows, rows.size, place, moment))
+        }
+      }
+    }
+
+    @add_failure(node, failed, none)
+  }
+
+  prove are_the_news(rows, facts_of(history))
+  prove every node: Int {
+    every second: Int {
+      is_down_after(rows, rows.size, node, second) == is_down(facts_of(history), node, second)
+    }
+  } by {
+    news_in_order_says_if_down(rows, facts_of(history), node, second)
+  }
 }
 
 fn Timeline.add_failure(edit self, node: NodeId, failed: Time, repaired: Time?) {
+  claim every stake: Stake {
+    every place: Int {
+      every second in @period.from..@period.to {
+        copies(@claims, stake, place, second) - copies(old @claims, stake, place, second) == Int(
+          stake is :failure
+            and place == node
+            and failed.second <= second
+            and not has_come(repaired, second)
+        )
+      }
+    }
+  }
+
   period = @period.overlap(failed, repaired) else return
   @claims.push(NodeClaim {
     stake: :failure,

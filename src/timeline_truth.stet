@@ -177,3 +177,61 @@ spec fn ActiveReservation.matches(self, facts: Facts, period: Period) -> Bool {
     @period.has(second) == (period.has(second) and is_in_force(facts.reservation(@name), second))
   }
 }
+
+// A node and a second, with what happened then.
+type NewsRow = ((Int, Int), NodeNews)
+
+spec fn are_in_order(rows: [NewsRow]) -> Bool {
+  every j in 0..rows.size {
+    every i in 0..j {
+      if rows[i].0.0 == rows[j].0.0 { rows[i].0.1 < rows[j].0.1 }
+    }
+  }
+}
+
+spec fn are_the_news(rows: [NewsRow], facts: Facts) -> Bool {
+  (every row in rows { facts.node_news.get(row.0) == some(row.1) })
+    and every key, _ in facts.node_news {
+      any row in rows { row.0 == key }
+    }
+}
+
+spec fn has_failed(down_since: Map<NodeId, Time>, node: Int, second: Int) -> Bool {
+  1 <= node <= max_nodes and has_come(down_since.get(node), second)
+}
+
+// Whether the row says that the node failed or was repaired by this second.
+spec fn decides(row: NewsRow, node: Int, second: Int) -> Bool {
+  row.0.0 == node and row.0.1 <= second and row.1.failed != row.1.repaired
+}
+
+// Whether the first rows leave a node down in this second.
+spec fn is_down_after(rows: [NewsRow], done: Int, node: Int, second: Int) -> Bool {
+  last_word(rows, done, node, second) is some(index) and rows[index].1.failed
+}
+
+spec fn last_word(rows: [NewsRow], done: Int, node: Int, second: Int) -> Int? {
+  claim if result is some(index) {
+    0 <= index < min(done, rows.size) and decides(rows[index], node, second)
+  }
+
+  claim every later in (result else -1) + 1..min(done, rows.size) {
+    not decides(rows[later], node, second)
+  }
+
+  if done <= 0 { return none }
+  if done <= rows.size and decides(rows[done - 1], node, second) { return done - 1 }
+  last_word(rows, done - 1, node, second)
+}
+
+proof fn news_in_order_says_if_down(rows: [NewsRow], facts: Facts, node: Int, second: Int) {
+  require are_in_order(rows), are_the_news(rows, facts)
+  claim is_down_after(rows, rows.size, node, second) == is_down(facts, node, second)
+
+  if last_word(rows, rows.size, node, second) is some(index) {
+    prove facts.news(node, rows[index].0.1) == rows[index].1
+    prove every later in rows[index].0.1 + 1..second + 1 {
+      facts.news(node, later).failed == facts.news(node, later).repaired
+    }
+  }
+}
