@@ -96,3 +96,64 @@ spec fn Claim.began(self, facts: Facts) -> Int {
       facts.reservation(name).booking?.from.second else last_second
   }
 }
+
+// The one claim that a node is counted for, or none if it's free.
+pub spec fn counted(facts: Facts, node: Int, second: Int) -> Claim? {
+  opaque
+
+  claim if result is some(first) { first.is_on(facts, node, second) }
+  claim every other: Claim {
+    if other.is_on(facts, node, second) {
+      result is some(first) and (first == other or first.outranks(other, facts))
+    }
+  }
+
+  claims = all_claims(facts).filter(each => each.is_on(facts, node, second))
+  prove every other: Claim {
+    if other.is_on(facts, node, second) { all_claims(facts).has(other) and claims.has(other) }
+  }
+
+  first_of(claims, facts)
+}
+
+spec fn all_claims(facts: Facts) -> [Claim] {
+  claim result.has(:failure)
+  claim every name: Text {
+    if facts.jobs.has(name) { result.has(:job(name)) }
+  }
+
+  claim every name: Text {
+    if facts.reservations.has(name) { result.has(:reservation(name)) and result.has(:hold(name)) }
+  }
+
+  [Claim.failure]
+    + facts.jobs.keys().map(name => Claim.job(name))
+    + facts.reservations.keys().map(name => Claim.reservation(name))
+    + facts.reservations.keys().map(name => Claim.hold(name))
+}
+
+spec fn first_of(claims: [Claim], facts: Facts) -> Claim? {
+  claim if result is some(first) { claims.has(first) }
+  claim every other in claims {
+    result is some(first) and (first == other or first.outranks(other, facts))
+  }
+
+  last = claims.last() else return none
+  earlier = first_of(claims[..claims.size - 1], facts) else return last
+  if last.outranks(earlier, facts) { last } else { earlier }
+}
+
+// Any two claims at once are a conflict, except one job with one hold.
+pub spec fn is_conflicted(facts: Facts, node: Int, second: Int) -> Bool {
+  any one: Claim {
+    any other: Claim {
+      one.is_on(facts, node, second)
+        and other.is_on(facts, node, second)
+        and one.conflicts_with(other)
+    }
+  }
+}
+
+pub spec fn Claim.conflicts_with(self, other: Claim) -> Bool {
+  self != other and (self, other) is not (:job(_), :hold(_)) | (:hold(_), :job(_))
+}

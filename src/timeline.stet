@@ -1,11 +1,13 @@
 // The part of the history that matters to one range of time, as claims on nodes and waits in the
 // queue, each cut to that range.
-part timeline_truth
+part timeline_truth, timeline_replay
 
 import ./facts { Facts, facts_of, goes_forward, is_around }
-import ./floor { Stake, Turn }
+import ./floor { Stake, Turn, is_conflict, may_share, winner }
 import ./history { Booking, History, NamedJob, NodeNews }
-import ./meaning { Claim, has_come, is_down, is_in_force, is_waiting, runs_on }
+import ./meaning {
+  Claim, counted, has_come, is_conflicted, is_down, is_in_force, is_waiting, runs_on,
+}
 import ./nodes { NodeCount, NodeId, NodeSet, Span, max_nodes }
 import ./periods { Period, Second, Time, last_second }
 import ./queue { Waiter }
@@ -65,14 +67,70 @@ pub data Edge { second: Second, turn: Turn, subject: Subject }
 
 // Each time that a claim or a wait begins or ends, in order. Nothing changes between two of them.
 pub fn Timeline.edges(self) -> List<Edge> {
+  claim @is_replayed_by(result)
+
   var edges = List<Edge>()
-  for index, each in @claims { add_edges(edit edges, each.period, :node_claim(index)) }
-  for index, each in @waits { add_edges(edit edges, each.period, :wait(index)) }
+  for index, each in @claims {
+    invariant every mark: Mark {
+      every second: Int {
+        @net_by(edges, mark, second)
+          == if mark is :on_node(stake, node) {
+            copies(@claims[..index], stake, node, second)
+          } else {
+            0
+          }
+      }
+    }
+
+    @add_edges(edit edges, each.period, :node_claim(index))
+  }
+
+  for index, each in @waits {
+    invariant every mark: Mark {
+      every second: Int {
+        @net_by(edges, mark, second)
+          == if mark is :in_queue(waiter) {
+            places(@waits[..index], waiter, second)
+          } else {
+            @marks_at(mark, second)
+          }
+      }
+    }
+
+    @add_edges(edit edges, each.period, :wait(index))
+  }
+
+  spec unsorted = edges
   edges.sort_by_int(edge => edge.second)
+  prove every mark: Mark {
+    every second: Int {
+      @net_by(edges, mark, second) == @net_by(unsorted, mark, second)
+    }
+  }
+
+  prove every done in 0..edges.size + 1 {
+    every second: Int {
+      every mark: Mark {
+        if are_due(edges, done, second) {
+          @net(edges[..done], mark) == @net_by(edges, mark, second)
+        }
+      }
+    }
+  } by {
+    only_due_edges_count(self, edges, done, mark, second)
+  }
+
   edges
 }
 
-fn add_edges(edit edges: List<Edge>, period: Period, subject: Subject) {
+fn Timeline.add_edges(self, edit edges: List<Edge>, period: Period, subject: Subject) {
+  claim every mark: Mark {
+    every second: Int {
+      @net_by(edges, mark, second) - @net_by(old edges, mark, second)
+        == Int(@makes(subject, mark) and period.has(second))
+    }
+  }
+
   edges.push(Edge { second: period.from, turn: :begins, subject })
   edges.push(Edge { second: period.to, turn: :ends, subject })
 }

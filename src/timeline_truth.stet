@@ -2,7 +2,8 @@
 part of timeline
 
 pub spec fn Timeline.is_true_to(self, facts: Facts) -> Bool {
-  @node_count == facts.node_count
+  facts.are_valid()
+    and @node_count == facts.node_count
     and jobs_match(@jobs, facts, @period)
     and waits_match(@waits, @jobs, @period)
     and reservations_match(@reservations, facts, @period)

@@ -1,0 +1,189 @@
+// Why crossing a timeline's edges in order gives the right claims and waits in each second.
+part of timeline
+
+// Something that a replay keeps track of.
+pub type Mark = on_node(Stake, Int) | in_queue(Waiter)
+
+// Crossing the edges that are due by a second leaves just that second's marks.
+pub spec fn Timeline.is_replayed_by(self, edges: [Edge]) -> Bool {
+  (every j in 0..edges.size {
+    every i in 0..j { edges[i].second <= edges[j].second }
+  })
+    and every done in 0..edges.size + 1 {
+      every second: Int {
+        if are_due(edges, done, second) {
+          every mark: Mark { @net(edges[..done], mark) == @marks_at(mark, second) }
+        }
+      }
+    }
+}
+
+// Whether the first edges, and no others, are due by this second.
+pub spec fn are_due(edges: [Edge], done: Int, second: Int) -> Bool {
+  every index, edge in edges { (edge.second <= second) == (index < done) }
+}
+
+pub spec fn Timeline.marks_at(self, mark: Mark, second: Int) -> Int {
+  match mark {
+    :on_node(stake, node) => copies(@claims, stake, node, second)
+    :in_queue(waiter) => places(@waits, waiter, second)
+  }
+}
+
+pub spec fn places(waits: [Wait], waiter: Waiter, second: Int) -> Int {
+  waits.count(wait => wait.waiter == waiter and wait.period.has(second))
+}
+
+pub spec fn Timeline.makes(self, subject: Subject, mark: Mark) -> Bool {
+  match (subject, mark) {
+    (:node_claim(index), :on_node(stake, node)) =>
+      @claims.get(index) is some(each) and each.stake == stake and each.nodes.has(node)
+    (:wait(index), :in_queue(waiter)) => @waits.get(index) is some(wait) and wait.waiter == waiter
+    else => false
+  }
+}
+
+pub spec fn Timeline.change_at(self, edge: Edge, mark: Mark) -> Int {
+  if @makes(edge.subject, mark) { edge.turn.sign() } else { 0 }
+}
+
+pub spec fn Timeline.net(self, edges: [Edge], mark: Mark) -> Int {
+  edges.sum(edge => @change_at(edge, mark))
+}
+
+spec fn Timeline.net_by(self, edges: [Edge], mark: Mark, second: Int) -> Int {
+  edges.sum(edge => if edge.second <= second { @change_at(edge, mark) } else { 0 })
+}
+
+proof fn only_due_edges_count(
+  timeline: Timeline,
+  edges: [Edge],
+  done: Int,
+  mark: Mark,
+  second: Int,
+) {
+  require 0 <= done <= edges.size, are_due(edges, done, second)
+  claim timeline.net(edges[..done], mark) == timeline.net_by(edges, mark, second)
+
+  prove timeline.net_by(edges[..done], mark, second) == timeline.net(edges[..done], mark)
+  prove timeline.net_by(edges[done..], mark, second) == 0
+}
+
+// Whether these are the timeline's stakes on a node in a second, in any order.
+pub spec fn Timeline.has_stakes(self, stakes: [Stake], node: Int, second: Int) -> Bool {
+  every stake: Stake {
+    stakes.count_of(stake) == copies(@claims, stake, node, second)
+  }
+}
+
+// Each claim has one stake, and stakes are ranked as their claims are.
+pub proof fn stakes_rank_as_claims(timeline: Timeline, facts: Facts, a: Stake, b: Stake) {
+  require timeline.is_true_to(facts)
+  claim if timeline.claim_for(a) is some(one) and timeline.claim_for(b) is some(other) {
+    (a == b) == (one == other) and a.outranks(b) == one.outranks(other, facts)
+  }
+}
+
+proof fn claim_has_a_stake(
+  timeline: Timeline,
+  facts: Facts,
+  named: Claim,
+  node: NodeId,
+  second: Second,
+) {
+  require timeline.is_true_to(facts), timeline.period.has(second), named.is_on(facts, node, second)
+  claim any stake: Stake { timeline.claim_for(stake) == some(named) }
+
+  prove named.is_during(timeline.period, facts)
+
+  match named {
+    :failure => prove timeline.claim_for(:failure) == some(named)
+    :job(name) => {
+      prove is_around(facts.job(name), timeline.period)
+      prove timeline.jobs.find_where(each => each.name == name) is some(number)
+        and timeline.claim_for(:job(number)) == some(named)
+    }
+    :reservation(name) => prove timeline.reservations.find(name) is some(number) and timeline.claim_for(:reservation(number)) == some(named)
+    :hold(name) => prove timeline.holds.find_where(each => each.reservation == name) is some(number) and timeline.claim_for(:hold(number)) == some(named)
+  }
+}
+
+pub proof fn stakes_are_the_claims(
+  timeline: Timeline,
+  facts: Facts,
+  stakes: List<Stake>,
+  node: NodeId,
+  second: Second,
+) {
+  require timeline.is_true_to(facts),
+    timeline.period.has(second),
+    timeline.has_stakes(stakes, node, second)
+  claim every stake in stakes {
+    timeline.claim_for(stake) is some(named) and named.is_on(facts, node, second)
+  }
+
+  claim every named: Claim {
+    if named.is_on(facts, node, second) {
+      any stake in stakes { timeline.claim_for(stake) == some(named) }
+    }
+  } by {
+    claim_has_a_stake(timeline, facts, named, node, second)
+  }
+
+  claim stakes.all_distinct(stake => stake)
+
+  prove every stake: Stake {
+    stakes.count_of(stake)
+      == Int(timeline.claim_for(stake) is some(named) and named.is_on(facts, node, second))
+  } by {
+    prove timeline.lays_truly(stake, facts)
+  }
+
+  prove every stake: Stake { stakes.has(stake) == (stakes.count_of(stake) > 0) } by {
+    count_of_positive(stakes, stake)
+  }
+
+  prove every j in 0..stakes.size {
+    every i in 0..j { stakes[i] != stakes[j] }
+  } by {
+    a_repeat_counts_twice(stakes, i, j)
+  }
+}
+
+proof fn a_repeat_counts_twice(stakes: [Stake], i: Int, j: Int) {
+  require 0 <= i < j < stakes.size
+  claim if stakes[i] == stakes[j] { stakes.count_of(stakes[j]) >= 2 }
+
+  count_of_positive(stakes[..j], stakes[i])
+  count_of_positive(stakes[j..], stakes[j])
+  count_of_concat(stakes[..j], stakes[j..], stakes[j])
+}
+
+pub proof fn stakes_are_judged_truly(
+  timeline: Timeline,
+  facts: Facts,
+  stakes: List<Stake>,
+  node: NodeId,
+  second: Second,
+) {
+  require timeline.is_true_to(facts),
+    timeline.period.has(second),
+    timeline.has_stakes(stakes, node, second)
+  claim counted(facts, node, second)
+    == if winner(stakes) is some(stake) { timeline.claim_for(stake) } else { none }
+  claim if winner(stakes) is some(stake) { timeline.claim_for(stake) is not none }
+  claim is_conflict(stakes) == is_conflicted(facts, node, second)
+
+  stakes_are_the_claims(timeline, facts, stakes, node, second)
+  prove every a in stakes {
+    every b in stakes {
+      timeline.claim_for(a) is some(one)
+        and timeline.claim_for(b) is some(other)
+        and (a == b) == (one == other)
+        and a.outranks(b) == one.outranks(other, facts)
+        and one.conflicts_with(other) == (a != b and not may_share(a, b))
+    }
+  } by {
+    stakes_rank_as_claims(timeline, facts, a, b)
+  }
+}
