@@ -110,7 +110,7 @@ pub type Floor { pub readonly nodes: List<List<Stake>>, pub readonly census: Cen
   claim @census.free == nodes_in(@nodes, :free)
   claim @census.conflicted == @nodes.count(stakes => is_conflict(stakes))
 
-spec fn nodes_in(nodes: [List<Stake>], use: Use) -> Int {
+pub spec fn nodes_in(nodes: [List<Stake>], use: Use) -> Int {
   nodes.count(stakes => use_for(winner(stakes)) == use)
 }
 

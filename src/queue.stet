@@ -18,6 +18,8 @@ pub fn Queue.join(edit self, waiter: Waiter) { _ = @waiting.put(waiter, ()) }
 
 pub fn Queue.leave(edit self, waiter: Waiter) { _ = @waiting.remove(waiter) }
 
+pub spec fn Queue.held_for(self, waiter: Waiter) -> Int { @held.get(waiter) else 0 }
+
 pub fn Queue.add_held(edit self, waiter: Waiter, nodes: Int) {
   total = (@held.get(waiter) else 0) + nodes
   if total == 0 { _ = @held.swap_remove(waiter) } else { @held[waiter] = total }

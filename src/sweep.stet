@@ -1,10 +1,18 @@
 // Replays a timeline from edge to edge, and puts each node-second in one category.
+part sweep_truth
+
 import json { Json }
-import ./floor { Census, Floor, Stake, Turn }
+import ./facts { Facts, goes_forward, is_around }
+import ./floor { Census, Floor, Stake, Turn, Use, is_conflict, nodes_in, use_for, winner }
+import ./history { NamedJob }
+import ./meaning { counted, is_conflicted, is_waiting }
+import ./measures {
+  Measure, free_nodes, is_held_for, jobs_are_waiting, nodes_held_for, one_would_fit,
+}
 import ./nodes { NodeId }
 import ./periods { Period, Second }
-import ./queue { Queue }
-import ./timeline { Edge, Hold, Timeline }
+import ./queue { Queue, Waiter }
+import ./timeline { Edge, Hold, Mark, Timeline }
 
 pub type NodeSeconds = Int where it >= 0
 

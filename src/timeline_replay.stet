@@ -77,7 +77,7 @@ pub spec fn Timeline.has_stakes(self, stakes: [Stake], node: Int, second: Int) -
 }
 
 // Each claim has one stake, and stakes are ranked as their claims are.
-pub proof fn stakes_rank_as_claims(timeline: Timeline, facts: Facts, a: Stake, b: Stake) {
+proof fn stakes_rank_as_claims(timeline: Timeline, facts: Facts, a: Stake, b: Stake) {
   require timeline.is_true_to(facts)
   claim if timeline.claim_for(a) is some(one) and timeline.claim_for(b) is some(other) {
     (a == b) == (one == other) and a.outranks(b) == one.outranks(other, facts)
@@ -108,7 +108,7 @@ proof fn claim_has_a_stake(
   }
 }
 
-pub proof fn stakes_are_the_claims(
+proof fn stakes_are_the_claims(
   timeline: Timeline,
   facts: Facts,
   stakes: List<Stake>,
@@ -159,31 +159,29 @@ proof fn a_repeat_counts_twice(stakes: [Stake], i: Int, j: Int) {
   count_of_concat(stakes[..j], stakes[j..], stakes[j])
 }
 
-pub proof fn stakes_are_judged_truly(
-  timeline: Timeline,
+pub proof fn Timeline.stakes_are_judged_truly(
+  self,
   facts: Facts,
   stakes: List<Stake>,
   node: NodeId,
   second: Second,
 ) {
-  require timeline.is_true_to(facts),
-    timeline.period.has(second),
-    timeline.has_stakes(stakes, node, second)
+  require @is_true_to(facts), @period.has(second), @has_stakes(stakes, node, second)
   claim counted(facts, node, second)
-    == if winner(stakes) is some(stake) { timeline.claim_for(stake) } else { none }
-  claim if winner(stakes) is some(stake) { timeline.claim_for(stake) is not none }
+    == if winner(stakes) is some(stake) { @claim_for(stake) } else { none }
+  claim if winner(stakes) is some(stake) { @claim_for(stake) is not none }
   claim is_conflict(stakes) == is_conflicted(facts, node, second)
 
-  stakes_are_the_claims(timeline, facts, stakes, node, second)
+  stakes_are_the_claims(self, facts, stakes, node, second)
   prove every a in stakes {
     every b in stakes {
-      timeline.claim_for(a) is some(one)
-        and timeline.claim_for(b) is some(other)
+      @claim_for(a) is some(one)
+        and @claim_for(b) is some(other)
         and (a == b) == (one == other)
         and a.outranks(b) == one.outranks(other, facts)
         and one.conflicts_with(other) == (a != b and not may_share(a, b))
     }
   } by {
-    stakes_rank_as_claims(timeline, facts, a, b)
+    stakes_rank_as_claims(self, facts, a, b)
   }
 }

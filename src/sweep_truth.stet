@@ -1,0 +1,298 @@
+// Why a sweep that has a second's marks counts that second as the facts say.
+part of sweep
+
+spec fn marks(floor: Floor, queue: Queue, mark: Mark) -> Int {
+  match mark {
+    :on_node(stake, node) => floor.copies(stake, node)
+    :in_queue(waiter) => Int(queue.waiting.has(waiter))
+  }
+}
+
+spec fn holds_for(stake: Stake?, waiter: Waiter, holds: [Hold]) -> Bool {
+  stake is some(:hold(number)) and holds.get(number) is some(hold) and hold.waiter == waiter
+}
+
+// The queue knows how many nodes are counted as held for each job.
+spec fn knows_held(floor: Floor, queue: Queue, holds: [Hold]) -> Bool {
+  every waiter: Waiter {
+    queue.held_for(waiter) == floor.nodes.count(stakes => holds_for(winner(stakes), waiter, holds))
+  }
+}
+
+spec fn nodes_won(floor: Floor, job: Int) -> Int {
+  floor.nodes.count(stakes => winner(stakes) is some(:job(number)) and number == job)
+}
+
+// The floor and the queue are as they should be in this second.
+spec fn shows(floor: Floor, queue: Queue, timeline: Timeline, facts: Facts, second: Int) -> Bool {
+  timeline.is_true_to(facts)
+    and timeline.period.has(second)
+    and floor.nodes.size == timeline.node_count
+    and knows_held(floor, queue, timeline.holds)
+    and every mark: Mark { marks(floor, queue, mark) == timeline.marks_at(mark, second) }
+}
+
+// How many nodes the sweep counts toward a measure in each second.
+spec fn rate(measure: Measure, floor: Floor, queue: Queue, jobs: [NamedJob]) -> Int {
+  match measure {
+    :conflicted => floor.census.conflicted
+    :used_by(name) => if number_of(jobs, name) is some(job) { nodes_won(floor, job) } else { 0 }
+    else => category_rate(measure, floor.census, queue)
+  }
+}
+
+spec fn number_of(jobs: [NamedJob], name: Text) -> Int? {
+  jobs.find_where(named => named.name == name)
+}
+
+spec fn category_rate(measure: Measure, census: Census, queue: Queue) -> Int {
+  is_empty = queue.waiting.entries().size == 0
+  match measure {
+    :running => census.running
+    :down => census.down
+    :reserved => census.reserved
+    :held_for_large_job => census.held
+    :no_demand => if is_empty { census.free } else { 0 }
+    :too_few_nodes_free => if queue.is_starved(census.free) { census.free } else { 0 }
+    :unexplained => if is_empty or queue.is_starved(census.free) { 0 } else { census.free }
+    :conflicted | :used_by(_) => 0
+  }
+}
+
+spec fn is_judged_truly(floor: Floor, timeline: Timeline, facts: Facts, second: Int) -> Bool {
+  floor.nodes.size == facts.node_count and every index, stakes in floor.nodes {
+    is_conflict(stakes) == is_conflicted(facts, index + 1, second) and match winner(stakes) {
+      some(stake) => timeline.claim_for(stake) is some(named)
+        and counted(facts, index + 1, second) == some(named)
+      none => counted(facts, index + 1, second) is none
+    }
+  }
+}
+
+proof fn floor_is_judged_truly(
+  floor: Floor,
+  queue: Queue,
+  timeline: Timeline,
+  facts: Facts,
+  second: Second,
+) {
+  require shows(floor, queue, timeline, facts, second)
+  claim is_judged_truly(floor, timeline, facts, second)
+
+  prove every index, stakes in floor.nodes { timeline.has_stakes(stakes, index + 1, second) } by {
+    prove every stake: Stake {
+      marks(floor, queue, :on_node(stake, index + 1)) == stakes.count_of(stake)
+    }
+  }
+
+  prove every index, stakes in floor.nodes {
+    is_conflict(stakes) == is_conflicted(facts, index + 1, second) and match winner(stakes) {
+      some(stake) => timeline.claim_for(stake) is some(named)
+        and counted(facts, index + 1, second) == some(named)
+      none => counted(facts, index + 1, second) is none
+    }
+  } by {
+    timeline.stakes_are_judged_truly(facts, stakes, index + 1, second)
+  }
+}
+
+proof fn same_nodes(
+  nodes: [List<Stake>],
+  on_floor: fn(List<Stake>) -> Bool,
+  in_fact: fn(Int) -> Bool,
+) {
+  require every index, stakes in nodes { on_floor(stakes) == in_fact(index + 1) }
+  claim nodes.count(on_floor) == range_list(1, nodes.size + 1).count(in_fact)
+
+  if nodes.size > 0 { same_nodes(nodes[..nodes.size - 1], on_floor, in_fact) }
+}
+
+proof fn census_is_true(floor: Floor, timeline: Timeline, facts: Facts, second: Second) {
+  require is_judged_truly(floor, timeline, facts, second)
+  claim floor.census.free == free_nodes(facts, second)
+  claim floor.census.down == Measure.down.nodes_at(facts, second)
+  claim floor.census.running == Measure.running.nodes_at(facts, second)
+  claim floor.census.reserved == Measure.reserved.nodes_at(facts, second)
+  claim floor.census.held == Measure.held_for_large_job.nodes_at(facts, second)
+  claim floor.census.conflicted == Measure.conflicted.nodes_at(facts, second)
+
+  same_nodes(
+    floor.nodes,
+    stakes => use_for(winner(stakes)) == :free,
+    node => counted(facts, node, second) is none,
+  )
+  same_nodes(
+    floor.nodes,
+    stakes => is_conflict(stakes),
+    node => Measure.conflicted.applies(facts, node, second),
+  )
+  use_is_true(floor, facts, second, :down, :down)
+  use_is_true(floor, facts, second, :running, :running)
+  use_is_true(floor, facts, second, :reserved, :reserved)
+  use_is_true(floor, facts, second, :held, :held_for_large_job)
+}
+
+proof fn use_is_true(floor: Floor, facts: Facts, second: Second, use: Use, measure: Measure) {
+  require floor.nodes.size == facts.node_count
+  require every index, stakes in floor.nodes {
+    (use_for(winner(stakes)) == use) == measure.applies(facts, index + 1, second)
+  }
+
+  claim nodes_in(floor.nodes, use) == measure.nodes_at(facts, second)
+
+  same_nodes(
+    floor.nodes,
+    stakes => use_for(winner(stakes)) == use,
+    node => measure.applies(facts, node, second),
+  )
+}
+
+proof fn jobs_have_their_own_names(timeline: Timeline, facts: Facts) {
+  require timeline.is_true_to(facts)
+  claim timeline.jobs.all_distinct(named => named.name)
+}
+
+proof fn charge_is_true(
+  floor: Floor,
+  timeline: Timeline,
+  facts: Facts,
+  second: Second,
+  name: Text,
+) {
+  require timeline.is_true_to(facts), is_judged_truly(floor, timeline, facts, second)
+  claim Measure.used_by(name).nodes_at(facts, second)
+    == if number_of(timeline.jobs, name) is some(job) { nodes_won(floor, job) } else { 0 }
+
+  jobs_have_their_own_names(timeline, facts)
+  job = number_of(timeline.jobs, name) else -1
+  same_nodes(
+    floor.nodes,
+    stakes => winner(stakes) is some(:job(number)) and number == job,
+    node => Measure.used_by(name).applies(facts, node, second),
+  )
+}
+
+// Each job in the queue is waiting, and its held nodes are those that are held for it.
+proof fn waiter_is_true(
+  floor: Floor,
+  queue: Queue,
+  timeline: Timeline,
+  facts: Facts,
+  second: Second,
+  waiter: Waiter,
+) {
+  require shows(floor, queue, timeline, facts, second), queue.waiting.has(waiter)
+  claim stands_for(queue, waiter, timeline.jobs, facts, second)
+
+  floor_is_judged_truly(floor, queue, timeline, facts, second)
+  jobs_have_their_own_names(timeline, facts)
+  prove marks(floor, queue, :in_queue(waiter)) == 1
+  prove any wait in timeline.waits { wait.waiter == waiter and wait.period.has(second) }
+  name = timeline.jobs[waiter.job].name
+  prove facts.job(name).submission?.node_count == some(waiter.node_count)
+  prove every hold in timeline.holds {
+    (hold.waiter == waiter) == (facts.reservation(hold.reservation).booking?.job == some(name))
+  }
+
+  same_nodes(
+    floor.nodes,
+    stakes => holds_for(winner(stakes), waiter, timeline.holds),
+    node => is_held_for(facts, name, node, second),
+  )
+}
+
+spec fn stands_for(
+  queue: Queue,
+  waiter: Waiter,
+  jobs: [NamedJob],
+  facts: Facts,
+  second: Int,
+) -> Bool {
+  jobs.get(waiter.job) is some(named)
+    and is_waiting(facts.job(named.name), second)
+    and facts.job(named.name).submission?.node_count == some(waiter.node_count)
+    and queue.held_for(waiter) == nodes_held_for(facts, named.name, second)
+}
+
+proof fn waiting_job_is_queued(
+  floor: Floor,
+  queue: Queue,
+  timeline: Timeline,
+  facts: Facts,
+  second: Second,
+  name: Text,
+) {
+  require shows(floor, queue, timeline, facts, second), is_waiting(facts.job(name), second)
+  claim any waiter: Waiter {
+    queue.waiting.has(waiter) and timeline.jobs.get(waiter.job)?.name == some(name)
+  }
+
+  prove goes_forward(facts.job(name)) and is_around(facts.job(name), timeline.period)
+  prove any wait in timeline.waits {
+    timeline.jobs.get(wait.waiter.job)?.name == some(name) and wait.period.has(second)
+  }
+
+  prove every wait in timeline.waits {
+    if wait.period.has(second) { marks(floor, queue, :in_queue(wait.waiter)) > 0 }
+  }
+}
+
+proof fn queue_is_true(
+  floor: Floor,
+  queue: Queue,
+  timeline: Timeline,
+  facts: Facts,
+  second: Second,
+) {
+  require shows(floor, queue, timeline, facts, second)
+  claim (queue.waiting.entries().size > 0) == jobs_are_waiting(facts, second)
+  claim queue.is_starved(free_nodes(facts, second))
+    == (jobs_are_waiting(facts, second) and not one_would_fit(facts, second))
+
+  prove every entry in queue.waiting.entries() {
+    stands_for(queue, entry.key, timeline.jobs, facts, second)
+  } by {
+    waiter_is_true(floor, queue, timeline, facts, second, entry.key)
+  }
+
+  prove every name: Text {
+    if is_waiting(facts.job(name), second) {
+      any entry in queue.waiting.entries() { timeline.jobs.get(entry.key.job)?.name == some(name) }
+    }
+  } by {
+    waiting_job_is_queued(floor, queue, timeline, facts, second, name)
+  }
+}
+
+pub proof fn rate_is_true(
+  floor: Floor,
+  queue: Queue,
+  timeline: Timeline,
+  facts: Facts,
+  second: Second,
+  measure: Measure,
+) {
+  require shows(floor, queue, timeline, facts, second)
+  claim rate(measure, floor, queue, timeline.jobs) == measure.nodes_at(facts, second)
+
+  floor_is_judged_truly(floor, queue, timeline, facts, second)
+  census_is_true(floor, timeline, facts, second)
+  match measure {
+    :used_by(name) => charge_is_true(floor, timeline, facts, second, name)
+    :no_demand | :too_few_nodes_free | :unexplained => {
+      queue_is_true(floor, queue, timeline, facts, second)
+      free_nodes_share_a_cause(facts, second)
+    }
+    else => {}
+  }
+}
+
+proof fn free_nodes_share_a_cause(facts: Facts, second: Int) {
+  spec free = free_nodes(facts, second)
+  claim Measure.no_demand.nodes_at(facts, second)
+    == if jobs_are_waiting(facts, second) { 0 } else { free }
+  claim Measure.unexplained.nodes_at(facts, second)
+    == if one_would_fit(facts, second) { free } else { 0 }
+  claim Measure.too_few_nodes_free.nodes_at(facts, second)
+    == if jobs_are_waiting(facts, second) and not one_would_fit(facts, second) { free } else { 0 }
+}
