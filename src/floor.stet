@@ -137,6 +137,23 @@ pub spec fn Floor.copies(self, stake: Stake, node: Int) -> Int {
   if 1 <= node <= @nodes.size { @nodes[node - 1].count_of(stake) } else { 0 }
 }
 
+// Whether the only change is that the stake began or ended on the nodes in `from..to`.
+pub spec fn Floor.follows(
+  self,
+  before: Floor,
+  stake: Stake,
+  turn: Turn,
+  from: Int,
+  to: Int,
+) -> Bool {
+  every other: Stake {
+    every node: Int {
+      @copies(other, node) - before.copies(other, node)
+        == if other == stake and from <= node < to { turn.sign() } else { 0 }
+    }
+  }
+}
+
 pub fn Floor.change(edit self, node: NodeId, stake: Stake, turn: Turn) -> Handover {
   claim @nodes.size == (old @nodes).size
   claim @census.running - (old @census).running == jobs_in(result.to) - jobs_in(result.from)
@@ -144,12 +161,7 @@ pub fn Floor.change(edit self, node: NodeId, stake: Stake, turn: Turn) -> Handov
     and @nodes == (old @nodes).with_item_at(node - 1, @nodes[node - 1])
     and result.from == winner((old @nodes)[node - 1])
     and result.to == winner(@nodes[node - 1])
-  claim every other: Stake {
-    every place: Int {
-      @copies(other, place) - (old self).copies(other, place)
-        == if other == stake and place == node { turn.sign() } else { 0 }
-    }
-  }
+  claim @follows(old self, stake, turn, node, node + 1)
 
   edit stakes = @nodes[node - 1]
   from = winner(stakes)

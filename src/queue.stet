@@ -14,9 +14,13 @@ pub type Queue {
 
 pub fn Queue.new() -> Queue { Queue { waiting: sorted.SortedMap.new(), held: Map() } }
 
-pub fn Queue.join(edit self, waiter: Waiter) { _ = @waiting.put(waiter, ()) }
+pub fn Queue.join(edit self, waiter: Waiter) {
+  if @waiting.put(waiter, ()) is not none { panic("a job joined the queue twice") }
+}
 
-pub fn Queue.leave(edit self, waiter: Waiter) { _ = @waiting.remove(waiter) }
+pub fn Queue.leave(edit self, waiter: Waiter) {
+  if @waiting.remove(waiter) is none { panic("a job left the queue before it joined") }
+}
 
 pub spec fn Queue.held_for(self, waiter: Waiter) -> Int { @held.get(waiter) else 0 }
 

@@ -9,10 +9,10 @@ import ./meaning { counted, is_conflicted, is_waiting }
 import ./measures {
   Measure, free_nodes, is_held_for, jobs_are_waiting, nodes_held_for, one_would_fit,
 }
-import ./nodes { NodeId }
+import ./nodes { NodeId, Span, includes }
 import ./periods { Period, Second }
 import ./queue { Queue, Waiter }
-import ./timeline { Edge, Hold, Mark, Timeline }
+import ./timeline { Edge, Hold, Mark, Timeline, are_due }
 
 pub type NodeSeconds = Int where it >= 0
 
@@ -36,6 +36,28 @@ pub spec fn Categories.total(self) -> Int {
     + @unexplained
 }
 
+// This is 0 for a measure that isn't a category.
+spec fn Categories.amount(self, measure: Measure) -> Int {
+  match measure {
+    :running => @running
+    :down => @down
+    :reserved => @reserved
+    :no_demand => @no_demand
+    :held_for_large_job => @held_for_large_job
+    :too_few_nodes_free => @too_few_nodes_free
+    :unexplained => @unexplained
+    :conflicted | :used_by(_) => 0
+  }
+}
+
+pub spec fn Categories.are_true_to(self, facts: Facts, period: Period) -> Bool {
+  every measure: Measure {
+    if measure is not :conflicted | :used_by(_) {
+      @amount(measure) == measure.node_seconds(facts, period.from, period.to)
+    }
+  }
+}
+
 // Adds some seconds in which nothing changed.
 fn Categories.add(edit self, census: Census, queue: Queue, seconds: Size) {
   claim @total()
@@ -44,6 +66,9 @@ fn Categories.add(edit self, census: Census, queue: Queue, seconds: Size) {
   claim @running == old @running + census.running * seconds
   claim @too_few_nodes_free - old @too_few_nodes_free
     == if queue.is_starved(census.free) { census.free * seconds } else { 0 }
+  claim every measure: Measure {
+    @amount(measure) == (old self).amount(measure) + category_rate(measure, census, queue) * seconds
+  }
 
   @running += census.running * seconds
   @down += census.down * seconds
@@ -63,6 +88,16 @@ pub data Account {
   used: List<Int>,          // the node-seconds that are charged to each of the timeline's jobs
 }
 
+pub spec fn Account.is_true_to(self, facts: Facts, timeline: Timeline) -> Bool {
+  Period { from, to } = timeline.period
+  @categories.are_true_to(facts, timeline.period)
+    and @conflicted == Measure.conflicted.node_seconds(facts, from, to)
+    and @used.size == timeline.jobs.size
+    and every number, named in timeline.jobs {
+      @used[number] == Measure.used_by(named.name).node_seconds(facts, from, to)
+    }
+}
+
 pub fn account_for(timeline: Timeline) -> Account {
   // Nothing is left out or counted twice.
   claim result.categories.total()
@@ -70,6 +105,11 @@ pub fn account_for(timeline: Timeline) -> Account {
 
   // Jobs are charged for exactly the time that nodes were running, even if they overlapped.
   claim result.used.size == timeline.jobs.size and result.used.sum() == result.categories.running
+
+  // Each number is what looking at every node in every second would give.
+  claim every facts: Facts {
+    if timeline.is_true_to(facts) { result.is_true_to(facts, timeline) }
+  }
 
   var sweep = Sweep {
     period: timeline.period,
@@ -79,12 +119,32 @@ pub fn account_for(timeline: Timeline) -> Account {
     used: List.filled(timeline.jobs.size, 0),
   }
 
-  for edge in timeline.edges() {
+  edges = timeline.edges()
+  for done, edge in edges {
+    invariant sweep.has_crossed(edges, done, timeline)
+    invariant every facts: Facts {
+      if timeline.is_true_to(facts) { sweep.is_true_to(facts, timeline.jobs) }
+    }
+
+    spec earlier = sweep
     if edge.second != sweep.now { sweep.advance_to(edge.second) }
+    proof time_passes_truly(earlier, sweep, timeline, edges, done)
     sweep.cross(edge, timeline)
   }
 
+  spec earlier = sweep
   sweep.advance_to(timeline.period.to)
+  proof time_passes_truly(earlier, sweep, timeline, edges, edges.size)
+  prove every facts: Facts {
+    if timeline.is_true_to(facts) {
+      every number, named in timeline.jobs {
+        sweep.used[number] == sweep.amount(:used_by(named.name), timeline.jobs)
+      }
+    }
+  } by {
+    jobs_have_their_own_names(timeline, facts)
+  }
+
   Account { categories: sweep.categories, conflicted: sweep.conflicted, used: sweep.used }
 }
 
@@ -109,6 +169,16 @@ type Sweep {
 
 fn Sweep.advance_to(edit self, second: Second) {
   require @now <= second <= @period.to
+  claim every measure: Measure {
+    @categories.amount(measure) - (old @categories).amount(measure)
+      == category_rate(measure, @floor.census, @queue) * (second - old @now)
+  }
+
+  claim @conflicted - old @conflicted == @floor.census.conflicted * (second - old @now)
+  claim @now == second
+  claim every job in 0..@used.size {
+    @charged(job) - (old self).charged(job) == nodes_won(@floor, job) * (second - old @now)
+  }
 
   seconds = second - @now
   @categories.add(@floor.census, @queue, seconds)
@@ -117,21 +187,52 @@ fn Sweep.advance_to(edit self, second: Second) {
 }
 
 fn Sweep.cross(edit self, edge: Edge, timeline: Timeline) {
+  claim @keeps_accounts_of(old self, timeline.holds)
+  claim every mark: Mark {
+    marks(@floor, @queue, mark)
+      == marks(old @floor, old @queue, mark) + timeline.change_at(edge, mark)
+  }
+
   match (edge.subject, edge.turn) {
     (:wait(index), :begins) => @queue.join(timeline.waits[index].waiter)
     (:wait(index), :ends) => @queue.leave(timeline.waits[index].waiter)
     (:node_claim(index), turn) => {
       node_claim = timeline.claims[index]
-      for span in node_claim.nodes.spans {
-        for node in span.first..=span.last {
-          @change_node(node, node_claim.stake, turn, timeline.holds)
+      for done, span in node_claim.nodes.spans {
+        invariant @keeps_accounts_of(old self, timeline.holds)
+        invariant every stake: Stake {
+          every node: Int {
+            @floor.copies(stake, node) - (old @floor).copies(stake, node)
+              == if stake == node_claim.stake and includes(node_claim.nodes.spans[..done], node) {
+                turn.sign()
+              } else {
+                0
+              }
+          }
         }
+
+        @change_span(span, node_claim.stake, turn, timeline.holds)
       }
     }
   }
 }
 
+fn Sweep.change_span(edit self, span: Span, stake: Stake, turn: Turn, holds: [Hold]) {
+  claim @keeps_accounts_of(old self, holds)
+  claim @floor.follows(old @floor, stake, turn, span.first, span.last + 1)
+
+  for node in span.first..span.last + 1 {
+    invariant @keeps_accounts_of(old self, holds)
+    invariant @floor.follows(old @floor, stake, turn, span.first, node)
+
+    @change_node(node, stake, turn, holds)
+  }
+}
+
 fn Sweep.change_node(edit self, node: NodeId, stake: Stake, turn: Turn, holds: [Hold]) {
+  claim @keeps_accounts_of(old self, holds)
+  claim @floor.follows(old @floor, stake, turn, node, node + 1)
+
   handover = @floor.change(node, stake, turn)
   seconds_left = @period.to - @now
   match handover.from {

@@ -264,7 +264,7 @@ proof fn queue_is_true(
   }
 }
 
-pub proof fn rate_is_true(
+proof fn rate_is_true(
   floor: Floor,
   queue: Queue,
   timeline: Timeline,
@@ -295,4 +295,99 @@ proof fn free_nodes_share_a_cause(facts: Facts, second: Int) {
     == if one_would_fit(facts, second) { free } else { 0 }
   claim Measure.too_few_nodes_free.nodes_at(facts, second)
     == if jobs_are_waiting(facts, second) and not one_would_fit(facts, second) { free } else { 0 }
+}
+
+// What a job has been charged for the time that has passed.
+spec fn Sweep.charged(self, job: Int) -> Int {
+  (@used.get(job) else 0) - nodes_won(@floor, job) * (@period.to - @now)
+}
+
+spec fn Sweep.amount(self, measure: Measure, jobs: [NamedJob]) -> Int {
+  match measure {
+    :conflicted => @conflicted
+    :used_by(name) => if number_of(jobs, name) is some(job) { @charged(job) } else { 0 }
+    else => @categories.amount(measure)
+  }
+}
+
+spec fn Sweep.is_true_to(self, facts: Facts, jobs: [NamedJob]) -> Bool {
+  every measure: Measure {
+    @amount(measure, jobs) == measure.node_seconds(facts, @period.from, @now)
+  }
+}
+
+// Crossing an edge takes no time, so it changes no charge.
+spec fn Sweep.keeps_accounts_of(self, before: Sweep, holds: [Hold]) -> Bool {
+  @floor.nodes.size == before.floor.nodes.size
+    and @used.size == before.used.size
+    and (every job in 0..@used.size { @charged(job) == before.charged(job) })
+    and if knows_held(before.floor, before.queue, holds) { knows_held(@floor, @queue, holds) }
+}
+
+spec fn Sweep.has_crossed(self, edges: [Edge], done: Int, timeline: Timeline) -> Bool {
+  0 <= done <= edges.size
+    and @period == timeline.period
+    and @period.from <= @now <= @period.to
+    and @floor.nodes.size == timeline.node_count
+    and @used.size == timeline.jobs.size
+    and knows_held(@floor, @queue, timeline.holds)
+    and (every index in 0..done { edges[index].second <= @now })
+    and every mark: Mark {
+      marks(@floor, @queue, mark) == timeline.net(edges[..done], mark)
+    }
+}
+
+proof fn time_passes_truly(
+  before: Sweep,
+  after: Sweep,
+  timeline: Timeline,
+  edges: [Edge],
+  done: Int,
+) {
+  require timeline.is_replayed_by(edges), before.has_crossed(edges, done, timeline)
+  require before.now <= after.now <= timeline.period.to, after.period == before.period
+  require done == edges.size or after.now <= edges[done].second
+  require every measure: Measure {
+    after.amount(measure, timeline.jobs) - before.amount(measure, timeline.jobs)
+      == rate(measure, before.floor, before.queue, timeline.jobs) * (after.now - before.now)
+  }
+
+  claim every facts: Facts {
+    if timeline.is_true_to(facts) and before.is_true_to(facts, timeline.jobs) {
+      after.is_true_to(facts, timeline.jobs)
+    }
+  } by {
+    prove every second in before.now..after.now {
+      shows(before.floor, before.queue, timeline, facts, second)
+    } by {
+      prove are_due(edges, done, second)
+    }
+
+    prove every measure: Measure {
+      after.amount(measure, timeline.jobs)
+        == measure.node_seconds(facts, timeline.period.from, after.now)
+    } by {
+      steady_seconds_add_up(before, timeline, facts, measure, after.now)
+    }
+  }
+}
+
+proof fn steady_seconds_add_up(
+  sweep: Sweep,
+  timeline: Timeline,
+  facts: Facts,
+  measure: Measure,
+  to: Second,
+) {
+  require timeline.period.from <= sweep.now <= to
+  require every second in sweep.now..to { shows(sweep.floor, sweep.queue, timeline, facts, second) }
+  decreases to - sweep.now
+  claim measure.node_seconds(facts, timeline.period.from, to)
+      - measure.node_seconds(facts, timeline.period.from, sweep.now)
+    == rate(measure, sweep.floor, sweep.queue, timeline.jobs) * (to - sweep.now)
+
+  if to > sweep.now {
+    steady_seconds_add_up(sweep, timeline, facts, measure, to - 1)
+    rate_is_true(sweep.floor, sweep.queue, timeline, facts, to - 1, measure)
+  }
 }
