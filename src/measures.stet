@@ -1,7 +1,8 @@
 // What each number in a report should be, found by looking at each node in each second. Nothing
 // here runs, and it calls none of the code that's proved against it.
-import ./facts { Facts }
+import ./facts { Facts, is_around }
 import ./meaning { counted, is_conflicted, is_waiting }
+import ./periods { Period }
 
 // The seven categories, and two other things that a report counts.
 pub type Measure =
@@ -65,4 +66,76 @@ pub spec fn nodes_held_for(facts: Facts, job: Text, second: Int) -> Int {
 pub spec fn is_held_for(facts: Facts, job: Text, node: Int, second: Int) -> Bool {
   counted(facts, node, second) is some(:hold(name))
     and facts.reservation(name).booking?.job == some(job)
+}
+
+// The names of a project's jobs that were around in the period. A job that was never submitted has
+// no project.
+pub spec fn jobs_in(facts: Facts, project: Text?, period: Period) -> [Text] {
+  opaque
+
+  claim result.all_distinct(name => name)
+  claim every name: Text {
+    result.has(name)
+      == (facts.job(name).submission?.project == project and is_around(facts.job(name), period))
+  }
+
+  facts.jobs.keys().filter(
+    name => facts.job(name).submission?.project == project and is_around(facts.job(name), period)
+  )
+}
+
+pub spec fn job_used(facts: Facts, job: Text, period: Period) -> Int {
+  Measure.used_by(job).node_seconds(facts, period.from, period.to)
+}
+
+pub spec fn project_used(facts: Facts, project: Text?, period: Period) -> Int {
+  jobs_in(facts, project, period).sum(job => job_used(facts, job, period))
+}
+
+pub proof fn same_names<T: Exact>(a: [T], b: [T]) {
+  require has_no_repeats(a), has_no_repeats(b)
+  require every name in a + b { lists(a, name) and lists(b, name) }
+  claim is_permutation(a, b)
+
+  prove every name in a + b { a.count_of(name) == b.count_of(name) } by {
+    is_there_once(a, name)
+    is_there_once(b, name)
+  }
+}
+
+spec fn lists<T: Exact>(names: [T], name: T) -> Bool {
+  any each in names { identical(each, name) }
+}
+
+spec fn has_no_repeats<T: Exact>(names: [T]) -> Bool {
+  every j in 0..names.size {
+    every i in 0..j { not identical(names[i], names[j]) }
+  }
+}
+
+proof fn is_there_once<T: Exact>(names: [T], name: T) {
+  require has_no_repeats(names)
+  claim names.count_of(name) == Int(lists(names, name))
+
+  if names.size > 0 { is_there_once(names[..names.size - 1], name) }
+}
+
+// Jobs were waiting, and each wanted more nodes than were free.
+pub spec fn is_shortage(facts: Facts, second: Int) -> Bool {
+  jobs_are_waiting(facts, second) and every name: Text {
+    if is_waiting(facts.job(name), second) and facts.job(name).submission is some(submission) {
+      submission.node_count > free_nodes(facts, second)
+    }
+  }
+}
+
+pub proof fn blame_needs_a_shortage(facts: Facts, from: Int, to: Int) {
+  decreases to - from
+  claim Measure.too_few_nodes_free.node_seconds(facts, from, to) == 0
+    or any second in from..to { is_shortage(facts, second) }
+
+  if from < to {
+    blame_needs_a_shortage(facts, from, to - 1)
+    prove Measure.too_few_nodes_free.nodes_at(facts, to - 1) == 0 or is_shortage(facts, to - 1)
+  }
 }

@@ -7,12 +7,13 @@ import ./floor { Census, Floor, Stake, Turn, Use, is_conflict, nodes_in, use_for
 import ./history { NamedJob }
 import ./meaning { counted, is_conflicted, is_waiting }
 import ./measures {
-  Measure, free_nodes, is_held_for, jobs_are_waiting, nodes_held_for, one_would_fit,
+  Measure, free_nodes, is_held_for, job_used, jobs_are_waiting, nodes_held_for, one_would_fit,
+  project_used,
 }
 import ./nodes { NodeId, Span, includes }
 import ./periods { Period, Second }
 import ./queue { Queue, Waiter }
-import ./timeline { Edge, Hold, Mark, Timeline, are_due }
+import ./timeline { Edge, Hold, Mark, Timeline, are_due, names_in }
 
 pub type NodeSeconds = Int where it >= 0
 

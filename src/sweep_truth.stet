@@ -391,3 +391,25 @@ proof fn steady_seconds_add_up(
     rate_is_true(sweep.floor, sweep.queue, timeline, facts, to - 1, measure)
   }
 }
+
+// What the first jobs' charges add to a project.
+pub spec fn charged_to(project: Text?, jobs: [NamedJob], used: [Int], done: Int) -> Int {
+  range_list(0, done)
+    .sum(number => if jobs.get(number) is some(named) and named.job.submission?.project == project {
+      used.get(number) else 0
+    } else {
+      0
+    })
+}
+
+pub proof fn Account.charges_project_truly(self, timeline: Timeline, facts: Facts, project: Text?) {
+  require timeline.is_true_to(facts), @is_true_to(facts, timeline)
+  claim charged_to(project, timeline.jobs, @used, timeline.jobs.size)
+    == project_used(facts, project, timeline.period)
+
+  timeline.has_the_jobs_in(facts, project)
+  prove every done in 0..timeline.jobs.size + 1 {
+    charged_to(project, timeline.jobs, @used, done)
+      == names_in(timeline.jobs[..done], project).sum(job => job_used(facts, job, timeline.period))
+  }
+}

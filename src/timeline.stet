@@ -8,6 +8,7 @@ import ./history { Booking, History, NamedJob, NodeNews }
 import ./meaning {
   Claim, counted, has_come, is_conflicted, is_down, is_in_force, is_waiting, runs_on,
 }
+import ./measures { jobs_in, same_names }
 import ./nodes { NodeCount, NodeId, NodeSet, Span, max_nodes }
 import ./periods { Period, Second, Time, last_second }
 import ./queue { Waiter }

@@ -236,3 +236,16 @@ proof fn news_in_order_says_if_down(rows: [NewsRow], facts: Facts, node: Int, se
     }
   }
 }
+
+pub spec fn names_in(jobs: [NamedJob], project: Text?) -> [Text] {
+  jobs.filter(named => named.job.submission?.project == project).map(named => named.name)
+}
+
+pub proof fn Timeline.has_the_jobs_in(self, facts: Facts, project: Text?) {
+  require @is_true_to(facts)
+  claim is_permutation(names_in(@jobs, project), jobs_in(facts, project, @period))
+
+  prove @jobs.all_distinct(named => named.name)
+
+  same_names(names_in(@jobs, project), jobs_in(facts, project, @period))
+}
