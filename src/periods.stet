@@ -52,5 +52,14 @@ pub fn Period.intersection(self, other: Period) -> Period? {
 }
 
 pub fn Period.seconds_between(self, start: Time, end: Time?) -> Int {
+  claim result == range_list(@from, @to)
+    .count(second => start.second <= second and not (end is some(known) and known.second <= second))
+
+  prove every to in @from..@to + 1 {
+    range_list(@from, to).count(
+      second => start.second <= second and not (end is some(known) and known.second <= second)
+    ) == max(min(to, end?.second else to) - max(@from, start.second), 0)
+  }
+
   if @overlap(start, end) is some(part) { part.seconds() } else { 0 }
 }

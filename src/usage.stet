@@ -1,10 +1,15 @@
 // The reports for a project's leader: what its jobs used, and how long they waited.
+part usage_truth
+
 import json { Json }
-import ./history { History, NamedJob, Submission }
+import ./facts { Facts, facts_of, goes_forward }
+import ./history { History, Job, NamedJob, Submission }
+import ./meaning { has_come, is_waiting }
+import ./measures { job_used, jobs_in, project_used }
 import ./pages { Paging }
 import ./periods { Period, Time }
 import ./sweep { account_for }
-import ./timeline { timeline_of }
+import ./timeline { names_in, timeline_of }
 
 // The times are the job's own, but the seconds are only those in the range.
 pub data JobUsage {
@@ -43,7 +48,12 @@ pub Usage is Json { writes_null = true }
 
 // Returns none if the machine hasn't been described.
 pub fn usage_of(history: History, project: Str, period: Period) -> Usage? {
+  claim (result is none) == (history.node_count is none)
+  spec facts = facts_of(history)
+  claim if result is some(usage) and facts.are_valid() { usage.is_true_to(facts, project, period) }
+
   jobs = try project_jobs(history, project, period)
+  proof if facts.are_valid() { totals_are_true(jobs, facts, project, period) }
   waits = jobs.filter_map(job => job.wait_if_started_in(period)).sorted()
   Usage {
     project,
@@ -75,8 +85,19 @@ pub fn jobs_of(history: History, project: Str, period: Period, paging: Paging) -
     every job in page.jobs { belongs_to(history, job.job, project) }
   }
 
+  claim (result is none) == (history.node_count is none)
+  spec facts = facts_of(history)
+  claim if result is some(page) and facts.are_valid() {
+    page.are_true_to(facts, project, period, paging)
+  }
+
   var jobs = try project_jobs(history, project, period)
   jobs.sort_by(job => (job.submitted.second, job.job[..]))
+  prove if facts.are_valid() { are_true_to(jobs, facts, project, period) }
+  prove if facts.are_valid() {
+    jobs.map(job => job.job) == jobs_by_submission(facts, project, period)
+  }
+
   Jobs { count: jobs.size, jobs: paging.page_of(jobs) }
 }
 
@@ -90,19 +111,39 @@ fn project_jobs(history: History, project: Str, period: Period) -> List<JobUsage
     every job in jobs { belongs_to(history, job.job, project) }
   }
 
+  claim (result is none) == (history.node_count is none)
+  spec facts = facts_of(history)
+  claim if result is some(jobs) and facts.are_valid() { are_true_to(jobs, facts, project, period) }
+
   timeline = try timeline_of(history, period)
   used = account_for(timeline).used
   var jobs = List<JobUsage>()
   for number, named in timeline.jobs {
+    invariant jobs.map(job => job.job) == names_in(timeline.jobs[..number], project)
+    invariant if facts.are_valid() {
+      every job in jobs { job.is_true_to(facts, period) }
+    }
+
     if named.job.submission is some(submission) and submission.project == project {
       jobs.push(job_usage(named, submission, used[number], period))
     }
   }
 
+  proof if facts.are_valid() { timeline.has_the_jobs_in(facts, project) }
   jobs
 }
 
 fn job_usage(named: NamedJob, submission: Submission, used: Int, period: Period) -> JobUsage {
+  claim result.job == named.name
+  claim every facts: Facts {
+    if facts.job(named.name) == named.job
+        and goes_forward(named.job)
+        and named.job.submission == some(submission)
+        and used == job_used(facts, named.name, period) {
+      result.is_true_to(facts, period)
+    }
+  }
+
   job = named.job
   allocated = if job.start is some(start) {
     start.nodes.size() * period.seconds_between(start.at, job.end)

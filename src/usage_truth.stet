@@ -1,0 +1,129 @@
+// What a leader's reports should say. Only `job_used` looks past the project's own jobs.
+part of usage
+
+pub spec fn JobUsage.is_true_to(self, facts: Facts, period: Period) -> Bool {
+  job = facts.job(@job)
+  job.submission is some(submission)
+    and (@project, @node_count, @submitted)
+      == (submission.project, submission.node_count, submission.at)
+    and @started == job.start?.at
+    and @ended == job.end
+    and @waiting_seconds == seconds_waited(job, period)
+    and @used_node_seconds == job_used(facts, @job, period)
+    and @used_node_seconds + @uncharged_node_seconds == node_seconds_given(job, period)
+}
+
+pub spec fn Usage.is_true_to(self, facts: Facts, project: Text, period: Period) -> Bool {
+  jobs = jobs_in(facts, project, period)
+  waits = whole_waits(facts, jobs, period).sorted()
+  @project == project
+    and @from.second == period.from
+    and @to.second == period.to
+    and @used_node_seconds == project_used(facts, project, period)
+    and @used_node_seconds + @uncharged_node_seconds
+      == jobs.sum(job => node_seconds_given(facts.job(job), period))
+    and @waiting_seconds == jobs.sum(job => seconds_waited(facts.job(job), period))
+    and @jobs_still_waiting == jobs.count(job => is_waiting(facts.job(job), period.to - 1))
+    and @jobs_started == waits.size
+    and @median_wait_seconds == waits.get(waits.size / 2)
+    and @longest_wait_seconds == waits.last()
+}
+
+pub spec fn Jobs.are_true_to(
+  self,
+  facts: Facts,
+  project: Text,
+  period: Period,
+  paging: Paging,
+) -> Bool {
+  names = jobs_by_submission(facts, project, period)
+  @count == names.size
+    and @jobs.map(job => job.job)
+      == names[min(paging.offset, names.size)..min(paging.offset + paging.limit, names.size)]
+    and every job in @jobs { job.is_true_to(facts, period) }
+}
+
+spec fn jobs_by_submission(facts: Facts, project: Text, period: Period) -> [Text] {
+  jobs_in(facts, project, period)
+    .sorted_by(job => (facts.job(job).submission?.at.second else 0, job))
+}
+
+// Just the project's jobs, once each, in any order.
+spec fn are_true_to(jobs: [JobUsage], facts: Facts, project: Text, period: Period) -> Bool {
+  is_permutation(jobs.map(job => job.job), jobs_in(facts, project, period))
+    and every job in jobs { job.is_true_to(facts, period) }
+}
+
+spec fn seconds_waited(job: Job, period: Period) -> Int {
+  range_list(period.from, period.to).count(second => is_waiting(job, second))
+}
+
+spec fn node_seconds_given(job: Job, period: Period) -> Int {
+  start = job.start else return 0
+  start.nodes.spans.sum(span => span.last - span.first + 1)
+    * range_list(period.from, period.to)
+      .count(second => start.at.second <= second and not has_come(job.end, second))
+}
+
+// How long each job that started in the period had waited.
+spec fn whole_waits(facts: Facts, jobs: [Text], period: Period) -> [Int] {
+  jobs.filter(job => started_in(facts.job(job), period)).map(job => whole_wait(facts.job(job)))
+}
+
+spec fn started_in(job: Job, period: Period) -> Bool {
+  job.start is some(start) and period.has(start.at.second)
+}
+
+spec fn whole_wait(job: Job) -> Int {
+  if job.submission is some(submission) and job.start is some(start) {
+    start.at.second - submission.at.second
+  } else {
+    0
+  }
+}
+
+proof fn totals_are_true(jobs: [JobUsage], facts: Facts, project: Text, period: Period) {
+  require facts.are_valid(), are_true_to(jobs, facts, project, period)
+
+  spec names = jobs_in(facts, project, period)
+  claim jobs.sum(job => job.used_node_seconds) == project_used(facts, project, period)
+  claim jobs.sum(job => job.used_node_seconds) + jobs.sum(job => job.uncharged_node_seconds)
+    == names.sum(job => node_seconds_given(facts.job(job), period))
+  claim jobs.sum(job => job.waiting_seconds)
+    == names.sum(job => seconds_waited(facts.job(job), period))
+  claim jobs.count(job => job.waits_past(period))
+    == names.count(job => is_waiting(facts.job(job), period.to - 1))
+  claim is_permutation(
+    jobs.filter_map(job => job.wait_if_started_in(period)),
+    whole_waits(facts, names, period),
+  )
+
+  listed = jobs.map(job => job.job)
+  prove every job in jobs { names.has(job.job) and goes_forward(facts.job(job.job)) }
+  prove jobs.sum(job => job.used_node_seconds) == listed.sum(job => job_used(facts, job, period))
+  prove jobs.sum(job => job.used_node_seconds + job.uncharged_node_seconds)
+    == listed.sum(job => node_seconds_given(facts.job(job), period))
+  prove jobs.sum(job => job.waiting_seconds)
+    == listed.sum(job => seconds_waited(facts.job(job), period))
+  prove jobs.count(job => job.waits_past(period))
+    == listed.count(job => is_waiting(facts.job(job), period.to - 1))
+  waits_are_true(jobs, facts, period)
+}
+
+proof fn waits_are_true(jobs: [JobUsage], facts: Facts, period: Period) {
+  require every job in jobs { job.is_true_to(facts, period) }
+  claim jobs.filter_map(job => job.wait_if_started_in(period))
+    == whole_waits(facts, jobs.map(job => job.job), period)
+
+  if jobs.last() is some(last) {
+    earlier = jobs[..jobs.size - 1]
+    waits_are_true(earlier, facts, period)
+    prove jobs.map(job => job.job) == earlier.map(job => job.job) + [last.job]
+    prove last.wait_if_started_in(period)
+      == if started_in(facts.job(last.job), period) {
+        some(whole_wait(facts.job(last.job)))
+      } else {
+        none
+      }
+  }
+}
