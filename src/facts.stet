@@ -5,7 +5,7 @@ import ./history { Booking, History, Job, NodeNews, Reservation, Start, Submissi
 import ./periods { Period, Time }
 
 pub spec data Facts {
-  node_count: Int,  // This is 0 until the machine is described.
+  node_count: Size,  // This is 0 until the machine is described.
   jobs: SpecMap<Text, Job>,
   node_news: SpecMap<(Int, Int), NodeNews>,
   reservations: SpecMap<Text, Reservation>,

@@ -14,6 +14,7 @@ import ./event_routes
 import ./key_routes
 import ./machine_routes
 import ./report_routes
+import ./sameness
 import ./state { database }
 import ./usage
 

@@ -52,11 +52,14 @@ spec fn Categories.amount(self, measure: Measure) -> Int {
 }
 
 pub spec fn Categories.are_true_to(self, facts: Facts, period: Period) -> Bool {
-  every measure: Measure {
-    if measure is not :conflicted | :used_by(_) {
-      @amount(measure) == measure.node_seconds(facts, period.from, period.to)
-    }
-  }
+  Period { from, to } = period
+  @running == Measure.running.node_seconds(facts, from, to)
+    and @down == Measure.down.node_seconds(facts, from, to)
+    and @reserved == Measure.reserved.node_seconds(facts, from, to)
+    and @no_demand == Measure.no_demand.node_seconds(facts, from, to)
+    and @held_for_large_job == Measure.held_for_large_job.node_seconds(facts, from, to)
+    and @too_few_nodes_free == Measure.too_few_nodes_free.node_seconds(facts, from, to)
+    and @unexplained == Measure.unexplained.node_seconds(facts, from, to)
 }
 
 // Adds some seconds in which nothing changed.

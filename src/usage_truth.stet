@@ -15,6 +15,7 @@ pub spec fn JobUsage.is_true_to(self, facts: Facts, period: Period) -> Bool {
 
 pub spec fn Usage.is_true_to(self, facts: Facts, project: Text, period: Period) -> Bool {
   jobs = jobs_in(facts, project, period)
+  if jobs.size > Size.max_items() { return false }  // No list that long could be sorted.
   waits = whole_waits(facts, jobs, period).sorted()
   @project == project
     and @from.second == period.from
@@ -36,6 +37,7 @@ pub spec fn Jobs.are_true_to(
   period: Period,
   paging: Paging,
 ) -> Bool {
+  if jobs_in(facts, project, period).size > Size.max_items() { return false }
   names = jobs_by_submission(facts, project, period)
   @count == names.size
     and @jobs.map(job => job.job)
@@ -44,9 +46,10 @@ pub spec fn Jobs.are_true_to(
 }
 
 spec fn jobs_by_submission(facts: Facts, project: Text, period: Period) -> [Text] {
-  jobs_in(facts, project, period)
-    .sorted_by(job => (facts.job(job).submission?.at.second else 0, job))
+  jobs_in(facts, project, period).sorted_by(job => (submitted_at(facts.job(job)), job))
 }
+
+spec fn submitted_at(job: Job) -> Int { job.submission?.at.second else 0 }
 
 // Just the project's jobs, once each, in any order.
 spec fn are_true_to(jobs: [JobUsage], facts: Facts, project: Text, period: Period) -> Bool {
@@ -126,4 +129,107 @@ proof fn waits_are_true(jobs: [JobUsage], facts: Facts, period: Period) {
         none
       }
   }
+}
+
+pub spec fn have_the_same_jobs(a: Facts, b: Facts, project: Text?, period: Period) -> Bool {
+  is_permutation(jobs_in(a, project, period), jobs_in(b, project, period))
+    and project_used(a, project, period) == project_used(b, project, period)
+    and every job in jobs_in(a, project, period) {
+      a.job(job) == b.job(job) and job_used(a, job, period) == job_used(b, job, period)
+    }
+}
+
+pub proof fn same_jobs_give_the_same_usage(a: Facts, b: Facts, project: Text, period: Period) {
+  require have_the_same_jobs(a, b, project, period)
+  claim every one: Usage {
+    every other: Usage {
+      if one.is_true_to(a, project, period) and other.is_true_to(b, project, period) {
+        one == other
+      }
+    }
+  }
+
+  (ours, theirs) = (jobs_in(a, project, period), jobs_in(b, project, period))
+  prove ours.sum(job => node_seconds_given(a.job(job), period))
+    == theirs.sum(job => node_seconds_given(b.job(job), period))
+  prove ours.sum(job => seconds_waited(a.job(job), period))
+    == theirs.sum(job => seconds_waited(b.job(job), period))
+  prove ours.count(job => is_waiting(a.job(job), period.to - 1))
+    == theirs.count(job => is_waiting(b.job(job), period.to - 1))
+  filter_same(ours, job => started_in(a.job(job), period), job => started_in(b.job(job), period))
+  map_same(
+    ours.filter(job => started_in(a.job(job), period)),
+    job => whole_wait(a.job(job)),
+    job => whole_wait(b.job(job)),
+  )
+  (waits, their_waits) = (whole_waits(a, ours, period), whole_waits(b, theirs, period))
+  prove waits == whole_waits(b, ours, period)
+  permutation_filter(ours, theirs, job => started_in(b.job(job), period))
+  prove is_permutation(waits, their_waits)
+  if ours.size <= Size.max_items() {
+    permutation_sorted(waits.sorted(), their_waits.sorted(), (x, y) => x < y)
+  }
+}
+
+pub proof fn same_jobs_give_the_same_page(
+  one: Jobs,
+  other: Jobs,
+  a: Facts,
+  b: Facts,
+  project: Text,
+  period: Period,
+  paging: Paging,
+) {
+  require have_the_same_jobs(a, b, project, period)
+  require one.are_true_to(a, project, period, paging), other.are_true_to(b, project, period, paging)
+  claim one == other
+
+  (ours, theirs) = (jobs_by_submission(a, project, period), jobs_by_submission(b, project, period))
+  prove is_permutation(ours, theirs)
+  prove every job in theirs { submitted_at(a.job(job)) == submitted_at(b.job(job)) }
+  permutation_sorted(
+    ours,
+    theirs,
+    (x, y) => (submitted_at(a.job(x)), x) < (submitted_at(a.job(y)), y),
+  )
+  prove every name in ours { jobs_in(a, project, period).has(name) }
+  prove every name in one.jobs.map(job => job.job) { ours.has(name) }
+  prove one.jobs.map(job => job.job) == other.jobs.map(job => job.job)
+  same_names_give_the_same_jobs(one.jobs, other.jobs, a, b, project, period)
+}
+
+proof fn same_names_give_the_same_jobs(
+  one: [JobUsage],
+  other: [JobUsage],
+  a: Facts,
+  b: Facts,
+  project: Text,
+  period: Period,
+) {
+  require have_the_same_jobs(a, b, project, period)
+  require one.map(job => job.job) == other.map(job => job.job)
+  require every name in one.map(job => job.job) { jobs_in(a, project, period).has(name) }
+  require every job in one { job.is_true_to(a, period) }
+  require every job in other { job.is_true_to(b, period) }
+  claim one == other
+
+  prove one.size == other.size and every index, job in one {
+    job.job == one.map(each => each.job)[index] and job.job == other[index].job
+  }
+
+  prove every index, job in one { job == other[index] }
+}
+
+proof fn sorting_is_true(jobs: [JobUsage], facts: Facts, project: Text, period: Period) {
+  require are_true_to(jobs, facts, project, period), jobs.size <= Size.max_items()
+  require jobs.sorted((x, y) => (x.submitted.second, x.job) < (y.submitted.second, y.job))
+  claim jobs.map(job => job.job) == jobs_by_submission(facts, project, period)
+
+  prove every job in jobs { job.submitted.second == submitted_at(facts.job(job.job)) }
+
+  permutation_sorted(
+    jobs.map(job => job.job),
+    jobs_by_submission(facts, project, period),
+    (x, y) => (submitted_at(facts.job(x)), x) < (submitted_at(facts.job(y)), y),
+  )
 }
