@@ -1,4 +1,4 @@
-import ./model { claims_on, includes, is_flagged }
+import ./model { claims_on, is_flagged }
 import ./worlds { Scale, random_world }
 
 test "each node-second with conflicting claims is listed once, and no other is" (seed: u64) {
@@ -18,7 +18,7 @@ test "each node-second with conflicting claims is listed once, and no other is" 
       found = listed.conflicts
         .filter(
           conflict => conflict.from.second <= second < conflict.to.second
-            and includes(conflict.nodes, node)
+            and model.includes(conflict.nodes, node)
         )
         .map(conflict => conflict.claims.map(each => "{each.kind.name} {each.name else ""}"))
 

@@ -108,35 +108,33 @@ proof fn claim_has_a_stake(
   }
 }
 
-proof fn stakes_are_the_claims(
-  timeline: Timeline,
+pub proof fn Timeline.stakes_are_the_claims(
+  self,
   facts: Facts,
   stakes: List<Stake>,
   node: NodeId,
   second: Second,
 ) {
-  require timeline.is_true_to(facts),
-    timeline.period.has(second),
-    timeline.has_stakes(stakes, node, second)
+  require @is_true_to(facts), @period.has(second), @has_stakes(stakes, node, second)
   claim every stake in stakes {
-    timeline.claim_for(stake) is some(named) and named.is_on(facts, node, second)
+    @claim_for(stake) is some(named) and named.is_on(facts, node, second)
   }
 
   claim every named: Claim {
     if named.is_on(facts, node, second) {
-      any stake in stakes { timeline.claim_for(stake) == some(named) }
+      any stake in stakes { @claim_for(stake) == some(named) }
     }
   } by {
-    claim_has_a_stake(timeline, facts, named, node, second)
+    claim_has_a_stake(self, facts, named, node, second)
   }
 
   claim stakes.all_distinct(stake => stake)
 
   prove every stake: Stake {
     stakes.count_of(stake)
-      == Int(timeline.claim_for(stake) is some(named) and named.is_on(facts, node, second))
+      == Int(@claim_for(stake) is some(named) and named.is_on(facts, node, second))
   } by {
-    prove timeline.lays_truly(stake, facts)
+    prove @lays_truly(stake, facts)
   }
 
   prove every stake: Stake { stakes.has(stake) == (stakes.count_of(stake) > 0) } by {
@@ -172,7 +170,7 @@ pub proof fn Timeline.stakes_are_judged_truly(
   claim if winner(stakes) is some(stake) { @claim_for(stake) is not none }
   claim is_conflict(stakes) == is_conflicted(facts, node, second)
 
-  stakes_are_the_claims(self, facts, stakes, node, second)
+  @stakes_are_the_claims(facts, stakes, node, second)
   prove every a in stakes {
     every b in stakes {
       @claim_for(a) is some(one)

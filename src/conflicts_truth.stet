@@ -1,0 +1,172 @@
+// What the list of conflicts should say, and how much of that a Finder has found so far.
+part of conflicts
+
+pub spec fn Conflict.covers(self, node: Int, second: Int) -> Bool {
+  @nodes.has(node) and @from.second <= second < @to.second
+}
+
+// It's a real conflict on each of its nodes in each of its seconds, between just these claims.
+pub spec fn Conflict.is_true_to(self, facts: Facts, period: Period) -> Bool {
+  every node: NodeId {
+    every second: Second {
+      if @covers(node, second) {
+        period.has(second)
+          and is_conflicted(facts, node, second)
+          and are_the_claims(@claims, facts, node, second)
+      }
+    }
+  }
+}
+
+// The one that counts is first.
+pub spec fn are_the_claims(claims: [Claimant], facts: Facts, node: Int, second: Int) -> Bool {
+  counted(facts, node, second) is some(first)
+    and claims.first() == some(shown(first))
+    and (every named: Claim {
+      if named.is_on(facts, node, second) { claims.has(shown(named)) }
+    })
+    and every each in claims {
+      any named: Claim { named.is_on(facts, node, second) and shown(named) == each }
+    }
+}
+
+spec fn shown(named: Claim) -> Claimant {
+  match named {
+    :failure => Claimant { kind: :failure, name: none }
+    :job(name) => Claimant { kind: :job, name }
+    :reservation(name) => Claimant { kind: :reservation, name }
+    :hold(name) => Claimant { kind: :hold, name }
+  }
+}
+
+spec fn Clash.covers(self, spans: [Span], node: Int, second: Int) -> Bool {
+  includes(spans, node) and @from <= second < @to
+}
+
+spec fn times_noted(clashes: Map<Clash, List<Span>>, node: Int, second: Int) -> Int {
+  clashes.entry_list().count(entry => entry.key.covers(entry.value, node, second))
+}
+
+spec fn times_listed(found: [(Clash, NodeSet)], node: Int, second: Int) -> Int {
+  found.count(each => each.0.covers(each.1.spans, node, second))
+}
+
+pub spec fn should_list(facts: Facts, period: Period, node: Int, second: Int) -> Bool {
+  1 <= node <= facts.node_count and period.has(second) and is_conflicted(facts, node, second)
+}
+
+// The clash has the node's stakes throughout, and none outranks the first.
+spec fn Clash.describes(self, timeline: Timeline, node: Int) -> Bool {
+  (every stake in @stakes { not stake.outranks(@stakes[0]) })
+    and every second in @from..@to { timeline.has_stakes(@stakes, node, second) }
+}
+
+spec fn Clash.describes_all(self, timeline: Timeline, spans: [Span]) -> Bool {
+  every node: Int {
+    if includes(spans, node) { @describes(timeline, node) }
+  }
+}
+
+spec fn describe_their_nodes(clashes: Map<Clash, List<Span>>, timeline: Timeline) -> Bool {
+  every clash, spans in clashes { clash.describes_all(timeline, spans) }
+}
+
+// A node's conflicts are noted up to its last change, and since then it has been as it is now.
+spec fn Finder.is_true_to(self, timeline: Timeline, facts: Facts) -> Bool {
+  timeline.is_true_to(facts)
+    and @floor.nodes.size == timeline.node_count
+    and @last_changed.size == timeline.node_count
+    and @now <= timeline.period.to
+    and describe_their_nodes(@clashes, timeline)
+    and (every index, changed in @last_changed {
+      timeline.period.from <= changed <= @now and every second in changed..@now {
+        timeline.has_stakes(@floor.nodes[index], index + 1, second)
+      }
+    })
+    and every node: Int {
+      every second: Int {
+        times_noted(@clashes, node, second) == Int(
+          should_list(facts, timeline.period, node, second) and second < @last_changed[node - 1]
+        )
+      }
+    }
+}
+
+spec fn Finder.has_crossed(self, edges: [Edge], done: Int, timeline: Timeline) -> Bool {
+  0 <= done <= edges.size
+    and (every index in 0..done { edges[index].second <= @now })
+    and every stake: Stake {
+      every node: Int {
+        @floor.copies(stake, node) == timeline.net(edges[..done], :on_node(stake, node))
+      }
+    }
+}
+
+spec fn Finder.shows(self, timeline: Timeline, second: Int) -> Bool {
+  every index, stakes in @floor.nodes { timeline.has_stakes(stakes, index + 1, second) }
+}
+
+proof fn floor_is_current(
+  finder: Finder,
+  timeline: Timeline,
+  edges: [Edge],
+  done: Int,
+  second: Int,
+) {
+  require timeline.is_replayed_by(edges), finder.has_crossed(edges, done, timeline)
+  require finder.now <= second, done == edges.size or second < edges[done].second
+  claim finder.shows(timeline, second)
+
+  prove are_due(edges, done, second)
+  prove every stake: Stake {
+    every node: Int {
+      finder.floor.copies(stake, node) == timeline.marks_at(:on_node(stake, node), second)
+    }
+  }
+}
+
+// Every claim has ended after the last edge, so no conflict is left to note.
+proof fn nothing_is_left(
+  finder: Finder,
+  timeline: Timeline,
+  edges: [Edge],
+  facts: Facts,
+  node: Int,
+  second: Int,
+) {
+  require timeline.is_replayed_by(edges), finder.has_crossed(edges, edges.size, timeline)
+  require finder.is_true_to(timeline, facts), finder.now == timeline.period.to
+  claim times_noted(finder.clashes, node, second)
+    == Int(should_list(facts, timeline.period, node, second))
+
+  if should_list(facts, timeline.period, node, second) and finder.last_changed[node - 1] <= second {
+    stakes = finder.floor.nodes[node - 1]
+    floor_is_current(finder, timeline, edges, edges.size, last_second)
+    prove timeline.has_stakes(stakes, node, last_second)
+    if stakes.first() is some(stake) { count_of_positive(stakes, stake) }
+    prove stakes.is_empty()
+    timeline.stakes_are_judged_truly(facts, stakes, node, second)
+  }
+}
+
+proof fn clash_names_the_claims(
+  clash: Clash,
+  claims: [Claimant],
+  timeline: Timeline,
+  facts: Facts,
+  node: NodeId,
+  second: Second,
+) {
+  require timeline.is_true_to(facts), should_list(facts, timeline.period, node, second)
+  require clash.describes(timeline, node), clash.from <= second < clash.to
+  require claims.size == clash.stakes.size
+  require every index, stake in clash.stakes {
+    timeline.claim_for(stake) is some(named) and claims[index] == shown(named)
+  }
+
+  claim are_the_claims(claims, facts, node, second)
+
+  timeline.stakes_are_the_claims(facts, clash.stakes, node, second)
+  timeline.stakes_are_judged_truly(facts, clash.stakes, node, second)
+  prove winner(clash.stakes) == some(clash.stakes[0])
+}
