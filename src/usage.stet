@@ -1,4 +1,5 @@
-// The reports for a project's leader: what its jobs used, and how long they waited.
+// The reports for a project's leader: what its jobs used, and how long they waited. They're
+// declared not to fail, since a refusal could give away what sameness.stet proves that they don't.
 part usage_truth
 
 import json { Json }
@@ -47,7 +48,7 @@ pub data Usage {
 pub Usage is Json { writes_null = true }
 
 // Returns none if the machine hasn't been described.
-pub fn usage_of(history: History, project: Str, period: Period) -> Usage? {
+pub fn usage_of(history: History, project: Str, period: Period) -> Usage? fails nothing {
   claim (result is none) == (history.node_count is none)
   spec facts = facts_of(history)
   claim if result is some(usage) and facts.are_valid() { usage.is_true_to(facts, project, period) }
@@ -80,7 +81,8 @@ fn JobUsage.waits_past(self, period: Period) -> Bool {
 }
 
 // Returns none if the machine hasn't been described.
-pub fn jobs_of(history: History, project: Str, period: Period, paging: Paging) -> Jobs? {
+pub fn jobs_of(history: History, project: Str, period: Period, paging: Paging) -> Jobs?
+    fails nothing {
   claim if result is some(page) {
     every job in page.jobs { belongs_to(history, job.job, project) }
   }
