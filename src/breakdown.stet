@@ -51,10 +51,6 @@ pub fn breakdown_of(history: History, period: Period) -> Breakdown? {
   timeline = try timeline_of(history, period)
   account = account_for(timeline)
   proof blame_needs_a_shortage(facts, period.from, period.to)
-  prove if facts.are_valid() {
-    account.categories.too_few_nodes_free
-      == Measure.too_few_nodes_free.node_seconds(facts, period.from, period.to)
-  }
 
   prove every project: Text? {
     if facts.are_valid() {

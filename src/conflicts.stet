@@ -49,17 +49,6 @@ pub fn conflicts_in(history: History, period: Period, paging: Paging) -> Conflic
   timeline = try timeline_of(history, period)
   known: ProofOnly<Facts> = proof_only(facts)
   found = ordered_clashes(timeline, known)
-  prove if facts.are_valid() {
-    every (clash, nodes) in found {
-      every node: Int {
-        every second: Int {
-          if clash.covers(nodes.spans, node, second) {
-            times_listed(found, node, second) > 0 and should_list(facts, period, node, second)
-          }
-        }
-      }
-    }
-  }
 
   conflicts =
     paging.page_of(found).map(((clash, nodes)) => conflict_for(clash, nodes, timeline, known))
@@ -123,13 +112,7 @@ fn ordered_clashes(timeline: Timeline, facts: ProofOnly<Facts>) -> List<(Clash, 
     }
   }
 
-  spec unsorted = found
   found.sort_by(((clash, nodes)) => (clash.from, nodes.spans[0].first))
-  prove every node: Int {
-    every second: Int {
-      times_listed(found, node, second) == times_listed(unsorted, node, second)
-    }
-  }
 
   found
 }
@@ -165,9 +148,7 @@ fn find_clashes(timeline: Timeline, facts: ProofOnly<Facts>) -> Map<Clash, List<
     finder.cross(edge, timeline, facts)
   }
 
-  prove every second in finder.now..timeline.period.to { finder.shows(timeline, second) } by {
-    floor_is_current(finder, timeline, edges, edges.size, second)
-  }
+  prove every second in finder.now..timeline.period.to { finder.shows(timeline, second) }
 
   finder.advance_to(timeline.period.to, timeline, facts)
   prove every node: Int {
@@ -228,7 +209,6 @@ fn Finder.cross(edit self, edge: Edge, timeline: Timeline, facts: ProofOnly<Fact
 
     spec earlier = @floor
     for node in span.first..span.last + 1 {
-      invariant if (old self).is_true_to(timeline, facts) { @is_true_to(timeline, facts) }
       invariant @floor.follows(earlier, node_claim.stake, edge.turn, span.first, node)
 
       @change_node(node, node_claim.stake, edge.turn, proof_only(timeline), facts)

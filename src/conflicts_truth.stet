@@ -118,11 +118,6 @@ proof fn floor_is_current(
   claim finder.shows(timeline, second)
 
   prove are_due(edges, done, second)
-  prove every stake: Stake {
-    every node: Int {
-      finder.floor.copies(stake, node) == timeline.marks_at(:on_node(stake, node), second)
-    }
-  }
 }
 
 // Every claim has ended after the last edge, so no conflict is left to note.
@@ -143,7 +138,6 @@ proof fn nothing_is_left(
     stakes = finder.floor.nodes[node - 1]
     floor_is_current(finder, timeline, edges, edges.size, last_second)
     prove timeline.has_stakes(stakes, node, last_second)
-    if stakes.first() is some(stake) { count_of_positive(stakes, stake) }
     prove stakes.is_empty()
     timeline.stakes_are_judged_truly(facts, stakes, node, second)
   }

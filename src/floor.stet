@@ -62,12 +62,6 @@ pub fn is_conflict(stakes: [Stake]) -> Bool {
     any i in 0..j { not may_share(stakes[i], stakes[j]) }
   }
 
-  prove if stakes.size >= 3 {
-    not (may_share(stakes[0], stakes[1])
-      and may_share(stakes[0], stakes[2])
-      and may_share(stakes[1], stakes[2]))
-  }
-
   match stakes {
     [] | [_] | [:job(_), :hold(_)] | [:hold(_), :job(_)] => false
     else => true

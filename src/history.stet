@@ -211,9 +211,9 @@ pub fn History.record_all(edit self, events: [Event]) -> Receipt {
   var receipt = Receipt {}
   for index, event in events {
     invariant receipt.recorded + receipt.repeated == index
+
+    // The facts so far are those that were known, and those of the events that are done.
     invariant facts_of(self).add_up(facts_of(old self), events[..index])
-    invariant facts_of(self).keep(facts_of(old self))
-    invariant if facts_of(old self).are_valid() { facts_of(self).are_valid() }
 
     outcome = @record(event) catch refusal { fail RefusedEvent { index, refusal } }
     match outcome {

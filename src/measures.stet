@@ -96,11 +96,6 @@ pub proof fn same_names<T: Exact>(a: [T], b: [T]) {
   require has_no_repeats(a), has_no_repeats(b)
   require every name in a + b { lists(a, name) and lists(b, name) }
   claim is_permutation(a, b)
-
-  prove every name in a + b { a.count_of(name) == b.count_of(name) } by {
-    is_there_once(a, name)
-    is_there_once(b, name)
-  }
 }
 
 spec fn lists<T: Exact>(names: [T], name: T) -> Bool {
@@ -111,13 +106,6 @@ spec fn has_no_repeats<T: Exact>(names: [T]) -> Bool {
   every j in 0..names.size {
     every i in 0..j { not identical(names[i], names[j]) }
   }
-}
-
-proof fn is_there_once<T: Exact>(names: [T], name: T) {
-  require has_no_repeats(names)
-  claim names.count_of(name) == Int(lists(names, name))
-
-  if names.size > 0 { is_there_once(names[..names.size - 1], name) }
 }
 
 // Jobs were waiting, and each wanted more nodes than were free.

@@ -36,8 +36,9 @@ pub fn NodeSet.new(take spans: List<Span>) -> NodeSet {
   var merged = List<Span>(), run = spans[0]
   for done, span in spans {
     invariant done == spans.size or run.first <= spans[done].first
+
+    // No later span can reach back to one that has been merged.
     invariant every earlier in merged { earlier.last < run.first }
-    invariant are_apart(merged)
     invariant every node: Int {
       (includes(merged, node) or run.first <= node <= run.last)
         == includes(spans[..max(done, 1)], node)

@@ -186,10 +186,6 @@ proof fn same_facts_mean_the_same(a: Facts, b: Facts) {
       every second: Int { named.is_on(a, node, second) == named.is_on(b, node, second) }
     }
   }
-
-  prove every one: Claim {
-    every other: Claim { not (one.outranks(other, a) and other.outranks(one, b)) }
-  }
 }
 
 proof fn same_facts_measure_alike(a: Facts, b: Facts, period: Period) {

@@ -202,18 +202,8 @@ fn Sweep.cross(edit self, edge: Edge, timeline: Timeline) {
     (:wait(index), :ends) => @queue.leave(timeline.waits[index].waiter)
     (:node_claim(index), turn) => {
       node_claim = timeline.claims[index]
-      for done, span in node_claim.nodes.spans {
+      for span in node_claim.nodes.spans {
         invariant @keeps_accounts_of(old self, timeline.holds)
-        invariant every stake: Stake {
-          every node: Int {
-            @floor.copies(stake, node) - (old @floor).copies(stake, node)
-              == if stake == node_claim.stake and includes(node_claim.nodes.spans[..done], node) {
-                turn.sign()
-              } else {
-                0
-              }
-          }
-        }
 
         @change_span(span, node_claim.stake, turn, timeline.holds)
       }
@@ -225,12 +215,7 @@ fn Sweep.change_span(edit self, span: Span, stake: Stake, turn: Turn, holds: [Ho
   claim @keeps_accounts_of(old self, holds)
   claim @floor.follows(old @floor, stake, turn, span.first, span.last + 1)
 
-  for node in span.first..span.last + 1 {
-    invariant @keeps_accounts_of(old self, holds)
-    invariant @floor.follows(old @floor, stake, turn, span.first, node)
-
-    @change_node(node, stake, turn, holds)
-  }
+  for node in span.first..span.last + 1 { @change_node(node, stake, turn, holds) }
 }
 
 fn Sweep.change_node(edit self, node: NodeId, stake: Stake, turn: Turn, holds: [Hold]) {

@@ -118,11 +118,6 @@ proof fn census_is_true(floor: Floor, timeline: Timeline, facts: Facts, second: 
 
   same_nodes(
     floor.nodes,
-    stakes => use_for(winner(stakes)) == :free,
-    node => counted(facts, node, second) is none,
-  )
-  same_nodes(
-    floor.nodes,
     stakes => is_conflict(stakes),
     node => Measure.conflicted.applies(facts, node, second),
   )
@@ -139,12 +134,6 @@ proof fn use_is_true(floor: Floor, facts: Facts, second: Second, use: Use, measu
   }
 
   claim nodes_in(floor.nodes, use) == measure.nodes_at(facts, second)
-
-  same_nodes(
-    floor.nodes,
-    stakes => use_for(winner(stakes)) == use,
-    node => measure.applies(facts, node, second),
-  )
 }
 
 proof fn jobs_have_their_own_names(timeline: Timeline, facts: Facts) {
@@ -189,10 +178,6 @@ proof fn waiter_is_true(
   prove marks(floor, queue, :in_queue(waiter)) == 1
   prove any wait in timeline.waits { wait.waiter == waiter and wait.period.has(second) }
   name = timeline.jobs[waiter.job].name
-  prove facts.job(name).submission?.node_count == some(waiter.node_count)
-  prove every hold in timeline.holds {
-    (hold.waiter == waiter) == (facts.reservation(hold.reservation).booking?.job == some(name))
-  }
 
   same_nodes(
     floor.nodes,
@@ -279,22 +264,10 @@ proof fn rate_is_true(
   census_is_true(floor, timeline, facts, second)
   match measure {
     :used_by(name) => charge_is_true(floor, timeline, facts, second, name)
-    :no_demand | :too_few_nodes_free | :unexplained => {
+    :no_demand | :too_few_nodes_free | :unexplained =>
       queue_is_true(floor, queue, timeline, facts, second)
-      free_nodes_share_a_cause(facts, second)
-    }
     else => {}
   }
-}
-
-proof fn free_nodes_share_a_cause(facts: Facts, second: Int) {
-  spec free = free_nodes(facts, second)
-  claim Measure.no_demand.nodes_at(facts, second)
-    == if jobs_are_waiting(facts, second) { 0 } else { free }
-  claim Measure.unexplained.nodes_at(facts, second)
-    == if one_would_fit(facts, second) { free } else { 0 }
-  claim Measure.too_few_nodes_free.nodes_at(facts, second)
-    == if jobs_are_waiting(facts, second) and not one_would_fit(facts, second) { free } else { 0 }
 }
 
 // What a job has been charged for the time that has passed.

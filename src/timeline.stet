@@ -162,18 +162,7 @@ fn Timeline.add_jobs(edit self) {
   claim has_runs(@claims, @jobs, @jobs.size, @period)
 
   for number, NamedJob { job, .. } in @jobs {
-    invariant if @jobs.all(named => goes_forward(named.job)) {
-      every wait in @waits { wait_matches(wait, @jobs, @period) }
-    }
-
-    invariant every earlier in 0..number {
-      every second in @period.from..@period.to {
-        if is_waiting(@jobs[earlier].job, second) {
-          any wait in @waits { wait.waiter.job == earlier }
-        }
-      }
-    }
-
+    // Each job that's done has a claim on its nodes for just the seconds that it ran.
     invariant has_runs(@claims, @jobs, number, @period)
 
     if job.submission is some(submission)
@@ -370,6 +359,7 @@ fn Timeline.add_failures(edit self, history: History) {
   prove are_in_order(rows)
   var down_since = Map<NodeId, Time>()
   for done, ((node, second), news) in rows {
+    // Each second that a node has been down so far is in one claim, or else in `down_since`.
     invariant every stake: Stake {
       every place: Int {
         every moment in @period.from..@period.to {

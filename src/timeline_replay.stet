@@ -64,9 +64,6 @@ proof fn only_due_edges_count(
 ) {
   require 0 <= done <= edges.size, are_due(edges, done, second)
   claim timeline.net(edges[..done], mark) == timeline.net_by(edges, mark, second)
-
-  prove timeline.net_by(edges[..done], mark, second) == timeline.net(edges[..done], mark)
-  prove timeline.net_by(edges[done..], mark, second) == 0
 }
 
 // Whether these are the timeline's stakes on a node in a second, in any order.
@@ -94,12 +91,9 @@ proof fn claim_has_a_stake(
   require timeline.is_true_to(facts), timeline.period.has(second), named.is_on(facts, node, second)
   claim any stake: Stake { timeline.claim_for(stake) == some(named) }
 
-  prove named.is_during(timeline.period, facts)
-
   match named {
     :failure => prove timeline.claim_for(:failure) == some(named)
     :job(name) => {
-      prove is_around(facts.job(name), timeline.period)
       prove timeline.jobs.find_where(each => each.name == name) is some(number)
         and timeline.claim_for(:job(number)) == some(named)
     }
@@ -130,31 +124,9 @@ pub proof fn Timeline.stakes_are_the_claims(
 
   claim stakes.all_distinct(stake => stake)
 
-  prove every stake: Stake {
-    stakes.count_of(stake)
-      == Int(@claim_for(stake) is some(named) and named.is_on(facts, node, second))
-  } by {
-    prove @lays_truly(stake, facts)
-  }
-
-  prove every stake: Stake { stakes.has(stake) == (stakes.count_of(stake) > 0) } by {
-    count_of_positive(stakes, stake)
-  }
-
   prove every j in 0..stakes.size {
     every i in 0..j { stakes[i] != stakes[j] }
-  } by {
-    a_repeat_counts_twice(stakes, i, j)
   }
-}
-
-proof fn a_repeat_counts_twice(stakes: [Stake], i: Int, j: Int) {
-  require 0 <= i < j < stakes.size
-  claim if stakes[i] == stakes[j] { stakes.count_of(stakes[j]) >= 2 }
-
-  count_of_positive(stakes[..j], stakes[i])
-  count_of_positive(stakes[j..], stakes[j])
-  count_of_concat(stakes[..j], stakes[j..], stakes[j])
 }
 
 pub proof fn Timeline.stakes_are_judged_truly(

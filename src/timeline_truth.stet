@@ -228,13 +228,6 @@ spec fn last_word(rows: [NewsRow], done: Int, node: Int, second: Int) -> Int? {
 proof fn news_in_order_says_if_down(rows: [NewsRow], facts: Facts, node: Int, second: Int) {
   require are_in_order(rows), are_the_news(rows, facts)
   claim is_down_after(rows, rows.size, node, second) == is_down(facts, node, second)
-
-  if last_word(rows, rows.size, node, second) is some(index) {
-    prove facts.news(node, rows[index].0.1) == rows[index].1
-    prove every later in rows[index].0.1 + 1..second + 1 {
-      facts.news(node, later).failed == facts.news(node, later).repaired
-    }
-  }
 }
 
 pub spec fn names_in(jobs: [NamedJob], project: Text?) -> [Text] {

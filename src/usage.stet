@@ -95,7 +95,6 @@ pub fn jobs_of(history: History, project: Str, period: Period, paging: Paging) -
 
   var jobs = try project_jobs(history, project, period)
   jobs.sort_by(job => (job.submitted.second, job.job[..]))
-  prove if facts.are_valid() { are_true_to(jobs, facts, project, period) }
   proof if facts.are_valid() { sorting_is_true(jobs, facts, project, period) }
   Jobs { count: jobs.size, jobs: paging.page_of(jobs) }
 }

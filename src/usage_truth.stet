@@ -121,7 +121,6 @@ proof fn waits_are_true(jobs: [JobUsage], facts: Facts, period: Period) {
   if jobs.last() is some(last) {
     earlier = jobs[..jobs.size - 1]
     waits_are_true(earlier, facts, period)
-    prove jobs.map(job => job.job) == earlier.map(job => job.job) + [last.job]
     prove last.wait_if_started_in(period)
       == if started_in(facts.job(last.job), period) {
         some(whole_wait(facts.job(last.job)))
@@ -193,31 +192,6 @@ pub proof fn same_jobs_give_the_same_page(
     (x, y) => (submitted_at(a.job(x)), x) < (submitted_at(a.job(y)), y),
   )
   prove every name in ours { jobs_in(a, project, period).has(name) }
-  prove every name in one.jobs.map(job => job.job) { ours.has(name) }
-  prove one.jobs.map(job => job.job) == other.jobs.map(job => job.job)
-  same_names_give_the_same_jobs(one.jobs, other.jobs, a, b, project, period)
-}
-
-proof fn same_names_give_the_same_jobs(
-  one: [JobUsage],
-  other: [JobUsage],
-  a: Facts,
-  b: Facts,
-  project: Text,
-  period: Period,
-) {
-  require have_the_same_jobs(a, b, project, period)
-  require one.map(job => job.job) == other.map(job => job.job)
-  require every name in one.map(job => job.job) { jobs_in(a, project, period).has(name) }
-  require every job in one { job.is_true_to(a, period) }
-  require every job in other { job.is_true_to(b, period) }
-  claim one == other
-
-  prove one.size == other.size and every index, job in one {
-    job.job == one.map(each => each.job)[index] and job.job == other[index].job
-  }
-
-  prove every index, job in one { job == other[index] }
 }
 
 proof fn sorting_is_true(jobs: [JobUsage], facts: Facts, project: Text, period: Period) {
@@ -226,10 +200,4 @@ proof fn sorting_is_true(jobs: [JobUsage], facts: Facts, project: Text, period: 
   claim jobs.map(job => job.job) == jobs_by_submission(facts, project, period)
 
   prove every job in jobs { job.submitted.second == submitted_at(facts.job(job.job)) }
-
-  permutation_sorted(
-    jobs.map(job => job.job),
-    jobs_by_submission(facts, project, period),
-    (x, y) => (submitted_at(facts.job(x)), x) < (submitted_at(facts.job(y)), y),
-  )
 }
