@@ -15,6 +15,8 @@ SPEC.md is silent on these. Each has the answer that the program gives today.
   taken to have had that size at all times.
 - **Can a wrong event be corrected?** No. An event that contradicts a recorded one is refused, so
   that history can't be rewritten. A missing event can be posted at any time.
+- **May a leader learn that their job lost a node to something else?** We say yes, since what they're
+  charged depends on it. They aren't told what took the node, or whose it was.
 
 ## Rules that must always hold
 1. For any range, the categories add up exactly to the machine's nodes times the range's seconds.
@@ -22,10 +24,12 @@ SPEC.md is silent on these. Each has the answer that the program gives today.
 3. Conflicting claims on a node are flagged and counted once, so two projects are never charged for
    the same node-second.
 4. A project's leader sees that project's usage and waits, and nobody else's. Only operators see the
-   whole breakdown.
+   whole breakdown. Of other events, a leader's replies show only how many nodes their own jobs lost
+   in each second.
 5. An event that was acknowledged is never lost or changed, and only the scheduler or an operator
    can add one.
-6. The same events give the same answers, in whatever order they arrive and however often.
+6. The same events give the same answers, in whatever order they arrive and however often. Of two
+   that contradict each other, the first to arrive is kept.
 
 ## Other rules
 - A range may reach past the latest event. What was running, waiting, down or reserved stays so, and

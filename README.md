@@ -84,27 +84,66 @@ except one job with one hold, which is how nodes are drained. Between two of a k
 began first counts, and then the first by name. A job is only charged while its claim counts, and the
 rest of its time is shown as `uncharged_node_seconds`.
 
+## What a leader can learn
+
+A leader sees their own project's job events. Of everything else, they can only learn how many of
+each of their jobs' nodes were counted for something else, in each second. That happens when a node
+is down, or has another job whose claim comes first, and it shows as `uncharged_node_seconds`. They
+aren't told which node it was, or what took it. They can also tell whether the machine has been
+described. A report replays the whole machine, so the time that it takes hints at how busy that was.
+
 ## What's proved, and what's tested
 
-Proved, for every history and range, of each report that's returned:
-- The breakdown's categories add up to the machine's nodes times the range's seconds, and the
-  projects' shares add up to `running`.
-- At each step of the replay, each node is counted in exactly one way. Two jobs on a node, or a job
-  on one that's down or reserved, count as a conflict.
-- A step adds to `too_few_nodes_free` only if the replay's queue has jobs, and none of them would fit.
-- A project's usage or jobs are only worked out for an operator or the holder of its leader's key,
-  and the list has only jobs of that project. No key makes its holder an operator.
-- No route changes or removes a recorded event, or resizes a machine that has events.
+The reports are proved against plain definitions that look at each node in each second. To check
+what those say, read src/facts.stet, src/meaning.stet and src/measures.stet, and the tops of
+src/usage_truth.stet and src/conflicts_truth.stet. The numbers here are those of NOTES.md's rules.
 
-The proofs trust the store and the sign-in library. The compiler checks that only the operators'
-routes make the breakdown and the conflicts, and each change is checked for its author's role.
+Proved, for every range and every history that the server can save:
+1. The breakdown's categories add up to the machine's nodes times the range's seconds, and the
+   projects' shares add up to `running`. Each category and share is what Categories, above, says.
+2. `too_few_nodes_free` is just the free nodes of the seconds in which the recorded events have jobs
+   waiting, and none would fit in the free nodes plus those held for it.
+3. `conflicted_node_seconds` counts each node-second with conflicting claims once, and only the claim
+   that counts is charged. Each listed conflict is real, and has just its claims, with the one that
+   counted first. The whole list has each such node-second once.
+4. A project's usage or jobs are only worked out for an operator or the holder of its leader's key.
+   No key makes its holder an operator. Each field of `/usage`, and each page of `/jobs`, is what the
+   events give. Both are the same for any two histories of a machine that agree on that project's job
+   events, and on which nodes its jobs lost when.
+5. An event is recorded if and only if it fits the machine and the recorded events, and is `repeated`
+   if and only if it was there already. An accepted batch adds all of its events to the saved rows,
+   and nothing else. No route changes or removes one, or resizes a machine that has events.
+6. If some events are all accepted in one order, each is accepted in any other. Their order, batches
+   and repeats make no difference to the breakdown's numbers, or to a project's usage and jobs.
+
+Where the proofs stop:
+- They're about the reports that are returned, and don't rule out a panic or running into a limit.
+- They begin with events that have been read, and end with a report's record. They trust the store
+  and the sign-in library.
+- They need each saved job's times to be in order. A new store has that, and each change is proved
+  to keep it, but nothing checks the rows as they're loaded.
+
+The compiler checks that only the operators' routes make the breakdown and the conflicts.
+
+Checked as the server runs:
+- The role of each route's caller, and again of each change's author.
+- That an index gives a report no row twice, and that the replay goes forward, queues no job twice
+  and ends only what has begun. Otherwise the report fails with 500.
 
 Only tested:
-- That the replay has the right jobs waiting and the right claims on each node at each moment, and so
-  each category's amount, the list of conflicts, and each project's usage and waits. These are
-  compared with a model that counts each node in each second, on shuffled and repeated events.
+- Reading times, nodes and JSON, writing replies, and that each route passes on what it was asked,
+  accepts a whole valid batch and says how many of its events were `repeated`.
+- The order of the shares, of the conflicts and of a conflict's later claims, where one conflict ends
+  and the next begins, and which are on which page. Shuffled and repeated events give the same bytes.
+- That a leader can't tell which node a job lost, or learn more from a refusal. That test lists the
+  routes by hand, so add a new one to `replies_to_ann` in src/main.tests.
+- That reports don't panic. They're also compared with a separate model, on random worlds of up to 70
+  nodes and 60 jobs that last from seconds to thousands of years, and run on a million nodes.
 - That acknowledged events survive crashes and power failures, that racing callers don't corrupt
   them, and that a revoked key stops working.
+
+The access test says "Not tested" of `POST /events`, because it can't make up a time or a set of
+nodes. Another test sends each kind of event as each kind of caller.
 
 ## Size
 
