@@ -1,10 +1,14 @@
 // A claim whose end was never posted stays on its nodes, so claims can pile up there. These test
 // what the reports cost then. A test counts steps for its CPU time, so it's the same on any
 // machine.
+import random { Rng }
 import tasks
 import ./breakdown { breakdown_of }
+import ./events { Event }
+import ./pages { Paging }
 import ./periods { Period, Second }
-import ./samples { history_of, started }
+import ./samples { ended, failed, history_of, released, repaired, reserved, started, submitted }
+import ./usage { jobs_of, usage_of }
 
 test "jobs whose ends were lost don't hold up the breakdown" {
   history = history_of(10, List.filled_by(2000, job => started(Second(job), "{job}", "1-10")))
@@ -13,4 +17,59 @@ test "jobs whose ends were lost don't hold up the breakdown" {
   })
 
   expect report.categories.running == 20_000 and report.conflicted_node_seconds == 19_990
+}
+
+type Kind = job | reservation | hold
+
+// Claims that end `one_by_one` never overlap, and all the others pile up.
+type Ending = one_by_one | lost | together | oldest_first | newest_first | shuffled
+
+const pile_size = 1000
+
+// A claim on all ten nodes begins in each second, and now and then a node fails under them.
+fn pile(edit rng: Rng, kinds: [Kind], ending: Ending) -> List<Event> {
+  var events = List<Event>()
+  for second in 0..pile_size {
+    name = "{second}"
+    end: Int? = match ending {
+      :one_by_one => second + 1
+      :lost => none
+      :together => pile_size
+      :oldest_first => pile_size + second
+      :newest_first => 2 * pile_size - second
+      :shuffled => pile_size + rng.below(pile_size)
+    }
+
+    kind = kinds[rng.below(kinds.size)]
+    if kind is not :reservation { events.push(submitted(0, name, "p", 10)) }
+    events.push(match kind {
+      :job => started(second, name, "1-10")
+      :reservation => reserved(second, none, name, "1-10")
+      :hold => reserved(second, none, name, "1-10", name)
+    })
+
+    if end is some(at) {
+      events.push(if kind is :job { ended(at, name) } else { released(at, name) })
+    }
+
+    if rng.chance(0.1) {
+      node = rng.between(1, 10)
+      events.extend([failed(second, node), repaired(second + 1, node)])
+    }
+  }
+
+  events
+}
+
+// Claims that never overlap need 20ms. Looking through a node's claims at each change needs 2s.
+test "accounting for claims takes little more work when they pile up" (seed: u64) {
+  var rng = random.new(seed)
+  kinds: List<Kind> = each([:job], [:reservation], [:hold], [:job, :reservation, :hold])
+  history = history_of(10, pile(edit rng, kinds, each(Ending.all)))
+  period = Period { from: rng.below(pile_size), to: 2 * pile_size }
+  tasks.isolated(limits: tasks.Limits { cpu: :total(150ms) }, () => {
+    expect breakdown_of(history, period) is not none
+    expect usage_of(history, "p", period) is not none
+    expect jobs_of(history, "p", period, Paging {}) is not none
+  })
 }

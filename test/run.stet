@@ -113,9 +113,31 @@ fn check_scattered_conflict(api: web.Client) {
   }
 }
 
+// 4,000 jobs start on the same 10,000 nodes, and their ends are lost.
+const pile_jobs = 4000
+const pile_nodes = 10_000
+const pile_begins = 10_000_000
+
+fn check_pile(api: web.Client) {
+  var events = List<Text>()
+  for job in 0..pile_jobs {
+    (name, begins) = ("pile.{job}", pile_begins + job)
+    events.push(
+      event("submitted", name, begins, ",\"project\":\"pile\",\"node_count\":{pile_nodes}")
+    )
+    events.push(event("started", name, begins, ",\"nodes\":\"1-{pile_nodes}\""))
+  }
+
+  post(api, events)
+  (from, to) = (at(pile_begins + pile_jobs), at(pile_begins + pile_jobs + 60))
+  usage = call(api, "GET", "/usage?project=pile&from={from}&to={to}")
+  check("used", usage.at("used_node_seconds").int(), 60 * pile_nodes)
+  check("uncharged", usage.at("uncharged_node_seconds").int(), 60 * pile_nodes * (pile_jobs - 1))
+}
+
 fn main() {
   url = settings.url("URL") else panic("URL isn't set")
-  var api = web.Client { site: web.site(url) }, server = start()
+  var api = web.Client { site: web.site(url), timeout: 60s }, server = start()
   api.auth = web.bearer_from_secret(token, url)
   _ = call(api, "PUT", "/machine", "\{\"node_count\":{node_count}}")
   post_jobs(api)
@@ -125,5 +147,6 @@ fn main() {
   _ = exec.stop(server, :kill, 0s)
   server = start()
   check_jobs(api)
+  check_pile(api)
   if exec.stop(server, :term, 10s) is not :exited(0) { panic("the server didn't stop cleanly") }
 }
