@@ -238,19 +238,12 @@ fn Finder.change_node(
   }
 
   if from < @now and is_conflict(stakes) {
-    clash = Clash { from, to: @now, stakes: ranked(stakes) }
+    clash = Clash { from, to: @now, stakes }
     prove if (old self).is_true_to(timeline, facts) { clash.describes(timeline, node) }
     note(edit @clashes, clash, node, timeline)
   }
 
   _ = @floor.change(node, stake, turn)
-}
-
-fn ranked(stakes: [Stake]) -> List<Stake> {
-  claim every stake: Stake { result.count_of(stake) == stakes.count_of(stake) }
-  claim every stake in result { not stake.outranks(result[0]) }
-
-  stakes.sorted_by(stake => stake.rank())
 }
 
 fn note(

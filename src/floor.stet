@@ -8,7 +8,7 @@ pub type Stake = failure | job(Size) | reservation(Size) | hold(Size)
 pub type Use = down | running | reserved | held | free
 
 // The stake that counts. A node that's down can't be running, and one that's running isn't idle.
-pub fn winner(stakes: [Stake]) -> Stake? {
+pub spec fn winner(stakes: [Stake]) -> Stake? {
   claim (result is none) == stakes.is_empty()
   claim if result is some(stake) { stakes.has(stake) }
   claim if result is some(first) {
@@ -84,7 +84,7 @@ pub data Census {
 
 fn Census.add(edit self, stakes: [Stake], nodes: Int) {
   if is_conflict(stakes) { @conflicted += nodes }
-  match use_for(winner(stakes)) {
+  match use_for(stakes.first()) {
     :down => @down += nodes
     :running => @running += nodes
     :reserved => @reserved += nodes
@@ -93,7 +93,10 @@ fn Census.add(edit self, stakes: [Stake], nodes: Int) {
   }
 }
 
+// A job whose end was never posted stays on its nodes, so a node may have thousands of stakes.
+// They're kept in order of precedence, so that a change needn't look at them all.
 pub type Floor { pub readonly nodes: List<List<Stake>>, pub readonly census: Census }
+  claim every stakes in @nodes { are_ranked(stakes) }
   // Each node is counted once, however many lay claim to it.
   claim @census.down + @census.running + @census.reserved + @census.held + @census.free
     == @nodes.size
@@ -103,6 +106,12 @@ pub type Floor { pub readonly nodes: List<List<Stake>>, pub readonly census: Cen
   claim @census.held == nodes_in(@nodes, :held)
   claim @census.free == nodes_in(@nodes, :free)
   claim @census.conflicted == @nodes.count(stakes => is_conflict(stakes))
+
+pub spec fn are_ranked(stakes: [Stake]) -> Bool {
+  every j in 0..stakes.size {
+    every i in 0..j { not stakes[j].outranks(stakes[i]) }
+  }
+}
 
 pub spec fn nodes_in(nodes: [List<Stake>], use: Use) -> Int {
   nodes.count(stakes => use_for(winner(stakes)) == use)
@@ -158,15 +167,37 @@ pub fn Floor.change(edit self, node: NodeId, stake: Stake, turn: Turn) -> Handov
   claim @follows(old self, stake, turn, node, node + 1)
 
   edit stakes = @nodes[node - 1]
-  from = winner(stakes)
+  from = stakes.first()
   @census.add(stakes, -1)
-  match turn {
-    :begins => stakes.push(stake)
-    :ends => _ = stakes.remove(stakes.find(stake) else panic("a claim ended before it began"))
+  change_stakes(edit stakes, stake, turn)
+  @census.add(stakes, 1)
+  Handover { from, to: stakes.first() }
+}
+
+fn change_stakes(edit stakes: List<Stake>, stake: Stake, turn: Turn) {
+  proved require are_ranked(stakes)
+  claim are_ranked(stakes)
+  claim every other: Stake {
+    stakes.count_of(other) - (old stakes).count_of(other)
+      == if other == stake { turn.sign() } else { 0 }
   }
 
-  @census.add(stakes, 1)
-  Handover { from, to: winner(stakes) }
+  place = place_for(stakes, stake)
+  match turn {
+    :begins => stakes.insert(place, stake)
+    :ends => {
+      if stakes.get(place) != some(stake) { panic("a claim ended before it began") }
+      _ = stakes.remove(place)
+    }
+  }
+}
+
+// Where a stake is, or should go. Most claims begin and end at the back.
+fn place_for(stakes: [Stake], stake: Stake) -> Size {
+  last = stakes.last() else return 0
+  if last == stake { return stakes.size - 1 }
+  if last.rank() < stake.rank() { return stakes.size }
+  stakes.partition_point(other => other.rank() < stake.rank())
 }
 
 spec fn jobs_in(stake: Stake?) -> Int {

@@ -1,7 +1,13 @@
-expect winner([:hold(0), :reservation(1), :job(2), :failure]) == :failure
-expect winner([:hold(0), :job(7), :reservation(1), :job(2)]) == :job(2)
-expect winner([:hold(0), :reservation(1)]) == :reservation(1)
-expect winner([:hold(3), :hold(1)]) == :hold(1)
+fn counted_of(stakes: [Stake]) -> Stake? {
+  var floor = Floor(1), counted: Stake? = none
+  for stake in stakes { counted = floor.change(1, stake, :begins).to }
+  counted
+}
+
+expect counted_of([:hold(0), :reservation(1), :job(2), :failure]) == :failure
+expect counted_of([:hold(0), :job(7), :reservation(1), :job(2)]) == :job(2)
+expect counted_of([:hold(0), :reservation(1)]) == :reservation(1)
+expect counted_of([:hold(3), :hold(1)]) == :hold(1)
 
 expect not is_conflict([:job(0), :hold(0)]) and not is_conflict([:hold(0), :job(0)])
 expect is_conflict([:job(0), :hold(0), :hold(1)])

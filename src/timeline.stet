@@ -66,6 +66,11 @@ pub type Subject = node_claim(Size) | wait(Size)
 
 pub data Edge { second: Second, turn: Turn, subject: Subject }
 
+// Claims that end together go last in, first out, which is the quickest way off a node.
+fn Edge.order_in_second(self) -> Int {
+  if @turn is :ends and @subject is :node_claim(index) { -index } else { 0 }
+}
+
 // Each time that a claim or a wait begins or ends, in order. Nothing changes between two of them.
 pub fn Timeline.edges(self) -> List<Edge> {
   claim @is_replayed_by(result)
@@ -102,6 +107,7 @@ pub fn Timeline.edges(self) -> List<Edge> {
   }
 
   spec unsorted = edges
+  edges.sort_by_int(edge => edge.order_in_second())
   edges.sort_by_int(edge => edge.second)
   prove every mark: Mark {
     every second: Int {
