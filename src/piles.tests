@@ -4,6 +4,7 @@
 import random { Rng }
 import tasks
 import ./breakdown { breakdown_of }
+import ./conflicts { conflicts_in }
 import ./events { Event }
 import ./pages { Paging }
 import ./periods { Period, Second }
@@ -17,6 +18,17 @@ test "jobs whose ends were lost don't hold up the breakdown" {
   })
 
   expect report.categories.running == 20_000 and report.conflicted_node_seconds == 19_990
+}
+
+test "an operator can get a page of the conflicts that lost ends have caused" {
+  history = history_of(1, List.filled_by(2000, job => started(Second(job), "{job}", "1")))
+  page = tasks.isolated(limits: tasks.Limits { memory: 4 << 20 }, () => {
+    conflicts_in(history, Period { from: 0, to: 2000 }, Paging { limit: 1 })
+      else panic("there's a machine")
+  })
+
+  expect page.count == 1999
+  expect page.conflicts[0].claims.filter_map(each => each.name) == ["0", "1"]
 }
 
 type Kind = job | reservation | hold
