@@ -1,3 +1,4 @@
+import random
 import ./model { claims_on, is_flagged }
 import ./worlds { Scale, random_world }
 
@@ -28,6 +29,20 @@ test "each node-second with conflicting claims is listed once, and no other is" 
       } else {
         expect found.is_empty()
       }
+    }
+  }
+}
+
+test "each page is its part of the whole list, and has that list's count" (seed: u64) {
+  world = random_world(seed, each(Scale.all))
+  whole = conflicts_in(world.history, world.period, Paging {}) else panic("there's a machine")
+  expect whole.count == whole.conflicts.size
+  var rng = random.new(seed)
+  for offset in [0, 1, rng.between(0, whole.count), whole.count] {
+    limit = rng.between(1, 5)
+    expect conflicts_in(world.history, world.period, Paging { offset, limit }) == Conflicts {
+      count: whole.count,
+      conflicts: whole.conflicts[min(offset, whole.count)..min(offset + limit, whole.count)],
     }
   }
 }

@@ -85,3 +85,14 @@ test "accounting for claims takes little more work when they pile up" (seed: u64
     expect jobs_of(history, "p", period, Paging {}) is not none
   })
 }
+
+// The claims themselves take under 2 MB, and the whole list of their conflicts up to 30 MB.
+test "an early page of conflicts takes no room for the rest of the list" (seed: u64) {
+  var rng = random.new(seed)
+  history = history_of(10, pile(edit rng, Kind.all, each(Ending.all)))
+  period = Period { from: rng.below(pile_size), to: 2 * pile_size }
+  paging = Paging { offset: rng.below(10), limit: rng.between(1, 10) }
+  tasks.isolated(limits: tasks.Limits { memory: 4 << 20 }, () => {
+    expect conflicts_in(history, period, paging) is not none
+  })
+}
