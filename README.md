@@ -105,7 +105,8 @@ Proved, for every range and every history that the server can save:
    waiting, and none would fit in the free nodes plus those held for it.
 3. `conflicted_node_seconds` counts each node-second with conflicting claims once, and only the claim
    that counts is charged. Each listed conflict is real, and has just its claims, with the one that
-   counted first. The whole list has each such node-second once.
+   counted first. The first page has each such node-second once, up to the start of its last
+   conflict, or for the whole range if it's the only page.
 4. A project's usage or jobs are only worked out for an operator or the holder of its leader's key.
    No key makes its holder an operator. Each field of `/usage`, and each page of `/jobs`, is what the
    events give. Both are the same for any two histories of a machine that agree on that project's job
@@ -134,7 +135,8 @@ Only tested:
 - Reading times, nodes and JSON, writing replies, and that each route passes on what it was asked,
   accepts a whole valid batch and says how many of its events were `repeated`.
 - The order of the shares, of the conflicts and of a conflict's later claims, where one conflict ends
-  and the next begins, and which are on which page. Shuffled and repeated events give the same bytes.
+  and the next begins, and, when they fill a page, their `count` and that later pages miss none.
+  Shuffled and repeated events give the same bytes.
 - That a leader can't tell which node a job lost, or learn more from a refusal. That test lists the
   routes by hand, so add a new one to `replies_to_ann` in src/main.tests.
 - That reports don't panic. They're also compared with a separate model, on random worlds of up to 70

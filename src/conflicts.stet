@@ -46,13 +46,39 @@ pub fn conflicts_in(history: History, period: Period, paging: Paging) -> Conflic
     }
   }
 
+  // The first page misses nothing that came before its last conflict.
+  claim if result is some(page)
+      and facts.are_valid()
+      and paging.offset == 0
+      and page.conflicts.last() is some(last) {
+    every node: Int {
+      every second in period.from..last.from.second {
+        page.conflicts.count(conflict => conflict.covers(node, second))
+          == Int(should_list(facts, period, node, second))
+      }
+    }
+  }
+
   timeline = try timeline_of(history, period)
   known: ProofOnly<Facts> = proof_only(facts)
-  found = ordered_clashes(timeline, known)
+  Listing { found, skipped } = ordered_clashes(timeline, paging.offset + paging.limit, known)
 
   conflicts =
     paging.page_of(found).map(((clash, nodes)) => conflict_for(clash, nodes, timeline, known))
-  Conflicts { count: found.size, conflicts }
+  prove every node: Int {
+    every second: Int {
+      if paging.offset == 0 and conflicts.last() is some(last) and second < last.from.second {
+        conflicts.count(conflict => conflict.covers(node, second))
+          == times_listed(found, node, second)
+      }
+    }
+  } by {
+    prove conflicts.count(conflict => conflict.covers(node, second))
+      == times_listed(found[..conflicts.size], node, second)
+    prove times_listed(found[conflicts.size..], node, second) == 0
+  }
+
+  Conflicts { count: found.size + skipped, conflicts }
 }
 
 data Clash { from: Second, to: Second, stakes: List<Stake> }
@@ -90,41 +116,54 @@ fn conflict_for(
   Conflict { from: Time { second: clash.from }, to: Time { second: clash.to }, nodes, claims }
 }
 
-// The list that pages are cut from. Each conflicted node-second is in it once.
-fn ordered_clashes(timeline: Timeline, facts: ProofOnly<Facts>) -> List<(Clash, NodeSet)> {
+// The start of the list that pages are cut from, and how many clashes come after that.
+data Listing { found: List<(Clash, NodeSet)>, skipped: Size }
+
+// Each clash holds all of its claims, so a long list of them wouldn't fit in memory. This has at
+// least the first `wanted`, if there are that many.
+fn ordered_clashes(timeline: Timeline, wanted: Int, facts: ProofOnly<Facts>) -> Listing {
+  claim result.skipped == 0 or result.found.size >= wanted
+  claim every j in 0..result.found.size {
+    every i in 0..j { result.found[i].0.from <= result.found[j].0.from }
+  }
+
   claim if timeline.is_true_to(facts) {
-    every (clash, nodes) in result { clash.describes_all(timeline, nodes.spans) }
+    every (clash, nodes) in result.found { clash.describes_all(timeline, nodes.spans) }
   }
 
   claim if timeline.is_true_to(facts) {
     every node: Int {
       every second: Int {
-        times_listed(result, node, second) == Int(should_list(facts, timeline.period, node, second))
+        is_once_if_due(
+          times_listed(result.found, node, second),
+          should_list(facts, timeline.period, node, second),
+          result.may_skip(second),
+        )
       }
     }
   }
 
-  clashes = find_clashes(timeline, facts)
-  var found = clashes.map((clash, spans) => (clash, NodeSet(spans)))
+  finder = find_clashes(timeline, wanted, facts)
+  var found = finder.clashes.map((clash, spans) => (clash, NodeSet(spans)))
   prove every node: Int {
     every second: Int {
-      times_listed(found, node, second) == times_noted(clashes, node, second)
+      times_listed(found, node, second) == times_noted(finder.clashes, node, second)
     }
   }
 
   found.sort_by(((clash, nodes)) => (clash.from, nodes.spans[0].first))
 
-  found
+  Listing { found, skipped: finder.skipped.count }
 }
 
-// Returns each clash with the nodes that had it. Every claim ends by the end of the timeline, so a
-// clash is noted at the change that ends it.
-fn find_clashes(timeline: Timeline, facts: ProofOnly<Facts>) -> Map<Clash, List<Span>> {
-  claim if timeline.is_true_to(facts) { describe_their_nodes(result, timeline) }
+// Every claim ends by the end of the timeline, so a clash is noted at the change that ends it.
+fn find_clashes(timeline: Timeline, wanted: Int, facts: ProofOnly<Facts>) -> Finder {
+  claim result.wanted == wanted
+  claim if timeline.is_true_to(facts) { describe_their_nodes(result.clashes, timeline) }
   claim if timeline.is_true_to(facts) {
     every node: Int {
       every second: Int {
-        times_noted(result, node, second) == Int(should_list(facts, timeline.period, node, second))
+        result.has_noted(node, second, should_list(facts, timeline.period, node, second))
       }
     }
   }
@@ -133,6 +172,7 @@ fn find_clashes(timeline: Timeline, facts: ProofOnly<Facts>) -> Map<Clash, List<
     now: timeline.period.from,
     floor: Floor(timeline.node_count),
     last_changed: List.filled(timeline.node_count, timeline.period.from),
+    wanted,
   }
 
   edges = timeline.edges()
@@ -154,22 +194,47 @@ fn find_clashes(timeline: Timeline, facts: ProofOnly<Facts>) -> Map<Clash, List<
   prove every node: Int {
     every second: Int {
       if timeline.is_true_to(facts) {
-        times_noted(finder.clashes, node, second)
-          == Int(should_list(facts, timeline.period, node, second))
+        finder.has_noted(node, second, should_list(facts, timeline.period, node, second))
       }
     }
   } by {
     nothing_is_left(finder, timeline, edges, facts, node, second)
   }
 
-  finder.clashes
+  finder
 }
 
 type Finder {
   now: Second,
   floor: Floor,
   last_changed: List<Second>,  // for each node
+  wanted: Int,
   clashes: Map<Clash, List<Span>> = Map(),
+
+  // By this time, `wanted` clashes had ended. Any that begins from then on is past the page.
+  cutoff: Second? = none,
+  skipped: ClashCounter = ClashCounter {},
+}
+  claim if @cutoff is none { @skipped.count == 0 } else { @clashes.size >= @wanted }
+  claim every clash, _ in @clashes { clash.from < (@cutoff else @now) }
+
+// Counts clashes in the order that they end, and remembers only those of the latest second.
+type ClashCounter { count: Size = 0, latest: Clash? = none, seen: Set<Clash> = Set() }
+  claim if @latest is none { @seen.is_empty() } else { @count > 0 }
+
+fn ClashCounter.add(edit self, from: Second, to: Second, stakes: [Stake]) {
+  claim @count > 0
+
+  if @latest is some(latest) {
+    if latest.to != to {
+      @seen = Set()
+    } else if latest.from == from and latest.stakes == stakes {
+      return  // Neighbors usually have the same clash, and this is quicker than looking it up.
+    }
+  }
+
+  if @seen.add(Clash { from, to, stakes }) { @count += 1 }
+  @latest = Clash { from, to, stakes }
 }
 
 fn Finder.advance_to(edit self, second: Second, timeline: Timeline, facts: ProofOnly<Facts>) {
@@ -181,6 +246,7 @@ fn Finder.advance_to(edit self, second: Second, timeline: Timeline, facts: Proof
   }
 
   @now = second
+  if @cutoff is none and @clashes.size >= @wanted { @cutoff = second }
 }
 
 fn Finder.cross(edit self, edge: Edge, timeline: Timeline, facts: ProofOnly<Facts>) {
@@ -238,9 +304,13 @@ fn Finder.change_node(
   }
 
   if from < @now and is_conflict(stakes) {
-    clash = Clash { from, to: @now, stakes }
-    prove if (old self).is_true_to(timeline, facts) { clash.describes(timeline, node) }
-    note(edit @clashes, clash, node, timeline)
+    if @cutoff is some(cutoff) and from >= cutoff {
+      @skipped.add(from, @now, stakes)
+    } else {
+      clash = Clash { from, to: @now, stakes }
+      prove if (old self).is_true_to(timeline, facts) { clash.describes(timeline, node) }
+      note(edit @clashes, clash, node, timeline)
+    }
   }
 
   _ = @floor.change(node, stake, turn)
@@ -252,6 +322,7 @@ fn note(
   node: NodeId,
   timeline: ProofOnly<Timeline>,
 ) {
+  claim clashes.size >= (old clashes).size
   claim if describe_their_nodes(old clashes, timeline) and (old clash).describes(timeline, node) {
     describe_their_nodes(clashes, timeline)
   }

@@ -55,6 +55,20 @@ pub spec fn should_list(facts: Facts, period: Period, node: Int, second: Int) ->
   1 <= node <= facts.node_count and period.has(second) and is_conflicted(facts, node, second)
 }
 
+spec fn is_once_if_due(times: Int, is_due: Bool, may_skip: Bool) -> Bool {
+  times == Int(is_due) or (times == 0 and may_skip)
+}
+
+// A second can only be left out if it's after the start of every clash that's listed.
+spec fn Listing.may_skip(self, second: Int) -> Bool {
+  @skipped > 0 and every (clash, _) in @found { clash.from < second }
+}
+
+spec fn Finder.has_noted(self, node: Int, second: Int, is_due: Bool) -> Bool {
+  may_skip = @skipped.count > 0 and @cutoff is some(cutoff) and cutoff <= second
+  is_once_if_due(times_noted(@clashes, node, second), is_due, may_skip)
+}
+
 // The clash has the node's stakes throughout, and none outranks the first.
 spec fn Clash.describes(self, timeline: Timeline, node: Int) -> Bool {
   (every stake in @stakes { not stake.outranks(@stakes[0]) })
@@ -85,8 +99,10 @@ spec fn Finder.is_true_to(self, timeline: Timeline, facts: Facts) -> Bool {
     })
     and every node: Int {
       every second: Int {
-        times_noted(@clashes, node, second) == Int(
-          should_list(facts, timeline.period, node, second) and second < @last_changed[node - 1]
+        @has_noted(
+          node,
+          second,
+          should_list(facts, timeline.period, node, second) and second < @last_changed[node - 1],
         )
       }
     }
@@ -131,8 +147,7 @@ proof fn nothing_is_left(
 ) {
   require timeline.is_replayed_by(edges), finder.has_crossed(edges, edges.size, timeline)
   require finder.is_true_to(timeline, facts), finder.now == timeline.period.to
-  claim times_noted(finder.clashes, node, second)
-    == Int(should_list(facts, timeline.period, node, second))
+  claim finder.has_noted(node, second, should_list(facts, timeline.period, node, second))
 
   if should_list(facts, timeline.period, node, second) and finder.last_changed[node - 1] <= second {
     stakes = finder.floor.nodes[node - 1]
