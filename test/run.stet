@@ -129,10 +129,14 @@ fn check_pile(api: web.Client) {
   }
 
   post(api, events)
-  (from, to) = (at(pile_begins + pile_jobs), at(pile_begins + pile_jobs + 60))
+
+  // This reaches the year 9892, and the time that isn't charged doesn't fit in 64 bits.
+  (from, to) = (at(pile_begins + pile_jobs), at(pile_begins + pile_jobs + 250_000_000_000))
   usage = call(api, "GET", "/usage?project=pile&from={from}&to={to}")
-  check("used", usage.at("used_node_seconds").int(), 60 * pile_nodes)
-  check("uncharged", usage.at("uncharged_node_seconds").int(), 60 * pile_nodes * (pile_jobs - 1))
+  check("used", usage.at("used_node_seconds").int(), 250_000_000_000 * pile_nodes)
+  if usage.at("uncharged_node_seconds").json() != "9997500000000000000" {
+    panic("the uncharged time is wrong")
+  }
 }
 
 fn main() {
