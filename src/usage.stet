@@ -55,6 +55,13 @@ pub fn usage_of(history: History, project: Str, period: Period) -> Usage? fails 
 
   jobs = try project_jobs(history, project, period)
   proof if facts.are_valid() { totals_are_true(jobs, facts, project, period) }
+  totals_of(jobs, project, period)
+}
+
+fn totals_of(jobs: [JobUsage], project: Str, period: Period) -> Usage {
+  // No total overflows, however many jobs there are.
+  claim never panics
+
   waits = jobs.filter_map(job => job.wait_if_started_in(period)).sorted()
   Usage {
     project,
