@@ -30,13 +30,24 @@ pub JobUsage is Json { writes_null = true }
 // `count` is the number on all pages.
 pub data Jobs is Json { count: Size, jobs: List<JobUsage> }
 
+// A sum over jobs. Any number of them may overlap, so it may not fit in an Int.
+pub data Total { value: i128 }
+
+// It's sent as a number like the others, though a bare i128 would be in quotes.
+pub Total is StandIn {
+  fn stand_in(self) -> json.Number { json.Number.of("{@value}") else panic("digits are a number") }
+  fn from_stand_in(take number: json.Number) -> Total? {
+    Total { value: i128.parse(number.source) catch _ { return none } }
+  }
+}
+
 pub data Usage {
   project: Text,
   from: Time,
   to: Time,
-  used_node_seconds: Int,
-  uncharged_node_seconds: Int,
-  waiting_seconds: Int,
+  used_node_seconds: Total,
+  uncharged_node_seconds: Total,
+  waiting_seconds: Total,
   jobs_still_waiting: Int,
 
   // These are about the whole waits of the jobs that started in the range.
@@ -54,22 +65,34 @@ pub fn usage_of(history: History, project: Str, period: Period) -> Usage? fails 
   claim if result is some(usage) and facts.are_valid() { usage.is_true_to(facts, project, period) }
 
   jobs = try project_jobs(history, project, period)
-  proof if facts.are_valid() { totals_are_true(jobs, facts, project, period) }
-  totals_of(jobs, project, period)
+  totals_of(jobs, project, period, proof_only(facts))
 }
 
-fn totals_of(jobs: [JobUsage], project: Str, period: Period) -> Usage {
+fn totals_of(jobs: [JobUsage], project: Str, period: Period, facts: ProofOnly<Facts>) -> Usage {
   // No total overflows, however many jobs there are.
   claim never panics
+  spec are_true = facts.are_valid() and are_true_to(jobs, facts, project, period)
+  claim if are_true { result.is_true_to(facts, project, period) }
 
+  proof if are_true { totals_are_true(jobs, facts, project, period) }
   waits = jobs.filter_map(job => job.wait_if_started_in(period)).sorted()
+  prove if are_true {
+    waits == whole_waits(facts, jobs_in(facts, project, period), period).sorted()
+  } by {
+    permutation_sorted(
+      waits,
+      whole_waits(facts, jobs_in(facts, project, period), period).sorted(),
+      (x, y) => x < y,
+    )
+  }
+
   Usage {
     project,
     from: Time { second: period.from },
     to: Time { second: period.to },
-    used_node_seconds: jobs.sum(job => job.used_node_seconds),
-    uncharged_node_seconds: jobs.sum(job => job.uncharged_node_seconds),
-    waiting_seconds: jobs.sum(job => job.waiting_seconds),
+    used_node_seconds: Total { value: jobs.sum(job => i128(job.used_node_seconds)) },
+    uncharged_node_seconds: Total { value: jobs.sum(job => i128(job.uncharged_node_seconds)) },
+    waiting_seconds: Total { value: jobs.sum(job => i128(job.waiting_seconds)) },
     jobs_still_waiting: jobs.count(job => job.waits_past(period)),
     jobs_started: waits.size,
     median_wait_seconds: waits.get(waits.size / 2),

@@ -23,16 +23,16 @@ test "a project's usage and waits agree with counting each node in each second" 
   }
 
   usage = usage_of(world.history, "climate", world.period) else panic("there's a machine")
-  expect usage.used_node_seconds == used.values().sum()
-  expect usage.uncharged_node_seconds == uncharged.values().sum()
-  expect usage.waiting_seconds == waited.values().sum()
+  expect usage.used_node_seconds.value == used.values().sum()
+  expect usage.uncharged_node_seconds.value == uncharged.values().sum()
+  expect usage.waiting_seconds.value == waited.values().sum()
   expect usage.jobs_still_waiting
     == waiting_at(world.events, world.period.to - 1).count(each => ours.has(each.job))
 
   page = jobs_of(world.history, "climate", world.period, Paging {}) else panic("there's a machine")
   expect page.jobs.map(job => job.submitted.second).is_sorted()
   expect page.jobs.sum(job => job.used_node_seconds + job.waiting_seconds)
-    == usage.used_node_seconds + usage.waiting_seconds
+    == usage.used_node_seconds.value + usage.waiting_seconds.value
   for job in page.jobs {
     expect ours.has(job.job)
     expect job.used_node_seconds == (used.get(job.job) else 0)
@@ -56,3 +56,5 @@ test "the median and longest waits are of the jobs that started in the range" {
   quiet = usage_of(history, "p", Period { from: 0, to: 99 }) else panic("there's a machine")
   expect quiet.jobs_started == 0 and quiet.median_wait_seconds is none
 }
+
+expect json.encode(Total { value: i128(Int.max_value()) + 1 }) == "9223372036854775808"

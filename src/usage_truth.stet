@@ -20,10 +20,10 @@ pub spec fn Usage.is_true_to(self, facts: Facts, project: Text, period: Period) 
   @project == project
     and @from.second == period.from
     and @to.second == period.to
-    and @used_node_seconds == project_used(facts, project, period)
-    and @used_node_seconds + @uncharged_node_seconds
+    and @used_node_seconds.value == project_used(facts, project, period)
+    and @used_node_seconds.value + @uncharged_node_seconds.value
       == jobs.sum(job => node_seconds_given(facts.job(job), period))
-    and @waiting_seconds == jobs.sum(job => seconds_waited(facts.job(job), period))
+    and @waiting_seconds.value == jobs.sum(job => seconds_waited(facts.job(job), period))
     and @jobs_still_waiting == jobs.count(job => is_waiting(facts.job(job), period.to - 1))
     and @jobs_started == waits.size
     and @median_wait_seconds == waits.get(waits.size / 2)
