@@ -39,7 +39,7 @@ type Ending = one_by_one | lost | together | oldest_first | newest_first | shuff
 const pile_size = 1000
 
 // A claim on all ten nodes begins in each second, and now and then a node fails under them.
-fn pile(edit rng: Rng, kinds: [Kind], ending: Ending) -> List<Event> {
+fn pile(edit rng: Rng, only: Kind?, ending: Ending) -> List<Event> {
   var events = List<Event>()
   for second in 0..pile_size {
     name = "{second}"
@@ -52,7 +52,7 @@ fn pile(edit rng: Rng, kinds: [Kind], ending: Ending) -> List<Event> {
       :shuffled => pile_size + rng.below(pile_size)
     }
 
-    kind = kinds[rng.below(kinds.size)]
+    kind = only else Kind.all[rng.below(Kind.all.size)]
     if kind is not :reservation { events.push(submitted(0, name, "p", 10)) }
     events.push(match kind {
       :job => started(second, name, "1-10")
@@ -74,10 +74,13 @@ fn pile(edit rng: Rng, kinds: [Kind], ending: Ending) -> List<Event> {
 }
 
 // Claims that never overlap need 20ms. Looking through a node's claims at each change needs 2s.
-test "accounting for claims takes little more work when they pile up" (seed: u64) {
+test "accounting for claims takes little more work when they pile up" (
+  seed: u64,
+  only: Kind?,
+  ending: Ending,
+) {
   var rng = random.new(seed)
-  kinds: List<Kind> = each([:job], [:reservation], [:hold], [:job, :reservation, :hold])
-  history = history_of(10, pile(edit rng, kinds, each(Ending.all)))
+  history = history_of(10, pile(edit rng, only, ending))
   period = Period { from: rng.below(pile_size), to: 2 * pile_size }
   tasks.isolated(limits: tasks.Limits { cpu: :total(150ms) }, () => {
     expect breakdown_of(history, period) is not none
@@ -87,9 +90,13 @@ test "accounting for claims takes little more work when they pile up" (seed: u64
 }
 
 // The claims themselves take under 2 MB, and the whole list of their conflicts up to 30 MB.
-test "an early page of conflicts takes no room for the rest of the list" (seed: u64) {
+test "an early page of conflicts takes no room for the rest of the list" (
+  seed: u64,
+  only: Kind?,
+  ending: Ending,
+) {
   var rng = random.new(seed)
-  history = history_of(10, pile(edit rng, Kind.all, each(Ending.all)))
+  history = history_of(10, pile(edit rng, only, ending))
   period = Period { from: rng.below(pile_size), to: 2 * pile_size }
   paging = Paging { offset: rng.below(10), limit: rng.between(1, 10) }
   tasks.isolated(limits: tasks.Limits { memory: 4 << 20 }, () => {
