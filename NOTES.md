@@ -6,6 +6,13 @@ SPEC.md is silent on these. Each has the answer that the program gives today.
 - **How do we know that nodes are held for a large job?** Only the scheduler knows, so it has to
   say so, with a reservation that names the job. We take its word that the job is large. If it
   drains nodes without posting one, while a small job would fit, that time is unexplained.
+- **Is a hold still to blame once its job would fit?** We say yes. Idle nodes that are held for a job
+  count as held until it starts, even if it already has all that it needs. So a scheduler that
+  stalls with a hold in place doesn't show up as unexplained.
+- **What if a job's end is lost?** The job keeps its nodes until the end is posted, and is charged for
+  them. Later jobs on those nodes are flagged as conflicts, and aren't charged. The other choice is
+  to charge the job that started last. If the start is lost, the job looks as if it waited and was
+  canceled, and nothing is flagged.
 - **How much is unexplained when a small job would fit?** All of the free nodes are, even if the job
   would only use one. We can't see dependencies or quotas, so a job that waits on those counts too.
 - **Is reserved time idle?** A reservation that names no job, as for maintenance, is a category of
@@ -41,6 +48,8 @@ SPEC.md is silent on these. Each has the answer that the program gives today.
 - A job whose submission hasn't been posted never waits, and its share is under the project `null`.
 - A job or an event that doesn't fit the machine gets 400. Until the machine has been described,
   events and reports get 409.
+- A batch that takes over 2 s to save gets 422, and has to be sent in parts. That takes thousands of
+  events for jobs that each have thousands of scattered nodes.
 - A failure and a repair of one node in the same second leave it as it was. A second failure before a
   repair, or a repair of a working node, changes nothing.
 - A failure doesn't end the job on that node. Only `job_ended` does.

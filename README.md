@@ -90,7 +90,8 @@ A leader sees their own project's job events. Of everything else, they can only 
 each of their jobs' nodes were counted for something else, in each second. That happens when a node
 is down, or has another job whose claim comes first, and it shows as `uncharged_node_seconds`. They
 aren't told which node it was, or what took it. They can also tell whether the machine has been
-described. A report replays the whole machine, so the time that it takes hints at how busy that was.
+described. A report replays the whole machine, so the time that it takes, and whether it runs into a
+limit, hint at how busy that was.
 
 ## What's proved, and what's tested
 
@@ -110,7 +111,7 @@ Proved, for every range and every history that the server can save:
 4. A project's usage or jobs are only worked out for an operator or the holder of its leader's key.
    No key makes its holder an operator. Each field of `/usage`, and each page of `/jobs`, is what the
    events give. Both are the same for any two histories of a machine that agree on that project's job
-   events, and on which nodes its jobs lost when.
+   events, and on which nodes its jobs lost when. Adding up a project's jobs can't overflow.
 5. An event is recorded if and only if it fits the machine and the recorded events, and is `repeated`
    if and only if it was there already. An accepted batch adds all of its events to the saved rows,
    and nothing else. No route changes or removes one, or resizes a machine that has events.
@@ -124,7 +125,7 @@ Where the proofs stop:
 - They need each saved job's times to be in order. A new store has that, and each change is proved
   to keep it, but nothing checks the rows as they're loaded.
 
-The compiler checks that only the operators' routes make the breakdown and the conflicts.
+The compiler checks that each report is only made by its own route.
 
 Checked as the server runs:
 - The role of each route's caller, and again of each change's author.
@@ -132,6 +133,8 @@ Checked as the server runs:
   and ends only what has begun. Otherwise the report fails with 500.
 
 Only tested:
+- That signing in gives each token its own role, and that each route asks for the role in the table
+  of routes, as `/breakdown` and `/conflicts` do for an operator's.
 - Reading times, nodes and JSON, writing replies, and that each route passes on what it was asked,
   accepts a whole valid batch and says how many of its events were `repeated`.
 - The order of the shares, of the conflicts and of a conflict's later claims, where one conflict ends
@@ -141,6 +144,8 @@ Only tested:
   routes by hand, so add a new one to `replies_to_ann` in src/main.tests.
 - That reports don't panic. They're also compared with a separate model, on random worlds of up to 70
   nodes and 60 jobs that last from seconds to thousands of years, and run on a million nodes.
+- That reports stay quick when claims pile up on a node, and that an early page of conflicts takes
+  little memory.
 - That acknowledged events survive crashes and power failures, that racing callers don't corrupt
   them, and that a revoked key stops working.
 
@@ -150,5 +155,13 @@ nodes. Another test sends each kind of event as each kind of caller.
 ## Size
 
 On four cores, with 10,000 nodes and a year of a million jobs, the data took 130 MB of memory. A report
-on a day took 0.05 s, a month 0.4 s, and the year 5 s and another 450 MB. A report is stopped at 60 s
-of CPU time or 2 GiB, so ask for many years in parts. Node-seconds for adjoining ranges add up.
+on a day took 0.05 s, a month 0.4 s, and the year 5 s and another 450 MB. Those jobs had 100 nodes
+each, and larger ones take longer in proportion. A report is stopped after two minutes (504) or at
+2 GiB (507), so ask for many years in parts. Node-seconds for adjoining ranges add up.
+
+A job whose end is missing is in every later range, where it takes about 16 bytes for each of its
+nodes. With 1% of that year's ends missing, the breakdown took 6 s, and the first page of its two
+million conflicts took 25 s. A page of conflicts needs room for those before it too, so move `from`
+forward in place of using a large `offset`.
+
+Over centuries, a total can pass 2^53, which some JSON readers round. Those of `/usage` can pass 2^63.
