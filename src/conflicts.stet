@@ -75,6 +75,8 @@ pub fn conflicts_in(history: History, period: Period, paging: Paging) -> Conflic
   } by {
     prove conflicts.count(conflict => conflict.covers(node, second))
       == times_listed(found[..conflicts.size], node, second)
+
+    // The clashes after the page all begin too late to cover this second.
     prove times_listed(found[conflicts.size..], node, second) == 0
   }
 

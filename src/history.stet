@@ -210,8 +210,6 @@ pub fn History.record_all(edit self, events: [Event]) -> Receipt {
 
   var receipt = Receipt {}
   for index, event in events {
-    invariant receipt.recorded + receipt.repeated == index
-
     // The facts so far are those that were known, and those of the events that are done.
     invariant facts_of(self).add_up(facts_of(old self), events[..index])
 

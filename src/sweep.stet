@@ -203,8 +203,6 @@ fn Sweep.cross(edit self, edge: Edge, timeline: Timeline) {
     (:node_claim(index), turn) => {
       node_claim = timeline.claims[index]
       for span in node_claim.nodes.spans {
-        invariant @keeps_accounts_of(old self, timeline.holds)
-
         @change_span(span, node_claim.stake, turn, timeline.holds)
       }
     }

@@ -121,6 +121,8 @@ proof fn census_is_true(floor: Floor, timeline: Timeline, facts: Facts, second: 
     stakes => is_conflict(stakes),
     node => Measure.conflicted.applies(facts, node, second),
   )
+
+  // Each use of a claimed node is one category.
   use_is_true(floor, facts, second, :down, :down)
   use_is_true(floor, facts, second, :running, :running)
   use_is_true(floor, facts, second, :reserved, :reserved)
@@ -212,7 +214,6 @@ proof fn waiting_job_is_queued(
     queue.waiting.has(waiter) and timeline.jobs.get(waiter.job)?.name == some(name)
   }
 
-  prove goes_forward(facts.job(name)) and is_around(facts.job(name), timeline.period)
   prove any wait in timeline.waits {
     timeline.jobs.get(wait.waiter.job)?.name == some(name) and wait.period.has(second)
   }

@@ -121,12 +121,6 @@ proof fn waits_are_true(jobs: [JobUsage], facts: Facts, period: Period) {
   if jobs.last() is some(last) {
     earlier = jobs[..jobs.size - 1]
     waits_are_true(earlier, facts, period)
-    prove last.wait_if_started_in(period)
-      == if started_in(facts.job(last.job), period) {
-        some(whole_wait(facts.job(last.job)))
-      } else {
-        none
-      }
   }
 }
 
