@@ -1,44 +1,41 @@
 # Notes
 
 ## Open questions
-SPEC.md is silent on these. Each has the answer that the program gives today.
-
-- **How do we know that nodes are held for a large job?** Only the scheduler knows, so it has to
-  say so, with a reservation that names the job. We take its word that the job is large. If it
-  drains nodes without posting one, while a small job would fit, that time is unexplained.
-- **Is a hold still to blame once its job would fit?** We say yes. Idle nodes that are held for a job
-  count as held until it starts, even if it already has all that it needs. So a scheduler that
-  stalls with a hold in place doesn't show up as unexplained.
-- **What if a job's end is lost?** The job keeps its nodes until the end is posted, and is charged for
-  them. Later jobs on those nodes are flagged as conflicts, and aren't charged. The other choice is
-  to charge the job that started last. If the start is lost, the job looks as if it waited and was
-  canceled, and nothing is flagged.
-- **How much is unexplained when a small job would fit?** All of the free nodes are, even if the job
-  would only use one. We can't see dependencies or quotas, so a job that waits on those counts too.
-- **Is reserved time idle?** A reservation that names no job, as for maintenance, is a category of
-  its own beside running and down, and isn't idle. A job that runs in one is flagged as a conflict,
-  so a reservation for a project's own use should be released as its jobs start.
-- **Does the machine ever grow?** We assume not. Its size is fixed by the first event, and it's
-  taken to have had that size at all times.
-- **Can a wrong event be corrected?** No. An event that contradicts a recorded one is refused, so
-  that history can't be rewritten. A missing event can be posted at any time.
-- **May a leader learn that their job lost a node to something else?** We say yes, since what they're
-  charged depends on it. They aren't told what took the node, or whose it was.
+None.
 
 ## Rules that must always hold
 1. For any range, the categories add up exactly to the machine's nodes times the range's seconds.
-2. Idle time is blamed on too few free nodes only when jobs were waiting and none would fit.
+2. Idle time is blamed on too few free nodes only when a ready job was waiting, and no waiting job
+   would fit.
 3. Conflicting claims on a node are flagged and counted once, so two projects are never charged for
    the same node-second.
 4. A project's leader sees that project's usage and waits, and nobody else's. Only operators see the
-   whole breakdown. Of other events, a leader's replies show only how many nodes their own jobs lost
-   in each second.
+   whole breakdown and the missed starts. Of other events, a leader's replies show only how many
+   nodes their own jobs lost in each second, and when and why their own jobs were blocked.
 5. An event that was acknowledged is never lost or changed, and only the scheduler or an operator
    can add one.
 6. The same events give the same answers, in whatever order they arrive and however often. Of two
    that contradict each other, the first to arrive is kept.
+7. For any range, missed starts never overlap, none names a job that was blocked or wouldn't fit,
+   and their `unexplained_node_seconds` add up exactly to the breakdown's `unexplained`.
 
 ## Other rules
+- Nodes are only held for a job if the scheduler posts a reservation that names it, and we take its
+  word that the job is large. Draining nodes without one, while a ready job would fit, is unexplained.
+- Idle nodes that are held for a job count as held for as long as it waits, even if it's blocked or
+  already has all that it needs. A scheduler that stalls behind a hold shows up as a missed start.
+- When a ready job would fit, all of the free nodes are unexplained, even if it would only use one.
+- A job whose end is lost keeps its nodes, and is charged for them, until the end is posted. Later
+  jobs on those nodes are flagged as conflicts, and aren't charged. A job whose start is lost looks
+  as if it waited and was canceled, and no conflict is flagged.
+- A reservation that names no job isn't idle time. A job that runs in one is flagged as a conflict,
+  so a reservation for a project's own use should be released as its jobs start.
+- The machine never grows. Its size is fixed by the first event of any kind, and it's taken to have
+  had that size at all times.
+- A wrong event can't be corrected, since one that contradicts it is refused. A missing event can be
+  posted at any time.
+- A leader may learn that their job lost a node, since their charge depends on it. They aren't told
+  what took the node, or whose it was.
 - A range may reach past the latest event. What was running, waiting, down or reserved stays so, and
   a report changes when late events arrive. Time before the first event is no demand.
 - A job's or a reservation's name is used once. A requeued job or a moved hold needs a new name.
@@ -52,6 +49,18 @@ SPEC.md is silent on these. Each has the answer that the program gives today.
   events for jobs that each have thousands of scattered nodes.
 - A failure and a repair of one node in the same second leave it as it was. A second failure before a
   repair, or a repair of a working node, changes nothing.
+- Each reason for blocking each job goes on and off by those same rules. Its events never contradict
+  another, and may be dated or posted before the submission.
+- A waiting job is blocked while any reason is on, and otherwise ready. A blocked job still waits,
+  and blocks don't affect a job that isn't waiting.
+- Free nodes are `jobs_blocked` if jobs are waiting and no ready one would fit, and either none is
+  ready or a blocked one would fit.
+- A second with several reasons counts once in `blocked_seconds`, for the first of `dependency`,
+  `quota` and `user`.
+- A second in which ready jobs would fit belongs to the first submitted, and then the first by name.
+  A missed start is a whole run of one job's seconds, cut to the range, even if no node was free.
+- Missed starts are listed by their unexplained and held node-seconds together, largest first, and
+  then from the earliest.
 - A failure doesn't end the job on that node. Only `job_ended` does.
 - A project's `waiting_seconds` are only those inside the range. Its median and longest waits are the
   whole waits of the jobs that started in the range, and of two middle waits the median is the longer.
