@@ -58,6 +58,7 @@ An error has an `error` code, a `message`, and the `field` at fault if there's o
 | `job_submitted` | `at`, `job`, `project`, `node_count` | |
 | `job_started` | `at`, `job`, `nodes` | Nodes are written as in `"1-64,70"` |
 | `job_ended` | `at`, `job` | Also for a job that's canceled while it waits |
+| `job_blocked`, `job_unblocked` | `at`, `job`, `reason` | The reason is `dependency`, `quota` or `user` |
 | `node_failed`, `node_repaired` | `at`, `node` | |
 | `nodes_reserved` | `reservation`, `nodes`, `from`, and optionally `to` and `job` | With a `job`, it's a *hold* for that job |
 | `reservation_released` | `at`, `reservation` | Ends it early, or cancels it |

@@ -2,6 +2,7 @@
 import json { Json }
 import ./nodes { NodeCount, NodeId, NodeSet }
 import ./periods { Time }
+import ./reasons { Reason }
 
 // The scheduler's name for a job, a project or a reservation.
 pub type Name = Text where 1 <= it.size <= 200
@@ -10,6 +11,8 @@ pub type Event =
   | job_submitted(JobSubmitted)
   | job_started(JobStarted)
   | job_ended(JobEnded)
+  | job_blocked(BlockChanged)
+  | job_unblocked(BlockChanged)
   | node_failed(NodeChanged)
   | node_repaired(NodeChanged)
   | nodes_reserved(NodesReserved)
@@ -23,6 +26,7 @@ pub data JobStarted { at: Time, job: Name, nodes: NodeSet }
 // A job that ends without having started was canceled while it waited.
 pub data JobEnded { at: Time, job: Name }
 
+pub data BlockChanged { at: Time, job: Name, reason: Reason }
 pub data NodeChanged { at: Time, node: NodeId }
 
 // With a `job`, this holds the nodes for that job as they fall idle. Without one, it takes them out

@@ -1,14 +1,19 @@
 // The history as claims see it: the facts that have been posted, with no trace of the order that
 // they came in. Nothing here runs.
 import ./events { Event }
-import ./history { Booking, History, Job, NodeNews, Reservation, Start, Submission }
+import ./history {
+  BlockNews, BlockRow, Booking, History, Job, NodeNews, Reservation, Start, Submission,
+  blocks_are_kept,
+}
 import ./periods { Period, Time }
+import ./reasons { Reason }
 
 pub spec data Facts {
   node_count: Size,  // This is 0 until the machine is described.
   jobs: SpecMap<Text, Job>,
   node_news: SpecMap<(Int, Int), NodeNews>,
   reservations: SpecMap<Text, Reservation>,
+  block_news: SpecMap<(Text, Int), BlockRow>,
 }
 
 pub spec fn facts_of(history: History) -> Facts {
@@ -17,6 +22,7 @@ pub spec fn facts_of(history: History) -> Facts {
     jobs: history.jobs.contents(),
     node_news: history.node_news.contents(),
     reservations: history.reservations.contents(),
+    block_news: history.block_news.contents(),
   }
 }
 
@@ -25,6 +31,10 @@ pub spec fn Facts.job(self, name: Text) -> Job { @jobs.get(name) else Job {} }
 
 pub spec fn Facts.news(self, node: Int, second: Int) -> NodeNews {
   @node_news.get((node, second)) else NodeNews {}
+}
+
+pub spec fn Facts.block(self, job: Text, reason: Reason, second: Int) -> BlockNews {
+  if @block_news.get((job, second)) is some(row) { row.of(reason) } else { BlockNews {} }
 }
 
 pub spec fn Facts.reservation(self, name: Text) -> Reservation {
@@ -36,6 +46,8 @@ pub type Fact =
   | submission(Text, Submission)
   | start(Text, Start)
   | end(Text, Time)
+  | block(Text, Reason, Int)  // a job, a reason and a second
+  | unblock(Text, Reason, Int)
   | failure(Int, Int)  // a node and a second
   | repair(Int, Int)
   | booking(Text, Booking)
@@ -47,6 +59,8 @@ pub spec fn fact_in(event: Event) -> Fact {
       :submission(it.job, Submission { at: it.at, project: it.project, node_count: it.node_count })
     :job_started(it) => :start(it.job, Start { at: it.at, nodes: it.nodes })
     :job_ended(it) => :end(it.job, it.at)
+    :job_blocked(it) => :block(it.job, it.reason, it.at.second)
+    :job_unblocked(it) => :unblock(it.job, it.reason, it.at.second)
     :node_failed(it) => :failure(it.node, it.at.second)
     :node_repaired(it) => :repair(it.node, it.at.second)
     :nodes_reserved(it) =>
@@ -60,6 +74,8 @@ pub spec fn Facts.has(self, fact: Fact) -> Bool {
     :submission(name, submission) => @jobs.get(name)?.submission == some(submission)
     :start(name, start) => @jobs.get(name)?.start == some(start)
     :end(name, at) => @jobs.get(name)?.end == some(at)
+    :block(job, reason, second) => @block(job, reason, second).blocked
+    :unblock(job, reason, second) => @block(job, reason, second).unblocked
     :failure(node, second) => @node_news.get((node, second)) is some(news) and news.failed
     :repair(node, second) => @node_news.get((node, second)) is some(news) and news.repaired
     :booking(name, booking) => @reservations.get(name)?.booking == some(booking)
@@ -83,6 +99,9 @@ pub spec fn Facts.keep(self, before: Facts) -> Bool {
     and (every name, was in before.reservations {
       @reservations.get(name) is some(reservation) and was.is_kept_in(reservation)
     })
+    and (every key, was in before.block_news {
+      @block_news.get(key) is some(row) and blocks_are_kept(was, row)
+    })
 }
 
 // Whether `record` has to take this event: it fits the machine and what's already known.
@@ -105,6 +124,7 @@ pub spec fn Facts.allow(self, event: Event) -> Bool {
       job = @job(name)
       (job.end else at) == at and goes_forward(Job { ..job, end: at })
     }
+    :block(_, _, _) | :unblock(_, _, _) => true
     :failure(node, _) | :repair(node, _) => node <= @node_count
     :booking(name, booking) => {
       (every span in booking.nodes.spans { span.last <= @node_count })

@@ -2,10 +2,11 @@
 // don't depend on the order in which events arrive, and a repeated event changes nothing.
 import json { Json }
 import server/store
-import ./events { Event, Name, NodesReserved }
+import ./events { BlockChanged, Event, Name, NodesReserved }
 import ./facts { fact_in, facts_of, goes_forward, is_around }
 import ./nodes { NodeCount, NodeId, NodeSet }
 import ./periods { Period, Time, last_second }
+import ./reasons { ByReason, Reason, for_each_reason }
 
 pub data Submission { at: Time, project: Name, node_count: NodeCount }
 pub data Start { at: Time, nodes: NodeSet }
@@ -13,6 +14,13 @@ pub data Job { submission: Submission? = none, start: Start? = none, end: Time? 
 
 // What happened to one node in one second.
 pub data NodeNews { failed: Bool = false, repaired: Bool = false }
+
+// What happened to one of a job's reasons in one second.
+pub data BlockNews { blocked: Bool = false, unblocked: Bool = false }
+
+pub type BlockRow = ByReason<BlockNews>
+
+pub fn blank_block_row() -> BlockRow { for_each_reason(_ => BlockNews {}) }
 
 pub data Booking { nodes: NodeSet, from: Time, to: Time?, job: Name? }
 pub data Reservation { booking: Booking? = none, released: Time? = none }
@@ -24,6 +32,7 @@ pub type History {
   pub readonly node_news: store.Table<(Int, Int), NodeNews> = store.Table(),  // by node and second
   pub readonly reservations: store.Table<Text, Reservation, store.InMemory, ReservationIndexes> =
     store.Table(),
+  pub readonly block_news: store.Table<(Text, Int), BlockRow> = store.Table(),  // by job and second
 }
 
 pub History is store.Tables
@@ -187,7 +196,7 @@ pub type Refusal =
   | contradiction
 
 pub fn History.has_events(self) -> Bool {
-  @jobs.size() > 0 or @node_news.size() > 0 or @reservations.size() > 0
+  @jobs.size() > 0 or @node_news.size() > 0 or @reservations.size() > 0 or @block_news.size() > 0
 }
 
 // Returns false if it's too late, because events have been checked against another size.
@@ -253,6 +262,8 @@ pub fn History.record(edit self, event: Event) -> Outcome {
       @update_job(started.job, job => fill_in(edit job.start, start))
     }
     :job_ended(ended) => @update_job(ended.job, job => fill_in(edit job.end, ended.at))
+    :job_blocked(block) => @update_block(block, news => set_flag(edit news.blocked))
+    :job_unblocked(block) => @update_block(block, news => set_flag(edit news.unblocked))
     :node_failed(failed) => {
       if failed.node > machine_size { fail Refusal.no_such_node }
       @update_node(failed.node, failed.at, news => set_flag(edit news.failed))
@@ -282,6 +293,17 @@ inline fn History.update_job(
   outcome = update(edit job)
   if not job.is_in_order() { fail Refusal.out_of_order }
   if outcome is :recorded { @jobs.put(name, job) }
+  outcome
+}
+
+inline fn History.update_block(
+  edit self,
+  block: BlockChanged,
+  update: fn(edit BlockNews) -> Outcome,
+) -> Outcome {
+  var row = @block_news.get((block.job, block.at.second)) else blank_block_row()
+  outcome = update(edit row.of(block.reason))
+  if outcome is :recorded { @block_news.put((block.job, block.at.second), row) }
   outcome
 }
 
@@ -340,6 +362,16 @@ pub fn Job.is_kept_in(self, later: Job) -> Bool {
 
 pub fn NodeNews.is_kept_in(self, later: NodeNews) -> Bool {
   (later.failed or not @failed) and (later.repaired or not @repaired)
+}
+
+pub fn blocks_are_kept(row: BlockRow, later: BlockRow) -> Bool {
+  row.dependency.is_kept_in(later.dependency)
+    and row.quota.is_kept_in(later.quota)
+    and row.user.is_kept_in(later.user)
+}
+
+fn BlockNews.is_kept_in(self, later: BlockNews) -> Bool {
+  (later.blocked or not @blocked) and (later.unblocked or not @unblocked)
 }
 
 pub fn Reservation.is_kept_in(self, later: Reservation) -> Bool {

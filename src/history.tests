@@ -1,6 +1,7 @@
 import ./periods { Second, first_second }
 import ./samples {
-  at, ended, failed, history_of, node_set, released, repaired, reserved, started, submitted,
+  at, blocked, ended, failed, history_of, node_set, released, repaired, reserved, started,
+  submitted, unblocked,
 }
 
 test "a job's events make the same row in any order, and repeats change nothing" {
@@ -57,8 +58,15 @@ test "an event has to fit the machine" {
 }
 
 test "any event fixes the machine's size, and can be repeated" {
-  event =
-    each(ended(0, "j"), failed(0, 4), repaired(0, 4), reserved(0, 9, "r", "4"), released(0, "r"))
+  event = each(
+    ended(0, "j"),
+    failed(0, 4),
+    repaired(0, 4),
+    reserved(0, 9, "r", "4"),
+    released(0, "r"),
+    blocked(0, "j", :quota),
+    unblocked(0, "j", :user),
+  )
   var history = history_of(4, [event])
   expect not history.set_node_count(5)
   expect history.record(event) == :repeated
@@ -67,6 +75,17 @@ test "any event fixes the machine's size, and can be repeated" {
 test "a node can fail and be repaired in the same second" {
   history = history_of(4, [repaired(7, 2), failed(7, 2)])
   expect history.node_news.get((2, 7)) == NodeNews { failed: true, repaired: true }
+}
+
+test "blocks contradict nothing, whenever they're dated or posted" {
+  life = [submitted(10, "j", "p", 2), started(20, "j", "3-4"), ended(30, "j")]
+  second = each(0, 10, 25, 40)
+  blocks =
+    Reason.all.flat_map(reason => [blocked(second, "j", reason), unblocked(second, "j", reason)])
+  events = each(life + blocks, blocks + life)
+  var history = history_of(4, [])
+  for event in events { expect history.record(event) == :recorded }
+  for event in events { expect history.record(event) == :repeated }
 }
 
 test "a reservation is made once and released once" {

@@ -6,7 +6,9 @@ import server/request_search
 import server/scenarios { Reply, TestClient, anonymous, as_user, power_loss, start }
 import ./events { Event }
 import ./periods { Second }
-import ./samples { at, ended, failed, released, repaired, reserved, started, submitted }
+import ./samples {
+  at, blocked, ended, failed, released, repaired, reserved, started, submitted, unblocked,
+}
 
 with scenarios
 
@@ -70,6 +72,23 @@ test "an event that can't be read gets 400" {
     ] {
       expect operator().post("/events", "\{\"events\":[{event}]}").status() == 400
     }
+  })
+}
+
+test "a block with an unknown reason or none gets 400, and nothing in its batch is saved" {
+  with_server(() => {
+    set_up_machine(10)
+    good = json.encode(submitted(0, "j", "p", 2))
+    for kind in ["job_blocked", "job_unblocked"] {
+      for reason in [`,"reason":"weather"`, `,"reason":"Quota"`, `,"reason":null`, ""] {
+        bad = "\{\"type\":\"{kind}\",\"job\":\"j\",\"at\":\"{at(0)}\"{reason}}"
+        expect operator().post("/events", "\{\"events\":[{good},{bad}]}").status() == 400
+      }
+    }
+
+    block = `{"type":"job_blocked","job":"j","at":"1970-01-01T00:00:00Z","reason":"quota"}`
+    expect operator().post("/events", "\{\"events\":[{good},{block}]}").body
+      == `{"recorded":2,"repeated":0}`
   })
 }
 
@@ -287,6 +306,8 @@ fn events_of(name: Str) -> List<Event> {
   [
     submitted(0, job, "{name}-project", 2),
     reserved(0, 30, "{name}-hold", "1-2", job),
+    blocked(2, job, :quota),
+    unblocked(5, job, :quota),
     started(10, job, "1-2"),
     released(10, "{name}-hold"),
     failed(20, 1),

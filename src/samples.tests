@@ -1,10 +1,12 @@
 // Short ways for tests to write events. Times are in seconds since 1970.
 import ./events {
-  Event, JobEnded, JobStarted, JobSubmitted, Name, NodeChanged, NodesReserved, ReservationReleased,
+  BlockChanged, Event, JobEnded, JobStarted, JobSubmitted, Name, NodeChanged, NodesReserved,
+  ReservationReleased,
 }
 import ./history { History }
 import ./nodes { NodeCount, NodeId, NodeSet }
 import ./periods { Second, Time }
+import ./reasons { Reason }
 
 pub fn at(second: Second) -> Time { Time { second } }
 
@@ -19,6 +21,14 @@ pub fn started(second: Second, job: Name, nodes: Str) -> Event {
 }
 
 pub fn ended(second: Second, job: Name) -> Event { :job_ended(JobEnded { at: at(second), job }) }
+
+pub fn blocked(second: Second, job: Name, reason: Reason) -> Event {
+  :job_blocked(BlockChanged { at: at(second), job, reason })
+}
+
+pub fn unblocked(second: Second, job: Name, reason: Reason) -> Event {
+  :job_unblocked(BlockChanged { at: at(second), job, reason })
+}
 
 pub fn failed(second: Second, node: NodeId) -> Event {
   :node_failed(NodeChanged { at: at(second), node })

@@ -5,7 +5,7 @@ import server/store
 import ./access { Grant }
 import ./events { Name }
 import ./facts { facts_of }
-import ./history { History }
+import ./history { History, blocks_are_kept }
 
 pub data Key { label: Name, grant: Grant, hash: Text }
 
@@ -34,7 +34,8 @@ pub State is saved_state.Stored {
 
   fn rules(before: State, after: State, edit tx: Tx) {
     // A new table won't compile until it's listed here.
-    State { history: History { node_count, jobs, node_news, reservations }, keys } = after
+    State { history: History { node_count, jobs, node_news, reservations, block_news }, keys } =
+      after
     past = before.history
 
     tx.guard_rule(
@@ -55,6 +56,7 @@ pub State is saved_state.Stored {
     adds_no_events = jobs.all_changes(past.jobs, (_, _, _) => false)
       and node_news.all_changes(past.node_news, (_, _, _) => false)
       and reservations.all_changes(past.reservations, (_, _, _) => false)
+      and block_news.all_changes(past.block_news, (_, _, _) => false)
 
     tx.guard_rule(
       "only the scheduler or an operator adds events",
@@ -76,9 +78,14 @@ pub State is saved_state.Stored {
       new_row is some(reservation) and was.is_kept_in(reservation)
     })
 
+    keeps_blocks = block_news.all_changes(past.block_news, (_, old_row, new_row) => {
+      was = old_row else return true
+      new_row is some(row) and blocks_are_kept(was, row)
+    })
+
     kept_events = tx.keeps_rule(
       "a recorded event is never changed or removed",
-      keeps_jobs and keeps_news and keeps_reservations,
+      keeps_jobs and keeps_news and keeps_reservations and keeps_blocks,
     )
 
     proved require kept_events

@@ -1,6 +1,8 @@
 // These tests break each rule in `State.rules` on purpose. The routes never do, so nothing else
 // would notice if a rule were weakened or removed.
-import ./samples { ended, failed, history_of, released, repaired, reserved, started, submitted }
+import ./samples {
+  blocked, ended, failed, history_of, released, repaired, reserved, started, submitted, unblocked,
+}
 
 // Returns the name of the rule that refuses this change, if one does.
 fn broken_rule(role: Int, before: State, after: State) -> Text? {
@@ -26,8 +28,10 @@ test "only an operator describes the machine, and only until it has events" {
 }
 
 test "only the scheduler or an operator adds events" {
-  (before, after) =
-    (history_of(4, []), history_of(4, [each(ended(0, "j"), failed(0, 1), released(0, "r"))]))
+  (before, after) = (
+    history_of(4, []),
+    history_of(4, [each(ended(0, "j"), failed(0, 1), released(0, "r"), blocked(0, "j", :user))]),
+  )
   expect history_refusal(access.scheduler_role, before, after) is none
   expect history_refusal(access.leader_role, before, after)
     == "only the scheduler or an operator adds events"
@@ -38,6 +42,9 @@ test "a recorded event is never changed or removed" {
     (submitted(0, "j", "p", 1), submitted(0, "j", "q", 1)),
     (started(0, "j", "1"), started(0, "j", "2")),
     (ended(0, "j"), ended(1, "j")),
+    (blocked(0, "j", :dependency), unblocked(0, "j", :dependency)),
+    (unblocked(0, "j", :quota), blocked(0, "j", :quota)),
+    (blocked(0, "j", :user), blocked(0, "j", :quota)),
     (failed(0, 1), repaired(0, 1)),
     (repaired(0, 1), failed(0, 1)),
     (reserved(0, 9, "r", "1"), reserved(0, 8, "r", "1")),
