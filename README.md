@@ -85,10 +85,17 @@ except one job with one hold, which is how nodes are drained. Between two of a k
 began first counts, and then the first by name. A job is only charged while its claim counts, and the
 rest of its time is shown as `uncharged_node_seconds`.
 
+## Blocked jobs
+
+A waiting job is *blocked* while any of its three reasons is on, and otherwise *ready*. `/usage` and
+`/jobs` give the part of `waiting_seconds` that was spent blocked, as in
+`"blocked_seconds":{"dependency":1800,"quota":0,"user":0}`. A second with several reasons counts
+once, for the first in that order.
+
 ## What a leader can learn
 
-A leader sees their own project's job events. Of everything else, they can only learn how many of
-each of their jobs' nodes were counted for something else, in each second. That happens when a node
+A leader sees their own project's submissions, starts and ends, and when and why its waiting jobs
+were blocked. Of everything else, they can only learn how many of each of their jobs' nodes were counted for something else, in each second. That happens when a node
 is down, or has another job whose claim comes first, and it shows as `uncharged_node_seconds`. They
 aren't told which node it was, or what took it. They can also tell whether the machine has been
 described. A report replays the whole machine, so the time that it takes, and whether it runs into a

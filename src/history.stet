@@ -172,6 +172,11 @@ fn Job.arrival(self) -> Time? { @submission?.at else @start?.at }
 // When the job stopped waiting, or none if it still is.
 pub fn Job.left_queue(self) -> Time? { @start?.at else @end }
 
+// The part of the period in which the job was waiting.
+pub fn Job.wait_in(self, period: Period) -> Period? {
+  period.overlap((try @submission).at, @left_queue())
+}
+
 // When the reservation ran out or was released, whichever came first.
 pub fn Reservation.end(self) -> Time? {
   planned = @booking?.to else return @released
@@ -181,6 +186,10 @@ pub fn Reservation.end(self) -> Time? {
 // Two events in one second have no order, so a failure and a repair together change nothing.
 pub fn NodeNews.leaves_down(self, was_down: Bool) -> Bool {
   if @failed == @repaired { was_down } else { @failed }
+}
+
+pub fn BlockNews.leaves_on(self, was_on: Bool) -> Bool {
+  if @blocked == @unblocked { was_on } else { @blocked }
 }
 
 pub fn History.new() -> History { History {} }

@@ -217,6 +217,7 @@ test "a leader sees their own project's usage and waits, and nothing else" {
       started(5, "plasma", "2"),
       ended(20, "plasma"),
       submitted(30, "cloud", "climate", 9),
+      blocked(45, "cloud", :quota),
     ]
 
     expect post_events(operator(), events).status() == 200
@@ -224,11 +225,13 @@ test "a leader sees their own project's usage and waits, and nothing else" {
     expect ann.get("/usage?project=climate&{range(0, 60)}").body
       == `{"project":"climate","from":"1970-01-01T00:00:00Z","to":"1970-01-01T00:01:00Z",`
         + `"used_node_seconds":90,"uncharged_node_seconds":10,"waiting_seconds":40,`
+        + `"blocked_seconds":{"dependency":0,"quota":15,"user":0},`
         + `"jobs_still_waiting":1,"jobs_started":1,"median_wait_seconds":10,"longest_wait_seconds":10}`
 
     expect ann.get("/jobs?project=climate&{range(0, 60)}&offset=1").body
       == `{"count":2,"jobs":[{"job":"cloud","project":"climate","node_count":9,`
         + `"submitted":"1970-01-01T00:00:30Z","started":null,"ended":null,"waiting_seconds":30,`
+        + `"blocked_seconds":{"dependency":0,"quota":15,"user":0},`
         + `"used_node_seconds":0,"uncharged_node_seconds":0}]}`
 
     scheduler = holder_of(issue_key("slurm", "scheduler"))
@@ -281,6 +284,8 @@ fn replies_to_ann(others: List<Event>) -> List<(Int, Text)> {
 test "a leader can't tell that another project exists, unless it takes their job's nodes" {
   others = [
     submitted(-5, "plasma", "fusion", 8),
+    blocked(0, "plasma", :dependency),
+    blocked(0, "ice2", :user),  // This name begins with that of Ann's job.
     reserved(0, none, "drain", "1-10", "plasma"),
     started(20, "plasma", "2-9"),  // Ann's job had node 2 first, and is still charged for it.
     failed(15, 10),

@@ -3,6 +3,7 @@
 import ./facts { Facts }
 import ./history { Job, Reservation }
 import ./periods { Period, Time, last_second }
+import ./reasons { Reason }
 
 pub spec fn has_come(time: Time?, second: Int) -> Bool { time is some(at) and at.second <= second }
 
@@ -36,6 +37,26 @@ pub spec fn is_down(facts: Facts, node: Int, second: Int) -> Bool {
         facts.news(node, later).failed or not facts.news(node, later).repaired
       }
   }
+}
+
+// So do a block and an unblock for one reason.
+pub spec fn has_block(facts: Facts, job: Text, reason: Reason, second: Int) -> Bool {
+  any began: Int {
+    began <= second
+      and facts.block(job, reason, began).blocked
+      and not facts.block(job, reason, began).unblocked
+      and every later in began..second + 1 {
+        facts.block(job, reason, later).blocked or not facts.block(job, reason, later).unblocked
+      }
+  }
+}
+
+// The one reason that a second of a job's wait counts for, or none if the job is ready then.
+pub spec fn blocked_on(facts: Facts, job: Text, second: Int) -> Reason? {
+  if has_block(facts, job, :dependency, second) { return :dependency }
+  if has_block(facts, job, :quota, second) { return :quota }
+  if has_block(facts, job, :user, second) { return :user }
+  none
 }
 
 // A claim on nodes, with the name of its job or reservation.

@@ -2,6 +2,7 @@
 // calls none of the code that it checks.
 import ./events { Event, JobSubmitted }
 import ./nodes { NodeSet }
+import ./reasons { Reason }
 
 pub type Kind = failure | job | reservation | hold
 
@@ -72,7 +73,6 @@ fn is_released(events: [Event], name: Str, second: Int) -> Bool {
   )
 }
 
-// Looks back for the latest second with just a failure or just a repair.
 fn is_down(events: [Event], node: Int, second: Int) -> Bool {
   var failures = List<Int>(), repairs = List<Int>()
   for event in events {
@@ -80,9 +80,34 @@ fn is_down(events: [Event], node: Int, second: Int) -> Bool {
     if event is :node_repaired(news) and news.node == node { repairs.push(news.at.second) }
   }
 
-  for earlier in reverse (failures + repairs).sorted() {
-    fell = failures.has(earlier)
-    if earlier <= second and fell != repairs.has(earlier) { return fell }
+  is_on(failures, repairs, second)
+}
+
+// The reason that a waiting job's second counts for, or none if it's ready.
+pub fn reason_at(events: [Event], job: Str, second: Int) -> Reason? {
+  for reason in [Reason.dependency, Reason.quota, Reason.user] {
+    var blocks = List<Int>(), unblocks = List<Int>()
+    for event in events {
+      if event is :job_blocked(it) and it.job == job and it.reason == reason {
+        blocks.push(it.at.second)
+      }
+
+      if event is :job_unblocked(it) and it.job == job and it.reason == reason {
+        unblocks.push(it.at.second)
+      }
+    }
+
+    if is_on(blocks, unblocks, second) { return reason }
+  }
+
+  none
+}
+
+// Looks back for the latest second in which something went just on or just off.
+fn is_on(ons: [Int], offs: [Int], second: Int) -> Bool {
+  for earlier in reverse (ons + offs).sorted() {
+    went_on = ons.has(earlier)
+    if earlier <= second and went_on != offs.has(earlier) { return went_on }
   }
 
   false

@@ -1,9 +1,11 @@
 // Why a waiting job can't start, whatever is free.
+import json { Json }
 
 pub type Reason = dependency | quota | user
 
 // One value for each reason.
 pub data ByReason<T> { dependency: T, quota: T, user: T }
+pub ByReason<T: Json> is Json
 
 pub fn ByReason.of<T>(self, reason: Reason) -> edit T {
   match reason {

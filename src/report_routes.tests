@@ -3,8 +3,9 @@ import json
 import random
 import ./events { Event }
 import ./history { History }
-import ./model { claims_on, submissions }
-import ./samples { failed, history_of, repaired }
+import ./model { claims_on, reason_at, submissions, waiting_at }
+import ./reasons { Reason }
+import ./samples { blocked, failed, history_of, repaired, unblocked }
 import ./worlds { Scale, World, jumbled, random_world }
 
 fn leaders_reports(history: History, project: Str, period: Period) -> List<Text> {
@@ -30,8 +31,9 @@ test "the same events give the same bytes, in any order and however often" (seed
   }
 }
 
-// A world with only what a leader may know: their own jobs, and when those had a node that was
-// counted for something else. Whatever that was, it's a failure here.
+// A world with only what a leader may know: their own jobs, why those were blocked as they waited,
+// and when they had a node that was counted for something else. Whatever that was, it's a failure
+// here.
 fn as_known_to(project: Str, world: World) -> List<Event> {
   ours = submissions(world.events).filter(each => each.project == project).map(each => each.job)
   var events = world.events.filter(event => match event {
@@ -42,6 +44,20 @@ fn as_known_to(project: Str, world: World) -> List<Event> {
   })
 
   for stretch in world.stretches() {
+    for job in waiting_at(world.events, stretch.from).map(each => each.job) {
+      if not ours.has(job) { continue }
+      counted = reason_at(world.events, job, stretch.from)
+      for reason in Reason.all {
+        events.push(
+          if counted == reason {
+            blocked(stretch.from, job, reason)
+          } else {
+            unblocked(stretch.from, job, reason)
+          }
+        )
+      }
+    }
+
     for node in 1..=world.node_count {
       place = claims_on(world.events, node, stretch.from)
         .find_where(each => each.kind is :job and ours.has(each.name))
@@ -53,7 +69,9 @@ fn as_known_to(project: Str, world: World) -> List<Event> {
   events
 }
 
-test "of other events, a leader's reports only show when their jobs lost nodes" (seed: u64) {
+test "of other events, a leader's reports only show when their jobs were blocked or lost nodes" (
+  seed: u64,
+) {
   world = random_world(seed, each(Scale.all))
   known = history_of(world.node_count + 1, as_known_to("climate", world))
   expect leaders_reports(known, "climate", world.period)

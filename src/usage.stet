@@ -3,12 +3,14 @@
 part usage_truth
 
 import json { Json }
+import ./blocks { spells_of }
 import ./facts { Facts, facts_of, goes_forward }
 import ./history { History, Job, NamedJob, Submission }
-import ./meaning { has_come, is_waiting }
+import ./meaning { blocked_on, has_come, is_waiting }
 import ./measures { job_used, jobs_in, project_used }
 import ./pages { Paging }
 import ./periods { Period, Time }
+import ./reasons { ByReason, Reason, for_each_reason }
 import ./sweep { account_for }
 import ./timeline { names_in, timeline_of }
 
@@ -21,6 +23,7 @@ pub data JobUsage {
   started: Time?,
   ended: Time?,
   waiting_seconds: Int,
+  blocked_seconds: ByReason<Int>,  // These are part of `waiting_seconds`.
   used_node_seconds: Int,
   uncharged_node_seconds: Int,  // The job had these nodes, but another claim on them counted.
 }
@@ -48,6 +51,7 @@ pub data Usage {
   used_node_seconds: Total,
   uncharged_node_seconds: Total,
   waiting_seconds: Total,
+  blocked_seconds: ByReason<Total>,
   jobs_still_waiting: Int,
 
   // These are about the whole waits of the jobs that started in the range.
@@ -93,6 +97,9 @@ fn totals_of(jobs: [JobUsage], project: Str, period: Period, facts: ProofOnly<Fa
     used_node_seconds: Total { value: jobs.sum(job => i128(job.used_node_seconds)) },
     uncharged_node_seconds: Total { value: jobs.sum(job => i128(job.uncharged_node_seconds)) },
     waiting_seconds: Total { value: jobs.sum(job => i128(job.waiting_seconds)) },
+    blocked_seconds: for_each_reason(reason => Total {
+      value: jobs.sum(job => i128(job.blocked_seconds.of(reason))),
+    }),
     jobs_still_waiting: jobs.count(job => job.waits_past(period)),
     jobs_started: waits.size,
     median_wait_seconds: waits.get(waits.size / 2),
@@ -153,7 +160,7 @@ fn project_jobs(history: History, project: Str, period: Period) -> List<JobUsage
     }
 
     if named.job.submission is some(submission) and submission.project == project {
-      jobs.push(job_usage(named, submission, used[number], period))
+      jobs.push(job_usage(history, named, submission, used[number], period))
     }
   }
 
@@ -161,15 +168,20 @@ fn project_jobs(history: History, project: Str, period: Period) -> List<JobUsage
   jobs
 }
 
-fn job_usage(named: NamedJob, submission: Submission, used: Int, period: Period) -> JobUsage {
+fn job_usage(
+  history: History,
+  named: NamedJob,
+  submission: Submission,
+  used: Int,
+  period: Period,
+) -> JobUsage {
   claim result.job == named.name
-  claim every facts: Facts {
-    if facts.job(named.name) == named.job
-        and goes_forward(named.job)
-        and named.job.submission == some(submission)
-        and used == job_used(facts, named.name, period) {
-      result.is_true_to(facts, period)
-    }
+  spec facts = facts_of(history)
+  claim if facts.job(named.name) == named.job
+      and goes_forward(named.job)
+      and named.job.submission == some(submission)
+      and used == job_used(facts, named.name, period) {
+    result.is_true_to(facts, period)
   }
 
   job = named.job
@@ -187,7 +199,18 @@ fn job_usage(named: NamedJob, submission: Submission, used: Int, period: Period)
     started: job.start?.at,
     ended: job.end,
     waiting_seconds: period.seconds_between(submission.at, job.left_queue()),
+    blocked_seconds: blocked_seconds(history, named, period),
     used_node_seconds: used,
     uncharged_node_seconds: allocated - used,
   }
+}
+
+fn blocked_seconds(history: History, named: NamedJob, period: Period) -> ByReason<Int> {
+  wait = named.job.wait_in(period) else return for_each_reason(_ => 0)
+  spells = spells_of(history, named.name, wait)
+  for_each_reason(reason => spells.sum(spell => if spell.reason == reason {
+    spell.period.seconds()
+  } else {
+    0
+  }))
 }

@@ -1,5 +1,5 @@
 import ./events { Event }
-import ./model { claims_on, submissions, waiting_at }
+import ./model { claims_on, reason_at, submissions, waiting_at }
 import ./samples { ended, history_of, started, submitted }
 import ./worlds { Scale, random_world }
 
@@ -7,10 +7,15 @@ test "a project's usage and waits agree with counting each node in each second" 
   world = random_world(seed, each(Scale.all))
   ours = submissions(world.events).filter(each => each.project == "climate").map(each => each.job)
   var used = Map<Text, Int>(), uncharged = Map<Text, Int>(), waited = Map<Text, Int>()
+  var blocked = Map<(Text, Reason), Int>()
   for stretch in world.stretches() {
     (second, seconds) = (stretch.from, stretch.to - stretch.from)
     for each in waiting_at(world.events, second) {
-      if ours.has(each.job) { waited.get_or_insert(each.job, 0) += seconds }
+      if not ours.has(each.job) { continue }
+      waited.get_or_insert(each.job, 0) += seconds
+      if reason_at(world.events, each.job, second) is some(reason) {
+        blocked.get_or_insert((each.job, reason), 0) += seconds
+      }
     }
 
     for node in 1..=world.node_count {
@@ -38,6 +43,14 @@ test "a project's usage and waits agree with counting each node in each second" 
     expect job.used_node_seconds == (used.get(job.job) else 0)
     expect job.uncharged_node_seconds == (uncharged.get(job.job) else 0)
     expect job.waiting_seconds == (waited.get(job.job) else 0)
+  }
+
+  for reason in Reason.all {
+    expect usage.blocked_seconds.of(reason).value
+      == ours.sum(job => blocked.get((job, reason)) else 0)
+    for job in page.jobs {
+      expect job.blocked_seconds.of(reason) == (blocked.get((job.job, reason)) else 0)
+    }
   }
 }
 

@@ -9,6 +9,9 @@ pub spec fn JobUsage.is_true_to(self, facts: Facts, period: Period) -> Bool {
     and @started == job.start?.at
     and @ended == job.end
     and @waiting_seconds == seconds_waited(job, period)
+    and (every reason: Reason {
+      @blocked_seconds.of(reason) == seconds_blocked(facts, @job, reason, period)
+    })
     and @used_node_seconds == job_used(facts, @job, period)
     and @used_node_seconds + @uncharged_node_seconds == node_seconds_given(job, period)
 }
@@ -24,6 +27,10 @@ pub spec fn Usage.is_true_to(self, facts: Facts, project: Text, period: Period) 
     and @used_node_seconds.value + @uncharged_node_seconds.value
       == jobs.sum(job => node_seconds_given(facts.job(job), period))
     and @waiting_seconds.value == jobs.sum(job => seconds_waited(facts.job(job), period))
+    and (every reason: Reason {
+      @blocked_seconds.of(reason).value
+        == jobs.sum(job => seconds_blocked(facts, job, reason, period))
+    })
     and @jobs_still_waiting == jobs.count(job => is_waiting(facts.job(job), period.to - 1))
     and @jobs_started == waits.size
     and @median_wait_seconds == waits.get(waits.size / 2)
@@ -59,6 +66,12 @@ spec fn are_true_to(jobs: [JobUsage], facts: Facts, project: Text, period: Perio
 
 spec fn seconds_waited(job: Job, period: Period) -> Int {
   range_list(period.from, period.to).count(second => is_waiting(job, second))
+}
+
+pub spec fn seconds_blocked(facts: Facts, job: Text, reason: Reason, period: Period) -> Int {
+  range_list(period.from, period.to).count(
+    second => is_waiting(facts.job(job), second) and blocked_on(facts, job, second) == some(reason)
+  )
 }
 
 spec fn node_seconds_given(job: Job, period: Period) -> Int {

@@ -4,7 +4,10 @@ import ./events { Event }
 import ./history { History }
 import ./nodes { NodeCount }
 import ./periods { Period, Second, first_second, last_second }
-import ./samples { ended, failed, history_of, released, repaired, reserved, started, submitted }
+import ./reasons { Reason }
+import ./samples {
+  blocked, ended, failed, history_of, released, repaired, reserved, started, submitted, unblocked,
+}
 
 // A small world lasts a few seconds. A large one has more of everything, and the gaps between its
 // events are anything from a second to thousands of years.
@@ -75,6 +78,19 @@ fn Draft.add_job(edit self, job: Str) {
 
   if @rng.chance(0.7) { @events.push(started(times[1], job, @some_nodes())) }
   if @rng.chance(0.7) { @events.push(ended(times[2], job)) }
+  if @rng.chance(0.6) { @add_blocks(job) }
+}
+
+// These may be dated outside the job's wait, and may repeat or cancel each other.
+fn Draft.add_blocks(edit self, job: Str) {
+  var reason = Reason.dependency, second = @some_time()
+  for _ in 0..@rng.between(1, 6) {
+    if @rng.chance(0.5) { reason = Reason.all[@rng.below(Reason.all.size)] }
+    if @rng.chance(0.8) { second = @some_time() }
+    @events.push(
+      if @rng.chance(0.55) { blocked(second, job, reason) } else { unblocked(second, job, reason) }
+    )
+  }
 }
 
 fn Draft.add_reservation(edit self, name: Str, jobs: [Text]) {
