@@ -25,7 +25,7 @@ including why nodes sat idle while jobs waited.
 ```json
 {"from":"2027-01-06T09:00:00Z","to":"2027-01-06T10:00:00Z","node_count":10,"total_node_seconds":36000,
  "categories":{"running":21240,"down":0,"reserved":0,"no_demand":6960,"held_for_large_job":0,
-               "too_few_nodes_free":7200,"unexplained":600},
+               "jobs_blocked":0,"too_few_nodes_free":7200,"unexplained":600},
  "conflicted_node_seconds":0,"projects":[{"project":"climate","used_node_seconds":21240}]}
 ```
 
@@ -77,8 +77,9 @@ In each second, a node is in the first of these that applies.
 | `reserved` | It's in a reservation that names no job, as for maintenance |
 | `held_for_large_job` | It's in a hold for a job that's waiting |
 | `no_demand` | No job is waiting |
-| `too_few_nodes_free` | No waiting job would fit in the free nodes plus the idle ones held for it |
-| `unexplained` | A waiting job would fit |
+| `unexplained` | A ready job would fit in the free nodes plus the idle ones held for it |
+| `jobs_blocked` | No job is ready, or a blocked job would fit |
+| `too_few_nodes_free` | A ready job is waiting, and no waiting job would fit |
 
 Jobs, failures, reservations and holds are all claims on a node. Any two at once are a conflict,
 except one job with one hold, which is how nodes are drained. Between two of a kind, the one that

@@ -1,4 +1,4 @@
-import ./model { claims_on, is_flagged, submissions, waiting_at }
+import ./model { claims_on, is_flagged, reason_at, submissions, waiting_at, would_fit }
 import ./worlds { Scale, World, random_world }
 
 data Tally {
@@ -34,12 +34,19 @@ fn Tally.add(edit self, world: World, stretch: Period) {
   }
 
   waiting = waiting_at(world.events, second)
+  (ready, blocked) = (
+    waiting.filter(each => reason_at(world.events, each.job, second) is none),
+    waiting.filter(each => reason_at(world.events, each.job, second) is not none),
+  )
+
   if waiting.is_empty() {
     @categories.no_demand += free * seconds
-  } else if waiting.all(each => each.node_count > free + held_for.count(job => job == each.job)) {
-    @categories.too_few_nodes_free += free * seconds
-  } else {
+  } else if ready.any(each => would_fit(each, free, held_for)) {
     @categories.unexplained += free * seconds
+  } else if ready.is_empty() or blocked.any(each => would_fit(each, free, held_for)) {
+    @categories.jobs_blocked += free * seconds
+  } else {
+    @categories.too_few_nodes_free += free * seconds
   }
 }
 

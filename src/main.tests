@@ -109,7 +109,7 @@ test "the breakdown has each category and each project's share" {
     expect operator().get("/breakdown?{range(0, 60)}").body
       == `{"from":"1970-01-01T00:00:00Z","to":"1970-01-01T00:01:00Z","node_count":10,`
         + `"total_node_seconds":600,"categories":{"running":110,"down":0,"reserved":0,"no_demand":80,`
-        + `"held_for_large_job":0,"too_few_nodes_free":310,"unexplained":100},`
+        + `"held_for_large_job":0,"jobs_blocked":0,"too_few_nodes_free":310,"unexplained":100},`
         + `"conflicted_node_seconds":10,"projects":[{"project":"climate","used_node_seconds":100},`
         + `{"project":null,"used_node_seconds":10}]}`
   })

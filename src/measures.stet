@@ -1,16 +1,17 @@
 // What each number in a report should be, found by looking at each node in each second. Nothing
 // here runs, and it calls none of the code that's proved against it.
 import ./facts { Facts, is_around }
-import ./meaning { counted, is_conflicted, is_waiting }
+import ./meaning { blocked_on, counted, is_conflicted, is_waiting }
 import ./periods { Period }
 
-// The seven categories, and two other things that a report counts.
+// The eight categories, and two other things that a report counts.
 pub type Measure =
   | running
   | down
   | reserved
   | no_demand
   | held_for_large_job
+  | jobs_blocked
   | too_few_nodes_free
   | unexplained
   | conflicted
@@ -32,9 +33,13 @@ pub spec fn Measure.applies(self, facts: Facts, node: Int, second: Int) -> Bool 
     :reserved => first is some(:reservation(_))
     :held_for_large_job => first is some(:hold(_))
     :no_demand => first is none and not jobs_are_waiting(facts, second)
+    :unexplained => first is none and one_could_start(facts, second)
+    :jobs_blocked => first is none
+      and jobs_are_waiting(facts, second)
+      and not one_could_start(facts, second)
+      and (not one_is_ready(facts, second) or one_would_fit(facts, second))
     :too_few_nodes_free =>
-      first is none and jobs_are_waiting(facts, second) and not one_would_fit(facts, second)
-    :unexplained => first is none and one_would_fit(facts, second)
+      first is none and one_is_ready(facts, second) and not one_would_fit(facts, second)
     :conflicted => is_conflicted(facts, node, second)
     :used_by(name) => first is some(:job(job)) and job == name
   }
@@ -44,6 +49,23 @@ pub spec fn jobs_are_waiting(facts: Facts, second: Int) -> Bool {
   any name: Text { is_waiting(facts.job(name), second) }
 }
 
+pub spec fn is_ready(facts: Facts, job: Text, second: Int) -> Bool {
+  is_waiting(facts.job(job), second) and blocked_on(facts, job, second) is none
+}
+
+pub spec fn one_is_ready(facts: Facts, second: Int) -> Bool {
+  any name: Text { is_ready(facts, name, second) }
+}
+
+pub spec fn could_start(facts: Facts, job: Text, second: Int) -> Bool {
+  is_ready(facts, job, second) and would_fit(facts, job, second)
+}
+
+pub spec fn one_could_start(facts: Facts, second: Int) -> Bool {
+  any name: Text { could_start(facts, name, second) }
+}
+
+// It may be ready or blocked.
 pub spec fn one_would_fit(facts: Facts, second: Int) -> Bool {
   any name: Text {
     is_waiting(facts.job(name), second) and would_fit(facts, name, second)
@@ -108,9 +130,9 @@ spec fn has_no_repeats<T: Exact>(names: [T]) -> Bool {
   }
 }
 
-// Jobs were waiting, and each wanted more nodes than were free.
+// A ready job was waiting, and each waiting job wanted more nodes than were free.
 pub spec fn is_shortage(facts: Facts, second: Int) -> Bool {
-  jobs_are_waiting(facts, second) and every name: Text {
+  one_is_ready(facts, second) and every name: Text {
     if is_waiting(facts.job(name), second) and facts.job(name).submission is some(submission) {
       submission.node_count > free_nodes(facts, second)
     }

@@ -47,6 +47,11 @@ pub fn waiting_at(events: [Event], second: Int) -> List<JobSubmitted> {
   })
 }
 
+// `held_for` has the job of each node that's counted as held.
+pub fn would_fit(submission: JobSubmitted, free: Int, held_for: [Text?]) -> Bool {
+  submission.node_count <= free + held_for.count(job => job == submission.job)
+}
+
 pub fn submissions(events: [Event]) -> List<JobSubmitted> {
   events.filter_map(event => if event is :job_submitted(submission) {
     some(submission)

@@ -5,14 +5,14 @@ import json { Json }
 import ./facts { Facts, goes_forward, is_around }
 import ./floor { Census, Floor, Stake, Turn, Use, is_conflict, nodes_in, use_for, winner }
 import ./history { NamedJob }
-import ./meaning { counted, is_conflicted, is_waiting }
+import ./meaning { blocked_on, counted, is_conflicted, is_waiting }
 import ./measures {
-  Measure, free_nodes, is_held_for, job_used, jobs_are_waiting, nodes_held_for, one_would_fit,
-  project_used,
+  Measure, free_nodes, is_held_for, job_used, jobs_are_waiting, nodes_held_for, one_could_start,
+  one_is_ready, one_would_fit, project_used,
 }
 import ./nodes { NodeId, Span, includes }
 import ./periods { Period, Second }
-import ./queue { Queue, Waiter }
+import ./queue { Queue, Standing, Waiter }
 import ./timeline { Edge, Hold, Mark, Timeline, are_due, names_in }
 
 pub type NodeSeconds = Int where it >= 0
@@ -23,6 +23,7 @@ pub data Categories is Json {
   reserved: NodeSeconds = 0,
   no_demand: NodeSeconds = 0,
   held_for_large_job: NodeSeconds = 0,
+  jobs_blocked: NodeSeconds = 0,
   too_few_nodes_free: NodeSeconds = 0,
   unexplained: NodeSeconds = 0,
 }
@@ -33,6 +34,7 @@ pub spec fn Categories.total(self) -> Int {
     + @reserved
     + @no_demand
     + @held_for_large_job
+    + @jobs_blocked
     + @too_few_nodes_free
     + @unexplained
 }
@@ -45,6 +47,7 @@ spec fn Categories.amount(self, measure: Measure) -> Int {
     :reserved => @reserved
     :no_demand => @no_demand
     :held_for_large_job => @held_for_large_job
+    :jobs_blocked => @jobs_blocked
     :too_few_nodes_free => @too_few_nodes_free
     :unexplained => @unexplained
     :conflicted | :used_by(_) => 0
@@ -58,6 +61,7 @@ pub spec fn Categories.are_true_to(self, facts: Facts, period: Period) -> Bool {
     and @reserved == Measure.reserved.node_seconds(facts, from, to)
     and @no_demand == Measure.no_demand.node_seconds(facts, from, to)
     and @held_for_large_job == Measure.held_for_large_job.node_seconds(facts, from, to)
+    and @jobs_blocked == Measure.jobs_blocked.node_seconds(facts, from, to)
     and @too_few_nodes_free == Measure.too_few_nodes_free.node_seconds(facts, from, to)
     and @unexplained == Measure.unexplained.node_seconds(facts, from, to)
 }
@@ -81,6 +85,7 @@ fn Categories.add(edit self, census: Census, queue: Queue, seconds: Size) {
   free = census.free * seconds
   match queue.idle_cause(census.free) {
     :no_demand => @no_demand += free
+    :jobs_blocked => @jobs_blocked += free
     :too_few_nodes_free => @too_few_nodes_free += free
     :unexplained => @unexplained += free
   }
@@ -165,7 +170,7 @@ type Sweep {
 }
   claim @categories.total() == @floor.nodes.size * (@now - @period.from)
   claim @used.sum() == @categories.running + @floor.census.running * (@period.to - @now)
-  // No step blames too few free nodes unless jobs were waiting and none would fit.
+  // No step blames too few free nodes unless a ready job was waiting and no job would fit.
   claim every method {
     @categories.too_few_nodes_free == (old @categories).too_few_nodes_free
       or (old @queue).is_starved((old @floor).census.free)
@@ -198,8 +203,10 @@ fn Sweep.cross(edit self, edge: Edge, timeline: Timeline) {
   }
 
   match (edge.subject, edge.turn) {
-    (:wait(index), :begins) => @queue.join(timeline.waits[index].waiter)
-    (:wait(index), :ends) => @queue.leave(timeline.waits[index].waiter)
+    (:wait(index), :begins) =>
+      @queue.join(timeline.waits[index].waiter, timeline.waits[index].standing)
+    (:wait(index), :ends) =>
+      @queue.leave(timeline.waits[index].waiter, timeline.waits[index].standing)
     (:node_claim(index), turn) => {
       node_claim = timeline.claims[index]
       for span in node_claim.nodes.spans {

@@ -4,7 +4,7 @@ part of sweep
 spec fn marks(floor: Floor, queue: Queue, mark: Mark) -> Int {
   match mark {
     :on_node(stake, node) => floor.copies(stake, node)
-    :in_queue(waiter) => Int(queue.waiting.has(waiter))
+    :in_queue(waiter, standing) => Int(queue.has(waiter, standing))
   }
 }
 
@@ -46,15 +46,17 @@ spec fn number_of(jobs: [NamedJob], name: Text) -> Int? {
 }
 
 spec fn category_rate(measure: Measure, census: Census, queue: Queue) -> Int {
-  is_empty = queue.waiting.entries().size == 0
+  (is_starved, could_start) =
+    (queue.is_starved(census.free), queue.any_would_fit(queue.ready, census.free))
   match measure {
     :running => census.running
     :down => census.down
     :reserved => census.reserved
     :held_for_large_job => census.held
-    :no_demand => if is_empty { census.free } else { 0 }
-    :too_few_nodes_free => if queue.is_starved(census.free) { census.free } else { 0 }
-    :unexplained => if is_empty or queue.is_starved(census.free) { 0 } else { census.free }
+    :no_demand => if queue.is_empty() { census.free } else { 0 }
+    :too_few_nodes_free => if is_starved { census.free } else { 0 }
+    :unexplained => if could_start { census.free } else { 0 }
+    :jobs_blocked => if queue.is_empty() or is_starved or could_start { 0 } else { census.free }
     :conflicted | :used_by(_) => 0
   }
 }
@@ -171,14 +173,18 @@ proof fn waiter_is_true(
   facts: Facts,
   second: Second,
   waiter: Waiter,
+  standing: Standing,
 ) {
-  require shows(floor, queue, timeline, facts, second), queue.waiting.has(waiter)
-  claim stands_for(queue, waiter, timeline.jobs, facts, second)
+  require shows(floor, queue, timeline, facts, second), queue.has(waiter, standing)
+  claim stands_for(queue, waiter, standing, timeline.jobs, facts, second)
 
   floor_is_judged_truly(floor, queue, timeline, facts, second)
   jobs_have_their_own_names(timeline, facts)
-  prove marks(floor, queue, :in_queue(waiter)) == 1
-  prove any wait in timeline.waits { wait.waiter == waiter and wait.period.has(second) }
+  prove marks(floor, queue, :in_queue(waiter, standing)) == 1
+  prove any wait in timeline.waits {
+    wait.waiter == waiter and wait.standing == standing and wait.period.has(second)
+  }
+
   name = timeline.jobs[waiter.job].name
 
   same_nodes(
@@ -191,12 +197,14 @@ proof fn waiter_is_true(
 spec fn stands_for(
   queue: Queue,
   waiter: Waiter,
+  standing: Standing,
   jobs: [NamedJob],
   facts: Facts,
   second: Int,
 ) -> Bool {
   jobs.get(waiter.job) is some(named)
     and is_waiting(facts.job(named.name), second)
+    and (standing is :ready) == (blocked_on(facts, named.name, second) is none)
     and facts.job(named.name).submission?.node_count == some(waiter.node_count)
     and queue.held_for(waiter) == nodes_held_for(facts, named.name, second)
 }
@@ -211,7 +219,8 @@ proof fn waiting_job_is_queued(
 ) {
   require shows(floor, queue, timeline, facts, second), is_waiting(facts.job(name), second)
   claim any waiter: Waiter {
-    queue.waiting.has(waiter) and timeline.jobs.get(waiter.job)?.name == some(name)
+    (queue.has(waiter, :ready) or queue.has(waiter, :blocked))
+      and timeline.jobs.get(waiter.job)?.name == some(name)
   }
 
   prove any wait in timeline.waits {
@@ -219,7 +228,9 @@ proof fn waiting_job_is_queued(
   }
 
   prove every wait in timeline.waits {
-    if wait.period.has(second) { marks(floor, queue, :in_queue(wait.waiter)) > 0 }
+    if wait.period.has(second) {
+      marks(floor, queue, :in_queue(wait.waiter, wait.standing)) > 0
+    }
   }
 }
 
@@ -231,19 +242,32 @@ proof fn queue_is_true(
   second: Second,
 ) {
   require shows(floor, queue, timeline, facts, second)
-  claim (queue.waiting.entries().size > 0) == jobs_are_waiting(facts, second)
-  claim queue.is_starved(free_nodes(facts, second))
-    == (jobs_are_waiting(facts, second) and not one_would_fit(facts, second))
 
-  prove every entry in queue.waiting.entries() {
-    stands_for(queue, entry.key, timeline.jobs, facts, second)
+  spec free = free_nodes(facts, second)
+  claim queue.is_empty() == not jobs_are_waiting(facts, second)
+  claim queue.any_would_fit(queue.ready, free) == one_could_start(facts, second)
+  claim (queue.ready.entries().size > 0) == one_is_ready(facts, second)
+  claim (queue.any_would_fit(queue.ready, free) or queue.any_would_fit(queue.blocked, free))
+    == one_would_fit(facts, second)
+
+  prove every entry in queue.ready.entries() {
+    stands_for(queue, entry.key, :ready, timeline.jobs, facts, second)
   } by {
-    waiter_is_true(floor, queue, timeline, facts, second, entry.key)
+    waiter_is_true(floor, queue, timeline, facts, second, entry.key, :ready)
+  }
+
+  prove every entry in queue.blocked.entries() {
+    stands_for(queue, entry.key, :blocked, timeline.jobs, facts, second)
+  } by {
+    waiter_is_true(floor, queue, timeline, facts, second, entry.key, :blocked)
   }
 
   prove every name: Text {
     if is_waiting(facts.job(name), second) {
-      any entry in queue.waiting.entries() { timeline.jobs.get(entry.key.job)?.name == some(name) }
+      (any entry in queue.ready.entries() { timeline.jobs.get(entry.key.job)?.name == some(name) })
+        or any entry in queue.blocked.entries() {
+          timeline.jobs.get(entry.key.job)?.name == some(name)
+        }
     }
   } by {
     waiting_job_is_queued(floor, queue, timeline, facts, second, name)
@@ -265,7 +289,7 @@ proof fn rate_is_true(
   census_is_true(floor, timeline, facts, second)
   match measure {
     :used_by(name) => charge_is_true(floor, timeline, facts, second, name)
-    :no_demand | :too_few_nodes_free | :unexplained =>
+    :no_demand | :jobs_blocked | :too_few_nodes_free | :unexplained =>
       queue_is_true(floor, queue, timeline, facts, second)
     else => {}
   }

@@ -2,20 +2,23 @@
 // queue, each cut to that range.
 part timeline_truth, timeline_replay
 
+import ./blocks { Spell, spells_of }
 import ./facts { Facts, facts_of, goes_forward, is_around }
 import ./floor { Stake, Turn, is_conflict, may_share, winner }
 import ./history { Booking, History, NamedJob, NodeNews }
 import ./meaning {
-  Claim, counted, has_come, is_conflicted, is_down, is_in_force, is_waiting, runs_on,
+  Claim, blocked_on, counted, has_come, is_conflicted, is_down, is_in_force, is_waiting, runs_on,
 }
 import ./measures { jobs_in, same_names }
 import ./nodes { NodeCount, NodeId, NodeSet, Span, max_nodes }
 import ./periods { Period, Second, Time, last_second }
-import ./queue { Waiter }
+import ./queue { Standing, Waiter }
 
 pub data Hold { reservation: Text, waiter: Waiter }
 pub data NodeClaim { stake: Stake, nodes: NodeSet, period: Period }
-pub data Wait { waiter: Waiter, period: Period }
+
+// A job's wait is cut into several of these if it's blocked or unblocked.
+pub data Wait { waiter: Waiter, standing: Standing, period: Period }
 
 // A Stake's number is a position in `jobs`, `reservations` or `holds`. Those are in the order that
 // they began, and then by name, so the same claim wins a conflict whatever the range is.
@@ -51,7 +54,8 @@ pub fn timeline_of(history: History, period: Period) -> Timeline? {
     jobs: ranked_jobs(history, period),
   }
 
-  timeline.add_jobs()
+  timeline.add_waits(history)
+  timeline.add_runs()
   prove if facts.are_valid() {
     timeline.has_jobs_of(facts) and timeline.lays_all_but_failures(facts)
   }
@@ -95,8 +99,8 @@ pub fn Timeline.edges(self) -> List<Edge> {
     invariant every mark: Mark {
       every second: Int {
         @net_by(edges, mark, second)
-          == if mark is :in_queue(waiter) {
-            places(@waits[..index], waiter, second)
+          == if mark is :in_queue(waiter, standing) {
+            places(@waits[..index], waiter, standing, second)
           } else {
             @marks_at(mark, second)
           }
@@ -162,22 +166,33 @@ fn ranked_jobs(history: History, period: Period) -> List<NamedJob> {
   jobs
 }
 
-fn Timeline.add_jobs(edit self) {
-  proved require @claims.is_empty() and @waits.is_empty()
-  claim if @jobs.all(named => goes_forward(named.job)) { waits_match(@waits, @jobs, @period) }
+fn Timeline.add_waits(edit self, history: History) {
+  proved require @waits.is_empty()
+  claim if @jobs.all(named => goes_forward(named.job)) {
+    waits_match(@waits, @jobs, facts_of(history), @period)
+  }
+
+  for number, named in @jobs {
+    (waiter, whole) = @whole_wait(number) else continue
+    for Spell { period, reason } in spells_of(history, named.name, whole) {
+      @waits.push(Wait { waiter, standing: if reason is none { :ready } else { :blocked }, period })
+    }
+  }
+}
+
+// A job's place in the queue, and the part of the period in which it waited.
+fn Timeline.whole_wait(self, number: Size) -> (Waiter, Period)? {
+  job = @jobs[number].job
+  (Waiter { node_count: (try job.submission).node_count, job: number }, try job.wait_in(@period))
+}
+
+fn Timeline.add_runs(edit self) {
+  proved require @claims.is_empty()
   claim has_runs(@claims, @jobs, @jobs.size, @period)
 
   for number, NamedJob { job, .. } in @jobs {
     // Each job that's done has a claim on its nodes for just the seconds that it ran.
     invariant has_runs(@claims, @jobs, number, @period)
-
-    if job.submission is some(submission)
-        and @period.overlap(submission.at, job.left_queue()) is some(period) {
-      @waits.push(Wait {
-        waiter: Waiter { node_count: submission.node_count, job: number },
-        period,
-      })
-    }
 
     if job.start is some(start) and @period.overlap(start.at, job.end) is some(period) {
       @claims.push(NodeClaim { stake: :job(number), nodes: start.nodes, period })
@@ -227,7 +242,7 @@ fn active_reservations(history: History, period: Period) -> List<ActiveReservati
   active
 }
 
-// A hold only counts while its job is waiting, so this has to come after `add_jobs`.
+// A hold only counts while its job is waiting.
 fn Timeline.add_reservations(edit self, history: History) {
   proved require @reservations.is_empty() and @holds.is_empty()
   spec facts = facts_of(history)
@@ -280,23 +295,23 @@ fn Timeline.add_reservations(edit self, history: History) {
       prove if was_true {
         every second in @period.from..@period.to {
           is_waiting(facts.job(job), second)
-            == (waits_by_job.get(job) is some(found) and found.period.has(second))
+            == (waits_by_job.get(job) is some((_, found)) and found.has(second))
         }
       }
 
-      wait = waits_by_job.get(job) else continue
-      held = each.period.intersection(wait.period) else continue
-      @add_hold(each, wait.waiter, held, proof_only(facts))
+      (waiter, wait) = waits_by_job.get(job) else continue
+      held = each.period.intersection(wait) else continue
+      @add_hold(each, waiter, held, proof_only(facts))
     } else {
       @add_reservation(each, proof_only(facts))
     }
   }
 }
 
-fn Timeline.waits_by_job(self, facts: ProofOnly<Facts>) -> Map<Text, Wait> {
+fn Timeline.waits_by_job(self, facts: ProofOnly<Facts>) -> Map<Text, (Waiter, Period)> {
   claim if @has_jobs_of(facts) {
-    every name, wait in result {
-      wait_matches(wait, @jobs, @period) and @jobs[wait.waiter.job].name == name
+    every name, (waiter, wait) in result {
+      is_whole_wait(waiter, wait, @jobs, @period) and @jobs[waiter.job].name == name
     }
   }
 
@@ -304,12 +319,17 @@ fn Timeline.waits_by_job(self, facts: ProofOnly<Facts>) -> Map<Text, Wait> {
     every name: Text {
       every second in @period.from..@period.to {
         is_waiting(facts.job(name), second)
-          == (result.get(name) is some(wait) and wait.period.has(second))
+          == (result.get(name) is some((_, wait)) and wait.has(second))
       }
     }
   }
 
-  Map.of(@waits, wait => (copy @jobs[wait.waiter.job].name, wait))
+  var waits = Map<Text, (Waiter, Period)>()
+  for number, named in @jobs {
+    if @whole_wait(number) is some(wait) { waits[named.name] = wait }
+  }
+
+  waits
 }
 
 fn Timeline.add_hold(

@@ -1,5 +1,7 @@
 import ./events { Event }
-import ./samples { ended, failed, history_of, released, repaired, reserved, started, submitted }
+import ./samples {
+  blocked, ended, failed, history_of, released, repaired, reserved, started, submitted, unblocked,
+}
 
 // The timeline of seconds 10 to 20, on a machine of four nodes.
 fn cut(events: [Event]) -> Timeline {
@@ -25,6 +27,21 @@ test "a job waits until it starts or is canceled, and runs until it ends" {
   expect timeline.jobs.map(named => named.name) == ["long", "canceled"]
   expect timeline.waits.map(wait => (wait.period.from, wait.period.to)) == [(10, 12), (11, 15)]
   expect claims_of(events) == [(:job(0), "1-2", 12, 20)]
+}
+
+test "a wait is cut where its job is blocked or unblocked, but its hold isn't" {
+  events = [
+    blocked(0, "j", :quota),
+    submitted(5, "j", "p", 3),
+    reserved(0, none, "r", "1-3", "j"),
+    unblocked(12, "j", :quota),
+    blocked(15, "j", :user),
+    started(18, "j", "4"),
+  ]
+
+  expect cut(events).waits.map(wait => (wait.standing, wait.period.from, wait.period.to))
+    == [(:blocked, 10, 12), (:ready, 12, 15), (:blocked, 15, 18)]
+  expect claims_of(events) == [(:job(0), "4", 18, 20), (:hold(0), "1-3", 10, 18)]
 }
 
 test "a reservation ends when it runs out or is released, whichever is first" {

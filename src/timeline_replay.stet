@@ -2,7 +2,7 @@
 part of timeline
 
 // Something that a replay keeps track of.
-pub type Mark = on_node(Stake, Int) | in_queue(Waiter)
+pub type Mark = on_node(Stake, Int) | in_queue(Waiter, Standing)
 
 // Crossing the edges that are due by a second leaves just that second's marks.
 pub spec fn Timeline.is_replayed_by(self, edges: [Edge]) -> Bool {
@@ -26,19 +26,22 @@ pub spec fn are_due(edges: [Edge], done: Int, second: Int) -> Bool {
 pub spec fn Timeline.marks_at(self, mark: Mark, second: Int) -> Int {
   match mark {
     :on_node(stake, node) => copies(@claims, stake, node, second)
-    :in_queue(waiter) => places(@waits, waiter, second)
+    :in_queue(waiter, standing) => places(@waits, waiter, standing, second)
   }
 }
 
-pub spec fn places(waits: [Wait], waiter: Waiter, second: Int) -> Int {
-  waits.count(wait => wait.waiter == waiter and wait.period.has(second))
+pub spec fn places(waits: [Wait], waiter: Waiter, standing: Standing, second: Int) -> Int {
+  waits.count(
+    wait => wait.waiter == waiter and wait.standing == standing and wait.period.has(second)
+  )
 }
 
 pub spec fn Timeline.makes(self, subject: Subject, mark: Mark) -> Bool {
   match (subject, mark) {
     (:node_claim(index), :on_node(stake, node)) =>
       @claims.get(index) is some(each) and each.stake == stake and each.nodes.has(node)
-    (:wait(index), :in_queue(waiter)) => @waits.get(index) is some(wait) and wait.waiter == waiter
+    (:wait(index), :in_queue(waiter, standing)) =>
+      @waits.get(index) is some(wait) and wait.waiter == waiter and wait.standing == standing
     else => false
   }
 }

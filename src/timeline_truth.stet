@@ -5,7 +5,7 @@ pub spec fn Timeline.is_true_to(self, facts: Facts) -> Bool {
   facts.are_valid()
     and @node_count == facts.node_count
     and jobs_match(@jobs, facts, @period)
-    and waits_match(@waits, @jobs, @period)
+    and waits_match(@waits, @jobs, facts, @period)
     and reservations_match(@reservations, facts, @period)
     and holds_match(@holds, @jobs, facts, @period)
     and every stake: Stake { @lays_truly(stake, facts) }
@@ -57,21 +57,30 @@ pub spec fn jobs_match(jobs: [NamedJob], facts: Facts, period: Period) -> Bool {
     }
 }
 
-pub spec fn waits_match(waits: [Wait], jobs: [NamedJob], period: Period) -> Bool {
-  (every wait in waits { wait_matches(wait, jobs, period) }) and every number, named in jobs {
+pub spec fn waits_match(waits: [Wait], jobs: [NamedJob], facts: Facts, period: Period) -> Bool {
+  (every wait in waits { wait_matches(wait, jobs, facts) }) and every number, named in jobs {
     every second in period.from..period.to {
       if is_waiting(named.job, second) {
-        any wait in waits { wait.waiter.job == number }
+        any wait in waits { wait.waiter.job == number and wait.period.has(second) }
       }
     }
   }
 }
 
-pub spec fn wait_matches(wait: Wait, jobs: [NamedJob], period: Period) -> Bool {
+pub spec fn wait_matches(wait: Wait, jobs: [NamedJob], facts: Facts) -> Bool {
   jobs.get(wait.waiter.job) is some(named)
     and named.job.submission?.node_count == some(wait.waiter.node_count)
+    and every second in wait.period.from..wait.period.to {
+      is_waiting(named.job, second)
+        and (wait.standing is :ready) == (blocked_on(facts, named.name, second) is none)
+    }
+}
+
+spec fn is_whole_wait(waiter: Waiter, wait: Period, jobs: [NamedJob], period: Period) -> Bool {
+  jobs.get(waiter.job) is some(named)
+    and named.job.submission?.node_count == some(waiter.node_count)
     and every second: Int {
-      wait.period.has(second) == (period.has(second) and is_waiting(named.job, second))
+      wait.has(second) == (period.has(second) and is_waiting(named.job, second))
     }
 }
 
@@ -125,7 +134,7 @@ spec fn has_runs(claims: [NodeClaim], jobs: [NamedJob], done: Int, period: Perio
 }
 
 spec fn Timeline.has_jobs_of(self, facts: Facts) -> Bool {
-  jobs_match(@jobs, facts, @period) and waits_match(@waits, @jobs, @period)
+  facts.are_valid() and jobs_match(@jobs, facts, @period)
 }
 
 spec fn Timeline.lays_all_but_failures(self, facts: Facts) -> Bool {
