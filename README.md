@@ -43,13 +43,15 @@ Give a project's leader a key. Its `token` is shown only in this reply.
 | `POST /events` | the scheduler, operators | Saves all or none of up to 10,000 `events` (4 MiB), and counts those `recorded` and `repeated` |
 | `GET /breakdown?from&to` | operators | The categories, and each project's share |
 | `GET /conflicts?from&to` | operators | Each conflict's time, nodes and `claims`, with the one that counted first |
+| `GET /missed-starts?from&to` | operators | Each time that a ready job would have fit, with the nodes that sat idle |
 | `GET /usage?project&from&to` | its leaders, operators | The project's usage and waits |
 | `GET /jobs?project&from&to` | its leaders, operators | The same for each job, in order of submission |
 | `GET /healthz` | anyone | Whether the server is up |
 
-Times are RFC 3339, in whole seconds, and a range includes `from` but not `to`. `/conflicts` and
-`/jobs` take an `offset` and a `limit` (1,000, or up to 10,000), and give the whole list's `count`.
-An error has an `error` code, a `message`, and the `field` at fault if there's one.
+Times are RFC 3339, in whole seconds, and a range includes `from` but not `to`. `/conflicts`,
+`/missed-starts` and `/jobs` take an `offset` and a `limit` (1,000, or up to 10,000), and give the
+whole list's `count`. An error has an `error` code, a `message`, and the `field` at fault if there's
+one.
 
 ## Events
 
@@ -92,6 +94,20 @@ A waiting job is *blocked* while any of its three reasons is on, and otherwise *
 `/jobs` give the part of `waiting_seconds` that was spent blocked, as in
 `"blocked_seconds":{"dependency":1800,"quota":0,"user":0}`. A second with several reasons counts
 once, for the first in that order.
+
+## Missed starts
+
+Each second in which a ready job would fit belongs to one such job: the first submitted, and then the
+first by name. A missed start is a whole unbroken run of one job's seconds, cut to the range.
+
+```json
+{"count":1,"missed_starts":[{"from":"2027-01-06T09:00:00Z","to":"2027-01-06T09:01:00Z","job":"1",
+ "project":"climate","node_count":6,"unexplained_node_seconds":600,"held_node_seconds":0}]}
+```
+
+`unexplained_node_seconds` are all the free nodes in those seconds, and `held_node_seconds` are the
+idle nodes that were held for that job. It's listed even if no node was free, so a scheduler that
+stalls behind a hold shows up. The largest sum of the two comes first, and then the earliest.
 
 ## What a leader can learn
 

@@ -13,6 +13,7 @@ import ./conflicts
 import ./event_routes
 import ./key_routes
 import ./machine_routes
+import ./missed_starts
 import ./report_routes
 import ./sameness
 import ./state { database }
@@ -21,6 +22,7 @@ import ./usage
 // Each report is only made by the handler that checks who may see it.
 claim never uses breakdown.breakdown_of except [report_routes.show_breakdown]
 claim never uses conflicts.conflicts_in except [report_routes.list_conflicts]
+claim never uses missed_starts.missed_starts_in except [report_routes.list_missed_starts]
 claim never uses usage.usage_of except [report_routes.show_usage]
 claim never uses usage.jobs_of except [report_routes.list_jobs]
 

@@ -149,6 +149,30 @@ fn issue_key(label: Str, role: Str, project: Text? = none) -> Reply {
 
 fn holder_of(key: Reply) -> TestClient { as_user(key.text_at("label")).with_login(key) }
 
+test "missed starts are only for operators, and are refused as conflicts are" {
+  with_server(() => {
+    path = "/missed-starts?{range(0, 60)}"
+    early = operator().get(path)
+    expect early.status() == 409 and early.text_at("error") == "no_machine"
+    set_up_machine(10)
+    expect operator().get(path).body == `{"count":0,"missed_starts":[]}`
+    expect anonymous().get(path).status() == 401
+    expect holder_of(issue_key("ann", "leader", "climate")).get(path).status() == 403
+    expect holder_of(issue_key("slurm", "scheduler")).get(path).status() == 403
+
+    for query in [
+      range(5, 4),
+      "from={at(5)}",
+      "{range(0, 60)}&limit=0",
+      "{range(0, 60)}&limit=10001",
+      "{range(0, 60)}&offset=-1",
+    ] {
+      refused = operator().get("/missed-starts?{query}")
+      expect refused.status() == 400 and refused.body == operator().get("/conflicts?{query}").body
+    }
+  })
+}
+
 test "the scheduler's key posts events and does nothing else, until it's revoked" {
   with_server(() => {
     set_up_machine(10)
@@ -267,7 +291,9 @@ fn replies_to_ann(others: List<Event>) -> List<(Int, Text)> {
     ]
 
     expect post_events(operator(), own + others).int_at("recorded") == own.size + others.size
-    for path in ["/usage", "/jobs", "/breakdown", "/conflicts", "/keys", "/healthz"] {
+    for path in [
+      "/usage", "/jobs", "/breakdown", "/conflicts", "/missed-starts", "/keys", "/healthz",
+    ] {
       for query in ["project=climate", "project=climate&offset=1&limit=1", "project=fusion"] {
         for (from, to) in [(0, 60), (15, 16), (20, 21), (-9, 0)] {
           reply = ann.get("{path}?{query}&{range(from, to)}")
@@ -362,7 +388,7 @@ fn set_up_project(name: Str) -> Customer {
     expect leader.get("{path}?project={project}&{range(0, 60)}").status() == 200
   }
 
-  for path in ["/breakdown", "/conflicts"] {
+  for path in ["/breakdown", "/conflicts", "/missed-starts"] {
     expect operator().get("{path}?{range(0, 60)}").status() == 200
   }
 
@@ -375,7 +401,7 @@ fn set_up_project(name: Str) -> Customer {
   Customer {
     people: [leader],
     staff: [operator(), scheduler],
-    staff_only: ["/machine", "/keys/*", "/events", "/breakdown", "/conflicts"],
+    staff_only: ["/machine", "/keys/*", "/events", "/breakdown", "/conflicts", "/missed-starts"],
     refused: [
       (former_leader, "/* except /healthz"),
       (former_scheduler, "/* except /healthz"),

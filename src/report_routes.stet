@@ -7,6 +7,7 @@ import ./breakdown { Breakdown, breakdown_of }
 import ./conflicts { Conflicts, conflicts_in }
 import ./events { Name }
 import ./machine_routes { no_machine }
+import ./missed_starts { MissedStarts, missed_starts_in }
 import ./pages { Paging }
 import ./periods { Period, Time }
 import ./state { database }
@@ -19,6 +20,7 @@ pub fn add_routes(edit router: http.Router<Text>) {
   router.with(replay_limits, group => {
     group.read("GET /breakdown", show_breakdown)
     group.read("GET /conflicts", list_conflicts)
+    group.read("GET /missed-starts", list_missed_starts)
     group.read("GET /usage", show_usage)
     group.read("GET /jobs", list_jobs)
   })
@@ -47,6 +49,14 @@ fn list_conflicts(_: Operator, request: Request, range: Range, paging: Paging) -
   database.read(
     request,
     state => conflicts_in(state.history, period, paging) else fail no_machine(),
+  )
+}
+
+fn list_missed_starts(_: Operator, request: Request, range: Range, paging: Paging) -> MissedStarts {
+  period = range.period()
+  database.read(
+    request,
+    state => missed_starts_in(state.history, period, paging) else fail no_machine(),
   )
 }
 

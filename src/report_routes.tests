@@ -19,6 +19,7 @@ fn all_reports(history: History, period: Period) -> List<Text> {
   leaders_reports(history, "climate", period) + [
     json.encode(breakdown_of(history, period) else panic("there's a machine")),
     json.encode(conflicts_in(history, period, Paging {}) else panic("there's a machine")),
+    json.encode(missed_starts_in(history, period, Paging {}) else panic("there's a machine")),
   ]
 }
 
