@@ -5,7 +5,9 @@ import server/access_test { Customer }
 import server/request_search
 import server/scenarios { Reply, TestClient, anonymous, as_user, power_loss, start }
 import ./events { Event }
-import ./periods { Second }
+import ./missed_starts { MissedStarts }
+import ./periods { Second, Time }
+import ./sweep { Categories }
 import ./samples {
   at, blocked, ended, failed, released, repaired, reserved, started, submitted, unblocked,
 }
@@ -472,5 +474,160 @@ test "a machine can't shrink under an event that's being posted" {
 
     expect statuses == [200, 409] or statuses == [400, 200]
     expect running_seconds() == if statuses[0] == 200 { 10 } else { 0 }
+  })
+}
+
+// The remaining tests are on a machine of ten nodes, in the hour from 09:00 on 2027-01-06.
+fn minute(past_nine: Int) -> Second { 1_799_226_000 + 60 * past_nine }
+
+expect "{at(minute(0))}" == "2027-01-06T09:00:00Z"
+
+fn with_events(events: List<Event>, scene: fn()) {
+  with_server(() => {
+    set_up_machine(10)
+    expect post_events(operator(), events).status() == 200
+    scene()
+  })
+}
+
+fn report(path: Str, query: Str = "") -> Reply {
+  operator().get("{path}?{range(minute(0), minute(60))}{query}")
+}
+
+fn categories() -> Categories {
+  json.decode<Categories>(json.parse(report("/breakdown").body).at("categories").json())
+}
+
+// Each is its job, its first and last minutes, and its unexplained and held node-seconds.
+fn missed(reply: Reply) -> List<(Text, Int, Int, Int, Int)> {
+  json.decode<MissedStarts>(reply.body).missed_starts.map(
+    each => (
+      copy each.job,
+      minutes_past_nine(each.from),
+      minutes_past_nine(each.to),
+      each.unexplained_node_seconds,
+      each.held_node_seconds,
+    )
+  )
+}
+
+fn minutes_past_nine(time: Time) -> Int {
+  expect time.second % 60 == 0
+  (time.second - minute(0)) / 60
+}
+
+test "time that a job spends blocked isn't unexplained, though it's part of the job's wait" {
+  events = [
+    submitted(minute(0), "A", "a", 4),
+    blocked(minute(0), "A", :dependency),
+    unblocked(minute(30), "A", :dependency),
+    started(minute(40), "A", "1-4"),
+  ]
+
+  with_events(events, () => {
+    expect categories()
+      == Categories { running: 4800, no_demand: 7200, jobs_blocked: 18_000, unexplained: 6000 }
+    expect report("/missed-starts").body
+      == `{"count":1,"missed_starts":[{"from":"2027-01-06T09:30:00Z","to":"2027-01-06T09:40:00Z",`
+        + `"job":"A","project":"a","node_count":4,"unexplained_node_seconds":6000,`
+        + `"held_node_seconds":0}]}`
+
+    usage = report("/usage", "&project=a")
+    expect usage.int_at("waiting_seconds") == 2400 and usage.int_at("longest_wait_seconds") == 2400
+    expect usage.contains(`"blocked_seconds":{"dependency":1800,"quota":0,"user":0}`)
+  })
+}
+
+test "too few nodes are only blamed while a job is ready, and no blocked one would fit" {
+  events = [
+    submitted(minute(0), "R", "b", 6),
+    started(minute(0), "R", "1-6"),
+    submitted(minute(0), "L", "a", 8),
+    blocked(minute(0), "L", :quota),
+    unblocked(minute(10), "L", :quota),
+    submitted(minute(20), "S", "a", 2),
+    blocked(minute(20), "S", :user),
+    unblocked(minute(50), "S", :user),
+  ]
+
+  with_events(events, () => {
+    expect categories() == Categories {
+      running: 21_600,
+      jobs_blocked: 9600,
+      too_few_nodes_free: 2400,
+      unexplained: 2400,
+    }
+
+    expect missed(report("/missed-starts")) == [("S", 50, 60, 2400, 0)]
+    usage = report("/usage", "&project=a")
+    expect usage.int_at("waiting_seconds") == 6000
+    expect usage.contains(`"blocked_seconds":{"dependency":0,"quota":600,"user":1800}`)
+  })
+}
+
+test "each reason goes on and off by itself, in any order of posting and after a restart" {
+  events: List<Event> = [
+    submitted(minute(0), "A", "a", 4),
+    started(minute(45), "A", "1-4"),
+    blocked(minute(-10), "A", :quota),
+    unblocked(minute(30), "A", :quota),
+    blocked(minute(10), "A", :dependency),
+    unblocked(minute(20), "A", :dependency),
+    blocked(minute(35), "A", :user),
+    unblocked(minute(35), "A", :user),
+    unblocked(minute(38), "A", :user),
+    blocked(minute(40), "A", :user),
+  ]
+
+  is_reversed = each(false, true)
+  with_events(if is_reversed { events.reversed() } else { events }, () => {
+    if is_reversed {
+      expect post_events(operator(), events.reversed()).body == `{"recorded":0,"repeated":10}`
+      power_loss()
+      start([])
+    }
+
+    jobs = report("/jobs", "&project=a")
+    expect jobs.int_at("jobs.0.waiting_seconds") == 2700
+    expect jobs.contains(`"blocked_seconds":{"dependency":600,"quota":1200,"user":300}`)
+    expect categories()
+      == Categories { running: 3600, no_demand: 5400, jobs_blocked: 21_000, unexplained: 6000 }
+    expect missed(report("/missed-starts")) == [("A", 30, 40, 6000, 0)]
+  })
+}
+
+test "missed starts go to the first job submitted, come largest first, and are cut to the range" {
+  events = [
+    submitted(minute(0), "R", "a", 6),
+    started(minute(0), "R", "1-6"),
+    ended(minute(30), "R"),
+    submitted(minute(0), "L", "a", 8),
+    started(minute(50), "L", "1-8"),
+    submitted(minute(10), "S", "a", 2),
+  ]
+
+  with_events(events, () => {
+    expect categories().unexplained == 18_000
+    expect missed(report("/missed-starts"))
+      == [("L", 30, 50, 12_000, 0), ("S", 10, 30, 4800, 0), ("S", 50, 60, 1200, 0)]
+
+    page = report("/missed-starts", "&offset=1&limit=1")
+    expect page.int_at("count") == 3 and missed(page) == [("S", 10, 30, 4800, 0)]
+    expect missed(operator().get("/missed-starts?{range(minute(25), minute(35))}"))
+      == [("L", 30, 35, 3000, 0), ("S", 25, 30, 1200, 0)]
+  })
+}
+
+test "a scheduler that stalls behind a hold has missed a start, unless the job is blocked" {
+  events = [
+    submitted(minute(0), "H", "a", 10),
+    reserved(minute(0), none, "drain", "1-10", "H"),
+    blocked(minute(20), "H", :user),
+    unblocked(minute(40), "H", :user),
+  ]
+
+  with_events(events, () => {
+    expect categories() == Categories { held_for_large_job: 36_000 }
+    expect missed(report("/missed-starts")) == [("H", 0, 20, 0, 12_000), ("H", 40, 60, 0, 12_000)]
   })
 }
