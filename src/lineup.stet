@@ -20,6 +20,9 @@ pub type Lineup {
   pub readonly places: List<Place>,  // by number
   numbers: List<Size>,               // by position
   needs: MinTree,                    // by position
+
+  // A hold changes a node at a time, so `needs` only hears of a job when the next one changes.
+  unsettled: Size? = none,
 }
 
 pub fn Lineup.new(jobs: [NamedJob]) -> Lineup {
@@ -48,9 +51,19 @@ pub fn Lineup.add_held(edit self, job: Size, nodes: Int) {
 }
 
 fn Lineup.update(edit self, job: Size, place: Place) {
-  @needs.set(place.position, place.need())
+  if @unsettled != job { @settle() }
+  @unsettled = job
   @places[job] = place
 }
 
+fn Lineup.settle(edit self) {
+  job = @unsettled else return
+  @needs.set(@places[job].position, @places[job].need())
+  @unsettled = none
+}
+
 // A job can use the free nodes and those that are held for it.
-pub fn Lineup.first_to_fit(self, free: Size) -> Size? { @numbers[try @needs.first_at_most(free)] }
+pub fn Lineup.first_to_fit(edit self, free: Size) -> Size? {
+  @settle()
+  @numbers[try @needs.first_at_most(free)]
+}

@@ -62,7 +62,7 @@ fn find_misses(timeline: Timeline) -> List<Miss> {
   var misses = List<Miss>(), now = timeline.period.from
   for edge in timeline.edges() {
     if edge.second != now {
-      note(edit misses, watch, Period { from: now, to: edge.second })
+      note(edit misses, edit watch, Period { from: now, to: edge.second })
     }
 
     now = edge.second
@@ -73,7 +73,7 @@ fn find_misses(timeline: Timeline) -> List<Miss> {
 }
 
 // Adds some seconds in which nothing changed.
-fn note(edit misses: List<Miss>, watch: Watch, stretch: Period) {
+fn note(edit misses: List<Miss>, edit watch: Watch, stretch: Period) {
   free = watch.floor.census.free
   job = watch.lineup.first_to_fit(free) else return
   unexplained = free * stretch.seconds()

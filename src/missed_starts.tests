@@ -1,7 +1,9 @@
 import random
+import tasks
 import ./breakdown { breakdown_of }
+import ./events { Event }
 import ./model { claims_on, reason_at, waiting_at, would_fit }
-import ./samples { at }
+import ./samples { at, ended, history_of, reserved, started, submitted }
 import ./worlds { Scale, World, random_world }
 
 // What the stretch would be listed as, if it were the whole range.
@@ -73,4 +75,31 @@ test "the missed starts never overlap, and add up to what the breakdown can't ex
 
   breakdown = breakdown_of(world.history, world.period) else panic("there's a machine")
   expect listed.sum(each => each.unexplained_node_seconds) == breakdown.categories.unexplained
+}
+
+// Only the last of 10,000 waiting jobs would fit, while 5,000 short ones come and go. Each report
+// needs under 100ms, which a test counts in steps.
+test "a long queue takes about as much work as it does in the breakdown" {
+  has_holds = each(false, true)
+  var events = List<Event>()
+  for job in 1..10_000 {
+    events.push(submitted(0, "{job}", "p", 20_000))
+    if has_holds { events.push(reserved(0, none, "{job}", "{job}", "{job}")) }
+  }
+
+  events.extend([submitted(1, "small", "p", 1), started(0, "long", "20000")])
+  for job in 0..5000 {
+    events.extend([started(2 * job + 1, "short {job}", "1-10"), ended(2 * job + 2, "short {job}")])
+  }
+
+  history = history_of(20_000, events)
+  period = Period { from: 0, to: 10_000 }
+  limits = tasks.Limits { cpu: :total(150ms) }
+  expect tasks.isolated(limits: limits, () => breakdown_of(history, period)) is not none
+  page = tasks.isolated(limits: limits, () => {
+    missed_starts_in(history, period, Paging {}) else panic("there's a machine")
+  })
+
+  expect page.missed_starts.map(each => (each.job[..], each.from.second, each.to.second))
+    == [("small", 1, 10_000)]
 }
