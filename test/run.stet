@@ -90,6 +90,11 @@ fn check_jobs(api: web.Client) {
     call(api, "GET", "/jobs?project=p7&from={from}&to={to}&limit=10000").at("count").int(),
     slots,
   )
+  check(
+    "missed starts",
+    call(api, "GET", "/missed-starts?from={from}&to={to}").at("count").int(),
+    slots,
+  )
   check("conflicts", call(api, "GET", "/conflicts?from={from}&to={to}").at("count").int(), 0)
 }
 
@@ -139,6 +144,41 @@ fn check_pile(api: web.Client) {
   }
 }
 
+// 10,000 jobs are submitted together. Each is blocked for all but one second, which is its own.
+const queue_jobs = 10_000
+const queue_begins = 7_000_000
+
+fn check_queue(api: web.Client) {
+  var events = List<Text>()
+  reason = ",\"reason\":\"dependency\""
+  for job in 0..queue_jobs {
+    name = "queue.{job}"
+    events.push(event("submitted", name, queue_begins, ",\"project\":\"queue\",\"node_count\":1"))
+    events.push(event("blocked", name, queue_begins - 1, reason))
+    events.push(event("unblocked", name, queue_begins + 2 * job, reason))
+    events.push(event("blocked", name, queue_begins + 2 * job + 1, reason))
+  }
+
+  for batch in events.chunks(10_000) { post(api, batch) }
+  (from, to) = (at(queue_begins), at(queue_begins + 2 * queue_jobs))
+  found = call(api, "GET", "/breakdown?from={from}&to={to}")
+  check("blocked", found.at("categories").at("jobs_blocked").int(), queue_jobs * node_count)
+  check("unexplained", found.at("categories").at("unexplained").int(), queue_jobs * node_count)
+
+  usage = call(api, "GET", "/usage?project=queue&from={from}&to={to}")
+  check(
+    "blocked seconds",
+    usage.at("blocked_seconds").at("dependency").int(),
+    queue_jobs * (2 * queue_jobs - 1),
+  )
+
+  page = call(api, "GET", "/missed-starts?from={from}&to={to}&limit=10000")
+  check("missed starts", page.at("count").int(), queue_jobs)
+  last = page.at("missed_starts").item(queue_jobs - 1)
+  check("missed nodes", last.at("unexplained_node_seconds").int(), node_count)
+  if last.at("job").text() != "queue.{queue_jobs - 1}" { panic("the wrong job missed its start") }
+}
+
 fn main() {
   url = settings.url("URL") else panic("URL isn't set")
   var api = web.Client { site: web.site(url), timeout: 60s }, server = start()
@@ -151,6 +191,7 @@ fn main() {
   _ = exec.stop(server, :kill, 0s)
   server = start()
   check_jobs(api)
+  check_queue(api)
   check_pile(api)
   if exec.stop(server, :term, 10s) is not :exited(0) { panic("the server didn't stop cleanly") }
 }
