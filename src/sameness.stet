@@ -4,13 +4,14 @@ import ./breakdown { breakdown_of, share_of }
 import ./events { Event }
 import ./facts { Fact, Facts, fact_in, facts_of }
 import ./history { History }
-import ./meaning { Claim, counted, is_conflicted, runs_on }
+import ./meaning { Claim, blocked_on, counted, has_block, is_conflicted, is_waiting, runs_on }
 import ./measures {
   Measure, free_nodes, job_used, jobs_in, nodes_held_for, project_used, same_names,
 }
 import ./pages { Paging }
 import ./periods { Period }
-import ./usage { Jobs, have_the_same_jobs, jobs_of, usage_of }
+import ./reasons { Reason }
+import ./usage { Jobs, have_the_same_jobs, jobs_of, seconds_blocked, usage_of }
 
 // The facts depend only on which events were accepted, and not on their order or their repeats.
 pub proof fn order_is_forgotten(
@@ -73,8 +74,9 @@ pub proof fn same_facts_give_the_same_breakdown(a: History, b: History, period: 
   }
 }
 
-// A leader's reports depend only on their project's own events, and on which nodes its jobs lost
-// when. By the lemma after this one, they don't depend on the order of events either.
+// A leader's reports depend only on their project's own jobs, on why those were blocked in each
+// second that they waited, and on which nodes they lost when. By the lemma after this one, they
+// don't depend on the order of events either.
 pub proof fn a_leader_learns_no_more(
   a: History,
   b: History,
@@ -123,9 +125,15 @@ pub spec fn say_the_same(a: Facts, b: Facts) -> Bool {
 pub spec fn look_alike_to(project: Text?, a: Facts, b: Facts) -> Bool {
   a.node_count == b.node_count and every job: Text {
     if a.job(job).submission?.project == project or b.job(job).submission?.project == project {
-      a.job(job) == b.job(job) and every node: Int {
-        every second: Int { loses(a, job, node, second) == loses(b, job, node, second) }
-      }
+      a.job(job) == b.job(job)
+        and (every second: Int {
+          if is_waiting(a.job(job), second) {
+            blocked_on(a, job, second) == blocked_on(b, job, second)
+          }
+        })
+        and every node: Int {
+          every second: Int { loses(a, job, node, second) == loses(b, job, node, second) }
+        }
     }
   }
 }
@@ -167,6 +175,12 @@ proof fn same_facts_mean_the_same(a: Facts, b: Facts) {
     }
   }
 
+  claim every job: Text {
+    every second: Int { blocked_on(a, job, second) == blocked_on(b, job, second) }
+  } by {
+    same_facts_block_alike(a, b, job)
+  }
+
   prove every name: Text {
     a.job(name) == b.job(name) and a.reservation(name) == b.reservation(name)
   } by {
@@ -185,6 +199,22 @@ proof fn same_facts_mean_the_same(a: Facts, b: Facts) {
     every node: Int {
       every second: Int { named.is_on(a, node, second) == named.is_on(b, node, second) }
     }
+  }
+}
+
+proof fn same_facts_block_alike(a: Facts, b: Facts, job: Text) {
+  require say_the_same(a, b)
+  claim every reason: Reason {
+    every second: Int {
+      has_block(a, job, reason, second) == has_block(b, job, reason, second)
+    }
+  }
+
+  prove every reason: Reason {
+    every second: Int { a.block(job, reason, second) == b.block(job, reason, second) }
+  } by {
+    prove a.has(:block(job, reason, second)) == b.has(:block(job, reason, second))
+    prove a.has(:unblock(job, reason, second)) == b.has(:unblock(job, reason, second))
   }
 }
 

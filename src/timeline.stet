@@ -172,9 +172,27 @@ fn Timeline.add_waits(edit self, history: History) {
     waits_match(@waits, @jobs, facts_of(history), @period)
   }
 
+  spec facts = facts_of(history)
+  spec go_forward = @jobs.all(named => goes_forward(named.job))
   for number, named in @jobs {
+    invariant if go_forward {
+      every wait in @waits { wait_matches(wait, @jobs, facts) }
+    }
+
+    invariant if go_forward { have_waits(@waits, @jobs, number, @period) }
+
     (waiter, whole) = @whole_wait(number) else continue
-    for Spell { period, reason } in spells_of(history, named.name, whole) {
+    spells = spells_of(history, named.name, whole)
+    for done, Spell { period, reason } in spells {
+      invariant if go_forward {
+        every wait in @waits { wait_matches(wait, @jobs, facts) }
+      }
+
+      invariant if go_forward { have_waits(@waits, @jobs, number, @period) }
+      invariant every i in 0..done {
+        any wait in @waits { wait.waiter == waiter and wait.period == spells[i].period }
+      }
+
       @waits.push(Wait { waiter, standing: if reason is none { :ready } else { :blocked }, period })
     }
   }
@@ -182,6 +200,15 @@ fn Timeline.add_waits(edit self, history: History) {
 
 // A job's place in the queue, and the part of the period in which it waited.
 fn Timeline.whole_wait(self, number: Size) -> (Waiter, Period)? {
+  require number < @jobs.size
+  claim if goes_forward(@jobs[number].job) {
+    if result is some((waiter, wait)) {
+      waiter.job == number and is_whole_wait(waiter, wait, @jobs, @period)
+    } else {
+      every second in @period.from..@period.to { not is_waiting(@jobs[number].job, second) }
+    }
+  }
+
   job = @jobs[number].job
   (Waiter { node_count: (try job.submission).node_count, job: number }, try job.wait_in(@period))
 }
@@ -326,6 +353,20 @@ fn Timeline.waits_by_job(self, facts: ProofOnly<Facts>) -> Map<Text, (Waiter, Pe
 
   var waits = Map<Text, (Waiter, Period)>()
   for number, named in @jobs {
+    invariant if @has_jobs_of(facts) {
+      every name, (waiter, wait) in waits {
+        is_whole_wait(waiter, wait, @jobs, @period) and @jobs[waiter.job].name == name
+      }
+    }
+
+    invariant if @has_jobs_of(facts) {
+      every i in 0..number {
+        every second in @period.from..@period.to {
+          if is_waiting(@jobs[i].job, second) { waits.has(@jobs[i].name) }
+        }
+      }
+    }
+
     if @whole_wait(number) is some(wait) { waits[named.name] = wait }
   }
 

@@ -58,9 +58,15 @@ pub spec fn jobs_match(jobs: [NamedJob], facts: Facts, period: Period) -> Bool {
 }
 
 pub spec fn waits_match(waits: [Wait], jobs: [NamedJob], facts: Facts, period: Period) -> Bool {
-  (every wait in waits { wait_matches(wait, jobs, facts) }) and every number, named in jobs {
+  (every wait in waits { wait_matches(wait, jobs, facts) })
+    and have_waits(waits, jobs, jobs.size, period)
+}
+
+// Each second in which one of the first jobs waited is in one of its waits.
+spec fn have_waits(waits: [Wait], jobs: [NamedJob], done: Int, period: Period) -> Bool {
+  every number, named in jobs {
     every second in period.from..period.to {
-      if is_waiting(named.job, second) {
+      if number < done and is_waiting(named.job, second) {
         any wait in waits { wait.waiter.job == number and wait.period.has(second) }
       }
     }

@@ -3,7 +3,7 @@
 part usage_truth
 
 import json { Json }
-import ./blocks { spells_of }
+import ./blocks { seconds_on, spells_of }
 import ./facts { Facts, facts_of, goes_forward }
 import ./history { History, Job, NamedJob, Submission }
 import ./meaning { blocked_on, has_come, is_waiting }
@@ -206,11 +206,23 @@ fn job_usage(
 }
 
 fn blocked_seconds(history: History, named: NamedJob, period: Period) -> ByReason<Int> {
+  spec facts = facts_of(history)
+  claim if facts.job(named.name) == named.job and goes_forward(named.job) {
+    every reason: Reason {
+      result.of(reason) == seconds_blocked(facts, named.name, reason, period)
+    }
+  }
+
   wait = named.job.wait_in(period) else return for_each_reason(_ => 0)
   spells = spells_of(history, named.name, wait)
-  for_each_reason(reason => spells.sum(spell => if spell.reason == reason {
-    spell.period.seconds()
-  } else {
-    0
-  }))
+  prove every reason: Reason {
+    if facts.job(named.name) == named.job and goes_forward(named.job) {
+      seconds_blocked(facts, named.name, reason, period) == range_list(wait.from, wait.to)
+        .count(second => blocked_on(facts, named.name, second) == some(reason))
+    }
+  } by {
+    only_the_wait_counts(facts, named.name, reason, period, wait)
+  }
+
+  for_each_reason(reason => seconds_on(reason, spells))
 }

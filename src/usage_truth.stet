@@ -98,6 +98,26 @@ spec fn whole_wait(job: Job) -> Int {
   }
 }
 
+proof fn only_the_wait_counts(
+  facts: Facts,
+  job: Text,
+  reason: Reason,
+  period: Period,
+  wait: Period,
+) {
+  require period.from <= wait.from, wait.to <= period.to
+  require every second in period.from..period.to {
+    wait.has(second) == is_waiting(facts.job(job), second)
+  }
+
+  claim seconds_blocked(facts, job, reason, period) == range_list(wait.from, wait.to)
+    .count(second => blocked_on(facts, job, second) == some(reason))
+
+  prove seconds_blocked(facts, job, reason, Period { from: period.from, to: wait.from }) == 0
+  prove seconds_blocked(facts, job, reason, Period { from: wait.to, to: period.to }) == 0
+  prove seconds_blocked(facts, job, reason, period) == seconds_blocked(facts, job, reason, wait)
+}
+
 proof fn totals_are_true(jobs: [JobUsage], facts: Facts, project: Text, period: Period) {
   require facts.are_valid(), are_true_to(jobs, facts, project, period)
 
@@ -107,6 +127,11 @@ proof fn totals_are_true(jobs: [JobUsage], facts: Facts, project: Text, period: 
     == names.sum(job => node_seconds_given(facts.job(job), period))
   claim jobs.sum(job => job.waiting_seconds)
     == names.sum(job => seconds_waited(facts.job(job), period))
+  claim every reason: Reason {
+    jobs.sum(job => job.blocked_seconds.of(reason))
+      == names.sum(job => seconds_blocked(facts, job, reason, period))
+  }
+
   claim jobs.count(job => job.waits_past(period))
     == names.count(job => is_waiting(facts.job(job), period.to - 1))
   claim is_permutation(
@@ -121,6 +146,11 @@ proof fn totals_are_true(jobs: [JobUsage], facts: Facts, project: Text, period: 
     == listed.sum(job => node_seconds_given(facts.job(job), period))
   prove jobs.sum(job => job.waiting_seconds)
     == listed.sum(job => seconds_waited(facts.job(job), period))
+  prove every reason: Reason {
+    jobs.sum(job => job.blocked_seconds.of(reason))
+      == listed.sum(job => seconds_blocked(facts, job, reason, period))
+  }
+
   prove jobs.count(job => job.waits_past(period))
     == listed.count(job => is_waiting(facts.job(job), period.to - 1))
   waits_are_true(jobs, facts, period)
@@ -141,7 +171,11 @@ pub spec fn have_the_same_jobs(a: Facts, b: Facts, project: Text?, period: Perio
   is_permutation(jobs_in(a, project, period), jobs_in(b, project, period))
     and project_used(a, project, period) == project_used(b, project, period)
     and every job in jobs_in(a, project, period) {
-      a.job(job) == b.job(job) and job_used(a, job, period) == job_used(b, job, period)
+      a.job(job) == b.job(job)
+        and job_used(a, job, period) == job_used(b, job, period)
+        and every reason: Reason {
+          seconds_blocked(a, job, reason, period) == seconds_blocked(b, job, reason, period)
+        }
     }
 }
 
@@ -160,6 +194,11 @@ pub proof fn same_jobs_give_the_same_usage(a: Facts, b: Facts, project: Text, pe
     == theirs.sum(job => node_seconds_given(b.job(job), period))
   prove ours.sum(job => seconds_waited(a.job(job), period))
     == theirs.sum(job => seconds_waited(b.job(job), period))
+  prove every reason: Reason {
+    ours.sum(job => seconds_blocked(a, job, reason, period))
+      == theirs.sum(job => seconds_blocked(b, job, reason, period))
+  }
+
   prove ours.count(job => is_waiting(a.job(job), period.to - 1))
     == theirs.count(job => is_waiting(b.job(job), period.to - 1))
   filter_same(ours, job => started_in(a.job(job), period), job => started_in(b.job(job), period))
