@@ -124,13 +124,17 @@ fn Lineup.settle(edit self) {
   @unsettled = none
 }
 
-pub fn Lineup.first_to_fit(edit self, free: Size) -> Size? {
-  claim if result is some(job) { job < @places.size and @places[job].would_fit(free) }
-  claim every place in @places {
-    if place.would_fit(free) {
-      result is some(job) and @places[job].position <= place.position
+pub spec fn Lineup.is_first_to_fit(self, first: Size?, free: Int) -> Bool {
+  (if first is some(job) { job < @places.size and @places[job].would_fit(free) })
+    and every place in @places {
+      if place.would_fit(free) {
+        first is some(job) and @places[job].position <= place.position
+      }
     }
-  }
+}
+
+pub fn Lineup.first_to_fit(edit self, free: Size) -> Size? {
+  claim (old self).is_first_to_fit(result, free)
 
   @settle()
   @numbers[try @needs.first_at_most(free)]

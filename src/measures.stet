@@ -65,6 +65,17 @@ pub spec fn one_could_start(facts: Facts, second: Int) -> Bool {
   any name: Text { could_start(facts, name, second) }
 }
 
+// Of the jobs that could start in a second, this one was submitted first, or else is first by name.
+pub spec fn belongs_to(facts: Facts, job: Text, second: Int) -> Bool {
+  could_start(facts, job, second) and every other: Text {
+    if could_start(facts, other, second) {
+      (ours, theirs) =
+        (facts.job(job).submission?.at.second else 0, facts.job(other).submission?.at.second else 0)
+      ours < theirs or (ours == theirs and job <= other)
+    }
+  }
+}
+
 // It may be ready or blocked.
 pub spec fn one_would_fit(facts: Facts, second: Int) -> Bool {
   any name: Text {

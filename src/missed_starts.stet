@@ -1,12 +1,26 @@
 // Lists the times when a ready job would have fit, and wasn't started.
+part missed_starts_truth
+
 import json { Json }
-import ./floor { Floor, Stake, Turn }
-import ./history { History }
-import ./lineup { Lineup }
-import ./nodes { NodeId, Span }
+import ./breakdown { breakdown_of }
+import ./facts { Facts, facts_of }
+import ./floor { Floor, Stake, Turn, winner }
+import ./history { History, NamedJob }
+import ./lineup { Lineup, are_in_order }
+import ./meaning { blocked_on, is_waiting }
+import ./measures {
+  Measure, belongs_to, could_start, free_nodes, is_held_for, is_ready, nodes_held_for,
+  one_could_start,
+}
+import ./nodes { NodeId, Span, includes }
 import ./pages { Paging }
 import ./periods { Period, Second, Time }
-import ./timeline { Edge, Hold, Timeline, timeline_of }
+import ./queue { Waiter }
+import ./sweep {
+  census_is_true, is_judged_truly, jobs_have_their_own_names, right_stakes_are_judged_truly,
+  same_nodes,
+}
+import ./timeline { Edge, Hold, Timeline, are_due, places, timeline_of }
 
 // `count` is the number on all pages.
 pub data MissedStarts is Json { count: Size, missed_starts: List<MissedStart> }
@@ -24,6 +38,29 @@ pub data MissedStart {
 
 // Returns none if the machine hasn't been described.
 pub fn missed_starts_in(history: History, period: Period, paging: Paging) -> MissedStarts? {
+  claim (result is none) == (history.node_count is none)
+  spec facts = facts_of(history)
+  claim if result is some(page) and facts.are_valid() {
+    every missed in page.missed_starts { missed.is_true_to(facts, period) }
+  }
+
+  // Every page is cut from the same list, and `ranked_misses` says what's in that.
+  claim if result is some(page) and timeline_of(history, period) is some(timeline) {
+    page.is_cut_from(ranked_misses(timeline), timeline.jobs, paging)
+  }
+
+  // The harm to avoid: blaming the scheduler for a job that it couldn't have started.
+  claim if result is some(page) and facts.are_valid() {
+    every missed in page.missed_starts {
+      every second in missed.from.second..missed.to.second {
+        is_waiting(facts.job(missed.job), second)
+          and blocked_on(facts, missed.job, second) is none
+          and missed.node_count
+            <= free_nodes(facts, second) + nodes_held_for(facts, missed.job, second)
+      }
+    }
+  }
+
   timeline = try timeline_of(history, period)
   misses = ranked_misses(timeline)
   MissedStarts {
@@ -36,6 +73,8 @@ pub fn missed_starts_in(history: History, period: Period, paging: Paging) -> Mis
 data Miss { from: Second, to: Second, job: Size, unexplained: Int, held: Int }
 
 fn missed_start_for(miss: Miss, timeline: Timeline) -> MissedStart {
+  claim result.shows(miss, timeline.jobs)
+
   named = timeline.jobs[miss.job]
   submission = named.job.submission else panic("a job waited without being submitted")
   MissedStart {
@@ -49,51 +88,176 @@ fn missed_start_for(miss: Miss, timeline: Timeline) -> MissedStart {
   }
 }
 
-// The list that pages are cut from. The sort is stable, so of two that tie the earlier comes first.
+// The list that pages are cut from.
 fn ranked_misses(timeline: Timeline) -> List<Miss> {
+  claim every facts: Facts {
+    if timeline.is_true_to(facts) {
+      are_all_the_misses(result, facts, timeline.jobs, timeline.period)
+    }
+  }
+
+  claim every facts: Facts {
+    if timeline.is_true_to(facts) { are_ranked(result) }
+  }
+
   var misses = find_misses(timeline)
+  spec in_time = misses
+
+  // The sort is stable, so of two that tie the earlier stays first.
   misses.sort_by_int(miss => -(miss.unexplained + miss.held))
+  prove every facts: Facts {
+    if timeline.is_true_to(facts) {
+      are_all_the_misses(misses, facts, timeline.jobs, timeline.period)
+    }
+  } by {
+    runs_are_whole(in_time, timeline, facts)
+    order_does_not_matter(in_time, misses, facts, timeline.jobs, timeline.period)
+  }
+
   misses
 }
 
 // These are in order of time.
 fn find_misses(timeline: Timeline) -> List<Miss> {
-  var watch = Watch { floor: Floor(timeline.node_count), lineup: Lineup(timeline.jobs) }
-  var misses = List<Miss>(), now = timeline.period.from
-  for edge in timeline.edges() {
-    if edge.second != now {
-      note(edit misses, edit watch, Period { from: now, to: edge.second })
+  claim every facts: Facts {
+    if timeline.is_true_to(facts) {
+      are_the_runs(result, facts, timeline.jobs, timeline.period.from, timeline.period.to)
+    }
+  }
+
+  var watch = Watch {
+    now: timeline.period.from,
+    floor: Floor(timeline.node_count),
+    lineup: Lineup(timeline.jobs),
+  }
+
+  edges = timeline.edges()
+  for done, edge in edges {
+    invariant watch.has_crossed(edges, done, timeline)
+    invariant every facts: Facts {
+      if timeline.is_true_to(facts) {
+        are_the_runs(watch.misses, facts, timeline.jobs, timeline.period.from, watch.now)
+      }
     }
 
-    now = edge.second
+    prove every second in watch.now..edge.second { watch.shows(timeline, second) } by {
+      watch_is_current(watch, timeline, edges, done, second)
+    }
+
+    watch.advance_to(edge.second, timeline)
     watch.cross(edge, timeline)
   }
 
-  misses
+  prove every second in watch.now..timeline.period.to { watch.shows(timeline, second) } by {
+    watch_is_current(watch, timeline, edges, edges.size, second)
+  }
+
+  watch.advance_to(timeline.period.to, timeline)
+  watch.misses
 }
 
-// Adds some seconds in which nothing changed.
-fn note(edit misses: List<Miss>, edit watch: Watch, stretch: Period) {
-  free = watch.floor.census.free
-  job = watch.lineup.first_to_fit(free) else return
-  unexplained = free * stretch.seconds()
-  held = watch.lineup.places[job].held * stretch.seconds()
-  if misses.last() is some(last) and last.job == job and last.to == stretch.from {
-    misses[misses.size - 1] = Miss {
-      ..last,
-      to: stretch.to,
-      unexplained: last.unexplained + unexplained,
-      held: last.held + held,
+// The nodes and the ready jobs at one instant, and the starts that were missed before it.
+type Watch { now: Second, floor: Floor, lineup: Lineup, misses: List<Miss> = [] }
+
+fn Watch.advance_to(edit self, second: Second, timeline: Timeline) {
+  require timeline.period.from <= @now <= second <= timeline.period.to
+  claim @now == second and old @now <= second
+  claim identical(@floor, old @floor)
+    and @lineup.places == (old @lineup).places
+    and @lineup.numbers == (old @lineup).numbers
+  claim every facts: Facts {
+    if timeline.is_true_to(facts)
+        and are_the_runs(old @misses, facts, timeline.jobs, timeline.period.from, old @now)
+        and (every between in old @now..second { (old self).shows(timeline, between) }) {
+      are_the_runs(@misses, facts, timeline.jobs, timeline.period.from, second)
     }
+  }
+
+  if second == @now { return }
+  spec before = self
+  (from, free) = (replace(edit @now, second), @floor.census.free)
+  first = @lineup.first_to_fit(free)
+  prove every facts: Facts {
+    if timeline.is_true_to(facts)
+        and (every between in from..second { before.shows(timeline, between) }) {
+      every between in from..second {
+        is_verdict(first, free, before.lineup.held_for(first else 0), facts, timeline.jobs, between)
+      }
+    }
+  } by {
+    prove every between in from..second {
+      is_verdict(first, free, before.lineup.held_for(first else 0), facts, timeline.jobs, between)
+    } by {
+      first_to_fit_is_true(before, first, timeline, facts, between)
+    }
+  }
+
+  job = first else {
+    proof nothing_is_missed(
+      @misses,
+      free,
+      before.lineup.held_for(0),
+      timeline.jobs,
+      timeline.period.from,
+      from,
+      second,
+    )
+    return
+  }
+
+  held = @lineup.places[job].held
+  miss = Miss {
+    from,
+    to: second,
+    job,
+    unexplained: free * (second - from),
+    held: held * (second - from),
+  }
+
+  proof steady_miss_is_true(miss, free, held, timeline.jobs)
+  add_miss(edit @misses, miss, proof_only(timeline))
+}
+
+// A miss that carries on from the last one is part of it.
+fn add_miss(edit misses: List<Miss>, miss: Miss, timeline: ProofOnly<Timeline>) {
+  claim every facts: Facts {
+    if timeline.period.from <= miss.from
+        and are_the_runs(old misses, facts, timeline.jobs, timeline.period.from, miss.from)
+        and miss.is_true_to(facts, timeline.jobs) {
+      are_the_runs(misses, facts, timeline.jobs, timeline.period.from, miss.to)
+    }
+  }
+
+  if misses.last() is some(last) and last.job == miss.job and last.to == miss.from {
+    joined = Miss {
+      ..last,
+      to: miss.to,
+      unexplained: last.unexplained + miss.unexplained,
+      held: last.held + miss.held,
+    }
+
+    proof run_goes_on(misses, miss, joined, timeline.jobs, timeline.period.from)
+    misses[misses.size - 1] = joined
   } else {
-    misses.push(Miss { from: stretch.from, to: stretch.to, job, unexplained, held })
+    proof run_begins(misses, miss, timeline.jobs, timeline.period.from)
+    misses.push(miss)
   }
 }
 
-// The nodes and the ready jobs at one instant.
-type Watch { floor: Floor, lineup: Lineup }
-
 fn Watch.cross(edit self, edge: Edge, timeline: Timeline) {
+  claim @keeps_track_of(old self, timeline.holds)
+  claim every stake: Stake {
+    every node: Int {
+      @floor.copies(stake, node) - (old @floor).copies(stake, node)
+        == timeline.change_at(edge, :on_node(stake, node))
+    }
+  }
+
+  claim every waiter: Waiter {
+    Int(@lineup.has(waiter)) - Int((old @lineup).has(waiter))
+      == timeline.change_at(edge, :in_queue(waiter, :ready))
+  }
+
   match edge.subject {
     :wait(index) => {
       wait = timeline.waits[index]
@@ -105,7 +269,18 @@ fn Watch.cross(edit self, edge: Edge, timeline: Timeline) {
     }
     :node_claim(index) => {
       node_claim = timeline.claims[index]
-      for span in node_claim.nodes.spans {
+      for done, span in node_claim.nodes.spans {
+        invariant every stake: Stake {
+          every node: Int {
+            @floor.copies(stake, node) - (old @floor).copies(stake, node)
+              == if stake == node_claim.stake and includes(node_claim.nodes.spans[..done], node) {
+                edge.turn.sign()
+              } else {
+                0
+              }
+          }
+        }
+
         @change_span(span, node_claim.stake, edge.turn, timeline.holds)
       }
     }
@@ -113,12 +288,19 @@ fn Watch.cross(edit self, edge: Edge, timeline: Timeline) {
 }
 
 fn Watch.change_span(edit self, span: Span, stake: Stake, turn: Turn, holds: [Hold]) {
+  claim @keeps_track_of(old self, holds)
+  claim @floor.follows(old @floor, stake, turn, span.first, span.last + 1)
+  claim every waiter: Waiter { @lineup.has(waiter) == (old @lineup).has(waiter) }
+
   for node in span.first..span.last + 1 { @change_node(node, stake, turn, holds) }
 }
 
 fn Watch.change_node(edit self, node: NodeId, stake: Stake, turn: Turn, holds: [Hold]) {
+  claim @keeps_track_of(old self, holds)
+  claim @floor.follows(old @floor, stake, turn, node, node + 1)
+  claim every waiter: Waiter { @lineup.has(waiter) == (old @lineup).has(waiter) }
+
   handover = @floor.change(node, stake, turn)
-  if handover.from == handover.to { return }
   if handover.from is some(:hold(hold)) { @lineup.add_held(holds[hold].waiter.job, -1) }
   if handover.to is some(:hold(hold)) { @lineup.add_held(holds[hold].waiter.job, 1) }
 }

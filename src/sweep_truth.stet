@@ -61,7 +61,7 @@ spec fn category_rate(measure: Measure, census: Census, queue: Queue) -> Int {
   }
 }
 
-spec fn is_judged_truly(floor: Floor, timeline: Timeline, facts: Facts, second: Int) -> Bool {
+pub spec fn is_judged_truly(floor: Floor, timeline: Timeline, facts: Facts, second: Int) -> Bool {
   floor.nodes.size == facts.node_count and every index, stakes in floor.nodes {
     is_conflict(stakes) == is_conflicted(facts, index + 1, second) and match winner(stakes) {
       some(stake) => timeline.claim_for(stake) is some(named)
@@ -87,6 +87,21 @@ proof fn floor_is_judged_truly(
     }
   }
 
+  right_stakes_are_judged_truly(floor, timeline, facts, second)
+}
+
+pub proof fn right_stakes_are_judged_truly(
+  floor: Floor,
+  timeline: Timeline,
+  facts: Facts,
+  second: Second,
+) {
+  require timeline.is_true_to(facts),
+    timeline.period.has(second),
+    floor.nodes.size == timeline.node_count
+  require every index, stakes in floor.nodes { timeline.has_stakes(stakes, index + 1, second) }
+  claim is_judged_truly(floor, timeline, facts, second)
+
   prove every index, stakes in floor.nodes {
     is_conflict(stakes) == is_conflicted(facts, index + 1, second) and match winner(stakes) {
       some(stake) => timeline.claim_for(stake) is some(named)
@@ -98,7 +113,7 @@ proof fn floor_is_judged_truly(
   }
 }
 
-proof fn same_nodes(
+pub proof fn same_nodes(
   nodes: [List<Stake>],
   on_floor: fn(List<Stake>) -> Bool,
   in_fact: fn(Int) -> Bool,
@@ -109,7 +124,7 @@ proof fn same_nodes(
   if nodes.size > 0 { same_nodes(nodes[..nodes.size - 1], on_floor, in_fact) }
 }
 
-proof fn census_is_true(floor: Floor, timeline: Timeline, facts: Facts, second: Second) {
+pub proof fn census_is_true(floor: Floor, timeline: Timeline, facts: Facts, second: Second) {
   require is_judged_truly(floor, timeline, facts, second)
   claim floor.census.free == free_nodes(facts, second)
   claim floor.census.down == Measure.down.nodes_at(facts, second)
@@ -140,7 +155,7 @@ proof fn use_is_true(floor: Floor, facts: Facts, second: Second, use: Use, measu
   claim nodes_in(floor.nodes, use) == measure.nodes_at(facts, second)
 }
 
-proof fn jobs_have_their_own_names(timeline: Timeline, facts: Facts) {
+pub proof fn jobs_have_their_own_names(timeline: Timeline, facts: Facts) {
   require timeline.is_true_to(facts)
   claim timeline.jobs.all_distinct(named => named.name)
 }
