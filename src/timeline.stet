@@ -78,6 +78,7 @@ fn Edge.order_in_second(self) -> Int {
 // Each time that a claim or a wait begins or ends, in order. Nothing changes between two of them.
 pub fn Timeline.edges(self) -> List<Edge> {
   claim @is_replayed_by(result)
+  claim every edge in result { @is_an_end(edge) }
 
   var edges = List<Edge>()
   for index, each in @claims {
@@ -91,6 +92,8 @@ pub fn Timeline.edges(self) -> List<Edge> {
           }
       }
     }
+
+    invariant every edge in edges { @is_an_end(edge) }
 
     @add_edges(edit edges, each.period, :node_claim(index))
   }
@@ -106,6 +109,8 @@ pub fn Timeline.edges(self) -> List<Edge> {
           }
       }
     }
+
+    invariant every edge in edges { @is_an_end(edge) }
 
     @add_edges(edit edges, each.period, :wait(index))
   }
@@ -140,6 +145,11 @@ fn Timeline.add_edges(self, edit edges: List<Edge>, period: Period, subject: Sub
       @net_by(edges, mark, second) - @net_by(old edges, mark, second)
         == Int(@makes(subject, mark) and period.has(second))
     }
+  }
+
+  claim every edge in edges {
+    (old edges).has(edge)
+      or (edge.subject == subject and (edge.second == period.from or edge.second == period.to))
   }
 
   edges.push(Edge { second: period.from, turn: :begins, subject })
@@ -216,10 +226,13 @@ fn Timeline.whole_wait(self, number: Size) -> (Waiter, Period)? {
 fn Timeline.add_runs(edit self) {
   proved require @claims.is_empty()
   claim has_runs(@claims, @jobs, @jobs.size, @period)
+  claim @has_own_stakes()
 
   for number, NamedJob { job, .. } in @jobs {
     // Each job that's done has a claim on its nodes for just the seconds that it ran.
     invariant has_runs(@claims, @jobs, number, @period)
+    invariant @has_own_stakes()
+    invariant every each in @claims { each.stake is :job(earlier) and earlier < number }
 
     if job.start is some(start) and @period.overlap(start.at, job.end) is some(period) {
       @claims.push(NodeClaim { stake: :job(number), nodes: start.nodes, period })
@@ -279,10 +292,13 @@ fn Timeline.add_reservations(edit self, history: History) {
       and @lays_all_but_failures(facts)
   }
 
+  claim if (old self).has_own_stakes() { @has_own_stakes() }
+
   spec was_true = @has_jobs_of(facts) and @lays_all_but_failures(facts)
   active = active_reservations(history, @period)
   waits_by_job = @waits_by_job(proof_only(facts))
   for done, each in active {
+    invariant if (old self).has_own_stakes() { @has_own_stakes() }
     invariant if was_true { @lays_all_but_failures(facts) }
     invariant if was_true {
       every hold in @holds { hold_matches(hold, @jobs, facts) }
@@ -380,6 +396,7 @@ fn Timeline.add_hold(
   held: Period,
   facts: ProofOnly<Facts>,
 ) {
+  claim if (old self).has_own_stakes() and held.from < held.to { @has_own_stakes() }
   claim @holds == old @holds + [Hold { reservation: hold.name, waiter }]
   claim if (old self).lays_all_but_failures(facts)
       and covers_just(:hold(hold.name), hold.booking.nodes, held, facts, @period) {
@@ -391,6 +408,10 @@ fn Timeline.add_hold(
 }
 
 fn Timeline.add_reservation(edit self, active: ActiveReservation, facts: ProofOnly<Facts>) {
+  claim if (old self).has_own_stakes() and active.period.from < active.period.to {
+    @has_own_stakes()
+  }
+
   claim @reservations == old @reservations + [active.name]
   claim if (old self).lays_all_but_failures(facts)
       and covers_just(
@@ -422,6 +443,9 @@ fn Timeline.add_failures(edit self, history: History) {
     }
   }
 
+  claim if (old self).has_own_stakes() { never_abut(@claims) }
+
+  spec was_sound = @has_own_stakes()
   rows = history.node_news.all().to_list()
   prove are_in_order(rows)
   var down_since = Map<NodeId, Time>()
@@ -453,6 +477,15 @@ fn Timeline.add_failures(edit self, history: History) {
       }
     }
 
+    invariant if was_sound { never_abut(@claims) }
+    invariant if was_sound {
+      every place, failed in down_since { was_repaired(@claims, place, failed.second) }
+    }
+
+    invariant if was_sound {
+      every i in done..rows.size { was_repaired(@claims, rows[i].0.0, rows[i].0.1) }
+    }
+
     at = Time { second }
     since = down_since.get(node)
     if news.leaves_down(since is not none) {
@@ -473,6 +506,13 @@ fn Timeline.add_failures(edit self, history: History) {
               )
             == Int(stake is :failure and is_down_after(rows, rows.size, place, moment))
         }
+      }
+    }
+
+    invariant if was_sound { never_abut(@claims) }
+    invariant if was_sound {
+      every place, since in down_since {
+        if _rest.has(place) { was_repaired(@claims, place, since.second) }
       }
     }
 
@@ -499,6 +539,19 @@ fn Timeline.add_failure(edit self, node: NodeId, failed: Time, repaired: Time?) 
             and failed.second <= second
             and not has_come(repaired, second)
         )
+      }
+    }
+  }
+
+  claim if never_abut(old @claims) and was_repaired(old @claims, node, failed.second) {
+    never_abut(@claims)
+  }
+
+  claim every place: Int {
+    every second: Int {
+      if was_repaired(old @claims, place, second)
+          and (place != node or has_come(repaired, second - 1)) {
+        was_repaired(@claims, place, second)
       }
     }
   }

@@ -76,6 +76,44 @@ pub spec fn Timeline.has_stakes(self, stakes: [Stake], node: Int, second: Int) -
   }
 }
 
+pub spec fn Timeline.is_an_end(self, edge: Edge) -> Bool {
+  :node_claim(index) = edge.subject else return true
+  @claims.get(index) is some(each)
+    and (edge.second == each.period.from or edge.second == each.period.to)
+}
+
+// The node's stakes aren't those of the second before, or else the period begins or ends here.
+pub spec fn Timeline.changes(self, node: Int, second: Int) -> Bool {
+  second <= @period.from or second >= @period.to or any stake: Stake {
+    copies(@claims, stake, node, second - 1) != copies(@claims, stake, node, second)
+  }
+}
+
+pub proof fn Timeline.an_end_is_a_change(self, facts: Facts, index: Size, node: Int, second: Int) {
+  require @is_true_to(facts), index < @claims.size, @claims[index].nodes.has(node)
+  require second == @claims[index].period.from or second == @claims[index].period.to
+  claim @changes(node, second)
+
+  if @period.from < second < @period.to {
+    ours = @claims[index]
+    (inside, outside) = if second == ours.period.from {
+      (second, second - 1)
+    } else {
+      (second - 1, second)
+    }
+
+    prove @lays_truly(ours.stake, facts)
+    prove copies(@claims, ours.stake, node, inside) == 1
+    prove copies(@claims.without(index), ours.stake, node, inside) == 0
+    prove every other in @claims.without(index) {
+      not (other.stake == ours.stake and other.nodes.has(node) and other.period.has(outside))
+    }
+
+    prove copies(@claims.without(index), ours.stake, node, outside) == 0
+    prove copies(@claims, ours.stake, node, outside) == 0
+  }
+}
+
 // Each claim has one stake, and stakes are ranked as their claims are.
 proof fn stakes_rank_as_claims(timeline: Timeline, facts: Facts, a: Stake, b: Stake) {
   require timeline.is_true_to(facts)

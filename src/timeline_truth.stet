@@ -8,7 +8,37 @@ pub spec fn Timeline.is_true_to(self, facts: Facts) -> Bool {
     and waits_match(@waits, @jobs, facts, @period)
     and reservations_match(@reservations, facts, @period)
     and holds_match(@holds, @jobs, facts, @period)
+    and never_abut(@claims)
     and every stake: Stake { @lays_truly(stake, facts) }
+}
+
+// A claim isn't cut in two, so wherever one begins or ends, its nodes' stakes really change.
+pub spec fn never_abut(claims: [NodeClaim]) -> Bool {
+  every one in claims {
+    one.period.from < one.period.to and every next in claims {
+      if one.stake == next.stake and one.period.to == next.period.from {
+        every node: Int { not (one.nodes.has(node) and next.nodes.has(node)) }
+      }
+    }
+  }
+}
+
+// No claim is empty, and each has a stake of its own, which is one of the timeline's.
+spec fn Timeline.has_own_stakes(self) -> Bool {
+  (every each in @claims {
+    each.period.from < each.period.to
+      and each.stake is not :failure
+      and @claim_for(each.stake) is not none
+  }) and @claims.all_distinct(each => each.stake)
+}
+
+// Each of the node's failures so far was over before this second.
+spec fn was_repaired(claims: [NodeClaim], node: Int, second: Int) -> Bool {
+  every each in claims {
+    if each.stake is :failure and each.nodes.has(node) {
+      each.period.from < each.period.to < second
+    }
+  }
 }
 
 // The stake is on each node once while its claim is, and otherwise isn't there.
@@ -189,9 +219,11 @@ spec fn active_match(active: [ActiveReservation], facts: Facts, period: Period) 
 }
 
 spec fn ActiveReservation.matches(self, facts: Facts, period: Period) -> Bool {
-  facts.reservation(@name).booking == some(@booking) and every second: Int {
-    @period.has(second) == (period.has(second) and is_in_force(facts.reservation(@name), second))
-  }
+  @period.from < @period.to
+    and facts.reservation(@name).booking == some(@booking)
+    and every second: Int {
+      @period.has(second) == (period.has(second) and is_in_force(facts.reservation(@name), second))
+    }
 }
 
 // A node and a second, with what happened then.
