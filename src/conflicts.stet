@@ -3,7 +3,7 @@ part conflicts_truth
 
 import json { Json }
 import ./facts { Facts, facts_of }
-import ./floor { Floor, Stake, Turn, is_conflict, winner }
+import ./floor { Floor, Stake, Turn, are_ranked, is_conflict, winner }
 import ./history { History }
 import ./meaning { Claim, counted, is_conflicted }
 import ./nodes { NodeId, NodeSet, Span, includes }
@@ -61,7 +61,8 @@ pub fn conflicts_in(history: History, period: Period, paging: Paging) -> Conflic
 
   timeline = try timeline_of(history, period)
   known: ProofOnly<Facts> = proof_only(facts)
-  Listing { found, skipped } = ordered_clashes(timeline, paging.offset + paging.limit, known)
+  listing = ordered_clashes(timeline, paging.offset + paging.limit, known)
+  found = listing.found
 
   conflicts =
     paging.page_of(found).map(((clash, nodes)) => conflict_for(clash, nodes, timeline, known))
@@ -80,7 +81,7 @@ pub fn conflicts_in(history: History, period: Period, paging: Paging) -> Conflic
     prove times_listed(found[conflicts.size..], node, second) == 0
   }
 
-  Conflicts { count: found.size + skipped, conflicts }
+  Conflicts { count: found.size + listing.skipped, conflicts }
 }
 
 data Clash { from: Second, to: Second, stakes: List<Stake> }
@@ -119,7 +120,7 @@ fn conflict_for(
 }
 
 // The start of the list that pages are cut from, and how many clashes come after that.
-data Listing { found: List<(Clash, NodeSet)>, skipped: Size }
+data Listing { found: List<(Clash, NodeSet)>, skipped: Size, rest: ProofOnly<List<Clash>> }
 
 // Each clash holds all of its claims, so a long list of them wouldn't fit in memory. This has at
 // least the first `wanted`, if there are that many.
@@ -145,6 +146,8 @@ fn ordered_clashes(timeline: Timeline, wanted: Int, facts: ProofOnly<Facts>) -> 
     }
   }
 
+  claim if timeline.is_true_to(facts) { result.has_every_clash(timeline, facts) }
+
   finder = find_clashes(timeline, wanted, facts)
   var found = finder.clashes.map((clash, spans) => (clash, NodeSet(spans)))
   prove every node: Int {
@@ -153,19 +156,23 @@ fn ordered_clashes(timeline: Timeline, wanted: Int, facts: ProofOnly<Facts>) -> 
     }
   }
 
+  prove found.all_distinct(each => each.0)
   found.sort_by(((clash, nodes)) => (clash.from, nodes.spans[0].first))
 
-  Listing { found, skipped: finder.skipped.count }
+  Listing { found, skipped: finder.skipped.count, rest: finder.skipped.counted }
 }
 
 // Every claim ends by the end of the timeline, so a clash is noted at the change that ends it.
 fn find_clashes(timeline: Timeline, wanted: Int, facts: ProofOnly<Facts>) -> Finder {
   claim result.wanted == wanted
-  claim if timeline.is_true_to(facts) { describe_their_nodes(result.clashes, timeline) }
+  claim if timeline.is_true_to(facts) {
+    describe_their_nodes(result.clashes, timeline) and are_real(result.skipped.counted, timeline)
+  }
+
   claim if timeline.is_true_to(facts) {
     every node: Int {
       every second: Int {
-        result.has_noted(node, second, should_list(facts, timeline.period, node, second))
+        result.has_noted(timeline, node, second, should_list(facts, timeline.period, node, second))
       }
     }
   }
@@ -196,7 +203,7 @@ fn find_clashes(timeline: Timeline, wanted: Int, facts: ProofOnly<Facts>) -> Fin
   prove every node: Int {
     every second: Int {
       if timeline.is_true_to(facts) {
-        finder.has_noted(node, second, should_list(facts, timeline.period, node, second))
+        finder.has_noted(timeline, node, second, should_list(facts, timeline.period, node, second))
       }
     }
   } by {
@@ -219,13 +226,34 @@ type Finder {
 }
   claim if @cutoff is none { @skipped.count == 0 } else { @clashes.size >= @wanted }
   claim every clash, _ in @clashes { clash.from < (@cutoff else @now) }
+  claim every clash in @skipped.counted {
+    @cutoff is some(cutoff) and cutoff <= clash.from and clash.to <= @now
+  }
 
 // Counts clashes in the order that they end, and remembers only those of the latest second.
-type ClashCounter { count: Size = 0, latest: Clash? = none, seen: Set<Clash> = Set() }
+type ClashCounter {
+  count: Size = 0,
+  latest: Clash? = none,
+  seen: Set<Clash> = Set(),
+  counted: ProofOnly<List<Clash>> = proof_only([]),  // This takes no memory.
+}
   claim if @latest is none { @seen.is_empty() } else { @count > 0 }
+  claim @count == @counted.size and @counted.all_distinct(clash => clash)
+  claim if @latest is some(latest) { @counted.has(latest) }
+  claim every clash in @counted { @latest is some(latest) and clash.to <= latest.to }
+  claim every clash: Clash {
+    @seen.has(clash) == (@counted.has(clash) and @latest?.to == some(clash.to))
+  }
 
 fn ClashCounter.add(edit self, from: Second, to: Second, stakes: [Stake]) {
+  proved require every clash in @counted { clash.to <= to }
   claim @count > 0
+  claim @counted
+    == if (old @counted).has(Clash { from, to, stakes }) {
+      old @counted
+    } else {
+      old @counted + [Clash { from, to, stakes }]
+    }
 
   if @latest is some(latest) {
     if latest.to != to {
@@ -235,7 +263,11 @@ fn ClashCounter.add(edit self, from: Second, to: Second, stakes: [Stake]) {
     }
   }
 
-  if @seen.add(Clash { from, to, stakes }) { @count += 1 }
+  if @seen.add(Clash { from, to, stakes }) {
+    @count += 1
+    @counted = proof_only(@counted + [Clash { from, to, stakes }])
+  }
+
   @latest = Clash { from, to, stakes }
 }
 
@@ -252,7 +284,9 @@ fn Finder.advance_to(edit self, second: Second, timeline: Timeline, facts: Proof
 }
 
 fn Finder.cross(edit self, edge: Edge, timeline: Timeline, facts: ProofOnly<Facts>) {
-  claim if (old self).is_true_to(timeline, facts) { @is_true_to(timeline, facts) }
+  spec was_true =
+    (old self).is_true_to(timeline, facts) and edge.second == old @now and timeline.is_an_end(edge)
+  claim if was_true { @is_true_to(timeline, facts) }
   claim every stake: Stake {
     every node: Int {
       @floor.copies(stake, node) - (old @floor).copies(stake, node)
@@ -263,7 +297,7 @@ fn Finder.cross(edit self, edge: Edge, timeline: Timeline, facts: ProofOnly<Fact
   :node_claim(index) = edge.subject else return
   node_claim = timeline.claims[index]
   for done, span in node_claim.nodes.spans {
-    invariant if (old self).is_true_to(timeline, facts) { @is_true_to(timeline, facts) }
+    invariant if was_true { @is_true_to(timeline, facts) }
     invariant every stake: Stake {
       every node: Int {
         @floor.copies(stake, node) - (old @floor).copies(stake, node)
@@ -278,7 +312,9 @@ fn Finder.cross(edit self, edge: Edge, timeline: Timeline, facts: ProofOnly<Fact
     spec earlier = @floor
     for node in span.first..span.last + 1 {
       invariant @floor.follows(earlier, node_claim.stake, edge.turn, span.first, node)
+      invariant if was_true { @is_true_to(timeline, facts) }
 
+      proof if was_true { timeline.an_end_is_a_change(facts, index, node, @now) }
       @change_node(node, node_claim.stake, edge.turn, proof_only(timeline), facts)
     }
   }
@@ -292,25 +328,24 @@ fn Finder.change_node(
   timeline: ProofOnly<Timeline>,
   facts: ProofOnly<Facts>,
 ) {
-  claim if (old self).is_true_to(timeline, facts) { @is_true_to(timeline, facts) }
+  spec was_true = (old self).is_true_to(timeline, facts) and timeline.changes(node, old @now)
+  claim if was_true { @is_true_to(timeline, facts) }
   claim @floor.follows(old @floor, stake, turn, node, node + 1)
 
   from = replace(edit @last_changed[node - 1], @now)
   stakes = @floor.stakes_on(node)
   prove every second in from..@now {
-    if (old self).is_true_to(timeline, facts) {
-      is_conflict(stakes) == is_conflicted(facts, node, second)
-    }
+    if was_true { is_conflict(stakes) == is_conflicted(facts, node, second) }
   } by {
     timeline.stakes_are_judged_truly(facts, @floor.nodes[node - 1], node, second)
   }
 
   if from < @now and is_conflict(stakes) {
+    prove if was_true { Clash { from, to: @now, stakes }.describes(timeline, node) }
     if @cutoff is some(cutoff) and from >= cutoff {
       @skipped.add(from, @now, stakes)
     } else {
       clash = Clash { from, to: @now, stakes }
-      prove if (old self).is_true_to(timeline, facts) { clash.describes(timeline, node) }
       note(edit @clashes, clash, node, timeline)
     }
   }

@@ -64,14 +64,56 @@ spec fn Listing.may_skip(self, second: Int) -> Bool {
   @skipped > 0 and every (clash, _) in @found { clash.from < second }
 }
 
-spec fn Finder.has_noted(self, node: Int, second: Int, is_due: Bool) -> Bool {
-  may_skip = @skipped.count > 0 and @cutoff is some(cutoff) and cutoff <= second
+// Between them, what's listed and what's only counted have each clash once, and miss no conflict.
+spec fn Listing.has_every_clash(self, timeline: Timeline, facts: Facts) -> Bool {
+  @skipped == @rest.size
+    and @found.all_distinct(each => each.0)
+    and @rest.all_distinct(clash => clash)
+    and are_real(@rest, timeline)
+    and (every (clash, nodes) in @found {
+      clash.describes_all(timeline, nodes.spans)
+        and every later in @rest { clash.from < later.from }
+    })
+    and (every j in 0..@found.size {
+      every i in 0..j {
+        (@found[i].0.from, @found[i].1.spans[0].first)
+          <= (@found[j].0.from, @found[j].1.spans[0].first)
+      }
+    })
+    and every node: Int {
+      every second: Int {
+        if should_list(facts, timeline.period, node, second) {
+          times_listed(@found, node, second) > 0 or is_among(@rest, timeline, node, second)
+        }
+      }
+    }
+}
+
+spec fn are_real(clashes: [Clash], timeline: Timeline) -> Bool {
+  every clash in clashes {
+    any node: Int { clash.describes(timeline, node) }
+  }
+}
+
+spec fn is_among(clashes: [Clash], timeline: Timeline, node: Int, second: Int) -> Bool {
+  any clash in clashes {
+    clash.describes(timeline, node) and clash.from <= second < clash.to
+  }
+}
+
+spec fn Finder.has_noted(self, timeline: Timeline, node: Int, second: Int, is_due: Bool) -> Bool {
+  may_skip = is_among(@skipped.counted, timeline, node, second)
   is_once_if_due(times_noted(@clashes, node, second), is_due, may_skip)
 }
 
-// The clash has the node's stakes throughout, and none outranks the first.
+// The node has just these stakes from one change to the next, and they conflict.
 spec fn Clash.describes(self, timeline: Timeline, node: Int) -> Bool {
-  (every stake in @stakes { not stake.outranks(@stakes[0]) })
+  1 <= node <= timeline.node_count
+    and timeline.period.from <= @from < @to <= timeline.period.to
+    and timeline.changes(node, @from)
+    and timeline.changes(node, @to)
+    and is_conflict(@stakes)
+    and are_ranked(@stakes)
     and every second in @from..@to { timeline.has_stakes(@stakes, node, second) }
 }
 
@@ -92,14 +134,18 @@ spec fn Finder.is_true_to(self, timeline: Timeline, facts: Facts) -> Bool {
     and @last_changed.size == timeline.node_count
     and @now <= timeline.period.to
     and describe_their_nodes(@clashes, timeline)
+    and are_real(@skipped.counted, timeline)
     and (every index, changed in @last_changed {
-      timeline.period.from <= changed <= @now and every second in changed..@now {
-        timeline.has_stakes(@floor.nodes[index], index + 1, second)
-      }
+      timeline.period.from <= changed <= @now
+        and timeline.changes(index + 1, changed)
+        and every second in changed..@now {
+          timeline.has_stakes(@floor.nodes[index], index + 1, second)
+        }
     })
     and every node: Int {
       every second: Int {
         @has_noted(
+          timeline,
           node,
           second,
           should_list(facts, timeline.period, node, second) and second < @last_changed[node - 1],
@@ -147,7 +193,7 @@ proof fn nothing_is_left(
 ) {
   require timeline.is_replayed_by(edges), finder.has_crossed(edges, edges.size, timeline)
   require finder.is_true_to(timeline, facts), finder.now == timeline.period.to
-  claim finder.has_noted(node, second, should_list(facts, timeline.period, node, second))
+  claim finder.has_noted(timeline, node, second, should_list(facts, timeline.period, node, second))
 
   if should_list(facts, timeline.period, node, second) and finder.last_changed[node - 1] <= second {
     stakes = finder.floor.nodes[node - 1]
