@@ -122,7 +122,8 @@ limit, hint at how busy that was.
 
 The reports are proved against plain definitions that look at each node in each second. To check
 what those say, read src/facts.stet, src/meaning.stet and src/measures.stet, and the tops of
-src/usage_truth.stet and src/conflicts_truth.stet. The numbers here are those of NOTES.md's rules.
+src/usage_truth.stet, src/conflicts_truth.stet and src/conflicts_whole.stet. The numbers here are
+those of NOTES.md's rules.
 
 Proved, for every range and every history that the server can save:
 1. The breakdown's categories add up to the machine's nodes times the range's seconds, and the
@@ -131,8 +132,9 @@ Proved, for every range and every history that the server can save:
    waiting, and none would fit in the free nodes plus those held for it.
 3. `conflicted_node_seconds` counts each node-second with conflicting claims once, and only the claim
    that counts is charged. Each listed conflict is real, and has just its claims, with the one that
-   counted first. The first page has each such node-second once, up to the start of its last
-   conflict, or for the whole range if it's the only page.
+   counted first. Every page is its part of one whole list, and has that list's `count`. That list
+   has each such node-second once, is in order of time and then of lowest node, and starts a new
+   conflict just where a node's claims change.
 4. A project's usage or jobs are only worked out for an operator or the holder of its leader's key.
    No key makes its holder an operator. Each field of `/usage`, and each page of `/jobs`, is what the
    events give. Both are the same for any two histories of a machine that agree on that project's job
@@ -162,9 +164,8 @@ Only tested:
   of routes, as `/breakdown` and `/conflicts` do for an operator's.
 - Reading times, nodes and JSON, writing replies, and that each route passes on what it was asked,
   accepts a whole valid batch and says how many of its events were `repeated`.
-- The order of the shares, of the conflicts and of a conflict's later claims, where one conflict ends
-  and the next begins, and, when they fill a page, their `count` and that later pages miss none.
-  Shuffled and repeated events give the same bytes.
+- The order of the shares, and of a conflict's later claims. Shuffled and repeated events give the
+  same bytes.
 - That a leader can't tell which node a job lost, or learn more from a refusal. That test lists the
   routes by hand, so add a new one to `replies_to_ann` in src/main.tests.
 - That reports don't panic. They're also compared with a separate model, on random worlds of up to 70

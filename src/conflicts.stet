@@ -1,11 +1,12 @@
 // Lists the times when claims on a node conflicted.
-part conflicts_truth
+part conflicts_truth, conflicts_whole
 
 import json { Json }
 import ./facts { Facts, facts_of }
 import ./floor { Floor, Stake, Turn, are_ranked, is_conflict, winner }
 import ./history { History }
 import ./meaning { Claim, counted, is_conflicted }
+import ./measures { same_names }
 import ./nodes { NodeId, NodeSet, Span, includes }
 import ./pages { Paging }
 import ./periods { Period, Second, Time, last_second }
@@ -46,6 +47,14 @@ pub fn conflicts_in(history: History, period: Period, paging: Paging) -> Conflic
     }
   }
 
+  // Every page is its part of the whole list, and has that list's count.
+  claim if result is some(page) and facts.are_valid() {
+    whole = all_conflicts(facts, period)
+    page.count == whole.size and every index, conflict in page.conflicts {
+      conflict.is_just(whole[paging.offset + index], facts, period)
+    }
+  }
+
   // The first page misses nothing that came before its last conflict.
   claim if result is some(page)
       and facts.are_valid()
@@ -63,6 +72,7 @@ pub fn conflicts_in(history: History, period: Period, paging: Paging) -> Conflic
   known: ProofOnly<Facts> = proof_only(facts)
   listing = ordered_clashes(timeline, paging.offset + paging.limit, known)
   found = listing.found
+  proof if facts.are_valid() { listing_starts_the_whole_list(listing, timeline, facts) }
 
   conflicts =
     paging.page_of(found).map(((clash, nodes)) => conflict_for(clash, nodes, timeline, known))
