@@ -112,24 +112,25 @@ stalls behind a hold shows up. The largest sum of the two comes first, and then 
 ## What a leader can learn
 
 A leader sees their own project's submissions, starts and ends, and when and why its waiting jobs
-were blocked. Of everything else, they can only learn how many of each of their jobs' nodes were counted for something else, in each second. That happens when a node
-is down, or has another job whose claim comes first, and it shows as `uncharged_node_seconds`. They
-aren't told which node it was, or what took it. They can also tell whether the machine has been
-described. A report replays the whole machine, so the time that it takes, and whether it runs into a
-limit, hint at how busy that was.
+were blocked. Of everything else, they can only learn how many of each of their jobs' nodes were
+counted for something else, in each second. That happens when a node is down, or has another job
+whose claim comes first, and it shows as `uncharged_node_seconds`. They aren't told which node it
+was, or what took it. They can also tell whether the machine has been described. A report replays
+the whole machine, so the time that it takes, and whether it runs into a limit, hint at how busy
+that was.
 
 ## What's proved, and what's tested
 
 The reports are proved against plain definitions that look at each node in each second. To check
 what those say, read src/facts.stet, src/meaning.stet and src/measures.stet, and the tops of
-src/usage_truth.stet, src/conflicts_truth.stet and src/conflicts_whole.stet. The numbers here are
-those of NOTES.md's rules.
+src/usage_truth.stet, src/conflicts_truth.stet, src/conflicts_whole.stet and
+src/missed_starts_truth.stet. The numbers here are those of NOTES.md's rules.
 
 Proved, for every range and every history that the server can save:
 1. The breakdown's categories add up to the machine's nodes times the range's seconds, and the
    projects' shares add up to `running`. Each category and share is what Categories, above, says.
-2. `too_few_nodes_free` is just the free nodes of the seconds in which the recorded events have jobs
-   waiting, and none would fit in the free nodes plus those held for it.
+2. `too_few_nodes_free` is just the free nodes of the seconds in which the recorded events have a
+   ready job waiting, and no waiting job would fit in the free nodes plus those held for it.
 3. `conflicted_node_seconds` counts each node-second with conflicting claims once, and only the claim
    that counts is charged. Each listed conflict is real, and has just its claims, with the one that
    counted first. Every page is its part of one whole list, and has that list's `count`. That list
@@ -137,13 +138,18 @@ Proved, for every range and every history that the server can save:
    conflict just where a node's claims change.
 4. A project's usage or jobs are only worked out for an operator or the holder of its leader's key.
    No key makes its holder an operator. Each field of `/usage`, and each page of `/jobs`, is what the
-   events give. Both are the same for any two histories of a machine that agree on that project's job
-   events, and on which nodes its jobs lost when. Adding up a project's jobs can't overflow.
+   events give. Both are the same for any two histories of a machine that agree on that project's
+   submissions, starts and ends, on why its waiting jobs were blocked when, and on which nodes its
+   jobs lost when. Adding up a project's jobs can't overflow.
 5. An event is recorded if and only if it fits the machine and the recorded events, and is `repeated`
    if and only if it was there already. An accepted batch adds all of its events to the saved rows,
    and nothing else. No route changes or removes one, or resizes a machine that has events.
 6. If some events are all accepted in one order, each is accepted in any other. Their order, batches
    and repeats make no difference to the breakdown's numbers, or to a project's usage and jobs.
+7. Each missed start is a whole run of its job's seconds, with the numbers that Missed starts, above,
+   says. So its job was ready, and would have fit. Every page is its part of one list, and has that
+   list's `count`. The list is in order, has each second in which a ready job would fit just once,
+   and its `unexplained_node_seconds` add up to the breakdown's `unexplained`.
 
 Where the proofs stop:
 - They're about the reports that are returned, and don't rule out a panic or running into a limit.
@@ -161,7 +167,7 @@ Checked as the server runs:
 
 Only tested:
 - That signing in gives each token its own role, and that each route asks for the role in the table
-  of routes, as `/breakdown` and `/conflicts` do for an operator's.
+  of routes, as `/breakdown`, `/conflicts` and `/missed-starts` do for an operator's.
 - Reading times, nodes and JSON, writing replies, and that each route passes on what it was asked,
   accepts a whole valid batch and says how many of its events were `repeated`.
 - The order of the shares, and of a conflict's later claims. Shuffled and repeated events give the
@@ -170,8 +176,8 @@ Only tested:
   routes by hand, so add a new one to `replies_to_ann` in src/main.tests.
 - That reports don't panic. They're also compared with a separate model, on random worlds of up to 70
   nodes and 60 jobs that last from seconds to thousands of years, and run on a million nodes.
-- That reports stay quick when claims pile up on a node, and that an early page of conflicts takes
-  little memory.
+- That reports stay quick when claims pile up on a node, that missed starts do with 10,000 jobs
+  waiting, and that an early page of conflicts takes little memory.
 - That acknowledged events survive crashes and power failures, that racing callers don't corrupt
   them, and that a revoked key stops working.
 
@@ -184,6 +190,11 @@ On four cores, with 10,000 nodes and a year of a million jobs, the data took 130
 on a day took 0.05 s, a month 0.4 s, and the year 5 s and another 450 MB. Those jobs had 100 nodes
 each, and larger ones take longer in proportion. A report is stopped after two minutes (504) or at
 2 GiB (507), so ask for many years in parts. Node-seconds for adjoining ranges add up.
+
+`/missed-starts` takes about as long as the breakdown, for that year or with 10,000 jobs waiting.
+Blocking each of the year's jobs once made its reports take about a third longer, and 160 MB more.
+Thousands of holds at once slow the breakdown, `/usage` and `/jobs`: with 5,000 held for blocked
+jobs, a breakdown of 100,000 other jobs took 5 s.
 
 A job whose end is missing is in every later range, where it takes about 16 bytes for each of its
 nodes. With 1% of that year's ends missing, the breakdown took 6 s, and the first page of its two
