@@ -17,16 +17,12 @@ pub fn spells_of(history: History, job: Str, wait: Period) -> List<Spell> {
 
   rows = history.block_news.all().under(job).to_list()
   prove are_the_rows(rows, facts, job)
-  prove every moment: Int {
-    if rows.is_empty() or moment < rows[0].0.1 { blocked_on(facts, job, moment) is none }
-  } by {
-    rows_say_if_on(rows, 0, facts, job, moment)
-  }
 
   var spells = List<Spell>(), from = wait.from, is_on = for_each_reason(_ => false)
   for done, ((_, second), row) in rows {
+    // The spells so far are those of the wait up to `from`.
     invariant wait.from <= from <= wait.to
-    invariant are_the_spells(spells, facts, job, Period { from: wait.from, to: from })
+      and are_the_spells(spells, facts, job, Period { from: wait.from, to: from })
     invariant every each: Reason { is_on.of(each) == is_on_after(rows, done, each) }
 
     // The spell that began at `from` lasts at least until the next row.

@@ -322,7 +322,6 @@ fn Finder.cross(edit self, edge: Edge, timeline: Timeline, facts: ProofOnly<Fact
     spec earlier = @floor
     for node in span.first..span.last + 1 {
       invariant @floor.follows(earlier, node_claim.stake, edge.turn, span.first, node)
-      invariant if was_true { @is_true_to(timeline, facts) }
 
       proof if was_true { timeline.an_end_is_a_change(facts, index, node, @now) }
       @change_node(node, node_claim.stake, edge.turn, proof_only(timeline), facts)

@@ -116,14 +116,6 @@ pub proof fn whole_list_has_each_once(facts: Facts, period: Period, node: Int, s
         and have_the_same_claims(facts, node, from, other, from),
     )
     ours = Opening { second: from, node: lowest else node }
-    prove lasts(facts, period, ours.node, from, to)
-      and have_the_same_claims(facts, node, from, ours.node, from)
-    prove ours.takes_in(facts, period, node, second)
-    prove every lower in 1..ours.node { not ours.takes_in(facts, period, lower, from) } by {
-      lasts_once(facts, period, ours.node, from, to, from)
-      prove not (lasts(facts, period, lower, from, to)
-        and have_the_same_claims(facts, node, from, lower, from))
-    }
 
     prove ours.is_real(facts, period)
     prove every each in whole { each.takes_in(facts, period, node, second) == (each == ours) } by {
@@ -133,7 +125,6 @@ pub proof fn whole_list_has_each_once(facts: Facts, period: Period, node: Int, s
     }
 
     prove whole.has(ours) and whole.all_distinct(each => each)
-    prove whole.count(each => each == ours) == 1
   } else {
     prove every each in whole { not each.takes_in(facts, period, node, second) } by {
       only_conflicts_are_taken_in(each, facts, period, node, second)
@@ -174,17 +165,6 @@ spec fn lowest_node(last: Int, is_wanted: fn(Int) -> Bool) -> Int? {
   if is_wanted(last) { last } else { none }
 }
 
-proof fn lasts_once(facts: Facts, period: Period, node: Int, from: Int, to: Int, second: Int) {
-  require lasts(facts, period, node, from, to), from <= second < to
-  claim every start: Int {
-    every end: Int {
-      if lasts(facts, period, node, start, end) and start <= second < end {
-        start == from and end == to
-      }
-    }
-  }
-}
-
 proof fn only_conflicts_are_taken_in(
   opening: Opening,
   facts: Facts,
@@ -208,19 +188,6 @@ proof fn one_conflict_takes_it_in(
   require a.is_real(facts, period), a.takes_in(facts, period, node, second)
   require b.is_real(facts, period), b.takes_in(facts, period, node, second)
   claim a == b
-
-  prove every to: Int {
-    if lasts(facts, period, a.node, a.second, to)
-        and lasts(facts, period, node, a.second, to)
-        and a.second <= second < to {
-      a == b
-    }
-  } by {
-    lasts_once(facts, period, node, a.second, to, second)
-    prove a.second == b.second and lasts(facts, period, b.node, a.second, to)
-    prove a.takes_in(facts, period, b.node, a.second)
-      and b.takes_in(facts, period, a.node, a.second)
-  }
 }
 
 proof fn same_stakes_are_the_same_claims(
@@ -240,8 +207,6 @@ proof fn same_stakes_are_the_same_claims(
   if timeline.has_stakes(stakes, other, other_second) {
     timeline.stakes_are_the_claims(facts, stakes, node, second)
     timeline.stakes_are_the_claims(facts, stakes, other, other_second)
-  } else {
-    prove every stake: Stake { timeline.lays_truly(stake, facts) }
   }
 }
 
@@ -272,9 +237,6 @@ proof fn clash_is_shared(
         == have_the_same_claims(facts, other, clash.from, other, second)
     }
 
-    prove timeline.changes(other, clash.from)
-      == (clash.from == timeline.period.from
-        or not timeline.has_stakes(clash.stakes, other, clash.from - 1))
     prove if timeline.has_stakes(clash.stakes, other, clash.to - 1) {
       timeline.changes(other, clash.to)
         == (clash.to == timeline.period.to
@@ -289,12 +251,7 @@ proof fn clashes_are_the_same(a: Clash, b: Clash, timeline: Timeline, node: Int,
   require b.describes(timeline, node), b.from <= second < b.to
   claim a == b
 
-  prove every stake: Stake { a.stakes.count_of(stake) == b.stakes.count_of(stake) }
-  prove is_permutation(a.stakes, b.stakes)
-
   permutation_sorted(a.stakes, b.stakes, (x, y) => x.outranks(y))
-  prove a.from == b.from
-  prove a.to == b.to
 }
 
 spec fn Clash.opening(self, timeline: Timeline) -> Opening {
@@ -329,8 +286,6 @@ proof fn clash_is_a_conflict(clash: Clash, timeline: Timeline, facts: Facts) {
   } by {
     clash_is_shared(clash, timeline, facts, opening.node, node)
   }
-
-  lasts_once(facts, timeline.period, opening.node, clash.from, clash.to, clash.from)
 }
 
 spec fn Listing.clashes(self) -> [Clash] { @found.map(each => each.0) + @rest }
@@ -352,7 +307,6 @@ proof fn clash_has_its_nodes(
 
   if clash.describes(timeline, node) {
     timeline.stakes_are_judged_truly(facts, clash.stakes, node, clash.from)
-    prove times_listed(listing.found, node, clash.from) > 0
     prove every each in listing.found {
       if each.0.covers(each.1.spans, node, clash.from) { each.0 == clash }
     } by {
@@ -400,7 +354,6 @@ proof fn clashes_are_the_conflicts(listing: Listing, timeline: Timeline, facts: 
 
   (clashes, whole) = (listing.clashes(), all_conflicts(facts, timeline.period))
   prove every (clash, nodes) in listing.found { clash.describes(timeline, nodes.spans[0].first) }
-  prove are_real(clashes, timeline)
   prove clashes.all_distinct(clash => clash)
   prove every a in clashes {
     every b in clashes {
@@ -448,10 +401,6 @@ proof fn listing_starts_the_whole_list(listing: Listing, timeline: Timeline, fac
       and openings[index] == Opening { second: clash.from, node: nodes.spans[0].first }
   }
 
-  prove every i in 0..listing.found.size {
-    every j in i + 1..openings.size { openings[i].is_before(openings[j]) }
-  }
-
   least_come_first(openings, whole, listing.found.size)
   prove every index, (clash, nodes) in listing.found {
     every node: Int {
@@ -461,7 +410,6 @@ proof fn listing_starts_the_whole_list(listing: Listing, timeline: Timeline, fac
       }
     }
   } by {
-    prove whole[index] == clash.opening(timeline)
     clash_is_a_conflict(clash, timeline, facts)
   }
 }
@@ -475,8 +423,5 @@ proof fn least_come_first(openings: [Opening], whole: [Opening], count: Int) {
   decreases count
   claim every i in 0..count { openings[i] == whole[i] }
 
-  if count > 0 {
-    least_come_first(openings, whole, count - 1)
-    prove whole.has(openings[count - 1]) and openings.has(whole[count - 1])
-  }
+  if count > 0 { least_come_first(openings, whole, count - 1) }
 }

@@ -63,16 +63,8 @@ pub fn Lineup.new(jobs: [NamedJob]) -> Lineup {
 
   var numbers = List.filled_by(jobs.size, number => Size(number))
   numbers.sort_by(number => (jobs[number].job.submission?.at.second else 0, jobs[number].name[..]))
-  prove numbers.all_distinct(number => number)
-  prove every number in 0..jobs.size { numbers.has(number) }
   var places = List.filled(jobs.size, Place { position: 0 })
-  for position, number in numbers {
-    invariant places.size == jobs.size
-    invariant every earlier in 0..position { places[numbers[earlier]].position == earlier }
-    invariant every place in places { place.wants is none and place.held == 0 }
-
-    places[number].position = position
-  }
+  for position, number in numbers { places[number].position = position }
 
   Lineup { places, numbers, needs: MinTree(jobs.size) }
 }

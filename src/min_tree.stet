@@ -33,11 +33,8 @@ pub fn MinTree.set(edit self, place: Size, number: Int) {
   var at = @width + place
   @least[at] = number
   while at > 1 {
-    invariant 1 <= at < 2 * @width and @least.size == 2 * @width
+    // Only the parent of the number that last changed can be out of date.
     invariant every other in 1..@width { other == at / 2 or is_settled(@least, other) }
-    invariant every other in @width..2 * @width {
-      @least[other] == if other == @width + place { number } else { (old @least)[other] }
-    }
 
     at /= 2
     lesser = min(@least[2 * at], @least[2 * at + 1])
@@ -56,12 +53,10 @@ pub fn MinTree.first_at_most(self, limit: Int) -> Size? {
 
   var at = 1
   for level in 0..@depth {
+    // The number at `at` is small enough, and everything to its left on this level is too large.
     invariant 1 << level <= at < 2 << level and at < @least.size and @least[at] <= limit
-
-    // Everything to its left on this level is too large.
     invariant every left in 1 << level..at { @least[left] > limit }
 
-    prove every left in 2 << level..2 * at { is_settled(@least, left / 2) and @least[left] > limit }
     at = if @least[2 * at] <= limit { 2 * at } else { 2 * at + 1 }
   }
 
@@ -73,8 +68,5 @@ proof fn root_is_least(tree: MinTree, end: Int) {
   decreases end
   claim every at in 1..end { tree.least[1] <= tree.least[at] }
 
-  if end > 2 {
-    root_is_least(tree, end - 1)
-    prove is_settled(tree.least, (end - 1) / 2)
-  }
+  if end > 2 { root_is_least(tree, end - 1) }
 }

@@ -148,9 +148,7 @@ fn find_misses(timeline: Timeline) -> List<Miss> {
     watch.cross(edge, timeline)
   }
 
-  prove every second in watch.now..timeline.period.to { watch.shows(timeline, second) } by {
-    watch_is_current(watch, timeline, edges, edges.size, second)
-  }
+  prove every second in watch.now..timeline.period.to { watch.shows(timeline, second) }
 
   watch.advance_to(timeline.period.to, timeline)
   watch.misses

@@ -182,9 +182,6 @@ proof fn place_is_true(watch: Watch, timeline: Timeline, facts: Facts, second: S
   if watch.lineup.places[job].wants is some(node_count) {
     waiter = Waiter { node_count, job }
     prove places(timeline.waits, waiter, :ready, second) == 1
-    prove any wait in timeline.waits {
-      wait.waiter == waiter and wait.standing is :ready and wait.period.has(second)
-    }
   } else {
     prove every wait in timeline.waits {
       if wait.waiter.job == job and wait.standing is :ready {
@@ -256,7 +253,6 @@ proof fn steady_miss_is_true(miss: Miss, free: Int, held: Int, jobs: [NamedJob])
       miss.is_true_to(facts, jobs)
     }
   } by {
-    prove is_verdict(miss.job, free, held, facts, jobs, miss.from)
     name = jobs[miss.job].name
     steady_sum(miss.from, miss.to, second => free_nodes(facts, second), free)
     steady_sum(miss.from, miss.to, second => nodes_held_for(facts, name, second), held)

@@ -110,8 +110,6 @@ pub fn Timeline.edges(self) -> List<Edge> {
       }
     }
 
-    invariant every edge in edges { @is_an_end(edge) }
-
     @add_edges(edit edges, each.period, :wait(index))
   }
 
@@ -185,10 +183,6 @@ fn Timeline.add_waits(edit self, history: History) {
   spec facts = facts_of(history)
   spec go_forward = @jobs.all(named => goes_forward(named.job))
   for number, named in @jobs {
-    invariant if go_forward {
-      every wait in @waits { wait_matches(wait, @jobs, facts) }
-    }
-
     invariant if go_forward { have_waits(@waits, @jobs, number, @period) }
 
     (waiter, whole) = @whole_wait(number) else continue
@@ -198,7 +192,6 @@ fn Timeline.add_waits(edit self, history: History) {
         every wait in @waits { wait_matches(wait, @jobs, facts) }
       }
 
-      invariant if go_forward { have_waits(@waits, @jobs, number, @period) }
       invariant every i in 0..done {
         any wait in @waits { wait.waiter == waiter and wait.period == spells[i].period }
       }
@@ -231,7 +224,6 @@ fn Timeline.add_runs(edit self) {
   for number, NamedJob { job, .. } in @jobs {
     // Each job that's done has a claim on its nodes for just the seconds that it ran.
     invariant has_runs(@claims, @jobs, number, @period)
-    invariant @has_own_stakes()
     invariant every each in @claims { each.stake is :job(earlier) and earlier < number }
 
     if job.start is some(start) and @period.overlap(start.at, job.end) is some(period) {
@@ -369,12 +361,6 @@ fn Timeline.waits_by_job(self, facts: ProofOnly<Facts>) -> Map<Text, (Waiter, Pe
 
   var waits = Map<Text, (Waiter, Period)>()
   for number, named in @jobs {
-    invariant if @has_jobs_of(facts) {
-      every name, (waiter, wait) in waits {
-        is_whole_wait(waiter, wait, @jobs, @period) and @jobs[waiter.job].name == name
-      }
-    }
-
     invariant if @has_jobs_of(facts) {
       every i in 0..number {
         every second in @period.from..@period.to {

@@ -103,14 +103,9 @@ pub proof fn Timeline.an_end_is_a_change(self, facts: Facts, index: Size, node: 
     }
 
     prove @lays_truly(ours.stake, facts)
-    prove copies(@claims, ours.stake, node, inside) == 1
     prove copies(@claims.without(index), ours.stake, node, inside) == 0
-    prove every other in @claims.without(index) {
-      not (other.stake == ours.stake and other.nodes.has(node) and other.period.has(outside))
-    }
 
     prove copies(@claims.without(index), ours.stake, node, outside) == 0
-    prove copies(@claims, ours.stake, node, outside) == 0
   }
 }
 
