@@ -20,7 +20,7 @@ pub spec fn Place.would_fit(self, free: Int) -> Bool {
   @wants is some(wanted) and wanted <= free + @held
 }
 
-// A job's number is its position in the timeline's jobs.
+// A job's number is its index in the timeline's jobs, and its position is its rank by submission.
 pub type Lineup {
   pub readonly places: List<Place>,  // by number
   pub readonly numbers: List<Size>,  // by position
