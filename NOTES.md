@@ -1,10 +1,14 @@
 # Notes
 
 ## Open questions
-None.
+- Should the projects' node-hours add up to `running`, or each be the nearest? The ticket only prefers
+  the nearest, and by that, two projects that each had one node for half an hour would be charged two
+  node-hours of a `running` of one. So they add up, as they do in node-seconds, and a project's figure
+  can be one away from its nearest.
 
 ## Rules that must always hold
-1. For any range, the categories add up exactly to the machine's nodes times the range's seconds.
+1. For any range, the categories add up exactly to the machine's nodes times the range's seconds, or
+   in node-hours, times its hours.
 2. Idle time is blamed on too few free nodes only when a ready job was waiting, and no waiting job
    would fit.
 3. Conflicting claims on a node are flagged and counted once, so two projects are never charged for
@@ -17,7 +21,9 @@ None.
 6. The same events give the same answers, in whatever order they arrive and however often. Of two
    that contradict each other, the first to arrive is kept.
 7. For any range, missed starts never overlap, none names a job that was blocked or wouldn't fit,
-   and their `unexplained_node_seconds` add up exactly to the breakdown's `unexplained`.
+   and their `unexplained_node_seconds` add up exactly to the breakdown's `unexplained` in
+   node-seconds.
+8. No figure in node-hours is a whole node-hour or more from its exact value.
 
 ## Other rules
 - Nodes are only held for a job if the scheduler posts a reservation that names it, and we take its
@@ -66,6 +72,12 @@ None.
   whole waits of the jobs that started in the range, and of two middle waits the median is the longer.
 - `/jobs` lists the jobs that were submitted before `to`, and hadn't ended before `from`.
 - A conflict is cut to the range, and becomes a new one whenever its claims change.
+- A figure in node-hours is the nearest whole one, with a half going up, unless the categories would
+  then miss the total, or the projects would miss `running`. Then the largest fractions go up, as many
+  as the sum needs, and of equal fractions, the one that's listed first.
+- `conflicted_node_hours` is part of no sum, and is always the nearest. So under half a node-hour of
+  conflicts shows as 0, though `/conflicts` lists them.
+- A range in node-hours has to be a whole number of hours long, and may begin at any second.
 - A key for another project gets 403 whether or not that project exists. Names are case-sensitive.
 - A key belongs to the laboratory, and works until it's revoked, even if the operator who issued it
   has left.
