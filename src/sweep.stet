@@ -15,17 +15,18 @@ import ./periods { Period, Second }
 import ./queue { Queue, Standing, Waiter }
 import ./timeline { Edge, Hold, Mark, Timeline, are_due, names_in }
 
-pub type NodeSeconds = Int where it >= 0
+pub type NodeTime = Int where it >= 0
 
+// These are node-seconds, except in a breakdown that has been rounded to node-hours.
 pub data Categories is Json {
-  running: NodeSeconds = 0,
-  down: NodeSeconds = 0,
-  reserved: NodeSeconds = 0,
-  no_demand: NodeSeconds = 0,
-  held_for_large_job: NodeSeconds = 0,
-  jobs_blocked: NodeSeconds = 0,
-  too_few_nodes_free: NodeSeconds = 0,
-  unexplained: NodeSeconds = 0,
+  running: NodeTime = 0,
+  down: NodeTime = 0,
+  reserved: NodeTime = 0,
+  no_demand: NodeTime = 0,
+  held_for_large_job: NodeTime = 0,
+  jobs_blocked: NodeTime = 0,
+  too_few_nodes_free: NodeTime = 0,
+  unexplained: NodeTime = 0,
 }
 
 pub spec fn Categories.total(self) -> Int {
@@ -93,8 +94,8 @@ fn Categories.add(edit self, census: Census, queue: Queue, seconds: Size) {
 
 pub data Account {
   categories: Categories,
-  conflicted: NodeSeconds,  // These are also in one of the categories.
-  used: List<Int>,          // the node-seconds that are charged to each of the timeline's jobs
+  conflicted: NodeTime,  // These are also in one of the categories.
+  used: List<Int>,       // the node-seconds that are charged to each of the timeline's jobs
 }
 
 pub spec fn Account.is_true_to(self, facts: Facts, timeline: Timeline) -> Bool {
@@ -166,7 +167,7 @@ type Sweep {
   queue: Queue,
   used: List<Int>,
   categories: Categories = Categories {},
-  conflicted: NodeSeconds = 0,
+  conflicted: NodeTime = 0,
 }
   claim @categories.total() == @floor.nodes.size * (@now - @period.from)
   claim @used.sum() == @categories.running + @floor.census.running * (@period.to - @now)
