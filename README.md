@@ -41,7 +41,7 @@ Give a project's leader a key. Its `token` is shown only in this reply.
 | `POST /keys` | operators | Issues a key with a `label` and a `role`: `scheduler`, or `leader` with a `project` |
 | `GET /keys`, `DELETE /keys/:id` | operators | Lists keys, or revokes one |
 | `POST /events` | the scheduler, operators | Saves all or none of up to 10,000 `events` (4 MiB), and counts those `recorded` and `repeated` |
-| `GET /breakdown?from&to` | operators | The categories, and each project's share |
+| `GET /breakdown?from&to` | operators | The categories, and each project's share, with an optional `unit` |
 | `GET /conflicts?from&to` | operators | Each conflict's time, nodes and `claims`, with the one that counted first |
 | `GET /missed-starts?from&to` | operators | Each time that a ready job would have fit, with the nodes that sat idle |
 | `GET /usage?project&from&to` | its leaders, operators | The project's usage and waits |
@@ -87,6 +87,29 @@ Jobs, failures, reservations and holds are all claims on a node. Any two at once
 except one job with one hold, which is how nodes are drained. Between two of a kind, the one that
 began first counts, and then the first by name. A job is only charged while its claim counts, and the
 rest of its time is shown as `uncharged_node_seconds`.
+
+## Node-hours
+
+The breakdown's `unit` is `node_seconds`, which is the default, or `node_hours`. For node-hours, the
+range may begin at any second, but has to be a whole number of hours long (400).
+
+    api '/breakdown?from=2027-01-06T09:00:00Z&to=2027-01-06T10:00:00Z&unit=node_hours'
+
+```json
+{"from":"2027-01-06T09:00:00Z","to":"2027-01-06T10:00:00Z","node_count":10,"total_node_hours":10,
+ "categories":{"running":6,"down":0,"reserved":0,"no_demand":2,"held_for_large_job":0,
+               "jobs_blocked":0,"too_few_nodes_free":2,"unexplained":0},
+ "conflicted_node_hours":0,"projects":[{"project":"climate","used_node_hours":6}]}
+```
+
+Each figure is a whole number, less than one from its exact value. The categories still add up to the
+total, and the projects to `running`. Figures are the nearest, with a half going up, whenever those
+add up. Otherwise the largest fractions go up, as many as the sum needs, and of equal fractions, the
+one that's listed first. So 0.5 `running` and 9.5 `no_demand` are shown as 1 and 9.
+
+The projects are in the same order as in node-seconds, even if they show 0. Rounded figures for
+adjoining ranges needn't add up to those for the whole, so ask for the whole range, or add up
+node-seconds.
 
 ## Blocked jobs
 

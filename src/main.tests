@@ -4,12 +4,13 @@ import tasks
 import server/access_test { Customer }
 import server/request_search
 import server/scenarios { Reply, TestClient, anonymous, as_user, power_loss, start }
-import ./events { Event }
+import ./breakdown_in_hours { BreakdownInHours }
+import ./events { Event, Name }
 import ./missed_starts { MissedStarts }
 import ./periods { Second, Time }
 import ./sweep { Categories }
 import ./samples {
-  at, blocked, ended, failed, released, repaired, reserved, started, submitted, unblocked,
+  at, blocked, ended, failed, node_set, released, repaired, reserved, started, submitted, unblocked,
 }
 
 with scenarios
@@ -394,6 +395,10 @@ fn set_up_project(name: Str) -> Customer {
     expect operator().get("{path}?{range(0, 60)}").status() == 200
   }
 
+  for unit in ["node_seconds", "node_hours"] {
+    expect operator().get("/breakdown?{range(0, 3600)}&unit={unit}").status() == 200
+  }
+
   former_leader = revoked_after(issue_key("{name}-former", "leader", project), holder => {
     holder.get("/jobs?project={project}&{range(0, 60)}")
   })
@@ -629,5 +634,152 @@ test "a scheduler that stalls behind a hold has missed a start, unless the job i
   with_events(events, () => {
     expect categories() == Categories { held_for_large_job: 36_000 }
     expect missed(report("/missed-starts")) == [("H", 0, 20, 0, 12_000), ("H", 40, 60, 0, 12_000)]
+  })
+}
+
+fn breakdown_in(unit: Str, from_minute: Int = 0, to_minute: Int = 60) -> Reply {
+  operator().get("/breakdown?{range(minute(from_minute), minute(to_minute))}&unit={unit}")
+}
+
+fn hours_between(from_minute: Int, to_minute: Int) -> BreakdownInHours {
+  json.decode<BreakdownInHours>(breakdown_in("node_hours", from_minute, to_minute).body)
+}
+
+fn shares(breakdown: BreakdownInHours) -> List<(Text, Int)> {
+  breakdown.projects.map(share => (share.project else "null", share.used_node_hours))
+}
+
+fn climate_runs_and_fusion_waits() -> List<Event> {
+  [
+    submitted(minute(0), "1", "climate", 6),
+    started(minute(1), "1", "1-6"),
+    submitted(minute(30), "2", "fusion", 8),
+  ]
+}
+
+// A job that starts as soon as it's submitted. It's named after its project.
+fn starts_at(past_nine: Int, project: Name, nodes: Str) -> List<Event> {
+  second = minute(past_nine)
+  [submitted(second, project, project, node_set(nodes).size()), started(second, project, nodes)]
+}
+
+test "the breakdown can be in node-hours" {
+  with_events(climate_runs_and_fusion_waits(), () => {
+    expect breakdown_in("node_hours").body
+      == `{"from":"2027-01-06T09:00:00Z","to":"2027-01-06T10:00:00Z","node_count":10,`
+        + `"total_node_hours":10,"categories":{"running":6,"down":0,"reserved":0,"no_demand":2,`
+        + `"held_for_large_job":0,"jobs_blocked":0,"too_few_nodes_free":2,"unexplained":0},`
+        + `"conflicted_node_hours":0,"projects":[{"project":"climate","used_node_hours":6}]}`
+  })
+}
+
+test "whole node-hours are given exactly" {
+  events = starts_at(0, "a", "1-4")
+    + starts_at(0, "b", "5-6")
+    + [ended(minute(90), "b"), failed(minute(0), 10), repaired(minute(120), 10)]
+
+  with_events(events, () => {
+    found = hours_between(0, 180)
+    expect found.total_node_hours == 30
+    expect found.categories == Categories { running: 15, down: 2, no_demand: 13 }
+    expect shares(found) == [("a", 12), ("b", 3)]
+  })
+}
+
+test "projects that round to nothing keep their places" {
+  events = starts_at(0, "z", "1-4")
+    + starts_at(0, "c", "5")
+    + starts_at(0, "b", "6")
+    + [ended(minute(10), "c"), ended(minute(5), "b")]
+
+  with_events(events, () => {
+    found = hours_between(0, 60)
+    expect found.categories == Categories { running: 4, no_demand: 6 }
+    expect shares(found) == [("z", 4), ("c", 0), ("b", 0)]
+  })
+}
+
+test "conflicts are in node-hours too" {
+  with_events(starts_at(0, "a", "1-4") + starts_at(6, "b", "3-6"), () => {
+    found = hours_between(0, 60)
+    expect found.categories == Categories { running: 6, no_demand: 4 }
+    expect found.conflicted_node_hours == 2
+    expect shares(found) == [("a", 4), ("b", 2)]
+  })
+}
+
+test "the categories add up to the machine's node-hours, though the nearest ones wouldn't" {
+  // The nearest to 0.5 and 9.5 would make 11.
+  with_events([started(minute(30), "never submitted", "1")], () => {
+    expect hours_between(0, 60).categories == Categories { running: 1, no_demand: 9 }
+    expect breakdown_in("node_hours").contains(`[{"project":null,"used_node_hours":1}]`)
+  })
+
+  // The nearest to 0.4, 0.3 and 9.3 would make 9.
+  with_events([failed(minute(36), 1), reserved(minute(42), none, "upgrade", "2")], () => {
+    expect hours_between(0, 60).categories == Categories { down: 1, no_demand: 9 }
+  })
+}
+
+test "two projects aren't both charged for one node-hour" {
+  events = starts_at(0, "a", "1") + [ended(minute(30), "a")] + starts_at(30, "b", "1")
+  with_events(events, () => {
+    found = hours_between(0, 60)
+    expect found.categories == Categories { running: 1, no_demand: 9 }
+    expect shares(found) == [("a", 1), ("b", 0)]
+  })
+}
+
+test "a range in node-hours may begin at any second, but is a whole number of hours long" {
+  with_events(climate_runs_and_fusion_waits(), () => {
+    expect hours_between(30, 90).categories == Categories { running: 6, too_few_nodes_free: 4 }
+    for (seconds, status) in [(1, 400), (3599, 400), (3600, 200), (3601, 400)] {
+      from = minute(0) + 7
+      expect operator().get("/breakdown?{range(from, from + seconds)}&unit=node_hours").status()
+        == status
+    }
+
+    // This is five whole node-hours, but only half an hour.
+    refused = breakdown_in("node_hours", 0, 30)
+    expect refused.status() == 400 and refused.text_at("field") == "to"
+    expect breakdown_in("node_seconds", 0, 30).status() == 200
+
+    empty = hours_between(0, 0)
+    expect empty.total_node_hours == 0 and empty.conflicted_node_hours == 0
+    expect empty.categories == Categories {} and empty.projects.is_empty()
+  })
+}
+
+test "the unit is node-seconds unless it's given, and only the breakdown has one" {
+  with_events(climate_runs_and_fusion_waits(), () => {
+    expect breakdown_in("node_seconds").body == report("/breakdown").body
+    for unit in ["hours", "Node_Hours", "1", ""] {
+      refused = breakdown_in(unit)
+      expect refused.status() == 400 and refused.text_at("field") == "unit"
+    }
+
+    for path in ["/conflicts", "/missed-starts", "/usage", "/jobs"] {
+      for unit in ["node_hours", "hours"] {
+        expect report(path, "&project=climate&unit={unit}").body
+          == report(path, "&project=climate").body
+      }
+    }
+  })
+}
+
+test "the breakdown in node-hours is only for operators, and has the same errors" {
+  with_server(() => {
+    expect breakdown_in("node_hours").text_at("error") == "no_machine"
+    set_up_machine(10)
+    expect post_events(operator(), climate_runs_and_fusion_waits()).status() == 200
+    path = "/breakdown?{range(minute(0), minute(60))}&unit=node_hours"
+    expect holder_of(issue_key("ann", "leader", "climate")).get(path).status() == 403
+    expect holder_of(issue_key("slurm", "scheduler")).get(path).status() == 403
+    expect anonymous().get(path).status() == 401
+
+    for query in [range(5, 4), range(3600, 0), "from={at(5)}"] {
+      refused = operator().get("/breakdown?{query}&unit=node_hours")
+      expect refused.status() == 400 and refused.body == operator().get("/breakdown?{query}").body
+    }
   })
 }

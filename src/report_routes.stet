@@ -1,11 +1,14 @@
 // The routes that report on a range of time.
 import error
+import json
 import server/http { Request, SignedIn }
 import server/verbs { Verbs }
 import ./access { Operator }
-import ./breakdown { Breakdown, breakdown_of }
+import ./breakdown { breakdown_of }
+import ./breakdown_in_hours { in_hours }
 import ./conflicts { Conflicts, conflicts_in }
 import ./events { Name }
+import ./hours { hour }
 import ./machine_routes { no_machine }
 import ./missed_starts { MissedStarts, missed_starts_in }
 import ./pages { Paging }
@@ -39,9 +42,28 @@ fn Range.period(self) -> Period {
   Period { from: @from.second, to: @to.second }
 }
 
-fn show_breakdown(_: Operator, request: Request, range: Range) -> Breakdown {
+type Unit = node_seconds | node_hours
+
+data InUnit is http.Query { unit: Unit = :node_seconds }
+
+fn show_breakdown(_: Operator, request: Request, range: Range, wanted: InUnit) -> http.Response {
   period = range.period()
-  database.read(request, state => breakdown_of(state.history, period) else fail no_machine())
+  if wanted.unit is :node_hours and period.seconds() % hour != 0 {
+    fail error.with_field(
+      error.bad_request("the range isn't a whole number of hours long", code: "not_whole_hours"),
+      "to",
+    )
+  }
+
+  body = database.read(request, state => {
+    exact = breakdown_of(state.history, period) else fail no_machine()
+    match wanted.unit {
+      :node_seconds => json.encode(exact)
+      :node_hours => json.encode(in_hours(exact))
+    }
+  })
+
+  http.json(200, body)
 }
 
 fn list_conflicts(_: Operator, request: Request, range: Range, paging: Paging) -> Conflicts {
