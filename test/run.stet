@@ -179,6 +179,36 @@ fn check_queue(api: web.Client) {
   if last.at("job").text() != "queue.{queue_jobs - 1}" { panic("the wrong job missed its start") }
 }
 
+// The longest range of whole hours. This runs before the pile is posted, which would slow it down.
+fn check_hours(api: web.Client) {
+  (from, to) = ("0000-01-01T00:00:00Z", "9999-12-31T23:00:00Z")
+  exact = call(api, "GET", "/breakdown?from={from}&to={to}")
+  found = call(api, "GET", "/breakdown?from={from}&to={to}&unit=node_hours")
+  total = node_count * (3_652_425 * 24 - 1)
+  check("node-hours", found.at("total_node_hours").int(), total)
+  check_near(found.at("conflicted_node_hours").int(), exact.at("conflicted_node_seconds").int())
+
+  var categories = 0, shares = 0
+  for name, seconds in exact.at("categories").decode<Map<Text, Int>>() {
+    hours = found.at("categories").at(name).int()
+    check_near(hours, seconds)
+    categories += hours
+  }
+
+  for index, share in exact.at("projects").items() {
+    hours = found.at("projects").item(index).at("used_node_hours").int()
+    check_near(hours, share.at("used_node_seconds").int())
+    shares += hours
+  }
+
+  check("the categories' node-hours", categories, total)
+  check("the projects' node-hours", shares, found.at("categories").at("running").int())
+}
+
+fn check_near(hours: Int, seconds: Int) {
+  if (3600 * hours - seconds).abs() >= 3600 { panic("{hours} hours isn't near {seconds} seconds") }
+}
+
 fn main() {
   url = settings.url("URL") else panic("URL isn't set")
   var api = web.Client { site: web.site(url), timeout: 60s }, server = start()
@@ -192,6 +222,7 @@ fn main() {
   server = start()
   check_jobs(api)
   check_queue(api)
+  check_hours(api)
   check_pile(api)
   if exec.stop(server, :term, 10s) is not :exited(0) { panic("the server didn't stop cleanly") }
 }
