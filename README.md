@@ -147,7 +147,9 @@ that was.
 The reports are proved against plain definitions that look at each node in each second. To check
 what those say, read src/facts.stet, src/meaning.stet and src/measures.stet, and the tops of
 src/usage_truth.stet, src/conflicts_truth.stet, src/conflicts_whole.stet and
-src/missed_starts_truth.stet. The numbers here are those of NOTES.md's rules.
+src/missed_starts_truth.stet. For node-hours, read the tops of src/hours.stet and
+src/breakdown_in_hours.stet. The numbers here are those of NOTES.md's rules, and in all but the last,
+the breakdown is in node-seconds.
 
 Proved, for every range and every history that the server can save:
 1. The breakdown's categories add up to the machine's nodes times the range's seconds, and the
@@ -173,6 +175,10 @@ Proved, for every range and every history that the server can save:
    says. So its job was ready, and would have fit. Every page is its part of one list, and has that
    list's `count`. The list is in order, has each second in which a ready job would fit just once,
    and its `unexplained_node_seconds` add up to the breakdown's `unexplained`.
+8. In node-hours, the total is exact, and every other figure is less than one from its value in
+   node-seconds, rounded as Node-hours, above, says. The categories add up to the total, and the
+   projects to `running`. The same projects are listed in the same order. Only a range of whole hours
+   is converted.
 
 Where the proofs stop:
 - They're about the reports that are returned, and don't rule out a panic or running into a limit.
@@ -193,6 +199,7 @@ Only tested:
   of routes, as `/breakdown`, `/conflicts` and `/missed-starts` do for an operator's.
 - Reading times, nodes and JSON, writing replies, and that each route passes on what it was asked,
   accepts a whole valid batch and says how many of its events were `repeated`.
+- That `/breakdown` answers in the `unit` that was asked for, and accepts any range of whole hours.
 - The order of the shares, and of a conflict's later claims. Shuffled and repeated events give the
   same bytes.
 - That a leader can't tell which node a job lost, or learn more from a refusal. That test lists the
@@ -212,7 +219,8 @@ nodes. Another test sends each kind of event as each kind of caller.
 On four cores, with 10,000 nodes and a year of a million jobs, the data took 130 MB of memory. A report
 on a day took 0.05 s, a month 0.4 s, and the year 5 s and another 450 MB. Those jobs had 100 nodes
 each, and larger ones take longer in proportion. A report is stopped after two minutes (504) or at
-2 GiB (507), so ask for many years in parts. Node-seconds for adjoining ranges add up.
+2 GiB (507), so ask for many years in parts. Node-seconds for adjoining ranges add up. The breakdown
+takes about as long in either unit, even with a million projects.
 
 `/missed-starts` takes about as long as the breakdown, for that year or with 10,000 jobs waiting.
 Blocking each of the year's jobs once made its reports take about a third longer, and 160 MB more.
