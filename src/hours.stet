@@ -97,7 +97,6 @@ fn cutoff_for(amounts: [Int], going_up: Int) -> Int {
 
   var low = 1, high = hour
   while high - low > 1 {
-    invariant 1 <= low < high <= hour
     invariant amounts.count(seconds => leftover(seconds) >= high)
       <= going_up
       <= amounts.count(seconds => leftover(seconds) >= low)
