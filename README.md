@@ -175,10 +175,9 @@ Proved, for every range and every history that the server can save:
    says. So its job was ready, and would have fit. Every page is its part of one list, and has that
    list's `count`. The list is in order, has each second in which a ready job would fit just once,
    and its `unexplained_node_seconds` add up to the breakdown's `unexplained`.
-8. In node-hours, the total is exact, and every other figure is less than one from its value in
-   node-seconds, rounded as Node-hours, above, says. The categories add up to the total, and the
-   projects to `running`. The same projects are listed in the same order. Only a range of whole hours
-   is converted.
+8. In node-hours, the total is exact. Every other figure is less than a node-hour from its exact value,
+   and is rounded as Node-hours, above, says. The categories add up to the total, and the projects to
+   `running`. The same projects are listed in the same order. Only a range of whole hours is converted.
 
 Where the proofs stop:
 - They're about the reports that are returned, and don't rule out a panic or running into a limit.
