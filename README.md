@@ -144,43 +144,45 @@ that was.
 
 ## What's proved, and what's tested
 
-The reports are proved against plain definitions that look at each node in each second. To check
-what those say, read src/facts.stet, src/meaning.stet and src/measures.stet, and the tops of
-src/usage_truth.stet, src/conflicts_truth.stet, src/conflicts_whole.stet and
-src/missed_starts_truth.stet. For node-hours, read the tops of src/hours.stet and
-src/breakdown_in_hours.stet. The numbers here are those of NOTES.md's rules, and in all but the last,
-the breakdown is in node-seconds.
+The reports are proved against plain definitions that look at each node in each second. The numbers
+here are those of NOTES.md's rules, and in all but the last, the breakdown is in node-seconds.
 
 Proved, for every range and every history that the server can save:
 1. The breakdown's categories add up to the machine's nodes times the range's seconds, and the
    projects' shares add up to `running`. Each category and share is what Categories, above, says.
-2. `too_few_nodes_free` is just the free nodes of the seconds in which the recorded events have a
-   ready job waiting, and no waiting job would fit in the free nodes plus those held for it.
-3. `conflicted_node_seconds` counts each node-second with conflicting claims once, and only the claim
-   that counts is charged. Each listed conflict is real, and has just its claims, with the one that
-   counted first. Every page is its part of one whole list, and has that list's `count`. That list
-   has each such node-second once, is in order of time and then of lowest node, and starts a new
-   conflict just where a node's claims change.
-4. A project's usage or jobs are only worked out for an operator or the holder of its leader's key.
-   No key makes its holder an operator. Each field of `/usage`, and each page of `/jobs`, is what the
-   events give. Both are the same for any two histories of a machine that agree on that project's
-   submissions, starts and ends, on why its waiting jobs were blocked when, and on which nodes its
-   jobs lost when. Adding up a project's jobs can't overflow.
-5. An event is recorded if and only if it fits the machine and the recorded events, and is `repeated`
-   if and only if it was there already. An accepted batch adds all of its events to the saved rows,
-   and nothing else. No route changes or removes one, or resizes a machine that has events.
-6. If some events are all accepted in one order, each is accepted in any other. Their order, batches
-   and repeats make no difference to the breakdown's numbers, or to a project's usage and jobs.
-7. Each missed start is a whole run of its job's seconds, with the numbers that Missed starts, above,
-   says. So its job was ready, and would have fit. Every page is its part of one list, and has that
-   list's `count`. The list is in order, has each second in which a ready job would fit just once,
-   and its `unexplained_node_seconds` add up to the breakdown's `unexplained`.
+2. Free nodes count as `too_few_nodes_free` exactly when a ready job is waiting, and no waiting job
+   would fit in the free nodes plus the idle ones held for it.
+3. A node-second with conflicting claims is counted once in `conflicted_node_seconds`, and only the
+   claim that counts is charged. The pages of `/conflicts` together have each such node-second once,
+   and no others, in order of time and then of lowest node. Each conflict names its claims, with the
+   one that counted first, and lasts until they change. Every page has the right `count`.
+4. Only an operator, or a leader of that project, gets a project's usage or jobs. Each field of
+   `/usage`, and each page of `/jobs`, is what the events give, and the totals can't overflow. They
+   depend only on the project's own submissions, starts and ends, on when and why its waiting jobs
+   were blocked, and on which nodes its jobs lost when. That each token signs in with the right role
+   and project, and so that no key acts as an operator, is only tested.
+5. An event is refused exactly when it doesn't fit the machine or the recorded events. An accepted
+   batch adds all of its events, and nothing else. No route changes or removes an event, or resizes a
+   machine that has any. That a batch of good events is accepted, that a refused one saves nothing,
+   and how many the reply calls `repeated`, are only tested.
+6. Events that all fit in one order fit in any other. Their order, batches and repeats make no
+   difference to the breakdown's numbers, or to a project's usage and jobs.
+7. Each missed start is as Missed starts, above, says, so its job was ready and would have fit. The
+   pages together have each second in which a ready job would fit just once, in the order given
+   there. Their `unexplained_node_seconds` add up to the breakdown's `unexplained`. Every page has
+   the right `count`.
 8. In node-hours, the total is exact. Every other figure is less than a node-hour from its exact value,
    and is rounded as Node-hours, above, says. The categories add up to the total, and the projects to
-   `running`. The same projects are listed in the same order. Only a range of whole hours is converted.
+   `running`. The projects are those of the breakdown in node-seconds, in the same order. Only a range
+   of whole hours is converted.
+
+To check the definitions, read src/facts.stet, src/meaning.stet and src/measures.stet, and the tops of
+src/usage_truth.stet, src/conflicts_truth.stet, src/conflicts_whole.stet and
+src/missed_starts_truth.stet. Rules 4 to 6 are also in src/access.stet, src/history.stet,
+src/state.stet and src/sameness.stet, and rule 8 is in src/hours.stet and src/breakdown_in_hours.stet.
 
 Where the proofs stop:
-- They're about the reports that are returned, and don't rule out a panic or running into a limit.
+- They're about the reports that are returned. One may still panic, or run out of time or memory.
 - They begin with events that have been read, and end with a report's record. They trust the store
   and the sign-in library.
 - They need each saved job's times to be in order. A new store has that, and each change is proved
@@ -194,19 +196,20 @@ Checked as the server runs:
   and ends only what has begun. Otherwise the report fails with 500.
 
 Only tested:
-- That signing in gives each token its own role, and that each route asks for the role in the table
-  of routes, as `/breakdown`, `/conflicts` and `/missed-starts` do for an operator's.
-- Reading times, nodes and JSON, writing replies, and that each route passes on what it was asked,
-  accepts a whole valid batch and says how many of its events were `repeated`.
+- That each route asks for the role in the table of routes. That includes keeping `/breakdown`,
+  `/conflicts` and `/missed-starts` to operators.
+- Reading times, nodes and JSON, writing replies, and that each route passes on what it was asked.
 - That `/breakdown` answers in the `unit` that was asked for, and accepts any range of whole hours.
-- The order of the shares, and of a conflict's later claims. Shuffled and repeated events give the
-  same bytes.
+- That the breakdown lists each project once, largest first. In node-hours, that order also decides
+  which of two projects with equal fractions goes up.
+- The order of a conflict's later claims, and that shuffled and repeated events give the same bytes.
 - That a leader can't tell which node a job lost, or learn more from a refusal. That test lists the
   routes by hand, so add a new one to `replies_to_ann` in src/main.tests.
 - That reports don't panic. They're also compared with a separate model, on random worlds of up to 70
   nodes and 60 jobs that last from seconds to thousands of years, and run on a million nodes.
-- That reports stay quick when claims pile up on a node, that missed starts do with 10,000 jobs
-  waiting, and that an early page of conflicts takes little memory.
+- That the breakdown stays quick when claims pile up on a node, that missed starts do with 10,000 jobs
+  waiting, and that an early page of conflicts takes little memory. Size, below, and REVIEWS.md
+  have cases that are slow.
 - That acknowledged events survive crashes and power failures, that racing callers don't corrupt
   them, and that a revoked key stops working.
 
