@@ -1,10 +1,7 @@
 # Notes
 
 ## Open questions
-- Should the projects' node-hours add up to `running`, or each be the nearest? The ticket only prefers
-  the nearest, and by that, two projects that each had one node for half an hour would be charged two
-  node-hours of a `running` of one. So they add up, as they do in node-seconds, and a project's figure
-  can be one away from its nearest.
+None.
 
 ## Rules that must always hold
 1. For any range, the categories add up exactly to the machine's nodes times the range's seconds, or
