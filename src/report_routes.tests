@@ -1,27 +1,11 @@
 // These compare whole reports, as they're sent, on histories that should give the same ones.
-import json
 import random
 import ./events { Event }
-import ./history { History }
 import ./model { claims_on, reason_at, submissions, waiting_at }
 import ./reasons { Reason }
+import ./reports { all_reports, leaders_reports }
 import ./samples { blocked, failed, history_of, repaired, unblocked }
 import ./worlds { Scale, World, jumbled, random_world }
-
-fn leaders_reports(history: History, project: Str, period: Period) -> List<Text> {
-  [
-    json.encode(usage_of(history, project, period) else panic("there's a machine")),
-    json.encode(jobs_of(history, project, period, Paging {}) else panic("there's a machine")),
-  ]
-}
-
-fn all_reports(history: History, period: Period) -> List<Text> {
-  leaders_reports(history, "climate", period) + [
-    json.encode(breakdown_of(history, period) else panic("there's a machine")),
-    json.encode(conflicts_in(history, period, Paging {}) else panic("there's a machine")),
-    json.encode(missed_starts_in(history, period, Paging {}) else panic("there's a machine")),
-  ]
-}
 
 test "the same events give the same bytes, in any order and however often" (seed: u64) {
   world = random_world(seed, each(Scale.all))
