@@ -21,6 +21,7 @@ None.
    and their `unexplained_node_seconds` add up exactly to the breakdown's `unexplained` in
    node-seconds.
 8. No figure in node-hours is a whole node-hour or more from its exact value.
+9. Events that have no bearing on a range never make its reports fail.
 
 ## Other rules
 - Nodes are only held for a job if the scheduler posts a reservation that names it, and we take its

@@ -15,11 +15,14 @@ pub fn spells_of(history: History, job: Str, wait: Period) -> List<Spell> {
   spec facts = facts_of(history)
   claim are_the_spells(result, facts, job, wait)
 
-  rows = history.block_news.all().under(job).to_list()
+  spec rows = history.block_news.entries().filter(row => row.0.0 == job)
   prove are_the_rows(rows, facts, job)
 
   var spells = List<Spell>(), from = wait.from, is_on = for_each_reason(_ => false)
-  for done, ((_, second), row) in rows {
+  spec var done = 0
+  for entry in history.block_news.all().under(job) {
+    invariant are_left(_rest.rows_left(), rows, done)
+
     // The spells so far are those of the wait up to `from`.
     invariant wait.from <= from <= wait.to
       and are_the_spells(spells, facts, job, Period { from: wait.from, to: from })
@@ -32,6 +35,8 @@ pub fn spells_of(history: History, job: Str, wait: Period) -> List<Spell> {
       }
     }
 
+    ((_, second), row) = (entry.key(), entry.value())
+    prove done < rows.size and rows[done] == ((job, second), row)
     if second >= wait.to { break }
     reason = first_reason(is_on)
     is_on = for_each_reason(each => row.of(each).leaves_on(is_on.of(each)))
@@ -49,6 +54,8 @@ pub fn spells_of(history: History, job: Str, wait: Period) -> List<Spell> {
       spells.push(spell)
       from = second
     }
+
+    spec done += 1
   }
 
   last = Spell { period: Period { from, to: wait.to }, reason: first_reason(is_on) }

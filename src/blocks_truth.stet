@@ -54,6 +54,11 @@ spec fn are_the_rows(rows: [KeyedRow], facts: Facts, job: Text) -> Bool {
     }
 }
 
+// Whether a walk has just the rows from `done` on still to give.
+spec fn are_left(left: SpecMap<(Text, Int), BlockRow>, rows: [KeyedRow], done: Int) -> Bool {
+  0 <= done <= rows.size and every index, row in rows { left.has(row.0) == (index >= done) }
+}
+
 spec fn decides(row: KeyedRow, reason: Reason) -> Bool {
   row.1.of(reason).blocked != row.1.of(reason).unblocked
 }

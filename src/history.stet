@@ -37,25 +37,38 @@ pub type History {
 
 pub History is store.Tables
 
-// Jobs are grouped by how long they were around, and then ordered by their ends. So a report can
-// skip those that ended before its range, and those that ended too long after it to have been in
-// it.
-pub data JobIndexes { lifetime_and_end: store.Index<(Int, Int)> }
+// Jobs and reservations are grouped by how long they last, and then ordered by when they begin. So
+// a report reads none that begin after its range, nor those that began too early to reach it.
+pub data JobIndexes { lifetime_and_start: store.Index<(Int, Int)> }
+pub data ReservationIndexes { lifetime_and_start: store.Index<(Int, Int)> }
 
-// The jobs in group n were around for less than 2^n seconds. The last group can hold any job.
-const last_group = 39
+// Those in group n last less than 2^n seconds. The last group can hold any.
+pub const last_group = 39
+
+pub fn group_for(start: Time, end: Time?) -> Int {
+  claim 0 <= result <= last_group
+  claim (end?.second else last_second) - start.second < 1 << result
+
+  max((end?.second else last_second) - start.second, 0).bit_width()
+}
 
 JobIndexes is store.Indexes<Text, Job> {
   fn add_keys(edit self, _name: Text, job: Job) {
     arrival = job.arrival() else return
-    end = job.end?.second else last_second
-    @lifetime_and_end.add(((end - arrival.second).bit_width(), end))
+    @lifetime_and_start.add((group_for(arrival, job.end), arrival.second))
+  }
+}
+
+ReservationIndexes is store.Indexes<Text, Reservation> {
+  fn add_keys(edit self, _name: Text, reservation: Reservation) {
+    from = reservation.booking?.from else return
+    @lifetime_and_start.add((group_for(from, reservation.end()), from.second))
   }
 }
 
 spec fn group_of(job: Job) -> Int {
   arrival = job.arrival() else return 0
-  max((job.end?.second else last_second) - arrival.second, 0).bit_width()
+  group_for(arrival, job.end)
 }
 
 pub data NamedJob { name: Text, job: Job }
@@ -106,62 +119,34 @@ fn History.group_during(self, group: Int, period: Period) -> List<NamedJob> {
     }
   }
 
-  // A proof only knows which rows an index gives if they're in a list.
-  latest_end = period.to + (1 << group)
   rows = @jobs
-    .all_by(it => it.lifetime_and_end)
-    .from((group, period.from))
-    .before((group, latest_end))
-    .to_list()
-
-  prove every (_, job) in rows {
-    if goes_forward(job) { (job.end?.second else last_second) >= period.from }
-  }
-
-  prove every job: Job {
-    if goes_forward(job) and is_around(job, period) and group_of(job) == group {
-      (job.end?.second else last_second) < latest_end
-    }
-  }
-
-  prove every name: Text {
-    if @jobs.row(name) is some(job)
-        and goes_forward(job)
-        and group_of(job) == group
-        and is_around(job, period) {
-      any row in rows { row.0 == name }
-    }
-  }
+    .all_by(it => it.lifetime_and_start)
+    .from((group, period.from - (1 << group)))
+    .before((group, period.to))
 
   var found = List<NamedJob>()
-  spec listed = rows
-  for done, (name, job) in take rows {
+  for row in rows {
     invariant every named in found { @jobs.row(named.name) == named.job }
     invariant every named in found {
       if goes_forward(named.job) { is_around(named.job, period) }
     }
 
-    invariant every i in 0..done {
-      if is_around(listed[i].1, period) {
-        any named in found { named.name == listed[i].0 }
+    invariant every name: Text {
+      if @jobs.row(name) is some(job)
+          and goes_forward(job)
+          and group_of(job) == group
+          and is_around(job, period) {
+        _rest.rows_left().has(name) or any named in found { named.name == name }
       }
     }
 
-    if job.arrival() is some(arrival) and arrival.second < period.to {
-      found.push(NamedJob { name, job })
+    job = row.value()
+    if (job.end?.second else last_second) >= period.from {
+      found.push(NamedJob { name: row.key(), job })
     }
   }
 
   found
-}
-
-// This lets a report skip the reservations that were over before its range began.
-pub data ReservationIndexes { end: store.Index<Int> }
-
-ReservationIndexes is store.Indexes<Text, Reservation> {
-  fn add_keys(edit self, _name: Text, reservation: Reservation) {
-    @end.add(reservation.end()?.second else last_second)
-  }
 }
 
 pub fn Job.project(self) -> Text? { @submission?.project }

@@ -5,7 +5,7 @@ part timeline_truth, timeline_replay
 import ./blocks { Spell, spells_of }
 import ./facts { Facts, facts_of, goes_forward, is_around }
 import ./floor { Stake, Turn, is_conflict, may_share, winner }
-import ./history { Booking, History, NamedJob, NodeNews }
+import ./history { Booking, History, NamedJob, NodeNews, Reservation, group_for, last_group }
 import ./meaning {
   Claim, blocked_on, counted, has_come, is_conflicted, is_down, is_in_force, is_waiting, runs_on,
 }
@@ -234,35 +234,30 @@ fn Timeline.add_runs(edit self) {
 
 data ActiveReservation { name: Text, booking: Booking, period: Period }
 
-// The reservations that were in force in the period, in order of precedence.
-fn active_reservations(history: History, period: Period) -> List<ActiveReservation> {
-  claim active_match(result, facts_of(history), period)
+// Each job that waited in the period, by name, with the part of the period in which it did.
+type WaitsByJob = Map<Text, (Waiter, Period)>
+
+// The reservations that were in force in the period, in order of precedence. A hold needn't ever be
+// released, so those for jobs that didn't wait in the period are left out.
+fn active_reservations(
+  history: History,
+  period: Period,
+  waits: WaitsByJob,
+) -> List<ActiveReservation> {
+  claim active_match(result, facts_of(history), period, waits)
 
   spec facts = facts_of(history)
-  rows = history.reservations.all_by(it => it.end).from(period.from).to_list()
-  prove every (name, reservation) in rows { facts.reservation(name) == reservation }
-  prove every name: Text {
-    every second in period.from..period.to {
-      if is_in_force(facts.reservation(name), second) {
-        any row in rows { row.0 == name }
-      }
-    }
-  }
-
   var active = List<ActiveReservation>()
-  for done, (name, reservation) in rows {
+  for group in 0..last_group + 1 {
     invariant every each in active { each.matches(facts, period) }
-    invariant every i in 0..done {
-      every second in period.from..period.to {
-        if is_in_force(rows[i].1, second) {
-          any each in active { each.name == rows[i].0 }
-        }
+    invariant every name: Text {
+      if is_due(facts.reservation(name), period, waits)
+          and group_of(facts.reservation(name)) < group {
+        any each in active { each.name == name }
       }
     }
 
-    booking = reservation.booking else continue
-    in_force = period.overlap(booking.from, reservation.end()) else continue
-    active.push(ActiveReservation { name, booking, period: in_force })
+    active.append(active_in_group(history, group, period, waits))
   }
 
   active.sort_by(each => (each.booking.from.second, each.name[..]))
@@ -271,6 +266,47 @@ fn active_reservations(history: History, period: Period) -> List<ActiveReservati
   }
 
   prove every each in active { each.matches(facts, period) }
+  active
+}
+
+fn active_in_group(
+  history: History,
+  group: Int,
+  period: Period,
+  waits: WaitsByJob,
+) -> List<ActiveReservation> {
+  require 0 <= group <= last_group
+  spec facts = facts_of(history)
+  claim every each in result { each.matches(facts, period) }
+  claim every name: Text {
+    if is_due(facts.reservation(name), period, waits)
+        and group_of(facts.reservation(name)) == group {
+      any each in result { each.name == name }
+    }
+  }
+
+  rows = history.reservations
+    .all_by(it => it.lifetime_and_start)
+    .from((group, period.from - (1 << group)))
+    .before((group, period.to))
+
+  var active = List<ActiveReservation>()
+  for row in rows {
+    invariant every each in active { each.matches(facts, period) }
+    invariant every name: Text {
+      if is_due(facts.reservation(name), period, waits)
+          and group_of(facts.reservation(name)) == group {
+        _rest.rows_left().has(name) or any each in active { each.name == name }
+      }
+    }
+
+    reservation = row.value()
+    booking = reservation.booking else continue
+    in_force = period.overlap(booking.from, reservation.end()) else continue
+    if booking.job is some(job) and not waits.has(job) { continue }
+    active.push(ActiveReservation { name: row.key(), booking, period: in_force })
+  }
+
   active
 }
 
@@ -287,8 +323,8 @@ fn Timeline.add_reservations(edit self, history: History) {
   claim if (old self).has_own_stakes() { @has_own_stakes() }
 
   spec was_true = @has_jobs_of(facts) and @lays_all_but_failures(facts)
-  active = active_reservations(history, @period)
   waits_by_job = @waits_by_job(proof_only(facts))
+  active = active_reservations(history, @period, waits_by_job)
   for done, each in active {
     invariant if (old self).has_own_stakes() { @has_own_stakes() }
     invariant if was_true { @lays_all_but_failures(facts) }
@@ -343,7 +379,7 @@ fn Timeline.add_reservations(edit self, history: History) {
   }
 }
 
-fn Timeline.waits_by_job(self, facts: ProofOnly<Facts>) -> Map<Text, (Waiter, Period)> {
+fn Timeline.waits_by_job(self, facts: ProofOnly<Facts>) -> WaitsByJob {
   claim if @has_jobs_of(facts) {
     every name, (waiter, wait) in result {
       is_whole_wait(waiter, wait, @jobs, @period) and @jobs[waiter.job].name == name
@@ -432,10 +468,13 @@ fn Timeline.add_failures(edit self, history: History) {
   claim if (old self).has_own_stakes() { never_abut(@claims) }
 
   spec was_sound = @has_own_stakes()
-  rows = history.node_news.all().to_list()
+  spec rows = history.node_news.entries()
   prove are_in_order(rows)
   var down_since = Map<NodeId, Time>()
-  for done, ((node, second), news) in rows {
+  spec var done = 0
+  for row in history.node_news.all() {
+    invariant are_left(_rest.rows_left(), rows, done)
+
     // Each second that a node has been down so far is in one claim, or else in `down_since`.
     invariant every stake: Stake {
       every place: Int {
@@ -472,6 +511,8 @@ fn Timeline.add_failures(edit self, history: History) {
       every i in done..rows.size { was_repaired(@claims, rows[i].0.0, rows[i].0.1) }
     }
 
+    ((node, second), news) = (row.key(), row.value())
+    prove done < rows.size and rows[done] == ((node, second), news)
     at = Time { second }
     since = down_since.get(node)
     if news.leaves_down(since is not none) {
@@ -479,6 +520,8 @@ fn Timeline.add_failures(edit self, history: History) {
     } else if down_since.swap_remove(node) is some(failed) {
       @add_failure(node, failed, at)
     }
+
+    spec done += 1
   }
 
   for node, failed in down_since {

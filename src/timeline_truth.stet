@@ -202,13 +202,27 @@ spec fn covers_just(
   }
 }
 
-spec fn active_match(active: [ActiveReservation], facts: Facts, period: Period) -> Bool {
+// Whether it's in force during the period, and isn't a hold for a job that has no wait.
+spec fn is_due(reservation: Reservation, period: Period, waits: WaitsByJob) -> Bool {
+  (any second in period.from..period.to { is_in_force(reservation, second) })
+    and not (reservation.booking?.job is some(job) and not waits.has(job))
+}
+
+spec fn group_of(reservation: Reservation) -> Int {
+  booking = reservation.booking else return 0
+  group_for(booking.from, reservation.end())
+}
+
+spec fn active_match(
+  active: [ActiveReservation],
+  facts: Facts,
+  period: Period,
+  waits: WaitsByJob,
+) -> Bool {
   (every each in active { each.matches(facts, period) })
     and (every name: Text {
-      every second in period.from..period.to {
-        if is_in_force(facts.reservation(name), second) {
-          any each in active { each.name == name }
-        }
+      if is_due(facts.reservation(name), period, waits) {
+        any each in active { each.name == name }
       }
     })
     and every j in 0..active.size {
@@ -242,6 +256,11 @@ spec fn are_the_news(rows: [NewsRow], facts: Facts) -> Bool {
     and every key, _ in facts.node_news {
       any row in rows { row.0 == key }
     }
+}
+
+// Whether a walk has just the rows from `done` on still to give.
+spec fn are_left(left: SpecMap<(Int, Int), NodeNews>, rows: [NewsRow], done: Int) -> Bool {
+  0 <= done <= rows.size and every index, row in rows { left.has(row.0) == (index >= done) }
 }
 
 spec fn has_failed(down_since: Map<NodeId, Time>, node: Int, second: Int) -> Bool {
