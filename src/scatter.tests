@@ -1,10 +1,11 @@
 // A report's memory mustn't depend on how scattered each claim's nodes are.
+import random
 import tasks
 import ./events { Event }
 import ./history { History }
 import ./periods { Period }
 import ./reports { all_reports }
-import ./samples { ended, history_of, started, submitted }
+import ./samples { ended, history_of, reserved, started, submitted }
 
 const claim_count = 1000
 
@@ -34,4 +35,35 @@ test "jobs on scattered nodes get the reports that they would on neighboring one
   neighboring = jobs_on(place => "{200 * place + 1}-{200 * place + 200}")
   scattered = jobs_on(place => List.filled_by(200, index => "{10 * index + place + 1}").join(","))
   expect reports_in_little_memory(neighboring) == reports_in_little_memory(scattered)
+}
+
+// A job that starts after the range only waits in it, but its row has its nodes too.
+type Kind = job | job_that_starts_later | reservation | hold
+
+// These come one after another, so it makes no difference which nodes each has.
+fn claims_on(kind: Kind, sets: [Text]) -> History {
+  var events: List<Event> = [submitted(0, "large", "climate", 2000)]
+  for number in 0..claim_count {
+    (name, from, nodes) = ("{number}", 10 * number, sets[number % sets.size])
+    events.extend(match kind {
+      :job => [started(from, name, nodes), ended(from + 9, name)]
+      :job_that_starts_later => [
+        submitted(from, name, "fusion", 200),
+        started(10 * claim_count, name, nodes),
+      ]
+      :reservation => [reserved(from, from + 9, name, nodes)]
+      :hold => [reserved(from, from + 9, name, nodes, "large")]
+    })
+  }
+
+  history_of(2000, events)
+}
+
+test "no kind of claim takes more of a report's memory for being scattered" (seed: u64) {
+  var rng = random.new(seed)
+  nodes = List.filled_by(2000, index => "{index + 1}")
+  sets = List.filled_by(rng.between(1, 100), _ => rng.sample(nodes, 200).join(","))
+  kind = each(Kind.all)
+  expect reports_in_little_memory(claims_on(kind, ["1-200"]))
+    == reports_in_little_memory(claims_on(kind, sets))
 }
