@@ -93,7 +93,7 @@ fn shares_of(jobs: [NamedJob], used: [Int]) -> List<Share> {
     }
 
     if node_seconds != 0 {
-      by_project.get_or_insert(jobs[number].job.project(), 0) += node_seconds
+      by_project.get_or_insert(jobs[number].project(), 0) += node_seconds
     }
   }
 

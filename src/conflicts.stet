@@ -306,12 +306,13 @@ fn Finder.cross(edit self, edge: Edge, timeline: Timeline, facts: ProofOnly<Fact
 
   :node_claim(index) = edge.subject else return
   node_claim = timeline.claims[index]
-  for done, span in node_claim.nodes.spans {
+  nodes = node_claim.nodes.get()
+  for done, span in nodes.spans {
     invariant if was_true { @is_true_to(timeline, facts) }
     invariant every stake: Stake {
       every node: Int {
         @floor.copies(stake, node) - (old @floor).copies(stake, node)
-          == if stake == node_claim.stake and includes(node_claim.nodes.spans[..done], node) {
+          == if stake == node_claim.stake and includes(nodes.spans[..done], node) {
             edge.turn.sign()
           } else {
             0

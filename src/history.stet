@@ -2,6 +2,7 @@
 // don't depend on the order in which events arrive, and a repeated event changes nothing.
 import json { Json }
 import server/store
+import ./claimed_nodes { ClaimedNodes }
 import ./events { BlockChanged, Event, Name, NodesReserved }
 import ./facts { fact_in, facts_of, goes_forward, is_around }
 import ./nodes { NodeCount, NodeId, NodeSet }
@@ -71,7 +72,33 @@ spec fn group_of(job: Job) -> Int {
   group_for(arrival, job.end)
 }
 
-pub data NamedJob { name: Text, job: Job }
+// A job as a report holds it. Its whole row is only there for proofs.
+pub type NamedJob {
+  pub readonly name: Text,
+  pub readonly submission: Submission?,
+  pub readonly start: Run?,
+  pub readonly end: Time?,
+  pub readonly job: ProofOnly<Job>,
+}
+  claim @submission == @job.submission and @end == @job.end
+  claim @start?.at == @job.start?.at
+  claim if @start is some(start) { @job.start?.nodes == some(start.nodes.set) }
+
+pub data Run { at: Time, nodes: ClaimedNodes }
+
+fn NamedJob.new(history: History, take name: Text, take job: Job) -> NamedJob {
+  proved require history.jobs.row(name) == job
+  claim result.name == old name and result.job == old job
+
+  row: ProofOnly<Job> = proof_only(job)
+  Job { submission, start, end } = take job
+  held = match take start {
+    some(Start { at, nodes }) => some(Run { at, nodes: ClaimedNodes.of_job(history, name, nodes) })
+    none => none
+  }
+
+  NamedJob { name, submission, start: held, end, job: row }
+}
 
 // The jobs that arrived before the period's end, and hadn't ended before its start.
 pub fn History.jobs_during(self, period: Period) -> List<NamedJob> {
@@ -142,23 +169,23 @@ fn History.group_during(self, group: Int, period: Period) -> List<NamedJob> {
 
     job = row.value()
     if (job.end?.second else last_second) >= period.from {
-      found.push(NamedJob { name: row.key(), job })
+      found.push(NamedJob(self, row.key(), job))
     }
   }
 
   found
 }
 
-pub fn Job.project(self) -> Text? { @submission?.project }
+pub fn NamedJob.project(self) -> Text? { @submission?.project }
 
 // When the job was first heard of, or none if only its end has been posted.
 fn Job.arrival(self) -> Time? { @submission?.at else @start?.at }
 
 // When the job stopped waiting, or none if it still is.
-pub fn Job.left_queue(self) -> Time? { @start?.at else @end }
+pub fn NamedJob.left_queue(self) -> Time? { @start?.at else @end }
 
 // The part of the period in which the job was waiting.
-pub fn Job.wait_in(self, period: Period) -> Period? {
+pub fn NamedJob.wait_in(self, period: Period) -> Period? {
   period.overlap((try @submission).at, @left_queue())
 }
 

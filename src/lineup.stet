@@ -62,7 +62,7 @@ pub fn Lineup.new(jobs: [NamedJob]) -> Lineup {
   claim every place in result.places { place.wants is none and place.held == 0 }
 
   var numbers = List.filled_by(jobs.size, number => Size(number))
-  numbers.sort_by(number => (jobs[number].job.submission?.at.second else 0, jobs[number].name[..]))
+  numbers.sort_by(number => (jobs[number].submission?.at.second else 0, jobs[number].name[..]))
   var places = List.filled(jobs.size, Place { position: 0 })
   for position, number in numbers { places[number].position = position }
 

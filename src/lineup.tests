@@ -1,16 +1,11 @@
-import ./history { Job, Submission }
-import ./periods { Second }
-import ./samples { at }
-
-fn submitted_at(second: Second, name: Str) -> NamedJob {
-  NamedJob {
-    name,
-    job: Job { submission: Submission { at: at(second), project: "p", node_count: 1 } },
-  }
-}
+import ./periods { Period }
+import ./samples { history_of, submitted }
 
 test "of the ready jobs that fit, the first submitted is chosen, and then the first by name" {
-  var lineup = Lineup([submitted_at(5, "b"), submitted_at(5, "a"), submitted_at(0, "c")])
+  history =
+    history_of(8, [submitted(5, "b", "p", 2), submitted(5, "a", "p", 3), submitted(0, "c", "p", 8)])
+  jobs = history.jobs_during(Period { from: 0, to: 10 })
+  var lineup = Lineup(["b", "a", "c"].flat_map(name => jobs.filter(job => job.name == name)))
   expect lineup.first_to_fit(10) is none
   for job, node_count in [2, 3, 8] { lineup.join(Waiter { node_count, job }) }
   expect [1, 2, 3, 8].map(free => lineup.first_to_fit(free)) == [none, 0, 1, 2]
@@ -19,7 +14,8 @@ test "of the ready jobs that fit, the first submitted is chosen, and then the fi
 }
 
 test "held nodes help a job once it's ready, even if no node is free" {
-  var lineup = Lineup([submitted_at(0, "large")])
+  history = history_of(10, [submitted(0, "large", "p", 10)])
+  var lineup = Lineup(history.jobs_during(Period { from: 0, to: 10 }))
   lineup.add_held(0, 8)
   expect lineup.first_to_fit(10) is none
   lineup.join(Waiter { node_count: 8, job: 0 })

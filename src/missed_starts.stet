@@ -76,7 +76,7 @@ fn missed_start_for(miss: Miss, timeline: Timeline) -> MissedStart {
   claim result.shows(miss, timeline.jobs)
 
   named = timeline.jobs[miss.job]
-  submission = named.job.submission else panic("a job waited without being submitted")
+  submission = named.submission else panic("a job waited without being submitted")
   MissedStart {
     from: Time { second: miss.from },
     to: Time { second: miss.to },
@@ -267,11 +267,12 @@ fn Watch.cross(edit self, edge: Edge, timeline: Timeline) {
     }
     :node_claim(index) => {
       node_claim = timeline.claims[index]
-      for done, span in node_claim.nodes.spans {
+      nodes = node_claim.nodes.get()
+      for done, span in nodes.spans {
         invariant every stake: Stake {
           every node: Int {
             @floor.copies(stake, node) - (old @floor).copies(stake, node)
-              == if stake == node_claim.stake and includes(node_claim.nodes.spans[..done], node) {
+              == if stake == node_claim.stake and includes(nodes.spans[..done], node) {
                 edge.turn.sign()
               } else {
                 0

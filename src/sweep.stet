@@ -210,7 +210,7 @@ fn Sweep.cross(edit self, edge: Edge, timeline: Timeline) {
       @queue.leave(timeline.waits[index].waiter, timeline.waits[index].standing)
     (:node_claim(index), turn) => {
       node_claim = timeline.claims[index]
-      for span in node_claim.nodes.spans {
+      for span in node_claim.nodes.get().spans {
         @change_span(span, node_claim.stake, turn, timeline.holds)
       }
     }

@@ -3,6 +3,7 @@
 part timeline_truth, timeline_replay
 
 import ./blocks { Spell, spells_of }
+import ./claimed_nodes { ClaimedNodes }
 import ./facts { Facts, facts_of, goes_forward, is_around }
 import ./floor { Stake, Turn, is_conflict, may_share, winner }
 import ./history { Booking, History, NamedJob, NodeNews, Reservation, group_for, last_group }
@@ -15,7 +16,7 @@ import ./periods { Period, Second, Time, last_second }
 import ./queue { Standing, Waiter }
 
 pub data Hold { reservation: Text, waiter: Waiter }
-pub data NodeClaim { stake: Stake, nodes: NodeSet, period: Period }
+pub data NodeClaim { stake: Stake, nodes: ClaimedNodes, period: Period }
 
 // A job's wait is cut into several of these if it's blocked or unblocked.
 pub data Wait { waiter: Waiter, standing: Standing, period: Period }
@@ -161,7 +162,7 @@ fn ranked_jobs(history: History, period: Period) -> List<NamedJob> {
 
   spec facts = facts_of(history)
   var jobs = history.jobs_during(period)
-  jobs.sort_by(named => (named.job.start?.at.second else last_second, named.name[..]))
+  jobs.sort_by(named => (named.start?.at.second else last_second, named.name[..]))
   for next in 1..jobs.size {
     if jobs[next - 1].name == jobs[next].name { panic("the index has a job twice") }
   }
@@ -212,7 +213,7 @@ fn Timeline.whole_wait(self, number: Size) -> (Waiter, Period)? {
     }
   }
 
-  job = @jobs[number].job
+  job = @jobs[number]
   (Waiter { node_count: (try job.submission).node_count, job: number }, try job.wait_in(@period))
 }
 
@@ -221,7 +222,7 @@ fn Timeline.add_runs(edit self) {
   claim has_runs(@claims, @jobs, @jobs.size, @period)
   claim @has_own_stakes()
 
-  for number, NamedJob { job, .. } in @jobs {
+  for number, job in @jobs {
     // Each job that's done has a claim on its nodes for just the seconds that it ran.
     invariant has_runs(@claims, @jobs, number, @period)
     invariant every each in @claims { each.stake is :job(earlier) and earlier < number }
@@ -232,7 +233,8 @@ fn Timeline.add_runs(edit self) {
   }
 }
 
-data ActiveReservation { name: Text, booking: Booking, period: Period }
+// Its period is the part of the timeline's in which it was in force.
+data ActiveReservation { name: Text, from: Time, job: Text?, nodes: ClaimedNodes, period: Period }
 
 // Each job that waited in the period, by name, with the part of the period in which it did.
 type WaitsByJob = Map<Text, (Waiter, Period)>
@@ -244,6 +246,7 @@ fn active_reservations(
   period: Period,
   waits: WaitsByJob,
 ) -> List<ActiveReservation> {
+  from history
   claim active_match(result, facts_of(history), period, waits)
 
   spec facts = facts_of(history)
@@ -260,7 +263,7 @@ fn active_reservations(
     active.append(active_in_group(history, group, period, waits))
   }
 
-  active.sort_by(each => (each.booking.from.second, each.name[..]))
+  active.sort_by(each => (each.from.second, each.name[..]))
   for next in 1..active.size {
     if active[next - 1].name == active[next].name { panic("the index has a reservation twice") }
   }
@@ -275,6 +278,7 @@ fn active_in_group(
   period: Period,
   waits: WaitsByJob,
 ) -> List<ActiveReservation> {
+  from history
   require 0 <= group <= last_group
   spec facts = facts_of(history)
   claim every each in result { each.matches(facts, period) }
@@ -304,7 +308,15 @@ fn active_in_group(
     booking = reservation.booking else continue
     in_force = period.overlap(booking.from, reservation.end()) else continue
     if booking.job is some(job) and not waits.has(job) { continue }
-    active.push(ActiveReservation { name: row.key(), booking, period: in_force })
+    name = row.key()
+    nodes = ClaimedNodes.of_reservation(history, name, booking.nodes)
+    active.push(ActiveReservation {
+      name,
+      from: booking.from,
+      job: booking.job,
+      nodes,
+      period: in_force,
+    })
   }
 
   active
@@ -312,6 +324,8 @@ fn active_in_group(
 
 // A hold only counts while its job is waiting.
 fn Timeline.add_reservations(edit self, history: History) {
+  from history
+
   proved require @reservations.is_empty() and @holds.is_empty()
   spec facts = facts_of(history)
   claim if (old self).has_jobs_of(facts) and (old self).lays_all_but_failures(facts) {
@@ -324,8 +338,9 @@ fn Timeline.add_reservations(edit self, history: History) {
 
   spec was_true = @has_jobs_of(facts) and @lays_all_but_failures(facts)
   waits_by_job = @waits_by_job(proof_only(facts))
-  active = active_reservations(history, @period, waits_by_job)
-  for done, each in active {
+  ranked = active_reservations(history, @period, waits_by_job)
+  spec active = ranked
+  for done, each in take ranked {
     invariant if (old self).has_own_stakes() { @has_own_stakes() }
     invariant if was_true { @lays_all_but_failures(facts) }
     invariant if was_true {
@@ -353,7 +368,7 @@ fn Timeline.add_reservations(edit self, history: History) {
     }
 
     invariant every i in 0..done {
-      if active[i].booking.job is none { @reservations.has(active[i].name) }
+      if active[i].job is none { @reservations.has(active[i].name) }
     }
 
     invariant every i in 0..done {
@@ -362,7 +377,7 @@ fn Timeline.add_reservations(edit self, history: History) {
       }
     }
 
-    if each.booking.job is some(job) {
+    if each.job is some(job) {
       prove if was_true {
         every second in @period.from..@period.to {
           is_waiting(facts.job(job), second)
@@ -413,7 +428,7 @@ fn Timeline.waits_by_job(self, facts: ProofOnly<Facts>) -> WaitsByJob {
 
 fn Timeline.add_hold(
   edit self,
-  hold: ActiveReservation,
+  take hold: ActiveReservation,
   waiter: Waiter,
   held: Period,
   facts: ProofOnly<Facts>,
@@ -421,34 +436,28 @@ fn Timeline.add_hold(
   claim if (old self).has_own_stakes() and held.from < held.to { @has_own_stakes() }
   claim @holds == old @holds + [Hold { reservation: hold.name, waiter }]
   claim if (old self).lays_all_but_failures(facts)
-      and covers_just(:hold(hold.name), hold.booking.nodes, held, facts, @period) {
+      and covers_just(:hold(hold.name), hold.nodes, held, facts, @period) {
     @lays_all_but_failures(facts)
   }
 
-  @claims.push(NodeClaim { stake: :hold(@holds.size), nodes: hold.booking.nodes, period: held })
+  @claims.push(NodeClaim { stake: :hold(@holds.size), nodes: hold.nodes, period: held })
   @holds.push(Hold { reservation: hold.name, waiter })
 }
 
-fn Timeline.add_reservation(edit self, active: ActiveReservation, facts: ProofOnly<Facts>) {
+fn Timeline.add_reservation(edit self, take active: ActiveReservation, facts: ProofOnly<Facts>) {
   claim if (old self).has_own_stakes() and active.period.from < active.period.to {
     @has_own_stakes()
   }
 
   claim @reservations == old @reservations + [active.name]
   claim if (old self).lays_all_but_failures(facts)
-      and covers_just(
-        :reservation(active.name),
-        active.booking.nodes,
-        active.period,
-        facts,
-        @period,
-      ) {
+      and covers_just(:reservation(active.name), active.nodes, active.period, facts, @period) {
     @lays_all_but_failures(facts)
   }
 
   @claims.push(NodeClaim {
     stake: :reservation(@reservations.size),
-    nodes: active.booking.nodes,
+    nodes: active.nodes,
     period: active.period,
   })
 
@@ -586,9 +595,5 @@ fn Timeline.add_failure(edit self, node: NodeId, failed: Time, repaired: Time?) 
   }
 
   period = @period.overlap(failed, repaired) else return
-  @claims.push(NodeClaim {
-    stake: :failure,
-    nodes: NodeSet([Span { first: node, last: node }]),
-    period,
-  })
+  @claims.push(NodeClaim { stake: :failure, nodes: ClaimedNodes.of_node(node), period })
 }

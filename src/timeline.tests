@@ -3,13 +3,15 @@ import ./samples {
   blocked, ended, failed, history_of, released, repaired, reserved, started, submitted, unblocked,
 }
 
-// The timeline of seconds 10 to 20, on a machine of four nodes.
-fn cut(events: [Event]) -> Timeline {
-  timeline_of(history_of(4, events), Period { from: 10, to: 20 }) else panic("there's a machine")
+// The timeline of seconds 10 to 20.
+fn cut(history: History) -> Timeline {
+  timeline_of(history, Period { from: 10, to: 20 }) else panic("there's a machine")
 }
 
 fn claims_of(events: [Event]) -> List<(Stake, Text, Int, Int)> {
-  cut(events).claims.map(each => (each.stake, "{each.nodes}", each.period.from, each.period.to))
+  history = history_of(4, events)
+  cut(history).claims
+    .map(each => (each.stake, "{each.nodes.get()}", each.period.from, each.period.to))
 }
 
 test "a job waits until it starts or is canceled, and runs until it ends" {
@@ -23,7 +25,8 @@ test "a job waits until it starts or is canceled, and runs until it ends" {
     submitted(20, "later", "p", 1),
   ]
 
-  timeline = cut(events)
+  history = history_of(4, events)
+  timeline = cut(history)
   expect timeline.jobs.map(named => named.name) == ["long", "canceled"]
   expect timeline.waits.map(wait => (wait.period.from, wait.period.to)) == [(10, 12), (11, 15)]
   expect claims_of(events) == [(:job(0), "1-2", 12, 20)]
@@ -39,7 +42,8 @@ test "a wait is cut where its job is blocked or unblocked, but its hold isn't" {
     started(18, "j", "4"),
   ]
 
-  expect cut(events).waits.map(wait => (wait.standing, wait.period.from, wait.period.to))
+  history = history_of(4, events)
+  expect cut(history).waits.map(wait => (wait.standing, wait.period.from, wait.period.to))
     == [(:blocked, 10, 12), (:ready, 12, 15), (:blocked, 15, 18)]
   expect claims_of(events) == [(:job(0), "4", 18, 20), (:hold(0), "1-3", 10, 18)]
 }

@@ -190,7 +190,7 @@ spec fn Timeline.lays_all_but_failures(self, facts: Facts) -> Bool {
 // Within `period`, the claim is on these nodes for this `part` of it, and nowhere else.
 spec fn covers_just(
   named: Claim,
-  nodes: NodeSet,
+  nodes: ClaimedNodes,
   part: Period,
   facts: Facts,
   period: Period,
@@ -234,7 +234,8 @@ spec fn active_match(
 
 spec fn ActiveReservation.matches(self, facts: Facts, period: Period) -> Bool {
   @period.from < @period.to
-    and facts.reservation(@name).booking == some(@booking)
+    and facts.reservation(@name).booking is some(booking)
+    and (booking.from, booking.job, booking.nodes) == (@from, @job, @nodes.set)
     and every second: Int {
       @period.has(second) == (period.has(second) and is_in_force(facts.reservation(@name), second))
     }

@@ -159,7 +159,7 @@ fn project_jobs(history: History, project: Str, period: Period) -> List<JobUsage
       every job in jobs { job.is_true_to(facts, period) }
     }
 
-    if named.job.submission is some(submission) and submission.project == project {
+    if named.submission is some(submission) and submission.project == project {
       jobs.push(job_usage(history, named, submission, used[number], period))
     }
   }
@@ -184,9 +184,8 @@ fn job_usage(
     result.is_true_to(facts, period)
   }
 
-  job = named.job
-  allocated = if job.start is some(start) {
-    start.nodes.size() * period.seconds_between(start.at, job.end)
+  allocated = if named.start is some(start) {
+    start.nodes.get().size() * period.seconds_between(start.at, named.end)
   } else {
     0
   }
@@ -196,9 +195,9 @@ fn job_usage(
     project: submission.project,
     node_count: submission.node_count,
     submitted: submission.at,
-    started: job.start?.at,
-    ended: job.end,
-    waiting_seconds: period.seconds_between(submission.at, job.left_queue()),
+    started: named.start?.at,
+    ended: named.end,
+    waiting_seconds: period.seconds_between(submission.at, named.left_queue()),
     blocked_seconds: blocked_seconds(history, named, period),
     used_node_seconds: used,
     uncharged_node_seconds: allocated - used,
@@ -213,7 +212,7 @@ fn blocked_seconds(history: History, named: NamedJob, period: Period) -> ByReaso
     }
   }
 
-  wait = named.job.wait_in(period) else return for_each_reason(_ => 0)
+  wait = named.wait_in(period) else return for_each_reason(_ => 0)
   spells = spells_of(history, named.name, wait)
   prove every reason: Reason {
     if facts.job(named.name) == named.job and goes_forward(named.job) {

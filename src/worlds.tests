@@ -123,7 +123,12 @@ fn Draft.some_names(edit self, count: Int) -> List<Text> {
   names
 }
 
+// Some sets are too scattered for a report to keep a copy of.
 fn Draft.some_nodes(edit self) -> Text {
+  if @rng.chance(0.1) {
+    return List.filled_by(20, _ => "{@rng.between(1, @node_count)}").join(",")
+  }
+
   spans = List.filled_by(@rng.between(1, 4), _ => {
     first = @rng.between(1, @node_count)
     "{first}-{min(first + @rng.below(1 + @node_count / 10), @node_count)}"
