@@ -1,0 +1,44 @@
+// A report's time mustn't depend on how many neighboring nodes each claim has. A test counts steps
+// for its CPU time, so it's the same on any machine.
+import tasks
+import ./breakdown { Breakdown, breakdown_of }
+import ./events { Event }
+import ./periods { Period }
+import ./reports { all_reports }
+import ./samples { ended, history_of, reserved, started, submitted }
+import ./sweep { Categories }
+
+const node_count = 100_000
+const claim_count = 1000
+const period = Period { from: 0, to: 10 * claim_count }
+
+// The five reports need under 100ms together. Visiting each node of each claim needs over 5s.
+fn breakdown_if_all_are_quick(events: [Event]) -> Breakdown {
+  history = history_of(node_count, events)
+  _ = tasks.isolated(
+    limits: tasks.Limits { cpu: :total(200ms) },
+    () => all_reports(history, period),
+  )
+  breakdown_of(history, period) else panic("there's a machine")
+}
+
+test "a wide hold that keeps moving doesn't hold up the reports" {
+  var events: List<Event> = [submitted(0, "j", "climate", 80_000)]
+  for move in 0..claim_count {
+    nodes = if move % 2 == 0 { "1-80000" } else { "2-80001" }
+    events.push(reserved(10 * move, 10 * (move + 1), "{move}", nodes, "j"))
+  }
+
+  expect breakdown_if_all_are_quick(events).categories
+    == Categories { held_for_large_job: 800_000_000, unexplained: 200_000_000 }
+}
+
+test "nor do jobs that each have the whole machine" {
+  var events = List<Event>()
+  for job in 0..claim_count {
+    events.extend([started(10 * job, "{job}", "1-{node_count}"), ended(10 * job + 9, "{job}")])
+  }
+
+  expect breakdown_if_all_are_quick(events).categories
+    == Categories { running: 900_000_000, no_demand: 100_000_000 }
+}
