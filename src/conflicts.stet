@@ -10,6 +10,7 @@ import ./measures { same_names }
 import ./nodes { NodeId, NodeSet, Span, includes }
 import ./pages { Paging }
 import ./periods { Period, Second, Time, last_second }
+import ./runs { Runs, is_even, is_repainted }
 import ./timeline { Edge, Timeline, are_due, timeline_of }
 
 // `count` is the number on all pages.
@@ -190,7 +191,7 @@ fn find_clashes(timeline: Timeline, wanted: Int, facts: ProofOnly<Facts>) -> Fin
   var finder = Finder {
     now: timeline.period.from,
     floor: Floor(timeline.node_count),
-    last_changed: List.filled(timeline.node_count, timeline.period.from),
+    last_changed: Runs(timeline.node_count, timeline.period.from),
     wanted,
   }
 
@@ -226,7 +227,7 @@ fn find_clashes(timeline: Timeline, wanted: Int, facts: ProofOnly<Facts>) -> Fin
 type Finder {
   now: Second,
   floor: Floor,
-  last_changed: List<Second>,  // for each node
+  last_changed: Runs<Second>,
   wanted: Int,
   clashes: Map<Clash, List<Span>> = Map(),
 
@@ -320,83 +321,134 @@ fn Finder.cross(edit self, edge: Edge, timeline: Timeline, facts: ProofOnly<Fact
       }
     }
 
-    spec earlier = @floor
-    for node in span.first..span.last + 1 {
-      invariant @floor.follows(earlier, node_claim.stake, edge.turn, span.first, node)
-
-      proof if was_true { timeline.an_end_is_a_change(facts, index, node, @now) }
-      @change_node(node, node_claim.stake, edge.turn, proof_only(timeline), facts)
+    prove every node in span.first..span.last + 1 {
+      if was_true { timeline.changes(node, @now) }
+    } by {
+      timeline.an_end_is_a_change(facts, index, node, @now)
     }
+
+    @change_span(span, node_claim.stake, edge.turn, proof_only(timeline), facts)
   }
 }
 
-fn Finder.change_node(
+fn Finder.change_span(
   edit self,
-  node: NodeId,
+  span: Span,
   stake: Stake,
   turn: Turn,
   timeline: ProofOnly<Timeline>,
   facts: ProofOnly<Facts>,
 ) {
-  spec was_true = (old self).is_true_to(timeline, facts) and timeline.changes(node, old @now)
+  spec was_true = (old self).is_true_to(timeline, facts) and all_change(timeline, span, old @now)
   claim if was_true { @is_true_to(timeline, facts) }
-  claim @floor.follows(old @floor, stake, turn, node, node + 1)
+  claim @floor.follows(old @floor, stake, turn, span.first, span.last + 1)
 
-  from = replace(edit @last_changed[node - 1], @now)
-  stakes = @floor.stakes_on(node)
-  prove every second in from..@now {
-    if was_true { is_conflict(stakes) == is_conflicted(facts, node, second) }
+  var next = span.first
+  while next <= span.last {
+    invariant span.first <= next <= span.last + 1
+    invariant if was_true { @is_true_to(timeline, facts) }
+    invariant @floor.follows(old @floor, stake, turn, span.first, next)
+
+    run = @floor.run_from(Span { first: next, last: span.last })
+    @end_clashes(run, timeline, facts)
+    _ = @floor.change(run, stake, turn)
+    next = run.last + 1
+  }
+}
+
+// These nodes have the same stakes, which are about to change. They may have had them since
+// different times.
+fn Finder.end_clashes(
+  edit self,
+  run: Span,
+  timeline: ProofOnly<Timeline>,
+  facts: ProofOnly<Facts>,
+) {
+  proved require is_even(@floor.nodes(), run)
+  spec was_true = (old self).is_true_to(timeline, facts) and all_change(timeline, run, old @now)
+  claim if was_true { @is_true_to(timeline, facts) }
+  claim every index in run.first - 1..run.last { @last_changed.values.get(index) == some(@now) }
+
+  var next = run.first
+  while next <= run.last {
+    invariant run.first <= next <= run.last + 1
+    invariant if was_true { @is_true_to(timeline, facts) }
+    invariant every index in run.first - 1..next - 1 {
+      @last_changed.values.get(index) == some(@now)
+    }
+
+    part = @last_changed.stretch(Span { first: next, last: run.last }, (a, b) => a == b)
+    @end_clash(part, timeline, facts)
+    next = part.last + 1
+  }
+}
+
+fn Finder.end_clash(edit self, span: Span, timeline: ProofOnly<Timeline>, facts: ProofOnly<Facts>) {
+  proved require is_even(@floor.nodes(), span) and is_even(@last_changed.values, span)
+  spec was_true = (old self).is_true_to(timeline, facts) and all_change(timeline, span, old @now)
+  claim if was_true { @is_true_to(timeline, facts) }
+  claim is_repainted(@last_changed.values, (old @last_changed).values, span)
+    and @last_changed.values[span.first - 1] == @now
+
+  from = @last_changed.update(span, changed => replace(edit changed, @now))
+  stakes = @floor.stakes_on(span.first)
+  prove every node in span.first..span.last + 1 {
+    every second in from..@now {
+      if was_true { is_conflict(stakes) == is_conflicted(facts, node, second) }
+    }
   } by {
-    timeline.stakes_are_judged_truly(facts, @floor.nodes[node - 1], node, second)
+    timeline.stakes_are_judged_truly(facts, @floor.nodes()[node - 1], node, second)
   }
 
   if from < @now and is_conflict(stakes) {
-    prove if was_true { Clash { from, to: @now, stakes }.describes(timeline, node) }
+    prove if was_true {
+      Clash { from, to: @now, stakes }.describes_all(timeline, [span])
+    }
+
     if @cutoff is some(cutoff) and from >= cutoff {
       @skipped.add(from, @now, stakes)
     } else {
       clash = Clash { from, to: @now, stakes }
-      note(edit @clashes, clash, node, timeline)
+      note(edit @clashes, clash, span, timeline)
     }
   }
-
-  _ = @floor.change(node, stake, turn)
 }
 
 fn note(
   edit clashes: Map<Clash, List<Span>>,
   take clash: Clash,
-  node: NodeId,
+  span: Span,
   timeline: ProofOnly<Timeline>,
 ) {
   claim clashes.size >= (old clashes).size
-  claim if describe_their_nodes(old clashes, timeline) and (old clash).describes(timeline, node) {
+  claim if describe_their_nodes(old clashes, timeline)
+      and (old clash).describes_all(timeline, [span]) {
     describe_their_nodes(clashes, timeline)
   }
 
-  claim every other: Int {
+  claim every node: Int {
     every second: Int {
-      if other == node and (old clash).from <= second < (old clash).to {
-        times_noted(old clashes, other, second) > 0 or times_noted(clashes, other, second) == 1
+      if span.first <= node <= span.last and (old clash).from <= second < (old clash).to {
+        times_noted(old clashes, node, second) > 0 or times_noted(clashes, node, second) == 1
       } else {
-        times_noted(clashes, other, second) == times_noted(old clashes, other, second)
+        times_noted(clashes, node, second) == times_noted(old clashes, node, second)
       }
     }
   }
 
-  add_node(edit clashes.get_or_insert(clash, []), node)
+  add_span(edit clashes.get_or_insert(clash, []), span)
 }
 
 // Joining neighbors at once keeps a clash on thousands of nodes small.
-fn add_node(edit spans: List<Span>, node: NodeId) {
-  claim every other: Int {
-    includes(spans, other) == (other == node or includes(old spans, other))
+fn add_span(edit spans: List<Span>, span: Span) {
+  claim every node: Int {
+    includes(spans, node) == (span.first <= node <= span.last or includes(old spans, node))
   }
 
-  if spans.last() is some(span) and span.last + 1 == node {
-    spans[spans.size - 1] = Span { first: span.first, last: node }
+  if spans.last() is some(earlier) and earlier.last + 1 == span.first {
+    spans[spans.size - 1] = Span { first: earlier.first, last: span.last }
   } else {
-    spans.push(Span { first: node, last: node })
+    spans.push(span)
   }
 }
 

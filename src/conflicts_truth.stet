@@ -127,19 +127,23 @@ spec fn describe_their_nodes(clashes: Map<Clash, List<Span>>, timeline: Timeline
   every clash, spans in clashes { clash.describes_all(timeline, spans) }
 }
 
+spec fn all_change(timeline: Timeline, span: Span, second: Int) -> Bool {
+  every node in span.first..span.last + 1 { timeline.changes(node, second) }
+}
+
 // A node's conflicts are noted up to its last change, and since then it has been as it is now.
 spec fn Finder.is_true_to(self, timeline: Timeline, facts: Facts) -> Bool {
   timeline.is_true_to(facts)
-    and @floor.nodes.size == timeline.node_count
-    and @last_changed.size == timeline.node_count
+    and @floor.nodes().size == timeline.node_count
+    and @last_changed.values.size == timeline.node_count
     and @now <= timeline.period.to
     and describe_their_nodes(@clashes, timeline)
     and are_real(@skipped.counted, timeline)
-    and (every index, changed in @last_changed {
+    and (every index, changed in @last_changed.values {
       timeline.period.from <= changed <= @now
         and timeline.changes(index + 1, changed)
         and every second in changed..@now {
-          timeline.has_stakes(@floor.nodes[index], index + 1, second)
+          timeline.has_stakes(@floor.nodes()[index], index + 1, second)
         }
     })
     and every node: Int {
@@ -148,7 +152,8 @@ spec fn Finder.is_true_to(self, timeline: Timeline, facts: Facts) -> Bool {
           timeline,
           node,
           second,
-          should_list(facts, timeline.period, node, second) and second < @last_changed[node - 1],
+          should_list(facts, timeline.period, node, second)
+            and second < @last_changed.values[node - 1],
         )
       }
     }
@@ -165,7 +170,7 @@ spec fn Finder.has_crossed(self, edges: [Edge], done: Int, timeline: Timeline) -
 }
 
 spec fn Finder.shows(self, timeline: Timeline, second: Int) -> Bool {
-  every index, stakes in @floor.nodes { timeline.has_stakes(stakes, index + 1, second) }
+  every index, stakes in @floor.nodes() { timeline.has_stakes(stakes, index + 1, second) }
 }
 
 proof fn floor_is_current(
@@ -195,8 +200,9 @@ proof fn nothing_is_left(
   require finder.is_true_to(timeline, facts), finder.now == timeline.period.to
   claim finder.has_noted(timeline, node, second, should_list(facts, timeline.period, node, second))
 
-  if should_list(facts, timeline.period, node, second) and finder.last_changed[node - 1] <= second {
-    stakes = finder.floor.nodes[node - 1]
+  if should_list(facts, timeline.period, node, second)
+      and finder.last_changed.values[node - 1] <= second {
+    stakes = finder.floor.nodes()[node - 1]
     floor_is_current(finder, timeline, edges, edges.size, last_second)
     prove timeline.has_stakes(stakes, node, last_second)
     prove stakes.is_empty()

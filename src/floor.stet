@@ -1,5 +1,6 @@
 // The machine floor at one instant: who lays claim to each node, and whose claim counts.
-import ./nodes { NodeCount, NodeId }
+import ./nodes { NodeCount, NodeId, Span }
+import ./runs { Runs, is_even, is_repainted, recount }
 
 // One claim on a node. The number tells claims of a kind apart, and the lower one has precedence.
 pub type Stake = failure | job(Size) | reservation(Size) | hold(Size)
@@ -95,17 +96,20 @@ fn Census.add(edit self, stakes: [Stake], nodes: Int) {
 
 // A job whose end was never posted stays on its nodes, so a node may have thousands of stakes.
 // They're kept in order of precedence, so that a change needn't look at them all.
-pub type Floor { pub readonly nodes: List<List<Stake>>, pub readonly census: Census }
-  claim every stakes in @nodes { are_ranked(stakes) }
+pub type Floor { runs: Runs<List<Stake>>, pub readonly census: Census }
+  claim every stakes in @runs.values { are_ranked(stakes) }
   // Each node is counted once, however many lay claim to it.
   claim @census.down + @census.running + @census.reserved + @census.held + @census.free
-    == @nodes.size
-  claim @census.down == nodes_in(@nodes, :down)
-  claim @census.running == nodes_in(@nodes, :running)
-  claim @census.reserved == nodes_in(@nodes, :reserved)
-  claim @census.held == nodes_in(@nodes, :held)
-  claim @census.free == nodes_in(@nodes, :free)
-  claim @census.conflicted == @nodes.count(stakes => is_conflict(stakes))
+    == @runs.values.size
+  claim @census.down == nodes_in(@runs.values, :down)
+  claim @census.running == nodes_in(@runs.values, :running)
+  claim @census.reserved == nodes_in(@runs.values, :reserved)
+  claim @census.held == nodes_in(@runs.values, :held)
+  claim @census.free == nodes_in(@runs.values, :free)
+  claim @census.conflicted == @runs.values.count(stakes => is_conflict(stakes))
+
+// The stakes on each node, from the first.
+pub spec fn Floor.nodes(self) -> [List<Stake>] { @runs.values }
 
 pub spec fn are_ranked(stakes: [Stake]) -> Bool {
   every j in 0..stakes.size {
@@ -118,15 +122,36 @@ pub spec fn nodes_in(nodes: [List<Stake>], use: Use) -> Int {
 }
 
 pub fn Floor.new(node_count: NodeCount) -> Floor {
-  claim result.nodes.size == node_count and result.census.running == 0
-  claim every stakes in result.nodes { stakes.is_empty() }
+  claim result.nodes().size == node_count and result.census.running == 0
+  claim every stakes in result.nodes() { stakes.is_empty() }
 
-  Floor { nodes: List.filled(node_count, List<Stake>()), census: Census { free: node_count } }
+  Floor { runs: Runs(node_count, List<Stake>()), census: Census { free: node_count } }
 }
 
-pub fn Floor.stakes_on(self, node: NodeId) -> [Stake] { @nodes[node - 1] }
+pub fn Floor.stakes_on(self, node: NodeId) -> [Stake] {
+  claim node <= @nodes().size and result == @nodes()[node - 1]
 
-// The stake that counted on a node before a change, and the one that counts after it.
+  @runs.at(node)
+}
+
+// Neighbors with more stakes than this aren't compared, since that would cost more than it saves.
+const max_compared_stakes = 16
+
+// The start of the span, as far as its nodes are known to have the same stakes.
+pub fn Floor.run_from(self, span: Span) -> Span {
+  claim result.first == span.first and result.last <= span.last and is_even(@nodes(), result)
+
+  @runs.stretch(span, (ours, theirs) => {
+    if ours.size <= max_compared_stakes { return ours == theirs }
+
+    // The neighbor is changed next, and the ends of a tall pile are seldom in the cache.
+    theirs.prefetch(0)
+    theirs.prefetch(theirs.size - 1)
+    false
+  })
+}
+
+// The stake that counted on some nodes before a change, and the one that counts after it.
 pub data Handover { from: Stake?, to: Stake? }
 
 pub type Turn = begins | ends
@@ -137,7 +162,7 @@ pub spec fn Turn.sign(self) -> Int {
 
 // How many times a stake is on a node.
 pub spec fn Floor.copies(self, stake: Stake, node: Int) -> Int {
-  if 1 <= node <= @nodes.size { @nodes[node - 1].count_of(stake) } else { 0 }
+  if 1 <= node <= @nodes().size { @nodes()[node - 1].count_of(stake) } else { 0 }
 }
 
 // Whether the only change is that the stake began or ended on the nodes in `from..to`.
@@ -157,21 +182,34 @@ pub spec fn Floor.follows(
   }
 }
 
-pub fn Floor.change(edit self, node: NodeId, stake: Stake, turn: Turn) -> Handover {
-  claim @nodes.size == (old @nodes).size
-  claim @census.running - (old @census).running == jobs_in(result.to) - jobs_in(result.from)
-  claim node <= @nodes.size
-    and @nodes == (old @nodes).with_item_at(node - 1, @nodes[node - 1])
-    and result.from == winner((old @nodes)[node - 1])
-    and result.to == winner(@nodes[node - 1])
-  claim @follows(old self, stake, turn, node, node + 1)
+pub fn Floor.change(edit self, run: Span, stake: Stake, turn: Turn) -> Handover {
+  proved require is_even(@nodes(), run)
+  claim @census.running - (old @census).running
+    == (jobs_in(result.to) - jobs_in(result.from)) * run.size()
+  claim is_repainted(@nodes(), (old self).nodes(), run)
+    and result.from == winner((old self).nodes()[run.first - 1])
+    and result.to == winner(@nodes()[run.first - 1])
+  claim @follows(old self, stake, turn, run.first, run.last + 1)
 
-  edit stakes = @nodes[node - 1]
-  from = stakes.first()
-  @census.add(stakes, -1)
-  change_stakes(edit stakes, stake, turn)
-  @census.add(stakes, 1)
-  Handover { from, to: stakes.first() }
+  spec before = @runs.values
+  handover = @runs.update(run, stakes => {
+    from = stakes.first()
+    @census.add(stakes, -run.size())
+    change_stakes(edit stakes, stake, turn)
+    @census.add(stakes, run.size())
+    Handover { from, to: stakes.first() }
+  })
+
+  proof recount(@runs.values, before, run, stakes => is_conflict(stakes))
+  prove every use: Use {
+    nodes_in(@runs.values, use) - nodes_in(before, use)
+      == (if use_for(handover.to) == use { run.size() } else { 0 })
+        - (if use_for(handover.from) == use { run.size() } else { 0 })
+  } by {
+    recount(@runs.values, before, run, stakes => use_for(winner(stakes)) == use)
+  }
+
+  handover
 }
 
 fn change_stakes(edit stakes: List<Stake>, stake: Stake, turn: Turn) {

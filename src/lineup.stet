@@ -26,7 +26,8 @@ pub type Lineup {
   pub readonly numbers: List<Size>,  // by position
   needs: MinTree,                    // by position
 
-  // A hold changes a node at a time, so `needs` only hears of a job when the next one changes.
+  // A hold changes a run of nodes at a time, so `needs` only hears of a job when the next one
+  // changes.
   unsettled: Size? = none,
 }
   claim @numbers.size == @places.size and @places.size <= @needs.width

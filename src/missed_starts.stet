@@ -16,6 +16,7 @@ import ./nodes { NodeId, Span, includes }
 import ./pages { Paging }
 import ./periods { Period, Second, Time }
 import ./queue { Waiter }
+import ./runs { is_even }
 import ./sweep {
   census_is_true, is_judged_truly, jobs_have_their_own_names, right_stakes_are_judged_truly,
   same_nodes,
@@ -291,15 +292,24 @@ fn Watch.change_span(edit self, span: Span, stake: Stake, turn: Turn, holds: [Ho
   claim @floor.follows(old @floor, stake, turn, span.first, span.last + 1)
   claim every waiter: Waiter { @lineup.has(waiter) == (old @lineup).has(waiter) }
 
-  for node in span.first..span.last + 1 { @change_node(node, stake, turn, holds) }
+  var next = span.first
+  while next <= span.last {
+    invariant span.first <= next <= span.last + 1
+    invariant @floor.follows(old @floor, stake, turn, span.first, next)
+
+    run = @floor.run_from(Span { first: next, last: span.last })
+    @change_run(run, stake, turn, holds)
+    next = run.last + 1
+  }
 }
 
-fn Watch.change_node(edit self, node: NodeId, stake: Stake, turn: Turn, holds: [Hold]) {
+fn Watch.change_run(edit self, run: Span, stake: Stake, turn: Turn, holds: [Hold]) {
+  proved require is_even(@floor.nodes(), run)
   claim @keeps_track_of(old self, holds)
-  claim @floor.follows(old @floor, stake, turn, node, node + 1)
+  claim @floor.follows(old @floor, stake, turn, run.first, run.last + 1)
   claim every waiter: Waiter { @lineup.has(waiter) == (old @lineup).has(waiter) }
 
-  handover = @floor.change(node, stake, turn)
-  if handover.from is some(:hold(hold)) { @lineup.add_held(holds[hold].waiter.job, -1) }
-  if handover.to is some(:hold(hold)) { @lineup.add_held(holds[hold].waiter.job, 1) }
+  handover = @floor.change(run, stake, turn)
+  if handover.from is some(:hold(hold)) { @lineup.add_held(holds[hold].waiter.job, -run.size()) }
+  if handover.to is some(:hold(hold)) { @lineup.add_held(holds[hold].waiter.job, run.size()) }
 }

@@ -114,18 +114,18 @@ spec fn holds_for(stake: Stake?, job: Int, holds: [Hold]) -> Bool {
 // The lineup knows how many nodes are counted as held for each job.
 spec fn Watch.knows_held(self, holds: [Hold]) -> Bool {
   every job: Int {
-    @lineup.held_for(job) == @floor.nodes.count(stakes => holds_for(winner(stakes), job, holds))
+    @lineup.held_for(job) == @floor.nodes().count(stakes => holds_for(winner(stakes), job, holds))
   }
 }
 
 spec fn Watch.keeps_track_of(self, before: Watch, holds: [Hold]) -> Bool {
-  @floor.nodes.size == before.floor.nodes.size
+  @floor.nodes().size == before.floor.nodes().size
     and @lineup.numbers == before.lineup.numbers
     and if before.knows_held(holds) { @knows_held(holds) }
 }
 
 spec fn Watch.is_for(self, timeline: Timeline) -> Bool {
-  @floor.nodes.size == timeline.node_count
+  @floor.nodes().size == timeline.node_count
     and are_in_order(@lineup.numbers, timeline.jobs)
     and @knows_held(timeline.holds)
 }
@@ -147,7 +147,7 @@ spec fn Watch.has_crossed(self, edges: [Edge], done: Int, timeline: Timeline) ->
 // The floor and the lineup are as they should be in this second.
 spec fn Watch.shows(self, timeline: Timeline, second: Int) -> Bool {
   @is_for(timeline)
-    and (every index, stakes in @floor.nodes { timeline.has_stakes(stakes, index + 1, second) })
+    and (every index, stakes in @floor.nodes() { timeline.has_stakes(stakes, index + 1, second) })
     and every waiter: Waiter {
       Int(@lineup.has(waiter)) == places(timeline.waits, waiter, :ready, second)
     }
@@ -173,7 +173,7 @@ proof fn place_is_true(watch: Watch, timeline: Timeline, facts: Facts, second: S
   right_stakes_are_judged_truly(watch.floor, timeline, facts, second)
   jobs_have_their_own_names(timeline, facts)
   same_nodes(
-    watch.floor.nodes,
+    watch.floor.nodes(),
     stakes => holds_for(winner(stakes), job, timeline.holds),
     node => is_held_for(facts, name, node, second),
   )

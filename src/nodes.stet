@@ -9,6 +9,8 @@ pub type NodeId = Int where 1 <= it <= max_nodes
 // Consecutive nodes, including both ends.
 pub data Span { first: NodeId, last: NodeId } where first <= last
 
+pub fn Span.size(self) -> Int { @last - @first + 1 }
+
 // One or more nodes, written as schedulers do: "1-64,70". The spans are in order and don't touch,
 // so a node is never listed twice, and equal sets are equal however they were spelled.
 pub type NodeSet { pub readonly spans: List<Span> } where not spans.is_empty()

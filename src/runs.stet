@@ -97,6 +97,14 @@ fn Runs.cut_after<T: Copy + Owned>(edit self, node: NodeId) {
 }
 
 // The last node of this one's run.
-fn Runs.end_of<T>(self, node: NodeId) -> NodeId {
+inline fn Runs.end_of<T>(self, node: NodeId) -> NodeId {
+  if @ends.has(node) { return node }  // This is quicker than a search, where the runs are short.
   @ends.first_from(node) else panic("the machine has no such node")
+}
+
+pub proof fn recount<T: Exact>(after: [T], before: [T], span: Span, counts: fn(T) -> Bool) {
+  require is_repainted(after, before, span)
+  claim after.count(counts) - before.count(counts)
+    == (if counts(after[span.first - 1]) { span.size() } else { 0 })
+      - (if counts(before[span.first - 1]) { span.size() } else { 0 })
 }

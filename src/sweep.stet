@@ -13,6 +13,7 @@ import ./measures {
 import ./nodes { NodeId, Span, includes }
 import ./periods { Period, Second }
 import ./queue { Queue, Standing, Waiter }
+import ./runs { is_even }
 import ./timeline { Edge, Hold, Mark, Timeline, are_due, names_in }
 
 pub type NodeTime = Int where it >= 0
@@ -169,7 +170,7 @@ type Sweep {
   categories: Categories = Categories {},
   conflicted: NodeTime = 0,
 }
-  claim @categories.total() == @floor.nodes.size * (@now - @period.from)
+  claim @categories.total() == @floor.nodes().size * (@now - @period.from)
   claim @used.sum() == @categories.running + @floor.census.running * (@period.to - @now)
   // No step blames too few free nodes unless a ready job was waiting and no job would fit.
   claim every method {
@@ -221,24 +222,33 @@ fn Sweep.change_span(edit self, span: Span, stake: Stake, turn: Turn, holds: [Ho
   claim @keeps_accounts_of(old self, holds)
   claim @floor.follows(old @floor, stake, turn, span.first, span.last + 1)
 
-  for node in span.first..span.last + 1 { @change_node(node, stake, turn, holds) }
+  var next = span.first
+  while next <= span.last {
+    invariant span.first <= next <= span.last + 1
+    invariant @floor.follows(old @floor, stake, turn, span.first, next)
+
+    run = @floor.run_from(Span { first: next, last: span.last })
+    @change_run(run, stake, turn, holds)
+    next = run.last + 1
+  }
 }
 
-fn Sweep.change_node(edit self, node: NodeId, stake: Stake, turn: Turn, holds: [Hold]) {
+fn Sweep.change_run(edit self, run: Span, stake: Stake, turn: Turn, holds: [Hold]) {
+  proved require is_even(@floor.nodes(), run)
   claim @keeps_accounts_of(old self, holds)
-  claim @floor.follows(old @floor, stake, turn, node, node + 1)
+  claim @floor.follows(old @floor, stake, turn, run.first, run.last + 1)
 
-  handover = @floor.change(node, stake, turn)
-  seconds_left = @period.to - @now
+  handover = @floor.change(run, stake, turn)
+  node_seconds_left = run.size() * (@period.to - @now)
   match handover.from {
-    some(:job(job)) => @used[job] -= seconds_left
-    some(:hold(hold)) => @queue.add_held(holds[hold].waiter, -1)
+    some(:job(job)) => @used[job] -= node_seconds_left
+    some(:hold(hold)) => @queue.add_held(holds[hold].waiter, -run.size())
     some(:failure | :reservation(_)) | none => {}
   }
 
   match handover.to {
-    some(:job(job)) => @used[job] += seconds_left
-    some(:hold(hold)) => @queue.add_held(holds[hold].waiter, 1)
+    some(:job(job)) => @used[job] += node_seconds_left
+    some(:hold(hold)) => @queue.add_held(holds[hold].waiter, run.size())
     some(:failure | :reservation(_)) | none => {}
   }
 }

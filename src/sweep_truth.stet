@@ -15,19 +15,20 @@ spec fn holds_for(stake: Stake?, waiter: Waiter, holds: [Hold]) -> Bool {
 // The queue knows how many nodes are counted as held for each job.
 spec fn knows_held(floor: Floor, queue: Queue, holds: [Hold]) -> Bool {
   every waiter: Waiter {
-    queue.held_for(waiter) == floor.nodes.count(stakes => holds_for(winner(stakes), waiter, holds))
+    queue.held_for(waiter)
+      == floor.nodes().count(stakes => holds_for(winner(stakes), waiter, holds))
   }
 }
 
 spec fn nodes_won(floor: Floor, job: Int) -> Int {
-  floor.nodes.count(stakes => winner(stakes) is some(:job(number)) and number == job)
+  floor.nodes().count(stakes => winner(stakes) is some(:job(number)) and number == job)
 }
 
 // The floor and the queue are as they should be in this second.
 spec fn shows(floor: Floor, queue: Queue, timeline: Timeline, facts: Facts, second: Int) -> Bool {
   timeline.is_true_to(facts)
     and timeline.period.has(second)
-    and floor.nodes.size == timeline.node_count
+    and floor.nodes().size == timeline.node_count
     and knows_held(floor, queue, timeline.holds)
     and every mark: Mark { marks(floor, queue, mark) == timeline.marks_at(mark, second) }
 }
@@ -62,7 +63,7 @@ spec fn category_rate(measure: Measure, census: Census, queue: Queue) -> Int {
 }
 
 pub spec fn is_judged_truly(floor: Floor, timeline: Timeline, facts: Facts, second: Int) -> Bool {
-  floor.nodes.size == facts.node_count and every index, stakes in floor.nodes {
+  floor.nodes().size == facts.node_count and every index, stakes in floor.nodes() {
     is_conflict(stakes) == is_conflicted(facts, index + 1, second) and match winner(stakes) {
       some(stake) => timeline.claim_for(stake) is some(named)
         and counted(facts, index + 1, second) == some(named)
@@ -81,7 +82,7 @@ proof fn floor_is_judged_truly(
   require shows(floor, queue, timeline, facts, second)
   claim is_judged_truly(floor, timeline, facts, second)
 
-  prove every index, stakes in floor.nodes { timeline.has_stakes(stakes, index + 1, second) } by {
+  prove every index, stakes in floor.nodes() { timeline.has_stakes(stakes, index + 1, second) } by {
     prove every stake: Stake {
       marks(floor, queue, :on_node(stake, index + 1)) == stakes.count_of(stake)
     }
@@ -98,11 +99,11 @@ pub proof fn right_stakes_are_judged_truly(
 ) {
   require timeline.is_true_to(facts),
     timeline.period.has(second),
-    floor.nodes.size == timeline.node_count
-  require every index, stakes in floor.nodes { timeline.has_stakes(stakes, index + 1, second) }
+    floor.nodes().size == timeline.node_count
+  require every index, stakes in floor.nodes() { timeline.has_stakes(stakes, index + 1, second) }
   claim is_judged_truly(floor, timeline, facts, second)
 
-  prove every index, stakes in floor.nodes {
+  prove every index, stakes in floor.nodes() {
     is_conflict(stakes) == is_conflicted(facts, index + 1, second) and match winner(stakes) {
       some(stake) => timeline.claim_for(stake) is some(named)
         and counted(facts, index + 1, second) == some(named)
@@ -134,7 +135,7 @@ pub proof fn census_is_true(floor: Floor, timeline: Timeline, facts: Facts, seco
   claim floor.census.conflicted == Measure.conflicted.nodes_at(facts, second)
 
   same_nodes(
-    floor.nodes,
+    floor.nodes(),
     stakes => is_conflict(stakes),
     node => Measure.conflicted.applies(facts, node, second),
   )
@@ -147,12 +148,12 @@ pub proof fn census_is_true(floor: Floor, timeline: Timeline, facts: Facts, seco
 }
 
 proof fn use_is_true(floor: Floor, facts: Facts, second: Second, use: Use, measure: Measure) {
-  require floor.nodes.size == facts.node_count
-  require every index, stakes in floor.nodes {
+  require floor.nodes().size == facts.node_count
+  require every index, stakes in floor.nodes() {
     (use_for(winner(stakes)) == use) == measure.applies(facts, index + 1, second)
   }
 
-  claim nodes_in(floor.nodes, use) == measure.nodes_at(facts, second)
+  claim nodes_in(floor.nodes(), use) == measure.nodes_at(facts, second)
 }
 
 pub proof fn jobs_have_their_own_names(timeline: Timeline, facts: Facts) {
@@ -174,7 +175,7 @@ proof fn charge_is_true(
   jobs_have_their_own_names(timeline, facts)
   job = number_of(timeline.jobs, name) else -1
   same_nodes(
-    floor.nodes,
+    floor.nodes(),
     stakes => winner(stakes) is some(:job(number)) and number == job,
     node => Measure.used_by(name).applies(facts, node, second),
   )
@@ -203,7 +204,7 @@ proof fn waiter_is_true(
   name = timeline.jobs[waiter.job].name
 
   same_nodes(
-    floor.nodes,
+    floor.nodes(),
     stakes => holds_for(winner(stakes), waiter, timeline.holds),
     node => is_held_for(facts, name, node, second),
   )
@@ -331,7 +332,7 @@ spec fn Sweep.is_true_to(self, facts: Facts, jobs: [NamedJob]) -> Bool {
 
 // Crossing an edge takes no time, so it changes no charge.
 spec fn Sweep.keeps_accounts_of(self, before: Sweep, holds: [Hold]) -> Bool {
-  @floor.nodes.size == before.floor.nodes.size
+  @floor.nodes().size == before.floor.nodes().size
     and @used.size == before.used.size
     and (every job in 0..@used.size { @charged(job) == before.charged(job) })
     and if knows_held(before.floor, before.queue, holds) { knows_held(@floor, @queue, holds) }
@@ -341,7 +342,7 @@ spec fn Sweep.has_crossed(self, edges: [Edge], done: Int, timeline: Timeline) ->
   0 <= done <= edges.size
     and @period == timeline.period
     and @period.from <= @now <= @period.to
-    and @floor.nodes.size == timeline.node_count
+    and @floor.nodes().size == timeline.node_count
     and @used.size == timeline.jobs.size
     and knows_held(@floor, @queue, timeline.holds)
     and (every index in 0..done { edges[index].second <= @now })
