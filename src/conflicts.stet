@@ -3,7 +3,7 @@ part conflicts_truth, conflicts_whole
 
 import json { Json }
 import ./facts { Facts, facts_of }
-import ./floor { Floor, Stake, Turn, are_ranked, is_conflict, winner }
+import ./floor { Floor, Pile, Stake, Turn, are_ranked, is_conflict, winner }
 import ./history { History }
 import ./meaning { Claim, counted, is_conflicted }
 import ./measures { same_names }
@@ -390,14 +390,15 @@ fn Finder.end_clash(edit self, span: Span, timeline: ProofOnly<Timeline>, facts:
   claim is_repainted(@last_changed.values, (old @last_changed).values, span)
     and @last_changed.values[span.first - 1] == @now
 
-  from = @last_changed.update(span, changed => replace(edit changed, @now))
+  @last_changed.make_one_run(span)
+  from = @last_changed.replace(span, @now)
   stakes = @floor.stakes_on(span.first)
   prove every node in span.first..span.last + 1 {
     every second in from..@now {
       if was_true { is_conflict(stakes) == is_conflicted(facts, node, second) }
     }
   } by {
-    timeline.stakes_are_judged_truly(facts, @floor.nodes()[node - 1], node, second)
+    timeline.stakes_are_judged_truly(facts, @floor.nodes()[node - 1].stakes, node, second)
   }
 
   if from < @now and is_conflict(stakes) {

@@ -143,7 +143,7 @@ spec fn Finder.is_true_to(self, timeline: Timeline, facts: Facts) -> Bool {
       timeline.period.from <= changed <= @now
         and timeline.changes(index + 1, changed)
         and every second in changed..@now {
-          timeline.has_stakes(@floor.nodes()[index], index + 1, second)
+          timeline.has_stakes(@floor.nodes()[index].stakes, index + 1, second)
         }
     })
     and every node: Int {
@@ -170,7 +170,7 @@ spec fn Finder.has_crossed(self, edges: [Edge], done: Int, timeline: Timeline) -
 }
 
 spec fn Finder.shows(self, timeline: Timeline, second: Int) -> Bool {
-  every index, stakes in @floor.nodes() { timeline.has_stakes(stakes, index + 1, second) }
+  every index, pile in @floor.nodes() { timeline.has_stakes(pile.stakes, index + 1, second) }
 }
 
 proof fn floor_is_current(
@@ -185,6 +185,20 @@ proof fn floor_is_current(
   claim finder.shows(timeline, second)
 
   prove are_due(edges, done, second)
+}
+
+proof fn floor_ends_empty(finder: Finder, timeline: Timeline, edges: [Edge], node: Int) {
+  require timeline.is_replayed_by(edges), finder.has_crossed(edges, edges.size, timeline)
+  require 1 <= node <= finder.floor.nodes().size
+  claim finder.floor.nodes()[node - 1].stakes.is_empty()
+
+  stakes = finder.floor.nodes()[node - 1].stakes
+  prove are_due(edges, edges.size, last_second)
+  prove every stake: Stake { finder.floor.copies(stake, node) == 0 } by {
+    prove timeline.marks_at(:on_node(stake, node), last_second) == 0
+  }
+
+  if stakes.first() is some(stake) { prove finder.floor.copies(stake, node) > 0 }
 }
 
 // Every claim has ended after the last edge, so no conflict is left to note.
@@ -202,10 +216,8 @@ proof fn nothing_is_left(
 
   if should_list(facts, timeline.period, node, second)
       and finder.last_changed.values[node - 1] <= second {
-    stakes = finder.floor.nodes()[node - 1]
-    floor_is_current(finder, timeline, edges, edges.size, last_second)
-    prove timeline.has_stakes(stakes, node, last_second)
-    prove stakes.is_empty()
+    stakes = finder.floor.nodes()[node - 1].stakes
+    floor_ends_empty(finder, timeline, edges, node)
     timeline.stakes_are_judged_truly(facts, stakes, node, second)
   }
 }

@@ -96,8 +96,10 @@ fn Census.add(edit self, stakes: [Stake], nodes: Int) {
 
 // A job whose end was never posted stays on its nodes, so a node may have thousands of stakes.
 // They're kept in order of precedence, so that a change needn't look at them all.
-pub type Floor { runs: Runs<List<Stake>>, pub readonly census: Census }
-  claim every stakes in @runs.values { are_ranked(stakes) }
+pub data Pile { stakes: List<Stake> = [] }
+
+pub type Floor { runs: Runs<Pile>, pub readonly census: Census }
+  claim every pile in @runs.values { are_ranked(pile.stakes) }
   // Each node is counted once, however many lay claim to it.
   claim @census.down + @census.running + @census.reserved + @census.held + @census.free
     == @runs.values.size
@@ -106,10 +108,10 @@ pub type Floor { runs: Runs<List<Stake>>, pub readonly census: Census }
   claim @census.reserved == nodes_in(@runs.values, :reserved)
   claim @census.held == nodes_in(@runs.values, :held)
   claim @census.free == nodes_in(@runs.values, :free)
-  claim @census.conflicted == @runs.values.count(stakes => is_conflict(stakes))
+  claim @census.conflicted == @runs.values.count(pile => is_conflict(pile.stakes))
 
 // The stakes on each node, from the first.
-pub spec fn Floor.nodes(self) -> [List<Stake>] { @runs.values }
+pub spec fn Floor.nodes(self) -> [Pile] { @runs.values }
 
 pub spec fn are_ranked(stakes: [Stake]) -> Bool {
   every j in 0..stakes.size {
@@ -117,21 +119,21 @@ pub spec fn are_ranked(stakes: [Stake]) -> Bool {
   }
 }
 
-pub spec fn nodes_in(nodes: [List<Stake>], use: Use) -> Int {
-  nodes.count(stakes => use_for(winner(stakes)) == use)
+pub spec fn nodes_in(nodes: [Pile], use: Use) -> Int {
+  nodes.count(pile => use_for(winner(pile.stakes)) == use)
 }
 
 pub fn Floor.new(node_count: NodeCount) -> Floor {
   claim result.nodes().size == node_count and result.census.running == 0
-  claim every stakes in result.nodes() { stakes.is_empty() }
+  claim every pile in result.nodes() { pile.stakes.is_empty() }
 
-  Floor { runs: Runs(node_count, List<Stake>()), census: Census { free: node_count } }
+  Floor { runs: Runs(node_count, Pile {}), census: Census { free: node_count } }
 }
 
 pub fn Floor.stakes_on(self, node: NodeId) -> [Stake] {
-  claim node <= @nodes().size and result == @nodes()[node - 1]
+  claim node <= @nodes().size and result == @nodes()[node - 1].stakes
 
-  @runs.at(node)
+  @runs.at(node).stakes
 }
 
 // Neighbors with more stakes than this aren't compared, since that would cost more than it saves.
@@ -142,11 +144,11 @@ pub fn Floor.run_from(self, span: Span) -> Span {
   claim result.first == span.first and result.last <= span.last and is_even(@nodes(), result)
 
   @runs.stretch(span, (ours, theirs) => {
-    if ours.size <= max_compared_stakes { return ours == theirs }
+    if ours.stakes.size <= max_compared_stakes { return ours == theirs }
 
     // The neighbor is changed next, and the ends of a tall pile are seldom in the cache.
-    theirs.prefetch(0)
-    theirs.prefetch(theirs.size - 1)
+    theirs.stakes.prefetch(0)
+    theirs.stakes.prefetch(theirs.stakes.size - 1)
     false
   })
 }
@@ -162,7 +164,7 @@ pub spec fn Turn.sign(self) -> Int {
 
 // How many times a stake is on a node.
 pub spec fn Floor.copies(self, stake: Stake, node: Int) -> Int {
-  if 1 <= node <= @nodes().size { @nodes()[node - 1].count_of(stake) } else { 0 }
+  if 1 <= node <= @nodes().size { @nodes()[node - 1].stakes.count_of(stake) } else { 0 }
 }
 
 // Whether the only change is that the stake began or ended on the nodes in `from..to`.
@@ -187,26 +189,26 @@ pub fn Floor.change(edit self, run: Span, stake: Stake, turn: Turn) -> Handover 
   claim @census.running - (old @census).running
     == (jobs_in(result.to) - jobs_in(result.from)) * run.size()
   claim is_repainted(@nodes(), (old self).nodes(), run)
-    and result.from == winner((old self).nodes()[run.first - 1])
-    and result.to == winner(@nodes()[run.first - 1])
+    and result.from == winner((old self).nodes()[run.first - 1].stakes)
+    and result.to == winner(@nodes()[run.first - 1].stakes)
   claim @follows(old self, stake, turn, run.first, run.last + 1)
 
   spec before = @runs.values
-  handover = @runs.update(run, stakes => {
-    from = stakes.first()
-    @census.add(stakes, -run.size())
-    change_stakes(edit stakes, stake, turn)
-    @census.add(stakes, run.size())
-    Handover { from, to: stakes.first() }
-  })
+  @runs.make_one_run(run)
+  var stakes = @runs.replace(run, Pile {}).stakes
+  from = stakes.first()
+  @census.add(stakes, -run.size())
+  change_stakes(edit stakes, stake, turn)
+  @census.add(stakes, run.size())
+  handover = Handover { from, to: stakes.first() }
+  _ = @runs.replace(run, Pile { stakes })
 
-  proof recount(@runs.values, before, run, stakes => is_conflict(stakes))
+  proof recount(@runs.values, before, run, pile => is_conflict(pile.stakes))
   prove every use: Use {
     nodes_in(@runs.values, use) - nodes_in(before, use)
-      == (if use_for(handover.to) == use { run.size() } else { 0 })
-        - (if use_for(handover.from) == use { run.size() } else { 0 })
+      == run.gain(use_for(handover.from) == use, use_for(handover.to) == use)
   } by {
-    recount(@runs.values, before, run, stakes => use_for(winner(stakes)) == use)
+    recount(@runs.values, before, run, pile => use_for(winner(pile.stakes)) == use)
   }
 
   handover

@@ -4,7 +4,7 @@ part missed_starts_truth
 import json { Json }
 import ./breakdown { breakdown_of }
 import ./facts { Facts, facts_of }
-import ./floor { Floor, Stake, Turn, winner }
+import ./floor { Floor, Pile, Stake, Turn, winner }
 import ./history { History, NamedJob }
 import ./lineup { Lineup, are_in_order }
 import ./meaning { blocked_on, is_waiting }
@@ -16,7 +16,7 @@ import ./nodes { NodeId, Span, includes }
 import ./pages { Paging }
 import ./periods { Period, Second, Time }
 import ./queue { Waiter }
-import ./runs { is_even }
+import ./runs { is_even, recount }
 import ./sweep {
   census_is_true, is_judged_truly, jobs_have_their_own_names, right_stakes_are_judged_truly,
   same_nodes,
@@ -309,7 +309,15 @@ fn Watch.change_run(edit self, run: Span, stake: Stake, turn: Turn, holds: [Hold
   claim @floor.follows(old @floor, stake, turn, run.first, run.last + 1)
   claim every waiter: Waiter { @lineup.has(waiter) == (old @lineup).has(waiter) }
 
+  spec before = @floor
   handover = @floor.change(run, stake, turn)
+  prove every job: Int {
+    nodes_held(@floor, job, holds) - nodes_held(before, job, holds)
+      == run.gain(holds_for(handover.from, job, holds), holds_for(handover.to, job, holds))
+  } by {
+    recount(@floor.nodes(), before.nodes(), run, pile => holds_for(winner(pile.stakes), job, holds))
+  }
+
   if handover.from is some(:hold(hold)) { @lineup.add_held(holds[hold].waiter.job, -run.size()) }
   if handover.to is some(:hold(hold)) { @lineup.add_held(holds[hold].waiter.job, run.size()) }
 }

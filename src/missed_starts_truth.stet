@@ -113,9 +113,11 @@ spec fn holds_for(stake: Stake?, job: Int, holds: [Hold]) -> Bool {
 
 // The lineup knows how many nodes are counted as held for each job.
 spec fn Watch.knows_held(self, holds: [Hold]) -> Bool {
-  every job: Int {
-    @lineup.held_for(job) == @floor.nodes().count(stakes => holds_for(winner(stakes), job, holds))
-  }
+  every job: Int { @lineup.held_for(job) == nodes_held(@floor, job, holds) }
+}
+
+spec fn nodes_held(floor: Floor, job: Int, holds: [Hold]) -> Int {
+  floor.nodes().count(pile => holds_for(winner(pile.stakes), job, holds))
 }
 
 spec fn Watch.keeps_track_of(self, before: Watch, holds: [Hold]) -> Bool {
@@ -147,7 +149,9 @@ spec fn Watch.has_crossed(self, edges: [Edge], done: Int, timeline: Timeline) ->
 // The floor and the lineup are as they should be in this second.
 spec fn Watch.shows(self, timeline: Timeline, second: Int) -> Bool {
   @is_for(timeline)
-    and (every index, stakes in @floor.nodes() { timeline.has_stakes(stakes, index + 1, second) })
+    and (every index, pile in @floor.nodes() {
+      timeline.has_stakes(pile.stakes, index + 1, second)
+    })
     and every waiter: Waiter {
       Int(@lineup.has(waiter)) == places(timeline.waits, waiter, :ready, second)
     }
@@ -174,7 +178,7 @@ proof fn place_is_true(watch: Watch, timeline: Timeline, facts: Facts, second: S
   jobs_have_their_own_names(timeline, facts)
   same_nodes(
     watch.floor.nodes(),
-    stakes => holds_for(winner(stakes), job, timeline.holds),
+    pile => holds_for(winner(pile.stakes), job, timeline.holds),
     node => is_held_for(facts, name, node, second),
   )
 

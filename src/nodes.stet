@@ -11,6 +11,11 @@ pub data Span { first: NodeId, last: NodeId } where first <= last
 
 pub fn Span.size(self) -> Int { @last - @first + 1 }
 
+// How a count of nodes changes, given whether the span's were in it, and whether they are now.
+pub spec fn Span.gain(self, were_in: Bool, are_in: Bool) -> Int {
+  (if are_in { @size() } else { 0 }) - (if were_in { @size() } else { 0 })
+}
+
 // One or more nodes, written as schedulers do: "1-64,70". The spans are in order and don't touch,
 // so a node is never listed twice, and equal sets are equal however they were spelled.
 pub type NodeSet { pub readonly spans: List<Span> } where not spans.is_empty()

@@ -39,6 +39,10 @@ pub spec fn Queue.has(self, waiter: Waiter, standing: Standing) -> Bool {
 pub spec fn Queue.held_for(self, waiter: Waiter) -> Int { @held.get(waiter) else 0 }
 
 pub fn Queue.add_held(edit self, waiter: Waiter, nodes: Int) {
+  claim every other: Waiter {
+    @held_for(other) == (old self).held_for(other) + if other == waiter { nodes } else { 0 }
+  }
+
   total = (@held.get(waiter) else 0) + nodes
   if total == 0 { _ = @held.swap_remove(waiter) } else { @held[waiter] = total }
 }

@@ -5,6 +5,9 @@ import ./nodes { NodeCount, NodeId, Span }
 // Each run ends at one of the `ends`, and its value is in that node's slot. Other slots are stale.
 pub type Runs<T> { pub readonly values: ProofOnly<List<T>>, slots: List<T>, ends: Cuts }
   claim @values.size == @slots.size and @ends.has(0) and @ends.has(@slots.size)
+  claim every end: Int {
+    if @ends.has(end) { end <= @slots.size }
+  }
   claim every index, value in @values {
     if @ends.has(index + 1) {
       identical(value, @slots[index])
@@ -49,10 +52,22 @@ pub fn Runs.at<T>(self, node: NodeId) -> read T {
 
 // The start of the span, for as far as its values are like its first node's.
 pub inline fn Runs.stretch<T>(self, span: Span, are_alike: fn(T, T) -> Bool) -> Span {
+  claim result.first == span.first and result.last <= span.last <= @values.size
+  claim every index in result.first - 1..result.last {
+    identical(@values[index], @values[span.first - 1])
+      or are_alike(@values[span.first - 1], @values[index])
+  }
+
+  if span.last > @slots.size { panic("the machine has no such node") }
   if span.first == span.last { return span }
   var end = @end_of(span.first)
   value = @slots[end - 1]
   while end < span.last {
+    invariant span.first <= end <= @values.size
+    invariant every index in span.first - 1..end {
+      identical(@values[index], value) or are_alike(value, @values[index])
+    }
+
     next = @end_of(end + 1)
     if not are_alike(value, @slots[next - 1]) { break }
     end = next
@@ -61,29 +76,37 @@ pub inline fn Runs.stretch<T>(self, span: Span, are_alike: fn(T, T) -> Bool) -> 
   Span { first: span.first, last: min(end, span.last) }
 }
 
-// Edits the value that the span's nodes share.
-pub inline fn Runs.update<T: Copy + Owned, R: Owned>(
-  edit self,
-  span: Span,
-  change: fn(edit T) -> R,
-) -> R {
-  @make_one_run(span)
-  outcome = change(edit @slots[span.last - 1])
-  @values = proof_only(repainted(@values, span, @slots[span.last - 1]))
-  outcome
+pub spec fn Runs.is_one_run(self, span: Span) -> Bool {
+  every node in span.first - 1..span.last + 1 {
+    @ends.has(node) == (node == span.first - 1 or node == span.last)
+  }
 }
 
-spec fn repainted<T: Exact>(values: [T], span: Span, value: T) -> [T] {
-  range_list(0, values.size)
-    .map(index => if span.first <= index + 1 <= span.last { value } else { values[index] })
+// Returns the value that the run had.
+pub inline fn Runs.replace<T: Copy + Owned>(edit self, run: Span, take value: T) -> T {
+  proved require @is_one_run(run) and is_even(@values, run)
+  claim @is_one_run(run) and is_repainted(@values, old @values, run)
+  claim identical(result, (old @values)[run.first - 1])
+    and identical(@values[run.first - 1], old value)
+
+  @values = proof_only(
+    @values[..run.first - 1] + range_list(0, run.size()).map(_ => value) + @values[run.last..]
+  )
+  replace(edit @slots[run.last - 1], value)
 }
 
 // Runs are only joined here, so claims on scattered nodes don't cut and join them over and over.
-fn Runs.make_one_run<T: Copy + Owned>(edit self, span: Span) {
+pub inline fn Runs.make_one_run<T: Copy + Owned>(edit self, span: Span) {
+  proved require is_even(@values, span)
+  claim identical(@values, old @values) and @is_one_run(span)
+
   if not @ends.has(span.first - 1) { @cut_after(span.first - 1) }
   if not @ends.has(span.last) { @cut_after(span.last) }
   var node = span.first
   while node < span.last {
+    invariant span.first <= node <= span.last and @ends.has(span.first - 1) and @ends.has(span.last)
+    invariant every earlier in span.first..node { not @ends.has(earlier) }
+
     end = @end_of(node)
     if end == span.last { break }
     @ends.remove(end)
@@ -92,19 +115,39 @@ fn Runs.make_one_run<T: Copy + Owned>(edit self, span: Span) {
 }
 
 fn Runs.cut_after<T: Copy + Owned>(edit self, node: NodeId) {
+  claim identical(@values, old @values)
+  claim every other: Int {
+    @ends.has(other) == (other == node or (old @ends).has(other))
+  }
+
   @slots[node - 1] = copy @at(node)
   @ends.add(node)
 }
 
 // The last node of this one's run.
 inline fn Runs.end_of<T>(self, node: NodeId) -> NodeId {
+  claim node <= result <= @slots.size and @ends.has(result)
+  claim every earlier in node..result { not @ends.has(earlier) }
+  claim every index in node - 1..result { identical(@values[index], @slots[result - 1]) }
+
   if @ends.has(node) { return node }  // This is quicker than a search, where the runs are short.
-  @ends.first_from(node) else panic("the machine has no such node")
+  end = @ends.first_from(node) else panic("the machine has no such node")
+  proof run_is_even(self, node, end)
+  end
+}
+
+proof fn run_is_even<T>(runs: Runs<T>, node: Int, end: Int) {
+  require 1 <= node <= end,
+    runs.ends.has(end),
+    every earlier in node..end { not runs.ends.has(earlier) }
+  decreases end - node
+  claim every index in node - 1..end { identical(runs.values[index], runs.slots[end - 1]) }
+
+  if node < end { run_is_even(runs, node + 1, end) }
 }
 
 pub proof fn recount<T: Exact>(after: [T], before: [T], span: Span, counts: fn(T) -> Bool) {
   require is_repainted(after, before, span)
   claim after.count(counts) - before.count(counts)
-    == (if counts(after[span.first - 1]) { span.size() } else { 0 })
-      - (if counts(before[span.first - 1]) { span.size() } else { 0 })
+    == span.gain(counts(before[span.first - 1]), counts(after[span.first - 1]))
 }

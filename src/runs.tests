@@ -16,7 +16,8 @@ test "runs have the values that a plain list would, and each stretch is as long 
     expect run == Span { first, last: first + alike - 1 }
 
     value = rng.below(3)
-    expect runs.update(run, slot => replace(edit slot, value)) == was
+    runs.make_one_run(run)
+    expect runs.replace(run, value) == was
     expected[first - 1..run.last].fill(value)
     expect List.filled_by(node_count, index => copy runs.at(index + 1)) == expected
   }

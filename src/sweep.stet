@@ -3,7 +3,7 @@ part sweep_truth
 
 import json { Json }
 import ./facts { Facts, goes_forward, is_around }
-import ./floor { Census, Floor, Stake, Turn, Use, is_conflict, nodes_in, use_for, winner }
+import ./floor { Census, Floor, Pile, Stake, Turn, Use, is_conflict, nodes_in, use_for, winner }
 import ./history { NamedJob }
 import ./meaning { blocked_on, counted, is_conflicted, is_waiting }
 import ./measures {
@@ -13,7 +13,7 @@ import ./measures {
 import ./nodes { NodeId, Span, includes }
 import ./periods { Period, Second }
 import ./queue { Queue, Standing, Waiter }
-import ./runs { is_even }
+import ./runs { is_even, recount }
 import ./timeline { Edge, Hold, Mark, Timeline, are_due, names_in }
 
 pub type NodeTime = Int where it >= 0
@@ -238,7 +238,27 @@ fn Sweep.change_run(edit self, run: Span, stake: Stake, turn: Turn, holds: [Hold
   claim @keeps_accounts_of(old self, holds)
   claim @floor.follows(old @floor, stake, turn, run.first, run.last + 1)
 
+  spec before = @floor
   handover = @floor.change(run, stake, turn)
+  prove every job: Int {
+    nodes_won(@floor, job) - nodes_won(before, job)
+      == run.gain(is_job(handover.from, job), is_job(handover.to, job))
+  } by {
+    recount(@floor.nodes(), before.nodes(), run, pile => is_job(winner(pile.stakes), job))
+  }
+
+  prove every waiter: Waiter {
+    nodes_held(@floor, waiter, holds) - nodes_held(before, waiter, holds)
+      == run.gain(holds_for(handover.from, waiter, holds), holds_for(handover.to, waiter, holds))
+  } by {
+    recount(
+      @floor.nodes(),
+      before.nodes(),
+      run,
+      pile => holds_for(winner(pile.stakes), waiter, holds),
+    )
+  }
+
   node_seconds_left = run.size() * (@period.to - @now)
   match handover.from {
     some(:job(job)) => @used[job] -= node_seconds_left
@@ -250,5 +270,10 @@ fn Sweep.change_run(edit self, run: Span, stake: Stake, turn: Turn, holds: [Hold
     some(:job(job)) => @used[job] += node_seconds_left
     some(:hold(hold)) => @queue.add_held(holds[hold].waiter, run.size())
     some(:failure | :reservation(_)) | none => {}
+  }
+
+  prove every waiter: Waiter {
+    @queue.held_for(waiter) - (old @queue).held_for(waiter)
+      == nodes_held(@floor, waiter, holds) - nodes_held(before, waiter, holds)
   }
 }

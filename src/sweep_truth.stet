@@ -14,14 +14,17 @@ spec fn holds_for(stake: Stake?, waiter: Waiter, holds: [Hold]) -> Bool {
 
 // The queue knows how many nodes are counted as held for each job.
 spec fn knows_held(floor: Floor, queue: Queue, holds: [Hold]) -> Bool {
-  every waiter: Waiter {
-    queue.held_for(waiter)
-      == floor.nodes().count(stakes => holds_for(winner(stakes), waiter, holds))
-  }
+  every waiter: Waiter { queue.held_for(waiter) == nodes_held(floor, waiter, holds) }
 }
 
+spec fn nodes_held(floor: Floor, waiter: Waiter, holds: [Hold]) -> Int {
+  floor.nodes().count(pile => holds_for(winner(pile.stakes), waiter, holds))
+}
+
+spec fn is_job(stake: Stake?, job: Int) -> Bool { stake is some(:job(number)) and number == job }
+
 spec fn nodes_won(floor: Floor, job: Int) -> Int {
-  floor.nodes().count(stakes => winner(stakes) is some(:job(number)) and number == job)
+  floor.nodes().count(pile => is_job(winner(pile.stakes), job))
 }
 
 // The floor and the queue are as they should be in this second.
@@ -63,12 +66,13 @@ spec fn category_rate(measure: Measure, census: Census, queue: Queue) -> Int {
 }
 
 pub spec fn is_judged_truly(floor: Floor, timeline: Timeline, facts: Facts, second: Int) -> Bool {
-  floor.nodes().size == facts.node_count and every index, stakes in floor.nodes() {
-    is_conflict(stakes) == is_conflicted(facts, index + 1, second) and match winner(stakes) {
-      some(stake) => timeline.claim_for(stake) is some(named)
-        and counted(facts, index + 1, second) == some(named)
-      none => counted(facts, index + 1, second) is none
-    }
+  floor.nodes().size == facts.node_count and every index, pile in floor.nodes() {
+    is_conflict(pile.stakes) == is_conflicted(facts, index + 1, second)
+      and match winner(pile.stakes) {
+        some(stake) => timeline.claim_for(stake) is some(named)
+          and counted(facts, index + 1, second) == some(named)
+        none => counted(facts, index + 1, second) is none
+      }
   }
 }
 
@@ -82,9 +86,11 @@ proof fn floor_is_judged_truly(
   require shows(floor, queue, timeline, facts, second)
   claim is_judged_truly(floor, timeline, facts, second)
 
-  prove every index, stakes in floor.nodes() { timeline.has_stakes(stakes, index + 1, second) } by {
+  prove every index, pile in floor.nodes() {
+    timeline.has_stakes(pile.stakes, index + 1, second)
+  } by {
     prove every stake: Stake {
-      marks(floor, queue, :on_node(stake, index + 1)) == stakes.count_of(stake)
+      marks(floor, queue, :on_node(stake, index + 1)) == pile.stakes.count_of(stake)
     }
   }
 
@@ -100,26 +106,23 @@ pub proof fn right_stakes_are_judged_truly(
   require timeline.is_true_to(facts),
     timeline.period.has(second),
     floor.nodes().size == timeline.node_count
-  require every index, stakes in floor.nodes() { timeline.has_stakes(stakes, index + 1, second) }
+  require every index, pile in floor.nodes() { timeline.has_stakes(pile.stakes, index + 1, second) }
   claim is_judged_truly(floor, timeline, facts, second)
 
-  prove every index, stakes in floor.nodes() {
-    is_conflict(stakes) == is_conflicted(facts, index + 1, second) and match winner(stakes) {
-      some(stake) => timeline.claim_for(stake) is some(named)
-        and counted(facts, index + 1, second) == some(named)
-      none => counted(facts, index + 1, second) is none
-    }
+  prove every index, pile in floor.nodes() {
+    is_conflict(pile.stakes) == is_conflicted(facts, index + 1, second)
+      and match winner(pile.stakes) {
+        some(stake) => timeline.claim_for(stake) is some(named)
+          and counted(facts, index + 1, second) == some(named)
+        none => counted(facts, index + 1, second) is none
+      }
   } by {
-    timeline.stakes_are_judged_truly(facts, stakes, index + 1, second)
+    timeline.stakes_are_judged_truly(facts, pile.stakes, index + 1, second)
   }
 }
 
-pub proof fn same_nodes(
-  nodes: [List<Stake>],
-  on_floor: fn(List<Stake>) -> Bool,
-  in_fact: fn(Int) -> Bool,
-) {
-  require every index, stakes in nodes { on_floor(stakes) == in_fact(index + 1) }
+pub proof fn same_nodes(nodes: [Pile], on_floor: fn(Pile) -> Bool, in_fact: fn(Int) -> Bool) {
+  require every index, pile in nodes { on_floor(pile) == in_fact(index + 1) }
   claim nodes.count(on_floor) == range_list(1, nodes.size + 1).count(in_fact)
 
   if nodes.size > 0 { same_nodes(nodes[..nodes.size - 1], on_floor, in_fact) }
@@ -136,7 +139,7 @@ pub proof fn census_is_true(floor: Floor, timeline: Timeline, facts: Facts, seco
 
   same_nodes(
     floor.nodes(),
-    stakes => is_conflict(stakes),
+    pile => is_conflict(pile.stakes),
     node => Measure.conflicted.applies(facts, node, second),
   )
 
@@ -149,8 +152,8 @@ pub proof fn census_is_true(floor: Floor, timeline: Timeline, facts: Facts, seco
 
 proof fn use_is_true(floor: Floor, facts: Facts, second: Second, use: Use, measure: Measure) {
   require floor.nodes().size == facts.node_count
-  require every index, stakes in floor.nodes() {
-    (use_for(winner(stakes)) == use) == measure.applies(facts, index + 1, second)
+  require every index, pile in floor.nodes() {
+    (use_for(winner(pile.stakes)) == use) == measure.applies(facts, index + 1, second)
   }
 
   claim nodes_in(floor.nodes(), use) == measure.nodes_at(facts, second)
@@ -176,7 +179,7 @@ proof fn charge_is_true(
   job = number_of(timeline.jobs, name) else -1
   same_nodes(
     floor.nodes(),
-    stakes => winner(stakes) is some(:job(number)) and number == job,
+    pile => is_job(winner(pile.stakes), job),
     node => Measure.used_by(name).applies(facts, node, second),
   )
 }
@@ -205,7 +208,7 @@ proof fn waiter_is_true(
 
   same_nodes(
     floor.nodes(),
-    stakes => holds_for(winner(stakes), waiter, timeline.holds),
+    pile => holds_for(winner(pile.stakes), waiter, timeline.holds),
     node => is_held_for(facts, name, node, second),
   )
 }
