@@ -5,6 +5,7 @@ import server/access_test { Customer }
 import server/request_search
 import server/scenarios { Reply, TestClient, anonymous, as_user, power_loss, start }
 import ./breakdown_in_hours { BreakdownInHours }
+import ./conflicts { Conflicts }
 import ./events { Event, Name }
 import ./missed_starts { MissedStarts }
 import ./periods { Second, Time }
@@ -781,5 +782,59 @@ test "the breakdown in node-hours is only for operators, and has the same errors
       refused = operator().get("/breakdown?{query}&unit=node_hours")
       expect refused.status() == 400 and refused.body == operator().get("/breakdown?{query}").body
     }
+  })
+}
+
+test "claims from long before a range still count in it" {
+  (before, day) = (minute(-400 * 24 * 60), 24 * 3600)
+  events = [
+    submitted(before, "j", "p", 10),
+    reserved(before, none, "drain", "1-6", "j"),
+    reserved(before, before + 800 * day, "spare", "7"),
+    released(minute(30), "spare"),
+    reserved(minute(60), none, "upgrade", "8-10"),
+  ]
+
+  with_events(events, () => {
+    expect categories() == Categories {
+      held_for_large_job: 21_600,
+      reserved: 1800,
+      too_few_nodes_free: 5400,
+      unexplained: 7200,
+    }
+  })
+}
+
+test "wide claims that overlap are counted once" {
+  with_server(() => {
+    set_up_machine(1_000_000)
+    events = [
+      submitted(minute(0), "a", "a", 600_000),
+      started(minute(0), "a", "1-600000"),
+      submitted(minute(10), "b", "b", 600_000),
+      started(minute(10), "b", "400001-1000000"),
+      failed(minute(30), 500_000),
+    ]
+
+    expect post_events(operator(), events).status() == 200
+    expect categories() == Categories { running: 3_359_998_200, down: 1800, no_demand: 240_000_000 }
+    expect report("/breakdown").int_at("conflicted_node_seconds") == 600_000_000
+    expect report("/usage", "&project=a").int_at("used_node_seconds") == 2_159_998_200
+    expect report("/usage", "&project=b").int_at("used_node_seconds") == 1_200_000_000
+
+    found = json.decode<Conflicts>(report("/conflicts").body).conflicts.map(
+      each => (
+        "{each.nodes}",
+        minutes_past_nine(each.from),
+        minutes_past_nine(each.to),
+        each.claims.map(claimant => claimant.name else "failure").join(" "),
+      )
+    )
+
+    expect found == [
+      ("400001-499999,500001-600000", 10, 60, "a b"),
+      ("500000", 10, 30, "a b"),
+      ("500000", 30, 60, "failure a b"),
+    ]
   })
 }
