@@ -1,12 +1,7 @@
-// Runs the built server at real sizes, on real sockets and files. It starts in an empty folder,
-// with the program's path in PROGRAM and its address in URL.
+// Runs the built server at real sizes, on real sockets and files.
 import exec
-import json
-import settings
-import time
 import web
-
-const token: Literal = "an-operator-token-for-this-script"
+import ./service { at, call, check, event, operator, post, start, stop }
 
 // The largest machine. Its first 10,000 nodes are 100 racks, and each runs one job in each slot.
 const node_count = 1_000_000
@@ -16,39 +11,6 @@ const slots = 2000
 const slot_seconds = 3000
 const wait_seconds = 60
 const run_seconds = 2700
-
-fn start() -> exec.Child {
-  program = settings.program("PROGRAM") else panic("PROGRAM isn't set")
-  options = exec.Start {
-    output: :pipe,
-    settings: [exec.EnvVar { name: "OPERATOR_TOKENS", value: "olga:{token}" }],
-    overrides: exec.any_environment(),
-  }
-
-  :started(server) = exec.start(program, options) else panic("the server didn't start")
-  if Exec.stream(server, :output)?.next() is none { panic("the server didn't start") }
-  server
-}
-
-fn call(api: web.Client, method: Literal, path: Url, body: Str = "") -> json.Doc {
-  request = web.Request { method, body: :bytes("application/json", body.bytes) }
-  json.parse(api.request(path, request).body)
-}
-
-fn at(second: Int) -> Text { time.format(Moment.from_seconds(second)) }
-
-fn event(kind: Str, job: Str, second: Int, more: Str = "") -> Text {
-  "\{\"type\":\"job_{kind}\",\"job\":\"{job}\",\"at\":\"{at(second)}\"{more}}"
-}
-
-fn post(api: web.Client, events: [Text]) {
-  receipt = call(api, "POST", "/events", "\{\"events\":[{events.join(",")}]}")
-  check("events recorded", receipt.at("recorded").int(), events.size)
-}
-
-fn check(what: Literal, found: Int, expected: Int) {
-  if found != expected { panic("{what}: found {found}, but expected {expected}") }
-}
 
 // The batches are the largest allowed, so some of them part a job's events.
 fn post_jobs(api: web.Client) {
@@ -210,19 +172,18 @@ fn check_near(hours: Int, seconds: Int) {
 }
 
 fn main() {
-  url = settings.url("URL") else panic("URL isn't set")
-  var api = web.Client { site: web.site(url), timeout: 60s }, server = start()
-  api.auth = web.bearer_from_secret(token, url)
+  api = operator(60s)
+  var server = start("data")
   _ = call(api, "PUT", "/machine", "\{\"node_count\":{node_count}}")
   post_jobs(api)
   check_scattered_conflict(api)
 
   // The events are really on the disk.
   _ = exec.stop(server, :kill, 0s)
-  server = start()
+  server = start("data")
   check_jobs(api)
   check_queue(api)
   check_hours(api)
   check_pile(api)
-  if exec.stop(server, :term, 10s) is not :exited(0) { panic("the server didn't stop cleanly") }
+  stop(server)
 }
