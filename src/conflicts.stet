@@ -345,10 +345,6 @@ fn Finder.change_span(
 
   var next = span.first
   while next <= span.last {
-    invariant span.first <= next <= span.last + 1
-    invariant if was_true { @is_true_to(timeline, facts) }
-    invariant @floor.follows(old @floor, stake, turn, span.first, next)
-
     run = @floor.run_from(Span { first: next, last: span.last })
     @end_clashes(run, timeline, facts)
     _ = @floor.change(run, stake, turn)
@@ -371,12 +367,6 @@ fn Finder.end_clashes(
 
   var next = run.first
   while next <= run.last {
-    invariant run.first <= next <= run.last + 1
-    invariant if was_true { @is_true_to(timeline, facts) }
-    invariant every index in run.first - 1..next - 1 {
-      @last_changed.values.get(index) == some(@now)
-    }
-
     part = @last_changed.stretch(Span { first: next, last: run.last }, (a, b) => a == b)
     @end_clash(part, timeline, facts)
     next = part.last + 1

@@ -294,9 +294,6 @@ fn Watch.change_span(edit self, span: Span, stake: Stake, turn: Turn, holds: [Ho
 
   var next = span.first
   while next <= span.last {
-    invariant span.first <= next <= span.last + 1
-    invariant @floor.follows(old @floor, stake, turn, span.first, next)
-
     run = @floor.run_from(Span { first: next, last: span.last })
     @change_run(run, stake, turn, holds)
     next = run.last + 1

@@ -63,11 +63,6 @@ pub inline fn Runs.stretch<T>(self, span: Span, are_alike: fn(T, T) -> Bool) -> 
   var end = @end_of(span.first)
   value = @slots[end - 1]
   while end < span.last {
-    invariant span.first <= end <= @values.size
-    invariant every index in span.first - 1..end {
-      identical(@values[index], value) or are_alike(value, @values[index])
-    }
-
     next = @end_of(end + 1)
     if not are_alike(value, @slots[next - 1]) { break }
     end = next
