@@ -227,7 +227,7 @@ fn find_clashes(timeline: Timeline, wanted: Int, facts: ProofOnly<Facts>) -> Fin
 type Finder {
   now: Second,
   floor: Floor,
-  last_changed: Runs<Second>,
+  last_changed: Runs<Second>,  // when each node last had a change that involved two stakes
   wanted: Int,
   clashes: Map<Clash, List<Span>> = Map(),
 
@@ -290,6 +290,16 @@ fn Finder.advance_to(edit self, second: Second, timeline: Timeline, facts: Proof
     @is_true_to(timeline, facts)
   }
 
+  prove every index, pile in @floor.nodes() {
+    every between in @now..second {
+      if @is_true_to(timeline, facts) and @shows(timeline, between) {
+        is_conflict(pile.stakes) == is_conflicted(facts, index + 1, between)
+      }
+    }
+  } by {
+    timeline.stakes_are_judged_truly(facts, pile.stakes, index + 1, between)
+  }
+
   @now = second
   if @cutoff is none and @clashes.size >= @wanted { @cutoff = second }
 }
@@ -346,10 +356,28 @@ fn Finder.change_span(
   var next = span.first
   while next <= span.last {
     run = @floor.run_from(Span { first: next, last: span.last })
-    @end_clashes(run, timeline, facts)
-    _ = @floor.change(run, stake, turn)
+    @change_run(run, stake, turn, timeline, facts)
     next = run.last + 1
   }
+}
+
+fn Finder.change_run(
+  edit self,
+  run: Span,
+  stake: Stake,
+  turn: Turn,
+  timeline: ProofOnly<Timeline>,
+  facts: ProofOnly<Facts>,
+) {
+  proved require is_even(@floor.nodes(), run)
+  spec was_true = (old self).is_true_to(timeline, facts) and all_change(timeline, run, old @now)
+  claim if was_true { @is_true_to(timeline, facts) }
+  claim @floor.follows(old @floor, stake, turn, run.first, run.last + 1)
+
+  // A stake that's alone on its nodes neither begins a clash nor ends one.
+  is_alone = @floor.stakes_on(run.last).size + Int(turn is :begins) <= 1
+  if not is_alone { @end_clashes(run, timeline, facts) }
+  _ = @floor.change(run, stake, turn)
 }
 
 // These nodes have the same stakes, which are about to change. They may have had them since
@@ -388,7 +416,9 @@ fn Finder.end_clash(edit self, span: Span, timeline: ProofOnly<Timeline>, facts:
       if was_true { is_conflict(stakes) == is_conflicted(facts, node, second) }
     }
   } by {
-    timeline.stakes_are_judged_truly(facts, @floor.nodes()[node - 1].stakes, node, second)
+    if is_conflict(stakes) {
+      timeline.stakes_are_judged_truly(facts, @floor.nodes()[node - 1].stakes, node, second)
+    }
   }
 
   if from < @now and is_conflict(stakes) {

@@ -131,7 +131,8 @@ spec fn all_change(timeline: Timeline, span: Span, second: Int) -> Bool {
   every node in span.first..span.last + 1 { timeline.changes(node, second) }
 }
 
-// A node's conflicts are noted up to its last change, and since then it has been as it is now.
+// A node's conflicts are noted up to its last change. Since then it has had the one that it has
+// now, or else none.
 spec fn Finder.is_true_to(self, timeline: Timeline, facts: Facts) -> Bool {
   timeline.is_true_to(facts)
     and @floor.nodes().size == timeline.node_count
@@ -143,7 +144,12 @@ spec fn Finder.is_true_to(self, timeline: Timeline, facts: Facts) -> Bool {
       timeline.period.from <= changed <= @now
         and timeline.changes(index + 1, changed)
         and every second in changed..@now {
-          timeline.has_stakes(@floor.nodes()[index].stakes, index + 1, second)
+          stakes = @floor.nodes()[index].stakes
+          if is_conflict(stakes) {
+            timeline.has_stakes(stakes, index + 1, second)
+          } else {
+            not is_conflicted(facts, index + 1, second)
+          }
         }
     })
     and every node: Int {
@@ -216,9 +222,7 @@ proof fn nothing_is_left(
 
   if should_list(facts, timeline.period, node, second)
       and finder.last_changed.values[node - 1] <= second {
-    stakes = finder.floor.nodes()[node - 1].stakes
     floor_ends_empty(finder, timeline, edges, node)
-    timeline.stakes_are_judged_truly(facts, stakes, node, second)
   }
 }
 

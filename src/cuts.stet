@@ -1,10 +1,17 @@
 // A set of places in a row, in which the next one is found without visiting the gap before it.
 import bitset { BitSet }
 
-// About the square root of the longest row, so that neither level has many words to search.
-const block_size = 1024
+// A search reads at most 8 words of blocks, and in a row of a million, 62 words of `occupied`.
+const block_size = 256
 
-pub type Cuts { blocks: List<BitSet>, occupied: BitSet }
+// `flags` says the same as `blocks`, and is quicker to test.
+pub type Cuts { flags: List<Bool>, blocks: List<BitSet>, occupied: BitSet }
+  claim every place: Int {
+    (@flags.get(place) else false)
+      == (place >= 0
+        and @blocks.get(place / block_size) is some(block)
+        and block.has(place % block_size))
+  }
   claim every index, block in @blocks {
     every offset: Int {
       if block.has(offset) { 0 <= offset < block_size and @occupied.has(index) }
@@ -15,16 +22,19 @@ pub type Cuts { blocks: List<BitSet>, occupied: BitSet }
 pub fn Cuts.new(last: Size) -> Cuts {
   claim every place: Int { not result.has(place) }
 
-  Cuts { blocks: List.filled(last / block_size + 1, BitSet()), occupied: BitSet() }
+  Cuts {
+    flags: List.filled(last + 1, false),
+    blocks: List.filled(last / block_size + 1, BitSet()),
+    occupied: BitSet(),
+  }
 }
 
-pub inline fn Cuts.has(self, place: Int) -> Bool {
-  place >= 0 and @blocks.get(place / block_size) is some(block) and block.has(place % block_size)
-}
+pub inline fn Cuts.has(self, place: Int) -> Bool { @flags.get(place) else false }
 
 pub fn Cuts.add(edit self, place: Size) {
   claim every other: Int { @has(other) == (other == place or (old self).has(other)) }
 
+  @flags[place] = true
   @blocks[place / block_size].add(place % block_size)
   @occupied.add(place / block_size)
 }
@@ -32,6 +42,7 @@ pub fn Cuts.add(edit self, place: Size) {
 pub fn Cuts.remove(edit self, place: Size) {
   claim every other: Int { @has(other) == (other != place and (old self).has(other)) }
 
+  @flags[place] = false
   edit block = @blocks[place / block_size]
   block.remove(place % block_size)
   if block.first_from(0) is none { @occupied.remove(place / block_size) }
@@ -46,9 +57,20 @@ pub fn Cuts.first_from(self, place: Size) -> Size? {
 
   index = place / block_size
   if @blocks[index].first_from(place % block_size) is some(offset) {
+    proof @has_its_blocks(index, offset)
     return index * block_size + offset
   }
 
   next = try @occupied.first_from(index + 1)
-  next * block_size + (@blocks[next].first_from(0) else panic("an occupied block is empty"))
+  offset = @blocks[next].first_from(0) else panic("an occupied block is empty")
+  proof @has_its_blocks(next, offset)
+  next * block_size + offset
+}
+
+proof fn Cuts.has_its_blocks(self, index: Size, offset: Size) {
+  require index < @blocks.size, @blocks[index].has(offset)
+  claim @flags.get(index * block_size + offset) == some(true)
+
+  place = index * block_size + offset
+  prove place / block_size == index and place % block_size == offset
 }

@@ -140,7 +140,7 @@ pub fn Floor.stakes_on(self, node: NodeId) -> [Stake] {
 const max_compared_stakes = 16
 
 // The start of the span, as far as its nodes are known to have the same stakes.
-pub fn Floor.run_from(self, span: Span) -> Span {
+pub inline fn Floor.run_from(self, span: Span) -> Span {
   claim result.first == span.first and result.last <= span.last and is_even(@nodes(), result)
 
   @runs.stretch(span, (ours, theirs) => {
@@ -184,13 +184,15 @@ pub spec fn Floor.follows(
   }
 }
 
-pub fn Floor.change(edit self, run: Span, stake: Stake, turn: Turn) -> Handover {
+pub inline fn Floor.change(edit self, run: Span, stake: Stake, turn: Turn) -> Handover {
   proved require is_even(@nodes(), run)
   claim @census.running - (old @census).running
     == (jobs_in(result.to) - jobs_in(result.from)) * run.size()
   claim is_repainted(@nodes(), (old self).nodes(), run)
     and result.from == winner((old self).nodes()[run.first - 1].stakes)
     and result.to == winner(@nodes()[run.first - 1].stakes)
+  claim @nodes()[run.first - 1].stakes.size
+    == (old self).nodes()[run.first - 1].stakes.size + turn.sign()
   claim @follows(old self, stake, turn, run.first, run.last + 1)
 
   spec before = @runs.values
@@ -214,9 +216,9 @@ pub fn Floor.change(edit self, run: Span, stake: Stake, turn: Turn) -> Handover 
   handover
 }
 
-fn change_stakes(edit stakes: List<Stake>, stake: Stake, turn: Turn) {
+inline fn change_stakes(edit stakes: List<Stake>, stake: Stake, turn: Turn) {
   proved require are_ranked(stakes)
-  claim are_ranked(stakes)
+  claim are_ranked(stakes) and stakes.size == (old stakes).size + turn.sign()
   claim every other: Stake {
     stakes.count_of(other) - (old stakes).count_of(other)
       == if other == stake { turn.sign() } else { 0 }

@@ -151,6 +151,17 @@ fn History.group_during(self, group: Int, period: Period) -> List<NamedJob> {
     .from((group, period.from - (1 << group)))
     .before((group, period.to))
 
+  prove every name: Text {
+    if @jobs.row(name) is some(job)
+        and goes_forward(job)
+        and group_of(job) == group
+        and is_around(job, period) {
+      job.arrival() is some(arrival)
+        and period.from - (1 << group) <= arrival.second < period.to
+        and rows.rows_left().has(name)
+    }
+  }
+
   var found = List<NamedJob>()
   for row in rows {
     invariant every named in found { @jobs.row(named.name) == named.job }

@@ -90,13 +90,21 @@ pub inline fn Runs.replace<T: Copy + Owned>(edit self, run: Span, take value: T)
   replace(edit @slots[run.last - 1], value)
 }
 
-// Runs are only joined here, so claims on scattered nodes don't cut and join them over and over.
 pub inline fn Runs.make_one_run<T: Copy + Owned>(edit self, span: Span) {
   proved require is_even(@values, span)
   claim identical(@values, old @values) and @is_one_run(span)
 
-  if not @ends.has(span.first - 1) { @cut_after(span.first - 1) }
+  if span.first == span.last and @ends.has(span.first - 1) and @ends.has(span.last) { return }
+  @cut_and_join(span)
+}
+
+// Runs are only joined here, so claims on scattered nodes don't cut and join them over and over.
+fn Runs.cut_and_join<T: Copy + Owned>(edit self, span: Span) {
+  proved require is_even(@values, span)
+  claim identical(@values, old @values) and @is_one_run(span)
+
   if not @ends.has(span.last) { @cut_after(span.last) }
+  if not @ends.has(span.first - 1) { @cut_after(span.first - 1) }
   var node = span.first
   while node < span.last {
     invariant span.first <= node <= span.last and @ends.has(span.first - 1) and @ends.has(span.last)
