@@ -184,7 +184,7 @@ src/state.stet and src/sameness.stet, and rule 8 is in src/hours.stet and src/br
 Where the proofs stop:
 - They're about the reports that are returned. One may still panic, or run out of time or memory.
 - They begin with events that have been read, and end with a report's record. They trust the store
-  and the sign-in library.
+  and the sign-in library. Backups, below, says what damage the store misses.
 - They need each saved job's times to be in order. A new store has that, and each change is proved
   to keep it, but nothing checks the rows as they're loaded.
 
@@ -207,31 +207,97 @@ Only tested:
   routes by hand, so add a new one to `replies_to_ann` in src/main.tests.
 - That reports don't panic. They're also compared with a separate model, on random worlds of up to 70
   nodes and 60 jobs that last from seconds to thousands of years, and run on a million nodes.
+- That a report's memory doesn't grow with events outside its range (NOTES.md's rule 9) or with how
+  scattered a claim's nodes are, and that its time doesn't grow with later jobs and reservations or
+  with how wide a claim is.
 - That the breakdown stays quick when claims pile up on a node, that missed starts do with 10,000 jobs
-  waiting, and that an early page of conflicts takes little memory. Size, below, and REVIEWS.md
-  have cases that are slow.
+  waiting, and that an early page of conflicts takes little memory. Size, below, has cases that are
+  slow.
 - That acknowledged events survive crashes and power failures, that racing callers don't corrupt
   them, and that a revoked key stops working.
 
 The access test says "Not tested" of `POST /events`, because it can't make up a time or a set of
 nodes. Another test sends each kind of event as each kind of caller.
 
+`stet test --scripts` leaves out three of the years in Size, below, which take minutes and 4 GB of
+memory. To check those:
+
+    stet build && stet build slow/long_years.stet -o tmp/long_years
+    top=$PWD; (cd "$(mktemp -d)" && PROGRAM=$top/tmp/main PORT=8123 URL=http://127.0.0.1:8123 $top/tmp/long_years)
+
 ## Size
 
-On four cores, with 10,000 nodes and a year of a million jobs, the data took 130 MB of memory. A report
-on a day took 0.05 s, a month 0.4 s, and the year 5 s and another 450 MB. Those jobs had 100 nodes
-each, and larger ones take longer in proportion. A report is stopped after two minutes (504) or at
-2 GiB (507), so ask for many years in parts. Node-seconds for adjoining ranges add up. The breakdown
-takes about as long in either unit, even with a million projects.
+A report is stopped after two minutes (504) or at 2 GiB (507), so ask for many years in parts.
+Node-seconds for adjoining ranges add up. These were measured on four cores, with 10,000 nodes unless
+a row says otherwise. The last two columns are for any of the five reports on the whole year.
 
-`/missed-starts` takes about as long as the breakdown, for that year or with 10,000 jobs waiting.
-Blocking each of the year's jobs once made its reports take about a third longer, and 160 MB more.
+| A year of | The data's memory | A report's time | Its memory |
+|-|-|-|-|
+| A million jobs, each on 100 neighboring nodes | 90 MB | 2 s | 500 MB |
+| The same, each blocked once | 140 MB | 3 s | 550 MB |
+| The same jobs, each on 100 scattered nodes | 590 MB | 6 to 14 s | 500 MB |
+| A hold on 2,000 scattered nodes that moves every five minutes | 3.3 GB | 8 to 17 s | 50 MB |
+| A hold on 8,000 neighboring nodes that moves every 30 s | 90 MB | 2 s | 300 MB |
+| A job each hour on all of 1,000,000 nodes | 20 MB | 0.05 s | 50 MB |
+
+In the first, a report on a day took 0.02 s, and a month 0.2 s. The breakdown takes about as long in
+either unit, even with a million projects.
+
+**Scattered nodes.** Each span of a list, such as `1-64` or `70`, takes about 5 bytes of the data's
+memory, or 16 if the list is over about 1 KB. Keep the data under half of the server's memory, since
+events get 507 once three quarters is in use. Starting on the 3.3 GB took up to 20 s.
+
+**Wide claims.** A claim's time goes by its spans, and by how many different claims are already on its
+nodes, and not by how many nodes it has. So a wide hold is slow over scattered jobs: with a different
+job on each neighboring node, 30 days of the hold that moves every 30 s took 47 s. Nodes with over 16
+claims each, as after many lost ends, are as slow as that too.
+
+**Other times.** A report keeps nothing of events outside its range, and doesn't read later jobs or
+reservations. It does read every failure and repair, which took 0.25 s for 3.65 million, and each
+earlier hold that has no `to` and was never released.
+
+**Long queues.** `/missed-starts` takes about as long as the breakdown, even with 10,000 jobs waiting.
 Thousands of holds at once slow the breakdown, `/usage` and `/jobs`: with 5,000 held for blocked
-jobs, a breakdown of 100,000 other jobs took 5 s.
+jobs, a breakdown of 100,000 other jobs took 3 s.
 
-A job whose end is missing is in every later range, where it takes about 16 bytes for each of its
-nodes. With 1% of that year's ends missing, the breakdown took 6 s, and the first page of its two
-million conflicts took 25 s. A page of conflicts needs room for those before it too, so move `from`
-forward in place of using a large `offset`.
+**Conflicts after lost ends.** A job whose end is missing is in every later range, and conflicts with
+each later job on its nodes. With 1% of the million jobs' ends missing, the first page of their two
+million conflicts took 3 s. It's far worse if many are lost together. With about 240,000 jobs of 1 to
+512 nodes in 90 days, and the second week's ends lost, `/conflicts` for the 90 days takes over a minute
+or gets 504, and one day takes up to 7 s.
+
+A small `limit` doesn't make it quick, since every conflict in the range is found for the `count`. A
+shorter range does, so ask for a day or an hour at a time, and post the missing ends. A page also needs
+room for the conflicts before it, so move `from` forward in place of using a large `offset`.
 
 Over centuries, a total can pass 2^53, which some JSON readers round. Those of `/usage` can pass 2^63.
+
+## Backups
+
+The folder `DATA` is the only copy of the events and keys. The server refuses to start if its journal,
+which is in state.0 and state.1, is missing a file, is garbled in the middle, or is shorter than it was
+at a clean stop. This damage can go unnoticed:
+
+- **A journal that loses its end after a crash or a kill,** or in a copy of a running server's folder.
+  It looks like a write that was cut off, so the server starts with what's left. Acknowledged events
+  are gone, reports are wrong, and **keys that were revoked in the lost part work again.** `/healthz`
+  says `ok`. At most, there's a `journal:` line in the log and a file state.torn.
+- **An older copy of the whole folder,** which has the same effects.
+- **A folder that's missing or empty.** The server warns, and starts with no data. Set `DATA_THERE=1`
+  after the first start, and it refuses instead.
+
+To back up, stop the server cleanly, with SIGTERM, and wait for it to exit. That writes state.end, by
+which a journal that's later cut short is refused. Then copy the whole folder, start the server again,
+and keep the copy on another machine, as privately as the data.
+
+    tar -C data -czf backup.tar.gz .
+
+To restore, stop the server, and unpack the backup in an empty folder:
+
+    mv data data.damaged && mkdir -m 700 data && tar -C data -xzf backup.tar.gz
+
+After a restore, or a crash that may have damaged the disk:
+1. Start the server where only operators can reach it. Read `GET /keys`, revoke again any key that had
+   been revoked, and replace any that's missing. So keep a list of revocations somewhere else.
+2. Have the scheduler post again every event that it has sent since the backup. Repeats do no harm, and
+   `recorded` counts those that had been lost.
