@@ -275,8 +275,8 @@ Over centuries, a total can pass 2^53, which some JSON readers round. Those of `
 ## Backups
 
 The folder `DATA` is the only copy of the events and keys. The server refuses to start if its journal,
-which is in state.0 and state.1, is missing a file, is garbled in the middle, or is shorter than it was
-at a clean stop. This damage can go unnoticed:
+which is in state.0 and state.1, is garbled in the middle, or is shorter than it was at a clean stop.
+This damage can go unnoticed:
 
 - **A journal that loses its end after a crash or a kill,** or in a copy of a running server's folder.
   It looks like a write that was cut off, so the server starts with what's left. Acknowledged events
