@@ -97,6 +97,7 @@ fn cutoff_for(amounts: [Int], going_up: Int) -> Int {
 
   var low = 1, high = hour
   while high - low > 1 {
+    // A cutoff of `low` lets enough of them go up, and one of `high` lets no more than enough.
     invariant amounts.count(seconds => leftover(seconds) >= high)
       <= going_up
       <= amounts.count(seconds => leftover(seconds) >= low)

@@ -134,19 +134,7 @@ inline fn Runs.end_of<T>(self, node: NodeId) -> NodeId {
   claim every index in node - 1..result { identical(@values[index], @slots[result - 1]) }
 
   if @ends.has(node) { return node }  // This is quicker than a search, where the runs are short.
-  end = @ends.first_from(node) else panic("the machine has no such node")
-  proof run_is_even(self, node, end)
-  end
-}
-
-proof fn run_is_even<T>(runs: Runs<T>, node: Int, end: Int) {
-  require 1 <= node <= end,
-    runs.ends.has(end),
-    every earlier in node..end { not runs.ends.has(earlier) }
-  decreases end - node
-  claim every index in node - 1..end { identical(runs.values[index], runs.slots[end - 1]) }
-
-  if node < end { run_is_even(runs, node + 1, end) }
+  @ends.first_from(node) else panic("the machine has no such node")
 }
 
 pub proof fn recount<T: Exact>(after: [T], before: [T], span: Span, counts: fn(T) -> Bool) {
