@@ -24,58 +24,48 @@ None.
 9. Events that have no bearing on a range never make its reports fail.
 
 ## Other rules
-- Nodes are only held for a job if the scheduler posts a reservation that names it, and we take its
-  word that the job is large. Draining nodes without one, while a ready job would fit, is unexplained.
-- Idle nodes that are held for a job count as held for as long as it waits, even if it's blocked or
-  already has all that it needs. A scheduler that stalls behind a hold shows up as a missed start.
-- When a ready job would fit, all of the free nodes are unexplained, even if it would only use one.
+README.md has the rules for the categories, blocks, missed starts and node-hours. These are the rest.
+
+### Events
+- The machine never grows. Its size is fixed by the first event of any kind, and it's taken to have
+  had that size at all times. Until it has been described, events and reports get 409, and after that
+  an event that doesn't fit it gets 400.
+- A wrong event can't be corrected, since one that contradicts it is refused. A missing event can be
+  posted at any time.
+- A job's or a reservation's name is used once. A requeued job or a moved hold needs a new name.
 - A job whose end is lost keeps its nodes, and is charged for them, until the end is posted. Later
   jobs on those nodes are flagged as conflicts, and aren't charged. A job whose start is lost looks
   as if it waited and was canceled, and no conflict is flagged.
-- A reservation that names no job isn't idle time. A job that runs in one is flagged as a conflict,
-  so a reservation for a project's own use should be released as its jobs start.
-- The machine never grows. Its size is fixed by the first event of any kind, and it's taken to have
-  had that size at all times.
-- A wrong event can't be corrected, since one that contradicts it is refused. A missing event can be
-  posted at any time.
-- A leader may learn that their job lost a node, since their charge depends on it. They aren't told
-  what took the node, or whose it was.
-- A range may reach past the latest event. What was running, waiting, down or reserved stays so, and
-  a report changes when late events arrive. Time before the first event is no demand.
-- A job's or a reservation's name is used once. A requeued job or a moved hold needs a new name.
 - A job's submission, start and end can share a second, but can't go backward (409).
+- A node's failure goes on and off by itself, and so does each reason for blocking each job. Going on
+  and off in the same second changes nothing, and nor does going on or off twice. These events never
+  contradict another, and a block may be dated or posted before its job's submission.
+- A batch that takes over 2 s to save gets 422, and has to be sent in parts. That takes thousands of
+  events for jobs that each have thousands of scattered nodes.
+
+### Jobs and reservations
 - A job may start on more or fewer nodes than it asked for. It waits for the number that it asked
   for, and is charged for those that it got.
 - A job whose submission hasn't been posted never waits, and its share is under the project `null`.
-- A job or an event that doesn't fit the machine gets 400. Until the machine has been described,
-  events and reports get 409.
-- A batch that takes over 2 s to save gets 422, and has to be sent in parts. That takes thousands of
-  events for jobs that each have thousands of scattered nodes.
-- A failure and a repair of one node in the same second leave it as it was. A second failure before a
-  repair, or a repair of a working node, changes nothing.
-- Each reason for blocking each job goes on and off by those same rules. Its events never contradict
-  another, and may be dated or posted before the submission.
-- A waiting job is blocked while any reason is on, and otherwise ready. A blocked job still waits,
-  and blocks don't affect a job that isn't waiting.
-- Free nodes are `jobs_blocked` if jobs are waiting and no ready one would fit, and either none is
-  ready or a blocked one would fit.
-- A second with several reasons counts once in `blocked_seconds`, for the first of `dependency`,
-  `quota` and `user`.
-- A second in which ready jobs would fit belongs to the first submitted, and then the first by name.
-  A missed start is a whole run of one job's seconds, cut to the range, even if no node was free.
-- Missed starts are listed by their unexplained and held node-seconds together, largest first, and
-  then from the earliest.
 - A failure doesn't end the job on that node. Only `job_ended` does.
+- Nodes are only held for a job if the scheduler posts a reservation that names it, and we take its
+  word that the job is large. They're held for as long as that job waits, even if it's blocked or
+  already has all that it needs. Draining nodes without a hold, while a ready job would fit, is
+  unexplained.
+- A reservation that names no job isn't idle time. A job that runs in one is flagged as a conflict,
+  so a reservation for a project's own use should be released as its jobs start.
+
+### Reports
+- A range may reach past the latest event. What was running, waiting, down or reserved stays so, and
+  a report changes when late events arrive. Time before the first event is no demand.
 - A project's `waiting_seconds` are only those inside the range. Its median and longest waits are the
   whole waits of the jobs that started in the range, and of two middle waits the median is the longer.
 - `/jobs` lists the jobs that were submitted before `to`, and hadn't ended before `from`.
 - A conflict is cut to the range, and becomes a new one whenever its claims change.
-- A figure in node-hours is the nearest whole one, with a half going up, unless the categories would
-  then miss the total, or the projects would miss `running`. Then the largest fractions go up, as many
-  as the sum needs, and of equal fractions, the one that's listed first.
 - `conflicted_node_hours` is part of no sum, and is always the nearest. So under half a node-hour of
   conflicts shows as 0, though `/conflicts` lists them.
-- A range in node-hours has to be a whole number of hours long, and may begin at any second.
+
+### Keys
 - A key for another project gets 403 whether or not that project exists. Names are case-sensitive.
 - A key belongs to the laboratory, and works until it's revoked, even if the operator who issued it
   has left.
