@@ -8,23 +8,17 @@ import ./breakdown_in_hours { BreakdownInHours }
 import ./conflicts { Conflicts }
 import ./events { Event, Name }
 import ./missed_starts { MissedStarts }
-import ./periods { Second, Time }
 import ./sweep { Categories }
 import ./samples {
-  at, blocked, ended, failed, node_set, released, repaired, reserved, started, submitted, unblocked,
+  at, blocked, ended, failed, node_set, released, repaired, reserved, runs_from, started, submitted,
+  unblocked,
+}
+import ./scenes {
+  categories, holder_of, issue_key, minute, minutes_past_nine, operator, operator_token,
+  post_events, range, report, set_up_machine, the_hour, with_events, with_server,
 }
 
 with scenarios
-
-const operator_token = "an-operator-token-for-tests"
-
-fn with_server(scene: fn()) {
-  scenarios.run(main, settings: ["OPERATOR_TOKENS=olga:{operator_token}"], scene)
-}
-
-fn operator() -> TestClient {
-  as_user("olga").with_header("authorization", "Bearer {operator_token}")
-}
 
 test "only an operator describes the machine" {
   with_server(() => {
@@ -34,20 +28,12 @@ test "only an operator describes the machine" {
   })
 }
 
-fn set_up_machine(node_count: Int) {
-  expect operator().put("/machine", "\{\"node_count\":{node_count}}").status() == 200
-}
-
-fn post_events(client: TestClient, events: List<Event>) -> Reply {
-  client.post("/events", json.object().put("events", events).finish())
-}
-
 test "the first event fixes the machine's size" {
   with_server(() => {
-    expect post_events(operator(), [ended(0, "j")]).text_at("error") == "no_machine"
+    expect post_events(operator(), [ended(minute(0), "j")]).text_at("error") == "no_machine"
     set_up_machine(4)
     set_up_machine(10)
-    expect post_events(operator(), [started(0, "j", "10")]).status() == 200
+    expect post_events(operator(), [started(minute(0), "j", "10")]).status() == 200
     expect operator().put("/machine", `{"node_count":4}`).text_at("error") == "size_is_fixed"
     set_up_machine(10)
   })
@@ -56,11 +42,16 @@ test "the first event fixes the machine's size" {
 test "a batch is saved whole or not at all, and a refusal says which event is at fault" {
   with_server(() => {
     set_up_machine(10)
-    refused = post_events(operator(), [submitted(5, "j", "p", 2), started(4, "j", "1-2")])
+    refused =
+      post_events(operator(), [submitted(minute(5), "j", "p", 2), started(minute(4), "j", "1-2")])
     expect refused.status() == 409 and refused.text_at("error") == "out_of_order"
     expect refused.text_at("field") == "events[1]"
 
-    saved = post_events(operator(), [submitted(5, "j", "p", 2), ended(9, "j"), ended(9, "j")])
+    saved = post_events(operator(), [
+      submitted(minute(5), "j", "p", 2),
+      ended(minute(9), "j"),
+      ended(minute(9), "j"),
+    ])
     expect saved.body == `{"recorded":2,"repeated":1}`
   })
 }
@@ -82,80 +73,76 @@ test "an event that can't be read gets 400" {
 test "a block with an unknown reason or none gets 400, and nothing in its batch is saved" {
   with_server(() => {
     set_up_machine(10)
-    good = json.encode(submitted(0, "j", "p", 2))
+    good = json.encode(submitted(minute(0), "j", "p", 2))
     for kind in ["job_blocked", "job_unblocked"] {
       for reason in [`,"reason":"weather"`, `,"reason":"Quota"`, `,"reason":null`, ""] {
-        bad = "\{\"type\":\"{kind}\",\"job\":\"j\",\"at\":\"{at(0)}\"{reason}}"
+        bad = "\{\"type\":\"{kind}\",\"job\":\"j\",\"at\":\"{at(minute(0))}\"{reason}}"
         expect operator().post("/events", "\{\"events\":[{good},{bad}]}").status() == 400
       }
     }
 
-    block = `{"type":"job_blocked","job":"j","at":"1970-01-01T00:00:00Z","reason":"quota"}`
+    block = `{"type":"job_blocked","job":"j","at":"2027-01-06T09:00:00Z","reason":"quota"}`
     expect operator().post("/events", "\{\"events\":[{good},{block}]}").body
       == `{"recorded":2,"repeated":0}`
   })
 }
 
-fn range(from: Second, to: Second) -> Text { "from={at(from)}&to={at(to)}" }
-
 test "the breakdown has each category and each project's share" {
   with_server(() => {
-    expect operator().get("/breakdown?{range(0, 60)}").text_at("error") == "no_machine"
+    expect report("/breakdown").text_at("error") == "no_machine"
     set_up_machine(10)
     events = [
-      submitted(0, "a", "climate", 2),
-      started(10, "a", "1-2"),
-      submitted(20, "b", "fusion", 9),
-      started(50, "never submitted", "2-3"),
+      submitted(minute(0), "a", "climate", 2),
+      started(minute(10), "a", "1-2"),
+      submitted(minute(20), "b", "fusion", 9),
+      started(minute(50), "never submitted", "2-3"),
     ]
 
     expect post_events(operator(), events).status() == 200
-    expect operator().get("/breakdown?{range(0, 60)}").body
-      == `{"from":"1970-01-01T00:00:00Z","to":"1970-01-01T00:01:00Z","node_count":10,`
-        + `"total_node_seconds":600,"categories":{"running":110,"down":0,"reserved":0,"no_demand":80,`
-        + `"held_for_large_job":0,"jobs_blocked":0,"too_few_nodes_free":310,"unexplained":100},`
-        + `"conflicted_node_seconds":10,"projects":[{"project":"climate","used_node_seconds":100},`
-        + `{"project":null,"used_node_seconds":10}]}`
+    expect report("/breakdown").body
+      == `{"from":"2027-01-06T09:00:00Z","to":"2027-01-06T10:00:00Z","node_count":10,`
+        + `"total_node_seconds":36000,"categories":{"running":6600,"down":0,"reserved":0,"no_demand":4800,`
+        + `"held_for_large_job":0,"jobs_blocked":0,"too_few_nodes_free":18600,"unexplained":6000},`
+        + `"conflicted_node_seconds":600,"projects":[{"project":"climate","used_node_seconds":6000},`
+        + `{"project":null,"used_node_seconds":600}]}`
   })
 }
 
 test "a range can be empty, but not backward or missing" {
   with_server(() => {
     set_up_machine(10)
-    expect operator().get("/breakdown?{range(5, 5)}").int_at("total_node_seconds") == 0
-    expect operator().get("/breakdown?{range(5, 4)}").status() == 400
-    expect operator().get("/breakdown?from={at(5)}").status() == 400
+    expect operator().get("/breakdown?{range(minute(5), minute(5))}").int_at("total_node_seconds")
+      == 0
+    expect operator().get("/breakdown?{range(minute(5), minute(5) - 1)}").status() == 400
+    expect operator().get("/breakdown?from={at(minute(5))}").status() == 400
   })
 }
 
 test "conflicts are listed with their claims, a page at a time" {
   with_server(() => {
     set_up_machine(10)
-    events = [started(0, "b", "1-6"), started(10, "a", "4-8"), ended(20, "b"), failed(30, 8)]
+    events = [
+      started(minute(0), "b", "1-6"),
+      started(minute(10), "a", "4-8"),
+      ended(minute(20), "b"),
+      failed(minute(30), 8),
+    ]
     expect post_events(operator(), events).status() == 200
-    expect operator().get("/conflicts?{range(0, 60)}&limit=1").body
-      == `{"count":2,"conflicts":[{"from":"1970-01-01T00:00:10Z","to":"1970-01-01T00:00:20Z",`
+    expect report("/conflicts", "&limit=1").body
+      == `{"count":2,"conflicts":[{"from":"2027-01-06T09:10:00Z","to":"2027-01-06T09:20:00Z",`
         + `"nodes":"4-6","claims":[{"kind":"job","name":"b"},{"kind":"job","name":"a"}]}]}`
 
-    expect operator().get("/conflicts?{range(0, 60)}&offset=1").body
-      == `{"count":2,"conflicts":[{"from":"1970-01-01T00:00:30Z","to":"1970-01-01T00:01:00Z",`
+    expect report("/conflicts", "&offset=1").body
+      == `{"count":2,"conflicts":[{"from":"2027-01-06T09:30:00Z","to":"2027-01-06T10:00:00Z",`
         + `"nodes":"8","claims":[{"kind":"failure"},{"kind":"job","name":"a"}]}]}`
 
-    expect operator().get("/conflicts?{range(0, 60)}&offset=3").int_at("conflicts.size") == 0
+    expect report("/conflicts", "&offset=3").int_at("conflicts.size") == 0
   })
 }
 
-fn issue_key(label: Str, role: Str, project: Text? = none) -> Reply {
-  var body = json.object().put("label", label).put("role", role)
-  if project is some(name) { body = body.put("project", name) }
-  operator().post("/keys", body.finish())
-}
-
-fn holder_of(key: Reply) -> TestClient { as_user(key.text_at("label")).with_login(key) }
-
 test "missed starts are only for operators, and are refused as conflicts are" {
   with_server(() => {
-    path = "/missed-starts?{range(0, 60)}"
+    path = "/missed-starts?{the_hour()}"
     early = operator().get(path)
     expect early.status() == 409 and early.text_at("error") == "no_machine"
     set_up_machine(10)
@@ -165,11 +152,11 @@ test "missed starts are only for operators, and are refused as conflicts are" {
     expect holder_of(issue_key("slurm", "scheduler")).get(path).status() == 403
 
     for query in [
-      range(5, 4),
-      "from={at(5)}",
-      "{range(0, 60)}&limit=0",
-      "{range(0, 60)}&limit=10001",
-      "{range(0, 60)}&offset=-1",
+      range(minute(5), minute(5) - 1),
+      "from={at(minute(5))}",
+      "{the_hour()}&limit=0",
+      "{the_hour()}&limit=10001",
+      "{the_hour()}&offset=-1",
     ] {
       refused = operator().get("/missed-starts?{query}")
       expect refused.status() == 400 and refused.body == operator().get("/conflicts?{query}").body
@@ -182,9 +169,9 @@ test "the scheduler's key posts events and does nothing else, until it's revoked
     set_up_machine(10)
     key = issue_key("slurm", "scheduler")
     scheduler = holder_of(key)
-    expect post_events(scheduler, [failed(0, 1)]).status() == 200
-    expect scheduler.get("/breakdown?{range(0, 60)}").status() == 403
-    expect scheduler.get("/conflicts?{range(0, 60)}").status() == 403
+    expect post_events(scheduler, [failed(minute(0), 1)]).status() == 200
+    expect scheduler.get("/breakdown?{the_hour()}").status() == 403
+    expect scheduler.get("/conflicts?{the_hour()}").status() == 403
     expect scheduler.put("/machine", `{"node_count":10}`).status() == 403
     expect scheduler.post("/keys", `{"label":"spare","role":"scheduler"}`).status() == 403
 
@@ -192,7 +179,7 @@ test "the scheduler's key posts events and does nothing else, until it's revoked
     expect listed.text_at("keys.0.label") == "slurm" and not listed.contains(key.text_at("token"))
     expect operator().delete("/keys/{key.text_at("id")}").status() == 204
     expect operator().delete("/keys/{key.text_at("id")}").status() == 404
-    expect post_events(scheduler, [failed(0, 2)]).status() == 401
+    expect post_events(scheduler, [failed(minute(0), 2)]).status() == 401
   })
 }
 
@@ -204,9 +191,9 @@ test "a leader's key is for one project, can't post events, and can be revoked" 
     expect issue_key("ann", "operator").status() == 400
     key = issue_key("ann", "leader", "climate")
     expect key.text_at("project") == "climate"
-    expect post_events(holder_of(key), [failed(0, 1)]).status() == 403
+    expect post_events(holder_of(key), [failed(minute(0), 1)]).status() == 403
 
-    own_usage = "/usage?project=climate&{range(0, 60)}"
+    own_usage = "/usage?project=climate&{the_hour()}"
     expect holder_of(key).get(own_usage).status() == 200
     expect operator().delete("/keys/{key.text_at("id")}").status() == 204
     expect holder_of(key).get(own_usage).status() == 401
@@ -219,7 +206,7 @@ test "no event is saved with a key once its revocation is" {
     key = issue_key("slurm", "scheduler")
     seen = simulate(only: [], () => tasks.map_index(2, task => {
       if task == 0 {
-        _ = post_events(holder_of(key), [failed(0, 1)])
+        _ = post_events(holder_of(key), [failed(minute(0), 1)])
       } else {
         expect operator().delete("/keys/{key.text_at("id")}").status() == 204
       }
@@ -232,55 +219,55 @@ test "no event is saved with a key once its revocation is" {
 }
 
 fn nodes_down() -> Int {
-  operator().get("/breakdown?{range(0, 1)}").int_at("categories.down")
+  operator().get("/breakdown?{range(minute(0), minute(0) + 1)}").int_at("categories.down")
 }
 
 test "a leader sees their own project's usage and waits, and nothing else" {
   with_server(() => {
     set_up_machine(10)
     events = [
-      submitted(0, "ice", "climate", 2),
-      started(10, "ice", "1-2"),
-      submitted(5, "plasma", "fusion", 1),
-      started(5, "plasma", "2"),
-      ended(20, "plasma"),
-      submitted(30, "cloud", "climate", 9),
-      blocked(45, "cloud", :quota),
+      submitted(minute(0), "ice", "climate", 2),
+      started(minute(10), "ice", "1-2"),
+      submitted(minute(5), "plasma", "fusion", 1),
+      started(minute(5), "plasma", "2"),
+      ended(minute(20), "plasma"),
+      submitted(minute(30), "cloud", "climate", 9),
+      blocked(minute(45), "cloud", :quota),
     ]
 
     expect post_events(operator(), events).status() == 200
     ann = holder_of(issue_key("ann", "leader", "climate"))
-    expect ann.get("/usage?project=climate&{range(0, 60)}").body
-      == `{"project":"climate","from":"1970-01-01T00:00:00Z","to":"1970-01-01T00:01:00Z",`
-        + `"used_node_seconds":90,"uncharged_node_seconds":10,"waiting_seconds":40,`
-        + `"blocked_seconds":{"dependency":0,"quota":15,"user":0},`
-        + `"jobs_still_waiting":1,"jobs_started":1,"median_wait_seconds":10,"longest_wait_seconds":10}`
+    expect ann.get("/usage?project=climate&{the_hour()}").body
+      == `{"project":"climate","from":"2027-01-06T09:00:00Z","to":"2027-01-06T10:00:00Z",`
+        + `"used_node_seconds":5400,"uncharged_node_seconds":600,"waiting_seconds":2400,`
+        + `"blocked_seconds":{"dependency":0,"quota":900,"user":0},`
+        + `"jobs_still_waiting":1,"jobs_started":1,"median_wait_seconds":600,"longest_wait_seconds":600}`
 
-    expect ann.get("/jobs?project=climate&{range(0, 60)}&offset=1").body
+    expect ann.get("/jobs?project=climate&{the_hour()}&offset=1").body
       == `{"count":2,"jobs":[{"job":"cloud","project":"climate","node_count":9,`
-        + `"submitted":"1970-01-01T00:00:30Z","started":null,"ended":null,"waiting_seconds":30,`
-        + `"blocked_seconds":{"dependency":0,"quota":15,"user":0},`
+        + `"submitted":"2027-01-06T09:30:00Z","started":null,"ended":null,"waiting_seconds":1800,`
+        + `"blocked_seconds":{"dependency":0,"quota":900,"user":0},`
         + `"used_node_seconds":0,"uncharged_node_seconds":0}]}`
 
     scheduler = holder_of(issue_key("slurm", "scheduler"))
     for path in ["/usage", "/jobs"] {
       for project in ["fusion", "Climate", "unheard-of"] {
-        expect ann.get("{path}?project={project}&{range(0, 60)}").status() == 403
+        expect ann.get("{path}?project={project}&{the_hour()}").status() == 403
       }
 
-      fusion = "{path}?project=fusion&{range(0, 60)}"
-      expect operator().get(fusion).contains(`"used_node_seconds":15`)
+      fusion = "{path}?project=fusion&{the_hour()}"
+      expect operator().get(fusion).contains(`"used_node_seconds":900`)
       expect scheduler.get(fusion).status() == 403 and anonymous().get(fusion).status() == 401
     }
 
-    for path in ["/breakdown?{range(0, 60)}", "/conflicts?{range(0, 60)}", "/keys"] {
+    for path in ["/breakdown?{the_hour()}", "/conflicts?{the_hour()}", "/keys"] {
       expect ann.get(path).status() == 403
     }
   })
 }
 
 // All that Ann is sent by a new server that has these events beside her own. Her job has nodes 1
-// and 2 from second 10 to 40. `two_worlds` would find the routes by itself, but it tries every word
+// and 2 from 09:10 to 09:40. `two_worlds` would find the routes by itself, but it tries every word
 // in each of the five inputs of /jobs, and doesn't finish.
 fn replies_to_ann(others: List<Event>) -> List<(Int, Text)> {
   var replies = List<(Int, Text)>()
@@ -288,10 +275,10 @@ fn replies_to_ann(others: List<Event>) -> List<(Int, Text)> {
     set_up_machine(10)
     ann = holder_of(issue_key("ann", "leader", "climate"))
     own = [
-      submitted(0, "ice", "climate", 2),
-      started(10, "ice", "1-2"),
-      ended(40, "ice"),
-      submitted(30, "cloud", "climate", 9),
+      submitted(minute(0), "ice", "climate", 2),
+      started(minute(10), "ice", "1-2"),
+      ended(minute(40), "ice"),
+      submitted(minute(30), "cloud", "climate", 9),
     ]
 
     expect post_events(operator(), own + others).int_at("recorded") == own.size + others.size
@@ -300,7 +287,7 @@ fn replies_to_ann(others: List<Event>) -> List<(Int, Text)> {
     ] {
       for query in ["project=climate", "project=climate&offset=1&limit=1", "project=fusion"] {
         for (from, to) in [(0, 60), (15, 16), (20, 21), (-9, 0)] {
-          reply = ann.get("{path}?{query}&{range(from, to)}")
+          reply = ann.get("{path}?{query}&{range(minute(from), minute(to))}")
           replies.push((reply.status(), reply.body))
         }
       }
@@ -313,13 +300,14 @@ fn replies_to_ann(others: List<Event>) -> List<(Int, Text)> {
 
 test "a leader can't tell that another project exists, unless it takes their job's nodes" {
   others = [
-    submitted(-5, "plasma", "fusion", 8),
-    blocked(0, "plasma", :dependency),
-    blocked(0, "ice2", :user),  // This name begins with that of Ann's job.
-    reserved(0, none, "drain", "1-10", "plasma"),
-    started(20, "plasma", "2-9"),  // Ann's job had node 2 first, and is still charged for it.
-    failed(15, 10),
-    reserved(25, 50, "upgrade", "1"),
+    submitted(minute(-5), "plasma", "fusion", 8),
+    blocked(minute(0), "plasma", :dependency),
+    blocked(minute(0), "ice2", :user),  // This name begins with that of Ann's job.
+    reserved(minute(0), none, "drain", "1-10", "plasma"),
+    // Ann's job had node 2 first, and is still charged for it.
+    started(minute(20), "plasma", "2-9"),
+    failed(minute(15), 10),
+    reserved(minute(25), minute(50), "upgrade", "1"),
   ]
 
   expect replies_to_ann(others) == replies_to_ann([])
@@ -327,11 +315,11 @@ test "a leader can't tell that another project exists, unless it takes their job
 
 test "a leader whose job loses a node can tell when, but not which node or what took it" {
   lost_to_job = replies_to_ann([
-    submitted(0, "plasma", "fusion", 5),
-    started(5, "plasma", "2-6"),
-    ended(20, "plasma"),
+    submitted(minute(0), "plasma", "fusion", 5),
+    started(minute(5), "plasma", "2-6"),
+    ended(minute(20), "plasma"),
   ])
-  expect lost_to_job == replies_to_ann([failed(10, 1), repaired(20, 1)])
+  expect lost_to_job == replies_to_ann([failed(minute(10), 1), repaired(minute(20), 1)])
   expect lost_to_job != replies_to_ann([])
 }
 
@@ -339,15 +327,15 @@ test "a leader whose job loses a node can tell when, but not which node or what 
 fn events_of(name: Str) -> List<Event> {
   job = "{name}-job"
   [
-    submitted(0, job, "{name}-project", 2),
-    reserved(0, 30, "{name}-hold", "1-2", job),
-    blocked(2, job, :quota),
-    unblocked(5, job, :quota),
-    started(10, job, "1-2"),
-    released(10, "{name}-hold"),
-    failed(20, 1),
-    repaired(30, 1),
-    ended(40, job),
+    submitted(minute(0), job, "{name}-project", 2),
+    reserved(minute(0), minute(30), "{name}-hold", "1-2", job),
+    blocked(minute(2), job, :quota),
+    unblocked(minute(5), job, :quota),
+    started(minute(10), job, "1-2"),
+    released(minute(10), "{name}-hold"),
+    failed(minute(20), 1),
+    repaired(minute(30), 1),
+    ended(minute(40), job),
   ]
 }
 
@@ -389,19 +377,19 @@ fn set_up_project(name: Str) -> Customer {
   for event in events_of(name) { expect post_events(scheduler, [event]).status() == 200 }
   leader = holder_of(issue_key(name, "leader", project))
   for path in ["/usage", "/jobs"] {
-    expect leader.get("{path}?project={project}&{range(0, 60)}").status() == 200
+    expect leader.get("{path}?project={project}&{the_hour()}").status() == 200
   }
 
   for path in ["/breakdown", "/conflicts", "/missed-starts"] {
-    expect operator().get("{path}?{range(0, 60)}").status() == 200
+    expect operator().get("{path}?{the_hour()}").status() == 200
   }
 
   for unit in ["node_seconds", "node_hours"] {
-    expect operator().get("/breakdown?{range(0, 3600)}&unit={unit}").status() == 200
+    expect report("/breakdown", "&unit={unit}").status() == 200
   }
 
   former_leader = revoked_after(issue_key("{name}-former", "leader", project), holder => {
-    holder.get("/jobs?project={project}&{range(0, 60)}")
+    holder.get("/jobs?project={project}&{the_hour()}")
   })
 
   former_scheduler =
@@ -428,15 +416,17 @@ test "no sequence of requests breaks a rule or causes a panic" (seed: request_se
   request_search.run(with_server, seed, set_up_project, except: ["PUT /machine"])
 }
 
-// Each batch runs one job on a node of its own, for seconds 10 to 20.
+// Each batch runs one job on a node of its own, from 09:10 to 09:20.
 fn post_job(node: Int) -> Reply {
   job = "job-{node}"
-  post_events(operator(), [submitted(0, job, "p", 1), started(10, job, "{node}"), ended(20, job)])
+  post_events(operator(), [
+    submitted(minute(0), job, "p", 1),
+    started(minute(10), job, "{node}"),
+    ended(minute(20), job),
+  ])
 }
 
-fn running_seconds() -> Int {
-  operator().get("/breakdown?{range(0, 60)}").int_at("categories.running")
-}
+fn running_seconds() -> Int { report("/breakdown").int_at("categories.running") }
 
 // This runs many times, each with a different crash, power loss, full disk or failed sync.
 test "whatever fails, an acknowledged batch is kept, and a retry doesn't count twice" {
@@ -448,10 +438,10 @@ test "whatever fails, an acknowledged batch is kept, and a retry doesn't count t
       if reply.end is :status(200) { expect retry == 0 } else { expect retry == 0 or retry == 3 }
     }
 
-    expect running_seconds() == 30
+    expect running_seconds() == 1800
     power_loss()
     start([])
-    expect running_seconds() == 30
+    expect running_seconds() == 1800
   })
 }
 
@@ -459,11 +449,11 @@ test "when two callers post different starts for one job, only one is recorded" 
   with_server(() => {
     set_up_machine(10)
     statuses = simulate(only: [], () => tasks.map_index(2, task => {
-      post_events(operator(), [started(0, "j", "1-{task + 1}")]).status()
+      post_events(operator(), [started(minute(0), "j", "1-{task + 1}")]).status()
     }))
 
     expect statuses.sorted() == [200, 409]
-    expect running_seconds() == if statuses[0] == 200 { 60 } else { 120 }
+    expect running_seconds() == if statuses[0] == 200 { 3600 } else { 7200 }
   })
 }
 
@@ -479,29 +469,8 @@ test "a machine can't shrink under an event that's being posted" {
     }))
 
     expect statuses == [200, 409] or statuses == [400, 200]
-    expect running_seconds() == if statuses[0] == 200 { 10 } else { 0 }
+    expect running_seconds() == if statuses[0] == 200 { 600 } else { 0 }
   })
-}
-
-// The remaining tests are on a machine of ten nodes, in the hour from 09:00 on 2027-01-06.
-fn minute(past_nine: Int) -> Second { 1_799_226_000 + 60 * past_nine }
-
-expect "{at(minute(0))}" == "2027-01-06T09:00:00Z"
-
-fn with_events(events: List<Event>, scene: fn()) {
-  with_server(() => {
-    set_up_machine(10)
-    expect post_events(operator(), events).status() == 200
-    scene()
-  })
-}
-
-fn report(path: Str, query: Str = "") -> Reply {
-  operator().get("{path}?{range(minute(0), minute(60))}{query}")
-}
-
-fn categories() -> Categories {
-  json.decode<Categories>(json.parse(report("/breakdown").body).at("categories").json())
 }
 
 // Each is its job, its first and last minutes, and its unexplained and held node-seconds.
@@ -515,11 +484,6 @@ fn missed(reply: Reply) -> List<(Text, Int, Int, Int, Int)> {
       each.held_node_seconds,
     )
   )
-}
-
-fn minutes_past_nine(time: Time) -> Int {
-  expect time.second % 60 == 0
-  (time.second - minute(0)) / 60
 }
 
 test "time that a job spends blocked isn't unexplained, though it's part of the job's wait" {
@@ -658,12 +622,6 @@ fn climate_runs_and_fusion_waits() -> List<Event> {
   ]
 }
 
-// A job that starts as soon as it's submitted. It's named after its project.
-fn starts_at(past_nine: Int, project: Name, nodes: Str) -> List<Event> {
-  second = minute(past_nine)
-  [submitted(second, project, project, node_set(nodes).size()), started(second, project, nodes)]
-}
-
 test "the breakdown can be in node-hours" {
   with_events(climate_runs_and_fusion_waits(), () => {
     expect breakdown_in("node_hours").body
@@ -675,8 +633,8 @@ test "the breakdown can be in node-hours" {
 }
 
 test "whole node-hours are given exactly" {
-  events = starts_at(0, "a", "1-4")
-    + starts_at(0, "b", "5-6")
+  events = runs_from(minute(0), "a", "a", "1-4")
+    + runs_from(minute(0), "b", "b", "5-6")
     + [ended(minute(90), "b"), failed(minute(0), 10), repaired(minute(120), 10)]
 
   with_events(events, () => {
@@ -688,9 +646,9 @@ test "whole node-hours are given exactly" {
 }
 
 test "projects that round to nothing keep their places" {
-  events = starts_at(0, "z", "1-4")
-    + starts_at(0, "c", "5")
-    + starts_at(0, "b", "6")
+  events = runs_from(minute(0), "z", "z", "1-4")
+    + runs_from(minute(0), "c", "c", "5")
+    + runs_from(minute(0), "b", "b", "6")
     + [ended(minute(10), "c"), ended(minute(5), "b")]
 
   with_events(events, () => {
@@ -701,7 +659,7 @@ test "projects that round to nothing keep their places" {
 }
 
 test "conflicts are in node-hours too" {
-  with_events(starts_at(0, "a", "1-4") + starts_at(6, "b", "3-6"), () => {
+  with_events(runs_from(minute(0), "a", "a", "1-4") + runs_from(minute(6), "b", "b", "3-6"), () => {
     found = hours_between(0, 60)
     expect found.categories == Categories { running: 6, no_demand: 4 }
     expect found.conflicted_node_hours == 2
@@ -723,7 +681,9 @@ test "the categories add up to the machine's node-hours, though the nearest ones
 }
 
 test "two projects aren't both charged for one node-hour" {
-  events = starts_at(0, "a", "1") + [ended(minute(30), "a")] + starts_at(30, "b", "1")
+  events = runs_from(minute(0), "a", "a", "1")
+    + [ended(minute(30), "a")]
+    + runs_from(minute(30), "b", "b", "1")
   with_events(events, () => {
     found = hours_between(0, 60)
     expect found.categories == Categories { running: 1, no_demand: 9 }
@@ -773,12 +733,16 @@ test "the breakdown in node-hours is only for operators, and has the same errors
     expect breakdown_in("node_hours").text_at("error") == "no_machine"
     set_up_machine(10)
     expect post_events(operator(), climate_runs_and_fusion_waits()).status() == 200
-    path = "/breakdown?{range(minute(0), minute(60))}&unit=node_hours"
+    path = "/breakdown?{the_hour()}&unit=node_hours"
     expect holder_of(issue_key("ann", "leader", "climate")).get(path).status() == 403
     expect holder_of(issue_key("slurm", "scheduler")).get(path).status() == 403
     expect anonymous().get(path).status() == 401
 
-    for query in [range(5, 4), range(3600, 0), "from={at(5)}"] {
+    for query in [
+      range(minute(5), minute(5) - 1),
+      range(minute(60), minute(0)),
+      "from={at(minute(5))}",
+    ] {
       refused = operator().get("/breakdown?{query}&unit=node_hours")
       expect refused.status() == 400 and refused.body == operator().get("/breakdown?{query}").body
     }

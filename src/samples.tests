@@ -20,6 +20,11 @@ pub fn started(second: Second, job: Name, nodes: Str) -> Event {
   :job_started(JobStarted { at: at(second), job, nodes: node_set(nodes) })
 }
 
+// A job that starts as soon as it's submitted, on as many nodes as it asked for.
+pub fn runs_from(second: Second, job: Name, project: Name, nodes: Str) -> List<Event> {
+  [submitted(second, job, project, node_set(nodes).size()), started(second, job, nodes)]
+}
+
 pub fn ended(second: Second, job: Name) -> Event { :job_ended(JobEnded { at: at(second), job }) }
 
 pub fn blocked(second: Second, job: Name, reason: Reason) -> Event {
