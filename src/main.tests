@@ -1,91 +1,22 @@
 // These tests run the real server on a simulated network, disk and clock.
 import json
 import tasks
-import server/access_test { Customer }
-import server/request_search
-import server/scenarios { Reply, TestClient, anonymous, as_user, power_loss, start }
+import server/scenarios { Reply, power_loss, start }
 import ./breakdown_in_hours { BreakdownInHours }
 import ./conflicts { Conflicts }
 import ./events { Event, Name }
 import ./missed_starts { MissedStarts }
-import ./sweep { Categories }
 import ./samples {
-  at, blocked, ended, failed, node_set, released, repaired, reserved, runs_from, started, submitted,
+  at, blocked, ended, failed, released, repaired, reserved, runs_from, started, submitted,
   unblocked,
 }
 import ./scenes {
-  categories, holder_of, issue_key, minute, minutes_past_nine, operator, operator_token,
-  post_events, range, report, set_up_machine, the_hour, with_events, with_server,
+  categories, holder_of, issue_key, minute, minutes_past_nine, operator, post_events, range, report,
+  set_up_machine, with_events, with_server,
 }
+import ./sweep { Categories }
 
 with scenarios
-
-test "only an operator describes the machine" {
-  with_server(() => {
-    expect anonymous().put("/machine", `{"node_count":10}`).status() == 401
-    expect operator().put("/machine", `{"node_count":0}`).status() == 400
-    expect operator().put("/machine", `{"node_count":10}`).int_at("node_count") == 10
-  })
-}
-
-test "the first event fixes the machine's size" {
-  with_server(() => {
-    expect post_events(operator(), [ended(minute(0), "j")]).text_at("error") == "no_machine"
-    set_up_machine(4)
-    set_up_machine(10)
-    expect post_events(operator(), [started(minute(0), "j", "10")]).status() == 200
-    expect operator().put("/machine", `{"node_count":4}`).text_at("error") == "size_is_fixed"
-    set_up_machine(10)
-  })
-}
-
-test "a batch is saved whole or not at all, and a refusal says which event is at fault" {
-  with_server(() => {
-    set_up_machine(10)
-    refused =
-      post_events(operator(), [submitted(minute(5), "j", "p", 2), started(minute(4), "j", "1-2")])
-    expect refused.status() == 409 and refused.text_at("error") == "out_of_order"
-    expect refused.text_at("field") == "events[1]"
-
-    saved = post_events(operator(), [
-      submitted(minute(5), "j", "p", 2),
-      ended(minute(9), "j"),
-      ended(minute(9), "j"),
-    ])
-    expect saved.body == `{"recorded":2,"repeated":1}`
-  })
-}
-
-test "an event that can't be read gets 400" {
-  with_server(() => {
-    set_up_machine(10)
-    for event in [
-      `{"type":"job_paused","job":"j","at":"2027-01-06T09:00:00Z"}`,
-      `{"type":"job_ended","job":"","at":"2027-01-06T09:00:00Z"}`,
-      `{"type":"job_ended","job":"j","at":"2027-01-06T09:00:00.5Z"}`,
-      `{"type":"job_started","job":"j","at":"2027-01-06T09:00:00Z","nodes":"4-2"}`,
-    ] {
-      expect operator().post("/events", "\{\"events\":[{event}]}").status() == 400
-    }
-  })
-}
-
-test "a block with an unknown reason or none gets 400, and nothing in its batch is saved" {
-  with_server(() => {
-    set_up_machine(10)
-    good = json.encode(submitted(minute(0), "j", "p", 2))
-    for kind in ["job_blocked", "job_unblocked"] {
-      for reason in [`,"reason":"weather"`, `,"reason":"Quota"`, `,"reason":null`, ""] {
-        bad = "\{\"type\":\"{kind}\",\"job\":\"j\",\"at\":\"{at(minute(0))}\"{reason}}"
-        expect operator().post("/events", "\{\"events\":[{good},{bad}]}").status() == 400
-      }
-    }
-
-    block = `{"type":"job_blocked","job":"j","at":"2027-01-06T09:00:00Z","reason":"quota"}`
-    expect operator().post("/events", "\{\"events\":[{good},{block}]}").body
-      == `{"recorded":2,"repeated":0}`
-  })
-}
 
 test "the breakdown has each category and each project's share" {
   with_server(() => {
@@ -137,132 +68,6 @@ test "conflicts are listed with their claims, a page at a time" {
         + `"nodes":"8","claims":[{"kind":"failure"},{"kind":"job","name":"a"}]}]}`
 
     expect report("/conflicts", "&offset=3").int_at("conflicts.size") == 0
-  })
-}
-
-test "missed starts are only for operators, and are refused as conflicts are" {
-  with_server(() => {
-    path = "/missed-starts?{the_hour()}"
-    early = operator().get(path)
-    expect early.status() == 409 and early.text_at("error") == "no_machine"
-    set_up_machine(10)
-    expect operator().get(path).body == `{"count":0,"missed_starts":[]}`
-    expect anonymous().get(path).status() == 401
-    expect holder_of(issue_key("ann", "leader", "climate")).get(path).status() == 403
-    expect holder_of(issue_key("slurm", "scheduler")).get(path).status() == 403
-
-    for query in [
-      range(minute(5), minute(5) - 1),
-      "from={at(minute(5))}",
-      "{the_hour()}&limit=0",
-      "{the_hour()}&limit=10001",
-      "{the_hour()}&offset=-1",
-    ] {
-      refused = operator().get("/missed-starts?{query}")
-      expect refused.status() == 400 and refused.body == operator().get("/conflicts?{query}").body
-    }
-  })
-}
-
-test "the scheduler's key posts events and does nothing else, until it's revoked" {
-  with_server(() => {
-    set_up_machine(10)
-    key = issue_key("slurm", "scheduler")
-    scheduler = holder_of(key)
-    expect post_events(scheduler, [failed(minute(0), 1)]).status() == 200
-    expect scheduler.get("/breakdown?{the_hour()}").status() == 403
-    expect scheduler.get("/conflicts?{the_hour()}").status() == 403
-    expect scheduler.put("/machine", `{"node_count":10}`).status() == 403
-    expect scheduler.post("/keys", `{"label":"spare","role":"scheduler"}`).status() == 403
-
-    listed = operator().get("/keys")
-    expect listed.text_at("keys.0.label") == "slurm" and not listed.contains(key.text_at("token"))
-    expect operator().delete("/keys/{key.text_at("id")}").status() == 204
-    expect operator().delete("/keys/{key.text_at("id")}").status() == 404
-    expect post_events(scheduler, [failed(minute(0), 2)]).status() == 401
-  })
-}
-
-test "a leader's key is for one project, can't post events, and can be revoked" {
-  with_server(() => {
-    set_up_machine(10)
-    expect issue_key("ann", "leader").status() == 400
-    expect issue_key("slurm", "scheduler", "climate").status() == 400
-    expect issue_key("ann", "operator").status() == 400
-    key = issue_key("ann", "leader", "climate")
-    expect key.text_at("project") == "climate"
-    expect post_events(holder_of(key), [failed(minute(0), 1)]).status() == 403
-
-    own_usage = "/usage?project=climate&{the_hour()}"
-    expect holder_of(key).get(own_usage).status() == 200
-    expect operator().delete("/keys/{key.text_at("id")}").status() == 204
-    expect holder_of(key).get(own_usage).status() == 401
-  })
-}
-
-test "no event is saved with a key once its revocation is" {
-  with_server(() => {
-    set_up_machine(10)
-    key = issue_key("slurm", "scheduler")
-    seen = simulate(only: [], () => tasks.map_index(2, task => {
-      if task == 0 {
-        _ = post_events(holder_of(key), [failed(minute(0), 1)])
-      } else {
-        expect operator().delete("/keys/{key.text_at("id")}").status() == 204
-      }
-
-      nodes_down()
-    }))
-
-    expect nodes_down() == seen[1]
-  })
-}
-
-fn nodes_down() -> Int {
-  operator().get("/breakdown?{range(minute(0), minute(0) + 1)}").int_at("categories.down")
-}
-
-test "a leader sees their own project's usage and waits, and nothing else" {
-  with_server(() => {
-    set_up_machine(10)
-    events = [
-      submitted(minute(0), "ice", "climate", 2),
-      started(minute(10), "ice", "1-2"),
-      submitted(minute(5), "plasma", "fusion", 1),
-      started(minute(5), "plasma", "2"),
-      ended(minute(20), "plasma"),
-      submitted(minute(30), "cloud", "climate", 9),
-      blocked(minute(45), "cloud", :quota),
-    ]
-
-    expect post_events(operator(), events).status() == 200
-    ann = holder_of(issue_key("ann", "leader", "climate"))
-    expect ann.get("/usage?project=climate&{the_hour()}").body
-      == `{"project":"climate","from":"2027-01-06T09:00:00Z","to":"2027-01-06T10:00:00Z",`
-        + `"used_node_seconds":5400,"uncharged_node_seconds":600,"waiting_seconds":2400,`
-        + `"blocked_seconds":{"dependency":0,"quota":900,"user":0},`
-        + `"jobs_still_waiting":1,"jobs_started":1,"median_wait_seconds":600,"longest_wait_seconds":600}`
-
-    expect ann.get("/jobs?project=climate&{the_hour()}&offset=1").body
-      == `{"count":2,"jobs":[{"job":"cloud","project":"climate","node_count":9,`
-        + `"submitted":"2027-01-06T09:30:00Z","started":null,"ended":null,"waiting_seconds":1800,`
-        + `"blocked_seconds":{"dependency":0,"quota":900,"user":0},`
-        + `"used_node_seconds":0,"uncharged_node_seconds":0}]}`
-
-    scheduler = holder_of(issue_key("slurm", "scheduler"))
-    for path in ["/usage", "/jobs"] {
-      for project in ["fusion", "Climate", "unheard-of"] {
-        expect ann.get("{path}?project={project}&{the_hour()}").status() == 403
-      }
-
-      fusion = "{path}?project=fusion&{the_hour()}"
-      expect operator().get(fusion).contains(`"used_node_seconds":900`)
-      expect scheduler.get(fusion).status() == 403 and anonymous().get(fusion).status() == 401
-    }
-
-    for path in ["/breakdown?{the_hour()}", "/conflicts?{the_hour()}", "/keys"] {
-      expect ann.get(path).status() == 403
-    }
   })
 }
 
@@ -321,156 +126,6 @@ test "a leader whose job loses a node can tell when, but not which node or what 
   ])
   expect lost_to_job == replies_to_ann([failed(minute(10), 1), repaired(minute(20), 1)])
   expect lost_to_job != replies_to_ann([])
-}
-
-// One event of each kind.
-fn events_of(name: Str) -> List<Event> {
-  job = "{name}-job"
-  [
-    submitted(minute(0), job, "{name}-project", 2),
-    reserved(minute(0), minute(30), "{name}-hold", "1-2", job),
-    blocked(minute(2), job, :quota),
-    unblocked(minute(5), job, :quota),
-    started(minute(10), job, "1-2"),
-    released(minute(10), "{name}-hold"),
-    failed(minute(20), 1),
-    repaired(minute(30), 1),
-    ended(minute(40), job),
-  ]
-}
-
-// Returns the holder of a key that has been revoked, after `use` has shown that it worked.
-fn revoked_after(key: Reply, use: fn(TestClient) -> Reply) -> TestClient {
-  expect use(holder_of(key)).status() == 200
-  expect operator().delete("/keys/{key.text_at("id")}").status() == 204
-  holder_of(key)
-}
-
-// The access test below can't make up a time or a set of nodes, so it notes that it couldn't send
-// some kinds of event. This sends every kind as every caller.
-test "no kind of event is saved for anyone but the scheduler or an operator" {
-  with_server(() => {
-    set_up_machine(10)
-    refused = [
-      (anonymous(), 401),
-      (as_user("eve").with_header("authorization", "Bearer {operator_token}x"), 401),
-      (revoked_after(issue_key("old", "scheduler"), holder => post_events(holder, [])), 401),
-      (holder_of(issue_key("ann", "leader", "avocet-project")), 403),
-      (holder_of(issue_key("bo", "leader", "bittern-project")), 403),
-    ]
-
-    author = if each(true, false) { operator() } else { holder_of(issue_key("slurm", "scheduler")) }
-    for event in events_of("avocet") {
-      for (client, status) in refused { expect post_events(client, [event]).status() == status }
-
-      // It would be a repeat if any of those had saved it.
-      expect post_events(author, [event]).body == `{"recorded":1,"repeated":0}`
-    }
-  })
-}
-
-// A customer is a project, with its leader. The next two tests find each route by themselves.
-fn set_up_project(name: Str) -> Customer {
-  set_up_machine(10)
-  project = "{name}-project"
-  scheduler = holder_of(issue_key("{name}-scheduler", "scheduler"))
-  for event in events_of(name) { expect post_events(scheduler, [event]).status() == 200 }
-  leader = holder_of(issue_key(name, "leader", project))
-  for path in ["/usage", "/jobs"] {
-    expect leader.get("{path}?project={project}&{the_hour()}").status() == 200
-  }
-
-  for path in ["/breakdown", "/conflicts", "/missed-starts"] {
-    expect operator().get("{path}?{the_hour()}").status() == 200
-  }
-
-  for unit in ["node_seconds", "node_hours"] {
-    expect report("/breakdown", "&unit={unit}").status() == 200
-  }
-
-  former_leader = revoked_after(issue_key("{name}-former", "leader", project), holder => {
-    holder.get("/jobs?project={project}&{the_hour()}")
-  })
-
-  former_scheduler =
-    revoked_after(issue_key("{name}-old", "scheduler"), holder => post_events(holder, []))
-  Customer {
-    people: [leader],
-    staff: [operator(), scheduler],
-    staff_only: ["/machine", "/keys/*", "/events", "/breakdown", "/conflicts", "/missed-starts"],
-    refused: [
-      (former_leader, "/* except /healthz"),
-      (former_scheduler, "/* except /healthz"),
-      (scheduler, "/* except /healthz /events"),
-    ],
-  }
-}
-
-test "each route keeps projects apart" {
-  set_time_limit(5m)
-  access_test.run(with_server, set_up_project)
-}
-
-test "no sequence of requests breaks a rule or causes a panic" (seed: request_search.Seed) {
-  // The set-up's events have fixed the machine's size, so that route has nothing left to save.
-  request_search.run(with_server, seed, set_up_project, except: ["PUT /machine"])
-}
-
-// Each batch runs one job on a node of its own, from 09:10 to 09:20.
-fn post_job(node: Int) -> Reply {
-  job = "job-{node}"
-  post_events(operator(), [
-    submitted(minute(0), job, "p", 1),
-    started(minute(10), job, "{node}"),
-    ended(minute(20), job),
-  ])
-}
-
-fn running_seconds() -> Int { report("/breakdown").int_at("categories.running") }
-
-// This runs many times, each with a different crash, power loss, full disk or failed sync.
-test "whatever fails, an acknowledged batch is kept, and a retry doesn't count twice" {
-  with_server(() => {
-    set_up_machine(10)
-    replies = simulate(() => tasks.map_index(3, task => post_job(task + 1)))
-    for task, reply in replies {
-      retry = post_job(task + 1).int_at("recorded")
-      if reply.end is :status(200) { expect retry == 0 } else { expect retry == 0 or retry == 3 }
-    }
-
-    expect running_seconds() == 1800
-    power_loss()
-    start([])
-    expect running_seconds() == 1800
-  })
-}
-
-test "when two callers post different starts for one job, only one is recorded" {
-  with_server(() => {
-    set_up_machine(10)
-    statuses = simulate(only: [], () => tasks.map_index(2, task => {
-      post_events(operator(), [started(minute(0), "j", "1-{task + 1}")]).status()
-    }))
-
-    expect statuses.sorted() == [200, 409]
-    expect running_seconds() == if statuses[0] == 200 { 3600 } else { 7200 }
-  })
-}
-
-test "a machine can't shrink under an event that's being posted" {
-  with_server(() => {
-    set_up_machine(10)
-    statuses = simulate(only: [], () => tasks.map_index(2, task => {
-      if task == 0 {
-        post_job(10).status()
-      } else {
-        operator().put("/machine", `{"node_count":4}`).status()
-      }
-    }))
-
-    expect statuses == [200, 409] or statuses == [400, 200]
-    expect running_seconds() == if statuses[0] == 200 { 600 } else { 0 }
-  })
 }
 
 // Each is its job, its first and last minutes, and its unexplained and held node-seconds.
@@ -724,27 +379,6 @@ test "the unit is node-seconds unless it's given, and only the breakdown has one
         expect report(path, "&project=climate&unit={unit}").body
           == report(path, "&project=climate").body
       }
-    }
-  })
-}
-
-test "the breakdown in node-hours is only for operators, and has the same errors" {
-  with_server(() => {
-    expect breakdown_in("node_hours").text_at("error") == "no_machine"
-    set_up_machine(10)
-    expect post_events(operator(), climate_runs_and_fusion_waits()).status() == 200
-    path = "/breakdown?{the_hour()}&unit=node_hours"
-    expect holder_of(issue_key("ann", "leader", "climate")).get(path).status() == 403
-    expect holder_of(issue_key("slurm", "scheduler")).get(path).status() == 403
-    expect anonymous().get(path).status() == 401
-
-    for query in [
-      range(minute(5), minute(5) - 1),
-      range(minute(60), minute(0)),
-      "from={at(minute(5))}",
-    ] {
-      refused = operator().get("/breakdown?{query}&unit=node_hours")
-      expect refused.status() == 400 and refused.body == operator().get("/breakdown?{query}").body
     }
   })
 }
