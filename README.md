@@ -204,7 +204,7 @@ Only tested:
   which of two projects with equal fractions goes up.
 - The order of a conflict's later claims, and that shuffled and repeated events give the same bytes.
 - That a leader can't tell which node a job lost, or learn more from a refusal. That test lists the
-  routes by hand, so add a new one to `replies_to_ann` in src/main.tests.
+  routes by hand, so add a new one to `replies_to_ann` in src/sameness.tests.
 - That reports don't panic. They're also compared with a separate model, on random worlds of up to 70
   nodes and 60 jobs that last from seconds to thousands of years, and run on a million nodes.
 - That a report's memory doesn't grow with events outside its range (NOTES.md's rule 9) or with how

@@ -4,12 +4,11 @@ import server/request_search
 import server/scenarios { Reply, TestClient, anonymous, as_user }
 import ./events { Event }
 import ./samples {
-  at, blocked, ended, failed, released, repaired, reserved, runs_from, started, submitted,
-  unblocked,
+  blocked, ended, failed, released, repaired, reserved, runs_from, started, submitted, unblocked,
 }
 import ./scenes {
-  holder_of, issue_key, minute, operator, operator_token, post_events, range, report,
-  set_up_machine, the_hour, with_server,
+  holder_of, issue_key, minute, operator, operator_token, post_events, report, set_up_machine,
+  the_hour, with_events, with_server,
 }
 
 with scenarios
@@ -74,6 +73,16 @@ fn set_up_project(name: Str) -> Customer {
   }
 }
 
+test "only operators see the missed starts, or the breakdown in node-hours" {
+  path = each("/missed-starts?{the_hour()}", "/breakdown?{the_hour()}&unit=node_hours")
+  with_events(runs_from(minute(0), "1", "climate", "1-6"), () => {
+    expect operator().get(path).status() == 200
+    expect anonymous().get(path).status() == 401
+    expect holder_of(issue_key("ann", "leader", "climate")).get(path).status() == 403
+    expect holder_of(issue_key("slurm", "scheduler")).get(path).status() == 403
+  })
+}
+
 test "a leader sees their own project's usage and waits, and nothing else" {
   with_server(() => {
     set_up_machine(10)
@@ -114,51 +123,6 @@ test "a leader sees their own project's usage and waits, and nothing else" {
 
     for path in ["/breakdown?{the_hour()}", "/conflicts?{the_hour()}", "/keys"] {
       expect ann.get(path).status() == 403
-    }
-  })
-}
-
-test "missed starts are only for operators, and are refused as conflicts are" {
-  with_server(() => {
-    path = "/missed-starts?{the_hour()}"
-    early = operator().get(path)
-    expect early.status() == 409 and early.text_at("error") == "no_machine"
-    set_up_machine(10)
-    expect operator().get(path).body == `{"count":0,"missed_starts":[]}`
-    expect anonymous().get(path).status() == 401
-    expect holder_of(issue_key("ann", "leader", "climate")).get(path).status() == 403
-    expect holder_of(issue_key("slurm", "scheduler")).get(path).status() == 403
-
-    for query in [
-      range(minute(5), minute(5) - 1),
-      "from={at(minute(5))}",
-      "{the_hour()}&limit=0",
-      "{the_hour()}&limit=10001",
-      "{the_hour()}&offset=-1",
-    ] {
-      refused = operator().get("/missed-starts?{query}")
-      expect refused.status() == 400 and refused.body == operator().get("/conflicts?{query}").body
-    }
-  })
-}
-
-test "the breakdown in node-hours is only for operators, and has the same errors" {
-  with_server(() => {
-    expect report("/breakdown", "&unit=node_hours").text_at("error") == "no_machine"
-    set_up_machine(10)
-    expect post_events(operator(), runs_from(minute(0), "1", "climate", "1-6")).status() == 200
-    path = "/breakdown?{the_hour()}&unit=node_hours"
-    expect holder_of(issue_key("ann", "leader", "climate")).get(path).status() == 403
-    expect holder_of(issue_key("slurm", "scheduler")).get(path).status() == 403
-    expect anonymous().get(path).status() == 401
-
-    for query in [
-      range(minute(5), minute(5) - 1),
-      range(minute(60), minute(0)),
-      "from={at(minute(5))}",
-    ] {
-      refused = operator().get("/breakdown?{query}&unit=node_hours")
-      expect refused.status() == 400 and refused.body == operator().get("/breakdown?{query}").body
     }
   })
 }

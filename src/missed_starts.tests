@@ -1,9 +1,12 @@
 import random
 import tasks
+import server/scenarios
 import ./breakdown { breakdown_of }
 import ./events { Event }
 import ./model { claims_on, reason_at, waiting_at, would_fit }
-import ./samples { at, ended, history_of, reserved, started, submitted }
+import ./samples { at, blocked, ended, history_of, reserved, started, submitted, unblocked }
+import ./scenes { categories, minute, missed, operator, range, report, with_events }
+import ./sweep { Categories }
 import ./worlds { Scale, World, random_world }
 
 // What the stretch would be listed as, if it were the whole range.
@@ -102,4 +105,42 @@ test "a long queue takes about as much work as it does in the breakdown" {
 
   expect page.missed_starts.map(each => (each.job[..], each.from.second, each.to.second))
     == [("small", 1, 10_000)]
+}
+
+test "missed starts go to the first job submitted, come largest first, and are cut to the range"
+    with scenarios {
+  events = [
+    submitted(minute(0), "R", "a", 6),
+    started(minute(0), "R", "1-6"),
+    ended(minute(30), "R"),
+    submitted(minute(0), "L", "a", 8),
+    started(minute(50), "L", "1-8"),
+    submitted(minute(10), "S", "a", 2),
+  ]
+
+  with_events(events, () => {
+    expect categories().unexplained == 18_000
+    expect missed(report("/missed-starts"))
+      == [("L", 30, 50, 12_000, 0), ("S", 10, 30, 4800, 0), ("S", 50, 60, 1200, 0)]
+
+    page = report("/missed-starts", "&offset=1&limit=1")
+    expect page.int_at("count") == 3 and missed(page) == [("S", 10, 30, 4800, 0)]
+    expect missed(operator().get("/missed-starts?{range(minute(25), minute(35))}"))
+      == [("L", 30, 35, 3000, 0), ("S", 25, 30, 1200, 0)]
+  })
+}
+
+test "a scheduler that stalls behind a hold has missed a start, unless the job is blocked"
+    with scenarios {
+  events = [
+    submitted(minute(0), "H", "a", 10),
+    reserved(minute(0), none, "drain", "1-10", "H"),
+    blocked(minute(20), "H", :user),
+    unblocked(minute(40), "H", :user),
+  ]
+
+  with_events(events, () => {
+    expect categories() == Categories { held_for_large_job: 36_000 }
+    expect missed(report("/missed-starts")) == [("H", 0, 20, 0, 12_000), ("H", 40, 60, 0, 12_000)]
+  })
 }

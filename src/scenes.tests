@@ -4,6 +4,7 @@ import json
 import server/scenarios { Reply, TestClient, as_user }
 import ./events { Event }
 import ./main
+import ./missed_starts { MissedStarts }
 import ./periods { Second, Time }
 import ./samples { at }
 import ./sweep { Categories }
@@ -61,4 +62,17 @@ pub fn report(path: Str, query: Str = "") -> Reply { operator().get("{path}?{the
 
 pub fn categories() -> Categories {
   json.decode<Categories>(json.parse(report("/breakdown").body).at("categories").json())
+}
+
+// Each is its job, its first and last minutes, and its unexplained and held node-seconds.
+pub fn missed(reply: Reply) -> List<(Text, Int, Int, Int, Int)> {
+  json.decode<MissedStarts>(reply.body).missed_starts.map(
+    each => (
+      copy each.job,
+      minutes_past_nine(each.from),
+      minutes_past_nine(each.to),
+      each.unexplained_node_seconds,
+      each.held_node_seconds,
+    )
+  )
 }

@@ -34,7 +34,7 @@ test "a wide hold that keeps moving doesn't hold up the reports" {
     == Categories { held_for_large_job: 800_000_000, unexplained: 200_000_000 }
 }
 
-test "nor do jobs that each have the whole machine" {
+test "jobs that each have the whole machine don't hold up the reports" {
   var events = List<Event>()
   for job in 0..claim_count {
     events.extend([started(10 * job, "{job}", "1-{node_count}"), ended(10 * job + 9, "{job}")])
