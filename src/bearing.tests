@@ -4,9 +4,9 @@ import tasks
 import ./events { Event }
 import ./periods { Period }
 import ./reasons { Reason }
-import ./reports { all_reports }
 import ./samples {
-  blocked, ended, failed, history_of, released, repaired, reserved, started, submitted, unblocked,
+  all_reports, blocked, ended, failed, history_of, released, repaired, reserved, started, submitted,
+  unblocked,
 }
 import ./worlds { random_world }
 

@@ -1,6 +1,6 @@
 import server/scenarios
 import ./model { claims_on, is_flagged, reason_at, submissions, waiting_at, would_fit }
-import ./samples { blocked, released, reserved, started, submitted, unblocked }
+import ./samples { answered, blocked, released, reserved, started, submitted, unblocked }
 import ./scenes {
   categories, minute, missed, operator, post_events, report, set_up_machine, with_events,
   with_server,
@@ -61,7 +61,7 @@ test "the breakdown agrees with counting each node in each second" (seed: u64) {
   var tally = Tally {}
   for stretch in world.stretches() { tally.add(world, stretch) }
 
-  report = breakdown_of(world.history, world.period) else panic("there's a machine")
+  report = answered(breakdown_of(world.history, world.period))
   expect report.categories == tally.categories
   expect report.conflicted_node_seconds == tally.conflicted
   expect Map.of(report.projects, share => (share.project, share.used_node_seconds))

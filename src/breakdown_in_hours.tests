@@ -3,7 +3,7 @@ import server/scenarios { Reply }
 import ./breakdown { breakdown_of }
 import ./events { Event }
 import ./periods { Period }
-import ./samples { ended, failed, repaired, reserved, runs_from, started, submitted }
+import ./samples { answered, ended, failed, repaired, reserved, runs_from, started, submitted }
 import ./scenes { minute, operator, range, report, with_events }
 import ./worlds { random_world }
 
@@ -45,7 +45,7 @@ test "node-hours add up, are within one of the truth, and are the nearest if the
   world = random_world(seed, :large)
   length = world.period.seconds() / 3600
   period = Period { from: world.period.from, to: world.period.from + 3600 * length }
-  exact = breakdown_of(world.history, period) else panic("there's a machine")
+  exact = answered(breakdown_of(world.history, period))
   report = in_hours(exact)
 
   expect (report.from, report.to, report.node_count) == (exact.from, exact.to, world.node_count)

@@ -2,7 +2,7 @@ import json
 import random
 import server/scenarios
 import ./model { claims_on, is_flagged }
-import ./samples { ended, failed, started, submitted }
+import ./samples { answered, ended, failed, started, submitted }
 import ./scenes {
   categories, minute, minutes_past_nine, operator, post_events, report, set_up_machine, with_server,
 }
@@ -11,7 +11,7 @@ import ./worlds { Scale, random_world }
 
 test "each node-second with conflicting claims is listed once, and no other is" (seed: u64) {
   world = random_world(seed, each(Scale.all))
-  listed = conflicts_in(world.history, world.period, Paging {}) else panic("there's a machine")
+  listed = answered(conflicts_in(world.history, world.period, Paging {}))
   expect listed.count == listed.conflicts.size
   expect listed.conflicts.map(conflict => conflict.from.second).is_sorted()
   expect listed.conflicts.all(conflict => {
@@ -42,7 +42,7 @@ test "each node-second with conflicting claims is listed once, and no other is" 
 
 test "each page is its part of the whole list, and has that list's count" (seed: u64) {
   world = random_world(seed, each(Scale.all))
-  whole = conflicts_in(world.history, world.period, Paging {}) else panic("there's a machine")
+  whole = answered(conflicts_in(world.history, world.period, Paging {}))
   expect whole.count == whole.conflicts.size
   var rng = random.new(seed)
   for offset in [0, 1, rng.between(0, whole.count), whole.count] {

@@ -4,7 +4,9 @@ import server/scenarios
 import ./breakdown { breakdown_of }
 import ./events { Event }
 import ./model { claims_on, reason_at, waiting_at, would_fit }
-import ./samples { at, blocked, ended, history_of, reserved, started, submitted, unblocked }
+import ./samples {
+  answered, at, blocked, ended, history_of, reserved, started, submitted, unblocked,
+}
 import ./scenes { categories, minute, missed, operator, range, report, with_events }
 import ./sweep { Categories }
 import ./worlds { Scale, World, random_world }
@@ -37,7 +39,7 @@ fn missed_in(world: World, stretch: Period) -> MissedStart? {
 }
 
 fn page_for(world: World, paging: Paging) -> MissedStarts {
-  missed_starts_in(world.history, world.period, paging) else panic("there's a machine")
+  answered(missed_starts_in(world.history, world.period, paging))
 }
 
 test "the missed starts agree with looking at each job and node in each second" (seed: u64) {
@@ -76,7 +78,7 @@ test "the missed starts never overlap, and add up to what the breakdown can't ex
     expect listed[next - 1].to.second <= listed[next].from.second
   }
 
-  breakdown = breakdown_of(world.history, world.period) else panic("there's a machine")
+  breakdown = answered(breakdown_of(world.history, world.period))
   expect listed.sum(each => each.unexplained_node_seconds) == breakdown.categories.unexplained
 }
 
@@ -99,9 +101,8 @@ test "a long queue takes about as much work as it does in the breakdown" {
   period = Period { from: 0, to: 10_000 }
   limits = tasks.Limits { cpu: :total(150ms) }
   expect tasks.isolated(limits: limits, () => breakdown_of(history, period)) is not none
-  page = tasks.isolated(limits: limits, () => {
-    missed_starts_in(history, period, Paging {}) else panic("there's a machine")
-  })
+  page =
+    tasks.isolated(limits: limits, () => { answered(missed_starts_in(history, period, Paging {})) })
 
   expect page.missed_starts.map(each => (each.job[..], each.from.second, each.to.second))
     == [("small", 1, 10_000)]

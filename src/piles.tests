@@ -8,13 +8,15 @@ import ./conflicts { conflicts_in }
 import ./events { Event }
 import ./pages { Paging }
 import ./periods { Period, Second }
-import ./samples { ended, failed, history_of, released, repaired, reserved, started, submitted }
+import ./samples {
+  answered, ended, failed, history_of, released, repaired, reserved, started, submitted,
+}
 import ./usage { jobs_of, usage_of }
 
 test "jobs whose ends were lost don't hold up the breakdown" {
   history = history_of(10, List.filled_by(2000, job => started(Second(job), "{job}", "1-10")))
   report = tasks.isolated(limits: tasks.Limits { cpu: :total(50ms) }, () => {
-    breakdown_of(history, Period { from: 0, to: 2000 }) else panic("there's a machine")
+    answered(breakdown_of(history, Period { from: 0, to: 2000 }))
   })
 
   expect report.categories.running == 20_000 and report.conflicted_node_seconds == 19_990
@@ -23,8 +25,7 @@ test "jobs whose ends were lost don't hold up the breakdown" {
 test "an operator can get a page of the conflicts that lost ends have caused" {
   history = history_of(1, List.filled_by(2000, job => started(Second(job), "{job}", "1")))
   page = tasks.isolated(limits: tasks.Limits { memory: 4 << 20 }, () => {
-    conflicts_in(history, Period { from: 0, to: 2000 }, Paging { limit: 1 })
-      else panic("there's a machine")
+    answered(conflicts_in(history, Period { from: 0, to: 2000 }, Paging { limit: 1 }))
   })
 
   expect page.count == 1999

@@ -5,9 +5,9 @@ import server/scenarios
 import ./events { Event }
 import ./model { claims_on, reason_at, submissions, waiting_at }
 import ./reasons { Reason }
-import ./reports { all_reports, leaders_reports }
 import ./samples {
-  blocked, ended, failed, history_of, repaired, reserved, started, submitted, unblocked,
+  all_reports, blocked, ended, failed, history_of, leaders_reports, repaired, reserved, started,
+  submitted, unblocked,
 }
 import ./scenes {
   holder_of, issue_key, minute, operator, post_events, range, set_up_machine, with_server,

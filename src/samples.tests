@@ -1,12 +1,18 @@
-// Short ways for tests to write events. Times are in seconds since 1970.
+// Short ways for tests to write events and ask for reports. Times are in seconds since 1970.
+import json
+import ./breakdown { breakdown_of }
+import ./conflicts { conflicts_in }
 import ./events {
   BlockChanged, Event, JobEnded, JobStarted, JobSubmitted, Name, NodeChanged, NodesReserved,
   ReservationReleased,
 }
 import ./history { History }
+import ./missed_starts { missed_starts_in }
 import ./nodes { NodeCount, NodeId, NodeSet }
-import ./periods { Second, Time }
+import ./pages { Paging }
+import ./periods { Period, Second, Time }
 import ./reasons { Reason }
+import ./usage { jobs_of, usage_of }
 
 pub fn at(second: Second) -> Time { Time { second } }
 
@@ -68,4 +74,24 @@ pub fn history_of(node_count: NodeCount, events: [Event]) -> History {
   expect history.set_node_count(node_count)
   for event in events { _ = history.record(event) }
   history
+}
+
+// A report is only none until its machine is described, and `history_of` has done that.
+pub fn answered<T>(take report: T?) -> T { report else panic("the machine wasn't described") }
+
+// A project's reports, as they're sent.
+pub fn leaders_reports(history: History, project: Str, period: Period) -> List<Text> {
+  [
+    json.encode(answered(usage_of(history, project, period))),
+    json.encode(answered(jobs_of(history, project, period, Paging {}))),
+  ]
+}
+
+// All five reports, as they're sent.
+pub fn all_reports(history: History, period: Period) -> List<Text> {
+  leaders_reports(history, "climate", period) + [
+    json.encode(answered(breakdown_of(history, period))),
+    json.encode(answered(conflicts_in(history, period, Paging {}))),
+    json.encode(answered(missed_starts_in(history, period, Paging {}))),
+  ]
 }

@@ -4,8 +4,7 @@ import tasks
 import ./events { Event }
 import ./history { History }
 import ./periods { Period }
-import ./reports { all_reports }
-import ./samples { ended, history_of, reserved, started, submitted }
+import ./samples { all_reports, ended, history_of, reserved, started, submitted }
 
 const claim_count = 1000
 

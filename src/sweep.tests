@@ -1,12 +1,12 @@
 import ./events { Event }
 import ./nodes { NodeCount, max_nodes }
 import ./periods { first_second, last_second }
-import ./samples { ended, failed, history_of, repaired, reserved, started, submitted }
+import ./samples { answered, ended, failed, history_of, repaired, reserved, started, submitted }
 import ./timeline { timeline_of }
 
 fn account(node_count: NodeCount, from: Second, to: Second, events: [Event]) -> Account {
   history = history_of(node_count, events)
-  account_for(timeline_of(history, Period { from, to }) else panic("there's a machine"))
+  account_for(answered(timeline_of(history, Period { from, to })))
 }
 
 test "each kind of time has its category" {

@@ -1,12 +1,11 @@
 import ./events { Event }
 import ./samples {
-  blocked, ended, failed, history_of, released, repaired, reserved, started, submitted, unblocked,
+  answered, blocked, ended, failed, history_of, released, repaired, reserved, started, submitted,
+  unblocked,
 }
 
 // The timeline of seconds 10 to 20.
-fn cut(history: History) -> Timeline {
-  timeline_of(history, Period { from: 10, to: 20 }) else panic("there's a machine")
-}
+fn cut(history: History) -> Timeline { answered(timeline_of(history, Period { from: 10, to: 20 })) }
 
 fn claims_of(events: [Event]) -> List<(Stake, Text, Int, Int)> {
   history = history_of(4, events)

@@ -1,6 +1,6 @@
 import ./events { Event }
 import ./model { claims_on, reason_at, submissions, waiting_at }
-import ./samples { ended, history_of, started, submitted }
+import ./samples { answered, ended, history_of, started, submitted }
 import ./worlds { Scale, random_world }
 
 test "a project's usage and waits agree with counting each node in each second" (seed: u64) {
@@ -27,14 +27,14 @@ test "a project's usage and waits agree with counting each node in each second" 
     }
   }
 
-  usage = usage_of(world.history, "climate", world.period) else panic("there's a machine")
+  usage = answered(usage_of(world.history, "climate", world.period))
   expect usage.used_node_seconds.value == used.values().sum()
   expect usage.uncharged_node_seconds.value == uncharged.values().sum()
   expect usage.waiting_seconds.value == waited.values().sum()
   expect usage.jobs_still_waiting
     == waiting_at(world.events, world.period.to - 1).count(each => ours.has(each.job))
 
-  page = jobs_of(world.history, "climate", world.period, Paging {}) else panic("there's a machine")
+  page = answered(jobs_of(world.history, "climate", world.period, Paging {}))
   expect page.jobs.map(job => job.submitted.second).is_sorted()
   expect page.jobs.sum(job => job.used_node_seconds + job.waiting_seconds)
     == usage.used_node_seconds.value + usage.waiting_seconds.value
@@ -61,12 +61,12 @@ test "the median and longest waits are of the jobs that started in the range" {
   }
 
   history = history_of(1, events)
-  usage = usage_of(history, "p", Period { from: 100, to: 200 }) else panic("there's a machine")
+  usage = answered(usage_of(history, "p", Period { from: 100, to: 200 }))
   expect (usage.jobs_started, usage.median_wait_seconds, usage.longest_wait_seconds)
     == (4, 120, 199)
   expect usage.jobs_still_waiting == 1
 
-  quiet = usage_of(history, "p", Period { from: 0, to: 99 }) else panic("there's a machine")
+  quiet = answered(usage_of(history, "p", Period { from: 0, to: 99 }))
   expect quiet.jobs_started == 0 and quiet.median_wait_seconds is none
 }
 

@@ -5,8 +5,9 @@ import tasks
 import ./breakdown { Breakdown, breakdown_of }
 import ./events { Event }
 import ./periods { Period }
-import ./reports { all_reports }
-import ./samples { ended, failed, history_of, repaired, reserved, started, submitted }
+import ./samples {
+  all_reports, answered, ended, failed, history_of, repaired, reserved, started, submitted,
+}
 import ./sweep { Categories }
 
 const node_count = 100_000
@@ -20,7 +21,7 @@ fn breakdown_if_all_are_quick(events: [Event]) -> Breakdown {
     limits: tasks.Limits { cpu: :total(200ms) },
     () => all_reports(history, period),
   )
-  breakdown_of(history, period) else panic("there's a machine")
+  answered(breakdown_of(history, period))
 }
 
 test "a wide hold that keeps moving doesn't hold up the reports" {
