@@ -1,10 +1,10 @@
-import json
 import random
 import server/scenarios
 import ./model { claims_on, is_flagged }
-import ./samples { answered, ended, failed, started, submitted }
+import ./samples { answered, ended, failed, reserved, runs_from, started, submitted }
 import ./scenes {
-  categories, minute, minutes_past_nine, operator, post_events, report, set_up_machine, with_server,
+  categories, listed_conflicts, minute, missed, operator, post_events, project_shares, report,
+  set_up_machine, with_events, with_server,
 }
 import ./sweep { Categories }
 import ./worlds { Scale, random_world }
@@ -93,19 +93,55 @@ test "wide claims that overlap are counted once" with scenarios {
     expect report("/usage", "&project=a").int_at("used_node_seconds") == 2_159_998_200
     expect report("/usage", "&project=b").int_at("used_node_seconds") == 1_200_000_000
 
-    found = json.decode<Conflicts>(report("/conflicts").body).conflicts.map(
-      each => (
-        "{each.nodes}",
-        minutes_past_nine(each.from),
-        minutes_past_nine(each.to),
-        each.claims.map(claimant => claimant.name else "failure").join(" "),
-      )
-    )
-
-    expect found == [
-      ("400001-499999,500001-600000", 10, 60, "a b"),
-      ("500000", 10, 30, "a b"),
-      ("500000", 30, 60, "failure a b"),
+    expect listed_conflicts() == [
+      ("400001-499999,500001-600000", 10, 60, "job a, job b"),
+      ("500000", 10, 30, "job a, job b"),
+      ("500000", 30, 60, "failure, job a, job b"),
     ]
   })
+}
+
+test "a job whose end was lost keeps its nodes and their charge, until the end is posted"
+    with scenarios {
+  with_events(
+    runs_from(minute(0), "B", "b", "1-4") + runs_from(minute(30), "A", "a", "1-4"),
+    () => {
+      expect project_shares() == [("b", 14_400)]
+      expect report("/breakdown").int_at("conflicted_node_seconds") == 7200
+      usage = report("/usage", "&project=a")
+      expect usage.int_at("used_node_seconds") == 0
+        and usage.int_at("uncharged_node_seconds") == 7200
+
+      expect post_events(operator(), [ended(minute(30), "B")]).status() == 200
+      expect project_shares() == [("a", 7200), ("b", 7200)]
+      expect listed_conflicts().is_empty()
+    },
+  )
+}
+
+test "two holds on a node conflict, and the one that began first counts" with scenarios {
+  events = [
+    submitted(minute(0), "X", "x", 10),
+    submitted(minute(0), "Y", "y", 6),
+    reserved(minute(0), none, "h2", "1-6", "X"),
+    reserved(minute(15), none, "h1", "5-8", "Y"),
+  ]
+
+  with_events(events, () => {
+    expect categories()
+      == Categories { held_for_large_job: 27_000, unexplained: 3600, too_few_nodes_free: 5400 }
+    expect listed_conflicts() == [("5-6", 15, 60, "hold h2, hold h1")]
+    expect missed(report("/missed-starts")) == [("X", 0, 15, 3600, 5400)]
+  })
+}
+
+test "a job that runs in a reservation is charged, and conflicts with it" with scenarios {
+  with_events(
+    runs_from(minute(30), "A", "a", "4-7") + [reserved(minute(0), none, "m", "1-5")],
+    () => {
+      expect categories() == Categories { running: 7200, reserved: 14_400, no_demand: 14_400 }
+      expect project_shares() == [("a", 7200)]
+      expect listed_conflicts() == [("4-5", 30, 60, "job A, reservation m")]
+    },
+  )
 }

@@ -4,7 +4,10 @@ import json
 import tasks
 import server/scenarios { Reply, power_loss, start }
 import ./samples { at, ended, started, submitted }
-import ./scenes { categories, minute, operator, post_events, set_up_machine, with_server }
+import ./scenes {
+  categories, minute, operator, post_events, project_shares, set_up_machine, with_server,
+}
+import ./sweep { Categories }
 
 with scenarios
 
@@ -92,5 +95,17 @@ test "when two callers post different starts for one job, only one is recorded" 
 
     expect statuses.sorted() == [200, 409]
     expect categories().running == if statuses[0] == 200 { 3600 } else { 7200 }
+  })
+}
+
+test "an event is a repeat however its time and its nodes are spelled" {
+  with_server(() => {
+    set_up_machine(10)
+    first = `{"type":"job_started","job":"A","at":"2027-01-06T10:00:00+01:00","nodes":"3,1-2,2"}`
+    again = `{"type":"job_started","job":"A","at":"2027-01-06T09:00:00Z","nodes":"1-3"}`
+    expect operator().post("/events", "\{\"events\":[{first},{again}]}").body
+      == `{"recorded":1,"repeated":1}`
+    expect categories() == Categories { running: 10_800, no_demand: 25_200 }
+    expect project_shares() == [(none, 10_800)]
   })
 }

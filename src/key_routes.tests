@@ -1,6 +1,6 @@
 // Issuing and revoking keys.
 import tasks
-import server/scenarios
+import server/scenarios { as_user, start }
 import ./samples { failed }
 import ./scenes {
   holder_of, issue_key, minute, operator, post_events, range, set_up_machine, the_hour, with_server,
@@ -63,5 +63,21 @@ test "no event is saved with a key once its revocation is" {
     }))
 
     expect nodes_down() == seen[1]
+  })
+}
+
+test "a key outlasts the operator who issued it" {
+  with_server(() => {
+    set_up_machine(10)
+    key = issue_key("ann", "leader", "a")
+    new_token = "the-token-of-another-operator"
+    start(["OPERATOR_TOKENS=omar:{new_token}"])
+
+    usage = "/usage?project=a&{the_hour()}"
+    expect operator().get(usage).status() == 401
+    expect holder_of(key).get(usage).status() == 200
+    successor = as_user("omar").with_header("authorization", "Bearer {new_token}")
+    expect successor.delete("/keys/{key.text_at("id")}").status() == 204
+    expect holder_of(key).get(usage).status() == 401
   })
 }

@@ -7,7 +7,9 @@ import ./model { claims_on, reason_at, waiting_at, would_fit }
 import ./samples {
   answered, at, blocked, ended, history_of, reserved, started, submitted, unblocked,
 }
-import ./scenes { categories, minute, missed, operator, range, report, with_events }
+import ./scenes {
+  categories, listed_conflicts, minute, missed, operator, post_events, range, report, with_events,
+}
 import ./sweep { Categories }
 import ./worlds { Scale, World, random_world }
 
@@ -143,5 +145,17 @@ test "a scheduler that stalls behind a hold has missed a start, unless the job i
   with_events(events, () => {
     expect categories() == Categories { held_for_large_job: 36_000 }
     expect missed(report("/missed-starts")) == [("H", 0, 20, 0, 12_000), ("H", 40, 60, 0, 12_000)]
+  })
+}
+
+test "a job whose start was lost has missed it, until the start is posted" with scenarios {
+  with_events([submitted(minute(0), "A", "a", 4), ended(minute(50), "A")], () => {
+    expect categories() == Categories { unexplained: 30_000, no_demand: 6000 }
+    expect listed_conflicts().is_empty()
+    expect missed(report("/missed-starts")) == [("A", 0, 50, 30_000, 0)]
+
+    expect post_events(operator(), [started(minute(10), "A", "1-4")]).status() == 200
+    expect categories() == Categories { running: 9600, unexplained: 6000, no_demand: 20_400 }
+    expect missed(report("/missed-starts")) == [("A", 0, 10, 6000, 0)]
   })
 }

@@ -2,6 +2,8 @@
 // times are in minutes past 09:00 UTC on 2027-01-06, and its reports are on the hour from then.
 import json
 import server/scenarios { Reply, TestClient, as_user }
+import ./breakdown { Breakdown }
+import ./conflicts { Conflicts }
 import ./events { Event }
 import ./main
 import ./missed_starts { MissedStarts }
@@ -60,8 +62,26 @@ pub fn holder_of(key: Reply) -> TestClient { as_user(key.text_at("label")).with_
 // An operator's report on the hour.
 pub fn report(path: Str, query: Str = "") -> Reply { operator().get("{path}?{the_hour()}{query}") }
 
-pub fn categories() -> Categories {
-  json.decode<Categories>(json.parse(report("/breakdown").body).at("categories").json())
+fn breakdown_now() -> Breakdown { json.decode<Breakdown>(report("/breakdown").body) }
+
+pub fn categories() -> Categories { breakdown_now().categories }
+
+// Each project, with the node-seconds that it used.
+pub fn project_shares() -> List<(Text?, Int)> {
+  breakdown_now().projects.map(share => (copy share.project, share.used_node_seconds))
+}
+
+// Each is its nodes, its first and last minutes, and its claims.
+pub fn listed_conflicts() -> List<(Text, Int, Int, Text)> {
+  json.decode<Conflicts>(report("/conflicts").body).conflicts.map(each => {
+    claims = each.claims.map(it => if it.name is some(name) {
+      "{it.kind.name} {name}"
+    } else {
+      "{it.kind.name}"
+    })
+
+    ("{each.nodes}", minutes_past_nine(each.from), minutes_past_nine(each.to), claims.join(", "))
+  })
 }
 
 // Each is its job, its first and last minutes, and its unexplained and held node-seconds.

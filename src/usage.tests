@@ -1,7 +1,14 @@
+import server/scenarios
 import ./events { Event }
 import ./model { claims_on, reason_at, submissions, waiting_at }
-import ./samples { answered, ended, history_of, started, submitted }
+import ./samples { answered, ended, history_of, runs_from, started, submitted }
+import ./scenes { categories, minute, missed, project_shares, report, with_events }
+import ./sweep { Categories }
 import ./worlds { Scale, random_world }
+
+fn listed_jobs(project: Str) -> List<JobUsage> {
+  json.decode<Jobs>(report("/jobs", "&project={project}").body).jobs
+}
 
 test "a project's usage and waits agree with counting each node in each second" (seed: u64) {
   world = random_world(seed, each(Scale.all))
@@ -71,3 +78,30 @@ test "the median and longest waits are of the jobs that started in the range" {
 }
 
 expect json.encode(Total { value: i128(Int.max_value()) + 1 }) == "9223372036854775808"
+
+test "a job waits for the nodes that it asked for, and is charged for those that it got"
+    with scenarios {
+  events = runs_from(minute(0), "R", "r", "1-6")
+    + [submitted(minute(0), "A", "a", 8), started(minute(20), "A", "7-9")]
+  with_events(events, () => {
+    expect categories() == Categories { running: 28_800, too_few_nodes_free: 4800, no_demand: 2400 }
+    expect missed(report("/missed-starts")).is_empty()
+    [job] = listed_jobs("a") else panic("the project has one job")
+    expect (job.job, job.node_count, job.waiting_seconds) == ("A", 8, 1200)
+    expect (job.used_node_seconds, job.uncharged_node_seconds) == (7200, 0)
+  })
+}
+
+test "a job that ends as the range begins is listed, but not one that's submitted as it ends"
+    with scenarios {
+  events = runs_from(minute(-60), "E", "a", "1")
+    + runs_from(minute(30), "Z", "a", "1")
+    + [ended(minute(0), "E"), ended(minute(30), "Z"), submitted(minute(60), "L", "a", 1)]
+  with_events(events, () => {
+    expect listed_jobs("a").map(job => (copy job.job, job.waiting_seconds, job.used_node_seconds))
+      == [("E", 0, 0), ("Z", 0, 0)]
+    usage = json.decode<Usage>(report("/usage", "&project=a").body)
+    expect (usage.jobs_started, usage.median_wait_seconds, usage.jobs_still_waiting) == (1, 0, 0)
+    expect categories() == Categories { no_demand: 36_000 } and project_shares().is_empty()
+  })
+}
