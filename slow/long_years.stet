@@ -1,31 +1,23 @@
 // Years of moving holds and of scattered jobs, which take minutes to post and 4 GB to keep.
 // README.md says how to run this.
 import web
-import ../test/service { at, check, event, post }
-import ../test/years {
-  check_categories, check_counts, day, hour, report, with_machine, year, year_begins,
-}
-
-fn every_nth(step: Int, first: Int, count: Int) -> Text {
-  List.filled_by(count, index => "{first + step * index}").join(",")
-}
+import ../test/events { ended, every_nth, reserved, started, submitted }
+import ../test/service { Range, check, check_categories, check_counts, post, report, with_machine }
+import ../test/years { day, hour, year }
 
 // Each day a job waits, while its hold moves between two sets of nodes. Then it runs for a minute.
 fn post_holds(api: web.Client, node_count: Int, seconds: Int, sets: [Text]) {
-  for number in 0..year / day {
-    (job, begins) = ("{number}", year_begins + number * day)
+  for number in 0..365 {
+    (job, begins) = ("{number}", year.from + number * day)
     var events: List<Text> = [
-      event("submitted", job, begins, ",\"project\":\"big\",\"node_count\":{node_count}"),
-      event("started", job, begins + day, ",\"nodes\":\"1-{node_count}\""),
-      event("ended", job, begins + day + 60),
+      submitted(begins, job, "big", node_count),
+      started(begins + day, job, "1-{node_count}"),
+      ended(begins + day + 60, job),
     ]
 
     for move in 0..day / seconds {
-      (from, to) = (at(begins + move * seconds), at(begins + (move + 1) * seconds))
-      events.push(
-        "\{\"type\":\"nodes_reserved\",\"reservation\":\"{job}.{move}\",\"job\":\"{job}\","
-          + "\"nodes\":\"{sets[move % 2]}\",\"from\":\"{from}\",\"to\":\"{to}\"}"
-      )
+      from = begins + move * seconds
+      events.push(reserved(from, from + seconds, "{job}.{move}", sets[move % 2], job))
     }
 
     post(api, events)
@@ -33,21 +25,22 @@ fn post_holds(api: web.Client, node_count: Int, seconds: Int, sets: [Text]) {
 }
 
 fn check_first_hour(api: web.Client) {
+  first_hour = Range { from: year.from, to: year.from + hour }
   began = Clock.monotonic()
-  check_categories(report(api, "breakdown", hour), [
+  check_categories(report(api, "breakdown", first_hour), [
     ("held_for_large_job", 7_200_000),
     ("unexplained", 28_800_000),
   ])
-  check_categories(report(api, "breakdown", 0), [])
-  check("conflicts", report(api, "conflicts", hour).at("count").int(), 0)
-  check("jobs", report(api, "jobs", hour, "big").at("count").int(), 1)
+  check_categories(report(api, "breakdown", Range { from: year.from, to: year.from }), [])
+  check("conflicts", report(api, "conflicts", first_hour).at("count").int(), 0)
+  check("jobs", report(api, "jobs", first_hour, "big").at("count").int(), 1)
 
-  usage = report(api, "usage", hour, "big")
+  usage = report(api, "usage", first_hour, "big")
   check("waiting", usage.at("waiting_seconds").int(), hour)
   check("used", usage.at("used_node_seconds").int(), 0)
   check("still waiting", usage.at("jobs_still_waiting").int(), 1)
 
-  page = report(api, "missed-starts", hour)
+  page = report(api, "missed-starts", first_hour)
   missed = page.at("missed_starts").item(0)
   check("missed starts", page.at("count").int(), 1)
   check("unexplained", missed.at("unexplained_node_seconds").int(), 28_800_000)
@@ -68,7 +61,7 @@ fn check_scattered_holds(api: web.Client) {
     ("held_for_large_job", 63_050_160_000),
     ("unexplained", 252_266_160_000),
   ])
-  usage = check_counts(api, "big", 365, 365)
+  usage = check_counts(api, year, "big", 365, 365)
   check("used", usage.at("used_node_seconds").int(), 43_680_000)
 }
 
@@ -80,7 +73,7 @@ fn check_wide_holds(api: web.Client) {
     ("too_few_nodes_free", 43_669_080),
     ("unexplained", 63_028_320_000),
   ])
-  usage = check_counts(api, "big", 365, 365)
+  usage = check_counts(api, year, "big", 365, 365)
   check("used", usage.at("used_node_seconds").int(), 174_720_000)
 }
 
@@ -88,13 +81,13 @@ fn check_scattered_jobs(api: web.Client) {
   sets = List.filled_by(100, index => every_nth(100, index + 1, 100))
   var events = List<Text>()
   for round in 0..10_000 {
-    begins = year_begins + 3150 * round
+    begins = year.from + 3150 * round
     for index, nodes in sets {
       job = "{round}.{index + 1}"
       events.extend([
-        event("submitted", job, begins, ",\"project\":\"p{index + 1}\",\"node_count\":100"),
-        event("started", job, begins + 60, ",\"nodes\":\"{nodes}\""),
-        event("ended", job, begins + 2800),
+        submitted(begins, job, "p{index + 1}", 100),
+        started(begins + 60, job, nodes),
+        ended(begins + 2800, job),
       ])
     }
 
@@ -106,7 +99,7 @@ fn check_scattered_jobs(api: web.Client) {
     ("no_demand", 9_822_222),
     ("unexplained", 1_666_667),
   ])
-  usage = check_counts(api, "p1", 10_000, 10_000)
+  usage = check_counts(api, year, "p1", 10_000, 10_000)
   check("used", usage.at("used_node_seconds").int(), 2_740_000_000)
   check("started", usage.at("jobs_started").int(), 10_000)
   check("median wait", usage.at("median_wait_seconds").int(), 60)

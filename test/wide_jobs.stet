@@ -1,29 +1,25 @@
 // A year of one job an hour, on all or nearly all of the largest machine.
 import web
-import ./service { check, event, post }
-import ./years { check_categories, check_counts, hour, report, with_machine, year, year_begins }
+import ./events { ended, started, submitted }
+import ./service { check, check_categories, check_counts, post, report, with_machine }
+import ./years { hour, year }
 
 const node_count = 1_000_000
-const jobs = year / hour
+const jobs = 365 * 24
 
 // Each job leaves out `step` more of the first nodes than the one before.
 fn post_jobs(api: web.Client, step: Int) {
   var events = List<Text>()
   for job in 0..jobs {
-    (begins, unused) = (year_begins + job * hour, job * step)
+    (begins, unused) = (year.from + job * hour, job * step)
     events.extend([
-      event(
-        "submitted",
-        "{job}",
-        begins,
-        ",\"project\":\"wide\",\"node_count\":{node_count - unused}",
-      ),
-      event("started", "{job}", begins, ",\"nodes\":\"{unused + 1}-{node_count}\""),
-      event("ended", "{job}", begins + 3000),
+      submitted(begins, "{job}", "wide", node_count - unused),
+      started(begins, "{job}", "{unused + 1}-{node_count}"),
+      ended(begins + 3000, "{job}"),
     ])
   }
 
-  for batch in events.chunks(10_000) { post(api, batch) }
+  post(api, events)
 }
 
 fn main() {
@@ -33,7 +29,7 @@ fn main() {
       ("running", 7_300_000_000),
       ("no_demand", 1_460_000_000),
     ])
-    usage = check_counts(api, "wide", jobs, 0)
+    usage = check_counts(api, year, "wide", jobs, 0)
     check("used", usage.at("used_node_seconds").int(), 7_300_000_000 * hour)
   })
 
@@ -43,7 +39,7 @@ fn main() {
       ("running", 26_164_906_740_000),
       ("no_demand", 5_371_093_260_000),
     ])
-    usage = check_counts(api, "wide", jobs, 0)
+    usage = check_counts(api, year, "wide", jobs, 0)
     check("used", usage.at("used_node_seconds").int(), 26_164_906_740_000)
   })
 }
