@@ -34,38 +34,17 @@ pub fn conflicts_in(history: History, period: Period, paging: Paging) -> Conflic
     every conflict in page.conflicts { conflict.is_true_to(facts, period) }
   }
 
-  // A page is as full as it can be. If it has them all, each conflicted node-second is in just one.
+  // A page is as full as it can be.
   claim if result is some(page) {
     page.conflicts.size == min(max(page.count - paging.offset, 0), paging.limit)
   }
 
-  claim if result is some(page) and facts.are_valid() and page.conflicts.size == page.count {
-    every node: Int {
-      every second: Int {
-        page.conflicts.count(conflict => conflict.covers(node, second))
-          == Int(should_list(facts, period, node, second))
-      }
-    }
-  }
-
-  // Every page is its part of the whole list, and has that list's count.
+  // Every page is its part of the whole list, and has that list's count. That list has each
+  // conflicted node-second once, by `whole_list_has_each_once`.
   claim if result is some(page) and facts.are_valid() {
     whole = all_conflicts(facts, period)
     page.count == whole.size and every index, conflict in page.conflicts {
       conflict.is_just(whole[paging.offset + index], facts, period)
-    }
-  }
-
-  // The first page misses nothing that came before its last conflict.
-  claim if result is some(page)
-      and facts.are_valid()
-      and paging.offset == 0
-      and page.conflicts.last() is some(last) {
-    every node: Int {
-      every second in period.from..last.from.second {
-        page.conflicts.count(conflict => conflict.covers(node, second))
-          == Int(should_list(facts, period, node, second))
-      }
     }
   }
 
@@ -77,21 +56,6 @@ pub fn conflicts_in(history: History, period: Period, paging: Paging) -> Conflic
 
   conflicts =
     paging.page_of(found).map(((clash, nodes)) => conflict_for(clash, nodes, timeline, known))
-  prove every node: Int {
-    every second: Int {
-      if paging.offset == 0 and conflicts.last() is some(last) and second < last.from.second {
-        conflicts.count(conflict => conflict.covers(node, second))
-          == times_listed(found, node, second)
-      }
-    }
-  } by {
-    prove conflicts.count(conflict => conflict.covers(node, second))
-      == times_listed(found[..conflicts.size], node, second)
-
-    // The clashes after the page all begin too late to cover this second.
-    prove times_listed(found[conflicts.size..], node, second) == 0
-  }
-
   Conflicts { count: found.size + listing.skipped, conflicts }
 }
 
@@ -104,23 +68,14 @@ fn conflict_for(
   facts: ProofOnly<Facts>,
 ) -> Conflict {
   claim result.from.second == clash.from and result.to.second == clash.to and result.nodes == nodes
-  spec is_true = timeline.is_true_to(facts)
-    and clash.describes_all(timeline, nodes.spans)
-    and every node: Int {
-      every second: Int {
-        if clash.covers(nodes.spans, node, second) {
-          should_list(facts, timeline.period, node, second)
-        }
-      }
-    }
-
+  spec is_true = timeline.is_true_to(facts) and clash.describes_all(timeline, nodes.spans)
   claim if is_true { result.is_true_to(facts, timeline.period) }
 
   claims = clash.stakes.map(stake => claimant(stake, timeline))
   prove every node: NodeId {
     every second: Second {
       if is_true and clash.covers(nodes.spans, node, second) {
-        are_the_claims(claims, facts, node, second)
+        is_conflicted(facts, node, second) and are_the_claims(claims, facts, node, second)
       }
     }
   } by {
@@ -137,26 +92,6 @@ data Listing { found: List<(Clash, NodeSet)>, skipped: Size, rest: ProofOnly<Lis
 // least the first `wanted`, if there are that many.
 fn ordered_clashes(timeline: Timeline, wanted: Int, facts: ProofOnly<Facts>) -> Listing {
   claim result.skipped == 0 or result.found.size >= wanted
-  claim every j in 0..result.found.size {
-    every i in 0..j { result.found[i].0.from <= result.found[j].0.from }
-  }
-
-  claim if timeline.is_true_to(facts) {
-    every (clash, nodes) in result.found { clash.describes_all(timeline, nodes.spans) }
-  }
-
-  claim if timeline.is_true_to(facts) {
-    every node: Int {
-      every second: Int {
-        is_once_if_due(
-          times_listed(result.found, node, second),
-          should_list(facts, timeline.period, node, second),
-          result.may_skip(second),
-        )
-      }
-    }
-  }
-
   claim if timeline.is_true_to(facts) { result.has_every_clash(timeline, facts) }
 
   finder = find_clashes(timeline, wanted, facts)

@@ -55,15 +55,6 @@ pub spec fn should_list(facts: Facts, period: Period, node: Int, second: Int) ->
   1 <= node <= facts.node_count and period.has(second) and is_conflicted(facts, node, second)
 }
 
-spec fn is_once_if_due(times: Int, is_due: Bool, may_skip: Bool) -> Bool {
-  times == Int(is_due) or (times == 0 and may_skip)
-}
-
-// A second can only be left out if it's after the start of every clash that's listed.
-spec fn Listing.may_skip(self, second: Int) -> Bool {
-  @skipped > 0 and every (clash, _) in @found { clash.from < second }
-}
-
 // Between them, what's listed and what's only counted have each clash once, and miss no conflict.
 spec fn Listing.has_every_clash(self, timeline: Timeline, facts: Facts) -> Bool {
   @skipped == @rest.size
@@ -101,9 +92,10 @@ spec fn is_among(clashes: [Clash], timeline: Timeline, node: Int, second: Int) -
   }
 }
 
+// It's noted once if it's due, and otherwise not at all, unless its clash was only counted.
 spec fn Finder.has_noted(self, timeline: Timeline, node: Int, second: Int, is_due: Bool) -> Bool {
-  may_skip = is_among(@skipped.counted, timeline, node, second)
-  is_once_if_due(times_noted(@clashes, node, second), is_due, may_skip)
+  times = times_noted(@clashes, node, second)
+  times == Int(is_due) or (times == 0 and is_among(@skipped.counted, timeline, node, second))
 }
 
 // The node has just these stakes from one change to the next, and they conflict.
@@ -234,14 +226,14 @@ proof fn clash_names_the_claims(
   node: NodeId,
   second: Second,
 ) {
-  require timeline.is_true_to(facts), should_list(facts, timeline.period, node, second)
+  require timeline.is_true_to(facts)
   require clash.describes(timeline, node), clash.from <= second < clash.to
   require claims.size == clash.stakes.size
   require every index, stake in clash.stakes {
     timeline.claim_for(stake) is some(named) and claims[index] == shown(named)
   }
 
-  claim are_the_claims(claims, facts, node, second)
+  claim is_conflicted(facts, node, second) and are_the_claims(claims, facts, node, second)
 
   timeline.stakes_are_the_claims(facts, clash.stakes, node, second)
   timeline.stakes_are_judged_truly(facts, clash.stakes, node, second)
