@@ -121,7 +121,7 @@ once, for the first in that order.
 ## Missed starts
 
 Each second in which a ready job would fit belongs to one such job: the first submitted, and then the
-first by name. A missed start is a whole unbroken run of one job's seconds, cut to the range.
+first by name. A missed start is a whole unbroken stretch of one job's seconds, cut to the range.
 
 ```json
 {"count":1,"missed_starts":[{"from":"2027-01-06T09:00:00Z","to":"2027-01-06T09:01:00Z","job":"1",

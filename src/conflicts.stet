@@ -6,7 +6,7 @@ import ./facts { Facts, facts_of }
 import ./floor { Floor, Pile, Stake, Turn, are_ranked, is_conflict, winner }
 import ./history { History }
 import ./meaning { Claim, counted, is_conflicted }
-import ./measures { same_names }
+import ./measures
 import ./nodes { NodeId, NodeSet, Span, includes }
 import ./pages { Paging }
 import ./periods { Period, Second, Time, last_second }
@@ -330,7 +330,7 @@ fn Finder.end_clashes(
 
   var next = run.first
   while next <= run.last {
-    part = @last_changed.stretch(Span { first: next, last: run.last }, (a, b) => a == b)
+    part = @last_changed.run_from(Span { first: next, last: run.last }, (a, b) => a == b)
     @end_clash(part, timeline, facts)
     next = part.last + 1
   }

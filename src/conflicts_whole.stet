@@ -1,6 +1,8 @@
 // The whole list of conflicts, which is never built, and why each page is its part of that.
 part of conflicts
 
+import ./list_lemmas
+
 // A conflict is known by its first second and its lowest node.
 pub spec data Opening { second: Int, node: Int }
 
@@ -108,7 +110,10 @@ pub proof fn whole_list_has_each_once(facts: Facts, period: Period, node: Int, s
 
   whole = all_conflicts(facts, period)
   if should_list(facts, period, node, second) {
-    (from, to) = (run_start(facts, period, node, second), run_end(facts, period, node, second))
+    (from, to) = (
+      same_claims_from(facts, period, node, second),
+      same_claims_until(facts, period, node, second),
+    )
     prove lasts(facts, period, node, from, to)
     lowest = lowest_node(
       node,
@@ -132,7 +137,7 @@ pub proof fn whole_list_has_each_once(facts: Facts, period: Period, node: Int, s
   }
 }
 
-spec fn run_start(facts: Facts, period: Period, node: Int, second: Int) -> Int {
+spec fn same_claims_from(facts: Facts, period: Period, node: Int, second: Int) -> Int {
   decreases second - period.from
   claim min(period.from, second) <= result <= second
   claim every between in result..second + 1 {
@@ -142,17 +147,17 @@ spec fn run_start(facts: Facts, period: Period, node: Int, second: Int) -> Int {
   claim result <= period.from or not have_the_same_claims(facts, node, second, node, result - 1)
 
   goes_back = second > period.from and have_the_same_claims(facts, node, second, node, second - 1)
-  if goes_back { run_start(facts, period, node, second - 1) } else { second }
+  if goes_back { same_claims_from(facts, period, node, second - 1) } else { second }
 }
 
-spec fn run_end(facts: Facts, period: Period, node: Int, second: Int) -> Int {
+spec fn same_claims_until(facts: Facts, period: Period, node: Int, second: Int) -> Int {
   decreases period.to - second
   claim second < result <= max(period.to, second + 1)
   claim every between in second..result { have_the_same_claims(facts, node, second, node, between) }
   claim result >= period.to or not have_the_same_claims(facts, node, second, node, result)
 
   goes_on = second + 1 < period.to and have_the_same_claims(facts, node, second, node, second + 1)
-  if goes_on { run_end(facts, period, node, second + 1) } else { second + 1 }
+  if goes_on { same_claims_until(facts, period, node, second + 1) } else { second + 1 }
 }
 
 spec fn lowest_node(last: Int, is_wanted: fn(Int) -> Bool) -> Int? {
@@ -371,7 +376,7 @@ proof fn clashes_are_the_conflicts(listing: Listing, timeline: Timeline, facts: 
     conflict_has_a_clash(listing, timeline, facts, opening)
   }
 
-  same_names(openings, whole)
+  list_lemmas.same_items(openings, whole)
 }
 
 proof fn listing_starts_the_whole_list(listing: Listing, timeline: Timeline, facts: Facts) {

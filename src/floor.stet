@@ -143,7 +143,7 @@ const max_compared_stakes = 16
 pub inline fn Floor.run_from(self, span: Span) -> Span {
   claim result.first == span.first and result.last <= span.last and is_even(@nodes(), result)
 
-  @runs.stretch(span, (ours, theirs) => {
+  @runs.run_from(span, (ours, theirs) => {
     if ours.stakes.size <= max_compared_stakes { return ours == theirs }
 
     // The neighbor is changed next, and the ends of a tall pile are seldom in the cache.
@@ -197,6 +197,9 @@ pub inline fn Floor.change(edit self, run: Span, stake: Stake, turn: Turn) -> Ha
 
   spec before = @runs.values
   @runs.make_one_run(run)
+
+  // Runs only lets a value be replaced. Leaving an empty pile there for the moment moves the stakes
+  // out, where reading them would copy what may be thousands at every change.
   var stakes = @runs.replace(run, Pile {}).stakes
   from = stakes.first()
   @census.add(stakes, -run.size())

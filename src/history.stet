@@ -72,39 +72,41 @@ spec fn group_of(job: Job) -> Int {
   group_for(arrival, job.end)
 }
 
-// A job as a report holds it. Its whole row is only there for proofs.
+// A job as a report holds it.
 pub type NamedJob {
   pub readonly name: Text,
   pub readonly submission: Submission?,
-  pub readonly start: Run?,
+  pub readonly start: Allocation?,
   pub readonly end: Time?,
-  pub readonly job: ProofOnly<Job>,
+  pub readonly proof_row: ProofOnly<Job>,  // the whole saved row, which takes no memory
 }
-  claim @submission == @job.submission and @end == @job.end
-  claim @start?.at == @job.start?.at
-  claim if @start is some(start) { @job.start?.nodes == some(start.nodes.set) }
+  claim @submission == @proof_row.submission and @end == @proof_row.end
+  claim @start?.at == @proof_row.start?.at
+  claim if @start is some(start) { @proof_row.start?.nodes == some(start.nodes.set) }
 
-pub data Run { at: Time, nodes: ClaimedNodes }
+// A job's start, as a report holds it.
+pub data Allocation { at: Time, nodes: ClaimedNodes }
 
 fn NamedJob.new(history: History, take name: Text, take job: Job) -> NamedJob {
   proved require history.jobs.row(name) == job
-  claim result.name == old name and result.job == old job
+  claim result.name == old name and result.proof_row == old job
 
   row: ProofOnly<Job> = proof_only(job)
   Job { submission, start, end } = take job
   held = match take start {
-    some(Start { at, nodes }) => some(Run { at, nodes: ClaimedNodes.of_job(history, name, nodes) })
+    some(Start { at, nodes }) =>
+      some(Allocation { at, nodes: ClaimedNodes.of_job(history, name, nodes) })
     none => none
   }
 
-  NamedJob { name, submission, start: held, end, job: row }
+  NamedJob { name, submission, start: held, end, proof_row: row }
 }
 
 // The jobs that arrived before the period's end, and hadn't ended before its start.
 pub fn History.jobs_during(self, period: Period) -> List<NamedJob> {
-  claim every named in result { @jobs.row(named.name) == named.job }
+  claim every named in result { @jobs.row(named.name) == named.proof_row }
   claim every named in result {
-    if goes_forward(named.job) { is_around(named.job, period) }
+    if goes_forward(named.proof_row) { is_around(named.proof_row, period) }
   }
 
   claim every name: Text {
@@ -132,9 +134,9 @@ pub fn History.jobs_during(self, period: Period) -> List<NamedJob> {
 
 fn History.group_during(self, group: Int, period: Period) -> List<NamedJob> {
   require 0 <= group <= last_group
-  claim every named in result { @jobs.row(named.name) == named.job }
+  claim every named in result { @jobs.row(named.name) == named.proof_row }
   claim every named in result {
-    if goes_forward(named.job) { is_around(named.job, period) }
+    if goes_forward(named.proof_row) { is_around(named.proof_row, period) }
   }
 
   claim every name: Text {
@@ -164,9 +166,9 @@ fn History.group_during(self, group: Int, period: Period) -> List<NamedJob> {
 
   var found = List<NamedJob>()
   for row in rows {
-    invariant every named in found { @jobs.row(named.name) == named.job }
+    invariant every named in found { @jobs.row(named.name) == named.proof_row }
     invariant every named in found {
-      if goes_forward(named.job) { is_around(named.job, period) }
+      if goes_forward(named.proof_row) { is_around(named.proof_row, period) }
     }
 
     invariant every name: Text {

@@ -54,7 +54,8 @@ pub spec fn are_in_order(numbers: [Size], jobs: [NamedJob]) -> Bool {
 }
 
 pub spec fn is_no_later(a: NamedJob, b: NamedJob) -> Bool {
-  (first, second) = (a.job.submission?.at.second else 0, b.job.submission?.at.second else 0)
+  (first, second) =
+    (a.proof_row.submission?.at.second else 0, b.proof_row.submission?.at.second else 0)
   first < second or (first == second and a.name <= b.name)
 }
 

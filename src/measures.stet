@@ -3,6 +3,7 @@
 import ./facts { Facts, is_around }
 import ./meaning { blocked_on, counted, is_conflicted, is_waiting }
 import ./periods { Period }
+import ./list_lemmas
 
 // The eight categories, and two other things that a report counts.
 pub type Measure =
@@ -66,7 +67,7 @@ pub spec fn one_could_start(facts: Facts, second: Int) -> Bool {
 }
 
 // Of the jobs that could start in a second, this one was submitted first, or else is first by name.
-pub spec fn belongs_to(facts: Facts, job: Text, second: Int) -> Bool {
+pub spec fn is_first_to_start(facts: Facts, job: Text, second: Int) -> Bool {
   could_start(facts, job, second) and every other: Text {
     if could_start(facts, other, second) {
       (ours, theirs) =
@@ -123,22 +124,6 @@ pub spec fn job_used(facts: Facts, job: Text, period: Period) -> Int {
 
 pub spec fn project_used(facts: Facts, project: Text?, period: Period) -> Int {
   jobs_in(facts, project, period).sum(job => job_used(facts, job, period))
-}
-
-pub proof fn same_names<T: Exact>(a: [T], b: [T]) {
-  require has_no_repeats(a), has_no_repeats(b)
-  require every name in a + b { lists(a, name) and lists(b, name) }
-  claim is_permutation(a, b)
-}
-
-spec fn lists<T: Exact>(names: [T], name: T) -> Bool {
-  any each in names { identical(each, name) }
-}
-
-spec fn has_no_repeats<T: Exact>(names: [T]) -> Bool {
-  every j in 0..names.size {
-    every i in 0..j { not identical(names[i], names[j]) }
-  }
 }
 
 // A ready job was waiting, and each waiting job wanted more nodes than were free.

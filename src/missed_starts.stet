@@ -9,7 +9,7 @@ import ./history { History, NamedJob }
 import ./lineup { Lineup, are_in_order }
 import ./meaning { blocked_on, is_waiting }
 import ./measures {
-  Measure, belongs_to, could_start, free_nodes, is_held_for, is_ready, nodes_held_for,
+  Measure, is_first_to_start, could_start, free_nodes, is_held_for, is_ready, nodes_held_for,
   one_could_start,
 }
 import ./nodes { NodeId, Span, includes }
@@ -111,7 +111,7 @@ fn ranked_misses(timeline: Timeline) -> List<Miss> {
       are_all_the_misses(misses, facts, timeline.jobs, timeline.period)
     }
   } by {
-    runs_are_whole(in_time, timeline, facts)
+    misses_are_whole(in_time, timeline, facts)
     order_does_not_matter(in_time, misses, facts, timeline.jobs, timeline.period)
   }
 
@@ -122,7 +122,7 @@ fn ranked_misses(timeline: Timeline) -> List<Miss> {
 fn find_misses(timeline: Timeline) -> List<Miss> {
   claim every facts: Facts {
     if timeline.is_true_to(facts) {
-      are_the_runs(result, facts, timeline.jobs, timeline.period.from, timeline.period.to)
+      are_the_misses_between(result, facts, timeline.jobs, timeline.period.from, timeline.period.to)
     }
   }
 
@@ -137,7 +137,7 @@ fn find_misses(timeline: Timeline) -> List<Miss> {
     invariant watch.has_crossed(edges, done, timeline)
     invariant every facts: Facts {
       if timeline.is_true_to(facts) {
-        are_the_runs(watch.misses, facts, timeline.jobs, timeline.period.from, watch.now)
+        are_the_misses_between(watch.misses, facts, timeline.jobs, timeline.period.from, watch.now)
       }
     }
 
@@ -166,9 +166,15 @@ fn Watch.advance_to(edit self, second: Second, timeline: Timeline) {
     and @lineup.numbers == (old @lineup).numbers
   claim every facts: Facts {
     if timeline.is_true_to(facts)
-        and are_the_runs(old @misses, facts, timeline.jobs, timeline.period.from, old @now)
+        and are_the_misses_between(
+          old @misses,
+          facts,
+          timeline.jobs,
+          timeline.period.from,
+          old @now,
+        )
         and (every between in old @now..second { (old self).shows(timeline, between) }) {
-      are_the_runs(@misses, facts, timeline.jobs, timeline.period.from, second)
+      are_the_misses_between(@misses, facts, timeline.jobs, timeline.period.from, second)
     }
   }
 
@@ -221,9 +227,15 @@ fn Watch.advance_to(edit self, second: Second, timeline: Timeline) {
 fn add_miss(edit misses: List<Miss>, miss: Miss, timeline: ProofOnly<Timeline>) {
   claim every facts: Facts {
     if timeline.period.from <= miss.from
-        and are_the_runs(old misses, facts, timeline.jobs, timeline.period.from, miss.from)
+        and are_the_misses_between(
+          old misses,
+          facts,
+          timeline.jobs,
+          timeline.period.from,
+          miss.from,
+        )
         and miss.is_true_to(facts, timeline.jobs) {
-      are_the_runs(misses, facts, timeline.jobs, timeline.period.from, miss.to)
+      are_the_misses_between(misses, facts, timeline.jobs, timeline.period.from, miss.to)
     }
   }
 
@@ -235,10 +247,10 @@ fn add_miss(edit misses: List<Miss>, miss: Miss, timeline: ProofOnly<Timeline>) 
       held: last.held + miss.held,
     }
 
-    proof run_goes_on(misses, miss, joined, timeline.jobs, timeline.period.from)
+    proof miss_goes_on(misses, miss, joined, timeline.jobs, timeline.period.from)
     misses[misses.size - 1] = joined
   } else {
-    proof run_begins(misses, miss, timeline.jobs, timeline.period.from)
+    proof miss_begins(misses, miss, timeline.jobs, timeline.period.from)
     misses.push(miss)
   }
 }

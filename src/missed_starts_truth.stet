@@ -1,16 +1,17 @@
 // What the list of missed starts should say, and why a Watch finds that.
 part of missed_starts
 
-// It's a whole run of seconds that belong to its job, cut to the period, with that job's numbers.
+// It's a whole stretch of seconds that belong to its job, cut to the period, with that job's
+// numbers.
 pub spec fn MissedStart.is_true_to(self, facts: Facts, period: Period) -> Bool {
   (from, to) = (@from.second, @to.second)
   facts.job(@job).submission is some(submission)
     and (@project, @node_count) == (submission.project, submission.node_count)
-    and is_run(facts, @job, from, to, @unexplained_node_seconds, @held_node_seconds)
+    and is_missed_throughout(facts, @job, from, to, @unexplained_node_seconds, @held_node_seconds)
     and is_whole(facts, @job, from, to, period)
 }
 
-pub spec fn is_run(
+pub spec fn is_missed_throughout(
   facts: Facts,
   job: Text,
   from: Int,
@@ -19,7 +20,7 @@ pub spec fn is_run(
   held: Int,
 ) -> Bool {
   from < to
-    and (every second in from..to { belongs_to(facts, job, second) })
+    and (every second in from..to { is_first_to_start(facts, job, second) })
     and unexplained == range_list(from, to).sum(second => free_nodes(facts, second))
     and held == range_list(from, to).sum(second => nodes_held_for(facts, job, second))
 }
@@ -27,8 +28,8 @@ pub spec fn is_run(
 pub spec fn is_whole(facts: Facts, job: Text, from: Int, to: Int, period: Period) -> Bool {
   period.from <= from
     and to <= period.to
-    and (from == period.from or not belongs_to(facts, job, from - 1))
-    and (to == period.to or not belongs_to(facts, job, to))
+    and (from == period.from or not is_first_to_start(facts, job, from - 1))
+    and (to == period.to or not is_first_to_start(facts, job, to))
 }
 
 // The whole list. Each second in which a job could start is in it, and no second is in it twice.
@@ -73,7 +74,7 @@ spec fn MissedStarts.is_cut_from(self, misses: [Miss], jobs: [NamedJob], paging:
 
 spec fn MissedStart.shows(self, miss: Miss, jobs: [NamedJob]) -> Bool {
   jobs.get(miss.job) is some(named)
-    and named.job.submission is some(submission)
+    and named.proof_row.submission is some(submission)
     and (@job, @project, @node_count) == (named.name, submission.project, submission.node_count)
     and (@from.second, @to.second) == (miss.from, miss.to)
     and (@unexplained_node_seconds, @held_node_seconds) == (miss.unexplained, miss.held)
@@ -90,11 +91,18 @@ pub proof fn missed_starts_add_up_to_the_breakdown(history: History, period: Per
 }
 
 spec fn Miss.is_true_to(self, facts: Facts, jobs: [NamedJob]) -> Bool {
-  jobs.get(@job) is some(named) and is_run(facts, named.name, @from, @to, @unexplained, @held)
+  jobs.get(@job) is some(named)
+    and is_missed_throughout(facts, named.name, @from, @to, @unexplained, @held)
 }
 
 // The misses so far, in order of time. Two that touch have different jobs.
-spec fn are_the_runs(misses: [Miss], facts: Facts, jobs: [NamedJob], from: Int, to: Int) -> Bool {
+spec fn are_the_misses_between(
+  misses: [Miss],
+  facts: Facts,
+  jobs: [NamedJob],
+  from: Int,
+  to: Int,
+) -> Bool {
   (every miss in misses {
     from <= miss.from and miss.to <= to and miss.is_true_to(facts, jobs)
   })
@@ -206,7 +214,7 @@ spec fn is_verdict(
 ) -> Bool {
   job = first else return not one_could_start(facts, second)
   jobs.get(job) is some(named)
-    and belongs_to(facts, named.name, second)
+    and is_first_to_start(facts, named.name, second)
     and free == free_nodes(facts, second)
     and held == nodes_held_for(facts, named.name, second)
 }
@@ -301,29 +309,29 @@ proof fn nothing_is_missed(
 ) {
   require start <= from <= to
   claim every facts: Facts {
-    if are_the_runs(misses, facts, jobs, start, from)
+    if are_the_misses_between(misses, facts, jobs, start, from)
         and (every second in from..to { is_verdict(none, free, held, facts, jobs, second) }) {
-      are_the_runs(misses, facts, jobs, start, to)
+      are_the_misses_between(misses, facts, jobs, start, to)
     }
   } by {
     unexplained_goes_on(facts, start, from, to, false)
   }
 }
 
-proof fn run_begins(misses: [Miss], miss: Miss, jobs: [NamedJob], start: Int) {
+proof fn miss_begins(misses: [Miss], miss: Miss, jobs: [NamedJob], start: Int) {
   require not (misses.last() is some(last) and last.job == miss.job and last.to == miss.from)
   claim every facts: Facts {
     if start <= miss.from
-        and are_the_runs(misses, facts, jobs, start, miss.from)
+        and are_the_misses_between(misses, facts, jobs, start, miss.from)
         and miss.is_true_to(facts, jobs) {
-      are_the_runs(misses + [miss], facts, jobs, start, miss.to)
+      are_the_misses_between(misses + [miss], facts, jobs, start, miss.to)
     }
   } by {
     unexplained_goes_on(facts, start, miss.from, miss.to, true)
   }
 }
 
-proof fn run_goes_on(misses: [Miss], miss: Miss, joined: Miss, jobs: [NamedJob], start: Int) {
+proof fn miss_goes_on(misses: [Miss], miss: Miss, joined: Miss, jobs: [NamedJob], start: Int) {
   require misses.last() is some(last)
     and last.to == miss.from
     and last.job == miss.job
@@ -332,9 +340,15 @@ proof fn run_goes_on(misses: [Miss], miss: Miss, joined: Miss, jobs: [NamedJob],
     and joined.held == last.held + miss.held
   claim every facts: Facts {
     if start <= miss.from
-        and are_the_runs(misses, facts, jobs, start, miss.from)
+        and are_the_misses_between(misses, facts, jobs, start, miss.from)
         and miss.is_true_to(facts, jobs) {
-      are_the_runs(misses.with_item_at(misses.size - 1, joined), facts, jobs, start, miss.to)
+      are_the_misses_between(
+        misses.with_item_at(misses.size - 1, joined),
+        facts,
+        jobs,
+        start,
+        miss.to,
+      )
     }
   } by {
     unexplained_goes_on(facts, start, miss.from, miss.to, true)
@@ -342,16 +356,18 @@ proof fn run_goes_on(misses: [Miss], miss: Miss, joined: Miss, jobs: [NamedJob],
   }
 }
 
-// A second belongs to one job, so a run that could be longer would touch another of its job's.
-proof fn runs_are_whole(misses: [Miss], timeline: Timeline, facts: Facts) {
+// A second belongs to one job, so a miss that could be longer would touch another of its job's.
+proof fn misses_are_whole(misses: [Miss], timeline: Timeline, facts: Facts) {
   require timeline.is_true_to(facts)
-  require are_the_runs(misses, facts, timeline.jobs, timeline.period.from, timeline.period.to)
+  require are_the_misses_between(
+    misses, facts, timeline.jobs, timeline.period.from, timeline.period.to,
+  )
   claim are_all_the_misses(misses, facts, timeline.jobs, timeline.period)
 
   jobs_have_their_own_names(timeline, facts)
   prove every miss in misses {
     every second in timeline.period.from..timeline.period.to {
-      if belongs_to(facts, timeline.jobs[miss.job].name, second) {
+      if is_first_to_start(facts, timeline.jobs[miss.job].name, second) {
         any other in misses { other.from <= second < other.to and other.job == miss.job }
       }
     }

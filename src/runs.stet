@@ -51,7 +51,7 @@ pub fn Runs.at<T>(self, node: NodeId) -> read T {
 }
 
 // The start of the span, for as far as its values are like its first node's.
-pub inline fn Runs.stretch<T>(self, span: Span, are_alike: fn(T, T) -> Bool) -> Span {
+pub inline fn Runs.run_from<T>(self, span: Span, are_alike: fn(T, T) -> Bool) -> Span {
   claim result.first == span.first and result.last <= span.last <= @values.size
   claim every index in result.first - 1..result.last {
     identical(@values[index], @values[span.first - 1])

@@ -412,11 +412,14 @@ proof fn steady_seconds_add_up(
 // What the first jobs' charges add to a project.
 pub spec fn charged_to(project: Text?, jobs: [NamedJob], used: [Int], done: Int) -> Int {
   range_list(0, done)
-    .sum(number => if jobs.get(number) is some(named) and named.job.submission?.project == project {
-      used.get(number) else 0
-    } else {
-      0
-    })
+    .sum(
+      number => if jobs.get(number) is some(named)
+          and named.proof_row.submission?.project == project {
+        used.get(number) else 0
+      } else {
+        0
+      }
+    )
 }
 
 pub proof fn Account.charges_project_truly(self, timeline: Timeline, facts: Facts, project: Text?) {

@@ -10,7 +10,7 @@ import ./history { Booking, History, NamedJob, NodeNews, Reservation, group_for,
 import ./meaning {
   Claim, blocked_on, counted, has_come, is_conflicted, is_down, is_in_force, is_waiting, runs_on,
 }
-import ./measures { jobs_in, same_names }
+import ./measures { jobs_in }
 import ./nodes { NodeCount, NodeId, NodeSet, Span, max_nodes }
 import ./periods { Period, Second, Time, last_second }
 import ./queue { Standing, Waiter }
@@ -41,7 +41,7 @@ pub fn timeline_of(history: History, period: Period) -> Timeline? {
   }
 
   claim if result is some(timeline) {
-    every named in timeline.jobs { history.jobs.row(named.name) == named.job }
+    every named in timeline.jobs { history.jobs.row(named.name) == named.proof_row }
   }
 
   claim if result is some(timeline) and facts_of(history).are_valid() {
@@ -56,7 +56,7 @@ pub fn timeline_of(history: History, period: Period) -> Timeline? {
   }
 
   timeline.add_waits(history)
-  timeline.add_runs()
+  timeline.add_job_claims()
   prove if facts.are_valid() {
     timeline.has_jobs_of(facts) and timeline.lays_all_but_failures(facts)
   }
@@ -114,6 +114,9 @@ pub fn Timeline.edges(self) -> List<Edge> {
     @add_edges(edit edges, each.period, :wait(index))
   }
 
+  // Both sorts have to be stable. The second keeps the first's order within each second, and the
+  // first keeps one part of a job's wait ending before the next begins, or it would be queued
+  // twice.
   spec unsorted = edges
   edges.sort_by_int(edge => edge.order_in_second())
   edges.sort_by_int(edge => edge.second)
@@ -157,7 +160,7 @@ fn Timeline.add_edges(self, edit edges: List<Edge>, period: Period, subject: Sub
 
 // The jobs that were around in the period, in order of precedence.
 fn ranked_jobs(history: History, period: Period) -> List<NamedJob> {
-  claim every named in result { history.jobs.row(named.name) == named.job }
+  claim every named in result { history.jobs.row(named.name) == named.proof_row }
   claim if facts_of(history).are_valid() { jobs_match(result, facts_of(history), period) }
 
   spec facts = facts_of(history)
@@ -167,7 +170,7 @@ fn ranked_jobs(history: History, period: Period) -> List<NamedJob> {
     if jobs[next - 1].name == jobs[next].name { panic("the index has a job twice") }
   }
 
-  prove every named in jobs { named.job == facts.job(named.name) }
+  prove every named in jobs { named.proof_row == facts.job(named.name) }
   prove every j in 0..jobs.size {
     every i in 0..j { Claim.job(jobs[i].name).outranks(:job(jobs[j].name), facts) }
   }
@@ -177,12 +180,12 @@ fn ranked_jobs(history: History, period: Period) -> List<NamedJob> {
 
 fn Timeline.add_waits(edit self, history: History) {
   proved require @waits.is_empty()
-  claim if @jobs.all(named => goes_forward(named.job)) {
+  claim if @jobs.all(named => goes_forward(named.proof_row)) {
     waits_match(@waits, @jobs, facts_of(history), @period)
   }
 
   spec facts = facts_of(history)
-  spec go_forward = @jobs.all(named => goes_forward(named.job))
+  spec go_forward = @jobs.all(named => goes_forward(named.proof_row))
   for number, named in @jobs {
     invariant if go_forward { have_waits(@waits, @jobs, number, @period) }
 
@@ -205,11 +208,11 @@ fn Timeline.add_waits(edit self, history: History) {
 // A job's place in the queue, and the part of the period in which it waited.
 fn Timeline.whole_wait(self, number: Size) -> (Waiter, Period)? {
   require number < @jobs.size
-  claim if goes_forward(@jobs[number].job) {
+  claim if goes_forward(@jobs[number].proof_row) {
     if result is some((waiter, wait)) {
       waiter.job == number and is_whole_wait(waiter, wait, @jobs, @period)
     } else {
-      every second in @period.from..@period.to { not is_waiting(@jobs[number].job, second) }
+      every second in @period.from..@period.to { not is_waiting(@jobs[number].proof_row, second) }
     }
   }
 
@@ -217,14 +220,14 @@ fn Timeline.whole_wait(self, number: Size) -> (Waiter, Period)? {
   (Waiter { node_count: (try job.submission).node_count, job: number }, try job.wait_in(@period))
 }
 
-fn Timeline.add_runs(edit self) {
+fn Timeline.add_job_claims(edit self) {
   proved require @claims.is_empty()
-  claim has_runs(@claims, @jobs, @jobs.size, @period)
+  claim has_job_claims(@claims, @jobs, @jobs.size, @period)
   claim @has_own_stakes()
 
   for number, job in @jobs {
     // Each job that's done has a claim on its nodes for just the seconds that it ran.
-    invariant has_runs(@claims, @jobs, number, @period)
+    invariant has_job_claims(@claims, @jobs, number, @period)
     invariant every each in @claims { each.stake is :job(earlier) and earlier < number }
 
     if job.start is some(start) and @period.overlap(start.at, job.end) is some(period) {
@@ -415,7 +418,7 @@ fn Timeline.waits_by_job(self, facts: ProofOnly<Facts>) -> WaitsByJob {
     invariant if @has_jobs_of(facts) {
       every i in 0..number {
         every second in @period.from..@period.to {
-          if is_waiting(@jobs[i].job, second) { waits.has(@jobs[i].name) }
+          if is_waiting(@jobs[i].proof_row, second) { waits.has(@jobs[i].name) }
         }
       }
     }

@@ -1,6 +1,8 @@
 // What it means for a timeline to say the same as the facts, in each second of its period.
 part of timeline
 
+import ./list_lemmas
+
 pub spec fn Timeline.is_true_to(self, facts: Facts) -> Bool {
   facts.are_valid()
     and @node_count == facts.node_count
@@ -75,7 +77,7 @@ pub spec fn copies(claims: [NodeClaim], stake: Stake, node: Int, second: Int) ->
 // Just the jobs that were around, in order of precedence.
 pub spec fn jobs_match(jobs: [NamedJob], facts: Facts, period: Period) -> Bool {
   (every named in jobs {
-    named.job == facts.job(named.name) and is_around(named.job, period)
+    named.proof_row == facts.job(named.name) and is_around(named.proof_row, period)
   })
     and (every name: Text {
       if is_around(facts.job(name), period) {
@@ -96,7 +98,7 @@ pub spec fn waits_match(waits: [Wait], jobs: [NamedJob], facts: Facts, period: P
 spec fn have_waits(waits: [Wait], jobs: [NamedJob], done: Int, period: Period) -> Bool {
   every number, named in jobs {
     every second in period.from..period.to {
-      if number < done and is_waiting(named.job, second) {
+      if number < done and is_waiting(named.proof_row, second) {
         any wait in waits { wait.waiter.job == number and wait.period.has(second) }
       }
     }
@@ -105,18 +107,18 @@ spec fn have_waits(waits: [Wait], jobs: [NamedJob], done: Int, period: Period) -
 
 pub spec fn wait_matches(wait: Wait, jobs: [NamedJob], facts: Facts) -> Bool {
   jobs.get(wait.waiter.job) is some(named)
-    and named.job.submission?.node_count == some(wait.waiter.node_count)
+    and named.proof_row.submission?.node_count == some(wait.waiter.node_count)
     and every second in wait.period.from..wait.period.to {
-      is_waiting(named.job, second)
+      is_waiting(named.proof_row, second)
         and (wait.standing is :ready) == (blocked_on(facts, named.name, second) is none)
     }
 }
 
 spec fn is_whole_wait(waiter: Waiter, wait: Period, jobs: [NamedJob], period: Period) -> Bool {
   jobs.get(waiter.job) is some(named)
-    and named.job.submission?.node_count == some(waiter.node_count)
+    and named.proof_row.submission?.node_count == some(waiter.node_count)
     and every second: Int {
-      wait.has(second) == (period.has(second) and is_waiting(named.job, second))
+      wait.has(second) == (period.has(second) and is_waiting(named.proof_row, second))
     }
 }
 
@@ -149,12 +151,12 @@ pub spec fn holds_match(holds: [Hold], jobs: [NamedJob], facts: Facts, period: P
 
 pub spec fn hold_matches(hold: Hold, jobs: [NamedJob], facts: Facts) -> Bool {
   jobs.get(hold.waiter.job) is some(named)
-    and named.job.submission?.node_count == some(hold.waiter.node_count)
+    and named.proof_row.submission?.node_count == some(hold.waiter.node_count)
     and facts.reservation(hold.reservation).booking?.job == some(named.name)
 }
 
 // The claims are those of the first jobs, and no others.
-spec fn has_runs(claims: [NodeClaim], jobs: [NamedJob], done: Int, period: Period) -> Bool {
+spec fn has_job_claims(claims: [NodeClaim], jobs: [NamedJob], done: Int, period: Period) -> Bool {
   every stake: Stake {
     every node: Int {
       every second in period.from..period.to {
@@ -162,7 +164,7 @@ spec fn has_runs(claims: [NodeClaim], jobs: [NamedJob], done: Int, period: Perio
           stake is :job(number)
             and number < done
             and number < jobs.size
-            and runs_on(jobs[number].job, node, second)
+            and runs_on(jobs[number].proof_row, node, second)
         )
       }
     }
@@ -298,7 +300,7 @@ proof fn news_in_order_says_if_down(rows: [NewsRow], facts: Facts, node: Int, se
 }
 
 pub spec fn names_in(jobs: [NamedJob], project: Text?) -> [Text] {
-  jobs.filter(named => named.job.submission?.project == project).map(named => named.name)
+  jobs.filter(named => named.proof_row.submission?.project == project).map(named => named.name)
 }
 
 pub proof fn Timeline.has_the_jobs_in(self, facts: Facts, project: Text?) {
@@ -307,5 +309,5 @@ pub proof fn Timeline.has_the_jobs_in(self, facts: Facts, project: Text?) {
 
   prove @jobs.all_distinct(named => named.name)
 
-  same_names(names_in(@jobs, project), jobs_in(facts, project, @period))
+  list_lemmas.same_items(names_in(@jobs, project), jobs_in(facts, project, @period))
 }

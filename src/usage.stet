@@ -121,7 +121,7 @@ fn JobUsage.waits_past(self, period: Period) -> Bool {
 pub fn jobs_of(history: History, project: Str, period: Period, paging: Paging) -> Jobs?
     fails nothing {
   claim if result is some(page) {
-    every job in page.jobs { belongs_to(history, job.job, project) }
+    every job in page.jobs { is_in_project(history, job.job, project) }
   }
 
   claim (result is none) == (history.node_count is none)
@@ -136,14 +136,14 @@ pub fn jobs_of(history: History, project: Str, period: Period, paging: Paging) -
   Jobs { count: jobs.size, jobs: paging.page_of(jobs) }
 }
 
-spec fn belongs_to(history: History, job: Str, project: Str) -> Bool {
+spec fn is_in_project(history: History, job: Str, project: Str) -> Bool {
   history.jobs.row(job)?.submission is some(submission) and submission.project == project
 }
 
 // The whole machine is replayed, since other claims on a job's nodes decide what it's charged.
 fn project_jobs(history: History, project: Str, period: Period) -> List<JobUsage>? {
   claim if result is some(jobs) {
-    every job in jobs { belongs_to(history, job.job, project) }
+    every job in jobs { is_in_project(history, job.job, project) }
   }
 
   claim (result is none) == (history.node_count is none)
@@ -177,9 +177,9 @@ fn job_usage(
 ) -> JobUsage {
   claim result.job == named.name
   spec facts = facts_of(history)
-  claim if facts.job(named.name) == named.job
-      and goes_forward(named.job)
-      and named.job.submission == some(submission)
+  claim if facts.job(named.name) == named.proof_row
+      and goes_forward(named.proof_row)
+      and named.proof_row.submission == some(submission)
       and used == job_used(facts, named.name, period) {
     result.is_true_to(facts, period)
   }
@@ -206,7 +206,7 @@ fn job_usage(
 
 fn blocked_seconds(history: History, named: NamedJob, period: Period) -> ByReason<Int> {
   spec facts = facts_of(history)
-  claim if facts.job(named.name) == named.job and goes_forward(named.job) {
+  claim if facts.job(named.name) == named.proof_row and goes_forward(named.proof_row) {
     every reason: Reason {
       result.of(reason) == seconds_blocked(facts, named.name, reason, period)
     }
@@ -215,7 +215,7 @@ fn blocked_seconds(history: History, named: NamedJob, period: Period) -> ByReaso
   wait = named.wait_in(period) else return for_each_reason(_ => 0)
   spells = spells_of(history, named.name, wait)
   prove every reason: Reason {
-    if facts.job(named.name) == named.job and goes_forward(named.job) {
+    if facts.job(named.name) == named.proof_row and goes_forward(named.proof_row) {
       seconds_blocked(facts, named.name, reason, period) == range_list(wait.from, wait.to)
         .count(second => blocked_on(facts, named.name, second) == some(reason))
     }
