@@ -40,26 +40,26 @@ pub fn NodeSet.new(take spans: List<Span>) -> NodeSet {
   claim every node: Int { result.has(node) == includes(old spans, node) }
 
   spans.sort_by(span => span.first)
-  var merged = List<Span>(), current = spans[0]
+  var merged = List<Span>(), run = spans[0]
   for done, span in spans {
-    invariant done == spans.size or current.first <= spans[done].first
+    invariant done == spans.size or run.first <= spans[done].first
 
     // No later span can reach back to one that has been merged.
-    invariant every earlier in merged { earlier.last < current.first }
+    invariant every earlier in merged { earlier.last < run.first }
     invariant every node: Int {
-      (includes(merged, node) or current.first <= node <= current.last)
+      (includes(merged, node) or run.first <= node <= run.last)
         == includes(spans[..max(done, 1)], node)
     }
 
-    if span.first <= current.last + 1 {
-      current = Span { first: current.first, last: max(current.last, span.last) }
+    if span.first <= run.last + 1 {
+      run = Span { first: run.first, last: max(run.last, span.last) }
     } else {
-      merged.push(current)
-      current = span
+      merged.push(run)
+      run = span
     }
   }
 
-  merged.push(current)
+  merged.push(run)
   NodeSet { spans: merged }
 }
 
