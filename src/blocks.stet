@@ -6,6 +6,7 @@ import ./history { BlockRow, History }
 import ./meaning { blocked_on, has_block }
 import ./periods { Period, Second }
 import ./reasons { ByReason, Reason, for_each_reason }
+import ./switches { are_left, is_on_after }
 
 // Part of a wait, with the reason that it counts for. That's none while the job is ready.
 pub data Spell { period: Period, reason: Reason? }
@@ -26,7 +27,7 @@ pub fn spells_of(history: History, job: Str, wait: Period) -> List<Spell> {
     // The spells so far are those of the wait up to `from`.
     invariant wait.from <= from <= wait.to
       and are_the_spells(spells, facts, job, Period { from: wait.from, to: from })
-    invariant every each: Reason { is_on.of(each) == is_on_after(rows, done, each) }
+    invariant every each: Reason { is_on.of(each) == is_blocked_after(rows, done, each) }
 
     // The spell that began at `from` lasts at least until the next row.
     invariant every moment in from..wait.to {
@@ -39,7 +40,7 @@ pub fn spells_of(history: History, job: Str, wait: Period) -> List<Spell> {
     prove done < rows.size and rows[done] == ((job, second), row)
     if second >= wait.to { break }
     reason = first_reason(is_on)
-    is_on = for_each_reason(each => row.of(each).leaves_on(is_on.of(each)))
+    is_on = for_each_reason(each => row.of(each).switch().leaves_on(is_on.of(each)))
     prove every moment in second..wait.to {
       if done + 1 == rows.size or moment < rows[done + 1].0.1 {
         blocked_on(facts, job, moment) == first_reason(is_on)

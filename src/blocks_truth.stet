@@ -54,38 +54,15 @@ spec fn are_the_rows(rows: [KeyedRow], facts: Facts, job: Text) -> Bool {
     }
 }
 
-// Whether a walk has just the rows from `done` on still to give.
-spec fn are_left(left: SpecMap<(Text, Int), BlockRow>, rows: [KeyedRow], done: Int) -> Bool {
-  0 <= done <= rows.size and every index, row in rows { left.has(row.0) == (index >= done) }
-}
-
-spec fn decides(row: KeyedRow, reason: Reason) -> Bool {
-  row.1.of(reason).blocked != row.1.of(reason).unblocked
-}
-
 // Whether the first rows leave a reason on.
-spec fn is_on_after(rows: [KeyedRow], done: Int, reason: Reason) -> Bool {
-  last_word(rows, done, reason) is some(index) and rows[index].1.of(reason).blocked
-}
-
-spec fn last_word(rows: [KeyedRow], done: Int, reason: Reason) -> Int? {
-  claim if result is some(index) {
-    0 <= index < min(done, rows.size) and decides(rows[index], reason)
-  }
-
-  claim every later in (result else -1) + 1..min(done, rows.size) {
-    not decides(rows[later], reason)
-  }
-
-  if done <= 0 { return none }
-  if done <= rows.size and decides(rows[done - 1], reason) { return done - 1 }
-  last_word(rows, done - 1, reason)
+spec fn is_blocked_after(rows: [KeyedRow], done: Int, reason: Reason) -> Bool {
+  is_on_after(rows, done, row => row.1.of(reason).switch())
 }
 
 proof fn rows_say_if_on(rows: [KeyedRow], done: Int, facts: Facts, job: Text, second: Int) {
   require are_the_rows(rows, facts, job), 0 <= done <= rows.size
   require every index, row in rows { (row.0.1 <= second) == (index < done) }
   claim every reason: Reason {
-    is_on_after(rows, done, reason) == has_block(facts, job, reason, second)
+    is_blocked_after(rows, done, reason) == has_block(facts, job, reason, second)
   }
 }

@@ -8,6 +8,7 @@ import ./facts { fact_in, facts_of, goes_forward, is_around }
 import ./nodes { NodeCount, NodeId, NodeSet }
 import ./periods { Period, Time, last_second }
 import ./reasons { ByReason, Reason, for_each_reason }
+import ./switches { Switch }
 
 pub data Submission { at: Time, project: Name, node_count: NodeCount }
 pub data Start { at: Time, nodes: NodeSet }
@@ -208,14 +209,9 @@ pub fn Reservation.end(self) -> Time? {
   if @released is some(early) and early.second < planned.second { early } else { planned }
 }
 
-// Two events in one second have no order, so a failure and a repair together change nothing.
-pub fn NodeNews.leaves_down(self, was_down: Bool) -> Bool {
-  if @failed == @repaired { was_down } else { @failed }
-}
-
-pub fn BlockNews.leaves_on(self, was_on: Bool) -> Bool {
-  if @blocked == @unblocked { was_on } else { @blocked }
-}
+// These two are saved under their own fields' names, so they stay two types.
+pub fn NodeNews.switch(self) -> Switch { Switch { went_on: @failed, went_off: @repaired } }
+pub fn BlockNews.switch(self) -> Switch { Switch { went_on: @blocked, went_off: @unblocked } }
 
 pub fn History.new() -> History { History {} }
 

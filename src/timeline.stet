@@ -14,6 +14,7 @@ import ./measures { jobs_in }
 import ./nodes { NodeCount, NodeId, NodeSet, Span, max_nodes }
 import ./periods { Period, Second, Time, last_second }
 import ./queue { Standing, Waiter }
+import ./switches { Switch, are_left, is_on_after }
 
 pub data Hold { reservation: Text, waiter: Waiter }
 pub data NodeClaim { stake: Stake, nodes: ClaimedNodes, period: Period }
@@ -527,7 +528,7 @@ fn Timeline.add_failures(edit self, history: History) {
     prove done < rows.size and rows[done] == ((node, second), news)
     at = Time { second }
     since = down_since.get(node)
-    if news.leaves_down(since is not none) {
+    if news.switch().leaves_on(since is not none) {
       if since is none { down_since[node] = at }
     } else if down_since.swap_remove(node) is some(failed) {
       @add_failure(node, failed, at)

@@ -261,37 +261,17 @@ spec fn are_the_news(rows: [NewsRow], facts: Facts) -> Bool {
     }
 }
 
-// Whether a walk has just the rows from `done` on still to give.
-spec fn are_left(left: SpecMap<(Int, Int), NodeNews>, rows: [NewsRow], done: Int) -> Bool {
-  0 <= done <= rows.size and every index, row in rows { left.has(row.0) == (index >= done) }
-}
-
 spec fn has_failed(down_since: Map<NodeId, Time>, node: Int, second: Int) -> Bool {
   1 <= node <= max_nodes and has_come(down_since.get(node), second)
 }
 
-// Whether the row says that the node failed or was repaired by this second.
-spec fn decides(row: NewsRow, node: Int, second: Int) -> Bool {
-  row.0.0 == node and row.0.1 <= second and row.1.failed != row.1.repaired
-}
-
 // Whether the first rows leave a node down in this second.
 spec fn is_down_after(rows: [NewsRow], done: Int, node: Int, second: Int) -> Bool {
-  last_word(rows, done, node, second) is some(index) and rows[index].1.failed
-}
-
-spec fn last_word(rows: [NewsRow], done: Int, node: Int, second: Int) -> Int? {
-  claim if result is some(index) {
-    0 <= index < min(done, rows.size) and decides(rows[index], node, second)
-  }
-
-  claim every later in (result else -1) + 1..min(done, rows.size) {
-    not decides(rows[later], node, second)
-  }
-
-  if done <= 0 { return none }
-  if done <= rows.size and decides(rows[done - 1], node, second) { return done - 1 }
-  last_word(rows, done - 1, node, second)
+  is_on_after(rows, done, row => if row.0.0 == node and row.0.1 <= second {
+    row.1.switch()
+  } else {
+    Switch {}
+  })
 }
 
 proof fn news_in_order_says_if_down(rows: [NewsRow], facts: Facts, node: Int, second: Int) {
