@@ -1,8 +1,9 @@
 // The operators' report: where all of the machine's node-seconds went.
 import json { Json }
 import ./facts { facts_of }
-import ./history { History, NamedJob }
+import ./history { History }
 import ./measures { Measure, blame_needs_a_shortage, is_shortage, project_used }
+import ./named_jobs { NamedJob }
 import ./periods { Period, Time }
 import ./sweep { Categories, account_for, charged_to }
 import ./timeline { timeline_of }

@@ -2,11 +2,10 @@
 // don't depend on the order in which events arrive, and a repeated event changes nothing.
 import json { Json }
 import server/store
-import ./claimed_nodes { ClaimedNodes }
 import ./events { BlockChanged, Event, Name, NodesReserved }
-import ./facts { fact_in, facts_of, goes_forward, is_around }
+import ./facts { fact_in, facts_of }
 import ./nodes { NodeCount, NodeId, NodeSet }
-import ./periods { Period, Time, last_second }
+import ./periods { Time, last_second }
 import ./reasons { ByReason, Reason, for_each_reason }
 import ./switches { Switch }
 
@@ -68,140 +67,8 @@ ReservationIndexes is store.Indexes<Text, Reservation> {
   }
 }
 
-spec fn group_of(job: Job) -> Int {
-  arrival = job.arrival() else return 0
-  group_for(arrival, job.end)
-}
-
-// A job as a report holds it.
-pub type NamedJob {
-  pub readonly name: Text,
-  pub readonly submission: Submission?,
-  pub readonly start: Allocation?,
-  pub readonly end: Time?,
-  pub readonly proof_row: ProofOnly<Job>,  // the whole saved row, which takes no memory
-}
-  claim @submission == @proof_row.submission and @end == @proof_row.end
-  claim @start?.at == @proof_row.start?.at
-  claim if @start is some(start) { @proof_row.start?.nodes == some(start.nodes.set) }
-
-// A job's start, as a report holds it.
-pub data Allocation { at: Time, nodes: ClaimedNodes }
-
-fn NamedJob.new(history: History, take name: Text, take job: Job) -> NamedJob {
-  proved require history.jobs.row(name) == job
-  claim result.name == old name and result.proof_row == old job
-
-  row: ProofOnly<Job> = proof_only(job)
-  Job { submission, start, end } = take job
-  held = match take start {
-    some(Start { at, nodes }) =>
-      some(Allocation { at, nodes: ClaimedNodes.of_job(history, name, nodes) })
-    none => none
-  }
-
-  NamedJob { name, submission, start: held, end, proof_row: row }
-}
-
-// The jobs that arrived before the period's end, and hadn't ended before its start.
-pub fn History.jobs_during(self, period: Period) -> List<NamedJob> {
-  claim every named in result { @jobs.row(named.name) == named.proof_row }
-  claim every named in result {
-    if goes_forward(named.proof_row) { is_around(named.proof_row, period) }
-  }
-
-  claim every name: Text {
-    if @jobs.row(name) is some(job) and goes_forward(job) and is_around(job, period) {
-      any named in result { named.name == name }
-    }
-  }
-
-  var found = List<NamedJob>()
-  for group in 0..last_group + 1 {
-    invariant every name: Text {
-      if @jobs.row(name) is some(job)
-          and goes_forward(job)
-          and group_of(job) < group
-          and is_around(job, period) {
-        any named in found { named.name == name }
-      }
-    }
-
-    found.append(@group_during(group, period))
-  }
-
-  found
-}
-
-fn History.group_during(self, group: Int, period: Period) -> List<NamedJob> {
-  require 0 <= group <= last_group
-  claim every named in result { @jobs.row(named.name) == named.proof_row }
-  claim every named in result {
-    if goes_forward(named.proof_row) { is_around(named.proof_row, period) }
-  }
-
-  claim every name: Text {
-    if @jobs.row(name) is some(job)
-        and goes_forward(job)
-        and group_of(job) == group
-        and is_around(job, period) {
-      any named in result { named.name == name }
-    }
-  }
-
-  rows = @jobs
-    .all_by(it => it.lifetime_and_start)
-    .from((group, period.from - (1 << group)))
-    .before((group, period.to))
-
-  prove every name: Text {
-    if @jobs.row(name) is some(job)
-        and goes_forward(job)
-        and group_of(job) == group
-        and is_around(job, period) {
-      job.arrival() is some(arrival)
-        and period.from - (1 << group) <= arrival.second < period.to
-        and rows.rows_left().has(name)
-    }
-  }
-
-  var found = List<NamedJob>()
-  for row in rows {
-    invariant every named in found { @jobs.row(named.name) == named.proof_row }
-    invariant every named in found {
-      if goes_forward(named.proof_row) { is_around(named.proof_row, period) }
-    }
-
-    invariant every name: Text {
-      if @jobs.row(name) is some(job)
-          and goes_forward(job)
-          and group_of(job) == group
-          and is_around(job, period) {
-        _rest.rows_left().has(name) or any named in found { named.name == name }
-      }
-    }
-
-    job = row.value()
-    if (job.end?.second else last_second) >= period.from {
-      found.push(NamedJob(self, row.key(), job))
-    }
-  }
-
-  found
-}
-
-pub fn NamedJob.project(self) -> Text? { @submission?.project }
-
 // When the job was first heard of, or none if only its end has been posted.
 fn Job.arrival(self) -> Time? { @submission?.at else @start?.at }
-
-// When the job stopped waiting, or none if it still is.
-pub fn NamedJob.left_queue(self) -> Time? { @start?.at else @end }
-
-// The part of the period in which the job was waiting.
-pub fn NamedJob.wait_in(self, period: Period) -> Period? {
-  period.overlap((try @submission).at, @left_queue())
-}
 
 // When the reservation ran out or was released, whichever came first.
 pub fn Reservation.end(self) -> Time? {

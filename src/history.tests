@@ -1,4 +1,3 @@
-import ./periods { Second, first_second }
 import ./samples {
   at, blocked, ended, failed, history_of, node_set, released, repaired, reserved, started,
   submitted, unblocked,
@@ -93,27 +92,4 @@ test "a reservation is made once and released once" {
   event = each(released(6, "r"), reserved(0, none, "r", "1-2"), reserved(0, 9, "r", "1-2", "j"))
   expect history.record(event) fails Refusal.contradiction
   expect history.record(reserved(9, 8, "s", "1")) fails Refusal.ends_before_it_begins
-}
-
-fn is_found(arrival: Second, end: Second?, period: Period) -> Bool {
-  var history = history_of(1, [submitted(arrival, "j", "p", 1)])
-  if end is some(second) { _ = history.record(ended(second, "j")) }
-  history.jobs_during(period).size == 1
-}
-
-test "a job is found in just the ranges that it was around for" (
-  life: Period,
-  has_ended: Bool,
-  period: Period,
-) {
-  expected = life.from < period.to and (life.to >= period.from or not has_ended)
-  expect is_found(life.from, if has_ended { some(life.to) } else { none }, period) == expected
-}
-
-test "a job of any length is found in its first second" {
-  lifetime = min((1 << each(0..=39)) + each(-1, 0, 1), last_second - first_second)
-  expect is_found(first_second, first_second + lifetime, Period {
-    from: first_second,
-    to: first_second + 1,
-  })
 }

@@ -1,6 +1,6 @@
 // The jobs that are ready at one instant, in order of submission, and the first that would fit.
-import ./history { NamedJob }
 import ./min_tree { MinTree, unset }
+import ./named_jobs { NamedJob }
 import ./nodes { NodeCount }
 import ./queue { Waiter }
 

@@ -5,13 +5,14 @@ import json { Json }
 import ./breakdown { breakdown_of }
 import ./facts { Facts, facts_of }
 import ./floor { Floor, Pile, Stake, Turn, winner }
-import ./history { History, NamedJob }
+import ./history { History }
 import ./lineup { Lineup, are_in_order }
 import ./meaning { blocked_on, is_waiting }
 import ./measures {
   Measure, is_first_to_start, could_start, free_nodes, is_held_for, is_ready, nodes_held_for,
   one_could_start,
 }
+import ./named_jobs { NamedJob }
 import ./nodes { NodeId, Span, includes }
 import ./pages { Paging }
 import ./periods { Period, Second, Time }

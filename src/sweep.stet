@@ -4,12 +4,12 @@ part sweep_truth
 import json { Json }
 import ./facts { Facts, goes_forward, is_around }
 import ./floor { Census, Floor, Pile, Stake, Turn, Use, is_conflict, nodes_in, use_for, winner }
-import ./history { NamedJob }
 import ./meaning { blocked_on, counted, is_conflicted, is_waiting }
 import ./measures {
   Measure, free_nodes, is_held_for, job_used, jobs_are_waiting, nodes_held_for, one_could_start,
   one_is_ready, one_would_fit, project_used,
 }
+import ./named_jobs { NamedJob }
 import ./nodes { NodeId, Span, includes }
 import ./periods { Period, Second }
 import ./queue { Queue, Standing, Waiter }

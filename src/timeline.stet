@@ -6,11 +6,13 @@ import ./blocks { Spell, spells_of }
 import ./claimed_nodes { ClaimedNodes }
 import ./facts { Facts, facts_of, goes_forward, is_around }
 import ./floor { Stake, Turn, is_conflict, may_share, winner }
-import ./history { Booking, History, NamedJob, NodeNews, Reservation, group_for, last_group }
+import ./history { Booking, History, NodeNews, Reservation }
+import ./lifetimes { Gathered, gather }
 import ./meaning {
   Claim, blocked_on, counted, has_come, is_conflicted, is_down, is_in_force, is_waiting, runs_on,
 }
 import ./measures { jobs_in }
+import ./named_jobs { NamedJob, jobs_during }
 import ./nodes { NodeCount, NodeId, NodeSet, Span, max_nodes }
 import ./periods { Period, Second, Time, last_second }
 import ./queue { Standing, Waiter }
@@ -165,7 +167,7 @@ fn ranked_jobs(history: History, period: Period) -> List<NamedJob> {
   claim if facts_of(history).are_valid() { jobs_match(result, facts_of(history), period) }
 
   spec facts = facts_of(history)
-  var jobs = history.jobs_during(period)
+  var jobs = jobs_during(history, period)
   jobs.sort_by(named => (named.start?.at.second else last_second, named.name[..]))
   for next in 1..jobs.size {
     if jobs[next - 1].name == jobs[next].name { panic("the index has a job twice") }
@@ -240,6 +242,31 @@ fn Timeline.add_job_claims(edit self) {
 // Its period is the part of the timeline's in which it was in force.
 data ActiveReservation { name: Text, from: Time, job: Text?, nodes: ClaimedNodes, period: Period }
 
+ActiveReservation is Gathered {
+  Row = Reservation
+
+  fn of(
+    history: History,
+    take name: Text,
+    take reservation: Reservation,
+    period: Period,
+  ) -> ActiveReservation? {
+    booking = try reservation.booking
+    in_force = try period.overlap(booking.from, reservation.end())
+    nodes = ClaimedNodes.of_reservation(history, name, booking.nodes)
+    ActiveReservation { name, from: booking.from, job: booking.job, nodes, period: in_force }
+  }
+
+  spec fn is_due(reservation: Reservation, period: Period) -> Bool {
+    any second in period.from..period.to { is_in_force(reservation, second) }
+  }
+
+  spec fn row_name(self) -> Text { @name }
+  spec fn is_true_to(self, history: History, period: Period) -> Bool {
+    @matches(facts_of(history), period)
+  }
+}
+
 // Each job that waited in the period, by name, with the part of the period in which it did.
 type WaitsByJob = Map<Text, (Waiter, Period)>
 
@@ -254,18 +281,10 @@ fn active_reservations(
   claim active_match(result, facts_of(history), period, waits)
 
   spec facts = facts_of(history)
-  var active = List<ActiveReservation>()
-  for group in 0..last_group + 1 {
-    invariant every each in active { each.matches(facts, period) }
-    invariant every name: Text {
-      if is_due(facts.reservation(name), period, waits)
-          and group_of(facts.reservation(name)) < group {
-        any each in active { each.name == name }
-      }
-    }
-
-    active.append(active_in_group(history, group, period, waits))
-  }
+  var active = gather<ActiveReservation>(history, period, reservation => {
+    job = reservation.booking?.job else return true
+    waits.has(job)
+  })
 
   active.sort_by(each => (each.from.second, each.name[..]))
   for next in 1..active.size {
@@ -273,56 +292,6 @@ fn active_reservations(
   }
 
   prove every each in active { each.matches(facts, period) }
-  active
-}
-
-fn active_in_group(
-  history: History,
-  group: Int,
-  period: Period,
-  waits: WaitsByJob,
-) -> List<ActiveReservation> {
-  from history
-  require 0 <= group <= last_group
-  spec facts = facts_of(history)
-  claim every each in result { each.matches(facts, period) }
-  claim every name: Text {
-    if is_due(facts.reservation(name), period, waits)
-        and group_of(facts.reservation(name)) == group {
-      any each in result { each.name == name }
-    }
-  }
-
-  rows = history.reservations
-    .all_by(it => it.lifetime_and_start)
-    .from((group, period.from - (1 << group)))
-    .before((group, period.to))
-
-  var active = List<ActiveReservation>()
-  for row in rows {
-    invariant every each in active { each.matches(facts, period) }
-    invariant every name: Text {
-      if is_due(facts.reservation(name), period, waits)
-          and group_of(facts.reservation(name)) == group {
-        _rest.rows_left().has(name) or any each in active { each.name == name }
-      }
-    }
-
-    reservation = row.value()
-    booking = reservation.booking else continue
-    in_force = period.overlap(booking.from, reservation.end()) else continue
-    if booking.job is some(job) and not waits.has(job) { continue }
-    name = row.key()
-    nodes = ClaimedNodes.of_reservation(history, name, booking.nodes)
-    active.push(ActiveReservation {
-      name,
-      from: booking.from,
-      job: booking.job,
-      nodes,
-      period: in_force,
-    })
-  }
-
   active
 }
 

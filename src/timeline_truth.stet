@@ -210,11 +210,6 @@ spec fn is_due(reservation: Reservation, period: Period, waits: WaitsByJob) -> B
     and not (reservation.booking?.job is some(job) and not waits.has(job))
 }
 
-spec fn group_of(reservation: Reservation) -> Int {
-  booking = reservation.booking else return 0
-  group_for(booking.from, reservation.end())
-}
-
 spec fn active_match(
   active: [ActiveReservation],
   facts: Facts,

@@ -5,9 +5,10 @@ part usage_truth
 import json { Json }
 import ./blocks { seconds_on, spells_of }
 import ./facts { Facts, facts_of, goes_forward }
-import ./history { History, Job, NamedJob, Submission }
+import ./history { History, Job, Submission }
 import ./meaning { blocked_on, has_come, is_waiting }
 import ./measures { job_used, jobs_in, project_used }
+import ./named_jobs { NamedJob }
 import ./pages { Paging }
 import ./periods { Period, Time }
 import ./reasons { ByReason, Reason, for_each_reason }
