@@ -34,15 +34,6 @@ spec fn Timeline.has_own_stakes(self) -> Bool {
   }) and @claims.all_distinct(each => each.stake)
 }
 
-// Each of the node's failures so far was over before this second.
-spec fn was_repaired(claims: [NodeClaim], node: Int, second: Int) -> Bool {
-  every each in claims {
-    if each.stake is :failure and each.nodes.has(node) {
-      each.period.from < each.period.to < second
-    }
-  }
-}
-
 // The stake is on each node once while its claim is, and otherwise isn't there.
 pub spec fn Timeline.lays_truly(self, stake: Stake, facts: Facts) -> Bool {
   every node: Int {
@@ -155,22 +146,6 @@ pub spec fn hold_matches(hold: Hold, jobs: [NamedJob], facts: Facts) -> Bool {
     and facts.reservation(hold.reservation).booking?.job == some(named.name)
 }
 
-// The claims are those of the first jobs, and no others.
-spec fn has_job_claims(claims: [NodeClaim], jobs: [NamedJob], done: Int, period: Period) -> Bool {
-  every stake: Stake {
-    every node: Int {
-      every second in period.from..period.to {
-        copies(claims, stake, node, second) == Int(
-          stake is :job(number)
-            and number < done
-            and number < jobs.size
-            and runs_on(jobs[number].proof_row, node, second)
-        )
-      }
-    }
-  }
-}
-
 spec fn Timeline.has_jobs_of(self, facts: Facts) -> Bool {
   facts.are_valid() and jobs_match(@jobs, facts, @period)
 }
@@ -187,102 +162,4 @@ spec fn Timeline.lays_all_but_failures(self, facts: Facts) -> Bool {
       }
     }
   }
-}
-
-// Within `period`, the claim is on these nodes for this `part` of it, and nowhere else.
-spec fn covers_just(
-  named: Claim,
-  nodes: ClaimedNodes,
-  part: Period,
-  facts: Facts,
-  period: Period,
-) -> Bool {
-  every node: Int {
-    every second in period.from..period.to {
-      named.is_on(facts, node, second) == (nodes.has(node) and part.has(second))
-    }
-  }
-}
-
-// Whether it's in force during the period, and isn't a hold for a job that has no wait.
-spec fn is_due(reservation: Reservation, period: Period, waits: WaitsByJob) -> Bool {
-  (any second in period.from..period.to { is_in_force(reservation, second) })
-    and not (reservation.booking?.job is some(job) and not waits.has(job))
-}
-
-spec fn active_match(
-  active: [ActiveReservation],
-  facts: Facts,
-  period: Period,
-  waits: WaitsByJob,
-) -> Bool {
-  (every each in active { each.matches(facts, period) })
-    and (every name: Text {
-      if is_due(facts.reservation(name), period, waits) {
-        any each in active { each.name == name }
-      }
-    })
-    and every j in 0..active.size {
-      every i in 0..j {
-        Claim.reservation(active[i].name).outranks(:reservation(active[j].name), facts)
-      }
-    }
-}
-
-spec fn ActiveReservation.matches(self, facts: Facts, period: Period) -> Bool {
-  @period.from < @period.to
-    and facts.reservation(@name).booking is some(booking)
-    and (booking.from, booking.job, booking.nodes) == (@from, @job, @nodes.set)
-    and every second: Int {
-      @period.has(second) == (period.has(second) and is_in_force(facts.reservation(@name), second))
-    }
-}
-
-// A node and a second, with what happened then.
-type NewsRow = ((Int, Int), NodeNews)
-
-spec fn are_in_order(rows: [NewsRow]) -> Bool {
-  every j in 0..rows.size {
-    every i in 0..j {
-      if rows[i].0.0 == rows[j].0.0 { rows[i].0.1 < rows[j].0.1 }
-    }
-  }
-}
-
-spec fn are_the_news(rows: [NewsRow], facts: Facts) -> Bool {
-  (every row in rows { facts.node_news.get(row.0) == some(row.1) })
-    and every key, _ in facts.node_news {
-      any row in rows { row.0 == key }
-    }
-}
-
-spec fn has_failed(down_since: Map<NodeId, Time>, node: Int, second: Int) -> Bool {
-  1 <= node <= max_nodes and has_come(down_since.get(node), second)
-}
-
-// Whether the first rows leave a node down in this second.
-spec fn is_down_after(rows: [NewsRow], done: Int, node: Int, second: Int) -> Bool {
-  is_on_after(rows, done, row => if row.0.0 == node and row.0.1 <= second {
-    row.1.switch()
-  } else {
-    Switch {}
-  })
-}
-
-proof fn news_in_order_says_if_down(rows: [NewsRow], facts: Facts, node: Int, second: Int) {
-  require are_in_order(rows), are_the_news(rows, facts)
-  claim is_down_after(rows, rows.size, node, second) == is_down(facts, node, second)
-}
-
-pub spec fn names_in(jobs: [NamedJob], project: Text?) -> [Text] {
-  jobs.filter(named => named.proof_row.submission?.project == project).map(named => named.name)
-}
-
-pub proof fn Timeline.has_the_jobs_in(self, facts: Facts, project: Text?) {
-  require @is_true_to(facts)
-  claim is_permutation(names_in(@jobs, project), jobs_in(facts, project, @period))
-
-  prove @jobs.all_distinct(named => named.name)
-
-  list_lemmas.same_items(names_in(@jobs, project), jobs_in(facts, project, @period))
 }

@@ -1,85 +1,11 @@
-// Why crossing a timeline's edges in order gives the right claims and waits in each second.
+// Why a timeline's stakes on a node stand for the claims that the facts put there.
 part of timeline
-
-// Something that a replay keeps track of.
-pub type Mark = on_node(Stake, Int) | in_queue(Waiter, Standing)
-
-// Crossing the edges that are due by a second leaves just that second's marks.
-pub spec fn Timeline.is_replayed_by(self, edges: [Edge]) -> Bool {
-  (every j in 0..edges.size {
-    every i in 0..j { edges[i].second <= edges[j].second }
-  })
-    and every done in 0..edges.size + 1 {
-      every second: Int {
-        if are_due(edges, done, second) {
-          every mark: Mark { @net(edges[..done], mark) == @marks_at(mark, second) }
-        }
-      }
-    }
-}
-
-// Whether the first edges, and no others, are due by this second.
-pub spec fn are_due(edges: [Edge], done: Int, second: Int) -> Bool {
-  every index, edge in edges { (edge.second <= second) == (index < done) }
-}
-
-pub spec fn Timeline.marks_at(self, mark: Mark, second: Int) -> Int {
-  match mark {
-    :on_node(stake, node) => copies(@claims, stake, node, second)
-    :in_queue(waiter, standing) => places(@waits, waiter, standing, second)
-  }
-}
-
-pub spec fn places(waits: [Wait], waiter: Waiter, standing: Standing, second: Int) -> Int {
-  waits.count(
-    wait => wait.waiter == waiter and wait.standing == standing and wait.period.has(second)
-  )
-}
-
-pub spec fn Timeline.makes(self, subject: Subject, mark: Mark) -> Bool {
-  match (subject, mark) {
-    (:node_claim(index), :on_node(stake, node)) =>
-      @claims.get(index) is some(each) and each.stake == stake and each.nodes.has(node)
-    (:wait(index), :in_queue(waiter, standing)) =>
-      @waits.get(index) is some(wait) and wait.waiter == waiter and wait.standing == standing
-    else => false
-  }
-}
-
-pub spec fn Timeline.change_at(self, edge: Edge, mark: Mark) -> Int {
-  if @makes(edge.subject, mark) { edge.turn.sign() } else { 0 }
-}
-
-pub spec fn Timeline.net(self, edges: [Edge], mark: Mark) -> Int {
-  edges.sum(edge => @change_at(edge, mark))
-}
-
-spec fn Timeline.net_by(self, edges: [Edge], mark: Mark, second: Int) -> Int {
-  edges.sum(edge => if edge.second <= second { @change_at(edge, mark) } else { 0 })
-}
-
-proof fn only_due_edges_count(
-  timeline: Timeline,
-  edges: [Edge],
-  done: Int,
-  mark: Mark,
-  second: Int,
-) {
-  require 0 <= done <= edges.size, are_due(edges, done, second)
-  claim timeline.net(edges[..done], mark) == timeline.net_by(edges, mark, second)
-}
 
 // Whether these are the timeline's stakes on a node in a second, in any order.
 pub spec fn Timeline.has_stakes(self, stakes: [Stake], node: Int, second: Int) -> Bool {
   every stake: Stake {
     stakes.count_of(stake) == copies(@claims, stake, node, second)
   }
-}
-
-pub spec fn Timeline.is_an_end(self, edge: Edge) -> Bool {
-  :node_claim(index) = edge.subject else return true
-  @claims.get(index) is some(each)
-    and (edge.second == each.period.from or edge.second == each.period.to)
 }
 
 // The node's stakes aren't those of the second before, or else the period begins or ends here.
