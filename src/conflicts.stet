@@ -4,14 +4,17 @@ part conflicts_truth, conflicts_whole
 import json { Json }
 import ./facts { Facts, facts_of }
 import ./floor { Floor, Pile, Stake, Turn, are_ranked, is_conflict, winner }
+import ./floor_truth { has_the_stakes }
 import ./history { History }
 import ./meaning { Claim, counted, is_conflicted }
 import ./measures
 import ./nodes { NodeId, NodeSet, Span, includes }
 import ./pages { Paging }
 import ./periods { Period, Second, Time, last_second }
+import ./queue { Standing, Waiter }
+import ./replay { Replay, all_change, replay }
 import ./runs { Runs, is_even, is_repainted }
-import ./timeline { Edge, Timeline, are_due, timeline_of }
+import ./timeline { Timeline, Wait, timeline_of }
 
 // `count` is the number on all pages.
 pub data Conflicts is Json { count: Size, conflicts: List<Conflict> }
@@ -94,7 +97,23 @@ fn ordered_clashes(timeline: Timeline, wanted: Int, facts: ProofOnly<Facts>) -> 
   claim result.skipped == 0 or result.found.size >= wanted
   claim if timeline.is_true_to(facts) { result.has_every_clash(timeline, facts) }
 
-  finder = find_clashes(timeline, wanted, facts)
+  var finder = Finder {
+    now: timeline.period.from,
+    floor: Floor(timeline.node_count),
+    last_changed: Runs(timeline.node_count, timeline.period.from),
+    wanted,
+  }
+
+  // Every claim ends by the end of the timeline, so a clash is noted at the change that ends it.
+  replay(edit finder, timeline)
+  prove every node: Int {
+    every second: Int {
+      if timeline.is_true_to(facts) {
+        finder.has_noted(timeline, node, second, should_list(facts, timeline.period, node, second))
+      }
+    }
+  }
+
   var found = finder.clashes.map((clash, spans) => (clash, NodeSet(spans)))
   prove every node: Int {
     every second: Int {
@@ -106,57 +125,6 @@ fn ordered_clashes(timeline: Timeline, wanted: Int, facts: ProofOnly<Facts>) -> 
   found.sort_by(((clash, nodes)) => (clash.from, nodes.spans[0].first))
 
   Listing { found, skipped: finder.skipped.count, rest: finder.skipped.counted }
-}
-
-// Every claim ends by the end of the timeline, so a clash is noted at the change that ends it.
-fn find_clashes(timeline: Timeline, wanted: Int, facts: ProofOnly<Facts>) -> Finder {
-  claim result.wanted == wanted
-  claim if timeline.is_true_to(facts) {
-    describe_their_nodes(result.clashes, timeline) and are_real(result.skipped.counted, timeline)
-  }
-
-  claim if timeline.is_true_to(facts) {
-    every node: Int {
-      every second: Int {
-        result.has_noted(timeline, node, second, should_list(facts, timeline.period, node, second))
-      }
-    }
-  }
-
-  var finder = Finder {
-    now: timeline.period.from,
-    floor: Floor(timeline.node_count),
-    last_changed: Runs(timeline.node_count, timeline.period.from),
-    wanted,
-  }
-
-  edges = timeline.edges()
-  for done, edge in edges {
-    invariant finder.has_crossed(edges, done, timeline)
-    invariant if timeline.is_true_to(facts) { finder.is_true_to(timeline, facts) }
-
-    prove every second in finder.now..edge.second { finder.shows(timeline, second) } by {
-      floor_is_current(finder, timeline, edges, done, second)
-    }
-
-    finder.advance_to(edge.second, timeline, facts)
-    finder.cross(edge, timeline, facts)
-  }
-
-  prove every second in finder.now..timeline.period.to { finder.shows(timeline, second) }
-
-  finder.advance_to(timeline.period.to, timeline, facts)
-  prove every node: Int {
-    every second: Int {
-      if timeline.is_true_to(facts) {
-        finder.has_noted(timeline, node, second, should_list(facts, timeline.period, node, second))
-      }
-    }
-  } by {
-    nothing_is_left(finder, timeline, edges, facts, node, second)
-  }
-
-  finder
 }
 
 type Finder {
@@ -217,138 +185,82 @@ fn ClashCounter.add(edit self, from: Second, to: Second, stakes: [Stake]) {
   @latest = Clash { from, to, stakes }
 }
 
-fn Finder.advance_to(edit self, second: Second, timeline: Timeline, facts: ProofOnly<Facts>) {
-  require @now <= second <= timeline.period.to
-  claim @now == second and old @now <= second
-  claim if (old self).is_true_to(timeline, facts)
-      and (every between in old @now..second { (old self).shows(timeline, between) }) {
-    @is_true_to(timeline, facts)
-  }
+Finder is Replay {
+  fn floor(self) -> read Floor { @floor }
+  fn now(self) -> Second { @now }
+  spec fn tracks(_standing: Standing) -> Bool { false }
+  spec fn has_queued(self, _waiter: Waiter, _standing: Standing) -> Bool { false }
+  spec fn is_true_to(self, timeline: Timeline, facts: Facts) -> Bool { @has_found(timeline, facts) }
 
-  prove every index, pile in @floor.nodes() {
-    every between in @now..second {
-      if @is_true_to(timeline, facts) and @shows(timeline, between) {
-        is_conflict(pile.stakes) == is_conflicted(facts, index + 1, between)
-      }
-    }
-  } by {
-    timeline.stakes_are_judged_truly(facts, pile.stakes, index + 1, between)
-  }
-
-  @now = second
-  if @cutoff is none and @clashes.size >= @wanted { @cutoff = second }
-}
-
-fn Finder.cross(edit self, edge: Edge, timeline: Timeline, facts: ProofOnly<Facts>) {
-  spec was_true =
-    (old self).is_true_to(timeline, facts) and edge.second == old @now and timeline.is_an_end(edge)
-  claim if was_true { @is_true_to(timeline, facts) }
-  claim every stake: Stake {
-    every node: Int {
-      @floor.copies(stake, node) - (old @floor).copies(stake, node)
-        == timeline.change_at(edge, :on_node(stake, node))
-    }
-  }
-
-  :node_claim(index) = edge.subject else return
-  node_claim = timeline.claims[index]
-  nodes = node_claim.nodes.get()
-  for done, span in nodes.spans {
-    invariant if was_true { @is_true_to(timeline, facts) }
-    invariant every stake: Stake {
-      every node: Int {
-        @floor.copies(stake, node) - (old @floor).copies(stake, node)
-          == if stake == node_claim.stake and includes(nodes.spans[..done], node) {
-            edge.turn.sign()
-          } else {
-            0
+  fn advance_to(edit self, second: Second, timeline: Timeline) {
+    prove every facts: Facts {
+      every index, pile in @floor.nodes() {
+        every between in @now..second {
+          if @has_found(timeline, facts) and has_the_stakes(@floor, timeline, between) {
+            is_conflict(pile.stakes) == is_conflicted(facts, index + 1, between)
           }
+        }
       }
-    }
-
-    prove every node in span.first..span.last + 1 {
-      if was_true { timeline.changes(node, @now) }
     } by {
-      timeline.an_end_is_a_change(facts, index, node, @now)
+      timeline.stakes_are_judged_truly(facts, pile.stakes, index + 1, between)
     }
 
-    @change_span(span, node_claim.stake, edge.turn, proof_only(timeline), facts)
+    @now = second
+    if @cutoff is none and @clashes.size >= @wanted { @cutoff = second }
   }
-}
 
-fn Finder.change_span(
-  edit self,
-  span: Span,
-  stake: Stake,
-  turn: Turn,
-  timeline: ProofOnly<Timeline>,
-  facts: ProofOnly<Facts>,
-) {
-  spec was_true = (old self).is_true_to(timeline, facts) and all_change(timeline, span, old @now)
-  claim if was_true { @is_true_to(timeline, facts) }
-  claim @floor.follows(old @floor, stake, turn, span.first, span.last + 1)
+  fn change_wait(edit self, _wait: Wait, _turn: Turn) {}
 
-  var next = span.first
-  while next <= span.last {
-    run = @floor.run_from(Span { first: next, last: span.last })
-    @change_run(run, stake, turn, timeline, facts)
-    next = run.last + 1
+  fn change_run(edit self, run: Span, stake: Stake, turn: Turn, timeline: Timeline) {
+    // A stake that's alone on its nodes neither begins a clash nor ends one.
+    is_alone = @floor.stakes_on(run.last).size + Int(turn is :begins) <= 1
+    if not is_alone { @end_clashes(run, proof_only(timeline)) }
+    _ = @floor.change(run, stake, turn)
   }
-}
-
-fn Finder.change_run(
-  edit self,
-  run: Span,
-  stake: Stake,
-  turn: Turn,
-  timeline: ProofOnly<Timeline>,
-  facts: ProofOnly<Facts>,
-) {
-  proved require is_even(@floor.nodes(), run)
-  spec was_true = (old self).is_true_to(timeline, facts) and all_change(timeline, run, old @now)
-  claim if was_true { @is_true_to(timeline, facts) }
-  claim @floor.follows(old @floor, stake, turn, run.first, run.last + 1)
-
-  // A stake that's alone on its nodes neither begins a clash nor ends one.
-  is_alone = @floor.stakes_on(run.last).size + Int(turn is :begins) <= 1
-  if not is_alone { @end_clashes(run, timeline, facts) }
-  _ = @floor.change(run, stake, turn)
 }
 
 // These nodes have the same stakes, which are about to change. They may have had them since
 // different times.
-fn Finder.end_clashes(
-  edit self,
-  run: Span,
-  timeline: ProofOnly<Timeline>,
-  facts: ProofOnly<Facts>,
-) {
+fn Finder.end_clashes(edit self, run: Span, timeline: ProofOnly<Timeline>) {
   proved require is_even(@floor.nodes(), run)
-  spec was_true = (old self).is_true_to(timeline, facts) and all_change(timeline, run, old @now)
-  claim if was_true { @is_true_to(timeline, facts) }
+  claim every facts: Facts {
+    if (old self).may_change(run, timeline, facts) { @has_found(timeline, facts) }
+  }
+
   claim every index in run.first - 1..run.last { @last_changed.values.get(index) == some(@now) }
 
   var next = run.first
   while next <= run.last {
+    invariant every facts: Facts {
+      if (old self).may_change(run, timeline, facts) { @has_found(timeline, facts) }
+    }
+
     part = @last_changed.run_from(Span { first: next, last: run.last }, (a, b) => a == b)
-    @end_clash(part, timeline, facts)
+    @end_clash(part, timeline)
     next = part.last + 1
   }
 }
 
-fn Finder.end_clash(edit self, span: Span, timeline: ProofOnly<Timeline>, facts: ProofOnly<Facts>) {
+fn Finder.end_clash(edit self, span: Span, timeline: ProofOnly<Timeline>) {
   proved require is_even(@floor.nodes(), span) and is_even(@last_changed.values, span)
-  spec was_true = (old self).is_true_to(timeline, facts) and all_change(timeline, span, old @now)
-  claim if was_true { @is_true_to(timeline, facts) }
+  claim every facts: Facts {
+    if (old self).may_change(span, timeline, facts) { @has_found(timeline, facts) }
+  }
+
   claim is_repainted(@last_changed.values, (old @last_changed).values, span)
     and @last_changed.values[span.first - 1] == @now
 
+  spec before = self
   @last_changed.make_one_run(span)
   from = @last_changed.replace(span, @now)
   stakes = @floor.stakes_on(span.first)
-  prove every node in span.first..span.last + 1 {
-    every second in from..@now {
-      if was_true { is_conflict(stakes) == is_conflicted(facts, node, second) }
+  prove every facts: Facts {
+    every node in span.first..span.last + 1 {
+      every second in from..@now {
+        if before.may_change(span, timeline, facts) {
+          is_conflict(stakes) == is_conflicted(facts, node, second)
+        }
+      }
     }
   } by {
     if is_conflict(stakes) {
@@ -357,8 +269,10 @@ fn Finder.end_clash(edit self, span: Span, timeline: ProofOnly<Timeline>, facts:
   }
 
   if from < @now and is_conflict(stakes) {
-    prove if was_true {
-      Clash { from, to: @now, stakes }.describes_all(timeline, [span])
+    prove every facts: Facts {
+      if before.may_change(span, timeline, facts) {
+        Clash { from, to: @now, stakes }.describes_all(timeline, [span])
+      }
     }
 
     if @cutoff is some(cutoff) and from >= cutoff {

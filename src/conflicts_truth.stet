@@ -119,13 +119,9 @@ spec fn describe_their_nodes(clashes: Map<Clash, List<Span>>, timeline: Timeline
   every clash, spans in clashes { clash.describes_all(timeline, spans) }
 }
 
-spec fn all_change(timeline: Timeline, span: Span, second: Int) -> Bool {
-  every node in span.first..span.last + 1 { timeline.changes(node, second) }
-}
-
 // A node's conflicts are noted up to its last change. Since then it has had the one that it has
 // now, or else none.
-spec fn Finder.is_true_to(self, timeline: Timeline, facts: Facts) -> Bool {
+spec fn Finder.has_found(self, timeline: Timeline, facts: Facts) -> Bool {
   timeline.is_true_to(facts)
     and @floor.nodes().size == timeline.node_count
     and @last_changed.values.size == timeline.node_count
@@ -157,65 +153,9 @@ spec fn Finder.is_true_to(self, timeline: Timeline, facts: Facts) -> Bool {
     }
 }
 
-spec fn Finder.has_crossed(self, edges: [Edge], done: Int, timeline: Timeline) -> Bool {
-  0 <= done <= edges.size
-    and (every index in 0..done { edges[index].second <= @now })
-    and every stake: Stake {
-      every node: Int {
-        @floor.copies(stake, node) == timeline.net(edges[..done], :on_node(stake, node))
-      }
-    }
-}
-
-spec fn Finder.shows(self, timeline: Timeline, second: Int) -> Bool {
-  every index, pile in @floor.nodes() { timeline.has_stakes(pile.stakes, index + 1, second) }
-}
-
-proof fn floor_is_current(
-  finder: Finder,
-  timeline: Timeline,
-  edges: [Edge],
-  done: Int,
-  second: Int,
-) {
-  require timeline.is_replayed_by(edges), finder.has_crossed(edges, done, timeline)
-  require finder.now <= second, done == edges.size or second < edges[done].second
-  claim finder.shows(timeline, second)
-
-  prove are_due(edges, done, second)
-}
-
-proof fn floor_ends_empty(finder: Finder, timeline: Timeline, edges: [Edge], node: Int) {
-  require timeline.is_replayed_by(edges), finder.has_crossed(edges, edges.size, timeline)
-  require 1 <= node <= finder.floor.nodes().size
-  claim finder.floor.nodes()[node - 1].stakes.is_empty()
-
-  stakes = finder.floor.nodes()[node - 1].stakes
-  prove are_due(edges, edges.size, last_second)
-  prove every stake: Stake { finder.floor.copies(stake, node) == 0 } by {
-    prove timeline.marks_at(:on_node(stake, node), last_second) == 0
-  }
-
-  if stakes.first() is some(stake) { prove finder.floor.copies(stake, node) > 0 }
-}
-
-// Every claim has ended after the last edge, so no conflict is left to note.
-proof fn nothing_is_left(
-  finder: Finder,
-  timeline: Timeline,
-  edges: [Edge],
-  facts: Facts,
-  node: Int,
-  second: Int,
-) {
-  require timeline.is_replayed_by(edges), finder.has_crossed(edges, edges.size, timeline)
-  require finder.is_true_to(timeline, facts), finder.now == timeline.period.to
-  claim finder.has_noted(timeline, node, second, should_list(facts, timeline.period, node, second))
-
-  if should_list(facts, timeline.period, node, second)
-      and finder.last_changed.values[node - 1] <= second {
-    floor_ends_empty(finder, timeline, edges, node)
-  }
+// It has been right so far, and each of these nodes' stakes change now.
+spec fn Finder.may_change(self, span: Span, timeline: Timeline, facts: Facts) -> Bool {
+  @has_found(timeline, facts) and all_change(timeline, span, @now)
 }
 
 proof fn clash_names_the_claims(

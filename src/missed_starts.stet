@@ -5,6 +5,9 @@ import json { Json }
 import ./breakdown { breakdown_of }
 import ./facts { Facts, facts_of }
 import ./floor { Floor, Pile, Stake, Turn, winner }
+import ./floor_truth {
+  census_is_true, floor_is_judged_truly, held_is_true, knows_held, recount_held,
+}
 import ./history { History }
 import ./lineup { Lineup, are_in_order }
 import ./meaning { blocked_on, is_waiting }
@@ -16,13 +19,9 @@ import ./named_jobs { NamedJob }
 import ./nodes { NodeId, Span, includes }
 import ./pages { Paging }
 import ./periods { Period, Second, Time }
-import ./queue { Waiter }
-import ./runs { is_even, recount }
-import ./sweep {
-  census_is_true, is_judged_truly, jobs_have_their_own_names, right_stakes_are_judged_truly,
-  same_nodes,
-}
-import ./timeline { Edge, Hold, Timeline, are_due, places, timeline_of }
+import ./queue { Standing, Waiter }
+import ./replay { Replay, replay, shows }
+import ./timeline { Timeline, Wait, places, timeline_of }
 
 // `count` is the number on all pages.
 pub data MissedStarts is Json { count: Size, missed_starts: List<MissedStart> }
@@ -133,35 +132,52 @@ fn find_misses(timeline: Timeline) -> List<Miss> {
     lineup: Lineup(timeline.jobs),
   }
 
-  edges = timeline.edges()
-  for done, edge in edges {
-    invariant watch.has_crossed(edges, done, timeline)
-    invariant every facts: Facts {
-      if timeline.is_true_to(facts) {
-        are_the_misses_between(watch.misses, facts, timeline.jobs, timeline.period.from, watch.now)
-      }
-    }
-
-    prove every second in watch.now..edge.second { watch.shows(timeline, second) } by {
-      watch_is_current(watch, timeline, edges, done, second)
-    }
-
-    watch.advance_to(edge.second, timeline)
-    watch.cross(edge, timeline)
-  }
-
-  prove every second in watch.now..timeline.period.to { watch.shows(timeline, second) }
-
-  watch.advance_to(timeline.period.to, timeline)
+  replay(edit watch, timeline)
   watch.misses
 }
 
 // The nodes and the ready jobs at one instant, and the starts that were missed before it.
 type Watch { now: Second, floor: Floor, lineup: Lineup, misses: List<Miss> = [] }
 
-fn Watch.advance_to(edit self, second: Second, timeline: Timeline) {
-  require timeline.period.from <= @now <= second <= timeline.period.to
-  claim @now == second and old @now <= second
+Watch is Replay {
+  fn floor(self) -> read Floor { @floor }
+  fn now(self) -> Second { @now }
+  spec fn tracks(standing: Standing) -> Bool { standing is :ready }
+
+  spec fn has_queued(self, waiter: Waiter, standing: Standing) -> Bool {
+    standing is :ready and @lineup.has(waiter)
+  }
+
+  spec fn is_true_to(self, timeline: Timeline, facts: Facts) -> Bool {
+    @is_for(timeline)
+      and are_the_misses_between(@misses, facts, timeline.jobs, timeline.period.from, @now)
+  }
+
+  fn advance_to(edit self, second: Second, timeline: Timeline) {
+    if second != @now { @watch_until(second, timeline) }
+  }
+
+  fn change_wait(edit self, wait: Wait, turn: Turn) {
+    match (wait.standing, turn) {
+      (:ready, :begins) => @lineup.join(wait.waiter)
+      (:ready, :ends) => @lineup.leave(wait.waiter)
+      (:blocked, _) => {}
+    }
+  }
+
+  fn change_run(edit self, run: Span, stake: Stake, turn: Turn, timeline: Timeline) {
+    spec before = @floor
+    handover = @floor.change(run, stake, turn)
+    holds = timeline.holds[..]
+    proof recount_held(@floor, before, run, holds)
+    if handover.from is some(:hold(hold)) { @lineup.add_held(holds[hold].waiter.job, -run.size()) }
+    if handover.to is some(:hold(hold)) { @lineup.add_held(holds[hold].waiter.job, run.size()) }
+  }
+}
+
+fn Watch.watch_until(edit self, second: Second, timeline: Timeline) {
+  proved require timeline.period.from <= @now < second <= timeline.period.to
+  claim @now == second
   claim identical(@floor, old @floor)
     and @lineup.places == (old @lineup).places
     and @lineup.numbers == (old @lineup).numbers
@@ -174,18 +190,17 @@ fn Watch.advance_to(edit self, second: Second, timeline: Timeline) {
           timeline.period.from,
           old @now,
         )
-        and (every between in old @now..second { (old self).shows(timeline, between) }) {
+        and (every between in old @now..second { (old self).is_current(timeline, between) }) {
       are_the_misses_between(@misses, facts, timeline.jobs, timeline.period.from, second)
     }
   }
 
-  if second == @now { return }
   spec before = self
   (from, free) = (replace(edit @now, second), @floor.census.free)
   first = @lineup.first_to_fit(free)
   prove every facts: Facts {
     if timeline.is_true_to(facts)
-        and (every between in from..second { before.shows(timeline, between) }) {
+        and (every between in from..second { before.is_current(timeline, between) }) {
       every between in from..second {
         is_verdict(first, free, before.lineup.held_for(first else 0), facts, timeline.jobs, between)
       }
@@ -254,80 +269,4 @@ fn add_miss(edit misses: List<Miss>, miss: Miss, timeline: ProofOnly<Timeline>) 
     proof miss_begins(misses, miss, timeline.jobs, timeline.period.from)
     misses.push(miss)
   }
-}
-
-fn Watch.cross(edit self, edge: Edge, timeline: Timeline) {
-  claim @keeps_track_of(old self, timeline.holds)
-  claim every stake: Stake {
-    every node: Int {
-      @floor.copies(stake, node) - (old @floor).copies(stake, node)
-        == timeline.change_at(edge, :on_node(stake, node))
-    }
-  }
-
-  claim every waiter: Waiter {
-    Int(@lineup.has(waiter)) - Int((old @lineup).has(waiter))
-      == timeline.change_at(edge, :in_queue(waiter, :ready))
-  }
-
-  match edge.subject {
-    :wait(index) => {
-      wait = timeline.waits[index]
-      match (wait.standing, edge.turn) {
-        (:ready, :begins) => @lineup.join(wait.waiter)
-        (:ready, :ends) => @lineup.leave(wait.waiter)
-        (:blocked, _) => {}
-      }
-    }
-    :node_claim(index) => {
-      node_claim = timeline.claims[index]
-      nodes = node_claim.nodes.get()
-      for done, span in nodes.spans {
-        invariant every stake: Stake {
-          every node: Int {
-            @floor.copies(stake, node) - (old @floor).copies(stake, node)
-              == if stake == node_claim.stake and includes(nodes.spans[..done], node) {
-                edge.turn.sign()
-              } else {
-                0
-              }
-          }
-        }
-
-        @change_span(span, node_claim.stake, edge.turn, timeline.holds)
-      }
-    }
-  }
-}
-
-fn Watch.change_span(edit self, span: Span, stake: Stake, turn: Turn, holds: [Hold]) {
-  claim @keeps_track_of(old self, holds)
-  claim @floor.follows(old @floor, stake, turn, span.first, span.last + 1)
-  claim every waiter: Waiter { @lineup.has(waiter) == (old @lineup).has(waiter) }
-
-  var next = span.first
-  while next <= span.last {
-    run = @floor.run_from(Span { first: next, last: span.last })
-    @change_run(run, stake, turn, holds)
-    next = run.last + 1
-  }
-}
-
-fn Watch.change_run(edit self, run: Span, stake: Stake, turn: Turn, holds: [Hold]) {
-  proved require is_even(@floor.nodes(), run)
-  claim @keeps_track_of(old self, holds)
-  claim @floor.follows(old @floor, stake, turn, run.first, run.last + 1)
-  claim every waiter: Waiter { @lineup.has(waiter) == (old @lineup).has(waiter) }
-
-  spec before = @floor
-  handover = @floor.change(run, stake, turn)
-  prove every job: Int {
-    nodes_held(@floor, job, holds) - nodes_held(before, job, holds)
-      == run.gain(holds_for(handover.from, job, holds), holds_for(handover.to, job, holds))
-  } by {
-    recount(@floor.nodes(), before.nodes(), run, pile => holds_for(winner(pile.stakes), job, holds))
-  }
-
-  if handover.from is some(:hold(hold)) { @lineup.add_held(holds[hold].waiter.job, -run.size()) }
-  if handover.to is some(:hold(hold)) { @lineup.add_held(holds[hold].waiter.job, run.size()) }
 }

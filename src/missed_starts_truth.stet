@@ -115,66 +115,20 @@ spec fn are_the_misses_between(
     and account_for_all(misses, facts, from, to)
 }
 
-spec fn holds_for(stake: Stake?, job: Int, holds: [Hold]) -> Bool {
-  stake is some(:hold(number)) and holds.get(number) is some(hold) and hold.waiter.job == job
-}
-
-// The lineup knows how many nodes are counted as held for each job.
-spec fn Watch.knows_held(self, holds: [Hold]) -> Bool {
-  every job: Int { @lineup.held_for(job) == nodes_held(@floor, job, holds) }
-}
-
-spec fn nodes_held(floor: Floor, job: Int, holds: [Hold]) -> Int {
-  floor.nodes().count(pile => holds_for(winner(pile.stakes), job, holds))
-}
-
-spec fn Watch.keeps_track_of(self, before: Watch, holds: [Hold]) -> Bool {
-  @floor.nodes().size == before.floor.nodes().size
-    and @lineup.numbers == before.lineup.numbers
-    and if before.knows_held(holds) { @knows_held(holds) }
-}
-
 spec fn Watch.is_for(self, timeline: Timeline) -> Bool {
-  @floor.nodes().size == timeline.node_count
-    and are_in_order(@lineup.numbers, timeline.jobs)
-    and @knows_held(timeline.holds)
-}
-
-spec fn Watch.has_crossed(self, edges: [Edge], done: Int, timeline: Timeline) -> Bool {
-  0 <= done <= edges.size
-    and @is_for(timeline)
-    and (every index in 0..done { edges[index].second <= @now })
-    and (every stake: Stake {
-      every node: Int {
-        @floor.copies(stake, node) == timeline.net(edges[..done], :on_node(stake, node))
-      }
-    })
-    and every waiter: Waiter {
-      Int(@lineup.has(waiter)) == timeline.net(edges[..done], :in_queue(waiter, :ready))
-    }
+  are_in_order(@lineup.numbers, timeline.jobs)
+    and knows_held(@floor, timeline.holds, job => @lineup.held_for(job))
 }
 
 // The floor and the lineup are as they should be in this second.
-spec fn Watch.shows(self, timeline: Timeline, second: Int) -> Bool {
-  @is_for(timeline)
-    and (every index, pile in @floor.nodes() {
-      timeline.has_stakes(pile.stakes, index + 1, second)
-    })
-    and every waiter: Waiter {
-      Int(@lineup.has(waiter)) == places(timeline.waits, waiter, :ready, second)
-    }
-}
-
-proof fn watch_is_current(watch: Watch, timeline: Timeline, edges: [Edge], done: Int, second: Int) {
-  require timeline.is_replayed_by(edges), watch.has_crossed(edges, done, timeline)
-  require watch.now <= second, done == edges.size or second < edges[done].second
-  claim watch.shows(timeline, second)
-
-  prove are_due(edges, done, second)
+spec fn Watch.is_current(self, timeline: Timeline, second: Int) -> Bool {
+  @is_for(timeline) and shows(self, timeline, second)
 }
 
 proof fn place_is_true(watch: Watch, timeline: Timeline, facts: Facts, second: Second, job: Size) {
-  require timeline.is_true_to(facts), timeline.period.has(second), watch.shows(timeline, second)
+  require timeline.is_true_to(facts),
+    timeline.period.has(second),
+    watch.is_current(timeline, second)
   require job < timeline.jobs.size
 
   spec name = timeline.jobs[job].name
@@ -182,14 +136,7 @@ proof fn place_is_true(watch: Watch, timeline: Timeline, facts: Facts, second: S
   claim watch.lineup.places[job].wants
     == if is_ready(facts, name, second) { facts.job(name).submission?.node_count } else { none }
 
-  right_stakes_are_judged_truly(watch.floor, timeline, facts, second)
-  jobs_have_their_own_names(timeline, facts)
-  same_nodes(
-    watch.floor.nodes(),
-    pile => holds_for(winner(pile.stakes), job, timeline.holds),
-    node => is_held_for(facts, name, node, second),
-  )
-
+  held_is_true(watch.floor, timeline, facts, second, job)
   prove watch.lineup.held_for(job) == nodes_held_for(facts, name, second)
   if watch.lineup.places[job].wants is some(node_count) {
     waiter = Waiter { node_count, job }
@@ -226,7 +173,9 @@ proof fn first_to_fit_is_true(
   facts: Facts,
   second: Second,
 ) {
-  require timeline.is_true_to(facts), timeline.period.has(second), watch.shows(timeline, second)
+  require timeline.is_true_to(facts),
+    timeline.period.has(second),
+    watch.is_current(timeline, second)
   require watch.lineup.is_first_to_fit(first, watch.floor.census.free)
   claim is_verdict(
     first,
@@ -237,7 +186,7 @@ proof fn first_to_fit_is_true(
     second,
   )
 
-  right_stakes_are_judged_truly(watch.floor, timeline, facts, second)
+  floor_is_judged_truly(watch.floor, timeline, facts, second)
   census_is_true(watch.floor, timeline, facts, second)
   prove every job, place in watch.lineup.places {
     place.held == nodes_held_for(facts, timeline.jobs[job].name, second)
@@ -364,7 +313,7 @@ proof fn misses_are_whole(misses: [Miss], timeline: Timeline, facts: Facts) {
   )
   claim are_all_the_misses(misses, facts, timeline.jobs, timeline.period)
 
-  jobs_have_their_own_names(timeline, facts)
+  timeline.jobs_have_their_own_names(facts)
   prove every miss in misses {
     every second in timeline.period.from..timeline.period.to {
       if is_first_to_start(facts, timeline.jobs[miss.job].name, second) {

@@ -1,9 +1,14 @@
-// Replays a timeline from edge to edge, and puts each node-second in one category.
+// The replay behind the breakdown and the leaders' reports. It puts each node-second in one
+// category.
 part sweep_truth
 
 import json { Json }
 import ./facts { Facts, goes_forward, is_around }
 import ./floor { Census, Floor, Pile, Stake, Turn, Use, is_conflict, nodes_in, use_for, winner }
+import ./floor_truth {
+  census_is_true, floor_is_judged_truly, has_the_stakes, held_is_true, is_judged_truly, knows_held,
+  recount_held, same_nodes,
+}
 import ./meaning { blocked_on, counted, is_conflicted, is_waiting }
 import ./measures {
   Measure, free_nodes, is_held_for, job_used, jobs_are_waiting, nodes_held_for, one_could_start,
@@ -13,8 +18,9 @@ import ./named_jobs { NamedJob }
 import ./nodes { NodeId, Span, includes }
 import ./periods { Period, Second }
 import ./queue { Queue, Standing, Waiter }
+import ./replay { Replay, replay, shows }
 import ./runs { is_even, recount }
-import ./timeline { Edge, Hold, Mark, Timeline, are_due, names_in }
+import ./timeline { Timeline, Wait, names_in, places }
 
 pub type NodeTime = Int where it >= 0
 
@@ -130,22 +136,24 @@ pub fn account_for(timeline: Timeline) -> Account {
     used: List.filled(timeline.jobs.size, 0),
   }
 
-  edges = timeline.edges()
-  for done, edge in edges {
-    invariant sweep.has_crossed(edges, done, timeline)
-    invariant every facts: Facts {
-      if timeline.is_true_to(facts) { sweep.is_true_to(facts, timeline.jobs) }
-    }
-
-    spec earlier = sweep
-    if edge.second != sweep.now { sweep.advance_to(edge.second) }
-    proof time_passes_truly(earlier, sweep, timeline, edges, done)
-    sweep.cross(edge, timeline)
+  prove queue_knows_held(sweep.floor, sweep.queue, timeline)
+  prove every job in 0..sweep.used.size { sweep.charged(job) == 0 }
+  prove every facts: Facts { sweep.has_counted(timeline, facts) }
+  replay(edit sweep, timeline)
+  prove every job: Int { nodes_won(sweep.floor, job) == 0 }
+  prove every facts: Facts {
+    if timeline.is_true_to(facts) { sweep.has_counted(timeline, facts) }
   }
 
-  spec earlier = sweep
-  sweep.advance_to(timeline.period.to)
-  proof time_passes_truly(earlier, sweep, timeline, edges, edges.size)
+  prove every facts: Facts {
+    if timeline.is_true_to(facts) {
+      every measure: Measure {
+        sweep.amount(measure, timeline.jobs)
+          == measure.node_seconds(facts, timeline.period.from, timeline.period.to)
+      }
+    }
+  }
+
   prove every facts: Facts {
     if timeline.is_true_to(facts) {
       every number, named in timeline.jobs {
@@ -153,7 +161,7 @@ pub fn account_for(timeline: Timeline) -> Account {
       }
     }
   } by {
-    jobs_have_their_own_names(timeline, facts)
+    timeline.jobs_have_their_own_names(facts)
   }
 
   Account { categories: sweep.categories, conflicted: sweep.conflicted, used: sweep.used }
@@ -178,7 +186,47 @@ type Sweep {
       or (old @queue).is_starved((old @floor).census.free)
   }
 
-fn Sweep.advance_to(edit self, second: Second) {
+Sweep is Replay {
+  fn floor(self) -> read Floor { @floor }
+  fn now(self) -> Second { @now }
+  spec fn tracks(_standing: Standing) -> Bool { true }
+
+  spec fn has_queued(self, waiter: Waiter, standing: Standing) -> Bool {
+    @queue.has(waiter, standing)
+  }
+
+  spec fn is_true_to(self, timeline: Timeline, facts: Facts) -> Bool {
+    @has_counted(timeline, facts)
+  }
+
+  fn advance_to(edit self, second: Second, timeline: Timeline) {
+    if second == @now { return }
+    spec before = self
+    @count_to(second)
+    prove every facts: Facts {
+      if timeline.is_true_to(facts)
+          and before.has_counted(timeline, facts)
+          and (every between in before.now..second { shows(before, timeline, between) }) {
+        @has_counted(timeline, facts)
+      }
+    } by {
+      time_passes_truly(before, self, timeline, facts)
+    }
+  }
+
+  fn change_wait(edit self, wait: Wait, turn: Turn) {
+    match turn {
+      :begins => @queue.join(wait.waiter, wait.standing)
+      :ends => @queue.leave(wait.waiter, wait.standing)
+    }
+  }
+
+  fn change_run(edit self, run: Span, stake: Stake, turn: Turn, timeline: Timeline) {
+    @hand_over(run, stake, turn, timeline)
+  }
+}
+
+fn Sweep.count_to(edit self, second: Second) {
   require @now <= second <= @period.to
   claim every measure: Measure {
     @categories.amount(measure) - (old @categories).amount(measure)
@@ -197,44 +245,20 @@ fn Sweep.advance_to(edit self, second: Second) {
   @now = second
 }
 
-fn Sweep.cross(edit self, edge: Edge, timeline: Timeline) {
-  claim @keeps_accounts_of(old self, timeline.holds)
-  claim every mark: Mark {
-    marks(@floor, @queue, mark)
-      == marks(old @floor, old @queue, mark) + timeline.change_at(edge, mark)
-  }
-
-  match (edge.subject, edge.turn) {
-    (:wait(index), :begins) =>
-      @queue.join(timeline.waits[index].waiter, timeline.waits[index].standing)
-    (:wait(index), :ends) =>
-      @queue.leave(timeline.waits[index].waiter, timeline.waits[index].standing)
-    (:node_claim(index), turn) => {
-      node_claim = timeline.claims[index]
-      for span in node_claim.nodes.get().spans {
-        @change_span(span, node_claim.stake, turn, timeline.holds)
-      }
-    }
-  }
-}
-
-fn Sweep.change_span(edit self, span: Span, stake: Stake, turn: Turn, holds: [Hold]) {
-  claim @keeps_accounts_of(old self, holds)
-  claim @floor.follows(old @floor, stake, turn, span.first, span.last + 1)
-
-  var next = span.first
-  while next <= span.last {
-    run = @floor.run_from(Span { first: next, last: span.last })
-    @change_run(run, stake, turn, holds)
-    next = run.last + 1
-  }
-}
-
-fn Sweep.change_run(edit self, run: Span, stake: Stake, turn: Turn, holds: [Hold]) {
+fn Sweep.hand_over(edit self, run: Span, stake: Stake, turn: Turn, timeline: Timeline) {
   proved require is_even(@floor.nodes(), run)
-  claim @keeps_accounts_of(old self, holds)
   claim @floor.follows(old @floor, stake, turn, run.first, run.last + 1)
 
+  // This takes no time, so it changes no charge.
+  claim @used.size == (old @used).size
+    and every job in 0..@used.size { @charged(job) == (old self).charged(job) }
+  claim every facts: Facts {
+    if timeline.is_true_to(facts) and queue_knows_held(old @floor, old @queue, timeline) {
+      queue_knows_held(@floor, @queue, timeline)
+    }
+  }
+
+  holds = timeline.holds[..]
   spec before = @floor
   handover = @floor.change(run, stake, turn)
   prove every job: Int {
@@ -244,18 +268,7 @@ fn Sweep.change_run(edit self, run: Span, stake: Stake, turn: Turn, holds: [Hold
     recount(@floor.nodes(), before.nodes(), run, pile => is_job(winner(pile.stakes), job))
   }
 
-  prove every waiter: Waiter {
-    nodes_held(@floor, waiter, holds) - nodes_held(before, waiter, holds)
-      == run.gain(holds_for(handover.from, waiter, holds), holds_for(handover.to, waiter, holds))
-  } by {
-    recount(
-      @floor.nodes(),
-      before.nodes(),
-      run,
-      pile => holds_for(winner(pile.stakes), waiter, holds),
-    )
-  }
-
+  proof recount_held(@floor, before, run, holds)
   node_seconds_left = run.size() * (@period.to - @now)
   match handover.from {
     some(:job(job)) => @used[job] -= node_seconds_left
@@ -267,10 +280,5 @@ fn Sweep.change_run(edit self, run: Span, stake: Stake, turn: Turn, holds: [Hold
     some(:job(job)) => @used[job] += node_seconds_left
     some(:hold(hold)) => @queue.add_held(holds[hold].waiter, run.size())
     some(:failure | :reservation(_)) | none => {}
-  }
-
-  prove every waiter: Waiter {
-    @queue.held_for(waiter) - (old @queue).held_for(waiter)
-      == nodes_held(@floor, waiter, holds) - nodes_held(before, waiter, holds)
   }
 }

@@ -1,24 +1,17 @@
 // Why a sweep that has a second's marks counts that second as the facts say.
 part of sweep
 
-spec fn marks(floor: Floor, queue: Queue, mark: Mark) -> Int {
-  match mark {
-    :on_node(stake, node) => floor.copies(stake, node)
-    :in_queue(waiter, standing) => Int(queue.has(waiter, standing))
-  }
-}
-
-spec fn holds_for(stake: Stake?, waiter: Waiter, holds: [Hold]) -> Bool {
-  stake is some(:hold(number)) and holds.get(number) is some(hold) and hold.waiter == waiter
-}
-
-// The queue knows how many nodes are counted as held for each job.
-spec fn knows_held(floor: Floor, queue: Queue, holds: [Hold]) -> Bool {
-  every waiter: Waiter { queue.held_for(waiter) == nodes_held(floor, waiter, holds) }
-}
-
-spec fn nodes_held(floor: Floor, waiter: Waiter, holds: [Hold]) -> Int {
-  floor.nodes().count(pile => holds_for(winner(pile.stakes), waiter, holds))
+// The queue knows a job by its number and by how many nodes it asked for.
+spec fn queue_knows_held(floor: Floor, queue: Queue, timeline: Timeline) -> Bool {
+  knows_held(
+    floor,
+    timeline.holds,
+    job => if timeline.jobs.get(job)?.submission is some(submission) {
+      queue.held_for(Waiter { node_count: submission.node_count, job })
+    } else {
+      0
+    },
+  )
 }
 
 spec fn is_job(stake: Stake?, job: Int) -> Bool { stake is some(:job(number)) and number == job }
@@ -28,12 +21,22 @@ spec fn nodes_won(floor: Floor, job: Int) -> Int {
 }
 
 // The floor and the queue are as they should be in this second.
-spec fn shows(floor: Floor, queue: Queue, timeline: Timeline, facts: Facts, second: Int) -> Bool {
+spec fn are_current(
+  floor: Floor,
+  queue: Queue,
+  timeline: Timeline,
+  facts: Facts,
+  second: Int,
+) -> Bool {
   timeline.is_true_to(facts)
     and timeline.period.has(second)
-    and floor.nodes().size == timeline.node_count
-    and knows_held(floor, queue, timeline.holds)
-    and every mark: Mark { marks(floor, queue, mark) == timeline.marks_at(mark, second) }
+    and has_the_stakes(floor, timeline, second)
+    and queue_knows_held(floor, queue, timeline)
+    and every waiter: Waiter {
+      every standing: Standing {
+        Int(queue.has(waiter, standing)) == places(timeline.waits, waiter, standing, second)
+      }
+    }
 }
 
 // How many nodes the sweep counts toward a measure in each second.
@@ -65,105 +68,6 @@ spec fn category_rate(measure: Measure, census: Census, queue: Queue) -> Int {
   }
 }
 
-pub spec fn is_judged_truly(floor: Floor, timeline: Timeline, facts: Facts, second: Int) -> Bool {
-  floor.nodes().size == facts.node_count and every index, pile in floor.nodes() {
-    is_conflict(pile.stakes) == is_conflicted(facts, index + 1, second)
-      and match winner(pile.stakes) {
-        some(stake) => timeline.claim_for(stake) is some(named)
-          and counted(facts, index + 1, second) == some(named)
-        none => counted(facts, index + 1, second) is none
-      }
-  }
-}
-
-proof fn floor_is_judged_truly(
-  floor: Floor,
-  queue: Queue,
-  timeline: Timeline,
-  facts: Facts,
-  second: Second,
-) {
-  require shows(floor, queue, timeline, facts, second)
-  claim is_judged_truly(floor, timeline, facts, second)
-
-  prove every index, pile in floor.nodes() {
-    timeline.has_stakes(pile.stakes, index + 1, second)
-  } by {
-    prove every stake: Stake {
-      marks(floor, queue, :on_node(stake, index + 1)) == pile.stakes.count_of(stake)
-    }
-  }
-
-  right_stakes_are_judged_truly(floor, timeline, facts, second)
-}
-
-pub proof fn right_stakes_are_judged_truly(
-  floor: Floor,
-  timeline: Timeline,
-  facts: Facts,
-  second: Second,
-) {
-  require timeline.is_true_to(facts),
-    timeline.period.has(second),
-    floor.nodes().size == timeline.node_count
-  require every index, pile in floor.nodes() { timeline.has_stakes(pile.stakes, index + 1, second) }
-  claim is_judged_truly(floor, timeline, facts, second)
-
-  prove every index, pile in floor.nodes() {
-    is_conflict(pile.stakes) == is_conflicted(facts, index + 1, second)
-      and match winner(pile.stakes) {
-        some(stake) => timeline.claim_for(stake) is some(named)
-          and counted(facts, index + 1, second) == some(named)
-        none => counted(facts, index + 1, second) is none
-      }
-  } by {
-    timeline.stakes_are_judged_truly(facts, pile.stakes, index + 1, second)
-  }
-}
-
-pub proof fn same_nodes(nodes: [Pile], on_floor: fn(Pile) -> Bool, in_fact: fn(Int) -> Bool) {
-  require every index, pile in nodes { on_floor(pile) == in_fact(index + 1) }
-  claim nodes.count(on_floor) == range_list(1, nodes.size + 1).count(in_fact)
-
-  if nodes.size > 0 { same_nodes(nodes[..nodes.size - 1], on_floor, in_fact) }
-}
-
-pub proof fn census_is_true(floor: Floor, timeline: Timeline, facts: Facts, second: Second) {
-  require is_judged_truly(floor, timeline, facts, second)
-  claim floor.census.free == free_nodes(facts, second)
-  claim floor.census.down == Measure.down.nodes_at(facts, second)
-  claim floor.census.running == Measure.running.nodes_at(facts, second)
-  claim floor.census.reserved == Measure.reserved.nodes_at(facts, second)
-  claim floor.census.held == Measure.held_for_large_job.nodes_at(facts, second)
-  claim floor.census.conflicted == Measure.conflicted.nodes_at(facts, second)
-
-  same_nodes(
-    floor.nodes(),
-    pile => is_conflict(pile.stakes),
-    node => Measure.conflicted.applies(facts, node, second),
-  )
-
-  // Each use of a claimed node is one category.
-  use_is_true(floor, facts, second, :down, :down)
-  use_is_true(floor, facts, second, :running, :running)
-  use_is_true(floor, facts, second, :reserved, :reserved)
-  use_is_true(floor, facts, second, :held, :held_for_large_job)
-}
-
-proof fn use_is_true(floor: Floor, facts: Facts, second: Second, use: Use, measure: Measure) {
-  require floor.nodes().size == facts.node_count
-  require every index, pile in floor.nodes() {
-    (use_for(winner(pile.stakes)) == use) == measure.applies(facts, index + 1, second)
-  }
-
-  claim nodes_in(floor.nodes(), use) == measure.nodes_at(facts, second)
-}
-
-pub proof fn jobs_have_their_own_names(timeline: Timeline, facts: Facts) {
-  require timeline.is_true_to(facts)
-  claim timeline.jobs.all_distinct(named => named.name)
-}
-
 proof fn charge_is_true(
   floor: Floor,
   timeline: Timeline,
@@ -175,7 +79,7 @@ proof fn charge_is_true(
   claim Measure.used_by(name).nodes_at(facts, second)
     == if number_of(timeline.jobs, name) is some(job) { nodes_won(floor, job) } else { 0 }
 
-  jobs_have_their_own_names(timeline, facts)
+  timeline.jobs_have_their_own_names(facts)
   job = number_of(timeline.jobs, name) else -1
   same_nodes(
     floor.nodes(),
@@ -194,23 +98,15 @@ proof fn waiter_is_true(
   waiter: Waiter,
   standing: Standing,
 ) {
-  require shows(floor, queue, timeline, facts, second), queue.has(waiter, standing)
+  require are_current(floor, queue, timeline, facts, second), queue.has(waiter, standing)
   claim stands_for(queue, waiter, standing, timeline.jobs, facts, second)
 
-  floor_is_judged_truly(floor, queue, timeline, facts, second)
-  jobs_have_their_own_names(timeline, facts)
-  prove marks(floor, queue, :in_queue(waiter, standing)) == 1
+  prove places(timeline.waits, waiter, standing, second) == 1
   prove any wait in timeline.waits {
     wait.waiter == waiter and wait.standing == standing and wait.period.has(second)
   }
 
-  name = timeline.jobs[waiter.job].name
-
-  same_nodes(
-    floor.nodes(),
-    pile => holds_for(winner(pile.stakes), waiter, timeline.holds),
-    node => is_held_for(facts, name, node, second),
-  )
+  held_is_true(floor, timeline, facts, second, waiter.job)
 }
 
 spec fn stands_for(
@@ -236,7 +132,7 @@ proof fn waiting_job_is_queued(
   second: Second,
   name: Text,
 ) {
-  require shows(floor, queue, timeline, facts, second), is_waiting(facts.job(name), second)
+  require are_current(floor, queue, timeline, facts, second), is_waiting(facts.job(name), second)
   claim any waiter: Waiter {
     (queue.has(waiter, :ready) or queue.has(waiter, :blocked))
       and timeline.jobs.get(waiter.job)?.name == some(name)
@@ -248,7 +144,8 @@ proof fn waiting_job_is_queued(
 
   prove every wait in timeline.waits {
     if wait.period.has(second) {
-      marks(floor, queue, :in_queue(wait.waiter, wait.standing)) > 0
+      places(timeline.waits, wait.waiter, wait.standing, second) > 0
+        and queue.has(wait.waiter, wait.standing)
     }
   }
 }
@@ -260,7 +157,7 @@ proof fn queue_is_true(
   facts: Facts,
   second: Second,
 ) {
-  require shows(floor, queue, timeline, facts, second)
+  require are_current(floor, queue, timeline, facts, second)
 
   spec free = free_nodes(facts, second)
   claim queue.is_empty() == not jobs_are_waiting(facts, second)
@@ -301,10 +198,10 @@ proof fn rate_is_true(
   second: Second,
   measure: Measure,
 ) {
-  require shows(floor, queue, timeline, facts, second)
+  require are_current(floor, queue, timeline, facts, second)
   claim rate(measure, floor, queue, timeline.jobs) == measure.nodes_at(facts, second)
 
-  floor_is_judged_truly(floor, queue, timeline, facts, second)
+  floor_is_judged_truly(floor, timeline, facts, second)
   census_is_true(floor, timeline, facts, second)
   match measure {
     :used_by(name) => charge_is_true(floor, timeline, facts, second, name)
@@ -327,65 +224,29 @@ spec fn Sweep.amount(self, measure: Measure, jobs: [NamedJob]) -> Int {
   }
 }
 
-spec fn Sweep.is_true_to(self, facts: Facts, jobs: [NamedJob]) -> Bool {
-  every measure: Measure {
-    @amount(measure, jobs) == measure.node_seconds(facts, @period.from, @now)
-  }
-}
-
-// Crossing an edge takes no time, so it changes no charge.
-spec fn Sweep.keeps_accounts_of(self, before: Sweep, holds: [Hold]) -> Bool {
-  @floor.nodes().size == before.floor.nodes().size
-    and @used.size == before.used.size
-    and (every job in 0..@used.size { @charged(job) == before.charged(job) })
-    and if knows_held(before.floor, before.queue, holds) { knows_held(@floor, @queue, holds) }
-}
-
-spec fn Sweep.has_crossed(self, edges: [Edge], done: Int, timeline: Timeline) -> Bool {
-  0 <= done <= edges.size
-    and @period == timeline.period
-    and @period.from <= @now <= @period.to
-    and @floor.nodes().size == timeline.node_count
+spec fn Sweep.has_counted(self, timeline: Timeline, facts: Facts) -> Bool {
+  @period == timeline.period
     and @used.size == timeline.jobs.size
-    and knows_held(@floor, @queue, timeline.holds)
-    and (every index in 0..done { edges[index].second <= @now })
-    and every mark: Mark {
-      marks(@floor, @queue, mark) == timeline.net(edges[..done], mark)
+    and queue_knows_held(@floor, @queue, timeline)
+    and every measure: Measure {
+      @amount(measure, timeline.jobs) == measure.node_seconds(facts, @period.from, @now)
     }
 }
 
-proof fn time_passes_truly(
-  before: Sweep,
-  after: Sweep,
-  timeline: Timeline,
-  edges: [Edge],
-  done: Int,
-) {
-  require timeline.is_replayed_by(edges), before.has_crossed(edges, done, timeline)
-  require before.now <= after.now <= timeline.period.to, after.period == before.period
-  require done == edges.size or after.now <= edges[done].second
+proof fn time_passes_truly(before: Sweep, after: Sweep, timeline: Timeline, facts: Facts) {
+  require timeline.is_true_to(facts), before.has_counted(timeline, facts)
+  require timeline.period.from <= before.now <= after.now <= timeline.period.to
+  require every second in before.now..after.now { shows(before, timeline, second) }
   require every measure: Measure {
     after.amount(measure, timeline.jobs) - before.amount(measure, timeline.jobs)
       == rate(measure, before.floor, before.queue, timeline.jobs) * (after.now - before.now)
   }
 
-  claim every facts: Facts {
-    if timeline.is_true_to(facts) and before.is_true_to(facts, timeline.jobs) {
-      after.is_true_to(facts, timeline.jobs)
-    }
+  claim every measure: Measure {
+    after.amount(measure, timeline.jobs)
+      == measure.node_seconds(facts, timeline.period.from, after.now)
   } by {
-    prove every second in before.now..after.now {
-      shows(before.floor, before.queue, timeline, facts, second)
-    } by {
-      prove are_due(edges, done, second)
-    }
-
-    prove every measure: Measure {
-      after.amount(measure, timeline.jobs)
-        == measure.node_seconds(facts, timeline.period.from, after.now)
-    } by {
-      steady_seconds_add_up(before, timeline, facts, measure, after.now)
-    }
+    steady_seconds_add_up(before, timeline, facts, measure, after.now)
   }
 }
 
@@ -397,7 +258,10 @@ proof fn steady_seconds_add_up(
   to: Second,
 ) {
   require timeline.period.from <= sweep.now <= to
-  require every second in sweep.now..to { shows(sweep.floor, sweep.queue, timeline, facts, second) }
+  require every second in sweep.now..to {
+    are_current(sweep.floor, sweep.queue, timeline, facts, second)
+  }
+
   decreases to - sweep.now
   claim measure.node_seconds(facts, timeline.period.from, to)
       - measure.node_seconds(facts, timeline.period.from, sweep.now)

@@ -95,6 +95,11 @@ spec fn has_job_claims(claims: [NodeClaim], jobs: [NamedJob], done: Int, period:
   }
 }
 
+pub proof fn Timeline.jobs_have_their_own_names(self, facts: Facts) {
+  require @is_true_to(facts)
+  claim @jobs.all_distinct(named => named.name)
+}
+
 pub spec fn names_in(jobs: [NamedJob], project: Text?) -> [Text] {
   jobs.filter(named => named.proof_row.submission?.project == project).map(named => named.name)
 }
