@@ -3,14 +3,14 @@ part conflicts_truth, conflicts_whole
 
 import json { Json }
 import ./facts { Facts, facts_of }
-import ./floor { Floor, Pile, Stake, Turn, are_ranked, is_conflict, winner }
+import ./floor { Floor, Stake, Turn, are_ranked, is_conflict, winner }
 import ./floor_truth { has_the_stakes }
 import ./history { History }
 import ./meaning { Claim, counted, is_conflicted }
 import ./measures
 import ./nodes { NodeId, NodeSet, Span, includes }
 import ./pages { Paging }
-import ./periods { Period, Second, Time, last_second }
+import ./periods { Period, Second, Time }
 import ./queue { Standing, Waiter }
 import ./replay { Replay, all_change, replay }
 import ./runs { Runs, is_even, is_repainted }

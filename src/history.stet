@@ -6,7 +6,7 @@ import ./events { BlockChanged, Event, Name, NodesReserved }
 import ./facts { fact_in, facts_of }
 import ./nodes { NodeCount, NodeId, NodeSet }
 import ./periods { Time, last_second }
-import ./reasons { ByReason, Reason, for_each_reason }
+import ./reasons { ByReason, for_each_reason }
 import ./switches { Switch }
 
 pub data Submission { at: Time, project: Name, node_count: NodeCount }

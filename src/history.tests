@@ -1,3 +1,4 @@
+import ./reasons { Reason }
 import ./samples {
   at, blocked, ended, failed, history_of, node_set, released, repaired, reserved, started,
   submitted, unblocked,

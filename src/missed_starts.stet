@@ -4,7 +4,7 @@ part missed_starts_truth
 import json { Json }
 import ./breakdown { breakdown_of }
 import ./facts { Facts, facts_of }
-import ./floor { Floor, Pile, Stake, Turn, winner }
+import ./floor { Floor, Stake, Turn }
 import ./floor_truth {
   census_is_true, floor_is_judged_truly, held_is_true, knows_held, recount_held,
 }
@@ -12,11 +12,10 @@ import ./history { History }
 import ./lineup { Lineup, are_in_order }
 import ./meaning { blocked_on, is_waiting }
 import ./measures {
-  Measure, is_first_to_start, could_start, free_nodes, is_held_for, is_ready, nodes_held_for,
-  one_could_start,
+  Measure, is_first_to_start, could_start, free_nodes, is_ready, nodes_held_for, one_could_start,
 }
 import ./named_jobs { NamedJob }
-import ./nodes { NodeId, Span, includes }
+import ./nodes { Span }
 import ./pages { Paging }
 import ./periods { Period, Second, Time }
 import ./queue { Standing, Waiter }

@@ -9,7 +9,7 @@ import ./measures { Measure, free_nodes, job_used, jobs_in, nodes_held_for, proj
 import ./pages { Paging }
 import ./periods { Period }
 import ./reasons { Reason }
-import ./usage { Jobs, have_the_same_jobs, jobs_of, seconds_blocked, usage_of }
+import ./usage { Jobs, have_the_same_jobs, jobs_of, usage_of }
 import ./list_lemmas
 
 // The facts depend only on which events were accepted, and not on their order or their repeats.

@@ -3,19 +3,19 @@
 part sweep_truth
 
 import json { Json }
-import ./facts { Facts, goes_forward, is_around }
-import ./floor { Census, Floor, Pile, Stake, Turn, Use, is_conflict, nodes_in, use_for, winner }
+import ./facts { Facts }
+import ./floor { Census, Floor, Stake, Turn, winner }
 import ./floor_truth {
   census_is_true, floor_is_judged_truly, has_the_stakes, held_is_true, is_judged_truly, knows_held,
   recount_held, same_nodes,
 }
-import ./meaning { blocked_on, counted, is_conflicted, is_waiting }
+import ./meaning { blocked_on, is_waiting }
 import ./measures {
-  Measure, free_nodes, is_held_for, job_used, jobs_are_waiting, nodes_held_for, one_could_start,
-  one_is_ready, one_would_fit, project_used,
+  Measure, free_nodes, job_used, jobs_are_waiting, nodes_held_for, one_could_start, one_is_ready,
+  one_would_fit, project_used,
 }
 import ./named_jobs { NamedJob }
-import ./nodes { NodeId, Span, includes }
+import ./nodes { Span }
 import ./periods { Period, Second }
 import ./queue { Queue, Standing, Waiter }
 import ./replay { Replay, replay, shows }

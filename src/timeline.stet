@@ -7,14 +7,14 @@ import ./blocks { Spell, spells_of }
 import ./claimed_nodes { ClaimedNodes }
 import ./facts { Facts, facts_of, goes_forward, is_around }
 import ./floor { Stake, Turn, is_conflict, may_share, winner }
-import ./history { Booking, History, NodeNews, Reservation }
+import ./history { History, NodeNews, Reservation }
 import ./lifetimes { Gathered, gather }
 import ./meaning {
   Claim, blocked_on, counted, has_come, is_conflicted, is_down, is_in_force, is_waiting, runs_on,
 }
 import ./measures { jobs_in }
 import ./named_jobs { NamedJob, jobs_during }
-import ./nodes { NodeCount, NodeId, NodeSet, Span, max_nodes }
+import ./nodes { NodeCount, NodeId, max_nodes }
 import ./periods { Period, Second, Time, last_second }
 import ./queue { Standing, Waiter }
 import ./switches { Switch, are_left, is_on_after }
