@@ -6,8 +6,8 @@ import ./facts { Facts, facts_of }
 import ./floor { Floor, Stake, Turn, are_ranked, is_conflict, winner }
 import ./floor_truth { has_the_stakes }
 import ./history { History }
+import ./list_lemmas { same_items }
 import ./meaning { Claim, counted, is_conflicted }
-import ./measures
 import ./nodes { NodeId, NodeSet, Span, includes }
 import ./pages { Paging }
 import ./periods { Period, Second, Time }

@@ -1,8 +1,6 @@
 // The whole list of conflicts, which is never built, and why each page is its part of that.
 part of conflicts
 
-import ./list_lemmas
-
 // A conflict is known by its first second and its lowest node.
 pub spec data Opening { second: Int, node: Int }
 
@@ -376,7 +374,7 @@ proof fn clashes_are_the_conflicts(listing: Listing, timeline: Timeline, facts: 
     conflict_has_a_clash(listing, timeline, facts, opening)
   }
 
-  list_lemmas.same_items(openings, whole)
+  same_items(openings, whole)
 }
 
 proof fn listing_starts_the_whole_list(listing: Listing, timeline: Timeline, facts: Facts) {

@@ -3,7 +3,6 @@
 import ./facts { Facts, is_around }
 import ./meaning { blocked_on, counted, is_conflicted, is_waiting }
 import ./periods { Period }
-import ./list_lemmas
 
 // The eight categories, and two other things that a report counts.
 pub type Measure =

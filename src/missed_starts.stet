@@ -12,7 +12,7 @@ import ./history { History }
 import ./lineup { Lineup, are_in_order }
 import ./meaning { blocked_on, is_waiting }
 import ./measures {
-  Measure, is_first_to_start, could_start, free_nodes, is_ready, nodes_held_for, one_could_start,
+  Measure, could_start, free_nodes, is_first_to_start, is_ready, nodes_held_for, one_could_start,
 }
 import ./named_jobs { NamedJob }
 import ./nodes { Span }

@@ -4,13 +4,13 @@ import ./breakdown { breakdown_of, share_of }
 import ./events { Event }
 import ./facts { Fact, Facts, fact_in, facts_of }
 import ./history { History }
+import ./list_lemmas { same_items }
 import ./meaning { Claim, blocked_on, counted, has_block, is_conflicted, is_waiting, runs_on }
 import ./measures { Measure, free_nodes, job_used, jobs_in, nodes_held_for, project_used }
 import ./pages { Paging }
 import ./periods { Period }
 import ./reasons { Reason }
 import ./usage { Jobs, have_the_same_jobs, jobs_of, usage_of }
-import ./list_lemmas
 
 // The facts depend only on which events were accepted, and not on their order or their repeats.
 pub proof fn order_is_forgotten(
@@ -241,7 +241,7 @@ proof fn alike_is_charged_alike(a: Facts, b: Facts, project: Text?, period: Peri
   require look_alike_to(project, a, b)
   claim have_the_same_jobs(a, b, project, period)
 
-  list_lemmas.same_items(jobs_in(a, project, period), jobs_in(b, project, period))
+  same_items(jobs_in(a, project, period), jobs_in(b, project, period))
   prove every job in jobs_in(a, project, period) {
     job_used(a, job, period) == job_used(b, job, period)
   } by {

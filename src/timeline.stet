@@ -9,6 +9,7 @@ import ./facts { Facts, facts_of, goes_forward, is_around }
 import ./floor { Stake, Turn, is_conflict, may_share, winner }
 import ./history { History, NodeNews, Reservation }
 import ./lifetimes { Gathered, gather }
+import ./list_lemmas { same_items }
 import ./meaning {
   Claim, blocked_on, counted, has_come, is_conflicted, is_down, is_in_force, is_waiting, runs_on,
 }

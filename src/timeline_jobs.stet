@@ -110,5 +110,5 @@ pub proof fn Timeline.has_the_jobs_in(self, facts: Facts, project: Text?) {
 
   prove @jobs.all_distinct(named => named.name)
 
-  list_lemmas.same_items(names_in(@jobs, project), jobs_in(facts, project, @period))
+  same_items(names_in(@jobs, project), jobs_in(facts, project, @period))
 }

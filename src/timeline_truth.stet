@@ -1,8 +1,6 @@
 // What it means for a timeline to say the same as the facts, in each second of its period.
 part of timeline
 
-import ./list_lemmas
-
 pub spec fn Timeline.is_true_to(self, facts: Facts) -> Bool {
   facts.are_valid()
     and @node_count == facts.node_count
