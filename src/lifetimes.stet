@@ -6,7 +6,7 @@ import ./periods { Period, Time, last_second }
 
 type Rows<Row: Copy + Owned> = store.Iter<Text, Row, store.InMemory, store.ByIndex<(Int, Int)>>
 
-// A kind of row that has such an index.
+// A kind of row that has such an index. `rows_between` proves that the index goes by these times.
 pub trait Lasting: Copy + Owned {
   indexed(history: History) -> Rows<Self>
   spec saved(history: History) -> SpecMap<Text, Self>
@@ -54,12 +54,13 @@ pub trait Gathered {
     from history
     proved require is_found(history, name, row, period)
 
+  // For proofs: the row that it came from, which rows `of` has to keep, and what's right of them.
   spec row_name(self) -> Text
   spec is_due(row: Self.Row, period: Period) -> Bool
   spec is_true_to(self, history: History, period: Period) -> Bool
 }
 
-pub spec fn is_found<Row: Lasting>(history: History, name: Text, row: Row, period: Period) -> Bool {
+spec fn is_found<Row: Lasting>(history: History, name: Text, row: Row, period: Period) -> Bool {
   Row.saved(history).get(name) is some(saved) and identical(saved, row) and reaches(row, period)
 }
 

@@ -167,10 +167,14 @@ Watch is Replay {
   fn change_run(edit self, run: Span, stake: Stake, turn: Turn, timeline: Timeline) {
     spec before = @floor
     handover = @floor.change(run, stake, turn)
-    holds = timeline.holds[..]
-    proof recount_held(@floor, before, run, holds)
-    if handover.from is some(:hold(hold)) { @lineup.add_held(holds[hold].waiter.job, -run.size()) }
-    if handover.to is some(:hold(hold)) { @lineup.add_held(holds[hold].waiter.job, run.size()) }
+    proof recount_held(@floor, before, run, timeline.holds)
+    if handover.from is some(:hold(hold)) {
+      @lineup.add_held(timeline.holds[hold].waiter.job, -run.size())
+    }
+
+    if handover.to is some(:hold(hold)) {
+      @lineup.add_held(timeline.holds[hold].waiter.job, run.size())
+    }
   }
 }
 

@@ -90,7 +90,9 @@ pub fn replay<R: Replay>(edit report: R, timeline: Timeline) {
   report.advance_to(timeline.period.to, timeline)
 }
 
-fn cross<R: Replay>(edit report: R, edge: Edge, timeline: Timeline) {
+// This and the next two are inline, since a call for each edge and span slows a report by a tenth
+// where nodes are scattered.
+inline fn cross<R: Replay>(edit report: R, edge: Edge, timeline: Timeline) {
   claim report.now() == (old report).now()
     and report.floor().nodes().size == (old report).floor().nodes().size
   claim every mark: Mark {
@@ -113,7 +115,7 @@ fn cross<R: Replay>(edit report: R, edge: Edge, timeline: Timeline) {
   }
 }
 
-fn change_claim<R: Replay>(edit report: R, index: Size, turn: Turn, timeline: Timeline) {
+inline fn change_claim<R: Replay>(edit report: R, index: Size, turn: Turn, timeline: Timeline) {
   require index < timeline.claims.size
   spec ours = timeline.claims[index]
   spec is_due = old report.now() == ours.period.from or old report.now() == ours.period.to
@@ -150,7 +152,7 @@ fn change_claim<R: Replay>(edit report: R, index: Size, turn: Turn, timeline: Ti
   }
 }
 
-fn change_span<R: Replay>(
+inline fn change_span<R: Replay>(
   edit report: R,
   span: Span,
   stake: Stake,

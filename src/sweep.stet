@@ -226,7 +226,7 @@ Sweep is Replay {
   }
 }
 
-fn Sweep.count_to(edit self, second: Second) {
+inline fn Sweep.count_to(edit self, second: Second) {
   require @now <= second <= @period.to
   claim every measure: Measure {
     @categories.amount(measure) - (old @categories).amount(measure)
@@ -258,7 +258,6 @@ fn Sweep.hand_over(edit self, run: Span, stake: Stake, turn: Turn, timeline: Tim
     }
   }
 
-  holds = timeline.holds[..]
   spec before = @floor
   handover = @floor.change(run, stake, turn)
   prove every job: Int {
@@ -268,17 +267,17 @@ fn Sweep.hand_over(edit self, run: Span, stake: Stake, turn: Turn, timeline: Tim
     recount(@floor.nodes(), before.nodes(), run, pile => is_job(winner(pile.stakes), job))
   }
 
-  proof recount_held(@floor, before, run, holds)
+  proof recount_held(@floor, before, run, timeline.holds)
   node_seconds_left = run.size() * (@period.to - @now)
   match handover.from {
     some(:job(job)) => @used[job] -= node_seconds_left
-    some(:hold(hold)) => @queue.add_held(holds[hold].waiter, -run.size())
+    some(:hold(hold)) => @queue.add_held(timeline.holds[hold].waiter, -run.size())
     some(:failure | :reservation(_)) | none => {}
   }
 
   match handover.to {
     some(:job(job)) => @used[job] += node_seconds_left
-    some(:hold(hold)) => @queue.add_held(holds[hold].waiter, run.size())
+    some(:hold(hold)) => @queue.add_held(timeline.holds[hold].waiter, run.size())
     some(:failure | :reservation(_)) | none => {}
   }
 }

@@ -50,9 +50,9 @@ pub fn Timeline.edges(self) -> List<Edge> {
     @add_edges(edit edges, each.period, :wait(index))
   }
 
-  // Both sorts have to be stable. The second keeps the first's order within each second, and the
-  // first keeps one part of a job's wait ending before the next begins, or it would be queued
-  // twice.
+  // Both sorts have to be stable. The second keeps the first's order among edges of the same time.
+  // The first leaves one part of a job's wait ending before the next begins, as they were added,
+  // or else the job would be queued twice.
   spec unsorted = edges
   edges.sort_by_int(edge => edge.order_in_second())
   edges.sort_by_int(edge => edge.second)
