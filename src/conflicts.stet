@@ -115,6 +115,8 @@ fn ordered_clashes(timeline: Timeline, wanted: Int, facts: ProofOnly<Facts>) -> 
   }
 
   var found = finder.clashes.map((clash, spans) => (clash, NodeSet(spans)))
+
+  // Putting each clash's nodes in order neither loses nor repeats any.
   prove every node: Int {
     every second: Int {
       times_listed(found, node, second) == times_noted(finder.clashes, node, second)
@@ -231,10 +233,6 @@ fn Finder.end_clashes(edit self, run: Span, timeline: ProofOnly<Timeline>) {
 
   var next = run.first
   while next <= run.last {
-    invariant every facts: Facts {
-      if (old self).may_change(run, timeline, facts) { @has_found(timeline, facts) }
-    }
-
     part = @last_changed.run_from(Span { first: next, last: run.last }, (a, b) => a == b)
     @end_clash(part, timeline)
     next = part.last + 1

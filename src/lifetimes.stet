@@ -78,7 +78,6 @@ pub fn gather<T: Gathered>(
 
   var found = List<T>()
   for group in 0..last_group + 1 {
-    invariant every each in found { each.is_true_to(history, period) }
     invariant every name, row in T.Row.saved(history) {
       if reaches(row, period)
           and T.is_due(row, period)
@@ -112,8 +111,15 @@ fn gather_group<T: Gathered>(
     }
   }
 
+  rows = rows_between<T.Row>(history, group, period.from - (1 << group), period.to)
+
+  // A row of this group that began any earlier was over before the period.
+  prove every name, row in T.Row.saved(history) {
+    if reaches(row, period) and group_of(row) == group { rows.rows_left().has(name) }
+  }
+
   var found = List<T>()
-  for entry in rows_between<T.Row>(history, group, period.from - (1 << group), period.to) {
+  for entry in rows {
     invariant every each in found { each.is_true_to(history, period) }
     invariant every name, row in T.Row.saved(history) {
       if reaches(row, period)

@@ -137,7 +137,6 @@ proof fn place_is_true(watch: Watch, timeline: Timeline, facts: Facts, second: S
     == if is_ready(facts, name, second) { facts.job(name).submission?.node_count } else { none }
 
   held_is_true(watch.floor, timeline, facts, second, job)
-  prove watch.lineup.held_for(job) == nodes_held_for(facts, name, second)
   if watch.lineup.places[job].wants is some(node_count) {
     waiter = Waiter { node_count, job }
     prove places(timeline.waits, waiter, :ready, second) == 1

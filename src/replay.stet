@@ -75,6 +75,7 @@ pub fn replay<R: Replay>(edit report: R, timeline: Timeline) {
 
   edges = timeline.edges()
   for done, edge in edges {
+    // The report has just the claims and waits that the edges so far leave.
     invariant has_crossed(report, edges, done, timeline)
     invariant every facts: Facts {
       if is_right(old report, timeline, facts) { report.is_true_to(timeline, facts) }
@@ -168,12 +169,6 @@ inline fn change_span<R: Replay>(
 
   var next = span.first
   while next <= span.last {
-    invariant span.first <= next <= span.last + 1 and has_only_changed_stakes(report, old report)
-    invariant report.floor().follows((old report).floor(), stake, turn, span.first, next)
-    invariant every facts: Facts {
-      if is_due and is_right(old report, timeline, facts) { report.is_true_to(timeline, facts) }
-    }
-
     run = report.floor().run_from(Span { first: next, last: span.last })
     report.change_run(run, stake, turn, timeline)
     next = run.last + 1

@@ -138,21 +138,7 @@ pub fn account_for(timeline: Timeline) -> Account {
 
   prove queue_knows_held(sweep.floor, sweep.queue, timeline)
   prove every job in 0..sweep.used.size { sweep.charged(job) == 0 }
-  prove every facts: Facts { sweep.has_counted(timeline, facts) }
   replay(edit sweep, timeline)
-  prove every job: Int { nodes_won(sweep.floor, job) == 0 }
-  prove every facts: Facts {
-    if timeline.is_true_to(facts) { sweep.has_counted(timeline, facts) }
-  }
-
-  prove every facts: Facts {
-    if timeline.is_true_to(facts) {
-      every measure: Measure {
-        sweep.amount(measure, timeline.jobs)
-          == measure.node_seconds(facts, timeline.period.from, timeline.period.to)
-      }
-    }
-  }
 
   prove every facts: Facts {
     if timeline.is_true_to(facts) {

@@ -101,7 +101,6 @@ proof fn waiter_is_true(
   require are_current(floor, queue, timeline, facts, second), queue.has(waiter, standing)
   claim stands_for(queue, waiter, standing, timeline.jobs, facts, second)
 
-  prove places(timeline.waits, waiter, standing, second) == 1
   prove any wait in timeline.waits {
     wait.waiter == waiter and wait.standing == standing and wait.period.has(second)
   }
