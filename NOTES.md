@@ -24,18 +24,13 @@ None.
 9. Events that have no bearing on a range never make its reports fail.
 
 ## Other rules
-README.md has the rules for the categories, blocks, missed starts and node-hours. These are the rest.
+README.md has the rules for the categories, blocks, missed starts, node-hours, names and lost events.
+These are the rest.
 
 ### Events
 - The machine never grows. Its size is fixed by the first event of any kind, and it's taken to have
   had that size at all times. Until it has been described, events and reports get 409, and after that
   an event that doesn't fit it gets 400.
-- A wrong event can't be corrected, since one that contradicts it is refused. A missing event can be
-  posted at any time.
-- A job's or a reservation's name is used once. A requeued job or a moved hold needs a new name.
-- A job whose end is lost keeps its nodes, and is charged for them, until the end is posted. Later
-  jobs on those nodes are flagged as conflicts, and aren't charged. A job whose start is lost looks
-  as if it waited and was canceled, and no conflict is flagged.
 - A job's submission, start and end can share a second, but can't go backward (409).
 - A node's failure goes on and off by itself, and so does each reason for blocking each job. Going on
   and off in the same second changes nothing, and nor does going on or off twice. These events never
@@ -50,8 +45,8 @@ README.md has the rules for the categories, blocks, missed starts and node-hours
 - A failure doesn't end the job on that node. Only `job_ended` does.
 - Nodes are only held for a job if the scheduler posts a reservation that names it, and we take its
   word that the job is large. They're held for as long as that job waits, even if it's blocked or
-  already has all that it needs. Draining nodes without a hold, while a ready job would fit, is
-  unexplained.
+  already has all that it needs, and a hold for an unknown job does nothing. Draining nodes without a
+  hold, while a ready job would fit, is unexplained.
 - A reservation that names no job isn't idle time. A job that runs in one is flagged as a conflict,
   so a reservation for a project's own use should be released as its jobs start.
 
@@ -65,7 +60,8 @@ README.md has the rules for the categories, blocks, missed starts and node-hours
 - `conflicted_node_hours` is part of no sum, and is always the nearest. So under half a node-hour of
   conflicts shows as 0, though `/conflicts` lists them.
 
-### Keys
+### Keys and health
 - A key for another project gets 403 whether or not that project exists. Names are case-sensitive.
 - A key belongs to the laboratory, and works until it's revoked, even if the operator who issued it
   has left.
+- `/healthz` says `ok` whenever the server is up, even if a full disk keeps it from saving events.

@@ -1,17 +1,32 @@
 # Where Node Hours Went
 
-An HTTP service that replays a supercomputer's job and node events to account for all its capacity,
-including why nodes sat idle while jobs waited.
+This is an HTTP service that tells a laboratory where its supercomputer's time went. A supercomputer
+is made of many machines, called nodes, and some of them often sit idle while jobs wait in the queue.
+The service says how much time was lost that way, and why.
+
+Three kinds of caller use it:
+- **The scheduler** posts events as they happen: jobs are submitted, start and end, and nodes fail or
+  are reserved. The service stores them.
+- **Operators** ask for the breakdown of any range of time. It puts every second of every node in one
+  category, such as running a job, idle with no demand, or idle with no explanation. They can also
+  list the times when a job could have started and didn't, and when two things claimed one node.
+- **A project's leader** sees what that project's jobs used and how long they waited, and nothing of
+  other projects.
+
+Time is counted in node-seconds, so ten nodes have 36,000 in an hour.
 
 ## Running it
+
+You need `stet` and `curl`. From the project's folder, build the server, make up an operator's token,
+and start the server with it:
 
     stet build
     export TOKEN=$(head -c 24 /dev/urandom | base64)
     OPERATOR_TOKENS="olga:$TOKEN" tmp/main &
+    curl -s --retry 10 --retry-connrefused 127.0.0.1:8080/healthz
 
-`OPERATOR_TOKENS` lists the operators as `name:token,name:token`. The server listens on `HOST` and
-`PORT` (127.0.0.1:8080), answers to the names in `HOSTS`, and keeps its data in the folder `DATA`
-(data/). Describe a machine, post some events, and ask where an hour went:
+The last line waits until the server is up. Now describe a machine of ten nodes, post three events,
+and ask where an hour went:
 
     api() { route=$1; shift; curl -s "127.0.0.1:8080$route" -H "Authorization: Bearer $TOKEN" "$@"; }
     api /machine -X PUT --json '{"node_count": 10}'
@@ -29,9 +44,24 @@ including why nodes sat idle while jobs waited.
  "conflicted_node_seconds":0,"projects":[{"project":"climate","used_node_seconds":21240}]}
 ```
 
-Give a project's leader a key. Its `token` is shown only in this reply.
+Job 1 would have fit at once but started a minute late, so that minute of all ten nodes is
+`unexplained`. It then ran on six nodes. The other four had `no_demand` until 09:30, and after that
+were `too_few_nodes_free` for job 2, which needs eight.
 
+The scheduler and each leader need a key, which they send in place of the operator's token. A key's
+`token` is shown only in the reply that issues it.
+
+    api /keys --json '{"label": "Slurm", "role": "scheduler"}'
     api /keys --json '{"label": "Ann", "role": "leader", "project": "climate"}'
+
+To stop the server, run `kill %1`. It has these settings:
+
+| Setting | What it says | Default |
+|-|-|-|
+| `OPERATOR_TOKENS` | Who the operators are, as `name:token,name:token` | |
+| `HOST`, `PORT` | Where the server listens | 127.0.0.1, 8080 |
+| `HOSTS` | The names that it answers to | |
+| `DATA` | The folder that it keeps its data in | data/ |
 
 ## Routes
 
@@ -66,7 +96,25 @@ one.
 | `reservation_released` | `at`, `reservation` | Ends it early, or cancels it |
 
 Jobs, projects and reservations are named by text of up to 200 bytes. Events may arrive late, in any
-order, and more than once. One that contradicts a recorded event gets 409.
+order, and more than once. One that contradicts a recorded event gets 409, so a wrong event can't be
+corrected.
+
+### Connecting a scheduler
+
+**Use each name once.** A job has one submission, one start and one end, and a reservation has one
+set of nodes and times. So a job that's requeued needs a new name, such as `1234.2`, and so does a
+hold that's moved. End the old job, or release the old hold, too. Under the old name, the new event
+gets 409, and nothing in its batch is saved.
+
+**Post any event that was lost.** You can do that at any time, and the reports then correct
+themselves. Until you do, the charge or the blame goes to the wrong place:
+
+| If this is lost | The charge | The blame |
+|-|-|-|
+| A job's start | Nobody is charged. The job looks as if it waited, and was canceled at its end | Its nodes look idle. While it would have fit, they're `unexplained`, and it's listed as a missed start. No conflict is flagged |
+| A running job's end | The job keeps its nodes, and its project goes on being charged. Later jobs on those nodes aren't charged for them | Those nodes stay `running`. Each later job on them is flagged as a conflict |
+| A waiting job's end | No charge changes | The job waits forever. Whenever it's ready and would fit, the free nodes are `unexplained`, which can hide a real shortage |
+| An unblock | No charge changes | The job looks blocked until it starts or ends. Idle time that was `unexplained` or `too_few_nodes_free` may show as `jobs_blocked`, and the job has no missed start. Nothing is flagged |
 
 ## Categories
 
@@ -144,77 +192,90 @@ that was.
 
 ## What's proved, and what's tested
 
-The reports are proved against plain definitions that look at each node in each second. The numbers
-here are those of NOTES.md's rules, and in all but the last, the breakdown is in node-seconds.
+*Proved* means that the compiler has shown it for every range, and for every history that the server
+can save. *Tested* means that it has been tried on chosen and random examples. To check both, run
+`stet prove --thorough`, and then `stet test --thorough --scripts`.
 
-Proved, for every range and every history that the server can save:
-1. The breakdown's categories add up to the machine's nodes times the range's seconds, and the
-   projects' shares add up to `running`. Each category and share is what Categories, above, says.
-2. Free nodes count as `too_few_nodes_free` exactly when a ready job is waiting, and no waiting job
-   would fit in the free nodes plus the idle ones held for it.
-3. A node-second with conflicting claims is counted once in `conflicted_node_seconds`, and only the
-   claim that counts is charged. The pages of `/conflicts` together have each such node-second once,
-   and no others, in order of time and then of lowest node. Each conflict names its claims, with the
-   one that counted first, and lasts until they change. Every page has the right `count`.
-4. Only an operator, or a leader of that project, gets a project's usage or jobs. Each field of
-   `/usage`, and each page of `/jobs`, is what the events give, and the totals can't overflow. They
-   depend only on the project's own submissions, starts and ends, on when and why its waiting jobs
-   were blocked, and on which nodes its jobs lost when. That each token signs in with the right role
-   and project, and so that no key acts as an operator, is only tested.
-5. An event is refused exactly when it doesn't fit the machine or the recorded events. An accepted
-   batch adds all of its events, and nothing else. No route changes or removes an event, or resizes a
-   machine that has any. That a batch of good events is accepted, that a refused one saves nothing,
-   and how many the reply calls `repeated`, are only tested.
-6. Events that all fit in one order fit in any other. Their order, batches and repeats make no
-   difference to the breakdown's numbers, or to a project's usage and jobs.
-7. Each missed start is as Missed starts, above, says, so its job was ready and would have fit. The
-   pages together have each second in which a ready job would fit just once, in the order given
-   there. Their `unexplained_node_seconds` add up to the breakdown's `unexplained`. Every page has
-   the right `count`.
-8. In node-hours, the total is exact. Every other figure is less than a node-hour from its exact value,
-   and is rounded as Node-hours, above, says. The categories add up to the total, and the projects to
-   `running`. The projects are those of the breakdown in node-seconds, in the same order. Only a range
-   of whole hours is converted.
+### Proved
 
-To check the definitions, read src/facts.stet, src/meaning.stet and src/measures.stet, and the tops of
-src/usage_truth.stet, src/conflicts_truth.stet, src/conflicts_whole.stet and
-src/missed_starts_truth.stet. Rules 4 to 6 are also in src/access.stet, src/history.stet,
-src/state.stet and src/sameness.stet, and rule 8 is in src/hours.stet and src/breakdown_in_hours.stet.
+The reports are proved to agree with slow, plain definitions that look at each node in each second.
 
-Where the proofs stop:
+- **The breakdown is right, and adds up.** Each category is what Categories, above, says, and each
+  project's share is what its jobs were charged. The categories add up to the machine's nodes times
+  the range's seconds, and the shares add up to `running`.
+- **A shortage is only blamed when there was one.** Free nodes count as `too_few_nodes_free` exactly
+  when a ready job is waiting, and no waiting job would fit in the free nodes plus the idle ones held
+  for it.
+- **Conflicts are counted once.** Only the claim that counts is charged, and the node-second is in
+  `conflicted_node_seconds` once. The pages of `/conflicts` together have each such node-second once,
+  and no others, in order of time and then of lowest node. Each conflict names its claims, with the
+  one that counted first, and lasts until they change. Every page has the right `count`.
+- **Missed starts are real, and none is left out.** Each is as Missed starts, above, says, so its job
+  was ready and would have fit. The pages have each such second once, in the order given there, and
+  have the right `count`. Their `unexplained_node_seconds` add up to the breakdown's `unexplained`.
+- **Node-hours are rounded as Node-hours, above, says.** The total is exact, and every other figure is
+  less than a node-hour from its exact value. The categories add up to the total, and the projects to
+  `running`. The projects keep their order. Only a range of whole hours is converted.
+- **A project's figures are right.** Each field of `/usage`, and each page of `/jobs`, is what the
+  events give, and the totals can't overflow.
+- **A project's figures are private.** Only an operator, or a leader of that project, gets them. They
+  depend only on the project's own submissions, starts and ends, on when and why its waiting jobs
+  were blocked, and on which nodes its jobs lost when.
+- **Events are kept as they were posted.** An event is refused exactly when it doesn't fit the machine
+  or the recorded events. An accepted batch adds all of its events, and nothing else. No route changes
+  or removes an event, or resizes a machine that has any.
+- **The order of events doesn't matter.** Events that all fit in one order fit in any other. Their
+  order, batches and repeats make no difference to the breakdown's node-seconds, or to a project's
+  usage and jobs.
+
+The compiler also checks that each report is only made by its own route.
+
+The proofs have limits:
 - They're about the reports that are returned. One may still panic, or run out of time or memory.
-- They begin with events that have been read, and end with a report's record. They trust the store
-  and the sign-in library. Backups, below, says what damage the store misses.
+- They begin with events that have been read, and end before a report is written as JSON. They trust
+  the store and the sign-in library. Backups, below, says what damage the store misses.
 - They need each saved job's times to be in order. A new store has that, and each change is proved
   to keep it, but nothing checks the rows as they're loaded.
 
-The compiler checks that each report is only made by its own route.
+A proof is only as good as its definitions. To check those, start with src/facts.stet,
+src/meaning.stet and src/measures.stet, and then read the ones for the subject:
 
-Checked as the server runs:
-- The role of each route's caller, and again of each change's author.
-- That an index gives a report no row twice, and that the replay goes forward, queues no job twice
-  and ends only what has begun. Otherwise the report fails with 500.
+| Subject | Where its definitions and claims are |
+|-|-|
+| The breakdown | src/breakdown.stet, and the top of src/sweep.stet |
+| Conflicts | The tops of src/conflicts.stet, src/conflicts_truth.stet and src/conflicts_whole.stet |
+| Missed starts | The tops of src/missed_starts.stet and src/missed_starts_truth.stet |
+| Node-hours | src/hours.stet and src/breakdown_in_hours.stet |
+| A project's figures | The top of src/usage_truth.stet, src/access.stet and src/sameness.stet |
+| Events and their order | src/history.stet, src/state.stet and src/sameness.stet |
 
-Only tested:
-- That each route asks for the role in the table of routes. That includes keeping `/breakdown`,
-  `/conflicts` and `/missed-starts` to operators.
-- Reading times, nodes and JSON, writing replies, and that each route passes on what it was asked.
-- That `/breakdown` answers in the `unit` that was asked for, and accepts any range of whole hours.
-- That the breakdown lists each project once, largest first. In node-hours, that order also decides
-  which of two projects with equal fractions goes up.
-- The order of a conflict's later claims, and that shuffled and repeated events give the same bytes.
-- That a leader can't tell which node a job lost, or learn more from a refusal. That test lists the
-  routes by hand, so add a new one to `replies_to_ann` in src/sameness.tests.
-- That reports don't panic. They're also compared with a separate model, on random worlds of up to 70
+### Checked as the server runs
+
+- The server checks the role of each route's caller, and again of each change's author.
+- A report fails with 500 if an index gives it a row twice, or if its replay goes backward, queues a
+  job twice or ends something that hasn't begun.
+
+### Only tested
+
+- **Who may call what.** Each token signs in with the right role and project, so no key acts as an
+  operator, and a revoked key stops working. Each route asks for the role in the table of routes,
+  which keeps `/breakdown`, `/conflicts` and `/missed-starts` to operators. A leader can't tell which
+  node a job lost, or learn more from a refusal.
+- **Requests and replies.** Times, nodes and JSON are read and written correctly, and each route passes
+  on what it was asked. `/breakdown` answers in the `unit` that was asked for, and accepts any range of
+  whole hours.
+- **Batches.** A batch of good events is accepted, a refused one saves nothing, and the reply says how
+  many were `repeated`. Acknowledged events survive crashes, power failures and racing callers.
+- **Some of the ordering.** The breakdown lists each project once, largest first. In node-hours, that
+  also decides which of two projects with equal fractions goes up. A conflict's later claims are in
+  order of precedence, and shuffled and repeated events give the same bytes.
+- **Reports don't panic.** They're also compared with a separate model, on random worlds of up to 70
   nodes and 60 jobs that last from seconds to thousands of years, and run on a million nodes.
-- That a report's memory doesn't grow with events outside its range (NOTES.md's rule 9) or with how
-  scattered a claim's nodes are, and that its time doesn't grow with later jobs and reservations or
-  with how wide a claim is.
-- That the breakdown stays quick when claims pile up on a node, that missed starts do with 10,000 jobs
-  waiting, and that an early page of conflicts takes little memory. Size, below, has cases that are
-  slow.
-- That acknowledged events survive crashes and power failures, that racing callers don't corrupt
-  them, and that a revoked key stops working.
+- **Reports stay small.** Their memory doesn't grow with events outside the range, or with how
+  scattered a claim's nodes are, and an early page of conflicts takes little.
+- **Reports stay quick.** Their time doesn't grow with later jobs and reservations, or with how wide a
+  claim is. The breakdown stays quick when claims pile up on a node, and missed starts do with 10,000
+  jobs waiting. Size, below, has the cases that are slow.
 
 The access test says "Not tested" of `POST /events`, because it can't make up a time or a set of
 nodes. Another test sends each kind of event as each kind of caller.
